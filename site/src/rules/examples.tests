@@ -1,0 +1,31 @@
+// Small made-up ledgers, for the tests of the rules.
+import ./calendar { at }
+import ./ledger { Ledger, PassLimit }
+import ./network { Branch }
+import ./requests { Habits, Item, Request, Seat }
+import ./timetable { Schedule, Timetable }
+
+// It's 8 am on Monday. The hill van runs today, the coast van tomorrow, and the vale van on Friday.
+pub fn monday() -> Timetable {
+  Timetable(Schedule { hill: [:monday], coast: [:tuesday], vale: [:friday] }, 0)
+}
+
+pub fn reader_at(branch: Branch) -> Request {
+  habits = Habits { days_to_collect: 1, days_to_read: 10, returns_to: :old_quay }
+  Request { id: 0, reader: "Ada", branch, asked_at: 0, habits }
+}
+
+pub fn club_at(branch: Branch, meeting_day: Int) -> Request {
+  Request { ..reader_at(branch), seat: Seat { set_id: 0, meets_at: at(meeting_day, 17) } }
+}
+
+pub fn ledger_of(shelved_at: [Branch], line: [Request], limit: PassLimit = 2) -> Ledger {
+  var ledger = Ledger(shelved_at.map(branch => Item { place: :branch(branch), since: 0 }), limit)
+  for request in line { ledger.join(request) }
+  ledger
+}
+
+// The copy that each reader has been promised.
+pub fn promised(ledger: Ledger) -> List<Int?> { ledger.line.map(request => request.promise?.item) }
+
+pub fn passes(ledger: Ledger) -> List<Int> { ledger.line.map(request => request.passed_over) }

@@ -1,0 +1,186 @@
+// The record of one title: where each copy is, who is waiting, and what each has been promised.
+// Only this file can change a Ledger, so its claims hold whatever the rest of the page does.
+import ./calendar { Hour }
+import ./network { Branch, Route }
+import ./requests { Item, Loan, Promise, Request, would_gain }
+import ./timetable { Timetable }
+
+pub type PassLimit = Int where 0 <= it <= 6
+
+pub type Ledger {
+  pub readonly items: List<Item>,
+  // The requests, oldest first.
+  pub readonly line: List<Request>,
+  pub readonly pass_limit: PassLimit,
+}
+  // No copy is promised to two readers.
+  claim every i, first in @line {
+    every j, second in @line {
+      if i != j and first.promise is some(promise) { not second.holds(promise.item) }
+    }
+  }
+  // Every promise is of a real copy, which nobody has at home.
+  claim every request in @line {
+    if request.promise is some(promise) {
+      0 <= promise.item < @items.size and @items[promise.item].place is not :on_loan(_)
+    }
+  }
+  // Nobody is passed over more often than the limit allows. Someone who was already past a new
+  // limit hasn't been passed over since it was set.
+  claim every request in @line {
+    0 <= request.passed_over <= max(@pass_limit, request.passed_before_change)
+  }
+  // The count hides nothing: while a reader has no copy, it's at least the number of people behind
+  // them who have one.
+  claim every position, request in @line {
+    if request.promise is none and request.seat is none {
+      @line[position + 1..].count(has_promise) <= request.passed_over
+    }
+  }
+  // No copy is ever lost or made up.
+  claim every method { @items.size == old @items.size }
+
+fn has_promise(request: Request) -> Bool { request.promise is not none }
+
+pub fn Ledger.new(items: List<Item>, pass_limit: PassLimit) -> Ledger {
+  Ledger { items, line: [], pass_limit }
+}
+
+// The position in line of whoever has been promised this copy.
+pub fn Ledger.holder(self, item: Int) -> Int? { @line.find_where(request => request.holds(item)) }
+
+pub fn Ledger.is_free(self, item: Int) -> Bool {
+  @items[item].place is not :on_loan(_) and not @line.any(request => request.holds(item))
+}
+
+pub fn Ledger.set_pass_limit(edit self, limit: PassLimit) {
+  claim @pass_limit == limit and identical(@items, old @items)
+  claim identical(@line, (old @line).map(it => Request {
+    ..it,
+    passed_before_change: it.passed_over,
+  }))
+
+  @pass_limit = limit
+  @line = @line.map(it => Request { ..it, passed_before_change: it.passed_over })
+}
+
+// A new request always starts at the back, with nothing promised.
+pub fn Ledger.join(edit self, request: Request) {
+  require request.promise is none and request.passed_over == 0 and request.passed_before_change == 0
+  claim identical(self, Ledger { ..old self, line: old @line + [request] })
+
+  @line.push(request)
+}
+
+// Takes a request out of the line, which frees any copy that it had been promised.
+pub fn Ledger.withdraw(edit self, position: Int) -> Request {
+  require 0 <= position < @line.size
+  claim identical(@line, old @line[..position] + old @line[position + 1..])
+  claim identical(@items, old @items) and @pass_limit == old @pass_limit
+
+  @line.remove(position)
+}
+
+// Only a club, or a reader at the branch where the copy already is, has a reason to jump the line.
+pub fn Ledger.may_jump(self, position: Int, item: Int) -> Bool {
+  @line[position].seat is not none or @items[item].place == :branch(@line[position].branch)
+}
+
+pub fn Ledger.may_promise(self, position: Int, item: Int, timetable: Timetable) -> Bool {
+  require 0 <= position < @line.size and 0 <= item < @items.size
+  claim result
+    == (@is_free(item)
+      and would_gain(@line[position], item, @items, timetable)
+      and every other in 0..position {
+        if would_gain(@line[other], item, @items, timetable) {
+          @may_jump(position, item) and @line[other].passed_over < @pass_limit
+        }
+      })
+
+  if not @is_free(item) or not would_gain(@line[position], item, @items, timetable) { return false }
+  for other in 0..position {
+    if not would_gain(@line[other], item, @items, timetable) { continue }
+    if not @may_jump(position, item) or @line[other].passed_over >= @pass_limit { return false }
+  }
+
+  true
+}
+
+// Promises a free copy to the reader at `position`, in place of any that they had. It counts as
+// passing over everyone ahead of them who would have been better off with it.
+pub fn Ledger.promise(edit self, position: Int, item: Int, timetable: Timetable) {
+  require 0 <= position < @line.size and 0 <= item < @items.size
+  proved require @may_promise(position, item, timetable)
+  claim identical(@items, old @items) and @pass_limit == old @pass_limit
+  claim @line.size == old @line.size
+  claim every other, was in old @line {
+    identical(
+      @line[other],
+      if other == position {
+        Request { ..was, promise: Promise { item, made_at: timetable.now } }
+      } else if other < position and would_gain(was, item, @items, timetable) {
+        Request { ..was, passed_over: was.passed_over + 1 }
+      } else {
+        was
+      },
+    )
+  }
+
+  for other in 0..position {
+    if would_gain(@line[other], item, @items, timetable) { @line[other].passed_over += 1 }
+  }
+
+  @line[position].promise = Promise { item, made_at: timetable.now }
+}
+
+// When the reader's copy went on the pickup shelf, if it's there.
+pub fn Ledger.ready_since(self, position: Int) -> Hour? {
+  request = @line[position]
+  promise = try request.promise
+  item = @items[promise.item]
+  if item.place == :branch(request.branch) { max(item.since, promise.made_at) } else { none }
+}
+
+// The reader takes home the copy that's waiting for them, and leaves the line.
+pub fn Ledger.lend(edit self, position: Int, now: Hour) {
+  require 0 <= position < @line.size and @ready_since(position) is not none
+  claim identical(@line, old @line[..position] + old @line[position + 1..])
+  claim every item, was in old @items {
+    if (old @line[position]).holds(item) {
+      @items[item].place is :on_loan(loan) and loan.reader == old @line[position].reader
+    } else {
+      identical(@items[item], was)
+    }
+  }
+
+  request = @line.remove(position)
+  promise = request.promise else panic("a copy is ready, so it was promised")
+  loan = Loan {
+    reader: request.reader,
+    from: request.branch,
+    back_at: now + 24 * request.habits.days_to_read,
+    back_to: request.habits.returns_to,
+  }
+
+  @items[promise.item] = Item { place: :on_loan(loan), since: now }
+}
+
+// Puts a copy in a van, or at a branch that it has been brought to. Promises follow the copy.
+pub fn Ledger.load(edit self, item: Int, route: Route, now: Hour) {
+  require 0 <= item < @items.size and @items[item].place is :branch(_)
+  claim identical(@line, old @line)
+  claim identical(@items, (old @items).with_item_at(item, Item { place: :van(route), since: now }))
+
+  @items[item] = Item { place: :van(route), since: now }
+}
+
+pub fn Ledger.check_in(edit self, item: Int, branch: Branch, now: Hour) {
+  require 0 <= item < @items.size and @items[item].place is not :branch(_)
+  claim identical(@line, old @line)
+  claim identical(@items, (old @items).with_item_at(item, Item {
+    place: :branch(branch),
+    since: now,
+  }))
+
+  @items[item] = Item { place: :branch(branch), since: now }
+}

@@ -1,0 +1,63 @@
+import ./examples { club_at, ledger_of, monday, passes, promised, reader_at }
+
+fn give(edit ledger: Ledger, position: Int, item: Int) -> Bool {
+  timetable = monday()
+  if not ledger.may_promise(position, item, timetable) { return false }
+  ledger.promise(position, item, timetable)
+  true
+}
+
+test "a copy that has been promised can't be promised again until it's given up" {
+  var ledger = ledger_of([:central], [reader_at(:fernhill), reader_at(:central)])
+  expect give(edit ledger, 0, 0) and not give(edit ledger, 1, 0)
+  _ = ledger.withdraw(0)
+  expect give(edit ledger, 0, 0)
+}
+
+test "a reader can be jumped as often as the limit says, and no more" {
+  nearby = reader_at(:central)
+  var ledger = ledger_of([:central; 3], [reader_at(:fernhill), nearby, nearby, nearby])
+  expect give(edit ledger, 1, 0) and give(edit ledger, 2, 1) and not give(edit ledger, 3, 2)
+  expect passes(ledger) == [2, 0, 0, 0]
+}
+
+test "only a nearby reader or a club may jump" {
+  var ledger =
+    ledger_of([:central], [reader_at(:fernhill), reader_at(:highmoor), club_at(:highmoor, 5)])
+  expect not give(edit ledger, 1, 0) and give(edit ledger, 2, 0)
+  expect passes(ledger) == [1, 1, 0]
+}
+
+test "losing a closer copy counts as being passed over, but losing a farther one doesn't" {
+  line = [reader_at(:fernhill), reader_at(:central), reader_at(:millbrook)]
+  var ledger = ledger_of([:saltmarsh, :central, :millbrook], line)
+  expect give(edit ledger, 0, 0) and give(edit ledger, 1, 1) and give(edit ledger, 2, 2)
+  expect passes(ledger) == [1, 0, 0]
+}
+
+test "a lower limit protects those who are already past it" {
+  nearby = reader_at(:central)
+  var ledger = ledger_of([:central; 3], [reader_at(:fernhill), nearby, nearby, nearby], limit: 6)
+  expect give(edit ledger, 1, 0) and give(edit ledger, 2, 1)
+  ledger.set_pass_limit(1)
+  expect not give(edit ledger, 3, 2)
+}
+
+test "a club isn't promised a copy that would miss its meeting" {
+  var ledger = ledger_of([:central], [club_at(:millbrook, 3), club_at(:millbrook, 4)], limit: 0)
+  expect not give(edit ledger, 0, 0) and give(edit ledger, 1, 0)
+}
+
+test "a promise follows its copy to the pickup shelf, and ends when it's lent" {
+  var ledger = ledger_of([:central], [reader_at(:fernhill)])
+  expect give(edit ledger, 0, 0)
+  ledger.load(0, :hill, 9)
+  expect ledger.ready_since(0) is none
+  ledger.check_in(0, :fernhill, 11)
+  expect ledger.ready_since(0) == 11
+  ledger.lend(0, 35)
+
+  loan = Loan { reader: "Ada", from: :fernhill, back_at: 275, back_to: :old_quay }
+  expect ledger.items[0].place == :on_loan(loan)
+  expect promised(ledger).is_empty() and not ledger.is_free(0)
+}

@@ -1,0 +1,59 @@
+// Copies of a title, and the requests for them.
+import ./calendar { Hour }
+import ./network { Branch, Route }
+import ./timetable { Timetable }
+
+// Where a copy is. It has one of these, so it can't be in two places, or in none.
+pub type Place = branch(Branch) | van(Route) | on_loan(Loan)
+
+pub data Loan { reader: Text, from: Branch, back_at: Hour, back_to: Branch }
+
+// One physical copy. Librarians call it an item, and `copy` is a reserved word.
+pub data Item { place: Place, since: Hour }
+
+// `item` is the copy's position among those of its title.
+pub data Promise { item: Int, made_at: Hour }
+
+// What a simulated reader is going to do. The dispatcher never looks at this.
+pub data Habits {
+  // This is none for someone who never comes.
+  days_to_collect: Int?,
+  days_to_read: Int,
+  returns_to: Branch,
+}
+
+// A book club asks for its set as one request for each member.
+pub data Seat { set_id: Int, meets_at: Hour }
+
+pub data Request {
+  key id: Int,
+  reader: Text,
+  branch: Branch,
+  asked_at: Hour,
+  habits: Habits,
+  seat: Seat? = none,
+  promise: Promise? = none,
+  passed_over: Int = 0,
+  // Lowering the limit can't undo a pass, so this is the count when the limit was last changed.
+  passed_before_change: Int = 0,
+}
+
+pub fn Request.holds(self, item: Int) -> Bool { @promise is some(promise) and promise.item == item }
+
+// When a copy could be at a branch. Nobody knows that of one that's on loan.
+pub fn arrival(place: Place, to: Branch, timetable: Timetable) -> Hour? {
+  match place {
+    :branch(from) => timetable.arrival_from_branch(from, to)
+    :van(route) => timetable.arrival_from_van(route, to)
+    :on_loan(_) => none
+  }
+}
+
+// Whether this reader would be better off with `item`: they've been promised nothing, or it would
+// reach them sooner than what they have. A copy that would miss a club's meeting is no use to it.
+pub fn would_gain(request: Request, item: Int, items: [Item], timetable: Timetable) -> Bool {
+  arrives = arrival(items[item].place, request.branch, timetable) else return false
+  if request.seat is some(seat) and arrives > seat.meets_at { return false }
+  promise = request.promise else return true
+  arrival(items[promise.item].place, request.branch, timetable) is some(due) and arrives < due
+}
