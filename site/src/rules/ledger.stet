@@ -2,7 +2,7 @@
 // Only this file can change a Ledger, so its claims hold whatever the rest of the page does.
 import ./calendar { Hour }
 import ./network { Branch, Route }
-import ./requests { Item, Loan, Promise, Request, would_gain }
+import ./requests { Item, Loan, Promise, Request, arrival, would_gain }
 import ./timetable { Timetable }
 
 pub type PassLimit = Int where 0 <= it <= 6
@@ -53,6 +53,26 @@ pub fn Ledger.is_free(self, item: Int) -> Bool {
   @items[item].place is not :on_loan(_) and not @line.any(request => request.holds(item))
 }
 
+pub fn Ledger.free_items(self) -> List<Int> {
+  claim every item in result { 0 <= item < @items.size and @is_free(item) }
+  claim every item in 0..@items.size {
+    if @is_free(item) { result.has(item) }
+  }
+
+  var free = List<Int>()
+  for item in 0..@items.size {
+    if @is_free(item) { free.push(item) }
+  }
+
+  free
+}
+
+// When the copy that this reader has been promised will be at their branch.
+pub fn Ledger.due_at(self, position: Int, timetable: Timetable) -> Hour? {
+  request = @line[position]
+  arrival(@items[(try request.promise).item].place, request.branch, timetable)
+}
+
 pub fn Ledger.set_pass_limit(edit self, limit: PassLimit) {
   claim @pass_limit == limit and identical(@items, old @items)
   claim identical(@line, (old @line).map(it => Request {
@@ -86,16 +106,23 @@ pub fn Ledger.may_jump(self, position: Int, item: Int) -> Bool {
   @line[position].seat is not none or @items[item].place == :branch(@line[position].branch)
 }
 
+// A copy may be promised if it's free and would help the reader. If it would also help someone
+// ahead of them, they need a reason to jump, and that person mustn't be at the limit.
+pub spec fn Ledger.allows(self, position: Int, item: Int, timetable: Timetable) -> Bool {
+  0 <= position < @line.size
+    and 0 <= item < @items.size
+    and @is_free(item)
+    and would_gain(@line[position], item, @items, timetable)
+    and every other in 0..position {
+      if would_gain(@line[other], item, @items, timetable) {
+        @may_jump(position, item) and @line[other].passed_over < @pass_limit
+      }
+    }
+}
+
 pub fn Ledger.may_promise(self, position: Int, item: Int, timetable: Timetable) -> Bool {
   require 0 <= position < @line.size and 0 <= item < @items.size
-  claim result
-    == (@is_free(item)
-      and would_gain(@line[position], item, @items, timetable)
-      and every other in 0..position {
-        if would_gain(@line[other], item, @items, timetable) {
-          @may_jump(position, item) and @line[other].passed_over < @pass_limit
-        }
-      })
+  claim result == @allows(position, item, timetable)
 
   if not @is_free(item) or not would_gain(@line[position], item, @items, timetable) { return false }
   for other in 0..position {
@@ -109,8 +136,7 @@ pub fn Ledger.may_promise(self, position: Int, item: Int, timetable: Timetable) 
 // Promises a free copy to the reader at `position`, in place of any that they had. It counts as
 // passing over everyone ahead of them who would have been better off with it.
 pub fn Ledger.promise(edit self, position: Int, item: Int, timetable: Timetable) {
-  require 0 <= position < @line.size and 0 <= item < @items.size
-  proved require @may_promise(position, item, timetable)
+  proved require @allows(position, item, timetable)
   claim identical(@items, old @items) and @pass_limit == old @pass_limit
   claim @line.size == old @line.size
   claim every other, was in old @line {

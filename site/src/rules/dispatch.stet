@@ -1,0 +1,143 @@
+// Decides which free copy should fill which request. It only chooses: the ledger keeps the rules.
+import ./calendar { Hour }
+import ./ledger { Ledger }
+import ./requests { Place, Request, arrival, would_gain }
+import ./timetable { Timetable }
+
+// A club may jump the line once its meeting is this close.
+pub const urgent_days = 7
+
+pub type Reason =
+  | in_turn
+  // The reader was at the copy's own branch, which saved a van trip.
+  | nearby
+  | club_meeting
+  // A jump was wanted, but it would have passed someone over once too often.
+  | limit_reached
+
+data Choice { position: Int, item: Int, reason: Reason }
+
+pub data Decision {
+  // The request as it was beforehand, so it has any promise that this one replaces.
+  request: Request,
+  item: Int,
+  from: Place,
+  reason: Reason,
+  passed: List<Text>,
+  arrives: Hour?,
+  would_have_arrived: Hour?,
+}
+
+// Hands out copies until no free one would help anybody. That ends, because every promise gives
+// someone their first copy or an earlier one.
+pub fn settle(edit ledger: Ledger, timetable: Timetable) -> List<Decision> {
+  // No copy sits idle while someone waits for it, or waits for a slower one.
+  claim is_settled(ledger, timetable)
+
+  // Nobody joins or leaves the line, or loses their place in it, or is left without a copy that
+  // they had.
+  claim identical(ledger.items, old ledger.items) and ledger.line.size == old ledger.line.size
+  claim every position, was in old ledger.line {
+    ledger.line[position].id == was.id
+      and if was.promise is not none { ledger.line[position].promise is not none }
+  }
+
+  var decisions = List<Decision>()
+  loop {
+    choice = next_choice(ledger, timetable) else return decisions
+    decisions.push(describe(choice, ledger, timetable))
+    ledger.promise(choice.position, choice.item, timetable)
+  }
+}
+
+spec fn is_settled(ledger: Ledger, timetable: Timetable) -> Bool {
+  every request in ledger.line {
+    every item in 0..ledger.items.size {
+      not (ledger.is_free(item) and would_gain(request, item, ledger.items, timetable))
+    }
+  }
+}
+
+fn next_choice(ledger: Ledger, timetable: Timetable) -> Choice? {
+  claim if result is some(choice) {
+    ledger.allows(choice.position, choice.item, timetable)
+  } else {
+    is_settled(ledger, timetable)
+  }
+
+  free = ledger.free_items()
+  for position, request in ledger.line {
+    invariant every other in 0..position {
+      every item in free {
+        not would_gain(ledger.line[other], item, ledger.items, timetable)
+      }
+    }
+
+    item = best_item(request, free, ledger, timetable) else continue
+    (jumper, reason) = find_jumper(position, item, ledger, timetable)
+      else return Choice { position, item, reason: :in_turn }
+    if ledger.may_promise(jumper, item, timetable) {
+      return Choice { position: jumper, item, reason }
+    }
+
+    return Choice { position, item, reason: :limit_reached }
+  }
+
+  none
+}
+
+// The free copy that would get there first. In a tie, it spares one that's wanted where it is.
+fn best_item(request: Request, free: [Int], ledger: Ledger, timetable: Timetable) -> Int? {
+  claim if result is some(item) {
+    free.has(item) and would_gain(request, item, ledger.items, timetable)
+  } else {
+    every item in free { not would_gain(request, item, ledger.items, timetable) }
+  }
+
+  useful = free.filter(item => would_gain(request, item, ledger.items, timetable))
+  useful.min_by(item => {
+    place = ledger.items[item].place
+    is_wanted = ledger.line.any(other => other.promise is none and place == :branch(other.branch))
+    (arrival(place, request.branch, timetable) else 0, is_wanted)
+  })
+}
+
+// Who has a reason to take `item` ahead of the reader at `first`, whose turn it is.
+fn find_jumper(first: Int, item: Int, ledger: Ledger, timetable: Timetable) -> (Int, Reason)? {
+  if is_urgent(ledger.line[first], timetable) { return none }
+
+  place = ledger.items[item].place
+  needs_van = place != :branch(ledger.line[first].branch)
+  var nearby: Int? = none
+  for position in first + 1..ledger.line.size {
+    request = ledger.line[position]
+    if not would_gain(request, item, ledger.items, timetable) { continue }
+    if is_urgent(request, timetable) { return (position, :club_meeting) }
+    if needs_van and nearby is none and place == :branch(request.branch) { nearby = position }
+  }
+
+  (try nearby, :nearby)
+}
+
+fn is_urgent(request: Request, timetable: Timetable) -> Bool {
+  request.promise is none
+    and request.seat is some(seat)
+    and seat.meets_at - timetable.now <= urgent_days * 24
+}
+
+fn describe(choice: Choice, ledger: Ledger, timetable: Timetable) -> Decision {
+  request = ledger.line[choice.position]
+  from = ledger.items[choice.item].place
+  passed = ledger.line[..choice.position].filter(
+    other => would_gain(other, choice.item, ledger.items, timetable)
+  )
+  Decision {
+    request,
+    item: choice.item,
+    from,
+    reason: choice.reason,
+    passed: passed.map(other => other.reader),
+    arrives: arrival(from, request.branch, timetable),
+    would_have_arrived: ledger.due_at(choice.position, timetable),
+  }
+}

@@ -1,0 +1,67 @@
+import ./examples { club_at, ledger_of, monday, passes, promised, reader_at }
+import ./ledger { PassLimit }
+import ./network { Branch }
+
+fn reasons(edit ledger: Ledger) -> List<Reason> {
+  settle(edit ledger, monday()).map(decision => decision.reason)
+}
+
+test "the first in line gets the copy that would reach them soonest" {
+  var ledger = ledger_of([:millbrook, :central, :saltmarsh], [reader_at(:highmoor)])
+  [decision] = settle(edit ledger, monday()) else panic("there's one reader")
+  expect (decision.item, decision.reason, decision.arrives) == (1, :in_turn, 13)
+}
+
+test "a nearby reader jumps the line to save a van trip" {
+  line = [reader_at(:highmoor), reader_at(:millbrook), reader_at(:saltmarsh), reader_at(:old_quay)]
+  var ledger = ledger_of([:saltmarsh], line)
+  expect reasons(edit ledger) == [:nearby]
+  expect promised(ledger) == [none, none, 0, none] and passes(ledger) == [1, 1, 0, 0]
+}
+
+test "at the limit, the copy takes the van after all" {
+  nearby = reader_at(:saltmarsh)
+  var ledger = ledger_of([:saltmarsh; 2], [reader_at(:highmoor), nearby, nearby], limit: 1)
+  expect reasons(edit ledger) == [:nearby, :limit_reached]
+  expect promised(ledger) == [1, 0, none]
+}
+
+test "nobody is passed over when an equally quick copy is to spare" {
+  var ledger = ledger_of([:saltmarsh, :old_quay], [reader_at(:highmoor), reader_at(:saltmarsh)])
+  expect reasons(edit ledger) == [:in_turn, :in_turn]
+  expect promised(ledger) == [1, 0] and passes(ledger) == [0, 0]
+}
+
+test "a closer copy replaces a farther one, which goes to the next in line" {
+  line = [reader_at(:fernhill), reader_at(:highmoor), reader_at(:old_quay)]
+  var ledger = ledger_of([:fernhill, :millbrook], line)
+  _ = settle(edit ledger, monday())
+  expect promised(ledger) == [0, 1, none]
+
+  _ = ledger.withdraw(0)
+  [swap, _] = settle(edit ledger, monday()) else panic("both readers get a copy")
+  expect promised(ledger) == [0, 1] and passes(ledger) == [0, 0]
+  expect (swap.arrives, swap.would_have_arrived) == (13, 7 * 24 + 13)
+}
+
+test "a club jumps the line only in its last week" {
+  meeting_day = each(6, 7)
+  var ledger = ledger_of([:central], [reader_at(:highmoor), club_at(:old_quay, meeting_day)])
+  expect reasons(edit ledger) == [if meeting_day == 6 { Reason.club_meeting } else { :in_turn }]
+}
+
+test "a nearby reader doesn't jump a club in its last week" {
+  var ledger = ledger_of([:central], [club_at(:old_quay, 3), reader_at(:central)])
+  expect reasons(edit ledger) == [:in_turn] and promised(ledger) == [0, none]
+}
+
+test "as many readers are served as there are copies" (
+  shelves: List<Branch>,
+  readers: List<Branch>,
+  limit: PassLimit,
+) {
+  var ledger = ledger_of(shelves, readers.map(reader_at), limit: limit)
+  _ = settle(edit ledger, monday())
+  expect promised(ledger).count(item => item is not none) == min(shelves.size, readers.size)
+  expect passes(ledger).all(count => count <= limit)
+}
