@@ -1,0 +1,20 @@
+// The titles that the county owns. Each has enough copies for a club of twelve.
+
+// `popularity` is how many readers ask for the title in a typical hundred days.
+pub table Title | label: Str   | author: Str         | copies: Int | popularity: Int | color: Literal {
+  emma          | "Emma"       | "Jane Austen"       | 18          | 68              | "#d9578b"
+  dracula       | "Dracula"    | "Bram Stoker"       | 16          | 62              | "#b5302f"
+  passing       | "Passing"    | "Nella Larsen"      | 15          | 56              | "#e07a24"
+  jane_eyre     | "Jane Eyre"  | "Charlotte Brontë"  | 16          | 54              | "#8a5bbf"
+  kidnapped     | "Kidnapped"  | "R. L. Stevenson"   | 14          | 44              | "#2f74c9"
+  my_antonia    | "My Ántonia" | "Willa Cather"      | 14          | 42              | "#bd9413"
+  cranford      | "Cranford"   | "Elizabeth Gaskell" | 14          | 38              | "#1c9c94"
+  moby_dick     | "Moby-Dick"  | "Herman Melville"   | 14          | 32              | "#46588c"
+  walden        | "Walden"     | "H. D. Thoreau"     | 14          | 28              | "#4f9140"
+  ulysses       | "Ulysses"    | "James Joyce"       | 15          | 24              | "#8c6a4f"
+}
+
+// Such as "Emma #3", for the third copy.
+pub fn Title.copy_name(self, item: Int) -> Text { "{@label} #{item + 1}" }
+
+expect Title.all.all(title => title.copies >= 12)

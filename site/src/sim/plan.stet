@@ -1,0 +1,49 @@
+// Everything that the circulation manager can change.
+import ../rules/calendar { Weekday }
+import ../rules/ledger { PassLimit }
+import ../rules/network { Route }
+import ../rules/timetable { Schedule }
+
+pub type PickupDays = Int where 1 <= it <= 14
+pub type GatheringDays = Int where 3 <= it <= 28
+
+pub data Plan {
+  schedule: Schedule,
+  // How long a copy stays on the pickup shelf before it goes to someone else.
+  pickup_days: PickupDays,
+  pass_limit: PassLimit,
+  // How long before its meeting a club joins the line.
+  gathering_days: GatheringDays,
+}
+
+// What the county has always done, which leaves room to do better.
+pub const usual_plan = Plan {
+  schedule: Schedule {
+    hill: [:monday, :thursday],
+    coast: [:monday, :tuesday],
+    vale: [:tuesday, :friday],
+  },
+  pickup_days: 10,
+  pass_limit: 2,
+  gathering_days: 18,
+}
+
+// Adds a day to a van's week, or takes it away. This is none if it would leave the van no days.
+pub fn Plan.toggled(self, route: Route, day: Weekday) -> Plan? {
+  was = @schedule.days(route)
+  days = Weekday.all.filter(other => was.has(other) != (other == day))
+  if days.is_empty() { return none }
+
+  var plan = copy self
+  plan.schedule.days(route) = days
+  plan
+}
+
+test "a van's days stay in order, and it can't lose its last one" {
+  more = usual_plan.toggled(:hill, :tuesday) else panic("a day can always be added")
+  expect more.schedule == Schedule { ..usual_plan.schedule, hill: [:monday, :tuesday, :thursday] }
+  expect more.toggled(:hill, :tuesday) == usual_plan
+
+  fewer = usual_plan.toggled(:vale, :friday) else panic("Tuesday is left")
+  expect fewer.toggled(:vale, :tuesday) is none
+}
