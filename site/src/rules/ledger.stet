@@ -46,8 +46,12 @@ pub fn Ledger.new(items: List<Item>, pass_limit: PassLimit) -> Ledger {
   Ledger { items, line: [], pass_limit }
 }
 
-// The position in line of whoever has been promised this copy.
-pub fn Ledger.holder(self, item: Int) -> Int? { @line.find_where(request => request.holds(item)) }
+// The request that this copy has been promised to.
+pub fn Ledger.holder(self, item: Int) -> read Request? {
+  @line.first_where(request => request.holds(item))
+}
+
+pub fn Ledger.destination(self, item: Int) -> Branch? { @holder(item)?.branch }
 
 pub fn Ledger.is_free(self, item: Int) -> Bool {
   @items[item].place is not :on_loan(_) and not @line.any(request => request.holds(item))

@@ -1,0 +1,79 @@
+// What readers do at the circulation desk: return copies, collect them, or fail to.
+import ../rules/calendar { Hour }
+import ../rules/ledger { Ledger }
+import ./events { Happening }
+import ./plan { PickupDays }
+
+// A reader who still has no copy promised after this long stops waiting.
+pub const days_of_patience = 60
+
+// A copy stays at whichever branch it's returned to.
+pub fn take_returns(edit ledger: Ledger, now: Hour, edit news: List<Happening>) {
+  for item in 0..ledger.items.size {
+    if ledger.items[item].place is :on_loan(loan) and loan.back_at <= now {
+      back_to = copy loan.back_to
+      news.push(:returned(item, loan))
+      ledger.check_in(item, back_to, now)
+    }
+  }
+}
+
+type Step = wait | collect(Int) | miss(Int) | give_up
+
+// Serves everyone but the clubs, whose copies wait for their meetings.
+pub fn serve_readers(
+  edit ledger: Ledger,
+  pickup_days: PickupDays,
+  now: Hour,
+  edit news: List<Happening>,
+) {
+  for position in reverse 0..ledger.line.size {
+    match next_step(ledger, position, pickup_days, now) {
+      :wait => continue
+      :collect(item) => {
+        news.push(:borrowed(item, ledger.line[position]))
+        ledger.lend(position, now)
+      }
+      :miss(item) => news.push(:uncollected(item, ledger.withdraw(position)))
+      :give_up => news.push(:gave_up(ledger.withdraw(position)))
+    }
+  }
+}
+
+fn next_step(ledger: Ledger, position: Int, pickup_days: PickupDays, now: Hour) -> Step {
+  request = ledger.line[position]
+  if request.seat is not none { return :wait }
+  promise = request.promise else {
+    return if now - request.asked_at >= days_of_patience * 24 { :give_up } else { :wait }
+  }
+
+  days_on_shelf = (now - (ledger.ready_since(position) else return :wait)) / 24
+  if request.habits.days_to_collect is some(days) and days <= days_on_shelf {
+    return :collect(promise.item)
+  }
+
+  if days_on_shelf >= pickup_days { :miss(promise.item) } else { :wait }
+}
+
+// The club takes the copies that have arrived, and does without the rest. Returns how many it took.
+pub fn hand_out_set(
+  edit ledger: Ledger,
+  set_id: Int,
+  now: Hour,
+  edit news: List<Happening>,
+) -> Int {
+  var copies = 0
+  for position in reverse 0..ledger.line.size {
+    request = ledger.line[position]
+    if request.seat?.set_id != set_id { continue }
+    if request.promise is some(promise) and ledger.ready_since(position) is not none {
+      news.push(:borrowed(promise.item, request))
+      ledger.lend(position, now)
+      copies += 1
+    } else {
+      _ = ledger.withdraw(position)
+    }
+  }
+
+  copies
+}

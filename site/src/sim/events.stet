@@ -1,0 +1,34 @@
+// What can happen to a title. The county reports these, and the log and the totals are made of
+// them.
+import ../rules/calendar { Hour }
+import ../rules/dispatch { Decision }
+import ../rules/network { Branch, Route }
+import ../rules/requests { Loan, Request }
+import ./catalog { Title }
+import ./clubs { Order }
+
+// The Int in a case that's about one copy is that copy's position.
+pub type Happening =
+  | asked(Request)
+  | promised(Decision)
+  | loaded(Int, Route, Branch)
+  | unloaded(Int, Branch)
+  | borrowed(Int, Request)
+  | returned(Int, Loan)
+  | uncollected(Int, Request)
+  | gave_up(Request)
+  | club_booked(Order)
+  | club_gathering(Order)
+  | club_met(Order, copies: Int)
+
+pub data Event { at: Hour, title: Title, what: Happening }
+
+// The copy that this is about, if it's about one.
+pub fn Event.item(self) -> Int? {
+  match @what {
+    :promised(decision) => decision.item
+    :loaded(item, _, _) | :unloaded(item, _) | :returned(item, _) => item
+    :borrowed(item, _) | :uncollected(item, _) => item
+    else => none
+  }
+}
