@@ -1,0 +1,176 @@
+// The whole library system, an hour at a time. Each change returns what happened.
+import ../rules/calendar { Day, Hour }
+import ../rules/dispatch
+import ../rules/ledger { Ledger }
+import ../rules/network { Branch }
+import ../rules/requests { Habits, Item, Request, Seat }
+import ../rules/timetable { Timetable }
+import ./catalog { Title }
+import ./clubs { ClubSet, Order }
+import ./desk
+import ./events { Event, Happening }
+import ./plan { Plan }
+import ./readers { Wish }
+import ./vans
+
+// A set is forgotten this many days after its meeting.
+const days_remembered = 35
+
+pub type County {
+  pub readonly plan: Plan,
+  pub readonly timetable: Timetable,
+  // There's one for each title, in the catalog's order.
+  ledgers: List<Ledger>,
+  // These are in the order of their meetings.
+  pub readonly sets: List<ClubSet> = [],
+  todays_wishes: List<Wish>,
+  next_id: Int = 0,
+}
+
+// On the first morning, the copies are dealt out among the branches and nobody is waiting.
+pub fn County.new(plan: Plan) -> County {
+  ledgers = Title.all.map(title => Ledger(dealt_out(title), plan.pass_limit))
+  County {
+    plan,
+    timetable: Timetable(plan.schedule, 0),
+    ledgers,
+    todays_wishes: readers.wishes_on(0),
+  }
+}
+
+fn dealt_out(title: Title) -> List<Item> {
+  List.filled_by(title.copies, item => {
+    Item { place: :branch(Branch.all[(item + 3 * Int(title)) % Branch.all.size]), since: 0 }
+  })
+}
+
+pub fn County.now(self) -> Hour { @timetable.now }
+
+pub fn County.today(self) -> Day { calendar.day_of(@now()) }
+
+pub fn County.ledger(self, title: Title) -> read Ledger { @ledgers[Int(title)] }
+
+// Moves on to the next hour at which the branches are open.
+pub fn County.advance(edit self) -> List<Event> {
+  @timetable.advance()
+  var events = List<Event>()
+  if calendar.hour_of_day(@now()) == calendar.opening_hour { events.append(@begin_day()) }
+  for title in Title.all { events.append(@run_hour(title)) }
+  events
+}
+
+fn County.begin_day(edit self) -> List<Event> {
+  today = @today()
+  @todays_wishes = readers.wishes_on(today)
+  @sets.retain(set => today - set.order.meeting_day <= days_remembered)
+  order = clubs.order_for(today + clubs.notice_days) else return []
+  @book_set(order)
+}
+
+fn County.run_hour(edit self, title: Title) -> List<Event> {
+  now = @now()
+  var news = List<Happening>()
+  edit ledger = @ledgers[Int(title)]
+  vans.make_calls(edit ledger, @timetable, edit news)
+  desk.take_returns(edit ledger, now, edit news)
+  desk.serve_readers(edit ledger, @plan.pickup_days, now, edit news)
+
+  for wish in @todays_wishes.filter(wish => wish.title == title and wish.at == now) {
+    news.push(:asked(@join(title, wish.reader, wish.branch, wish.habits)))
+  }
+
+  // A copy that was returned just now can still make a meeting, and a meeting frees any that
+  // didn't.
+  @settle(title, edit news)
+  if @hold_meetings(title, edit news) { @settle(title, edit news) }
+  @stamped(title, news)
+}
+
+fn County.join(
+  edit self,
+  title: Title,
+  reader: Str,
+  branch: Branch,
+  habits: Habits,
+  seat: Seat? = none,
+) -> Request {
+  request = Request { id: @new_id(), reader, branch, asked_at: @now(), habits, seat }
+  @ledgers[Int(title)].join(request)
+  request
+}
+
+fn County.new_id(edit self) -> Int {
+  @next_id += 1
+  @next_id
+}
+
+// Lines up any club whose time has come, and then hands out the free copies.
+fn County.settle(edit self, title: Title, edit news: List<Happening>) {
+  @start_gathering(title, edit news)
+  for decision in dispatch.settle(edit @ledgers[Int(title)], @timetable) {
+    news.push(:promised(decision))
+  }
+}
+
+fn County.stamped(self, title: Title, take news: List<Happening>) -> List<Event> {
+  news.map(what => Event { at: @now(), title, what })
+}
+
+fn County.start_gathering(edit self, title: Title, edit news: List<Happening>) {
+  for index in 0..@sets.size {
+    if @sets[index].order.title != title or @sets[index].stage != :booked { continue }
+    ClubSet { id, order, .. } = copy @sets[index]
+    if order.meeting_day - @today() > @plan.gathering_days { continue }
+
+    seat = Seat { set_id: id, meets_at: order.meets_at() }
+    for habits in readers.members_habits(order.meeting_day, order.branch, order.size) {
+      _ = @join(title, order.club, order.branch, habits, seat: seat)
+    }
+
+    @sets[index].stage = :gathering
+    news.push(:club_gathering(order))
+  }
+}
+
+// Returns whether any club met.
+fn County.hold_meetings(edit self, title: Title, edit news: List<Happening>) -> Bool {
+  now = @now()
+  var has_met = false
+  for edit set in @sets {
+    if set.order.title != title or set.stage != :gathering or set.order.meets_at() > now {
+      continue
+    }
+
+    copies = desk.hand_out_set(edit @ledgers[Int(title)], set.id, now, edit news)
+    set.stage = :met(copies)
+    news.push(:club_met(set.order, copies))
+    has_met = true
+  }
+
+  has_met
+}
+
+pub fn County.book_set(edit self, order: Order) -> List<Event> {
+  require order.meeting_day > @today()
+
+  position = @sets.partition_point(set => set.order.meeting_day <= order.meeting_day)
+  @sets.insert(position, ClubSet { id: @new_id(), order })
+  var news: List<Happening> = [:club_booked(order)]
+  @settle(order.title, edit news)
+  @stamped(order.title, news)
+}
+
+// A new plan applies at once, to the requests that are already in line as well.
+pub fn County.adopt(edit self, plan: Plan) -> List<Event> {
+  @plan = plan
+  @timetable.reschedule(plan.schedule)
+  var events = List<Event>()
+  for title in Title.all {
+    var news = List<Happening>()
+    @ledgers[Int(title)].set_pass_limit(plan.pass_limit)
+    @settle(title, edit news)
+    events.append(@stamped(title, news))
+  }
+
+  events
+}

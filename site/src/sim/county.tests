@@ -1,0 +1,118 @@
+import ../rules/calendar { Weekday }
+import ../rules/ledger { PassLimit }
+import ../rules/network { Route }
+import ../rules/requests { Place }
+import ./plan { GatheringDays, PickupDays, usual_plan }
+
+fn run_until(edit county: County, day: Day) -> List<Event> {
+  var events = List<Event>()
+  while county.today() < day { events.append(county.advance()) }
+  events
+}
+
+type Change = toggle(Route, Weekday) | pickup(PickupDays) | limit(PassLimit) | gather(GatheringDays)
+
+fn changed(plan: Plan, change: Change) -> Plan {
+  match change {
+    :toggle(route, day) => plan.toggled(route, day) else plan
+    :pickup(pickup_days) => Plan { ..plan, pickup_days }
+    :limit(pass_limit) => Plan { ..plan, pass_limit }
+    :gather(gathering_days) => Plan { ..plan, gathering_days }
+  }
+}
+
+// Follows every copy by the events alone, and checks that each move starts where the last ended.
+fn follow(edit places: List<List<Place>>, events: [Event]) {
+  for event in events {
+    edit place = places[Int(event.title)][event.item() else continue]
+    match event.what {
+      :loaded(_, route, branch) => {
+        expect place == :branch(branch) and route.stops.has(branch)
+        place = :van(route)
+      }
+      :unloaded(_, branch) => {
+        expect place is :van(route) and route.stops.has(branch)
+        place = :branch(branch)
+      }
+      :borrowed(_, request) => {
+        expect place == :branch(request.branch)
+        place = :on_loan(requests.Loan {
+          reader: request.reader,
+          from: request.branch,
+          back_at: event.at + 24 * request.habits.days_to_read,
+          back_to: request.habits.returns_to,
+        })
+      }
+      :returned(_, loan) => {
+        expect place == :on_loan(loan) and event.at == loan.back_at
+        place = :branch(loan.back_to)
+      }
+      else => continue
+    }
+  }
+}
+
+fn places_in(county: County) -> List<List<Place>> {
+  county.ledgers.map(ledger => ledger.items.map(item => item.place))
+}
+
+test "no copy jumps from place to place or spends a night in a van, however the plan is changed" (
+  changes: [Change; 6],
+) {
+  set_time_limit(120s)
+  var county = County(usual_plan)
+  var places = places_in(county)
+  for change in changes {
+    // This isn't a whole number of days, so changes come while the vans are out too.
+    for _ in 0..33 {
+      follow(edit places, county.advance())
+      if calendar.hour_of_day(county.now()) == calendar.closing_hour {
+        expect not places.flatten().any(place => place is :van(_))
+      }
+    }
+
+    follow(edit places, county.adopt(changed(county.plan, change)))
+  }
+
+  expect places == places_in(county)
+}
+
+// This counts from the events, and doesn't trust the ledger's own tally.
+test "no reader sees more later requests served first than the limit allows" {
+  set_time_limit(120s)
+  pass_limit = each(0, 1, 3)
+  var county = County(Plan { ..usual_plan, pass_limit })
+  var overtaken = Map<(Title, Int), Int>(), worst = 0
+  for event in run_until(edit county, 120) {
+    match event.what {
+      :asked(request) => overtaken[(event.title, request.id)] = 0
+      :gave_up(request) => _ = overtaken.swap_remove((event.title, request.id))
+      :promised(decision) if decision.request.promise is none => {
+        _ = overtaken.swap_remove((event.title, decision.request.id))
+        for key in overtaken.keys() {
+          if key.0 != event.title or key.1 > decision.request.id { continue }
+          overtaken.get_or_insert(key, 0) += 1
+          worst = max(worst, overtaken.get_or_insert(key, 0))
+        }
+      }
+      else => continue
+    }
+  }
+
+  expect worst == pass_limit
+}
+
+test "a club joins the line when the plan says, and takes its set at the meeting" {
+  var county = County(Plan { ..usual_plan, gathering_days: 12 })
+  order = Order { club: "Owls", title: :ulysses, branch: :old_quay, size: 5, meeting_day: 15 }
+  _ = county.book_set(order)
+  events = run_until(edit county, 16)
+
+  expect events.filter(event => event.what == :club_gathering(order)).map(event => event.at)
+    == [3 * 24 + 8]
+  expect events.filter(event => event.what == :club_met(order, 5)).map(event => event.at)
+    == [15 * 24 + 17]
+  ledger = county.ledger(:ulysses)
+  expect ledger.items.count(item => item.place is :on_loan(loan) and loan.reader == "Owls") == 5
+  expect not ledger.line.any(request => request.reader == "Owls")
+}
