@@ -1,0 +1,46 @@
+import ../rules/dispatch
+import ../rules/examples { club_at, ledger_of, monday, reader_at }
+import ./clubs { Order }
+import ./events { Happening }
+import ./plan { usual_plan }
+
+test "each copy's status follows from its place and its promise" {
+  line = [
+    reader_at(:central), club_at(:central, 9), reader_at(:central), reader_at(:fernhill),
+    reader_at(:highmoor),
+  ]
+  var ledger = ledger_of([:central; 6], line)
+  _ = dispatch.settle(edit ledger, monday())
+  ledger.lend(2, 8)
+  ledger.load(3, :hill, 9)
+  expect List.filled_by(6, item => status_of(ledger, item))
+    == [:pickup_shelf, :club_shelf, :being_read, :on_van, :awaiting_van, :open_shelf]
+}
+
+test "every hour of every copy is counted once, nights included" {
+  var county = County(usual_plan), tally = Tally {}
+  while county.today() < 30 { _ = tally.watch_hour(edit county) }
+  expect tally.hours.sum() == 150 * 30 * 24
+  expect Status.all.all(status => tally.hours_in(status) > 0)
+}
+
+test "the figures come out as they do by hand" {
+  (reader, member) = (reader_at(:central), club_at(:central, 9))
+  order = Order { club: "Owls", title: :emma, branch: :central, size: 3, meeting_day: 9 }
+  news: List<Happening> = [
+    :borrowed(0, reader), :borrowed(1, reader), :borrowed(2, reader), :borrowed(3, member),
+    :uncollected(4, reader), :gave_up(reader), :loaded(0, :hill, :central), :unloaded(0, :fernhill),
+    :club_met(order, 3), :club_met(order, 2),
+  ]
+  var tally = Tally { hours: [48, 24, 96, 72, 240, 480] }
+  for what in news { tally.count(Event { at: 60, title: :emma, what }) }
+
+  // Adding a tally to itself changes none of its averages.
+  for sum in [tally, total([tally, tally])] {
+    expect (sum.unread_days(), sum.days_per_loan(:pickup_shelf)) == (2.5, 1.0)
+    expect (sum.days_waited(), sum.percent_unserved(), sum.rides_per_loan()) == (2.5, 40.0, 0.25)
+    expect sum.share(:being_read) == 0.5 and sum.sets_met == 2 * sum.sets_complete
+  }
+
+  expect Tally {}.unread_days() == 0.0
+}

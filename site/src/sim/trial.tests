@@ -1,0 +1,36 @@
+import ../rules/calendar { Weekday }
+import ../rules/timetable { Schedule }
+import ./plan { usual_plan }
+
+const days = 140
+
+test "a year has 48 club meetings, and gives the same result each time" {
+  expect run(usual_plan).sets_met == 48 and run(usual_plan) == run(usual_plan)
+}
+
+test "daily vans cut the wait for a van by more than half" {
+  week = Weekday.all.list()
+  daily = run(
+    Plan { ..usual_plan, schedule: Schedule { hill: week, coast: week, vale: week } },
+    days: days,
+  )
+  expect daily.days_per_loan(:awaiting_van)
+    < run(usual_plan, days: days).days_per_loan(:awaiting_van) / 2.0
+}
+
+test "a short pickup period turns more readers away" {
+  short = run(Plan { ..usual_plan, pickup_days: 2 }, days: days)
+  expect short.uncollected > 2 * run(usual_plan, days: days).uncollected
+}
+
+test "letting nearby readers jump saves van rides" {
+  strict = run(Plan { ..usual_plan, pass_limit: 0 }, days: days)
+  expect strict.rides_per_loan()
+    > run(Plan { ..usual_plan, pass_limit: 4 }, days: days).rides_per_loan()
+}
+
+test "gathering early completes more sets, and leaves copies unread for longer" {
+  early = run(Plan { ..usual_plan, gathering_days: 28 }, days: days)
+  late = run(Plan { ..usual_plan, gathering_days: 5 }, days: days)
+  expect early.sets_complete > late.sets_complete and early.unread_days() > late.unread_days()
+}
