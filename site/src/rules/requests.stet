@@ -18,6 +18,8 @@ pub data Promise { item: Int, made_at: Hour }
 pub data Habits {
   // This is none for someone who never comes.
   days_to_collect: Int?,
+  // Whether they'll come on the last day, if the pickup period is shorter than they'd like.
+  minds_deadline: Bool = false,
   days_to_read: Int,
   returns_to: Branch,
 }

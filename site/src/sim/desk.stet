@@ -48,11 +48,10 @@ fn next_step(ledger: Ledger, position: Int, pickup_days: PickupDays, now: Hour) 
   }
 
   days_on_shelf = (now - (ledger.ready_since(position) else return :wait)) / 24
-  if request.habits.days_to_collect is some(days) and days <= days_on_shelf {
-    return :collect(promise.item)
-  }
-
-  if days_on_shelf >= pickup_days { :miss(promise.item) } else { :wait }
+  is_last_day = days_on_shelf >= pickup_days
+  has_come = request.habits.days_to_collect is some(days)
+    and (days <= days_on_shelf or (is_last_day and request.habits.minds_deadline))
+  if has_come { :collect(promise.item) } else if is_last_day { :miss(promise.item) } else { :wait }
 }
 
 // The club takes the copies that have arrived, and does without the rest. Returns how many it took.

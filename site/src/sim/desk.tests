@@ -3,9 +3,9 @@ import ../rules/examples { club_at, ledger_of, monday, reader_at }
 import ../rules/requests { Habits, Request }
 
 // The copy goes on the pickup shelf at hour 8.
-fn waiting_for(days_to_collect: Int?) -> Ledger {
+fn waiting_for(days_to_collect: Int?, minds_deadline: Bool = false) -> Ledger {
   reader = reader_at(:central)
-  habits = Habits { ..reader.habits, days_to_collect }
+  habits = Habits { ..reader.habits, days_to_collect, minds_deadline }
   var ledger = ledger_of([:central], [Request { ..reader, habits }])
   _ = dispatch.settle(edit ledger, monday())
   ledger
@@ -16,6 +16,12 @@ test "a reader who comes on the last day of the pickup period gets the copy, and
   expect next_step(waiting_for(3), 0, 3, 8 + 72) == :collect(0)
   expect next_step(waiting_for(4), 0, 3, 8 + 71) == :wait
   expect next_step(waiting_for(4), 0, 3, 8 + 72) == :miss(0)
+}
+
+test "a reader who minds the deadline comes on the last day, unless they were never coming" {
+  expect next_step(waiting_for(9, minds_deadline: true), 0, 3, 8 + 71) == :wait
+  expect next_step(waiting_for(9, minds_deadline: true), 0, 3, 8 + 72) == :collect(0)
+  expect next_step(waiting_for(none, minds_deadline: true), 0, 3, 8 + 72) == :miss(0)
 }
 
 test "an uncollected copy is free again" {

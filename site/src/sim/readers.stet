@@ -19,8 +19,9 @@ const last_names: List<Text> = [
   "Young",
 ]
 
-// Out of a hundred readers, how many come on each day after their copy is ready. Six never do.
-const collection_days = [24, 19, 14, 10, 8, 6, 5, 2, 2, 1, 1, 1, 0, 1]
+// Out of a hundred readers, how many would like to come on each day after their copy is ready. Six
+// never come.
+const collection_days = [18, 15, 12, 10, 8, 7, 6, 4, 4, 3, 2, 2, 2, 1]
 
 pub data Wish { at: Hour, title: Title, reader: Text, branch: Branch, habits: Habits }
 
@@ -45,10 +46,12 @@ fn pick(edit rng: Rng, names: [Text]) -> Text { names[rng.below(names.size)] }
 // Central is twice as busy as any other branch.
 fn any_branch(edit rng: Rng) -> Branch { Branch.all[max(0, rng.below(Branch.all.size + 1) - 1)] }
 
-// One reader in three drops the book at whichever branch they happen to pass.
+// Three readers in four mind the deadline, and one in three drops the book at whichever branch they
+// happen to pass.
 fn any_habits(edit rng: Rng, home: Branch) -> Habits {
   Habits {
     days_to_collect: days_to_collect(rng.below(100)),
+    minds_deadline: rng.below(4) > 0,
     days_to_read: 6 + rng.below(16),
     returns_to: if rng.below(3) == 0 { any_branch(edit rng) } else { home },
   }
@@ -70,7 +73,7 @@ pub fn members_habits(meeting_day: Day, home: Branch, size: Int) -> List<Habits>
   List.filled_by(size, _ => any_habits(edit rng, home))
 }
 
-expect [0, 23, 24, 92, 93, 94].map(days_to_collect) == [1, 1, 2, 12, 14, none]
+expect [0, 17, 18, 92, 93, 94].map(days_to_collect) == [1, 1, 2, 13, 14, none]
 
 test "over a long time, each title is asked for about as often as its popularity says" {
   var asked = List.filled(Title.all.size, 0)
