@@ -1,0 +1,29 @@
+// The state of the page: the running county, and the clock that drives it.
+import ./sim/plan { usual_plan }
+import ./sim/session { Session }
+
+pub table Speed | label: Str | time_per_hour: Duration {
+  slow          | "Slow"     | 1200ms
+  steady        | "Steady"   | 500ms
+  fast          | "Fast"     | 120ms
+}
+
+pub var session = Session(usual_plan)
+pub var is_running = true
+pub var speed = Speed.steady
+
+task run_clock {
+  run while @is_running
+  restart on @speed
+
+  loop {
+    await sleep(@speed.time_per_hour)
+    @session.advance()
+  }
+}
+
+pub fn toggle_clock() { @is_running = not @is_running }
+
+pub fn set_speed(chosen: Speed) { @speed = chosen }
+
+pub fn skip_days(days: Int) { @session.skip_days(days) }

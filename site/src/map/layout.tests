@@ -1,0 +1,35 @@
+import ../sim/plan { usual_plan }
+import ../sim/session { Session }
+
+test "every copy is drawn once, on the map, and never on top of another" {
+  var session = Session(usual_plan)
+  for _ in 0..300 {
+    session.advance()
+    drawn = spots(session.county)
+    expect drawn.size == 150 and Set.of(drawn.map(spot => spot.id)).size == 150
+    expect Set.of(drawn.map(spot => "{spot.at.x.to_fixed(0)} {spot.at.y.to_fixed(0)}")).size == 150
+    expect drawn.all(spot => 0.0 < spot.at.x < F64(width) and 0.0 < spot.at.y < F64(height))
+  }
+}
+
+test "a van is drawn beside the branch that it's calling at" {
+  route = each(Route.all)
+  var timetable = Timetable(usual_plan.schedule, 0), calls = 0
+  for _ in 0..70 {
+    timetable.advance()
+    stop = timetable.calling_at(route) else continue
+    at = van(route, timetable).at
+    nearest = Branch.all.min_by(branch => (site(branch).x - at.x).hypot(site(branch).y - at.y))
+    expect nearest == route.stops[stop]
+    calls += 1
+  }
+
+  expect calls == 10
+}
+
+test "a crowded rack keeps its copies inside it" {
+  (status, count) = (each(Status.all), each(1, 9, 17, 40))
+  for index in 0..count {
+    expect rack(status).left < slot(status, index, count).x < rack(status).left + rack(status).width
+  }
+}

@@ -1,0 +1,59 @@
+// The county that the manager is watching, with a record of its recent past.
+import ../rules/calendar { Day }
+import ./county { County }
+import ./events { Event }
+import ./plan { Plan }
+import ./tally { Tally }
+import ./trial
+
+pub const days_kept = 63
+
+pub data Entry { key id: Int, event: Event }
+
+// A day runs from one opening time to the next.
+pub data DayRecord { key day: Day, tally: Tally }
+
+pub type Session {
+  pub readonly county: County,
+  // These two are oldest first, and go back `days_kept` days.
+  pub readonly log: List<Entry> = [],
+  pub readonly days: List<DayRecord> = [],
+  so_far_today: Tally = Tally {},
+}
+
+// The county has already been running for some weeks, so that there's something to see.
+pub fn Session.new(plan: Plan) -> Session {
+  var session = Session { county: County(plan) }
+  session.skip_days(trial.settling_days)
+  session
+}
+
+pub fn Session.advance(edit self) {
+  day = @county.today()
+  @note(@so_far_today.watch_hour(edit @county))
+  if @county.today() == day { return }
+
+  @days.push(DayRecord { day, tally: replace(edit @so_far_today, Tally {}) })
+  oldest = @county.today() - days_kept
+  @days.retain(record => record.day >= oldest)
+  @log.remove_range(0, @log.partition_point(entry => calendar.day_of(entry.event.at) < oldest))
+}
+
+// Runs on to the same hour of a later day.
+pub fn Session.skip_days(edit self, days: Int) {
+  until = @county.now() + 24 * days
+  while @county.now() < until { @advance() }
+}
+
+fn Session.note(edit self, take events: List<Event>) {
+  for event in take events { @log.push(Entry { id: (@log.last()?.id else 0) + 1, event }) }
+}
+
+test "a session opens on January 4, and keeps only its last nine weeks" {
+  var session = Session(plan.usual_plan)
+  expect calendar.date_text(session.county.today()) == "Mon, Jan 4"
+  session.skip_days(10)
+  expect session.days.size == 63 and session.days[0].day == 10
+  expect session.days.all(record => record.tally.hours.sum() == 150 * 24)
+  expect calendar.day_of(session.log[0].event.at) == 10
+}
