@@ -44,3 +44,6 @@ html, body { background: var(--desk); }
 
 .sheet { min-width: 0; border: 1px solid var(--border); border-radius: 12px; background: var(--card); }
 .county { overflow: hidden; }
+
+.console { display: grid; grid-template-columns: minmax(0, 1fr) 24.5rem; gap: 1rem; }
+.side-panel { padding: 1rem; }

@@ -1,4 +1,6 @@
 import icons { Icon }
+import widgets/toasts
+import ./panels/plan_panel { PlanPanel }
 import ./clock_bar { ClockBar }
 import ./map/county_map { CountyMap }
 
@@ -9,7 +11,11 @@ view Page() {
       <ClockBar/>
     </header>
     <main>
-      <section class="sheet county" aria-label="The county"><CountyMap/></section>
+      <div class="console">
+        <section class="sheet county" aria-label="The county"><CountyMap/></section>
+        <aside class="sheet side-panel"><PlanPanel/></aside>
+      </div>
     </main>
+    <toasts.ToastList/>
   </div>
 }

@@ -1,5 +1,6 @@
 // The state of the page: the running county, and the clock that drives it.
-import ./sim/plan { usual_plan }
+import storage
+import ./sim/plan { Plan, usual_plan }
 import ./sim/session { Session }
 
 pub table Speed | label: Str | time_per_hour: Duration {
@@ -8,9 +9,14 @@ pub table Speed | label: Str | time_per_hour: Duration {
   fast          | "Fast"     | 120ms
 }
 
-pub var session = Session(usual_plan)
+// The plan outlasts a reload, and the county starts over with it.
+live saved_plan = storage.slot("plan", usual_plan)
+
+pub var session = Session(@saved_plan.value)
 pub var is_running = true
 pub var speed = Speed.steady
+
+pub live plan = @session.county.plan
 
 task run_clock {
   run while @is_running
@@ -27,3 +33,8 @@ pub fn toggle_clock() { @is_running = not @is_running }
 pub fn set_speed(chosen: Speed) { @speed = chosen }
 
 pub fn skip_days(days: Int) { @session.skip_days(days) }
+
+pub fn adopt(chosen: Plan) {
+  @session.adopt(chosen)
+  @saved_plan.set(chosen)
+}

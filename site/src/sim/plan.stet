@@ -1,4 +1,5 @@
 // Everything that the circulation manager can change.
+import json { Json }
 import ../rules/calendar { Weekday }
 import ../rules/ledger { PassLimit }
 import ../rules/network { Route }
@@ -15,6 +16,8 @@ pub data Plan {
   // How long before its meeting a club joins the line.
   gathering_days: GatheringDays,
 }
+
+pub Plan is Json
 
 // What the county has always done, which leaves room to do better.
 pub const usual_plan = Plan {

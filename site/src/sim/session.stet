@@ -45,6 +45,8 @@ pub fn Session.skip_days(edit self, days: Int) {
   while @county.now() < until { @advance() }
 }
 
+pub fn Session.adopt(edit self, plan: Plan) { @note(@county.adopt(plan)) }
+
 fn Session.note(edit self, take events: List<Event>) {
   for event in take events { @log.push(Entry { id: (@log.last()?.id else 0) + 1, event }) }
 }

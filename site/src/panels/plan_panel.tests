@@ -1,0 +1,45 @@
+import test_tabs { css, open_tab, wait }
+
+with test_tabs
+
+test "a van runs on the days that are chosen for it" {
+  tab = open_tab("/")
+  expect tab.texts(css(".route-vale [aria-pressed=true]")) == ["Tu", "Fr"]
+  expect tab.count(css(".van.route-vale.parked")) == 1
+  tab.click("Vale van on Monday")
+  tab.click("Vale van on Tuesday")
+  expect tab.texts(css(".route-vale [aria-pressed=true]")) == ["Mo", "Fr"]
+  expect tab.count(css(".van.route-vale.parked")) == 0
+  tab.click("Skip a day")
+  expect tab.count(css(".van.route-vale.parked")) == 1
+}
+
+test "a van's last day can't be taken away" {
+  tab = open_tab("/")
+  tab.click("Hill van on Monday")
+  tab.click("Hill van on Thursday")
+  expect tab.texts(css(".route-hill [aria-pressed=true]")) == ["Th"]
+  expect tab.is_visible("The Hill van needs at least one day. Add another day first.")
+}
+
+test "the plan is kept after a reload, until it's put back" {
+  tab = open_tab("/")
+  expect tab.is_disabled("Back to the usual plan")
+  tab.type("Pickup period", "1")
+  tab.type("A reader may be passed over", "0")
+  tab.type("Start gathering club sets", "28")
+  tab.reload()
+  expect tab.texts(css(".slider strong")) == ["1 day", "never", "28 days ahead"]
+  tab.click("Back to the usual plan")
+  expect tab.texts(css(".slider strong")) == ["10 days", "twice", "18 days ahead"]
+}
+
+test "a saved plan that would strand a branch is ignored" {
+  tab = open_tab("/")
+  tab.click("Hill van on Monday")
+  saved = tab.stored(:local, "plan") else panic("the plan was just saved")
+  expect saved.contains(`["thursday"]`)
+  tab.store(:local, "plan", saved.replace(`["thursday"]`, "[]"))
+  tab.reload()
+  expect tab.is_disabled("Back to the usual plan")
+}
