@@ -17,10 +17,10 @@ html, body { background: var(--desk); }
 .route-coast { --route: light-dark(#27708f, #7dbbd8); }
 .route-vale { --route: light-dark(#4c7838, #9bc586); }
 
-.status-awaiting_van { --status: light-dark(#d65f45, #e57b63); }
+.status-awaiting_van { --status: #e57b63; }
 .status-on_van { --status: light-dark(#8c3020, #f5c0b2); }
 .status-pickup_shelf { --status: light-dark(#eab03c, #dba638); }
-.status-club_shelf { --status: light-dark(#5d78c4, #8299dc); }
+.status-club_shelf { --status: #8299dc; }
 .status-open_shelf { --status: light-dark(#c4baa2, #7d7767); }
 .status-being_read { --status: light-dark(#93ba80, #54805a); }
 

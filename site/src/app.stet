@@ -1,6 +1,9 @@
 import icons { Icon }
 import widgets/toasts
+import widgets/tooltips
+import ./panels/forecast_panel { ForecastPanel }
 import ./panels/plan_panel { PlanPanel }
+import ./map/map_key { MapKey }
 import ./clock_bar { ClockBar }
 import ./map/county_map { CountyMap }
 
@@ -12,10 +15,11 @@ view Page() {
     </header>
     <main>
       <div class="console">
-        <section class="sheet county" aria-label="The county"><CountyMap/></section>
-        <aside class="sheet side-panel"><PlanPanel/></aside>
+        <section class="sheet county" aria-label="The county"><CountyMap/><MapKey/></section>
+        <aside class="sheet side-panel"><PlanPanel/><ForecastPanel/></aside>
       </div>
     </main>
     <toasts.ToastList/>
+    <tooltips.Tooltips/>
   </div>
 }

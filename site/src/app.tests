@@ -1,4 +1,5 @@
 import test_tabs { css, open_tab, wait }
+import ./sim/status { Status }
 
 with test_tabs
 
@@ -23,4 +24,12 @@ test "skipping keeps the hour, and every copy stays on the map" {
   tab.click("Skip a week")
   expect tab.texts(css(".now > *")) == ["Tue, Jan 12", "8 am"]
   expect tab.count(css(".map .book")) == 150
+}
+
+test "the key counts what the map draws, and it adds up to every copy" {
+  tab = open_tab("/")
+  wait(1600ms)
+  counts = tab.texts(css(".key strong")).map(text => text.to_int() else panic("it's a number"))
+  expect counts.sum() == 150 and counts.all(count => count > 0)
+  expect counts == Status.all.map(status => tab.count(css(".book.is-{status.name}")))
 }

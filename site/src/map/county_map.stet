@@ -79,7 +79,7 @@ view Vehicle(route: Route, van: Van) {
 }
 
 view Book(spot: Spot) {
-  <g class="book moving" style.translate="{spot.at.x}px {spot.at.y}px">
+  <g class="book moving is-{spot.status.name}" style.translate="{spot.at.x}px {spot.at.y}px">
     if spot.status == :being_read {
       <path fill={spot.title.color} d="M-8 -10H8V0L0 1.5L-8 0Z"/>
       <path class="pages" d="M-0.4 -1L-6 -2.4V-11.5L-0.4 -9.6ZM0.4 -1L6 -2.4V-11.5L0.4 -9.6Z"/>

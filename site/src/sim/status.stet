@@ -22,3 +22,8 @@ pub fn status_of(ledger: Ledger, item: Int) -> Status {
     }
   }
 }
+
+// How many of the title's copies have this status.
+pub fn count(ledger: Ledger, status: Status) -> Int {
+  List.filled_by(ledger.items.size, item => status_of(ledger, item)).count(it => it == status)
+}

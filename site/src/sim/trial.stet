@@ -8,6 +8,8 @@ pub const settling_days = 63
 
 pub const trial_days = 364
 
+pub data Outcome { plan: Plan, tally: Tally }
+
 pub fn run(plan: Plan, days: Int = trial_days) -> Tally {
   var county = County(plan), tally = Tally {}
   while county.today() < settling_days { _ = county.advance() }

@@ -1,0 +1,48 @@
+import test_tabs { css, open_tab, wait }
+import ../sim/plan { Plan }
+import ../sim/trial
+
+with test_tabs
+
+test "the forecast follows the last of several quick changes" {
+  set_time_limit(120s)
+  tab = open_tab("/")
+  tab.click("Pause")
+  expect tab.count(css(".change")) == 0
+  tab.type("Pickup period", "6")
+  wait(155ms)
+  tab.type("Pickup period", "3")
+  expect tab.is_visible("Working it out…")
+  wait(1s)
+
+  year = trial.run(Plan { ..usual_plan, pickup_days: 3 })
+  loans = F64(year.reader_loans + year.club_loans)
+  held_up = year.hours[..4].map(hours => F64(hours) / 24.0 / loans)
+  missed = F64(year.uncollected + year.gave_up)
+  expect tab.texts(css(".figure .amount")) == [
+    "{held_up.sum().to_fixed(1)} days",
+    "{(F64(year.hours_waited) / 24.0 / F64(year.reader_loans)).to_fixed(1)} days",
+    "{(100.0 * missed / (missed + F64(year.reader_loans))).to_fixed(1)}%",
+    "{year.sets_complete} of 48",
+    (F64(year.van_rides) / loans).to_fixed(2),
+    "6",
+  ]
+  expect tab.attribute(css(`[aria-label="Yours, by cause"] .status-pickup_shelf`), "aria-label")
+    == "On a pickup shelf: {held_up[2].to_fixed(1)} days"
+  expect tab.count(css(".figure-unread .better")) == 1
+    and tab.count(css(".figure-unserved .worse")) == 1
+  expect tab.is_visible("against the usual plan")
+}
+
+test "an extra van day shows as a cost, and going back clears the comparison" {
+  set_time_limit(120s)
+  tab = open_tab("/")
+  tab.click("Pause")
+  tab.click("Coast van on Friday")
+  wait(1s)
+  expect tab.texts(css(".figure-runs dd")) == ["7", "+1"]
+    and tab.count(css(".figure-runs .worse")) == 1
+  tab.click("Back to the usual plan")
+  wait(1s)
+  expect tab.texts(css(".figure-runs dd")) == ["6"]
+}
