@@ -46,4 +46,9 @@ html, body { background: var(--desk); }
 .county { overflow: hidden; }
 
 .console { display: grid; grid-template-columns: minmax(0, 1fr) 24.5rem; gap: 1rem; }
-.side-panel { padding: 1rem; }
+
+/* The map sets the height of the row, and a long panel scrolls inside it. */
+.side-panel { display: flex; flex-direction: column; min-height: 42rem; contain: size; }
+.side-panel [role="tablist"] { flex: none; margin: 0; padding: 0.25rem 1rem 0; }
+.side-panel [role="tabpanel"] { flex: 1; margin: 0; padding: 0.9rem 1rem; overflow-y: auto; }
+.side-panel h2 { margin: 0; font-size: 1.15rem; }

@@ -1,7 +1,11 @@
 import icons { Icon }
+import widgets/tabs
 import widgets/toasts
 import widgets/tooltips
+import ./focus { Panel }
+import ./map/title_shelf { TitleShelf }
 import ./panels/forecast_panel { ForecastPanel }
+import ./panels/line_panel { LinePanel }
 import ./panels/plan_panel { PlanPanel }
 import ./map/map_key { MapKey }
 import ./clock_bar { ClockBar }
@@ -15,11 +19,36 @@ view Page() {
     </header>
     <main>
       <div class="console">
-        <section class="sheet county" aria-label="The county"><CountyMap/><MapKey/></section>
-        <aside class="sheet side-panel"><PlanPanel/><ForecastPanel/></aside>
+        <section class="sheet county" aria-label="The county">
+          <CountyMap/><MapKey/><TitleShelf/>
+        </section>
+        <SidePanel/>
       </div>
     </main>
     <toasts.ToastList/>
     <tooltips.Tooltips/>
   </div>
+}
+
+view SidePanel() {
+  <aside class="sheet side-panel">
+    <tabs.Tabs
+      id="panels"
+      aria-label="Console"
+      items={Panel.all}
+      selected={focus.panel}
+      on.select={focus.open(value)}
+    >
+      view label(panel) { {panel.label} }
+    </tabs.Tabs>
+    <tabs.Panel id="panels">
+      match focus.panel {
+        :plan => {
+          <PlanPanel/>
+          <ForecastPanel/>
+        }
+        :line => <LinePanel title={focus.title}/>
+      }
+    </tabs.Panel>
+  </aside>
 }

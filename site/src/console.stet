@@ -1,5 +1,7 @@
 // The state of the page: the running county, and the clock that drives it.
 import storage
+import ./rules/network { Branch }
+import ./sim/catalog { Title }
 import ./sim/plan { Plan, usual_plan }
 import ./sim/session { Session }
 
@@ -38,3 +40,9 @@ pub fn adopt(chosen: Plan) {
   @session.adopt(chosen)
   @saved_plan.set(chosen)
 }
+
+pub fn request(title: Title, reader: Str, branch: Branch) {
+  @session.request(title, reader, branch)
+}
+
+pub fn cancel_request(title: Title, id: Int) { @session.cancel_request(title, id) }

@@ -1,6 +1,5 @@
 .forecast { margin-top: 0.75rem; padding-top: 0.75rem; border-top: 1px solid var(--border); }
 header { display: flex; align-items: baseline; justify-content: space-between; gap: 0.5rem; }
-h2 { margin: 0; font-size: 1.15rem; }
 
 dl { display: block; margin: 0.25rem 0 0; transition: opacity 150ms; }
 .stale dl { opacity: 0.45; }

@@ -150,6 +150,22 @@ fn County.hold_meetings(edit self, title: Title, edit news: List<Happening>) -> 
   has_met
 }
 
+// Adds a reader of the manager's own, who collects in two days and reads for two weeks.
+pub fn County.request(edit self, title: Title, reader: Str, branch: Branch) -> List<Event> {
+  habits = Habits { days_to_collect: 2, minds_deadline: true, days_to_read: 14, returns_to: branch }
+  var news: List<Happening> = [:asked(@join(title, reader, branch, habits))]
+  @settle(title, edit news)
+  @stamped(title, news)
+}
+
+// This does nothing if the request has already ended.
+pub fn County.cancel_request(edit self, title: Title, id: Int) -> List<Event> {
+  position = @ledger(title).line.find_where(it => it.id == id and it.seat is none) else return []
+  var news: List<Happening> = [:canceled(@ledgers[Int(title)].withdraw(position))]
+  @settle(title, edit news)
+  @stamped(title, news)
+}
+
 pub fn County.book_set(edit self, order: Order) -> List<Event> {
   require order.meeting_day > @today()
 

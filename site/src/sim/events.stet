@@ -17,6 +17,7 @@ pub type Happening =
   | returned(Int, Loan)
   | uncollected(Int, Request)
   | gave_up(Request)
+  | canceled(Request)
   | club_booked(Order)
   | club_gathering(Order)
   | club_met(Order, copies: Int)

@@ -1,5 +1,7 @@
 // The county that the manager is watching, with a record of its recent past.
 import ../rules/calendar { Day }
+import ../rules/network { Branch }
+import ./catalog { Title }
 import ./county { County }
 import ./events { Event }
 import ./plan { Plan }
@@ -46,6 +48,14 @@ pub fn Session.skip_days(edit self, days: Int) {
 }
 
 pub fn Session.adopt(edit self, plan: Plan) { @note(@county.adopt(plan)) }
+
+pub fn Session.request(edit self, title: Title, reader: Str, branch: Branch) {
+  @note(@county.request(title, reader, branch))
+}
+
+pub fn Session.cancel_request(edit self, title: Title, id: Int) {
+  @note(@county.cancel_request(title, id))
+}
 
 fn Session.note(edit self, take events: List<Event>) {
   for event in take events { @log.push(Entry { id: (@log.last()?.id else 0) + 1, event }) }

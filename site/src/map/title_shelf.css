@@ -1,0 +1,22 @@
+.titles { display: grid; grid-auto-flow: column; grid-auto-columns: minmax(4.7rem, 1fr); gap: 0.4rem; padding: 0.6rem 0.75rem 0.75rem; overflow-x: auto; }
+
+.cover {
+  display: flex;
+  flex-direction: column;
+  align-items: center;
+  justify-content: space-between;
+  height: 5.25rem;
+  padding: 0.7rem 0.2rem 0.4rem 0.5rem;
+  border-radius: 2px 6px 6px 2px;
+  background-image: linear-gradient(90deg, #0005 5px, #fff3 5px 6px, #0003 6px);
+  color: #fff;
+  text-align: center;
+  transition: translate 150ms, opacity 150ms;
+}
+
+.cover:hover, .cover[aria-pressed="true"] { translate: 0 -4px; opacity: 1; }
+.cover[aria-pressed="true"] { box-shadow: 0 0 0 2px var(--card), 0 0 0 4px var(--foreground); }
+.dimmed { opacity: 0.6; }
+
+strong { font: 700 0.86rem/1.15 var(--font-heading); }
+small { color: inherit; font-size: 0.75rem; white-space: nowrap; }

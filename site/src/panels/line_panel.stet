@@ -1,0 +1,88 @@
+// Everyone who is waiting for one title, in order, and what each has been promised.
+import icons { Icon }
+import unicode
+import widgets/toasts
+import ../console
+import ../rules/calendar
+import ../rules/network { Branch }
+import ../sim/catalog { Title }
+import ../sim/line_rows { Row }
+
+pub view LinePanel(title: Title) {
+  live rows = line_rows.rows(console.session.county, title)
+
+  <hgroup>
+    <h2>{title.label}</h2>
+    <p class="muted">"{title.author} · {title.copies} copies"</p>
+  </hgroup>
+  <RequestForm title={title}/>
+  if @rows.is_empty() { <p class="empty">"Nobody is waiting for {title.label}."</p> }
+  <ol class="line" aria-label="The line for {title.label}" tabindex="-1">
+    for row in @rows { <LineRow title={title} row={row}/> }
+  </ol>
+}
+
+view RequestForm(title: Title) {
+  var name = ""
+  var branch = Branch.central
+
+  live reader = unicode.trim(@name)
+
+  fn add() {
+    if @reader.is_empty() { return }
+    console.request(title, @reader, @branch)
+    toasts.show(
+      "{@reader} is number {console.session.county.ledger(title).line.size} in line for {title.label}."
+    )
+    @name = ""
+  }
+
+  <form on.submit={add()}>
+    <input aria-label="Reader's name" placeholder="Add a reader" maxlength="30" value={edit @name}/>
+    <select aria-label="Pickup branch" value={edit @branch}>
+      for choice in Branch.all { <option value={choice.name}>{choice.label}</option> }
+    </select>
+    <button disabled={@reader.is_empty()}>"Request"</button>
+  </form>
+}
+
+view LineRow(title: Title, row: Row) {
+  request = row.request
+
+  <li class="status-{row.status?.name else "none"}">
+    <span class="place">
+      if row.seats == 1 { "{row.place}" } else { "{row.place}–{row.place + row.seats - 1}" }
+    </span>
+    <div class="who">
+      <p>
+        <strong>{request.reader}</strong> <small>
+          " {request.branch.label}, since {calendar.short_date(calendar.day_of(request.asked_at))}"
+        </small>
+      </p>
+      <p class="progress">{row.progress}</p>
+      if row.passed_over > 0 {
+        <Passes count={row.passed_over} limit={console.plan.pass_limit}/>
+      }
+    </div>
+    if request.seat is none {
+      <button
+        class="ghost icon small"
+        aria-label="Cancel request {row.place}, for {request.reader}"
+        data-tip="Cancel this request"
+        on.click={console.cancel_request(title, row.id)}
+      >
+        <Icon name={icons.x}/>
+      </button>
+    }
+  </li>
+}
+
+view Passes(count: Int, limit: Int) {
+  <p class="passes" class.at-limit={count >= limit}>
+    if count > limit {
+      "Passed over {count.with_noun("time", "times")} before the limit was lowered"
+    } else {
+      "Passed over {count} of {limit.with_noun("time", "times")}"
+    }
+  </p>
+}

@@ -1,0 +1,54 @@
+import test_tabs { css, open_tab }
+import ../sim/plan { usual_plan }
+import ../sim/session { Session }
+
+with test_tabs
+
+test "a title's line lists its readers in order, with their passes" {
+  tab = open_tab("/")
+  tab.click("Pause")
+  tab.click("Emma")
+  line = copy Session(usual_plan).county.ledger(:emma).line
+  readers = line.filter(request => request.seat is none)
+  expect tab.texts(css("li:has(button) .who strong")) == readers.map(request => request.reader)
+  expect tab.texts(css(".cover[aria-pressed=true] small")) == ["{line.size} in line"]
+
+  passes = readers.map(request => request.passed_over).filter(count => count > 0)
+  expect not passes.is_empty()
+  expect tab.texts(css("li:has(button) .passes"))
+    == passes.map(count => "Passed over {count} of 2 times")
+
+  tab.click("Plan")
+  tab.type("A reader may be passed over", "0")
+  tab.click("Line")
+  expect tab.texts(css(".passes")).all(text => text.ends_with("before the limit was lowered"))
+}
+
+test "a new reader joins at the back, once, and can cancel" {
+  tab = open_tab("/")
+  tab.click("Pause")
+  tab.click("Ulysses")
+  before = tab.texts(css(".who strong"))
+  place = Session(usual_plan).county.ledger(:ulysses).line.size + 1
+
+  tab.type("Reader's name", "  Molly Bloom ")
+  tab.type("Pickup branch", "Gull Point")
+  tab.press_in("Reader's name", "enter")
+  tab.press_in("Reader's name", "enter")
+  expect tab.texts(css(".who strong")) == before + ["Molly Bloom"]
+  expect tab.is_visible("Molly Bloom is number {place} in line for Ulysses.")
+  expect tab.texts(css(".line li:last-child small")) == ["Gull Point, since Jan 4"]
+  expect tab.has_text(css(".line li:last-child .progress"), "is ready, held until Thu, Jan 14")
+
+  tab.click("Cancel request {place}, for Molly Bloom")
+  expect tab.texts(css(".who strong")) == before
+}
+
+test "a blank name can't be added, and a second click on a cover closes its line" {
+  tab = open_tab("/")
+  tab.click("Walden")
+  tab.type("Reader's name", "   ")
+  expect tab.is_disabled("Request")
+  tab.click("Walden")
+  expect tab.is_visible("A year on this plan")
+}

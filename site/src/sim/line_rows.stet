@@ -1,0 +1,94 @@
+// A title's line as the manager reads it, with a club's requests on one row.
+import ../rules/calendar { date_text, day_of }
+import ../rules/ledger { Ledger }
+import ../rules/requests { Request }
+import ./catalog { Title }
+import ./county { County }
+import ./status { Status, status_of }
+
+pub data Row {
+  key id: Int,
+  // This is the first of them, for a club.
+  request: Request,
+  // The place in line, from 1.
+  place: Int,
+  seats: Int,
+  passed_over: Int,
+  progress: Text,
+  // This is none until a copy has been promised.
+  status: Status?,
+}
+
+pub fn rows(county: County, title: Title) -> List<Row> {
+  ledger = county.ledger(title)
+  var found = List<Row>(), position = 0
+  for group in ledger.line.chunks_by(request => request.seat?.set_id else request.id) {
+    request = group[0]
+    (progress, status) = if request.seat is some(seat) {
+      (SetProgress.of(ledger, seat.set_id).text(), some(Status.club_shelf))
+    } else {
+      (
+        reader_progress(county, title, position),
+        request.promise.map(it => status_of(ledger, it.item)),
+      )
+    }
+
+    passed_over = group.map(it => it.passed_over).max() else request.passed_over
+    found.push(Row {
+      id: request.id,
+      request,
+      place: position + 1,
+      seats: group.size,
+      passed_over,
+      progress,
+      status,
+    })
+
+    position += group.size
+  }
+
+  found
+}
+
+fn reader_progress(county: County, title: Title, position: Int) -> Text {
+  ledger = county.ledger(title)
+  promise = ledger.line[position].promise else return "No copy yet"
+  if ledger.ready_since(position) is some(since) {
+    return "#{promise.item + 1} is ready, held until {date_text(day_of(since) + county.plan.pickup_days)}"
+  }
+
+  due = date_text(
+    day_of(ledger.due_at(position, county.timetable) else panic("a promised copy isn't on loan"))
+  )
+  match ledger.items[promise.item].place {
+    :van(route) => "#{promise.item + 1} is on the {route.label} van, due {due}"
+    :branch(branch) => "#{promise.item + 1} is at {branch.label}, due {due}"
+    :on_loan(_) => panic("a promised copy isn't on loan")
+  }
+}
+
+pub data SetProgress { arrived: Int = 0, coming: Int = 0, needed: Int = 0 }
+
+pub fn SetProgress.of(ledger: Ledger, set_id: Int) -> SetProgress {
+  var progress = SetProgress {}
+  for position, request in ledger.line {
+    if request.seat?.set_id != set_id { continue }
+    if request.promise is none {
+      progress.needed += 1
+    } else if ledger.ready_since(position) is none {
+      progress.coming += 1
+    } else {
+      progress.arrived += 1
+    }
+  }
+
+  progress
+}
+
+pub fn SetProgress.text(self) -> Text {
+  if @coming + @needed == 0 { return "All {@arrived} have arrived" }
+  [(@arrived, "arrived"), (@coming, "on the way"), (@needed, "still to find")]
+    .filter(((count, _)) => count > 0)
+    .map(((count, words)) => "{count} {words}")
+    .join(", ")
+}

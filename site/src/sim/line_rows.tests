@@ -1,0 +1,29 @@
+import ./clubs { Order }
+import ./plan { usual_plan }
+
+// On the first morning, Kidnapped has two copies each at Highmoor, Stonegate, Saltmarsh and Gull
+// Point, and one at every other branch.
+test "a line shows each reader's copy, and a club as one row" {
+  var county = County(usual_plan)
+  _ = county.request(:kidnapped, "Ada", :central)
+  _ = county.request(:kidnapped, "Bea", :central)
+  _ = county.book_set(Order {
+    club: "Owls",
+    title: :kidnapped,
+    branch: :highmoor,
+    size: 12,
+    meeting_day: 18,
+  })
+
+  _ = county.request(:kidnapped, "Cal", :old_quay)
+
+  expect rows(county, :kidnapped).map(row => (row.place, row.seats, row.progress[..])) == [
+    (1, 1, "#9 is ready, held until Thu, Nov 12"),
+    (2, 1, "#1 is at Highmoor, due Mon, Nov 2"),
+    (3, 12, "1 arrived, 11 on the way"),
+    (15, 1, "No copy yet"),
+  ]
+}
+
+expect SetProgress { arrived: 8 }.text() == "All 8 have arrived"
+expect SetProgress { coming: 2, needed: 3 }.text() == "2 on the way, 3 still to find"
