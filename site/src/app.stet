@@ -6,6 +6,7 @@ import ./focus { Panel }
 import ./map/title_shelf { TitleShelf }
 import ./panels/forecast_panel { ForecastPanel }
 import ./panels/line_panel { LinePanel }
+import ./panels/log_panel { LogPanel }
 import ./panels/plan_panel { PlanPanel }
 import ./map/map_key { MapKey }
 import ./clock_bar { ClockBar }
@@ -47,6 +48,7 @@ view SidePanel() {
           <PlanPanel/>
           <ForecastPanel/>
         }
+        :log => <LogPanel/>
         :line => <LinePanel title={focus.title}/>
       }
     </tabs.Panel>

@@ -4,10 +4,14 @@ import ./sim/catalog { Title }
 pub table Panel | label: Str {
   plan          | "Plan"
   line          | "Line"
+  log           | "Log"
 }
 
 pub var panel = Panel.plan
 pub var title = Title.emma
+
+// One copy, whose own story is in the log.
+pub var followed: (Title, Int)? = none
 
 // The map dims every other title while this one's line is open.
 pub live spotlight: Title? = if @panel == :line { @title } else { none }
@@ -19,3 +23,7 @@ pub fn show_line(chosen: Title) { (@panel, @title) = (:line, chosen) }
 pub fn toggle_line(chosen: Title) {
   if @spotlight == chosen { open(:plan) } else { show_line(chosen) }
 }
+
+pub fn follow(its_title: Title, item: Int) { (@panel, @followed) = (:log, (its_title, item)) }
+
+pub fn stop_following() { @followed = none }

@@ -57,6 +57,17 @@ pub fn Session.cancel_request(edit self, title: Title, id: Int) {
   @note(@county.cancel_request(title, id))
 }
 
+// The newest entries that pass a test, newest first.
+pub fn Session.latest(self, most: Int, is_wanted: fn(Event) -> Bool) -> List<Entry> {
+  var found = List<Entry>()
+  for entry in reverse @log {
+    if found.size == most { break }
+    if is_wanted(entry.event) { found.push(entry) }
+  }
+
+  found
+}
+
 fn Session.note(edit self, take events: List<Event>) {
   for event in take events { @log.push(Entry { id: (@log.last()?.id else 0) + 1, event }) }
 }

@@ -1,0 +1,39 @@
+import test_tabs { css, open_tab, wait }
+
+with test_tabs
+
+test "the log has the highlights, or everything, with the newest first" {
+  tab = open_tab("/")
+  tab.click("Pause")
+  tab.click("Emma")
+  tab.type("Reader's name", "Ada")
+  tab.click("Request")
+  tab.click("Log")
+  expect tab.count(css(".log li")) == 60 and tab.count(css(".log .badge")) == 60
+
+  tab.click("Everything")
+  expect tab.texts(css(".log li:first-child .sentence")) == ["Ada asks for Emma at Central."]
+  expect tab.texts(css(".log li:first-child small")) == ["Mon, Jan 4, 8 am"]
+}
+
+test "following a copy lists only what happened to it, until that's stopped" {
+  tab = open_tab("/")
+  tab.click("Pause")
+  tab.click("Ulysses")
+  tab.type("Reader's name", "Molly")
+  tab.click("Request")
+  tab.click("Log")
+  tab.click("Everything")
+  tab.click(css(".log li:first-child button"))
+  [name] = tab.texts(css(".side-panel h2")) else panic("there's one heading")
+  expect name.starts_with("Ulysses #")
+    and tab.texts(css(".side-panel hgroup p")) == ["On a pickup shelf"]
+
+  tab.click("Skip a week")
+  sentences = tab.texts(css(".sentence"))
+  expect sentences[0] == "{name} is lent to Molly at Central."
+    and sentences.all(it => it.contains(name))
+  expect tab.texts(css(".side-panel hgroup p")) == ["Being read"]
+  tab.click("Stop following")
+  expect tab.count(css(".log li")) == 60
+}

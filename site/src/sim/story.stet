@@ -1,0 +1,87 @@
+// Puts events into words, and says why each decision was made.
+import ../rules/calendar { Hour }
+import ../rules/dispatch { Decision }
+import ./events { Event }
+
+// The events that a manager would want pointed out.
+pub table Highlight | label: Str       | tone: Literal {
+  jump              | "Line jumped"    | "warning"
+  limit             | "Turn protected" | "primary"
+  swap              | "Closer copy"    | "success"
+  uncollected       | "Not collected"  | "danger"
+  club              | "Book club"      | "hue-1"
+}
+
+pub fn highlight(event: Event) -> Highlight? {
+  match event.what {
+    :promised(decision) if not decision.passed.is_empty() => :jump
+    :promised(decision) if decision.request.promise is not none => :swap
+    :promised(decision) if decision.reason == :limit_reached => :limit
+    :uncollected(_, _) => :uncollected
+    :club_booked(_) | :club_gathering(_) | :club_met(_, _) => :club
+    else => none
+  }
+}
+
+pub fn sentence(event: Event) -> Text {
+  title = event.title.label
+  book = event.item().map(item => event.title.copy_name(item)) else ""
+  match event.what {
+    :asked(request) => "{request.reader} asks for {title} at {request.branch.label}."
+    :promised(decision) => "{promise_sentence(decision, book)}{reason_sentence(decision)}"
+    :loaded(_, route, branch) => "The {route.label} van picks up {book} at {branch.label}."
+    :unloaded(_, branch) => "{book} comes off the van at {branch.label}."
+    :borrowed(_, request) => "{book} is lent to {request.reader} at {request.branch.label}."
+    :returned(_, loan) if loan.back_to == loan.from => "{book} is returned at {loan.from.label}."
+    :returned(_, loan) =>
+      "{book}, borrowed at {loan.from.label}, is returned at {loan.back_to.label}."
+    :uncollected(_, request) =>
+      "{request.reader} didn't come for {book} at {request.branch.label}, so it's free again."
+    :gave_up(request) => "{request.reader} gives up waiting for {title}."
+    :canceled(request) => "{request.reader}'s request for {title} is canceled."
+    :club_booked(order) => "{order.size} copies of {title} are ordered for {order.club}, by {calendar.date_text(order.meeting_day)}."
+    :club_gathering(order) => "{order.size} requests for {title} join the line, for {order.club}."
+    :club_met(order, copies) if copies == order.size =>
+      "All {copies} copies of {title} are handed out to {order.club}."
+    :club_met(order, copies) =>
+      "Only {copies} of {order.size} copies of {title} came in time for {order.club}."
+  }
+}
+
+fn promise_sentence(decision: Decision, book: Str) -> Text {
+  request = decision.request
+  timing = match decision.arrives {
+    some(hour) if decision.from != :branch(request.branch) =>
+      "due at {request.branch.label} on {date(hour)}"
+    else => "already at {request.branch.label}"
+  }
+
+  if request.promise is some(was) and decision.would_have_arrived is some(due) {
+    return "{book}, {timing}, is promised to {request.reader} in place of #{was.item + 1}, which was due on {date(due)}."
+  }
+
+  "{book}, {timing}, is promised to {request.reader}."
+}
+
+fn date(hour: Hour) -> Text { calendar.short_date(calendar.day_of(hour)) }
+
+fn reason_sentence(decision: Decision) -> Text {
+  match decision.reason {
+    :in_turn => ""
+    :nearby => " That saves a van trip, and passes over {names(decision.passed)}."
+    :club_meeting => " The meeting is close, so that passes over {names(decision.passed)}."
+    :limit_reached =>
+      " A later request would have jumped the line, but the limit on passing over forbids it."
+  }
+}
+
+// A club has a request for each member, and is named once.
+fn names(readers: [Text]) -> Text {
+  distinct = readers.chunks_by(name => name[..]).map(group => group[0])
+  match distinct {
+    [one] => one
+    [one, two] => "{one} and {two}"
+    [one, ..] => "{one} and {distinct.size - 1} others"
+    [] => "nobody"
+  }
+}

@@ -1,0 +1,71 @@
+import ../rules/examples { club_at, ledger_of, monday, reader_at }
+import ../rules/ledger { Ledger }
+import ../rules/network { Branch }
+import ../rules/requests { Loan, Request }
+import ./clubs { Order }
+import ./events { Happening }
+
+fn named(reader: Str, branch: Branch) -> Request { Request { ..reader_at(branch), reader } }
+
+fn told(what: Happening) -> (Highlight?, Text) {
+  event = Event { at: 8, title: :emma, what }
+  (highlight(event), sentence(event))
+}
+
+fn decisions(edit ledger: Ledger) -> List<(Highlight?, Text)> {
+  dispatch.settle(edit ledger, monday()).map(decision => told(:promised(decision)))
+}
+
+test "a jump names who was passed over, and the next decision says that the limit stopped another" {
+  line = [
+    named("Ada", :highmoor), named("Bea", :fernhill), named("Cal", :saltmarsh),
+    named("Dara", :saltmarsh),
+  ]
+  var ledger = ledger_of([:saltmarsh; 2], line, limit: 1)
+  expect decisions(edit ledger) == [
+    (
+      :jump,
+      "Emma #1, already at Saltmarsh, is promised to Cal. That saves a van trip, and passes over Ada and Bea.",
+    ),
+    (
+      :limit,
+      "Emma #2, due at Highmoor on Nov 9, is promised to Ada. A later request would have jumped the line, but the limit on passing over forbids it.",
+    ),
+  ]
+}
+
+test "a swap names both copies and both dates" {
+  var ledger =
+    ledger_of([:fernhill, :millbrook], [named("Ada", :fernhill), named("Bea", :highmoor)])
+  expect decisions(edit ledger)[0] == (none, "Emma #1, already at Fernhill, is promised to Ada.")
+  _ = ledger.withdraw(0)
+  expect decisions(edit ledger) == [
+    (
+      :swap,
+      "Emma #1, due at Highmoor on Nov 2, is promised to Bea in place of #2, which was due on Nov 9.",
+    ),
+  ]
+}
+
+test "a club's jump gives its meeting as the reason" {
+  var ledger = ledger_of(
+    [:central],
+    [named("Bea", :highmoor), Request { ..club_at(:old_quay, 3), reader: "Owls" }],
+  )
+  expect decisions(edit ledger) == [
+    (
+      :jump,
+      "Emma #1, due at Old Quay on Nov 3, is promised to Owls. The meeting is close, so that passes over Bea.",
+    ),
+  ]
+}
+
+test "a return elsewhere, and a short set, say so" {
+  loan = Loan { reader: "Ada", from: :fernhill, back_at: 8, back_to: :old_quay }
+  expect told(:returned(4, loan))
+    == (none, "Emma #5, borrowed at Fernhill, is returned at Old Quay.")
+  order = Order { club: "Owls", title: :emma, branch: :central, size: 9, meeting_day: 3 }
+  expect told(:club_met(order, 7)) == (:club, "Only 7 of 9 copies of Emma came in time for Owls.")
+}
+
+expect names(["Owls", "Owls", "Ada", "Bea"]) == "Owls and 2 others"
