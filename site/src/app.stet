@@ -1,9 +1,11 @@
 import icons { Icon }
+import widgets/dialog
 import widgets/tabs
 import widgets/toasts
 import widgets/tooltips
 import ./focus { Panel }
 import ./map/title_shelf { TitleShelf }
+import ./panels/clubs_panel { ClubsPanel }
 import ./panels/forecast_panel { ForecastPanel }
 import ./panels/line_panel { LinePanel }
 import ./panels/log_panel { LogPanel }
@@ -26,6 +28,7 @@ view Page() {
         <SidePanel/>
       </div>
     </main>
+    <dialog.ConfirmDialog/>
     <toasts.ToastList/>
     <tooltips.Tooltips/>
   </div>
@@ -48,6 +51,7 @@ view SidePanel() {
           <PlanPanel/>
           <ForecastPanel/>
         }
+        :clubs => <ClubsPanel/>
         :log => <LogPanel/>
         :line => <LinePanel title={focus.title}/>
       }

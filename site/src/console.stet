@@ -2,6 +2,7 @@
 import storage
 import ./rules/network { Branch }
 import ./sim/catalog { Title }
+import ./sim/clubs { Order }
 import ./sim/plan { Plan, usual_plan }
 import ./sim/session { Session }
 
@@ -46,3 +47,7 @@ pub fn request(title: Title, reader: Str, branch: Branch) {
 }
 
 pub fn cancel_request(title: Title, id: Int) { @session.cancel_request(title, id) }
+
+pub fn book_set(order: Order) { @session.book_set(order) }
+
+pub fn call_off(set_id: Int) { @session.call_off(set_id) }

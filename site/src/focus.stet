@@ -4,6 +4,7 @@ import ./sim/catalog { Title }
 pub table Panel | label: Str {
   plan          | "Plan"
   line          | "Line"
+  clubs         | "Clubs"
   log           | "Log"
 }
 

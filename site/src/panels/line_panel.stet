@@ -47,6 +47,11 @@ view RequestForm(title: Title) {
 }
 
 view LineRow(title: Title, row: Row) {
+  // The next row moves up under the pointer, so a double click mustn't cancel that one too.
+  fn cancel(click_count: Int) {
+    if click_count <= 1 { console.cancel_request(title, row.id) }
+  }
+
   request = row.request
 
   <li class="status-{row.status?.name else "none"}">
@@ -69,7 +74,7 @@ view LineRow(title: Title, row: Row) {
         class="ghost icon small"
         aria-label="Cancel request {row.place}, for {request.reader}"
         data-tip="Cancel this request"
-        on.click={console.cancel_request(title, row.id)}
+        on.click={cancel(event.click_count)}
       >
         <Icon name={icons.x}/>
       </button>

@@ -176,6 +176,16 @@ pub fn County.book_set(edit self, order: Order) -> List<Event> {
   @stamped(order.title, news)
 }
 
+// This does nothing if the club has already met.
+pub fn County.call_off(edit self, set_id: Int) -> List<Event> {
+  index = @sets.find_where(set => set.id == set_id and set.stage is not :met(_)) else return []
+  order = @sets.remove(index).order
+  desk.release_set(edit @ledgers[Int(order.title)], set_id)
+  var news: List<Happening> = [:club_called_off(order)]
+  @settle(order.title, edit news)
+  @stamped(order.title, news)
+}
+
 // A new plan applies at once, to the requests that are already in line as well.
 pub fn County.adopt(edit self, plan: Plan) -> List<Event> {
   @plan = plan

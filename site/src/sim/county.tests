@@ -116,3 +116,19 @@ test "a club joins the line when the plan says, and takes its set at the meeting
   expect ledger.items.count(item => item.place is :on_loan(loan) and loan.reader == "Owls") == 5
   expect not ledger.line.any(request => request.reader == "Owls")
 }
+
+test "a set that's called off frees its copies for the readers behind it" {
+  var county = County(usual_plan)
+  for club in ["Owls", "Larks"] {
+    _ = county.book_set(Order { club, title: :walden, branch: :central, size: 7, meeting_day: 18 })
+  }
+
+  _ = county.request(:walden, "Ada", :fernhill)
+  expect county.ledger(:walden).line[14].promise is none
+  id = copy county.sets[0].id
+  _ = county.call_off(id)
+  expect county.ledger(:walden).line.map(request => request.reader)
+    == List<Text>.filled(7, "Larks") + ["Ada"]
+  expect county.ledger(:walden).line.all(request => request.promise is not none)
+  expect county.call_off(id).is_empty()
+}

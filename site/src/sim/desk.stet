@@ -69,10 +69,15 @@ pub fn hand_out_set(
       news.push(:borrowed(promise.item, request))
       ledger.lend(position, now)
       copies += 1
-    } else {
-      _ = ledger.withdraw(position)
     }
   }
 
+  release_set(edit ledger, set_id)
   copies
+}
+
+pub fn release_set(edit ledger: Ledger, set_id: Int) {
+  for position in reverse 0..ledger.line.size {
+    if ledger.line[position].seat?.set_id == set_id { _ = ledger.withdraw(position) }
+  }
 }

@@ -20,6 +20,7 @@ pub type Happening =
   | canceled(Request)
   | club_booked(Order)
   | club_gathering(Order)
+  | club_called_off(Order)
   | club_met(Order, copies: Int)
 
 pub data Event { at: Hour, title: Title, what: Happening }

@@ -2,6 +2,7 @@
 import ../rules/calendar { Day }
 import ../rules/network { Branch }
 import ./catalog { Title }
+import ./clubs { Order }
 import ./county { County }
 import ./events { Event }
 import ./plan { Plan }
@@ -56,6 +57,10 @@ pub fn Session.request(edit self, title: Title, reader: Str, branch: Branch) {
 pub fn Session.cancel_request(edit self, title: Title, id: Int) {
   @note(@county.cancel_request(title, id))
 }
+
+pub fn Session.book_set(edit self, order: Order) { @note(@county.book_set(order)) }
+
+pub fn Session.call_off(edit self, set_id: Int) { @note(@county.call_off(set_id)) }
 
 // The newest entries that pass a test, newest first.
 pub fn Session.latest(self, most: Int, is_wanted: fn(Event) -> Bool) -> List<Entry> {

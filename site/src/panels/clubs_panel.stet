@@ -1,0 +1,96 @@
+// The book clubs' sets: those that are coming up, and how the last few turned out.
+import icons { Icon }
+import widgets/dialog
+import ../console
+import ../rules/calendar
+import ../sim/clubs { ClubSet }
+import ../sim/line_rows { SetProgress }
+import ./order_dialog { OrderDialog }
+
+pub view ClubsPanel() {
+  var is_ordering = false
+
+  sets = console.session.county.sets
+
+  <header>
+    <h2>"Coming up"</h2>
+    <button class="small" on.click={@is_ordering = true}>
+      <Icon name={icons.plus}/>"Order a set"
+    </button>
+  </header>
+  if sets.all(set => set.stage is :met(_)) { <p class="empty">"No club is waiting for a set."</p> }
+  <ul class="coming" aria-label="Sets coming up" tabindex="-1">
+    for set in sets.filter(set => set.stage is not :met(_)) { <SetRow set={set}/> }
+  </ul>
+  if sets.any(set => set.stage is :met(_)) { <h2>"Recent meetings"</h2> }
+  <ul class="recent" aria-label="Recent meetings">
+    for set in sets.filter(set => set.stage is :met(_)).reversed() { <SetRow set={set}/> }
+  </ul>
+  if @is_ordering { <OrderDialog on.close={@is_ordering = false}/> }
+}
+
+view SetRow(set: ClubSet) {
+  order = set.order
+  progress = match set.stage {
+    :met(copies) => SetProgress { arrived: copies, needed: order.size - copies }
+    :gathering => SetProgress.of(console.session.county.ledger(order.title), set.id)
+    :booked => SetProgress { needed: order.size }
+  }
+
+  <li>
+    <p class="about">
+      <strong>{order.club}</strong>
+      <span class="date">{calendar.date_text(order.meeting_day)}</span>
+    </p>
+    <p class="muted">
+      "{order.size} copies of " <cite>{order.title.label}</cite> " at {order.branch.label}"
+    </p>
+    <div class="slots" style.color={order.title.color} aria-hidden="true">
+      for slot in 0..order.size {
+        <span
+          class.arrived={slot < progress.arrived}
+          class.on-way={0 <= slot - progress.arrived < progress.coming}
+        ></span>
+      }
+    </div>
+    <p class="about">
+      match set.stage {
+        :booked => <span class="state">
+          "Gathering starts {calendar.date_text(order.meeting_day - console.plan.gathering_days)}"
+        </span>
+        :gathering => <span class="state">{progress.text()}</span>
+        :met(copies) if copies == order.size => <span class="state success">
+          "The set was complete"
+        </span>
+        :met(_) => <span class="state danger">
+          "{progress.needed.with_noun("copy", "copies")} short"
+        </span>
+      }
+      if set.stage is not :met(_) {
+        <button
+          class="link"
+          aria-label="Call off {order.title.label} for {order.club}"
+          on.click={call_off(set)}
+        >
+          "Call off"
+        </button>
+      }
+    </p>
+  </li>
+}
+
+action call_off(set: ClubSet) {
+  skip if running
+
+  question = "Call off {set.order.title.label} for {set.order.club}?"
+  detail = "Any copies that have been gathered go to other readers."
+  if await dialog.confirm(
+    question,
+    detail: detail,
+    accept: "Call it off",
+    decline: "Keep it",
+    is_destructive: true,
+  ) {
+    console.call_off(set.id)
+  }
+}

@@ -1,0 +1,75 @@
+import test_tabs { BrowserTab, css, open_tab }
+
+with test_tabs
+
+fn open_form() -> BrowserTab {
+  tab = open_tab("/")
+  tab.click("Pause")
+  tab.click("Clubs")
+  tab.click("Order a set")
+  tab
+}
+
+test "the regular clubs are listed by date, with what has been gathered" {
+  tab = open_tab("/")
+  tab.click("Clubs")
+  expect tab.texts(css(".coming .date"))
+    == ["Thu, Jan 7", "Wed, Jan 13", "Tue, Jan 19", "Sat, Jan 23"]
+  expect tab.texts(css(".coming .state"))[0] == "All 12 have arrived"
+  expect tab.texts(css(".coming .state"))[3] == "Gathering starts Tue, Jan 5"
+
+  harbor = ".coming li:nth-child(2)"
+  (arrived, coming) = (tab.count(css("{harbor} .arrived")), tab.count(css("{harbor} .on-way")))
+  expect tab.texts(css("{harbor} .state")) == ["{arrived} arrived, {coming} on the way"]
+}
+
+test "a set that's ordered in good time is gathered and handed out" {
+  tab = open_form()
+  tab.type("Title", "Ulysses")
+  tab.type("Copies", "4")
+  tab.type("Days until they meet", "13")
+  expect tab.is_visible("Sun, Jan 17")
+  tab.click("Order")
+  expect tab.texts(css(".coming strong"))[2] == "The Night Owls"
+
+  for _ in 0..2 { tab.click("Skip a week") }
+  expect tab.texts(css(".recent li:first-child p > *"))
+    == ["The Night Owls", "Sun, Jan 17", "Ulysses", "The set was complete"]
+}
+
+test "a dozen copies of a busy title can't be found by tomorrow" {
+  tab = open_form()
+  tab.type("Days until they meet", "1")
+  tab.click("Order")
+  for _ in 0..2 { tab.click("Skip a day") }
+  short = 12 - tab.count(css(".recent li:first-child .arrived"))
+  expect short > 6 and tab.texts(css(".recent li:first-child .state")) == ["{short} copies short"]
+}
+
+test "a form with a mistake in it can't be sent" {
+  (field, text) = each(
+    ("Club", " "),
+    ("Copies", "13"),
+    ("Copies", ""),
+    ("Days until they meet", "0"),
+    ("Days until they meet", "soon"),
+  )
+  tab = open_form()
+  expect not tab.is_disabled("Order")
+  tab.type(field, text)
+  tab.press_in(field, "enter")
+  expect tab.is_disabled("Order")
+  tab.click("Cancel")
+  expect tab.count(css(".coming li")) == 4
+}
+
+test "calling off a set asks first" {
+  tab = open_tab("/")
+  tab.click("Clubs")
+  tab.click("Call off Emma for Harbor Readers")
+  tab.click("Keep it")
+  expect tab.count(css(".coming li")) == 4
+  tab.click("Call off Emma for Harbor Readers")
+  tab.click("Call it off")
+  expect tab.texts(css(".coming strong")) == ["The Lamplighters", "The Dog-Ears", "The Windfalls"]
+}
