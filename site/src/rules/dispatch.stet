@@ -104,7 +104,7 @@ fn best_item(request: Request, free: [Int], ledger: Ledger, timetable: Timetable
 
 // Who has a reason to take `item` ahead of the reader at `first`, whose turn it is.
 fn find_jumper(first: Int, item: Int, ledger: Ledger, timetable: Timetable) -> (Int, Reason)? {
-  if is_urgent(ledger.line[first], timetable) { return none }
+  if meets_soon(ledger.line[first], timetable) { return none }
 
   place = ledger.items[item].place
   needs_van = place != :branch(ledger.line[first].branch)
@@ -112,17 +112,18 @@ fn find_jumper(first: Int, item: Int, ledger: Ledger, timetable: Timetable) -> (
   for position in first + 1..ledger.line.size {
     request = ledger.line[position]
     if not would_gain(request, item, ledger.items, timetable) { continue }
-    if is_urgent(request, timetable) { return (position, :club_meeting) }
+    if request.promise is none and meets_soon(request, timetable) {
+      return (position, :club_meeting)
+    }
+
     if needs_van and nearby is none and place == :branch(request.branch) { nearby = position }
   }
 
   (try nearby, :nearby)
 }
 
-fn is_urgent(request: Request, timetable: Timetable) -> Bool {
-  request.promise is none
-    and request.seat is some(seat)
-    and seat.meets_at - timetable.now <= urgent_days * 24
+fn meets_soon(request: Request, timetable: Timetable) -> Bool {
+  request.seat is some(seat) and seat.meets_at - timetable.now <= urgent_days * 24
 }
 
 fn describe(choice: Choice, ledger: Ledger, timetable: Timetable) -> Decision {

@@ -65,3 +65,17 @@ test "as many readers are served as there are copies" (
   expect promised(ledger).count(item => item is not none) == min(shelves.size, readers.size)
   expect passes(ledger).all(count => count <= limit)
 }
+
+test "a club in its last week doesn't use up a pass on its own first member" {
+  seat = club_at(:highmoor, 6)
+  var ledger = ledger_of([:fernhill, :central], [reader_at(:fernhill)])
+  _ = settle(edit ledger, monday())
+  ledger.lend(0, 8)
+  for _ in 0..3 { ledger.join(seat) }
+  _ = settle(edit ledger, monday())
+  ledger.check_in(0, :highmoor, 8)
+
+  // The first member swaps to the copy that was just returned, and the second gets the other.
+  expect reasons(edit ledger) == [:in_turn, :in_turn]
+  expect promised(ledger) == [0, 1, none] and passes(ledger) == [0, 0, 0]
+}

@@ -67,10 +67,12 @@ fn promise_sentence(decision: Decision, book: Str) -> Text {
 fn date(hour: Hour) -> Text { calendar.short_date(calendar.day_of(hour)) }
 
 fn reason_sentence(decision: Decision) -> Text {
+  // A club's member may also go ahead of another, which isn't worth a mention.
+  outsiders = decision.passed.filter(name => name != decision.request.reader)
   match decision.reason {
     :in_turn => ""
     :nearby => " That saves a van trip, and passes over {names(decision.passed)}."
-    :club_meeting => " The meeting is close, so that passes over {names(decision.passed)}."
+    :club_meeting => " The meeting is close, so that passes over {names(outsiders)}."
     :limit_reached =>
       " A later request would have jumped the line, but the limit on passing over forbids it."
   }
