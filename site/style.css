@@ -51,4 +51,5 @@ html, body { background: var(--desk); }
 .side-panel { display: flex; flex-direction: column; min-height: 42rem; contain: size; }
 .side-panel [role="tablist"] { flex: none; margin: 0; padding: 0.25rem 1rem 0; }
 .side-panel [role="tabpanel"] { flex: 1; margin: 0; padding: 0.9rem 1rem; overflow-y: auto; }
-.side-panel h2 { margin: 0; font-size: 1.15rem; }
+.side-panel h2 { margin: 0; }
+h2 { font: 700 1.25rem/1.3 var(--font-heading); }

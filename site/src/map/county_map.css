@@ -31,3 +31,7 @@
 .spine { stroke: var(--paper); stroke-width: 0.6; }
 .gilt { stroke: #fffa; stroke-width: 1; }
 .pages { fill: #fffdf5; }
+
+.book { cursor: pointer; }
+.dimmed { opacity: 0.16; }
+.halo { fill: #ffd84d55; stroke: var(--foreground); stroke-width: 2.5; pointer-events: none; }

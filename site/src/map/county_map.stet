@@ -1,11 +1,18 @@
 // The map of the county, with every copy drawn where it is.
+import extra/zoomable { Zoomable }
 import ../console
+import ../focus
 import ../rules/network { Branch, Route }
 import ../sim/status { Status }
 import ./layout { Spot, Van }
 import ./scenery { Scenery }
+import ./signs { ClubFlag, News, Promises, RouteSign }
 
 pub view CountyMap() {
+  <Zoomable label="County map" most={4.0}><Drawing/></Zoomable>
+}
+
+view Drawing() {
   live spots = layout.spots(console.session.county)
 
   <svg
@@ -15,12 +22,19 @@ pub view CountyMap() {
     aria-label="A map of the county, with every copy drawn where it is"
   >
     <Scenery/>
-    for route in Route.all { <Road route={route}/> }
-    for branch in Branch.all { <Building branch={branch}/> }
+    for route in Route.all {
+      <Road route={route}/>
+      <RouteSign route={route}/>
+    }
+    for branch in Branch.all {
+      <Building branch={branch}/>
+      <ClubFlag branch={branch}/>
+    }
     for route in Route.all {
       <Vehicle route={route} van={layout.van(route, console.session.county.timetable)}/>
     }
     for spot in @spots { <Book spot={spot}/> }
+    if focus.spotlight is some(title) { <Promises title={title} spots={@spots}/> } else { <News/> }
   </svg>
 }
 
@@ -79,7 +93,16 @@ view Vehicle(route: Route, van: Van) {
 }
 
 view Book(spot: Spot) {
-  <g class="book moving is-{spot.status.name}" style.translate="{spot.at.x}px {spot.at.y}px">
+  is_followed = focus.followed == (spot.title, spot.item)
+
+  <g
+    class="book moving is-{spot.status.name}"
+    class.dimmed={focus.spotlight is some(title) and title != spot.title}
+    style.translate="{spot.at.x}px {spot.at.y}px"
+    data-tip="{spot.title.copy_name(spot.item)}: {spot.status.label.lower_ascii()}"
+    on.click={focus.follow(spot.title, spot.item)}
+  >
+    if is_followed { <circle class="halo" cy="-8" r="17"/> }
     if spot.status == :being_read {
       <path fill={spot.title.color} d="M-8 -10H8V0L0 1.5L-8 0Z"/>
       <path class="pages" d="M-0.4 -1L-6 -2.4V-11.5L-0.4 -9.6ZM0.4 -1L6 -2.4V-11.5L0.4 -9.6Z"/>

@@ -16,23 +16,30 @@ fn point(x: F64, y: F64) -> Point { Point { x, y } }
 
 // The middle of a branch's building.
 pub table site(branch: Branch) -> Point {
-  :central     => point(500.0, 335.0)
+  :central     => point(500.0, 345.0)
   :fernhill    => point(232.0, 92.0)
-  :highmoor    => point(500.0, 68.0)
+  :highmoor    => point(500.0, 74.0)
   :stonegate   => point(768.0, 92.0)
   :saltmarsh   => point(895.0, 262.0)
   :gull_point  => point(880.0, 470.0)
-  :old_quay    => point(632.0, 556.0)
-  :millbrook   => point(368.0, 556.0)
+  :old_quay    => point(632.0, 552.0)
+  :millbrook   => point(368.0, 552.0)
   :orchard_end => point(120.0, 490.0)
   :willowford  => point(105.0, 272.0)
 }
 
 // Where a van pulls up at each of its stops. The first is its own bay at Central.
 pub table road(route: Route) -> [Point; 4] {
-  :hill  => [point(500.0, 252.0), point(345.0, 180.0), point(500.0, 170.0), point(655.0, 180.0)]
-  :coast => [point(630.0, 335.0), point(768.0, 290.0), point(752.0, 450.0), point(632.0, 472.0)]
-  :vale  => [point(370.0, 335.0), point(368.0, 472.0), point(248.0, 455.0), point(232.0, 295.0)]
+  :hill  => [point(500.0, 258.0), point(345.0, 180.0), point(500.0, 176.0), point(655.0, 180.0)]
+  :coast => [point(630.0, 345.0), point(768.0, 290.0), point(752.0, 450.0), point(632.0, 466.0)]
+  :vale  => [point(370.0, 345.0), point(368.0, 466.0), point(248.0, 455.0), point(232.0, 295.0)]
+}
+
+// Where a route's name is written, inside its loop.
+pub table sign(route: Route) -> Point {
+  :hill  => point(500.0, 208.0)
+  :coast => point(695.0, 386.0)
+  :vale  => point(305.0, 386.0)
 }
 
 pub data Van { at: Point, faces_left: Bool, is_out: Bool }

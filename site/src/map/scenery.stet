@@ -6,8 +6,8 @@ const peaks = [
 ]
 
 const trees = [
-  (36, 158), (62, 172), (92, 160), (292, 352), (312, 392), (286, 410), (24, 392), (52, 402),
-  (220, 596), (248, 612), (194, 614), (70, 606), (494, 470), (514, 492), (690, 372), (704, 402),
+  (36, 158), (62, 172), (92, 160), (24, 392), (52, 402), (160, 380), (186, 394), (220, 596),
+  (248, 612), (194, 614), (70, 606), (436, 446), (548, 452), (572, 474), (836, 372), (862, 384),
   (892, 160), (922, 172),
 ]
 

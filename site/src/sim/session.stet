@@ -1,5 +1,5 @@
 // The county that the manager is watching, with a record of its recent past.
-import ../rules/calendar { Day }
+import ../rules/calendar { Day, Hour }
 import ../rules/network { Branch }
 import ./catalog { Title }
 import ./clubs { Order }
@@ -61,6 +61,10 @@ pub fn Session.cancel_request(edit self, title: Title, id: Int) {
 pub fn Session.book_set(edit self, order: Order) { @note(@county.book_set(order)) }
 
 pub fn Session.call_off(edit self, set_id: Int) { @note(@county.call_off(set_id)) }
+
+pub fn Session.since(self, hour: Hour) -> [Entry] {
+  @log[@log.partition_point(entry => entry.event.at < hour)..]
+}
 
 // The newest entries that pass a test, newest first.
 pub fn Session.latest(self, most: Int, is_wanted: fn(Event) -> Bool) -> List<Entry> {

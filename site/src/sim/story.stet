@@ -1,6 +1,7 @@
 // Puts events into words, and says why each decision was made.
 import ../rules/calendar { Hour }
 import ../rules/dispatch { Decision }
+import ../rules/network { Branch }
 import ./events { Event }
 
 // The events that a manager would want pointed out.
@@ -19,6 +20,16 @@ pub fn highlight(event: Event) -> Highlight? {
     :promised(decision) if decision.reason == :limit_reached => :limit
     :uncollected(_, _) => :uncollected
     :club_booked(_) | :club_gathering(_) | :club_called_off(_) | :club_met(_, _) => :club
+    else => none
+  }
+}
+
+// The branch at which a highlight is pointed out on the map. A club has its flag instead.
+pub fn scene(event: Event) -> Branch? {
+  _ = try highlight(event)
+  match event.what {
+    :promised(decision) => decision.request.branch
+    :uncollected(_, request) => request.branch
     else => none
   }
 }

@@ -1,6 +1,5 @@
 import ../rules/examples { club_at, ledger_of, monday, reader_at }
 import ../rules/ledger { Ledger }
-import ../rules/network { Branch }
 import ../rules/requests { Loan, Request }
 import ./clubs { Order }
 import ./events { Happening }

@@ -1,0 +1,54 @@
+import test_tabs { becomes_true, css, open_tab, wait }
+import ../sim/plan { usual_plan }
+import ../sim/session { Session }
+
+with test_tabs
+
+test "the signs give each van's days, and each club's date and progress" {
+  tab = open_tab("/")
+  tab.click("Vale van on Sunday")
+  for day in ["Friday", "Saturday"] { tab.click("Coast van on {day}") }
+  expect tab.texts(css(".route-sign text:last-child"))
+    == ["Mon, Thu", "4 days a week", "Tue, Fri, Sun"]
+
+  tab.click("Clubs")
+  arrived = List.filled_by(3, row => tab.count(css(".coming li:nth-child({row + 1}) .arrived")))
+  expect tab.texts(css(".club-flag")) == [
+    "Club Jan 19 · {arrived[2]}/8",
+    "Club Jan 7 · {arrived[0]}/12",
+    "Club Jan 13 · {arrived[1]}/12",
+  ]
+}
+
+test "opening a title's line dims the rest, and draws a line for each copy that's on its way" {
+  tab = open_tab("/")
+  expect tab.count(css(".book.dimmed")) == 0
+  tab.click("Emma")
+  expect tab.count(css(".book.dimmed")) == 150 - 18
+
+  ledger = copy Session(usual_plan).county.ledger(:emma)
+  on_the_way = ledger.line.count(
+    request => request.promise is some(promise)
+      and ledger.items[promise.item].place != :branch(request.branch)
+  )
+  expect on_the_way > 0 and tab.count(css(".promise")) == on_the_way
+  without = tab.texts(css(".map .waiting"))
+    .sum(text => text.cut(' ').0.to_int() else panic("it starts with a number"))
+  expect without > 0 and without == ledger.line.count(request => request.promise is none)
+}
+
+test "clicking a copy follows it" {
+  tab = open_tab("/")
+  tab.click("Pause")
+  tab.click(css(`.book[data-tip^="Walden #3:"]`))
+  expect tab.texts(css(".side-panel h2")) == ["Walden #3"]
+  expect tab.count(css(".halo")) == 1 and tab.count(css(`.book[data-tip^="Walden #3:"] .halo`)) == 1
+}
+
+test "a highlight is pointed out on the map, and then goes" {
+  tab = open_tab("/")
+  tab.click("Log")
+  expect becomes_true(30s, () => tab.count(css(".news")) > 0)
+  expect tab.texts(css(".news")).has(tab.texts(css(".log .badge"))[0])
+  expect becomes_true(30s, () => tab.count(css(".news")) == 0)
+}
