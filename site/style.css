@@ -49,7 +49,15 @@ html, body { background: var(--desk); }
 
 /* The map sets the height of the row, and a long panel scrolls inside it. */
 .side-panel { display: flex; flex-direction: column; min-height: 42rem; contain: size; }
-.side-panel [role="tablist"] { flex: none; margin: 0; padding: 0.25rem 1rem 0; }
+.sheet [role="tablist"] { flex: none; margin: 0; padding: 0.25rem 1rem 0; }
 .side-panel [role="tabpanel"] { flex: 1; margin: 0; padding: 0.9rem 1rem; overflow-y: auto; }
 .side-panel h2 { margin: 0; }
 h2 { font: 700 1.25rem/1.3 var(--font-heading); }
+
+.studies { margin-block: 1rem; }
+.studies [role="tabpanel"] { min-height: 22rem; margin: 0; padding: 1rem; }
+
+/* A study has its words on one side, and its picture on the other. */
+.study { display: grid; grid-template-columns: 20rem minmax(0, 1fr); gap: 1rem 2.5rem; }
+.study h2, .study p { margin: 0 0 0.5rem; }
+.study figure { margin: 0; }

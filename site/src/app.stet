@@ -13,6 +13,7 @@ import ./panels/plan_panel { PlanPanel }
 import ./map/map_key { MapKey }
 import ./clock_bar { ClockBar }
 import ./map/county_map { CountyMap }
+import ./studies/studies { Studies }
 
 view Page() {
   <div class="page">
@@ -27,6 +28,7 @@ view Page() {
         </section>
         <SidePanel/>
       </div>
+      <Studies/>
     </main>
     <dialog.ConfirmDialog/>
     <toasts.ToastList/>

@@ -100,6 +100,7 @@ view Book(spot: Spot) {
     class.dimmed={focus.spotlight is some(title) and title != spot.title}
     style.translate="{spot.at.x}px {spot.at.y}px"
     data-tip="{spot.title.copy_name(spot.item)}: {spot.status.label.lower_ascii()}"
+    role="presentation"
     on.click={focus.follow(spot.title, spot.item)}
   >
     if is_followed { <circle class="halo" cy="-8" r="17"/> }

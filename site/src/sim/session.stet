@@ -14,14 +14,14 @@ pub const days_kept = 63
 pub data Entry { key id: Int, event: Event }
 
 // A day runs from one opening time to the next.
-pub data DayRecord { key day: Day, tally: Tally }
+pub data DayRecord { key day: Day, tally: Tally = Tally {}, is_plan_changed: Bool = false }
 
 pub type Session {
   pub readonly county: County,
   // These two are oldest first, and go back `days_kept` days.
   pub readonly log: List<Entry> = [],
   pub readonly days: List<DayRecord> = [],
-  so_far_today: Tally = Tally {},
+  today: DayRecord = DayRecord { day: 0 },
 }
 
 // The county has already been running for some weeks, so that there's something to see.
@@ -32,11 +32,10 @@ pub fn Session.new(plan: Plan) -> Session {
 }
 
 pub fn Session.advance(edit self) {
-  day = @county.today()
-  @note(@so_far_today.watch_hour(edit @county))
-  if @county.today() == day { return }
+  @note(@today.tally.watch_hour(edit @county))
+  if @county.today() == @today.day { return }
 
-  @days.push(DayRecord { day, tally: replace(edit @so_far_today, Tally {}) })
+  @days.push(replace(edit @today, DayRecord { day: @county.today() }))
   oldest = @county.today() - days_kept
   @days.retain(record => record.day >= oldest)
   @log.remove_range(0, @log.partition_point(entry => calendar.day_of(entry.event.at) < oldest))
@@ -48,7 +47,10 @@ pub fn Session.skip_days(edit self, days: Int) {
   while @county.now() < until { @advance() }
 }
 
-pub fn Session.adopt(edit self, plan: Plan) { @note(@county.adopt(plan)) }
+pub fn Session.adopt(edit self, plan: Plan) {
+  @note(@county.adopt(plan))
+  @today.is_plan_changed = true
+}
 
 pub fn Session.request(edit self, title: Title, reader: Str, branch: Branch) {
   @note(@county.request(title, reader, branch))

@@ -1,0 +1,38 @@
+import test_tabs { css, open_tab }
+import ../sim/plan { usual_plan }
+import ../sim/session { Session }
+
+with test_tabs
+
+test "the newest column is yesterday, and the figures cover the last 28 days" {
+  tab = open_tab("/")
+  tab.click("Pause")
+  days = copy Session(usual_plan).days
+  hours = days[62].tally.hours.map(total => F64(total) / 24.0)
+  expect tab.count(css(".day")) == 63
+  expect tab.attribute(css(".day:last-child"), "aria-label")
+    == "Sun, Jan 3: {hours[5].to_fixed(0)} being read, {hours[4].to_fixed(0)} free, {hours[..4].sum().to_fixed(0)} held up"
+
+  recent = days[35..].map(record => record.tally)
+  unread = F64(recent.sum(day => day.hours[..4].sum())) / 24.0
+    / F64(recent.sum(day => day.reader_loans + day.club_loans))
+  figures = tab.texts(css(".recent-figures dd"))
+  expect figures[0] == "{unread.to_fixed(1)} days"
+
+  // Only the Lamplighters' meeting falls outside December 7 to January 3.
+  expect figures[3] == "{recent.sum(day => day.sets_complete)} of 3"
+}
+
+test "a day is marked if the plan was changed on it, or a set fell short" {
+  tab = open_tab("/")
+  tab.click("Pause")
+  tab.type("Pickup period", "5")
+  tab.click("Clubs")
+  tab.click("Order a set")
+  tab.type("Days until they meet", "1")
+  tab.click("Order")
+  tab.click("Skip a day")
+  expect tab.texts(css(".day:last-child .mark")) == ["▼", ""]
+  tab.click("Skip a day")
+  expect tab.texts(css(".day:last-child .mark")) == ["", "○"]
+}
