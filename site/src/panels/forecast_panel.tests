@@ -21,6 +21,7 @@ test "the forecast follows the last of several quick changes" {
   missed = F64(year.uncollected + year.gave_up)
   expect tab.texts(css(".figure .amount")) == [
     "{held_up.sum().to_fixed(1)} days",
+    "{(100.0 * F64(year.hours[..5].sum()) / F64(150 * 364 * 24)).to_fixed(1)}%",
     "{(F64(year.hours_waited) / 24.0 / F64(year.reader_loans)).to_fixed(1)} days",
     "{(100.0 * missed / (missed + F64(year.reader_loans))).to_fixed(1)}%",
     "{year.sets_complete} of 48",

@@ -1,13 +1,14 @@
 // The figures by which a plan is compared with the usual one.
 import ./trial { Outcome }
 
-pub table Figure | label: Str                | places: Int | unit: Str | more_is_better: Bool {
-  unread         | "Unread for each loan"    | 1           | " days"   | false
-  wait           | "From request to loan"    | 1           | " days"   | false
-  unserved       | "Readers who miss out"    | 1           | "%"       | false
-  sets           | "Club sets complete"      | 0           | ""        | true
-  rides          | "Van rides for each loan" | 2           | ""        | false
-  runs           | "Van runs a week"         | 0           | ""        | false
+pub table Figure | label: Str                        | places: Int | unit: Str | more_is_better: Bool {
+  unread         | "Unread on the way to a loan"     | 1           | " days"   | false
+  idle           | "Unread in all, open shelves too" | 1           | "%"       | false
+  wait           | "From request to loan"            | 1           | " days"   | false
+  unserved       | "Readers who miss out"            | 1           | "%"       | false
+  sets           | "Club sets complete"              | 0           | ""        | true
+  rides          | "Van rides for each loan"         | 2           | ""        | false
+  runs           | "Van runs a week"                 | 0           | ""        | false
 }
 
 pub type Verdict = better | same | worse
@@ -18,6 +19,7 @@ fn Figure.units(self, outcome: Outcome) -> Int {
   tally = outcome.tally
   exact = match self {
     :unread => tally.unread_days()
+    :idle => 100.0 * (1.0 - tally.share(:being_read))
     :wait => tally.days_waited()
     :unserved => tally.percent_unserved()
     :sets => F64(tally.sets_complete)

@@ -11,7 +11,7 @@ import ./legend { Legend }
 
 const all_copies = Title.all.sum(title => title.copies)
 const recent_days = 28
-const recent_figures: List<Figure> = [:unread, :wait, :unserved, :sets]
+const recent_figures: List<Figure> = [:unread, :idle, :wait, :unserved, :sets]
 
 pub view History() {
   live days = console.session.days

@@ -20,7 +20,7 @@ test "the newest column is yesterday, and the figures cover the last 28 days" {
   expect figures[0] == "{unread.to_fixed(1)} days"
 
   // Only the Lamplighters' meeting falls outside December 7 to January 3.
-  expect figures[3] == "{recent.sum(day => day.sets_complete)} of 3"
+  expect figures[4] == "{recent.sum(day => day.sets_complete)} of 3"
 }
 
 test "a day is marked if the plan was changed on it, or a set fell short" {
