@@ -28,19 +28,20 @@ pub type County {
 }
 
 // On the first morning, the copies are dealt out among the branches and nobody is waiting.
-pub fn County.new(plan: Plan) -> County {
-  ledgers = Title.all.map(title => Ledger(dealt_out(title), plan.pass_limit))
+pub fn County.new(plan: Plan, first_day: Day = 0) -> County {
+  ledgers = Title.all.map(title => Ledger(dealt_out(title, first_day), plan.pass_limit))
   County {
     plan,
-    timetable: Timetable(plan.schedule, 0),
+    timetable: Timetable(plan.schedule, first_day),
     ledgers,
-    todays_wishes: readers.wishes_on(0),
+    todays_wishes: readers.wishes_on(first_day),
   }
 }
 
-fn dealt_out(title: Title) -> List<Item> {
+fn dealt_out(title: Title, day: Day) -> List<Item> {
+  since = calendar.at(day, 0)
   List.filled_by(title.copies, item => {
-    Item { place: :branch(Branch.all[(item + 3 * Int(title)) % Branch.all.size]), since: 0 }
+    Item { place: :branch(Branch.all[(item + 3 * Int(title)) % Branch.all.size]), since }
   })
 }
 

@@ -21,13 +21,14 @@ pub type Session {
   // These two are oldest first, and go back `days_kept` days.
   pub readonly log: List<Entry> = [],
   pub readonly days: List<DayRecord> = [],
-  today: DayRecord = DayRecord { day: 0 },
+  today: DayRecord,
 }
 
-// The county has already been running for some weeks, so that there's something to see.
+// The county has settled down, and then run for long enough to fill the record.
 pub fn Session.new(plan: Plan) -> Session {
-  var session = Session { county: County(plan) }
-  session.skip_days(trial.settling_days)
+  day = -trial.settling_days
+  var session = Session { county: County(plan, first_day: day), today: DayRecord { day } }
+  session.skip_days(trial.settling_days + days_kept)
   session
 }
 
