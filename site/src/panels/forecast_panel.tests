@@ -17,10 +17,10 @@ test "the forecast follows the last of several quick changes" {
 
   year = trial.run(Plan { ..usual_plan, pickup_days: 3 })
   loans = F64(year.reader_loans + year.club_loans)
-  held_up = year.hours[..4].map(hours => F64(hours) / 24.0 / loans)
+  by_cause = year.hours[..4].map(hours => F64(hours) / 24.0 / loans)
   missed = F64(year.uncollected + year.gave_up)
   expect tab.texts(css(".figure .amount")) == [
-    "{held_up.sum().to_fixed(1)} days",
+    "{by_cause.sum().to_fixed(1)} days",
     "{(100.0 * F64(year.hours[..5].sum()) / F64(150 * 364 * 24)).to_fixed(1)}%",
     "{(F64(year.hours_waited) / 24.0 / F64(year.reader_loans)).to_fixed(1)} days",
     "{(100.0 * missed / (missed + F64(year.reader_loans))).to_fixed(1)}%",
@@ -29,7 +29,7 @@ test "the forecast follows the last of several quick changes" {
     "6",
   ]
   expect tab.attribute(css(`[aria-label="Yours, by cause"] .status-pickup_shelf`), "aria-label")
-    == "On a pickup shelf: {held_up[2].to_fixed(1)} days"
+    == "On a pickup shelf: {by_cause[2].to_fixed(1)} days"
   expect tab.count(css(".figure-unread .better")) == 1
     and tab.count(css(".figure-unserved .worse")) == 1
   expect tab.is_visible("against the usual plan")

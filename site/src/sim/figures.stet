@@ -34,8 +34,10 @@ fn Figure.scale(self) -> F64 { F64(Int(10).pow(@places)) }
 
 fn Figure.written(self, units: Int) -> Text { (F64(units) / @scale()).to_fixed(@places) }
 
+pub fn Figure.number(self, outcome: Outcome) -> Text { @written(@units(outcome)) }
+
 pub fn Figure.text(self, outcome: Outcome) -> Text {
-  number = @written(@units(outcome))
+  number = @number(outcome)
   if self == :sets { "{number} of {outcome.tally.sets_met}" } else { "{number}{@unit}" }
 }
 

@@ -11,6 +11,8 @@ pub table Status | label: Str          | is_held_up: Bool {
   being_read     | "Being read"        | false
 }
 
+pub const held_up = Status.all.filter(status => status.is_held_up)
+
 pub fn status_of(ledger: Ledger, item: Int) -> Status {
   match ledger.items[item].place {
     :on_loan(_) => :being_read

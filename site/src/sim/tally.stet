@@ -3,7 +3,7 @@ import ../rules/calendar
 import ./catalog { Title }
 import ./county { County }
 import ./events { Event }
-import ./status { Status, status_of }
+import ./status { Status, held_up, status_of }
 
 pub data Tally {
   // The hours that copies have spent in each Status, nights included.
@@ -78,10 +78,7 @@ pub fn Tally.days_per_loan(self, status: Status) -> F64 { ratio(@hours_in(status
 
 // The headline figure: the days that copies spend held up, for each loan that comes of it.
 pub fn Tally.unread_days(self) -> F64 {
-  ratio(
-    Status.all.filter(status => status.is_held_up).sum(status => @hours_in(status)),
-    24 * @loans(),
-  )
+  ratio(held_up.sum(status => @hours_in(status)), 24 * @loans())
 }
 
 pub fn Tally.days_waited(self) -> F64 { ratio(@hours_waited, 24 * @reader_loans) }

@@ -1,9 +1,13 @@
 // The longer looks, under the map. Each does its work only while it's open.
 import widgets/tabs
 import ./history { History }
+import ./trade_offs { TradeOffs }
 
 table Study | label: Str {
   history   | "Recent weeks"
+  pickup    | "Pickup periods"
+  passes    | "Passing over"
+  gathering | "Club sets"
 }
 
 pub view Studies() {
@@ -22,6 +26,9 @@ pub view Studies() {
     <tabs.Panel id="studies">
       match @open {
         :history => <History/>
+        :pickup => <TradeOffs trade_off={:pickup}/>
+        :passes => <TradeOffs trade_off={:passes}/>
+        :gathering => <TradeOffs trade_off={:gathering}/>
       }
     </tabs.Panel>
   </section>

@@ -1,0 +1,35 @@
+import test_tabs { becomes_true, css, open_tab, wait }
+import ../sim/plan { Plan, usual_plan }
+import ../sim/trial
+
+with test_tabs
+
+test "each column is a year at that setting, and choosing one changes the plan" {
+  set_time_limit(180s)
+  tab = open_tab("/")
+  tab.click("Pause")
+  tab.click("Passing over")
+  expect tab.texts(css(".setting .value")) == ["0", "1", "2", "3", "4", "5", "6"]
+  expect tab.texts(css(".setting[aria-pressed=true] .value")) == ["2"]
+  expect tab.is_visible("Tried 1 of 7…")
+  expect becomes_true(10s, () => tab.count(css(".pile strong")) == 7)
+
+  strict = trial.run(Plan { ..usual_plan, pass_limit: 0 })
+  (unread, rides) = (strict.unread_days().to_fixed(1), strict.rides_per_loan().to_fixed(2))
+  expect tab.texts(css(".pile strong"))[0] == unread and tab.texts(css(".beside"))[0] == rides
+
+  tab.click(css(".setting:nth-of-type(1)"))
+  wait(1s)
+  expect tab.texts(css(".slider strong")) == ["10 days", "never", "18 days ahead"]
+  expect tab.texts(css(".figure-unread .amount")) == ["{unread} days"]
+}
+
+test "the columns never show another plan's results" {
+  set_time_limit(180s)
+  tab = open_tab("/")
+  tab.click("Pause")
+  tab.click("Pickup periods")
+  expect tab.count(css(".setting")) == 14 and tab.count(css(".pile strong")) == 1
+  tab.click("Coast van on Friday")
+  expect tab.count(css(".pile strong")) == 0
+}
