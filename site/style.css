@@ -24,6 +24,10 @@ html, body { background: var(--desk); }
 .status-open_shelf { --status: light-dark(#c4baa2, #7d7767); }
 .status-being_read { --status: light-dark(#93ba80, #54805a); }
 
+.verdict-better { color: var(--success); font-weight: 600; }
+.verdict-worse { color: var(--destructive); font-weight: 600; }
+.verdict-same { color: var(--muted-foreground); font-weight: 400; }
+
 .page > * { padding-inline: max(1rem, (100% - 92rem) / 2); }
 
 .top {

@@ -10,10 +10,7 @@ dd { margin: 0; font-variant-numeric: tabular-nums; }
 .amount { font-weight: 600; }
 .figure-unread .amount { font: 700 1.7rem/1.1 var(--font-heading); }
 
-.change { width: 3.6em; color: var(--muted-foreground); font-weight: 600; text-align: end; }
-.better { color: var(--success); }
-.worse { color: var(--destructive); }
-.same { font-weight: 400; }
+.change { width: 3.6em; text-align: end; }
 
 .bars { display: grid; grid-template-columns: 3em 1fr; gap: 3px; align-items: center; width: 100%; margin-block: 0.25rem; }
 .bars small { color: var(--muted-foreground); }

@@ -30,7 +30,7 @@ pub view ForecastPanel() {
           <dt>{figure.label}</dt>
           <dd class="amount">{figure.text(forecast.latest)}</dd>
           if @is_changed {
-            <dd class="change {figure.verdict(forecast.usual, forecast.latest).name}">
+            <dd class="change verdict-{figure.verdict(forecast.usual, forecast.latest).name}">
               {figure.change(forecast.usual, forecast.latest)}
             </dd>
           }

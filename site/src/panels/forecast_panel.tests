@@ -30,8 +30,8 @@ test "the forecast follows the last of several quick changes" {
   ]
   expect tab.attribute(css(`[aria-label="Yours, by cause"] .status-pickup_shelf`), "aria-label")
     == "On a pickup shelf: {by_cause[2].to_fixed(1)} days"
-  expect tab.count(css(".figure-unread .better")) == 1
-    and tab.count(css(".figure-unserved .worse")) == 1
+  expect tab.count(css(".figure-unread .verdict-better")) == 1
+    and tab.count(css(".figure-unserved .verdict-worse")) == 1
   expect tab.is_visible("against the usual plan")
 }
 
@@ -42,7 +42,7 @@ test "an extra van day shows as a cost, and going back clears the comparison" {
   tab.click("Coast van on Friday")
   wait(1s)
   expect tab.texts(css(".figure-runs dd")) == ["7", "+1"]
-    and tab.count(css(".figure-runs .worse")) == 1
+    and tab.count(css(".figure-runs .verdict-worse")) == 1
   tab.click("Back to the usual plan")
   wait(1s)
   expect tab.texts(css(".figure-runs dd")) == ["6"]

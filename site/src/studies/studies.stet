@@ -2,9 +2,11 @@
 import widgets/tabs
 import ./history { History }
 import ./trade_offs { TradeOffs }
+import ./van_advice { VanAdvice }
 
 table Study | label: Str {
   history   | "Recent weeks"
+  vans      | "Van days"
   pickup    | "Pickup periods"
   passes    | "Passing over"
   gathering | "Club sets"
@@ -26,6 +28,7 @@ pub view Studies() {
     <tabs.Panel id="studies">
       match @open {
         :history => <History/>
+        :vans => <VanAdvice/>
         :pickup => <TradeOffs trade_off={:pickup}/>
         :passes => <TradeOffs trade_off={:passes}/>
         :gathering => <TradeOffs trade_off={:gathering}/>
