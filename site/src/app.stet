@@ -22,7 +22,7 @@ view Page() {
       <ClockBar/>
     </header>
     <main>
-      <div class="console">
+      <div id="console" class="console">
         <section class="sheet county" aria-label="The county">
           <CountyMap/><MapKey/><TitleShelf/>
         </section>

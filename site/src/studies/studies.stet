@@ -1,5 +1,6 @@
 // The longer looks, under the map. Each does its work only while it's open.
 import widgets/tabs
+import ./copies_table { CopiesTable }
 import ./history { History }
 import ./trade_offs { TradeOffs }
 import ./van_advice { VanAdvice }
@@ -10,6 +11,7 @@ table Study | label: Str {
   pickup    | "Pickup periods"
   passes    | "Passing over"
   gathering | "Club sets"
+  copies    | "Every copy"
 }
 
 pub view Studies() {
@@ -32,6 +34,7 @@ pub view Studies() {
         :pickup => <TradeOffs trade_off={:pickup}/>
         :passes => <TradeOffs trade_off={:passes}/>
         :gathering => <TradeOffs trade_off={:gathering}/>
+        :copies => <CopiesTable/>
       }
     </tabs.Panel>
   </section>
