@@ -44,6 +44,7 @@ html, body { background: var(--desk); }
 }
 
 .top h1 { display: flex; align-items: center; gap: 0.5rem; margin: 0; font-size: 1.5rem; }
+.top > button { margin-inline-end: auto; }
 .top h1 svg { color: var(--primary-text); }
 
 .sheet { min-width: 0; border: 1px solid var(--border); border-radius: 12px; background: var(--card); }

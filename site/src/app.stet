@@ -1,24 +1,44 @@
+// A console for a county library's requests. README.md says where everything is.
 import icons { Icon }
 import widgets/dialog
+import widgets/shortcuts
 import widgets/tabs
 import widgets/toasts
 import widgets/tooltips
+import ./clock_bar { ClockBar }
+import ./console
 import ./focus { Panel }
+import ./help { Help, Shortcut }
+import ./map/county_map { CountyMap }
+import ./map/map_key { MapKey }
 import ./map/title_shelf { TitleShelf }
 import ./panels/clubs_panel { ClubsPanel }
 import ./panels/forecast_panel { ForecastPanel }
 import ./panels/line_panel { LinePanel }
 import ./panels/log_panel { LogPanel }
 import ./panels/plan_panel { PlanPanel }
-import ./map/map_key { MapKey }
-import ./clock_bar { ClockBar }
-import ./map/county_map { CountyMap }
 import ./studies/studies { Studies }
 
 view Page() {
-  <div class="page">
+  var shows_help = false
+  var listener = shortcuts.Listener()
+
+  fn run(shortcut: Shortcut) {
+    match shortcut {
+      :run_or_pause => console.toggle_clock()
+      :next_hour => console.step_hour()
+      :next_day => console.skip_days(1)
+      :next_week => console.skip_days(7)
+      :help => @shows_help = true
+    }
+  }
+
+  <div class="page" on.keydown={if @listener.press(event, help.commands) is some(id) { run(id) }}>
     <header class="top">
       <h1><Icon name={icons.library_big}/>"Books in Transit"</h1>
+      <button class="ghost" on.click={@shows_help = true}>
+        <Icon name={icons.circle_question_mark}/>"How it works"
+      </button>
       <ClockBar/>
     </header>
     <main>
@@ -30,6 +50,7 @@ view Page() {
       </div>
       <Studies/>
     </main>
+    if @shows_help { <Help on.close={@shows_help = false}/> }
     <dialog.ConfirmDialog/>
     <toasts.ToastList/>
     <tooltips.Tooltips/>

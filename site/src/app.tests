@@ -33,3 +33,25 @@ test "the key counts what the map draws, and it adds up to every copy" {
   expect counts.sum() == 150 and counts.all(count => count > 0)
   expect counts == Status.all.map(status => tab.count(css(".book.is-{status.name}")))
 }
+
+test "the keys run the clock, except while a name is being typed" {
+  tab = open_tab("/")
+  for key in ["h", "d", "w"] { tab.press(key) }
+  wait(2s)
+  expect tab.texts(css(".now > *")) == ["Tue, Jan 12", "9 am"]
+  tab.click("Line")
+  tab.press_in("Reader's name", "w")
+  expect tab.texts(css(".now > *")) == ["Tue, Jan 12", "9 am"]
+  tab.press_in("Emma", "p")
+  expect tab.is_visible("Pause")
+}
+
+test "starting over goes back to the first day, and keeps the plan" {
+  tab = open_tab("/")
+  tab.click("Pause")
+  tab.type("Pickup period", "4")
+  tab.click("Skip a week")
+  tab.click("How it works")
+  tab.click("Start over from January 4")
+  expect tab.texts(css(".now > *")) == ["Mon, Jan 4", "8 am"] and tab.value("Pickup period") == "4"
+}

@@ -35,6 +35,14 @@ pub fn toggle_clock() { @is_running = not @is_running }
 
 pub fn set_speed(chosen: Speed) { @speed = chosen }
 
+pub fn step_hour() {
+  @is_running = false
+  @session.advance()
+}
+
+// The plan is kept.
+pub fn start_over() { @session = Session(@plan) }
+
 pub fn skip_days(days: Int) { @session.skip_days(days) }
 
 pub fn adopt(chosen: Plan) {

@@ -20,7 +20,7 @@ pub view ForecastPanel() {
         } else if @is_changed {
           "against the usual plan"
         } else {
-          "Change anything above"
+          "which is the usual one"
         }
       </small>
     </header>

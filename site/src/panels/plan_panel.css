@@ -1,4 +1,5 @@
-.plan { display: grid; gap: 0.7rem; }
+.plan { display: grid; gap: 0.5rem; }
+.plan p { margin: 0; }
 .van-days { display: grid; gap: 4px; }
 
 .week { display: grid; grid-template-columns: 5.2em repeat(7, 1fr); gap: 4px; align-items: center; }

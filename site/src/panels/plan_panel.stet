@@ -8,6 +8,7 @@ import ../sim/plan { usual_plan }
 
 pub view PlanPanel() {
   <div class="plan">
+    <p class="muted">"Change the plan, and see how long the books go unread."</p>
     <div class="van-days">
       for route in Route.all { <VanWeek route={route}/> }
     </div>
