@@ -1,5 +1,18 @@
 p { margin: 0; }
 
+.chips { display: grid; grid-template-columns: repeat(9, 1fr); gap: 4px; margin-top: 0.6rem; }
+
+.chips button {
+  padding: 0.1rem 0;
+  border-bottom: 4px solid var(--status);
+  border-radius: 4px 4px 2px 2px;
+  background: color-mix(in srgb, var(--status) 25%, transparent);
+  font-size: 0.86rem;
+  text-align: center;
+}
+
+.chips button:hover { background: color-mix(in srgb, var(--status) 50%, transparent); }
+
 form { display: grid; grid-template-columns: 1fr auto auto; gap: 0.4rem; margin-block: 0.75rem; }
 form > * { width: 100%; min-width: 0; margin: 0; }
 

@@ -3,10 +3,12 @@ import icons { Icon }
 import unicode
 import widgets/toasts
 import ../console
+import ../focus
 import ../rules/calendar
 import ../rules/network { Branch }
 import ../sim/catalog { Title }
 import ../sim/line_rows { Row }
+import ../sim/status { status_of }
 
 pub view LinePanel(title: Title) {
   live rows = line_rows.rows(console.session.county, title)
@@ -15,11 +17,30 @@ pub view LinePanel(title: Title) {
     <h2>{title.label}</h2>
     <p class="muted">"{title.author} · {title.copies} copies"</p>
   </hgroup>
+  <CopyChips title={title}/>
   <RequestForm title={title}/>
   if @rows.is_empty() { <p class="empty">"Nobody is waiting for {title.label}."</p> }
   <ol class="line" aria-label="The line for {title.label}" tabindex="-1">
     for row in @rows { <LineRow title={title} row={row}/> }
   </ol>
+}
+
+// Each copy's number, in the color of its status.
+view CopyChips(title: Title) {
+  <div class="chips" role="group" aria-label="Copies to follow">
+    for item in 0..title.copies {
+      status = status_of(console.session.county.ledger(title), item)
+      words = "{title.copy_name(item)}: {status.label.lower_ascii()}"
+      <button
+        class="plain status-{status.name}"
+        aria-label={words}
+        data-tip={words}
+        on.click={focus.follow(title, item)}
+      >
+        "{item + 1}"
+      </button>
+    }
+  </div>
 }
 
 view RequestForm(title: Title) {

@@ -1,6 +1,7 @@
 import test_tabs { css, open_tab }
 import ../sim/plan { usual_plan }
 import ../sim/session { Session }
+import ../sim/status { Status }
 
 with test_tabs
 
@@ -51,4 +52,25 @@ test "a blank name can't be added, and a second click on a cover closes its line
   expect tab.is_disabled("Request")
   tab.click("Walden")
   expect tab.is_visible("A year on this plan")
+}
+
+test "each copy's chip agrees with the map, and follows that copy" {
+  tab = open_tab("/")
+  tab.click("Emma")
+  for status in Status.all {
+    expect tab.count(css(".chips .status-{status.name}"))
+      == tab.count(css(".book.is-{status.name}:not(.dimmed)"))
+  }
+
+  tab.click(css(".chips button", text: "18"))
+  expect tab.texts(css(".side-panel h2")) == ["Emma #18"]
+}
+
+test "a double click cancels only one request" {
+  tab = open_tab("/")
+  tab.click("Pause")
+  tab.click("Emma")
+  before = tab.count(css(".line li"))
+  tab.double_click(css(".line li:nth-last-child(2) button"))
+  expect tab.count(css(".line li")) == before - 1
 }
