@@ -48,12 +48,12 @@ html, body { background: var(--desk); }
 .top h1 svg { color: var(--primary-text); }
 
 .sheet { min-width: 0; border: 1px solid var(--border); border-radius: 12px; background: var(--card); }
-.county { overflow: hidden; }
+.county { overflow: hidden; container-type: inline-size; }
 
 .console { display: grid; grid-template-columns: minmax(0, 1fr) 24.5rem; gap: 1rem; scroll-margin-top: 6rem; }
 
 /* The map sets the height of the row, and a long panel scrolls inside it. */
-.side-panel { display: flex; flex-direction: column; min-height: 42rem; contain: size; }
+.side-panel { display: flex; flex-direction: column; min-height: 43rem; contain: size; }
 .sheet [role="tablist"] { flex: none; margin: 0; padding: 0.25rem 1rem 0; }
 .side-panel [role="tabpanel"] { flex: 1; margin: 0; padding: 0.9rem 1rem; overflow-y: auto; }
 .side-panel h2 { margin: 0; }
@@ -66,3 +66,15 @@ h2 { font: 700 1.25rem/1.3 var(--font-heading); }
 .study { display: grid; grid-template-columns: 20rem minmax(0, 1fr); gap: 1rem 2.5rem; }
 .study h2, .study p { margin: 0 0 0.5rem; }
 .study figure { margin: 0; }
+
+@media (width < 64rem) {
+  .console, .study { grid-template-columns: minmax(0, 1fr); }
+  .side-panel { min-height: 0; contain: none; }
+  .side-panel [role="tabpanel"] { max-height: 44rem; }
+}
+
+@media (width < 40rem) {
+  .page > * { padding-inline: 0.5rem; }
+  .top h1 { font-size: 1.25rem; }
+  .top > button { margin-inline-end: 0; }
+}

@@ -68,7 +68,7 @@ view SidePanel() {
     >
       view label(panel) { {panel.label} }
     </tabs.Tabs>
-    <tabs.Panel id="panels">
+    <tabs.Panel id="panels" key={focus.panel}>
       match focus.panel {
         :plan => {
           <PlanPanel/>

@@ -55,3 +55,16 @@ test "starting over goes back to the first day, and keeps the plan" {
   tab.click("Start over from January 4")
   expect tab.texts(css(".now > *")) == ["Mon, Jan 4", "8 am"] and tab.value("Pickup period") == "4"
 }
+
+test "every panel and study fits a phone" {
+  set_time_limit(120s)
+  tab = open_tab("/")
+  tab.click("Pause")
+  tab.resize(360, 740)
+  for name in [
+    "Line", "Clubs", "Log", "Plan", "Van days", "Passing over", "Every copy", "Recent weeks",
+  ] {
+    tab.click(name)
+    expect not tab.overflows_horizontally(css("html"))
+  }
+}

@@ -35,3 +35,8 @@
 .book { cursor: pointer; }
 .dimmed { opacity: 0.16; }
 .halo { fill: #ffd84d55; stroke: var(--foreground); stroke-width: 2.5; pointer-events: none; }
+
+/* On a small map, the zoom buttons would cover a branch, so they get a strip of their own. */
+@container (width < 34rem) {
+  .map { padding-bottom: 3rem; }
+}

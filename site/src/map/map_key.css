@@ -1,3 +1,11 @@
-.key { display: grid; grid-template-columns: repeat(auto-fit, minmax(6.5rem, 1fr)); gap: 0.5rem; margin: 0; padding: 0.6rem 0.75rem 0.3rem; list-style: none; }
+.key { display: grid; grid-template-columns: repeat(6, 1fr); gap: 0.5rem; margin: 0; padding: 0.6rem 0.75rem 0.3rem; list-style: none; }
 li { margin: 0; padding-bottom: 0.15rem; border-bottom: 4px solid var(--status); border-radius: 0 0 2px 2px; font-size: 0.86rem; }
 strong { font-size: 1rem; font-variant-numeric: tabular-nums; }
+
+@container (width < 52rem) {
+  .key { grid-template-columns: repeat(3, 1fr); }
+}
+
+@container (width < 28rem) {
+  .key { grid-template-columns: repeat(2, 1fr); }
+}

@@ -1,4 +1,4 @@
-.titles { display: grid; grid-auto-flow: column; grid-auto-columns: minmax(4.7rem, 1fr); gap: 0.4rem; padding: 0.6rem 0.75rem 0.75rem; overflow-x: auto; }
+.titles { display: grid; grid-template-columns: repeat(10, minmax(0, 1fr)); gap: 0.4rem; padding: 0.6rem 0.75rem 0.75rem; }
 
 .cover {
   display: flex;
@@ -20,3 +20,13 @@
 
 strong { font: 700 0.86rem/1.15 var(--font-heading); }
 small { color: inherit; font-size: 0.75rem; white-space: nowrap; }
+
+@container (width < 52rem) {
+  .titles { grid-template-columns: repeat(5, minmax(0, 1fr)); }
+}
+
+@container (width < 28rem) {
+  .titles { gap: 0.3rem; padding-inline: 0.5rem; }
+  .cover { height: 4.5rem; padding-inline: 0.4rem 0; }
+  strong { font-size: 0.76rem; }
+}

@@ -9,7 +9,7 @@ const columns = [
   data_table.column("status", "Status", filter: true),
   data_table.column("place", "Where"),
   data_table.column("promised_to", "Promised to"),
-  data_table.column("days_there", "Days there", numeric: true),
+  data_table.column("days_there", "Days since it moved", numeric: true),
 ]
 
 pub view CopiesTable() {

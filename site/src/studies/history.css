@@ -14,3 +14,7 @@ dd { margin: 0; font-weight: 600; font-variant-numeric: tabular-nums; }
 .layers span { background: var(--status); }
 .mark:not(.danger) { color: var(--foreground); }
 li .mark { margin-inline-end: 0.35em; }
+
+@media (width < 40rem) {
+  .layers { margin: 0; }
+}
