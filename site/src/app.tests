@@ -68,3 +68,18 @@ test "every panel and study fits a phone" {
     expect not tab.overflows_horizontally(css("html"))
   }
 }
+
+test "the county waits while the page is hidden" {
+  tab = open_tab("/")
+  tab.hide()
+  wait(10s)
+  tab.show()
+  wait(600ms)
+  expect tab.texts(css(".now > *")) == ["Mon, Jan 4", "9 am"]
+}
+
+test "nothing that someone clicks or types breaks the page" {
+  set_time_limit(300s)
+  tab = open_tab("/")
+  tab.run_random_steps(40)
+}

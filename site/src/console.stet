@@ -1,5 +1,6 @@
 // The state of the page: the running county, and the clock that drives it.
 import storage
+import tab
 import ./rules/network { Branch }
 import ./sim/catalog { Title }
 import ./sim/clubs { Order }
@@ -22,7 +23,7 @@ pub var speed = Speed.steady
 pub live plan = @session.county.plan
 
 task run_clock {
-  run while @is_running
+  run while @is_running and tab.visible
   restart on @speed
 
   loop {

@@ -68,11 +68,6 @@ view RequestForm(title: Title) {
 }
 
 view LineRow(title: Title, row: Row) {
-  // The next row moves up under the pointer, so a double click mustn't cancel that one too.
-  fn cancel(click_count: Int) {
-    if click_count <= 1 { console.cancel_request(title, row.id) }
-  }
-
   request = row.request
 
   <li class="status-{row.status?.name else "none"}">
@@ -95,7 +90,7 @@ view LineRow(title: Title, row: Row) {
         class="ghost icon small"
         aria-label="Cancel request {row.place}, for {request.reader}"
         data-tip="Cancel this request"
-        on.click={cancel(event.click_count)}
+        on.click={console.cancel_request(title, row.id)}
       >
         <Icon name={icons.x}/>
       </button>
