@@ -18,28 +18,51 @@ pub const commands: List<Command<Shortcut>> = [
 pub view Help(on.close) {
   <dialog.Dialog class="help" aria-labelledby="help-title" on.close={on.close()}>
     <h2 id="help-title" tabindex="-1" autofocus>"How it works"</h2>
-    <p>"You manage circulation for a made-up county with ten branches, three vans and 150 copies. Change the plan, and see how long the books go unread."</p>
+    <p>
+      "You manage circulation for a made-up county with ten branches, three vans and 150 copies. Change the plan, and see how long the books go unread."
+    </p>
     <h3>"The map"</h3>
-    <p>"Every copy is drawn in its title's color, on a shelf that matches the key. The open books outside a branch are on loan from it. A copy stays wherever it's returned, and changes vans overnight at Central. Click a copy to follow it, or a cover to see who is waiting."</p>
+    <p>
+      "Every copy is drawn in its title's color, on a shelf that matches the key. The open books outside a branch are on loan from it. A copy stays wherever it's returned, and changes vans overnight at Central. Click a copy to follow it, or a cover to see who is waiting."
+    </p>
     <h3>"Who gets a copy"</h3>
     <ul>
-      <li>"The first in line gets the free copy that would reach them soonest, and swaps if a closer one turns up."</li>
-      <li>"A reader at the copy's own branch may jump the line, to save a van trip. So may a club, in the {urgent_days} days before it meets."</li>
-      <li>"A jump passes over everyone ahead who would have had a copy sooner. Once any of them has reached your limit, it isn't allowed."</li>
+      <li>
+        "The first in line gets the free copy that would reach them soonest, and swaps if a closer one turns up."
+      </li>
+      <li>
+        "A reader at the copy's own branch may jump the line, to save a van trip. So may a club, in the {urgent_days} days before it meets."
+      </li>
+      <li>
+        "A jump passes over everyone ahead who would have had a copy sooner. Once any of them has reached your limit, it isn't allowed."
+      </li>
     </ul>
     <h3>"The figures"</h3>
     <ul>
-      <li><strong>"Unread on the way to a loan"</strong> " is the time that copies spend waiting for a van, riding in one, or held on a shelf for someone, divided by the number of loans."</li>
-      <li><strong>"Readers who miss out"</strong> " don't come within the pickup period, or give up after {days_of_patience} days with no copy."</li>
-      <li>"Every plan is tried on the same year of readers, without the requests that you add. A difference of a tenth of a day, or a set or two, may be luck."</li>
+      <li>
+        <strong>"Unread on the way to a loan"</strong>
+        " is the time that copies spend waiting for a van, riding in one, or held on a shelf for someone, divided by the number of loans."
+      </li>
+      <li>
+        <strong>"Readers who miss out"</strong>
+        " don't come within the pickup period, or give up after {days_of_patience} days with no copy."
+      </li>
+      <li>
+        "Every plan is tried on the same year of readers, without the requests that you add. A difference of a tenth of a day, or a set or two, may be luck."
+      </li>
     </ul>
     <h3>"Keys"</h3>
     <shortcuts.Sheet commands={commands}/>
     <footer>
-      <button class="ghost" on.click={
-        console.start_over()
-        on.close()
-      }>"Start over from January 4"</button>
+      <button
+        class="ghost"
+        on.click={
+          console.start_over()
+          on.close()
+        }
+      >
+        "Start over from January 4"
+      </button>
       <button class="primary" on.click={on.close()}>"Close"</button>
     </footer>
   </dialog.Dialog>

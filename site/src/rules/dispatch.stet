@@ -98,7 +98,7 @@ fn best_item(request: Request, free: [Int], ledger: Ledger, timetable: Timetable
   useful.min_by(item => {
     place = ledger.items[item].place
     is_wanted = ledger.line.any(other => other.promise is none and place == :branch(other.branch))
-    (arrival(place, request.branch, timetable) else 0, is_wanted)
+    (arrival(place, request.branch, timetable) else panic("a useful copy is in stock"), is_wanted)
   })
 }
 

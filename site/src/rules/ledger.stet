@@ -39,6 +39,7 @@ pub type Ledger {
   }
   // No copy is ever lost or made up.
   claim every method { @items.size == old @items.size }
+  claim every method except [set_pass_limit] { @pass_limit == old @pass_limit }
 
 fn has_promise(request: Request) -> Bool { request.promise is not none }
 

@@ -26,6 +26,11 @@ pub type County {
   todays_wishes: List<Wish>,
   next_id: Int = 0,
 }
+  // The limit that each ledger keeps is the one that the manager chose.
+  claim every ledger in @ledgers { ledger.pass_limit == @plan.pass_limit }
+  // Each title always has just the copies that the catalog gives it.
+  claim @ledgers.size == Title.all.size
+  claim every title: Title { @ledgers[Int(title)].items.size == title.copies }
 
 // On the first morning, the copies are dealt out among the branches and nobody is waiting.
 pub fn County.new(plan: Plan, first_day: Day = 0) -> County {
@@ -189,12 +194,15 @@ pub fn County.call_off(edit self, set_id: Int) -> List<Event> {
 
 // A new plan applies at once, to the requests that are already in line as well.
 pub fn County.adopt(edit self, plan: Plan) -> List<Event> {
+  claim @plan == plan
+
   @plan = plan
   @timetable.reschedule(plan.schedule)
+  for edit ledger in @ledgers { ledger.set_pass_limit(plan.pass_limit) }
+
   var events = List<Event>()
   for title in Title.all {
     var news = List<Happening>()
-    @ledgers[Int(title)].set_pass_limit(plan.pass_limit)
     @settle(title, edit news)
     events.append(@stamped(title, news))
   }
