@@ -54,7 +54,9 @@ fn reader_progress(county: County, title: Title, position: Int) -> Text {
   ledger = county.ledger(title)
   promise = ledger.line[position].promise else return "No copy yet"
   if ledger.ready_since(position) is some(since) {
-    return "#{promise.item + 1} is ready, held until {date_text(day_of(since) + county.plan.pickup_days)}"
+    // A pickup period that has just been shortened may be over already.
+    last_day = max(day_of(since) + county.plan.pickup_days, county.today())
+    return "#{promise.item + 1} is ready, held until {date_text(last_day)}"
   }
 
   due = date_text(

@@ -27,3 +27,13 @@ test "a line shows each reader's copy, and a club as one row" {
 
 expect SetProgress { arrived: 8 }.text() == "All 8 have arrived"
 expect SetProgress { coming: 2, needed: 3 }.text() == "2 on the way, 3 still to find"
+
+test "a copy is never said to be held until a day that has passed" {
+  var county = County(usual_plan)
+  while county.now() < 17 { _ = county.advance() }
+  _ = county.request(:kidnapped, "Ada", :central)
+  while county.today() < 2 { _ = county.advance() }
+  _ = county.adopt(plan.Plan { ..usual_plan, pickup_days: 1 })
+  ada = rows(county, :kidnapped).filter(row => row.request.reader == "Ada")
+  expect ada.map(row => row.progress) == ["#9 is ready, held until Wed, Nov 4"]
+}
