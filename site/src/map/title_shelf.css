@@ -18,15 +18,17 @@
 .cover[aria-pressed="true"] { box-shadow: 0 0 0 2px var(--card), 0 0 0 4px var(--foreground); }
 .dimmed { opacity: 0.6; }
 
-strong { font: 700 0.86rem/1.15 var(--font-heading); }
+strong { font: 700 min(0.95rem, 1.62cqi)/1.15 var(--font-heading); }
 small { color: inherit; font-size: 0.75rem; white-space: nowrap; }
 
-@container (width < 52rem) {
+@container (width < 46rem) {
   .titles { grid-template-columns: repeat(5, minmax(0, 1fr)); }
+  .cover { height: 4.5rem; }
+  strong { font-size: 0.95rem; }
 }
 
 @container (width < 28rem) {
   .titles { gap: 0.3rem; padding-inline: 0.5rem; }
-  .cover { height: 4.5rem; padding-inline: 0.4rem 0; }
+  .cover { padding-inline: 0.4rem 0; }
   strong { font-size: 0.76rem; }
 }
