@@ -52,3 +52,21 @@ test "a highlight is pointed out on the map, and then goes" {
   expect tab.texts(css(".news")).has(tab.texts(css(".log .badge"))[0])
   expect becomes_true(30s, () => tab.count(css(".news")) == 0)
 }
+
+test "a traveling copy's line ends at its reader's branch" {
+  tab = open_tab("/")
+  tab.click("Emma")
+  ledger = copy Session(usual_plan).county.ledger(:emma)
+  for branch in Branch.all {
+    door = layout.site(branch)
+    coming = ledger.line.count(request => {
+      request.branch == branch
+        and request.promise is some(promise)
+        and ledger.items[promise.item].place != :branch(branch)
+    })
+
+    expect tab.count(
+      css(`.promise[d$=" ` + "{door.x.to_fixed(0)} {(door.y + 14.0).to_fixed(0)}" + `"]`)
+    ) == coming
+  }
+}

@@ -33,3 +33,17 @@ test "a crowded rack keeps its copies inside it" {
     expect rack(status).left < slot(status, index, count).x < rack(status).left + rack(status).width
   }
 }
+
+test "a copy is drawn on its own rack, at the branch that has it or lent it" {
+  county = copy Session(usual_plan).county
+  for spot in spots(county) {
+    home = match county.ledger(spot.title).items[spot.item].place {
+      :branch(branch) => site(branch)
+      :on_loan(loan) => site(loan.from)
+      :van(_) => panic("the vans are empty at opening time")
+    }
+
+    Rack { left, width: room, y } = rack(spot.status)
+    expect left < spot.at.x - home.x < left + room and y <= spot.at.y - home.y <= y + 14.0
+  }
+}

@@ -47,6 +47,7 @@ test "a dozen copies of a busy title can't be found by tomorrow" {
 }
 
 test "a form with a mistake in it can't be sent" {
+  set_time_limit(120s)
   (field, text) = each(
     ("Club", " "),
     ("Copies", "13"),

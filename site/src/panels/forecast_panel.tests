@@ -1,6 +1,7 @@
 import test_tabs { css, open_tab, wait }
 import ../sim/plan { Plan }
 import ../sim/trial
+import ../studies/drawn { is_drawn_at }
 
 with test_tabs
 
@@ -32,6 +33,19 @@ test "the forecast follows the last of several quick changes" {
     == "On a pickup shelf: {by_cause[2].to_fixed(1)} days"
   expect tab.count(css(".figure-unread .verdict-better")) == 1
     and tab.count(css(".figure-unserved .verdict-worse")) == 1
+
+  // The usual plan's bar is the longer, so it fills the row.
+  usual = trial.run(usual_plan)
+  expect is_drawn_at(
+    tab,
+    `[aria-label="Usual, by cause"] .status-pickup_shelf`,
+    100.0 * F64(usual.hours[2]) / F64(usual.hours[..4].sum()),
+  )
+  expect is_drawn_at(
+    tab,
+    `[aria-label="Yours, by cause"] .status-pickup_shelf`,
+    100.0 * by_cause[2] / usual.unread_days(),
+  )
   expect tab.is_visible("against the usual plan")
 }
 

@@ -132,3 +132,44 @@ test "a set that's called off frees its copies for the readers behind it" {
   expect county.ledger(:walden).line.all(request => request.promise is not none)
   expect county.call_off(id).is_empty()
 }
+
+fn has_nothing_to_decide(county: County) -> Bool {
+  Title.all.all(title => {
+    var ledger = copy county.ledger(title)
+    dispatch.settle(edit ledger, county.timetable).is_empty()
+  })
+}
+
+test "no useful copy is left free after any hour, canceled request or short meeting" {
+  set_time_limit(120s)
+  var county = County(usual_plan), short_sets = 0
+  while county.today() < 100 {
+    events = county.advance()
+    short_sets += events.count(
+      event => event.what is :club_met(order, copies) and copies < order.size
+    )
+    expect has_nothing_to_decide(county)
+    if county.now() % (5 * 24) == 12
+        and county.ledger(:emma).line.first().map(it => it.id) is some(id) {
+      _ = county.cancel_request(:emma, id)
+      expect has_nothing_to_decide(county)
+    }
+  }
+
+  expect short_sets > 0
+}
+
+test "copies that a new van day has made late for a meeting go to other readers as it ends" {
+  var county = County(usual_plan)
+  order = Order { club: "Owls", title: :walden, branch: :old_quay, size: 12, meeting_day: 8 }
+  _ = county.book_set(order)
+  for _ in 0..14 { _ = county.request(:walden, "Ada", :old_quay) }
+  _ = county.adopt(Plan {
+    ..usual_plan,
+    schedule: timetable.Schedule { hill: [:sunday], coast: [:sunday], vale: [:sunday] },
+  })
+
+  while county.now() < order.meets_at() { _ = county.advance() }
+  expect county.sets[0].stage is :met(copies) and copies < 12
+  expect has_nothing_to_decide(county)
+}

@@ -1,5 +1,6 @@
 import ../rules/dispatch
 import ../rules/examples { club_at, ledger_of, monday, reader_at }
+import ../rules/requests { Request }
 import ./clubs { Order }
 import ./events { Happening }
 import ./plan { usual_plan }
@@ -25,7 +26,7 @@ test "every hour of every copy is counted once, nights included" {
 }
 
 test "the figures come out as they do by hand" {
-  (reader, member) = (reader_at(:central), club_at(:central, 9))
+  (reader, member) = (Request { ..reader_at(:central), asked_at: 40 }, club_at(:central, 9))
   order = Order { club: "Owls", title: :emma, branch: :central, size: 3, meeting_day: 9 }
   news: List<Happening> = [
     :borrowed(0, reader), :borrowed(1, reader), :borrowed(2, reader), :borrowed(3, member),
@@ -33,7 +34,7 @@ test "the figures come out as they do by hand" {
     :club_met(order, 3), :club_met(order, 2),
   ]
   var tally = Tally { hours: [48, 24, 96, 72, 240, 480] }
-  for what in news { tally.count(Event { at: 60, title: :emma, what }) }
+  for what in news { tally.count(Event { at: 100, title: :emma, what }) }
 
   // Adding a tally to itself changes none of its averages.
   for sum in [tally, total([tally, tally])] {

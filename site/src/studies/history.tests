@@ -1,6 +1,7 @@
 import test_tabs { css, open_tab }
 import ../sim/plan { usual_plan }
 import ../sim/session { Session }
+import ./drawn { is_drawn_at }
 
 with test_tabs
 
@@ -12,6 +13,9 @@ test "the newest column is yesterday, and the figures cover the last 28 days" {
   expect tab.count(css(".day")) == 63
   expect tab.attribute(css(".day:last-child"), "aria-label")
     == "Sun, Jan 3: {hours[5].to_fixed(0)} being read, {hours[4].to_fixed(0)} free, {hours[..4].sum().to_fixed(0)} held up"
+  for status in Status.all {
+    expect is_drawn_at(tab, ".day:last-child .status-{status.name}", hours[Int(status)] / 1.5)
+  }
 
   recent = days[35..].map(record => record.tally)
   unread = F64(recent.sum(day => day.hours[..4].sum())) / 24.0

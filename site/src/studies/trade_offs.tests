@@ -1,6 +1,7 @@
 import test_tabs { becomes_true, css, open_tab, wait }
 import ../sim/plan { Plan, usual_plan }
 import ../sim/trial
+import ./drawn { is_drawn_at }
 
 with test_tabs
 
@@ -17,6 +18,12 @@ test "each column is a year at that setting, and choosing one changes the plan" 
   strict = trial.run(Plan { ..usual_plan, pass_limit: 0 })
   (unread, rides) = (strict.unread_days().to_fixed(1), strict.rides_per_loan().to_fixed(2))
   expect tab.texts(css(".pile strong"))[0] == unread and tab.texts(css(".beside"))[0] == rides
+
+  // A strict line leaves copies unread for longest, so its pile is the full height.
+  for cause in status.held_up {
+    height = 85.0 * F64(strict.hours_in(cause)) / F64(strict.hours[..4].sum())
+    expect is_drawn_at(tab, ".setting:nth-of-type(1) .status-{cause.name}", height)
+  }
 
   tab.click(css(".setting:nth-of-type(1)"))
   wait(1s)
