@@ -47,10 +47,21 @@ html, body { background: var(--desk); }
 .top > button { margin-inline-end: auto; }
 .top h1 svg { color: var(--primary-text); }
 
-.sheet { min-width: 0; border: 1px solid var(--border); border-radius: 12px; background: var(--card); }
+.sheet {
+  min-width: 0;
+  border: 1px solid var(--border);
+  border-radius: 12px;
+  background: var(--card);
+}
+
 .county { overflow: hidden; container-type: inline-size; }
 
-.console { display: grid; grid-template-columns: minmax(0, 1fr) 24.5rem; gap: 1rem; scroll-margin-top: 6rem; }
+.console {
+  display: grid;
+  grid-template-columns: minmax(0, 1fr) 24.5rem;
+  gap: 1rem;
+  scroll-margin-top: 6rem;
+}
 
 /* The map sets the height of the row, and a long panel scrolls inside it. */
 .side-panel { display: flex; flex-direction: column; min-height: 43rem; contain: size; }

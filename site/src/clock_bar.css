@@ -1,5 +1,14 @@
 .clock { display: flex; align-items: center; gap: 0.5rem; }
-.now { display: flex; align-items: baseline; justify-content: end; gap: 0.5rem; margin: 0; white-space: nowrap; }
+
+.now {
+  display: flex;
+  align-items: baseline;
+  justify-content: end;
+  gap: 0.5rem;
+  margin: 0;
+  white-space: nowrap;
+}
+
 .now strong { font: 700 1.15rem var(--font-heading); }
 .now span { min-width: 2.9em; }
 .run { min-width: 5.75rem; }

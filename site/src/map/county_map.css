@@ -19,7 +19,13 @@
 .lawn { fill: light-dark(#cfe2b8, #2c4431); }
 .walls { fill: var(--paper); stroke: light-dark(#0002, #fff2); }
 .roof { fill: var(--route); stroke: var(--route); stroke-width: 3; stroke-linejoin: round; }
-.name { fill: light-dark(#fff, #15170f); font: 700 14.5px var(--font-heading); text-anchor: middle; }
+
+.name {
+  fill: light-dark(#fff, #15170f);
+  font: 700 14.5px var(--font-heading);
+  text-anchor: middle;
+}
+
 .plank { fill: var(--status); }
 
 .body { fill: var(--route); }

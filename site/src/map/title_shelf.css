@@ -1,4 +1,9 @@
-.titles { display: grid; grid-template-columns: repeat(10, minmax(0, 1fr)); gap: 0.4rem; padding: 0.6rem 0.75rem 0.75rem; }
+.titles {
+  display: grid;
+  grid-template-columns: repeat(10, minmax(0, 1fr));
+  gap: 0.4rem;
+  padding: 0.6rem 0.75rem 0.75rem;
+}
 
 .cover {
   display: flex;

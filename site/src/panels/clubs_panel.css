@@ -1,12 +1,33 @@
 p { margin: 0; }
-header, .about { display: flex; align-items: baseline; justify-content: space-between; gap: 0.5rem; }
+
+header, .about {
+  display: flex;
+  align-items: baseline;
+  justify-content: space-between;
+  gap: 0.5rem;
+}
+
 ul { margin: 0.5rem 0 0.75rem; padding: 0; list-style: none; }
-li { margin: 0; padding-block: 0.55rem; border-top: 1px solid var(--border); overflow-wrap: anywhere; }
+
+li {
+  margin: 0;
+  padding-block: 0.55rem;
+  border-top: 1px solid var(--border);
+  overflow-wrap: anywhere;
+}
+
 .date, .about button { flex: none; }
 .state, .about button { font-size: 0.88rem; }
 
 .slots { display: flex; gap: 3px; margin-block: 0.35rem; }
-.slots span { width: 0.85rem; height: 1.6rem; border: 1.5px dashed var(--input); border-radius: 2px; }
+
+.slots span {
+  width: 0.85rem;
+  height: 1.6rem;
+  border: 1.5px dashed var(--input);
+  border-radius: 2px;
+}
+
 .slots .arrived { border: none; background: currentColor; }
 
 .slots .on-way {

@@ -12,7 +12,15 @@ dd { margin: 0; font-variant-numeric: tabular-nums; }
 
 .change { width: 3.6em; text-align: end; }
 
-.bars { display: grid; grid-template-columns: 3em 1fr; gap: 3px; align-items: center; width: 100%; margin-block: 0.25rem; }
+.bars {
+  display: grid;
+  grid-template-columns: 3em 1fr;
+  gap: 3px;
+  align-items: center;
+  width: 100%;
+  margin-block: 0.25rem;
+}
+
 .bars small { color: var(--muted-foreground); }
 .bar { display: flex; height: 1.2rem; }
 

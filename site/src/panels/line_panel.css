@@ -17,8 +17,25 @@ form { display: grid; grid-template-columns: 1fr auto auto; gap: 0.4rem; margin-
 form > * { width: 100%; min-width: 0; margin: 0; }
 
 .line { margin: 0; padding: 0; list-style: none; }
-li { display: flex; align-items: start; gap: 0.5rem; margin: 0; padding-block: 0.4rem; border-top: 1px solid var(--border); }
-.place { flex: none; width: 2.7em; color: var(--muted-foreground); font-variant-numeric: tabular-nums; font-size: 0.86rem; line-height: 1.5rem; }
+
+li {
+  display: flex;
+  align-items: start;
+  gap: 0.5rem;
+  margin: 0;
+  padding-block: 0.4rem;
+  border-top: 1px solid var(--border);
+}
+
+.place {
+  flex: none;
+  width: 2.7em;
+  color: var(--muted-foreground);
+  font-variant-numeric: tabular-nums;
+  font-size: 0.86rem;
+  line-height: 1.5rem;
+}
+
 .who { flex: 1; min-width: 0; overflow-wrap: anywhere; }
 .who small { color: var(--muted-foreground); }
 

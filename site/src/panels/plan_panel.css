@@ -16,7 +16,12 @@
 }
 
 .week button:hover { box-shadow: inset 0 0 0 1.5px var(--route); }
-.week button[aria-pressed="true"] { background: var(--route); color: var(--card); font-weight: 700; }
+
+.week button[aria-pressed="true"] {
+  background: var(--route);
+  color: var(--card);
+  font-weight: 700;
+}
 
 .slider { gap: 0.1rem; }
 .slider span { display: flex; justify-content: space-between; gap: 0.5rem; font-weight: 400; }

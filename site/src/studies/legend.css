@@ -1,4 +1,13 @@
-.legend { display: flex; flex-wrap: wrap; gap: 0.15rem 1rem; margin: 0.6rem 0 0; padding: 0; list-style: none; font-size: 0.86rem; }
+.legend {
+  display: flex;
+  flex-wrap: wrap;
+  gap: 0.15rem 1rem;
+  margin: 0.6rem 0 0;
+  padding: 0;
+  list-style: none;
+  font-size: 0.86rem;
+}
+
 .legend :global(li) { margin: 0; }
 
 .swatch::before {

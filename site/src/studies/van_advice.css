@@ -1,5 +1,15 @@
 ol { margin: 0; padding: 0; list-style: none; }
-li { display: flex; flex-wrap: wrap; align-items: center; gap: 0.25rem 1.25rem; margin: 0 0 0.9rem; padding-inline-start: 0.75rem; border-inline-start: 4px solid var(--route); }
+
+li {
+  display: flex;
+  flex-wrap: wrap;
+  align-items: center;
+  gap: 0.25rem 1.25rem;
+  margin: 0 0 0.9rem;
+  padding-inline-start: 0.75rem;
+  border-inline-start: 4px solid var(--route);
+}
+
 strong { flex: 1 1 100%; }
 dl { display: flex; flex-wrap: wrap; gap: 0.25rem 1.25rem; margin: 0; }
 dl div { display: block; }
