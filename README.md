@@ -37,9 +37,9 @@ These are proved, for any readers and any plan, in site/src/rules and site/src/s
 - **No copy is promised to two readers,** and none is promised while it's on loan. A loan takes the
   copy that the reader was promised.
 - **Nobody is passed over more than the chosen number of times.** Each promise adds a pass for
-  everyone that it passes over, and is never made if one of them is at the limit. While a reader has
-  no copy, the people behind them who have one never outnumber their passes. Lowering the limit can't
-  undo a pass, but anyone who is at or over the new limit isn't passed over again.
+  everyone that it passes over, and is never made if one of them is at the limit. While a reader other
+  than a club has no copy, the people behind them who have one never outnumber their passes. Lowering
+  the limit can't undo a pass, but anyone who is at or over the new limit isn't passed over again.
 - **Only a club, or a reader at the branch where the copy already is, can jump the line.**
 - **When the dispatcher has finished, no free copy would help anyone in line,** either as a first
   copy or as a quicker one. It never leaves someone without a copy that they had. A copy that would
@@ -58,6 +58,7 @@ times, which are only tested. So is everything else, including:
 - A club's set is one request for each member. They join the line together, and the copies are held
   until the meeting, where they're handed out. In its last seven days a club may jump the line,
   within the same limit as anyone else. **A set can therefore fall short,** and the page says so.
+  Once a set is being gathered, a new plan doesn't stop it.
 - A copy stays at the branch where it's returned, and changes vans overnight at Central.
 - Each van runs at least one day a week. One that has set out finishes its loop, whatever the plan.
 - A new pickup period applies to the copies that are already on the shelf. A reader who misses it
