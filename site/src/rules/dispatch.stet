@@ -50,7 +50,7 @@ pub fn settle(edit ledger: Ledger, timetable: Timetable) -> List<Decision> {
   }
 }
 
-spec fn is_settled(ledger: Ledger, timetable: Timetable) -> Bool {
+pub spec fn is_settled(ledger: Ledger, timetable: Timetable) -> Bool {
   every request in ledger.line {
     every item in 0..ledger.items.size {
       not (ledger.is_free(item) and would_gain(request, item, ledger.items, timetable))

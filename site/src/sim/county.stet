@@ -31,9 +31,31 @@ pub type County {
   // Each title always has just the copies that the catalog gives it.
   claim @ledgers.size == Title.all.size
   claim every title: Title { @ledgers[Int(title)].items.size == title.copies }
+  // The dispatcher runs after every change. A new county is settled, and so it stays.
+  claim every pub method {
+    if old @is_settled() { @is_settled() }
+  }
+
+// No free copy of any title would help anyone in its line, by the vans as they run now.
+pub spec fn County.is_settled(self) -> Bool { @has_settled_first(@ledgers.size) }
+
+spec fn County.has_settled_first(self, titles: Int) -> Bool {
+  every index, ledger in @ledgers {
+    if index < titles { dispatch.is_settled(ledger, @timetable) }
+  }
+}
+
+// Work on one title can't unsettle another.
+spec fn changes_only(title: Title, before: County, after: County) -> Bool {
+  identical(after.timetable, before.timetable) and every index, ledger in after.ledgers {
+    index == Int(title) or identical(ledger, before.ledgers[index])
+  }
+}
 
 // On the first morning, the copies are dealt out among the branches and nobody is waiting.
 pub fn County.new(plan: Plan, first_day: Day = 0) -> County {
+  claim result.is_settled()
+
   ledgers = Title.all.map(title => Ledger(dealt_out(title, first_day), plan.pass_limit))
   County {
     plan,
@@ -61,7 +83,12 @@ pub fn County.advance(edit self) -> List<Event> {
   @timetable.advance()
   var events = List<Event>()
   if calendar.hour_of_day(@now()) == calendar.opening_hour { events.append(@begin_day()) }
-  for title in Title.all { events.append(@run_hour(title)) }
+  for done, title in Title.all {
+    invariant @has_settled_first(done)
+
+    events.append(@run_hour(title))
+  }
+
   events
 }
 
@@ -74,6 +101,8 @@ fn County.begin_day(edit self) -> List<Event> {
 }
 
 fn County.run_hour(edit self, title: Title) -> List<Event> {
+  claim dispatch.is_settled(@ledger(title), @timetable) and changes_only(title, old self, self)
+
   now = @now()
   var news = List<Happening>()
   edit ledger = @ledgers[Int(title)]
@@ -100,6 +129,8 @@ fn County.join(
   habits: Habits,
   seat: Seat? = none,
 ) -> Request {
+  claim changes_only(title, old self, self)
+
   request = Request { id: @new_id(), reader, branch, asked_at: @now(), habits, seat }
   @ledgers[Int(title)].join(request)
   request
@@ -112,6 +143,8 @@ fn County.new_id(edit self) -> Int {
 
 // Lines up any club whose time has come, and then hands out the free copies.
 fn County.settle(edit self, title: Title, edit news: List<Happening>) {
+  claim dispatch.is_settled(@ledger(title), @timetable) and changes_only(title, old self, self)
+
   @start_gathering(title, edit news)
   for decision in dispatch.settle(edit @ledgers[Int(title)], @timetable) {
     news.push(:promised(decision))
@@ -123,6 +156,8 @@ fn County.stamped(self, title: Title, take news: List<Happening>) -> List<Event>
 }
 
 fn County.start_gathering(edit self, title: Title, edit news: List<Happening>) {
+  claim changes_only(title, old self, self)
+
   for index in 0..@sets.size {
     if @sets[index].order.title != title or @sets[index].stage != :booked { continue }
     ClubSet { id, order, .. } = copy @sets[index]
@@ -140,6 +175,9 @@ fn County.start_gathering(edit self, title: Title, edit news: List<Happening>) {
 
 // Returns whether any club met.
 fn County.hold_meetings(edit self, title: Title, edit news: List<Happening>) -> Bool {
+  claim changes_only(title, old self, self)
+  claim result or identical(@ledgers, old @ledgers)
+
   now = @now()
   var has_met = false
   for edit set in @sets {
@@ -201,7 +239,9 @@ pub fn County.adopt(edit self, plan: Plan) -> List<Event> {
   for edit ledger in @ledgers { ledger.set_pass_limit(plan.pass_limit) }
 
   var events = List<Event>()
-  for title in Title.all {
+  for done, title in Title.all {
+    invariant @has_settled_first(done)
+
     var news = List<Happening>()
     @settle(title, edit news)
     events.append(@stamped(title, news))

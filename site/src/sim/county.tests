@@ -173,3 +173,24 @@ test "copies that a new van day has made late for a meeting go to other readers 
   expect county.sets[0].stage is :met(copies) and copies < 12
   expect has_nothing_to_decide(county)
 }
+
+test "new van days move a promise at once, to the copy that they've made quicker" {
+  // Central has two copies of Ulysses, so Cal's has to come by van.
+  var county = County(usual_plan)
+  for reader in ["Ada", "Bea", "Cal"] { _ = county.request(:ulysses, reader, :central) }
+  schedule = timetable.Schedule { hill: [:friday], coast: [:friday], vale: [:monday] }
+  [event] = county.adopt(Plan { ..usual_plan, schedule }) else panic("only Cal can do better")
+
+  expect event.what is :promised(swap)
+    and (swap.request.reader, swap.from) == ("Cal", :branch(:millbrook))
+    and (swap.arrives, swap.would_have_arrived) == (calendar.at(0, 17), calendar.at(4, 17))
+}
+
+test "a club that a new plan lines up gets its copies at once" {
+  var county = County(Plan { ..usual_plan, gathering_days: 3 })
+  order = Order { club: "Owls", title: :walden, branch: :old_quay, size: 5, meeting_day: 18 }
+  _ = county.book_set(order)
+  expect county.ledger(:walden).line.is_empty()
+  _ = county.adopt(usual_plan)
+  expect county.ledger(:walden).line.count(request => request.promise is not none) == 5
+}
