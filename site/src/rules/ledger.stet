@@ -55,6 +55,10 @@ pub fn Ledger.holder(self, item: Int) -> read Request? {
 pub fn Ledger.destination(self, item: Int) -> Branch? { @holder(item)?.branch }
 
 pub fn Ledger.is_free(self, item: Int) -> Bool {
+  claim result
+    == (@items[item].place is not :on_loan(_)
+      and every request in @line { request.promise?.item != item })
+
   @items[item].place is not :on_loan(_) and not @line.any(request => request.holds(item))
 }
 

@@ -48,6 +48,15 @@ test "a club isn't promised a copy that would miss its meeting" {
   expect not give(edit ledger, 0, 0) and give(edit ledger, 1, 0)
 }
 
+test "a copy counts for a club if it comes in the hour of the meeting, and not an hour later" {
+  // The hill van brings it to Central at 5 pm.
+  meets_at = each(16, 17)
+  member = Request { ..reader_at(:central), seat: requests.Seat { set_id: 0, meets_at } }
+  var ledger = ledger_of([:stonegate], [member, reader_at(:stonegate)])
+  expect give(edit ledger, 1, 0)
+  expect passes(ledger) == [if meets_at == 17 { 1 } else { 0 }, 0]
+}
+
 test "a promise follows its copy to the pickup shelf, and ends when it's lent" {
   var ledger = ledger_of([:central], [reader_at(:fernhill)])
   expect give(edit ledger, 0, 0)

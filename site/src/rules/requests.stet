@@ -40,10 +40,18 @@ pub data Request {
   passed_before_change: Int = 0,
 }
 
-pub fn Request.holds(self, item: Int) -> Bool { @promise is some(promise) and promise.item == item }
+pub fn Request.holds(self, item: Int) -> Bool {
+  claim result == (@promise?.item == item)
+
+  @promise is some(promise) and promise.item == item
+}
 
 // When a copy could be at a branch. Nobody knows that of one that's on loan.
 pub fn arrival(place: Place, to: Branch, timetable: Timetable) -> Hour? {
+  claim (result is none) == (place is :on_loan(_))
+  claim if result is some(hour) { hour >= timetable.now }
+  claim if place == :branch(to) { result == timetable.now }
+
   match place {
     :branch(from) => timetable.arrival_from_branch(from, to)
     :van(route) => timetable.arrival_from_van(route, to)
@@ -54,8 +62,36 @@ pub fn arrival(place: Place, to: Branch, timetable: Timetable) -> Hour? {
 // Whether this reader would be better off with `item`: they've been promised nothing, or it would
 // reach them sooner than what they have. A copy that would miss a club's meeting is no use to it.
 pub fn would_gain(request: Request, item: Int, items: [Item], timetable: Timetable) -> Bool {
+  // The claims about passing over and idle copies all rest on this function, so these pin it down.
+  claim result
+    == (is_usable(request, items[item], timetable)
+      and is_quicker(request, items[item], items, timetable))
+
+  // A copy that's on a reader's pickup shelf is never swapped for another.
+  claim if request.promise is some(promise)
+      and items.get(promise.item)?.place == :branch(request.branch) {
+    not result
+  }
+
   arrives = arrival(items[item].place, request.branch, timetable) else return false
   if request.seat is some(seat) and arrives > seat.meets_at { return false }
   promise = request.promise else return true
   arrival(items[promise.item].place, request.branch, timetable) is some(due) and arrives < due
+}
+
+// A club hands out whatever has come by the hour of its meeting, even in that very hour.
+spec fn is_usable(request: Request, offered: Item, timetable: Timetable) -> Bool {
+  arrival(offered.place, request.branch, timetable) is some(hour)
+    and if request.seat is some(seat) { hour <= seat.meets_at }
+}
+
+// In a tie, a reader keeps the copy that they have.
+spec fn is_quicker(request: Request, offered: Item, items: [Item], timetable: Timetable) -> Bool {
+  if request.promise is some(promise) {
+    arrival(offered.place, request.branch, timetable) is some(hour)
+      and arrival(items[promise.item].place, request.branch, timetable) is some(due)
+      and due > hour
+  } else {
+    true
+  }
 }

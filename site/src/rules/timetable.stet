@@ -24,6 +24,7 @@ fn Schedule.routes_on(self, day: Day) -> List<Route> {
 // The time, and the van runs that lie ahead. Today's runs are kept apart from the schedule, so that
 // changing it never stops a van halfway around its loop, or starts one there.
 pub type Timetable { pub readonly now: Hour, schedule: Schedule, out_today: List<Route> }
+  claim calendar.opening_hour <= hour_of_day(@now) <= calendar.closing_hour
 
 // Starts at opening time on `day`.
 pub fn Timetable.new(schedule: Schedule, day: Day) -> Timetable {
@@ -61,6 +62,11 @@ pub fn Timetable.calling_at(self, route: Route) -> Stop? {
 
 // The first hour later than `after` at which the van calls at `stop`.
 pub fn Timetable.next_call(self, route: Route, stop: Stop, after: Hour) -> Hour {
+  claim result > after and hour_of_day(result) == call_time(stop) and @runs(route, day_of(result))
+  claim every day in day_of(after)..day_of(result) {
+    at(day, call_time(stop)) <= after or not @runs(route, day)
+  }
+
   var hour = at(day_of(after), call_time(stop))
   while hour <= after or not @runs(route, day_of(hour)) { hour += 24 }
   hour

@@ -2,6 +2,7 @@ import ../rules/calendar { Weekday }
 import ../rules/ledger { PassLimit }
 import ../rules/network { Route }
 import ../rules/requests { Place }
+import ./line_rows { SetProgress }
 import ./plan { GatheringDays, PickupDays, usual_plan }
 
 fn run_until(edit county: County, day: Day) -> List<Event> {
@@ -193,4 +194,17 @@ test "a club that a new plan lines up gets its copies at once" {
   expect county.ledger(:walden).line.is_empty()
   _ = county.adopt(usual_plan)
   expect county.ledger(:walden).line.count(request => request.promise is not none) == 5
+}
+
+test "copies that the last van brings to Central just as a club meets there are handed out" {
+  var county = County(usual_plan)
+
+  // Central has two copies of Ulysses, and on Tuesday the last vans come in at 5 pm.
+  order = Order { club: "Owls", title: :ulysses, branch: :central, size: 12, meeting_day: 1 }
+  _ = county.book_set(order)
+  while county.now() < order.meets_at() - 1 { _ = county.advance() }
+
+  expect SetProgress.of(county.ledger(:ulysses), county.sets[0].id)
+    == SetProgress { arrived: 9, coming: 3 }
+  expect county.advance().any(event => event.what == :club_met(order, 12))
 }
