@@ -2,7 +2,7 @@
 import widgets/dialog
 import widgets/shortcuts { Command }
 import ./console
-import ./rules/dispatch { urgent_days }
+import ./rules/requests { urgent_days }
 import ./sim/desk { days_of_patience }
 
 pub type Shortcut = run_or_pause | next_hour | next_day | next_week | help

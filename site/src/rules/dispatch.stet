@@ -4,9 +4,6 @@ import ./ledger { Ledger }
 import ./requests { Place, Request, arrival, would_gain }
 import ./timetable { Timetable }
 
-// A club may jump the line once its meeting is this close.
-pub const urgent_days = 7
-
 pub type Reason =
   | in_turn
   // The reader was at the copy's own branch, which saved a van trip.
@@ -65,6 +62,8 @@ fn next_choice(ledger: Ledger, timetable: Timetable) -> Choice? {
     is_settled(ledger, timetable)
   }
 
+  claim if result is some(choice) { has_true_reason(choice, ledger, timetable) }
+
   free = ledger.free_items()
   for position, request in ledger.line {
     invariant every other in 0..position {
@@ -86,10 +85,32 @@ fn next_choice(ledger: Ledger, timetable: Timetable) -> Choice? {
   none
 }
 
+// The log gives the manager this reason. A copy goes out of turn only for one of the two that
+// justify a jump, and a jump to save a van trip really saves one.
+spec fn has_true_reason(choice: Choice, ledger: Ledger, timetable: Timetable) -> Bool {
+  Choice { position, item, reason } = choice
+  request = ledger.line[position]
+  place = ledger.items[item].place
+  first =
+    ledger.line[..position].first_where(other => would_gain(other, item, ledger.items, timetable))
+  match reason {
+    :in_turn | :limit_reached => first is none
+    :nearby =>
+      first is some(other) and place != :branch(other.branch) and place == :branch(request.branch)
+    :club_meeting => first is not none and request.promise is none and request.meets_soon(timetable)
+  }
+}
+
 // The free copy that would get there first. In a tie, it spares one that's wanted where it is.
 fn best_item(request: Request, free: [Int], ledger: Ledger, timetable: Timetable) -> Int? {
   claim if result is some(item) {
-    free.has(item) and would_gain(request, item, ledger.items, timetable)
+    free.has(item) and would_gain(request, item, ledger.items, timetable) and every other in free {
+      if would_gain(request, other, ledger.items, timetable) {
+        arrival(ledger.items[item].place, request.branch, timetable) is some(soonest)
+          and arrival(ledger.items[other].place, request.branch, timetable) is some(hour)
+          and soonest <= hour
+      }
+    }
   } else {
     every item in free { not would_gain(request, item, ledger.items, timetable) }
   }
@@ -104,7 +125,17 @@ fn best_item(request: Request, free: [Int], ledger: Ledger, timetable: Timetable
 
 // Who has a reason to take `item` ahead of the reader at `first`, whose turn it is.
 fn find_jumper(first: Int, item: Int, ledger: Ledger, timetable: Timetable) -> (Int, Reason)? {
-  if meets_soon(ledger.line[first], timetable) { return none }
+  claim if result is some((position, reason)) {
+    first < position < ledger.line.size and match reason {
+      :nearby => ledger.items[item].place == :branch(ledger.line[position].branch)
+        and ledger.items[item].place != :branch(ledger.line[first].branch)
+      :club_meeting =>
+        ledger.line[position].promise is none and ledger.line[position].meets_soon(timetable)
+      else => false
+    }
+  }
+
+  if ledger.line[first].meets_soon(timetable) { return none }
 
   place = ledger.items[item].place
   needs_van = place != :branch(ledger.line[first].branch)
@@ -112,7 +143,7 @@ fn find_jumper(first: Int, item: Int, ledger: Ledger, timetable: Timetable) -> (
   for position in first + 1..ledger.line.size {
     request = ledger.line[position]
     if not would_gain(request, item, ledger.items, timetable) { continue }
-    if request.promise is none and meets_soon(request, timetable) {
+    if request.promise is none and request.meets_soon(timetable) {
       return (position, :club_meeting)
     }
 
@@ -120,10 +151,6 @@ fn find_jumper(first: Int, item: Int, ledger: Ledger, timetable: Timetable) -> (
   }
 
   (try nearby, :nearby)
-}
-
-fn meets_soon(request: Request, timetable: Timetable) -> Bool {
-  request.seat is some(seat) and seat.meets_at - timetable.now <= urgent_days * 24
 }
 
 fn describe(choice: Choice, ledger: Ledger, timetable: Timetable) -> Decision {

@@ -79,3 +79,28 @@ test "a club in its last week doesn't use up a pass on its own first member" {
   expect reasons(edit ledger) == [:in_turn, :in_turn]
   expect promised(ledger) == [0, 1, none] and passes(ledger) == [0, 0, 0]
 }
+
+// A club's member has the copy at Millbrook, and the reader ahead has none. Then another comes
+// back.
+fn after_return_at(branch: Branch) -> Ledger {
+  var ledger = ledger_of([:central, :millbrook], [reader_at(:central)])
+  _ = settle(edit ledger, monday())
+  ledger.lend(0, 8)
+  for request in [reader_at(:highmoor), club_at(:central, 6)] { ledger.join(request) }
+  expect reasons(edit ledger) == [:club_meeting] and promised(ledger) == [none, 1]
+  ledger.check_in(0, branch, 8)
+  ledger
+}
+
+test "a club's member who already has a copy doesn't jump the line for a quicker one" {
+  var ledger = after_return_at(:fernhill)
+  expect would_gain(ledger.line[1], 0, ledger.items, monday())
+  expect reasons(edit ledger) == [:in_turn]
+  expect promised(ledger) == [0, 1] and passes(ledger) == [1, 0]
+}
+
+test "a club's member may still jump to save a van trip, like any nearby reader" {
+  var ledger = after_return_at(:central)
+  expect reasons(edit ledger) == [:nearby, :in_turn]
+  expect promised(ledger) == [1, 0] and passes(ledger) == [2, 0]
+}

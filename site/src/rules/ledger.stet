@@ -110,9 +110,12 @@ pub fn Ledger.withdraw(edit self, position: Int) -> Request {
   @line.remove(position)
 }
 
-// Only a club, or a reader at the branch where the copy already is, has a reason to jump the line.
-pub fn Ledger.may_jump(self, position: Int, item: Int) -> Bool {
-  @line[position].seat is not none or @items[item].place == :branch(@line[position].branch)
+// There are two reasons to jump the line: the copy is already at the reader's branch, or their club
+// meets soon and they have no copy for it.
+pub fn Ledger.may_jump(self, position: Int, item: Int, timetable: Timetable) -> Bool {
+  request = @line[position]
+  @items[item].place == :branch(request.branch)
+    or (request.promise is none and request.meets_soon(timetable))
 }
 
 // A copy may be promised if it's free and would help the reader. If it would also help someone
@@ -124,7 +127,7 @@ pub spec fn Ledger.allows(self, position: Int, item: Int, timetable: Timetable) 
     and would_gain(@line[position], item, @items, timetable)
     and every other in 0..position {
       if would_gain(@line[other], item, @items, timetable) {
-        @may_jump(position, item) and @line[other].passed_over < @pass_limit
+        @may_jump(position, item, timetable) and @line[other].passed_over < @pass_limit
       }
     }
 }
@@ -136,7 +139,9 @@ pub fn Ledger.may_promise(self, position: Int, item: Int, timetable: Timetable) 
   if not @is_free(item) or not would_gain(@line[position], item, @items, timetable) { return false }
   for other in 0..position {
     if not would_gain(@line[other], item, @items, timetable) { continue }
-    if not @may_jump(position, item) or @line[other].passed_over >= @pass_limit { return false }
+    if not @may_jump(position, item, timetable) or @line[other].passed_over >= @pass_limit {
+      return false
+    }
   }
 
   true
@@ -148,6 +153,13 @@ pub fn Ledger.promise(edit self, position: Int, item: Int, timetable: Timetable)
   proved require @allows(position, item, timetable)
   claim identical(@items, old @items) and @pass_limit == old @pass_limit
   claim @line.size == old @line.size
+
+  // No copy is sent off by van past someone who wants it, unless a club would otherwise be short.
+  claim if @items[item].place != :branch(@line[position].branch)
+      and any other in old @line[..position] { would_gain(other, item, @items, timetable) } {
+    (old @line[position]).promise is none and @line[position].meets_soon(timetable)
+  }
+
   claim every other, was in old @line {
     identical(
       @line[other],

@@ -28,6 +28,17 @@ test "only a nearby reader or a club may jump" {
   expect passes(ledger) == [1, 1, 0]
 }
 
+test "a club may jump only in the 168 hours before its meeting" {
+  hours = each(168, 169)
+  member = Request {
+    ..reader_at(:highmoor),
+    seat: requests.Seat { set_id: 0, meets_at: 8 + hours },
+  }
+
+  var ledger = ledger_of([:central], [reader_at(:fernhill), member])
+  expect give(edit ledger, 1, 0) == (hours == 168)
+}
+
 test "losing a closer copy counts as being passed over, but losing a farther one doesn't" {
   line = [reader_at(:fernhill), reader_at(:central), reader_at(:millbrook)]
   var ledger = ledger_of([:saltmarsh, :central, :millbrook], line)

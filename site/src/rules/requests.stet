@@ -3,6 +3,9 @@ import ./calendar { Hour }
 import ./network { Branch, Route }
 import ./timetable { Timetable }
 
+// A club may jump the line once its meeting is this close.
+pub const urgent_days = 7
+
 // Where a copy is. It has one of these, so it can't be in two places, or in none.
 pub type Place = branch(Branch) | van(Route) | on_loan(Loan)
 
@@ -44,6 +47,12 @@ pub fn Request.holds(self, item: Int) -> Bool {
   claim result == (@promise?.item == item)
 
   @promise is some(promise) and promise.item == item
+}
+
+pub fn Request.meets_soon(self, timetable: Timetable) -> Bool {
+  claim result == (@seat is some(seat) and seat.meets_at <= timetable.now + 7 * 24)
+
+  @seat is some(seat) and seat.meets_at - timetable.now <= urgent_days * 24
 }
 
 // When a copy could be at a branch. Nobody knows that of one that's on loan.
