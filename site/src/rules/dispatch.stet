@@ -64,6 +64,11 @@ fn next_choice(ledger: Ledger, timetable: Timetable) -> Choice? {
 
   claim if result is some(choice) { has_true_reason(choice, ledger, timetable) }
 
+  // A copy goes in turn only if no jump is open.
+  claim if result is some(choice) and choice.reason is :in_turn | :limit_reached {
+    has_no_open_jump(choice.position, choice.item, ledger, timetable)
+  }
+
   free = ledger.free_items()
   for position, request in ledger.line {
     invariant every other in 0..position {
@@ -101,6 +106,19 @@ spec fn has_true_reason(choice: Choice, ledger: Ledger, timetable: Timetable) ->
   }
 }
 
+// Nobody behind `first` both has a reason to jump and is allowed to. A club in its last week keeps
+// its turn anyway.
+spec fn has_no_open_jump(first: Int, item: Int, ledger: Ledger, timetable: Timetable) -> Bool {
+  ledger.line[first].meets_soon(timetable) or every later in first + 1..ledger.line.size {
+    not (ledger.line[later].branch != ledger.line[first].branch
+        and ledger.items[item].place == :branch(ledger.line[later].branch)
+        and ledger.allows(later, item, timetable))
+      and not (ledger.line[later].promise is none
+        and ledger.line[later].meets_soon(timetable)
+        and ledger.allows(later, item, timetable))
+  }
+}
+
 // The free copy that would get there first. In a tie, it spares one that's wanted where it is.
 fn best_item(request: Request, free: [Int], ledger: Ledger, timetable: Timetable) -> Int? {
   claim if result is some(item) {
@@ -125,6 +143,9 @@ fn best_item(request: Request, free: [Int], ledger: Ledger, timetable: Timetable
 
 // Who has a reason to take `item` ahead of the reader at `first`, whose turn it is.
 fn find_jumper(first: Int, item: Int, ledger: Ledger, timetable: Timetable) -> (Int, Reason)? {
+  proved require 0 <= first < ledger.line.size
+    and 0 <= item < ledger.items.size
+    and ledger.is_free(item)
   claim if result is some((position, reason)) {
     first < position < ledger.line.size and match reason {
       :nearby => ledger.items[item].place == :branch(ledger.line[position].branch)
@@ -135,15 +156,36 @@ fn find_jumper(first: Int, item: Int, ledger: Ledger, timetable: Timetable) -> (
     }
   }
 
+  claim (result is some((position, _)) and ledger.allows(position, item, timetable))
+    or has_no_open_jump(first, item, ledger, timetable)
+
   if ledger.line[first].meets_soon(timetable) { return none }
 
   place = ledger.items[item].place
   needs_van = place != :branch(ledger.line[first].branch)
   var nearby: Int? = none
   for position in first + 1..ledger.line.size {
+    invariant if nearby is some(found) {
+      first < found < position
+        and needs_van
+        and place == :branch(ledger.line[found].branch)
+        and would_gain(ledger.line[found], item, ledger.items, timetable)
+    }
+
+    invariant every seen in first + 1..position {
+      if would_gain(ledger.line[seen], item, ledger.items, timetable) {
+        not (ledger.line[seen].promise is none and ledger.line[seen].meets_soon(timetable))
+          and if needs_van and place == :branch(ledger.line[seen].branch) {
+            nearby is some(found) and found <= seen
+          }
+      }
+    }
+
     request = ledger.line[position]
     if not would_gain(request, item, ledger.items, timetable) { continue }
     if request.promise is none and request.meets_soon(timetable) {
+      // If the limit stops the club, it may still let through a nearby reader who is ahead of it.
+      if nearby is not none and not ledger.may_promise(position, item, timetable) { break }
       return (position, :club_meeting)
     }
 

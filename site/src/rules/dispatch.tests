@@ -83,24 +83,36 @@ test "a club in its last week doesn't use up a pass on its own first member" {
 // A club's member has the copy at Millbrook, and the reader ahead has none. Then another comes
 // back.
 fn after_return_at(branch: Branch) -> Ledger {
-  var ledger = ledger_of([:central, :millbrook], [reader_at(:central)])
-  _ = settle(edit ledger, monday())
-  ledger.lend(0, 8)
-  for request in [reader_at(:highmoor), club_at(:central, 6)] { ledger.join(request) }
-  expect reasons(edit ledger) == [:club_meeting] and promised(ledger) == [none, 1]
-  ledger.check_in(0, branch, 8)
+  var ledger = ledger_of([:millbrook], [reader_at(:highmoor), club_at(:central, 6)], on_loan: 1)
+  expect reasons(edit ledger) == [:club_meeting] and promised(ledger) == [none, 0]
+  ledger.check_in(1, branch, 8)
   ledger
 }
 
 test "a club's member who already has a copy doesn't jump the line for a quicker one" {
   var ledger = after_return_at(:fernhill)
-  expect would_gain(ledger.line[1], 0, ledger.items, monday())
+  expect would_gain(ledger.line[1], 1, ledger.items, monday())
   expect reasons(edit ledger) == [:in_turn]
-  expect promised(ledger) == [0, 1] and passes(ledger) == [1, 0]
+  expect promised(ledger) == [1, 0] and passes(ledger) == [1, 0]
 }
 
 test "a club's member may still jump to save a van trip, like any nearby reader" {
   var ledger = after_return_at(:central)
   expect reasons(edit ledger) == [:nearby, :in_turn]
-  expect promised(ledger) == [1, 0] and passes(ledger) == [2, 0]
+  expect promised(ledger) == [0, 1] and passes(ledger) == [2, 0]
+}
+
+test "a nearby reader may still jump when the limit stops a club farther back" {
+  line = [reader_at(:highmoor), reader_at(:fernhill)]
+  var ledger = ledger_of([:millbrook], line, limit: 1, on_loan: 2)
+  _ = settle(edit ledger, monday())
+  ledger.join(reader_at(:willowford))
+  ledger.check_in(1, :willowford, 8)
+  expect reasons(edit ledger) == [:nearby] and passes(ledger) == [0, 1, 0]
+
+  // The reader at Fernhill is at the limit, which stops the club but not their own jump.
+  ledger.join(club_at(:stonegate, 6))
+  ledger.check_in(2, :fernhill, 8)
+  expect reasons(edit ledger) == [:nearby]
+  expect promised(ledger) == [0, 2, 1, none] and passes(ledger) == [1, 1, 0, 0]
 }

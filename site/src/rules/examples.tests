@@ -2,7 +2,7 @@
 import ./calendar { at }
 import ./ledger { Ledger, PassLimit }
 import ./network { Branch }
-import ./requests { Habits, Item, Request, Seat }
+import ./requests { Habits, Item, Loan, Place, Request, Seat }
 import ./timetable { Schedule, Timetable }
 
 // It's 8 am on Monday. The hill van runs today, the coast van tomorrow, and the vale van on Friday.
@@ -19,8 +19,17 @@ pub fn club_at(branch: Branch, meeting_day: Int) -> Request {
   Request { ..reader_at(branch), seat: Seat { set_id: 0, meets_at: at(meeting_day, 17) } }
 }
 
-pub fn ledger_of(shelved_at: [Branch], line: [Request], limit: PassLimit = 2) -> Ledger {
-  var ledger = Ledger(shelved_at.map(branch => Item { place: :branch(branch), since: 0 }), limit)
+// The copies that are on loan are numbered after those on the shelves.
+pub fn ledger_of(
+  shelved_at: [Branch],
+  line: [Request],
+  limit: PassLimit = 2,
+  on_loan: Size = 0,
+) -> Ledger {
+  loan = Loan { reader: "Bea", from: :central, back_at: 8, back_to: :central }
+  places =
+    shelved_at.map(branch => Place.branch(branch)) + List.filled(on_loan, Place.on_loan(loan))
+  var ledger = Ledger(places.map(place => Item { place, since: 0 }), limit)
   for request in line { ledger.join(request) }
   ledger
 }
