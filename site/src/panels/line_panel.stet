@@ -81,8 +81,8 @@ view LineRow(title: Title, row: Row) {
         </small>
       </p>
       <p class="progress">{row.progress}</p>
-      if row.passed_over > 0 {
-        <Passes count={row.passed_over} limit={console.plan.pass_limit}/>
+      if request.passed_over > 0 {
+        <Passes count={request.passed_over} limit={console.plan.pass_limit}/>
       }
     </div>
     if request.seat is none {

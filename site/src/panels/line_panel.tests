@@ -25,6 +25,14 @@ test "a title's line lists its readers in order, with their passes" {
   expect tab.texts(css(".passes")).all(text => text.ends_with("before the limit was lowered"))
 }
 
+test "a club has one row, with one count of its passes" {
+  tab = open_tab("/")
+  tab.click("Pause")
+  tab.click("Emma")
+  expect tab.texts(css(".line li:not(:has(button)) strong")) == ["Harbor Readers"]
+  expect tab.texts(css(".line li:not(:has(button)) .passes")) == ["Passed over 2 of 2 times"]
+}
+
 test "a new reader joins at the back, once, and can cancel" {
   tab = open_tab("/")
   tab.click("Pause")

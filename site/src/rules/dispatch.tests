@@ -116,3 +116,21 @@ test "a nearby reader may still jump when the limit stops a club farther back" {
   expect reasons(edit ledger) == [:nearby]
   expect promised(ledger) == [0, 2, 1, none] and passes(ledger) == [1, 1, 0, 0]
 }
+
+test "a club can't be passed over beyond the limit by way of different members" {
+  member = club_at(:central, 20)
+  var ledger = ledger_of([:fernhill, :millbrook], [member, member], limit: 1, on_loan: 2)
+  _ = settle(edit ledger, monday())
+
+  // Tuesday's van would beat only the second member's copy, which is due on Friday.
+  ledger.join(reader_at(:saltmarsh))
+  ledger.check_in(2, :saltmarsh, 8)
+  expect reasons(edit ledger) == [:nearby]
+
+  // On new van days, it would beat only the first member's.
+  swapped = Timetable(timetable.Schedule { hill: [:friday], coast: [:tuesday], vale: [:monday] }, 0)
+  ledger.join(reader_at(:old_quay))
+  ledger.check_in(3, :old_quay, 8)
+  expect settle(edit ledger, swapped).map(it => it.reason) == [:limit_reached, :in_turn]
+  expect promised(ledger) == [3, 1, 2, 0] and passes(ledger) == [1, 1, 0, 0]
+}

@@ -30,6 +30,12 @@ pub type Ledger {
   claim every request in @line {
     0 <= request.passed_over <= max(@pass_limit, request.passed_before_change)
   }
+  // A club has one count, so the limit holds for the club as a whole.
+  claim every first in @line {
+    every second in @line {
+      if first.is_in_club_with(second) { first.passed_over == second.passed_over }
+    }
+  }
   // The count hides nothing: while a reader has no copy, it's at least the number of people behind
   // them who have one.
   claim every position, request in @line {
@@ -93,9 +99,10 @@ pub fn Ledger.set_pass_limit(edit self, limit: PassLimit) {
   @line = @line.map(it => Request { ..it, passed_before_change: it.passed_over })
 }
 
-// A new request always starts at the back, with nothing promised.
+// A new request always starts at the back, with nothing promised. A club's members join together.
 pub fn Ledger.join(edit self, request: Request) {
   require request.promise is none and request.passed_over == 0 and request.passed_before_change == 0
+  require not @line.any(other => other.is_in_club_with(request) and other.passed_over > 0)
   claim identical(self, Ledger { ..old self, line: old @line + [request] })
 
   @line.push(request)
@@ -147,8 +154,22 @@ pub fn Ledger.may_promise(self, position: Int, item: Int, timetable: Timetable) 
   true
 }
 
-// Promises a free copy to the reader at `position`, in place of any that they had. It counts as
-// passing over everyone ahead of them who would have been better off with it.
+// Promising `item` to the reader at `position` passes over everyone ahead of them who would have
+// been better off with it. Passing over any of a club's members passes over the whole club, once.
+pub spec fn Ledger.is_passed(
+  self,
+  other: Int,
+  position: Int,
+  item: Int,
+  timetable: Timetable,
+) -> Bool {
+  any ahead in 0..position {
+    would_gain(@line[ahead], item, @items, timetable)
+      and (ahead == other or @line[ahead].is_in_club_with(@line[other]))
+  }
+}
+
+// Promises a free copy to the reader at `position`, in place of any that they had.
 pub fn Ledger.promise(edit self, position: Int, item: Int, timetable: Timetable) {
   proved require @allows(position, item, timetable)
   claim identical(@items, old @items) and @pass_limit == old @pass_limit
@@ -161,20 +182,30 @@ pub fn Ledger.promise(edit self, position: Int, item: Int, timetable: Timetable)
   }
 
   claim every other, was in old @line {
-    identical(
-      @line[other],
-      if other == position {
-        Request { ..was, promise: Promise { item, made_at: timetable.now } }
-      } else if other < position and would_gain(was, item, @items, timetable) {
-        Request { ..was, passed_over: was.passed_over + 1 }
+    identical(@line[other], Request {
+      ..was,
+      promise: if other == position {
+        some(Promise { item, made_at: timetable.now })
       } else {
-        was
+        was.promise
       },
-    )
+      passed_over: was.passed_over
+        + if (old self).is_passed(other, position, item, timetable) { 1 } else { 0 },
+    })
   }
 
-  for other in 0..position {
-    if would_gain(@line[other], item, @items, timetable) { @line[other].passed_over += 1 }
+  sets_passed = @line[..position].filter_map(other => {
+    seat = try other.seat
+    if would_gain(other, item, @items, timetable) { some(seat.set_id) } else { none }
+  })
+
+  for other in 0..@line.size {
+    is_passed = match @line[other].seat {
+      some(seat) => sets_passed.has(seat.set_id)
+      none => other < position and would_gain(@line[other], item, @items, timetable)
+    }
+
+    if is_passed { @line[other].passed_over += 1 }
   }
 
   @line[position].promise = Promise { item, made_at: timetable.now }

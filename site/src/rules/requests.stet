@@ -38,6 +38,7 @@ pub data Request {
   habits: Habits,
   seat: Seat? = none,
   promise: Promise? = none,
+  // For a club's member, this is the count for the whole club.
   passed_over: Int = 0,
   // Lowering the limit can't undo a pass, so this is the count when the limit was last changed.
   passed_before_change: Int = 0,
@@ -47,6 +48,12 @@ pub fn Request.holds(self, item: Int) -> Bool {
   claim result == (@promise?.item == item)
 
   @promise is some(promise) and promise.item == item
+}
+
+pub fn Request.is_in_club_with(self, other: Request) -> Bool {
+  claim result == (@seat is not none and @seat?.set_id == other.seat?.set_id)
+
+  @seat is some(mine) and other.seat is some(theirs) and mine.set_id == theirs.set_id
 }
 
 pub fn Request.meets_soon(self, timetable: Timetable) -> Bool {

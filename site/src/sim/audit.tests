@@ -10,6 +10,7 @@ import ./catalog { Title }
 import ./clubs { Order }
 import ./county { County }
 import ./events { Event }
+import ./line_rows
 import ./plan { Plan, usual_plan }
 
 data Waiting {
@@ -18,7 +19,12 @@ data Waiting {
   item: Int? = none,
   // When that copy is to reach their branch, or when it did.
   due: Hour = 0,
+  // A club's members each carry the count for the whole club.
   passes: Int = 0,
+}
+
+fn Waiting.is_with(self, other: Waiting) -> Bool {
+  @request.id == other.request.id or (@order is not none and @order == other.order)
 }
 
 // What was at stake in a pass.
@@ -114,7 +120,7 @@ fn Books.promise(edit self, decision: Decision, county: County) {
   expect passed.is_empty() or is_nearby or (is_urgent and taker.item is none)
 
   for edit waiting in @line {
-    if not passed.any(it => it.request.id == waiting.request.id) { continue }
+    if not passed.any(it => it.is_with(waiting)) { continue }
     waiting.passes += 1
     expect waiting.passes <= county.plan.pass_limit
   }
@@ -123,7 +129,8 @@ fn Books.promise(edit self, decision: Decision, county: County) {
     @losses.add(loss(waiting.order is not none, waiting.item is not none))
   }
 
-  @line[position] = Waiting { ..taker, item, due: @reaches(item, taker, county) }
+  @line[position].item = item
+  @line[position].due = @reaches(item, taker, county)
   expect decision.arrives == @line[position].due
 }
 
@@ -149,6 +156,13 @@ fn Books.reconcile(self, county: County) {
   expect ledger.items.map(item => item.place) == @places
   expect ledger.line.map(it => (it.id, it.promise?.item, it.passed_over))
     == @line.map(it => (it.request.id, it.item, it.passes))
+
+  // The page has one row for each reader or club.
+  parties = @line.filter(
+    it => not @line.any(other => other.is_with(it) and other.request.id < it.request.id)
+  )
+  expect line_rows.rows(county, @title).map(row => (row.id, row.seats, row.request.passed_over))
+    == parties.map(it => (it.request.id, it.order?.size else 1, it.passes))
 
   for item in 0..@places.size {
     if @is_free(item) {

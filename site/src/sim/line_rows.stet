@@ -13,7 +13,6 @@ pub data Row {
   // The place in line, from 1.
   place: Int,
   seats: Int,
-  passed_over: Int,
   progress: Text,
   // This is none until a copy has been promised.
   status: Status?,
@@ -33,13 +32,11 @@ pub fn rows(county: County, title: Title) -> List<Row> {
       )
     }
 
-    passed_over = group.map(it => it.passed_over).max() else request.passed_over
     found.push(Row {
       id: request.id,
       request,
       place: position + 1,
       seats: group.size,
-      passed_over,
       progress,
       status,
     })
