@@ -32,10 +32,11 @@ pub fn settle(edit ledger: Ledger, timetable: Timetable) -> List<Decision> {
   claim is_settled(ledger, timetable)
 
   // Nobody joins or leaves the line, or loses their place in it, or is left without a copy that
-  // they had.
+  // they had, or has a pass forgotten.
   claim identical(ledger.items, old ledger.items) and ledger.line.size == old ledger.line.size
   claim every position, was in old ledger.line {
     ledger.line[position].id == was.id
+      and ledger.line[position].passed_over >= was.passed_over
       and if was.promise is not none { ledger.line[position].promise is not none }
   }
 

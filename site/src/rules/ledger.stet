@@ -36,18 +36,40 @@ pub type Ledger {
       if first.is_in_club_with(second) { first.passed_over == second.passed_over }
     }
   }
-  // The count hides nothing: while a reader has no copy, it's at least the number of people behind
-  // them who have one.
+  // While a reader has no copy, their count is at least the number of people behind them who have
+  // one. A club may be unable to use those copies, so it's covered by the next claim instead.
   claim every position, request in @line {
     if request.promise is none and request.seat is none {
       @line[position + 1..].count(has_promise) <= request.passed_over
     }
   }
+  // The count hides nothing, for anyone. Only `promise`, which counts every pass, can hand out a
+  // copy or change a count, and nothing reorders the line.
+  claim every method except [promise] { only_comes_or_goes(old @line, @line) }
   // No copy is ever lost or made up.
   claim every method { @items.size == old @items.size }
   claim every method except [set_pass_limit] { @pass_limit == old @pass_limit }
 
 fn has_promise(request: Request) -> Bool { request.promise is not none }
+
+// At most one request has left, or joined at the back with a clean slate.
+spec fn only_comes_or_goes(before: [Request], after: [Request]) -> Bool {
+  stand_alike(before, after)
+    or (any gone in 0..before.size { stand_alike(before[..gone] + before[gone + 1..], after) })
+    or (after.last() is some(newcomer)
+      and newcomer.promise is none
+      and newcomer.passed_over == 0
+      and stand_alike(before, after[..after.size - 1]))
+}
+
+spec fn stand_alike(before: [Request], after: [Request]) -> Bool {
+  after.size == before.size and every position, was in before {
+    identical(after[position], Request {
+      ..was,
+      passed_before_change: after[position].passed_before_change,
+    })
+  }
+}
 
 pub fn Ledger.new(items: List<Item>, pass_limit: PassLimit) -> Ledger {
   Ledger { items, line: [], pass_limit }
@@ -174,6 +196,17 @@ pub fn Ledger.promise(edit self, position: Int, item: Int, timetable: Timetable)
   proved require @allows(position, item, timetable)
   claim identical(@items, old @items) and @pass_limit == old @pass_limit
   claim @line.size == old @line.size
+
+  // Whoever is ahead and loses by it gets a pass that they had to spare, whether they're a reader
+  // or a club, and whether they lose their first copy or a quicker one.
+  claim every other, was in old @line[..position] {
+    if arrival(@items[item].place, was.branch, timetable) is some(hour)
+        and hour <= (was.seat?.meets_at else hour)
+        and (was.promise is none
+          or ((old self).due_at(other, timetable) is some(due) and hour < due)) {
+      was.passed_over < @line[other].passed_over <= @pass_limit
+    }
+  }
 
   // No copy is sent off by van past someone who wants it, unless a club would otherwise be short.
   claim if @items[item].place != :branch(@line[position].branch)
