@@ -65,9 +65,16 @@ fn next_choice(ledger: Ledger, timetable: Timetable) -> Choice? {
 
   claim if result is some(choice) { has_true_reason(choice, ledger, timetable) }
 
-  // A copy goes in turn only if no jump is open.
+  // A copy goes in turn only if no jump is open, and then it's the quickest for that reader.
   claim if result is some(choice) and choice.reason is :in_turn | :limit_reached {
     has_no_open_jump(choice.position, choice.item, ledger, timetable)
+      and is_quickest(
+        choice.item,
+        ledger.line[choice.position],
+        ledger.free_items(),
+        ledger,
+        timetable,
+      )
   }
 
   free = ledger.free_items()
@@ -120,16 +127,27 @@ spec fn has_no_open_jump(first: Int, item: Int, ledger: Ledger, timetable: Timet
   }
 }
 
+// `item` would help this reader, and no copy among `free` that would help gets there sooner.
+spec fn is_quickest(
+  item: Int,
+  request: Request,
+  free: [Int],
+  ledger: Ledger,
+  timetable: Timetable,
+) -> Bool {
+  would_gain(request, item, ledger.items, timetable) and every other in free {
+    if would_gain(request, other, ledger.items, timetable) {
+      arrival(ledger.items[item].place, request.branch, timetable) is some(soonest)
+        and arrival(ledger.items[other].place, request.branch, timetable) is some(hour)
+        and soonest <= hour
+    }
+  }
+}
+
 // The free copy that would get there first. In a tie, it spares one that's wanted where it is.
 fn best_item(request: Request, free: [Int], ledger: Ledger, timetable: Timetable) -> Int? {
   claim if result is some(item) {
-    free.has(item) and would_gain(request, item, ledger.items, timetable) and every other in free {
-      if would_gain(request, other, ledger.items, timetable) {
-        arrival(ledger.items[item].place, request.branch, timetable) is some(soonest)
-          and arrival(ledger.items[other].place, request.branch, timetable) is some(hour)
-          and soonest <= hour
-      }
-    }
+    free.has(item) and is_quickest(item, request, free, ledger, timetable)
   } else {
     every item in free { not would_gain(request, item, ledger.items, timetable) }
   }

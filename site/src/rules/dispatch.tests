@@ -55,6 +55,12 @@ test "a nearby reader doesn't jump a club in its last week" {
   expect reasons(edit ledger) == [:in_turn] and promised(ledger) == [0, none]
 }
 
+test "a club in its last week jumps ahead of a nearby reader too" {
+  line = [reader_at(:highmoor), reader_at(:central), club_at(:old_quay, 3)]
+  var ledger = ledger_of([:central], line)
+  expect reasons(edit ledger) == [:club_meeting] and passes(ledger) == [1, 1, 0]
+}
+
 test "as many readers are served as there are copies" (
   shelves: List<Branch>,
   readers: List<Branch>,

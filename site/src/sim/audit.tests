@@ -12,6 +12,7 @@ import ./county { County }
 import ./events { Event }
 import ./line_rows
 import ./plan { Plan, usual_plan }
+import ./readers
 
 data Waiting {
   request: Request,
@@ -200,6 +201,18 @@ fn Audit.make(edit self, change: Change) {
   if change is :plan(_) { @books.predict_again(@county) }
   for event in events.filter(event => event.title == title) { @books.enter(event, @county) }
   @books.reconcile(@county)
+
+  // Every plan gets the same readers, and none of them is turned away.
+  if change == :hour {
+    wishes = readers.wishes_on(@county.today()).filter(wish => wish.at == @county.now())
+    asked = events.filter_map(event => if event.what is :asked(it) {
+      some((event.title, it.reader, it.branch, it.habits))
+    } else {
+      none
+    })
+
+    expect asked == wishes.map(it => (it.title, it.reader, it.branch, it.habits))
+  }
 
   // Nothing is overdue: a club's place in line, its meeting, or the clearing of a pickup shelf.
   now = @county.now()

@@ -208,3 +208,34 @@ test "copies that the last van brings to Central just as a club meets there are 
     == SetProgress { arrived: 9, coming: 3 }
   expect county.advance().any(event => event.what == :club_met(order, 12))
 }
+
+test "a copy that's returned just as a club meets at that branch is handed out" {
+  order = Order { club: "Owls", title: :walden, branch: :old_quay, size: 2, meeting_day: 1 }
+  on_time = requests.Loan {
+    reader: "Ada",
+    from: :central,
+    back_at: order.meets_at(),
+    back_to: :old_quay,
+  }
+
+  late = requests.Loan { ..on_time, back_at: calendar.at(2, 8) }
+  items = List.filled_by(Title.walden.copies, item => Item {
+    place: :on_loan(if item == 0 { on_time } else { late }),
+    since: 0,
+  })
+
+  var county = County(usual_plan)
+  county.ledgers[Int(Title.walden)] = Ledger(items, usual_plan.pass_limit)
+  _ = county.book_set(order)
+  expect run_until(edit county, 2).any(event => event.what == :club_met(order, 1))
+}
+
+test "a set that has been handed out can't be called off, and is remembered for 35 days" {
+  var county = County(usual_plan)
+  order = Order { club: "Owls", title: :walden, branch: :central, size: 2, meeting_day: 1 }
+  _ = county.book_set(order)
+  _ = run_until(edit county, 36)
+  expect county.call_off(copy county.sets[0].id).is_empty() and county.sets[0].order == order
+  _ = run_until(edit county, 37)
+  expect not county.sets.any(set => set.order == order)
+}

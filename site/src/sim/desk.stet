@@ -41,6 +41,21 @@ pub fn serve_readers(
 }
 
 fn next_step(ledger: Ledger, position: Int, pickup_days: PickupDays, now: Hour) -> Step {
+  spec waiting = ledger.line[position]
+  spec is_overdue = ledger.ready_since(position) is some(since) and now >= since + 24 * pickup_days
+
+  // A copy is held for the whole pickup period and no longer, and a club's until its meeting.
+  claim if result is :miss(_) { is_overdue }
+  claim if waiting.seat is not none {
+    result == :wait
+  } else if is_overdue {
+    result is :collect(_) | :miss(_)
+  }
+
+  // Nobody gives up on a copy that they've been promised.
+  claim (result == :give_up)
+    == (waiting.seat is none and waiting.promise is none and now >= waiting.asked_at + 60 * 24)
+
   request = ledger.line[position]
   if request.seat is not none { return :wait }
   promise = request.promise else {

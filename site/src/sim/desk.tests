@@ -44,6 +44,12 @@ test "a reader gives up after 60 days without a copy" {
   expect next_step(ledger, 0, 3, 1439) == :wait and next_step(ledger, 0, 3, 1440) == :give_up
 }
 
+test "a reader doesn't give up on a copy that's on its way" {
+  var ledger = ledger_of([:millbrook], [reader_at(:central)])
+  _ = dispatch.settle(edit ledger, monday())
+  expect next_step(ledger, 0, 3, 1440) == :wait
+}
+
 test "a club's copies outlast the pickup period, and it takes only those that have arrived" {
   seat = club_at(:central, 20)
   var ledger = ledger_of([:central, :millbrook], [seat, seat, seat, reader_at(:fernhill)])
