@@ -31,6 +31,7 @@ test "a club has one row, with one count of its passes" {
   tab.click("Emma")
   expect tab.texts(css(".line li:not(:has(button)) strong")) == ["Harbor Readers"]
   expect tab.texts(css(".line li:not(:has(button)) .passes")) == ["Passed over 2 of 2 times"]
+  expect tab.count(css(".line li:not(:has(button)) .at-limit")) == 1
 }
 
 test "a new reader joins at the back, once, and can cancel" {

@@ -28,7 +28,9 @@ test "the plan is kept after a reload, until it's put back" {
   tab.type("Pickup period", "1")
   tab.type("A reader may be passed over", "0")
   tab.type("Start gathering club sets", "28")
+  tab.click("Vale van on Monday")
   tab.reload()
+  expect tab.texts(css(".route-vale [aria-pressed=true]")) == ["Mo", "Tu", "Fr"]
   expect tab.texts(css(".slider strong")) == ["1 day", "never", "28 days ahead"]
   tab.click("Back to the usual plan")
   expect tab.texts(css(".slider strong")) == ["10 days", "twice", "18 days ahead"]

@@ -13,6 +13,7 @@ import ./events { Event }
 import ./line_rows
 import ./plan { Plan, usual_plan }
 import ./readers
+import ./status { Status, status_of }
 
 data Waiting {
   request: Request,
@@ -174,6 +175,12 @@ fn Books.reconcile(self, county: County) {
   for waiting in @line {
     item = waiting.item else continue
     expect @reaches(item, waiting, county) == max(waiting.due, county.now())
+    expect status_of(ledger, item) == match @places[item] {
+      :van(_) => Status.on_van
+      _ if waiting.due > county.now() => :awaiting_van
+      _ if waiting.order is none => :pickup_shelf
+      else => :club_shelf
+    }
   }
 }
 

@@ -37,3 +37,12 @@ test "a copy is never said to be held until a day that has passed" {
   ada = rows(county, :kidnapped).filter(row => row.request.reader == "Ada")
   expect ada.map(row => row.progress) == ["#9 is ready, held until Wed, Nov 4"]
 }
+
+test "two sets of one title have a row each, even for the same club" {
+  var county = County(usual_plan)
+  order = Order { club: "Owls", title: :kidnapped, branch: :highmoor, size: 12, meeting_day: 18 }
+  _ = county.book_set(order)
+  _ = county.book_set(Order { ..order, size: 5 })
+  expect rows(county, :kidnapped).map(row => (row.place, row.seats, row.progress[..]))
+    == [(1, 12, "2 arrived, 10 on the way"), (13, 5, "2 on the way, 3 still to find")]
+}

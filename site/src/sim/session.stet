@@ -92,3 +92,33 @@ test "a session opens on January 4, and keeps only its last nine weeks" {
   expect session.days.all(record => record.tally.hours.sum() == 150 * 24)
   expect calendar.day_of(session.log[0].event.at) == 10
 }
+
+test "all that each of the manager's changes brings about is in the log" {
+  var session = Session(plan.usual_plan)
+  var twin = copy session.county
+  (logged, last_set) = (session.log.size, copy twin.sets[twin.sets.size - 1].id)
+  order = Order {
+    club: "Owls",
+    title: :emma,
+    branch: :central,
+    size: 2,
+    meeting_day: twin.today() + 25,
+  }
+
+  early = Plan { ..plan.usual_plan, gathering_days: 28 }
+
+  session.request(:emma, "Ada", :central)
+  var events = twin.request(:emma, "Ada", :central)
+  id = twin.ledger(:emma).line.last()?.id else panic("Ada is in line")
+  session.cancel_request(:emma, id)
+  events += twin.cancel_request(:emma, id)
+  session.book_set(order)
+  events += twin.book_set(order)
+  session.adopt(early)
+  events += twin.adopt(early)
+  session.call_off(last_set)
+  events += twin.call_off(last_set)
+
+  expect events.any(event => event.what == :club_gathering(order))
+  expect session.log[logged..].map(entry => entry.event) == events
+}

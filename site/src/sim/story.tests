@@ -68,3 +68,19 @@ test "a return elsewhere, and a short set, say so" {
 }
 
 expect names(["Owls", "Owls", "Ada", "Bea"]) == "Owls and 2 others"
+
+test "a club that jumps isn't said to pass over itself" {
+  member = Request { ..club_at(:central, 6), reader: "Owls" }
+  var ledger = ledger_of([:millbrook], [named("Bea", :highmoor), member, member], on_loan: 1)
+  _ = decisions(edit ledger)
+  ledger.check_in(1, :fernhill, 8)
+  expect decisions(edit ledger) == [
+    (
+      :jump,
+      "Emma #2, due at Central on Nov 2, is promised to Owls. The meeting is close, so that passes over Bea.",
+    ),
+  ]
+
+  // The first member could have had it sooner, so the club's count goes up all the same.
+  expect examples.passes(ledger) == [2, 1, 1]
+}
