@@ -27,31 +27,58 @@ The plan is kept in the browser. The county starts again from January 4 at each 
 
 ## The rules
 
-A reader is *passed over* when a copy is promised to someone behind them in line, while they have no
-copy or have one that would reach them later.
+A copy would *help* someone if they have none, or have one that would reach them later. It doesn't
+help a club unless it arrives by the hour of the meeting. A reader is *passed over* when a copy that
+would help them is promised to someone behind them in line.
 
-These are proved, for any readers and any plan, in site/src/rules and site/src/sim/county.stet:
+### Proved
+
+These hold for any readers and any plan. The claims are in site/src/rules and site/src/sim.
 
 - **Every copy is in exactly one place:** a branch, a van or a reader's home. That follows from its
   type, and each title always has just the copies that the catalog gives it.
 - **No copy is promised to two readers,** and none is promised while it's on loan. A loan takes the
-  copy that the reader was promised.
-- **Nobody is passed over more than the chosen number of times.** Each promise adds a pass for
-  everyone that it passes over, and is never made if one of them is at the limit. While a reader other
-  than a club has no copy, the people behind them who have one never outnumber their passes. Lowering
-  the limit can't undo a pass, but anyone who is at or over the new limit isn't passed over again.
-- **Only a club, or a reader at the branch where the copy already is, can jump the line.**
-- **When the dispatcher has finished, no free copy would help anyone in line,** either as a first
-  copy or as a quicker one. It never leaves someone without a copy that they had. A copy that would
-  miss a club's meeting doesn't count as helping the club.
+  copy that the reader was promised, and a copy on a pickup shelf is never swapped for another.
+- **Nobody is passed over more than the chosen number of times, and nor is a club as a whole.** Each
+  promise adds a pass for every reader and club that it passes over, and is never made if one of
+  them is at the limit. Nothing else that a title's ledger does can hand out a copy, change a count
+  or reorder the line. Lowering the limit can't undo a pass, but anyone who is at or over the new
+  limit isn't passed over again.
+- **There are only two reasons to jump the line.** Either the copy is already at the reader's branch
+  and would otherwise go by van, or the reader has no copy and their club meets within seven days.
+- **A copy goes in turn only if no jump is open,** or if it's the turn of a club in its last week.
+  It's then the quickest free copy for that reader.
+- **After every hour and every change that you make, no free copy would help anyone in line.** The
+  dispatcher never leaves someone without a copy that they had.
+- **The desk decides to clear a pickup shelf only when the period is over,** and then doesn't wait.
+  It leaves a club's copies alone, and has a reader give up only after 60 days, with no copy
+  promised. Carrying out those decisions each hour is only tested.
 
-The proofs are about calls that return, and "later" and "quicker" rest on the timetable's arrival
-times, which are only tested. So is everything else, including:
+The proofs are about calls that return, so it's only tested that the dispatcher finishes. "Later"
+and "quickest" rest on the timetable's arrival times. It's proved that those are never in the past,
+and that a van's next call is the first on a day that it runs, but not that they come true.
+The rules about turns and saved van trips are proved of each choice, and those about passes of each
+ledger. That the choice is what gets promised, and that the county never replaces a ledger or sends
+someone to the back of the line, is only tested.
 
-- that a copy arrives at the hour that was predicted, and never skips from one place to another;
-- that the dispatcher runs after every change, picks the quickest copy, takes the jumps that are
-  open to it, and lets a club jump only in its last week;
-- pickup periods, the gathering of sets, and every figure, list and drawing on the page.
+### Only tested
+
+sim/audit.tests runs the county under a manager who keeps changing the plan, the requests and the
+sets. It keeps its own books from the events, and after every step it checks:
+
+- that a copy arrives at the hour that was predicted, unless the van days have changed;
+- that each count of passes, and the row that shows it, agrees with its own count;
+- that sets are gathered and handed out on time, and pickup shelves are cleared on time;
+- that every plan gets the same readers.
+
+Other tests cover the rest: that a copy never skips from one place to another, that a club in its
+last week keeps its turn and comes before a nearby reader, the words in the log, and every figure,
+list and drawing on the page.
+
+### Checked as it runs
+
+The ledger refuses, with a panic, to lend a copy that isn't on the pickup shelf, to load one that
+isn't at a branch, or to add a member to a club that has already been passed over.
 
 ## What the brief left open
 
@@ -59,6 +86,9 @@ times, which are only tested. So is everything else, including:
   until the meeting, where they're handed out. In its last seven days a club may jump the line,
   within the same limit as anyone else. **A set can therefore fall short,** and the page says so.
   Once a set is being gathered, a new plan doesn't stop it.
+- A club has one count of passes, which goes up once for each promise that passes over any of its
+  members. That includes the rare case in which one member jumps past another. At any time, a member
+  may jump to save a van trip, like any other reader.
 - A copy stays at the branch where it's returned, and changes vans overnight at Central.
 - Each van runs at least one day a week. One that has set out finishes its loop, whatever the plan.
 - A new pickup period applies to the copies that are already on the shelf. A reader who misses it
