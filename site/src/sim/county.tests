@@ -160,7 +160,7 @@ test "no useful copy is left free after any hour, canceled request or short meet
   expect short_sets > 0
 }
 
-test "copies that a new van day has made late for a meeting go to other readers as it ends" {
+test "copies that new van days make too late for a meeting go to other readers at once" {
   var county = County(usual_plan)
   order = Order { club: "Owls", title: :walden, branch: :old_quay, size: 12, meeting_day: 8 }
   _ = county.book_set(order)
@@ -170,8 +170,13 @@ test "copies that a new van day has made late for a meeting go to other readers 
     schedule: timetable.Schedule { hill: [:sunday], coast: [:sunday], vale: [:sunday] },
   })
 
+  // Only the seven copies at Central or on the coast can still come, by the first Sunday's van.
+  expect SetProgress.of(county.ledger(:walden), county.sets[0].id)
+    == SetProgress { arrived: 2, coming: 5, needed: 5 }
+  expect county.ledger(:walden).line.count(it => it.seat is none and it.promise is not none) == 7
+
   while county.now() < order.meets_at() { _ = county.advance() }
-  expect county.sets[0].stage is :met(copies) and copies < 12
+  expect county.sets[0].stage == :met(7)
   expect has_nothing_to_decide(county)
 }
 
