@@ -110,6 +110,16 @@ pub fn Ledger.due_at(self, position: Int, timetable: Timetable) -> Hour? {
   arrival(@items[(try request.promise).item].place, request.branch, timetable)
 }
 
+// Every copy that's promised to a club will be at its branch by the hour of the meeting.
+pub spec fn Ledger.is_in_time(self, timetable: Timetable) -> Bool {
+  every request in @line {
+    if request.seat is some(seat) and request.promise is some(promise) {
+      arrival(@items[promise.item].place, request.branch, timetable) is some(hour)
+        and hour <= seat.meets_at
+    }
+  }
+}
+
 pub fn Ledger.set_pass_limit(edit self, limit: PassLimit) {
   claim @pass_limit == limit and identical(@items, old @items)
   claim identical(@line, (old @line).map(it => Request {

@@ -175,6 +175,7 @@ fn Books.reconcile(self, county: County) {
   for waiting in @line {
     item = waiting.item else continue
     expect @reaches(item, waiting, county) == max(waiting.due, county.now())
+    expect waiting.order.map(order => waiting.due <= order.meeting_day * 24 + 17) else true
     expect status_of(ledger, item) == match @places[item] {
       :van(_) => Status.on_van
       _ if waiting.due > county.now() => :awaiting_van

@@ -36,13 +36,18 @@ pub type County {
     if old @is_settled() { @is_settled() }
   }
 
-// No free copy of any title would help anyone in its line, by the vans as they run now.
+// By the vans as they run now, no free copy of any title would help anyone in its line, and every
+// copy that's promised to a club will be there for its meeting.
 pub spec fn County.is_settled(self) -> Bool { @has_settled_first(@ledgers.size) }
 
 spec fn County.has_settled_first(self, titles: Int) -> Bool {
   every index, ledger in @ledgers {
-    if index < titles { dispatch.is_settled(ledger, @timetable) }
+    if index < titles { is_in_order(ledger, @timetable) }
   }
+}
+
+spec fn is_in_order(ledger: Ledger, timetable: Timetable) -> Bool {
+  dispatch.is_settled(ledger, timetable) and ledger.is_in_time(timetable)
 }
 
 // Work on one title can't unsettle another.
@@ -101,7 +106,7 @@ fn County.begin_day(edit self) -> List<Event> {
 }
 
 fn County.run_hour(edit self, title: Title) -> List<Event> {
-  claim dispatch.is_settled(@ledger(title), @timetable) and changes_only(title, old self, self)
+  claim is_in_order(@ledger(title), @timetable) and changes_only(title, old self, self)
 
   now = @now()
   var news = List<Happening>()
@@ -143,7 +148,7 @@ fn County.new_id(edit self) -> Int {
 
 // Lines up any club whose time has come, and then hands out the free copies.
 fn County.settle(edit self, title: Title, edit news: List<Happening>) {
-  claim dispatch.is_settled(@ledger(title), @timetable) and changes_only(title, old self, self)
+  claim is_in_order(@ledger(title), @timetable) and changes_only(title, old self, self)
 
   @start_gathering(title, edit news)
   for decision in dispatch.settle(edit @ledgers[Int(title)], @timetable) {
