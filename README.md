@@ -48,8 +48,10 @@ These hold for any readers and any plan. The claims are in site/src/rules and si
   and would otherwise go by van, or the reader has no copy and their club meets within seven days.
 - **A copy goes in turn only if no jump is open,** or if it's the turn of a club in its last week.
   It's then the quickest free copy for that reader.
-- **After every hour and every change that you make, no free copy would help anyone in line.** The
-  dispatcher never leaves someone without a copy that they had.
+- **After every hour and every change that you make, no free copy would help anyone in line.** Handing
+  out copies never leaves someone without one that they had.
+- **Every copy that's promised to a club is due by its meeting,** after every hour and every change.
+  A promise is taken back from a club only when its copy would come too late.
 - **The desk decides to clear a pickup shelf only when the period is over,** and then doesn't wait.
   It leaves a club's copies alone, and has a reader give up only after 60 days, with no copy
   promised. Carrying out those decisions each hour is only tested.
@@ -89,6 +91,8 @@ isn't at a branch, or to add a member to a club that has already been passed ove
 - A club has one count of passes, which goes up once for each promise that passes over any of its
   members. That includes the rare case in which one member jumps past another. At any time, a member
   may jump to save a van trip, like any other reader.
+- If new van days make a club's copy too late for its meeting, it goes to the next in line at once.
+  Putting the day back doesn't undo that, so to move a van, add its new day first.
 - A copy stays at the branch where it's returned, and changes vans overnight at Central.
 - Each van runs at least one day a week. One that has set out finishes its loop, whatever the plan.
 - A new pickup period applies to the copies that are already on the shelf. A reader who misses it

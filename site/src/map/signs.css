@@ -13,7 +13,7 @@ rect { fill: var(--tag); stroke: var(--paper); stroke-width: 1.5; }
 .news-jump { --tag: #9a5b00; }
 .news-limit { --tag: #45423a; }
 .news-swap { --tag: #1d7543; }
-.news-uncollected { --tag: #b3261e; }
+.news-uncollected, .news-late { --tag: #b3261e; }
 
 .promise { fill: none; stroke-width: 2.2; stroke-dasharray: 1 6; stroke-linecap: round; }
 

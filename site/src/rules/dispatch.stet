@@ -25,11 +25,30 @@ pub data Decision {
   would_have_arrived: Hour?,
 }
 
+// Frees every copy that would miss its club's meeting. Returns each, with the request that had it.
+pub fn take_back_late(edit ledger: Ledger, timetable: Timetable) -> List<(Int, Request)> {
+  claim ledger.is_in_time(timetable)
+
+  var taken = List<(Int, Request)>()
+  for position in 0..ledger.line.size {
+    invariant ledger.line.size == old ledger.line.size
+    invariant every earlier in 0..position { not ledger.is_too_late(earlier, timetable) }
+
+    if not ledger.is_too_late(position, timetable) { continue }
+    request = copy ledger.line[position]
+    ledger.take_back(position, timetable)
+    taken.push((request.promise?.item else panic("a late copy was promised"), request))
+  }
+
+  taken
+}
+
 // Hands out copies until no free one would help anybody. That ends, because every promise gives
 // someone their first copy or an earlier one.
 pub fn settle(edit ledger: Ledger, timetable: Timetable) -> List<Decision> {
   // No copy sits idle while someone waits for it, or waits for a slower one.
   claim is_settled(ledger, timetable)
+  claim if old ledger.is_in_time(timetable) { ledger.is_in_time(timetable) }
 
   // Nobody joins or leaves the line, or loses their place in it, or is left without a copy that
   // they had, or has a pass forgotten.

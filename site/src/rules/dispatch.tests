@@ -140,3 +140,14 @@ test "a club can't be passed over beyond the limit by way of different members" 
   expect settle(edit ledger, swapped).map(it => it.reason) == [:limit_reached, :in_turn]
   expect promised(ledger) == [3, 1, 2, 0] and passes(ledger) == [1, 1, 0, 0]
 }
+
+test "a club whose copy has become too late gives it up to the next in line" {
+  var ledger = ledger_of([:fernhill], [club_at(:central, 3), reader_at(:highmoor)])
+  _ = settle(edit ledger, monday())
+  expect take_back_late(edit ledger, monday()).is_empty()
+
+  slower = Timetable(timetable.Schedule { hill: [:friday], coast: [:tuesday], vale: [:monday] }, 0)
+  expect take_back_late(edit ledger, slower).map(((item, _)) => item) == [0]
+  _ = settle(edit ledger, slower)
+  expect promised(ledger) == [none, 0] and passes(ledger) == [0, 0]
+}

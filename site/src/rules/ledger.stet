@@ -44,8 +44,8 @@ pub type Ledger {
     }
   }
   // The count hides nothing, for anyone. Only `promise`, which counts every pass, can hand out a
-  // copy or change a count, and nothing reorders the line.
-  claim every method except [promise] { only_comes_or_goes(old @line, @line) }
+  // copy or change a count, and nothing reorders the line. `take_back` has a claim of its own.
+  claim every method except [promise, take_back] { only_comes_or_goes(old @line, @line) }
   // No copy is ever lost or made up.
   claim every method { @items.size == old @items.size }
   claim every method except [set_pass_limit] { @pass_limit == old @pass_limit }
@@ -252,6 +252,25 @@ pub fn Ledger.promise(edit self, position: Int, item: Int, timetable: Timetable)
   }
 
   @line[position].promise = Promise { item, made_at: timetable.now }
+}
+
+// New van days can make a copy too late for the meeting that it was promised for.
+pub fn Ledger.is_too_late(self, position: Int, timetable: Timetable) -> Bool {
+  @line[position].seat is some(seat)
+    and @due_at(position, timetable) is some(due)
+    and due > seat.meets_at
+}
+
+// Frees a copy that's no use to its club any more. The member keeps their place and their count.
+pub fn Ledger.take_back(edit self, position: Int, timetable: Timetable) {
+  proved require 0 <= position < @line.size and @is_too_late(position, timetable)
+  claim identical(@items, old @items) and @pass_limit == old @pass_limit
+  claim identical(@line, (old @line).with_item_at(position, Request {
+    ..old @line[position],
+    promise: none,
+  }))
+
+  @line[position].promise = none
 }
 
 // When the reader's copy went on the pickup shelf, if it's there.

@@ -89,6 +89,12 @@ fn Books.enter(edit self, event: Event, county: County) {
       expect waiting.item == item and waiting.order is none
       expect event.at >= waiting.due + 24 * county.plan.pickup_days
     }
+    :too_late(item, request) => {
+      edit waiting = @line[@position_of(request)]
+      expect waiting.item == item
+      expect waiting.order is some(order) and waiting.due > order.meeting_day * 24 + 17
+      waiting.item = none
+    }
     :gave_up(request) => {
       waiting = @line.remove(@position_of(request))
       expect waiting.item is none and event.at >= request.asked_at + 60 * 24
@@ -97,7 +103,7 @@ fn Books.enter(edit self, event: Event, county: County) {
     :club_met(order, copies) => {
       left_out = @line.filter(it => it.order == order)
       expect event.at == order.meeting_day * 24 + 17 and copies + left_out.size == order.size
-      expect left_out.all(it => it.item is none or it.due > event.at)
+      expect left_out.all(it => it.item is none)
       @line.retain(it => it.order != order)
     }
     :club_called_off(order) => @line.retain(it => it.order != order)

@@ -119,8 +119,7 @@ fn County.run_hour(edit self, title: Title) -> List<Event> {
     news.push(:asked(@join(title, wish.reader, wish.branch, wish.habits)))
   }
 
-  // A copy that was returned just now can still make a meeting, and a meeting frees any that
-  // didn't.
+  // A copy that was returned just now can still make a meeting, so that comes afterward.
   @settle(title, edit news)
   if @hold_meetings(title, edit news) { @settle(title, edit news) }
   @stamped(title, news)
@@ -146,11 +145,16 @@ fn County.new_id(edit self) -> Int {
   @next_id
 }
 
-// Lines up any club whose time has come, and then hands out the free copies.
+// Lines up any club whose time has come, frees any copy that would miss its meeting, and then hands
+// out the free copies.
 fn County.settle(edit self, title: Title, edit news: List<Happening>) {
   claim is_in_order(@ledger(title), @timetable) and changes_only(title, old self, self)
 
   @start_gathering(title, edit news)
+  for (item, request) in dispatch.take_back_late(edit @ledgers[Int(title)], @timetable) {
+    news.push(:too_late(item, request))
+  }
+
   for decision in dispatch.settle(edit @ledgers[Int(title)], @timetable) {
     news.push(:promised(decision))
   }

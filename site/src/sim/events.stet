@@ -16,6 +16,7 @@ pub type Happening =
   | borrowed(Int, Request)
   | returned(Int, Loan)
   | uncollected(Int, Request)
+  | too_late(Int, Request)
   | gave_up(Request)
   | canceled(Request)
   | club_booked(Order)
@@ -30,7 +31,7 @@ pub fn Event.item(self) -> Int? {
   match @what {
     :promised(decision) => decision.item
     :loaded(item, _, _) | :unloaded(item, _) | :returned(item, _) => item
-    :borrowed(item, _) | :uncollected(item, _) => item
+    :borrowed(item, _) | :uncollected(item, _) | :too_late(item, _) => item
     else => none
   }
 }

@@ -10,6 +10,7 @@ pub table Highlight | label: Str       | tone: Literal {
   limit             | "Turn protected" | "primary"
   swap              | "Closer copy"    | "success"
   uncollected       | "Not collected"  | "danger"
+  late              | "Too late"       | "danger"
   club              | "Book club"      | "hue-1"
 }
 
@@ -19,6 +20,7 @@ pub fn highlight(event: Event) -> Highlight? {
     :promised(decision) if decision.request.promise is not none => :swap
     :promised(decision) if decision.reason == :limit_reached => :limit
     :uncollected(_, _) => :uncollected
+    :too_late(_, _) => :late
     :club_booked(_) | :club_gathering(_) | :club_called_off(_) | :club_met(_, _) => :club
     else => none
   }
@@ -29,7 +31,7 @@ pub fn scene(event: Event) -> Branch? {
   _ = try highlight(event)
   match event.what {
     :promised(decision) => decision.request.branch
-    :uncollected(_, request) => request.branch
+    :uncollected(_, request) | :too_late(_, request) => request.branch
     else => none
   }
 }
@@ -48,6 +50,8 @@ pub fn sentence(event: Event) -> Text {
       "{book}, borrowed at {loan.from.label}, is returned at {loan.back_to.label}."
     :uncollected(_, request) =>
       "{request.reader} didn't come for {book} at {request.branch.label}, so it's free again."
+    :too_late(_, request) =>
+      "{book} can't reach {request.branch.label} in time for {request.reader}, so it's free again."
     :gave_up(request) => "{request.reader} gives up waiting for {title}."
     :canceled(request) => "{request.reader}'s request for {title} is canceled."
     :club_booked(order) => "{order.size} copies of {title} are ordered for {order.club}, by {calendar.date_text(order.meeting_day)}."

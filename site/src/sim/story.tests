@@ -67,6 +67,9 @@ test "a return elsewhere, and a short set, say so" {
   expect told(:club_met(order, 7)) == (:club, "Only 7 of 9 copies of Emma came in time for Owls.")
 }
 
+expect told(:too_late(2, named("Owls", :old_quay)))
+  == (:late, "Emma #3 can't reach Old Quay in time for Owls, so it's free again.")
+
 expect names(["Owls", "Owls", "Ada", "Bea"]) == "Owls and 2 others"
 
 test "a club that jumps isn't said to pass over itself" {
