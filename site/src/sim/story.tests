@@ -1,6 +1,6 @@
 import ../rules/examples { club_at, ledger_of, monday, reader_at }
 import ../rules/ledger { Ledger }
-import ../rules/requests { Loan, Request }
+import ../rules/requests { Loan, Request, Seat }
 import ./clubs { Order }
 import ./events { Happening }
 
@@ -86,4 +86,16 @@ test "a club that jumps isn't said to pass over itself" {
 
   // The first member could have had it sooner, so the club's count goes up all the same.
   expect examples.passes(ledger) == [2, 1, 1]
+}
+
+test "two readers with one name are two people" {
+  line = [named("Ada", :highmoor), named("Ada", :fernhill), named("Cal", :saltmarsh)]
+  var ledger = ledger_of([:saltmarsh], line)
+  expect decisions(edit ledger)[0].1.ends_with("passes over Ada and Ada.")
+}
+
+test "a club's set that jumps its next one isn't said to pass over nobody" {
+  later = Request { ..named("Owls", :highmoor), seat: Seat { set_id: 1, meets_at: 17 * 24 + 17 } }
+  var ledger = ledger_of([:central], [later, Request { ..club_at(:old_quay, 3), reader: "Owls" }])
+  expect decisions(edit ledger)[0].1.ends_with("passes over Owls.")
 }
