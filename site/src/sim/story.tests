@@ -99,3 +99,33 @@ test "a club's set that jumps its next one isn't said to pass over nobody" {
   var ledger = ledger_of([:central], [later, Request { ..club_at(:old_quay, 3), reader: "Owls" }])
   expect decisions(edit ledger)[0].1.ends_with("passes over Owls.")
 }
+
+type Members = Int where 1 <= it <= 3
+type MeetingDay = Int where 1 <= it <= 14
+
+// One row of a line: a reader, or a club.
+data Party { branch: Branch, club: (Members, MeetingDay)? }
+
+fn requests_of(party: Party, id: Int) -> List<Request> {
+  request = Request { ..named("Ada", party.branch), id }
+  (members, day) = party.club else return [request]
+  List.filled(members, Request { ..request, seat: Seat { set_id: id, meets_at: day * 24 + 17 } })
+}
+
+test "the log counts each reader and club that's passed over, even if they all have one name" (
+  shelf: Branch,
+  parties: [Party; 5],
+) {
+  var line = List<Request>()
+  for id, party in parties { line += requests_of(party, id) }
+  var ledger = ledger_of([shelf], line)
+  for (_, words) in decisions(edit ledger) {
+    passed = Set.of(ledger.line.filter(it => it.passed_over > 0).map(it => it.id))
+    expect words.cut_text("passes over ").1.map(names => "{names}") == match passed.size {
+      0 => none
+      1 => some("Ada.")
+      2 => some("Ada and Ada.")
+      many => some("Ada and {many - 1} others.")
+    }
+  }
+}
