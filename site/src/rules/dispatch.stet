@@ -20,6 +20,7 @@ pub data Decision {
   item: Int,
   from: Place,
   reason: Reason,
+  // The name of each reader or other club that was passed over, in the order of the line.
   passed: List<Text>,
   arrives: Hour?,
   would_have_arrived: Hour?,
@@ -236,9 +237,12 @@ fn find_jumper(first: Int, item: Int, ledger: Ledger, timetable: Timetable) -> (
 fn describe(choice: Choice, ledger: Ledger, timetable: Timetable) -> Decision {
   request = ledger.line[choice.position]
   from = ledger.items[choice.item].place
-  passed = ledger.line[..choice.position].filter(
-    other => would_gain(other, choice.item, ledger.items, timetable)
-  )
+  var passed = List<Request>()
+  for other in ledger.line[..choice.position] {
+    if other.is_in_club_with(request) or passed.any(it => it.is_in_club_with(other)) { continue }
+    if would_gain(other, choice.item, ledger.items, timetable) { passed.push(other) }
+  }
+
   Decision {
     request,
     item: choice.item,

@@ -29,6 +29,11 @@ fn Waiting.is_with(self, other: Waiting) -> Bool {
   @request.id == other.request.id or (@order is not none and @order == other.order)
 }
 
+// Each reader, and the first member of each club.
+fn parties(line: [Waiting]) -> List<Waiting> {
+  line.filter(it => not line.any(other => other.is_with(it) and other.request.id < it.request.id))
+}
+
 // What was at stake in a pass.
 type Loss = first_copy | quicker_copy | clubs_first_copy | clubs_quicker_copy
 
@@ -122,7 +127,8 @@ fn Books.promise(edit self, decision: Decision, county: County) {
   expect @is_free(item) and @helps(item, taker, county)
 
   passed = @line[..position].filter(it => @helps(item, it, county))
-  expect decision.passed == passed.map(it => it.request.reader)
+  outsiders = passed.filter(it => not it.is_with(taker))
+  expect decision.passed == parties(outsiders).map(it => it.request.reader)
   is_nearby = @places[item] == :branch(taker.request.branch)
   is_urgent = taker.order is some(order) and order.meeting_day * 24 + 17 - county.now() <= 7 * 24
   expect passed.is_empty() or is_nearby or (is_urgent and taker.item is none)
@@ -166,11 +172,8 @@ fn Books.reconcile(self, county: County) {
     == @line.map(it => (it.request.id, it.item, it.passes))
 
   // The page has one row for each reader or club.
-  parties = @line.filter(
-    it => not @line.any(other => other.is_with(it) and other.request.id < it.request.id)
-  )
   expect line_rows.rows(county, @title).map(row => (row.id, row.seats, row.request.passed_over))
-    == parties.map(it => (it.request.id, it.order?.size else 1, it.passes))
+    == parties(@line).map(it => (it.request.id, it.order?.size else 1, it.passes))
 
   for item in 0..@places.size {
     if @is_free(item) {

@@ -82,24 +82,20 @@ fn promise_sentence(decision: Decision, book: Str) -> Text {
 fn date(hour: Hour) -> Text { calendar.short_date(calendar.day_of(hour)) }
 
 fn reason_sentence(decision: Decision) -> Text {
-  // A club's member may also go ahead of another, which isn't worth a mention.
-  outsiders = decision.passed.filter(name => name != decision.request.reader)
   match decision.reason {
     :in_turn => ""
     :nearby => " That saves a van trip, and passes over {names(decision.passed)}."
-    :club_meeting => " The meeting is close, so that passes over {names(outsiders)}."
+    :club_meeting => " The meeting is close, so that passes over {names(decision.passed)}."
     :limit_reached =>
       " A later request would have jumped the line, but the limit on passing over forbids it."
   }
 }
 
-// A club has a request for each member, and is named once.
-fn names(readers: [Text]) -> Text {
-  distinct = readers.chunks_by(name => name[..]).map(group => group[0])
-  match distinct {
+fn names(passed: [Text]) -> Text {
+  match passed {
     [one] => one
     [one, two] => "{one} and {two}"
-    [one, ..] => "{one} and {distinct.size - 1} others"
-    [] => "nobody"
+    [one, ..] => "{one} and {passed.size - 1} others"
+    [] => panic("a jump passes over someone")
   }
 }

@@ -70,7 +70,7 @@ test "a return elsewhere, and a short set, say so" {
 expect told(:too_late(2, named("Owls", :old_quay)))
   == (:late, "Emma #3 can't reach Old Quay in time for Owls, so it's free again.")
 
-expect names(["Owls", "Owls", "Ada", "Bea"]) == "Owls and 2 others"
+expect names(["Owls", "Ada", "Bea"]) == "Owls and 2 others"
 
 test "a club that jumps isn't said to pass over itself" {
   member = Request { ..club_at(:central, 6), reader: "Owls" }
