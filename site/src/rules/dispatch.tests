@@ -151,3 +151,24 @@ test "a club whose copy has become too late gives it up to the next in line" {
   _ = settle(edit ledger, slower)
   expect promised(ledger) == [none, 0] and passes(ledger) == [0, 0]
 }
+
+test "the limit that protects a club doesn't stop its own jump" {
+  member = club_at(:central, 10)
+  line = [reader_at(:highmoor), member, member, reader_at(:old_quay)]
+  var ledger = ledger_of([:millbrook], line, limit: 1, on_loan: 3)
+  _ = settle(edit ledger, monday())
+  for (item, branch) in [(1, Branch.saltmarsh), (2, :old_quay)] {
+    ledger.check_in(item, branch, 8)
+    _ = settle(edit ledger, monday())
+  }
+
+  expect promised(ledger) == [0, 1, none, 2] and passes(ledger) == [0, 1, 1, 0]
+
+  // In its last week, only this copy can complete the set. It would be quicker for the first member
+  // too, and for the reader ahead, who has a pass to spare.
+  var next_monday = monday()
+  while next_monday.now < 7 * 24 { next_monday.advance() }
+  ledger.check_in(3, :fernhill, next_monday.now)
+  expect settle(edit ledger, next_monday).map(it => it.reason) == [:club_meeting]
+  expect promised(ledger) == [0, 1, 3, 2] and passes(ledger) == [1, 1, 1, 0]
+}

@@ -72,7 +72,7 @@ expect told(:too_late(2, named("Owls", :old_quay)))
 
 expect names(["Owls", "Ada", "Bea"]) == "Owls and 2 others"
 
-test "a club that jumps isn't said to pass over itself" {
+test "a club that jumps doesn't pass over itself" {
   member = Request { ..club_at(:central, 6), reader: "Owls" }
   var ledger = ledger_of([:millbrook], [named("Bea", :highmoor), member, member], on_loan: 1)
   _ = decisions(edit ledger)
@@ -84,8 +84,8 @@ test "a club that jumps isn't said to pass over itself" {
     ),
   ]
 
-  // The first member could have had it sooner, so the club's count goes up all the same.
-  expect examples.passes(ledger) == [2, 1, 1]
+  // The first member's copy is in time as it is, so the club has lost nothing.
+  expect examples.passes(ledger) == [2, 0, 0]
 }
 
 test "two readers with one name are two people" {
