@@ -175,6 +175,15 @@ pub fn Ledger.may_promise(self, position: Int, item: Int, timetable: Timetable) 
   require 0 <= position < @line.size and 0 <= item < @items.size
   claim result == @allows(position, item, timetable)
 
+  // A club never stands in its own way. Only someone else can keep a useful copy from it.
+  claim if not result and @is_free(item) and would_gain(@line[position], item, @items, timetable) {
+    any other in @line[..position] {
+      not other.is_in_club_with(@line[position])
+        and would_gain(other, item, @items, timetable)
+        and (other.passed_over >= @pass_limit or not @may_jump(position, item, timetable))
+    }
+  }
+
   if not @is_free(item) or not would_gain(@line[position], item, @items, timetable) { return false }
   for other in 0..position {
     if not would_gain(@line[other], item, @items, timetable) { continue }
@@ -217,6 +226,9 @@ pub fn Ledger.promise(edit self, position: Int, item: Int, timetable: Timetable)
       was.passed_over < @line[other].passed_over <= @pass_limit
     }
   }
+
+  // Nobody is passed over by getting a copy, and so nor is their club.
+  claim @line[position].passed_over == old @line[position].passed_over
 
   // No copy is sent off by van past someone who wants it, unless a club would otherwise be short.
   claim if @items[item].place != :branch(@line[position].branch)
