@@ -29,7 +29,7 @@ The plan is kept in the browser. The county starts again from January 4 at each 
 
 A copy would *help* someone if they have none, or have one that would reach them later. It doesn't
 help a club unless it arrives by the hour of the meeting. A reader is *passed over* when a copy that
-would help them is promised to someone behind them in line.
+would help them is promised to someone behind them in line, outside their own club.
 
 ### Proved
 
@@ -43,7 +43,8 @@ These hold for any readers and any plan. The claims are in site/src/rules and si
   promise adds a pass for every reader and club that it passes over, and is never made if one of
   them is at the limit. Nothing else that a title's ledger does can hand out a copy, change a count
   or reorder the line. Lowering the limit can't undo a pass, but anyone who is at or over the new
-  limit isn't passed over again.
+  limit isn't passed over again. A club's own jump is never counted against it, or stopped by its
+  own count.
 - **There are only two reasons to jump the line.** Either the copy is already at the reader's branch
   and would otherwise go by van, or the reader has no copy and their club meets within seven days.
 - **A copy goes in turn only if no jump is open,** or if it's the turn of a club in its last week.
@@ -89,8 +90,7 @@ isn't at a branch, or to add a member to a club that has already been passed ove
   within the same limit as anyone else. **A set can therefore fall short,** and the page says so.
   Once a set is being gathered, a new plan doesn't stop it.
 - A club has one count of passes, which goes up once for each promise that passes over any of its
-  members. That includes the rare case in which one member jumps past another. At any time, a member
-  may jump to save a van trip, like any other reader.
+  members. At any time, a member may jump to save a van trip, like any other reader.
 - If new van days make a club's copy too late for its meeting, it goes to the next in line at once.
   Putting the day back doesn't undo that, so to move a van, add its new day first.
 - A copy stays at the branch where it's returned, and changes vans overnight at Central.

@@ -106,13 +106,7 @@ fn next_choice(ledger: Ledger, timetable: Timetable) -> Choice? {
     }
 
     item = best_item(request, free, ledger, timetable) else continue
-    (jumper, reason) = find_jumper(position, item, ledger, timetable)
-      else return Choice { position, item, reason: :in_turn }
-    if ledger.may_promise(jumper, item, timetable) {
-      return Choice { position: jumper, item, reason }
-    }
-
-    return Choice { position, item, reason: :limit_reached }
+    return choose_reader(position, item, ledger, timetable)
   }
 
   none
@@ -180,67 +174,78 @@ fn best_item(request: Request, free: [Int], ledger: Ledger, timetable: Timetable
   })
 }
 
-// Who has a reason to take `item` ahead of the reader at `first`, whose turn it is.
-fn find_jumper(first: Int, item: Int, ledger: Ledger, timetable: Timetable) -> (Int, Reason)? {
+// Who gets `item`, when it's the turn of the reader at `first`. A club in its last week keeps its
+// turn, and comes before a nearby reader.
+fn choose_reader(first: Int, item: Int, ledger: Ledger, timetable: Timetable) -> Choice {
   proved require 0 <= first < ledger.line.size
     and 0 <= item < ledger.items.size
     and ledger.is_free(item)
-  claim if result is some((position, reason)) {
-    first < position < ledger.line.size and match reason {
-      :nearby => ledger.items[item].place == :branch(ledger.line[position].branch)
-        and ledger.items[item].place != :branch(ledger.line[first].branch)
-      :club_meeting =>
-        ledger.line[position].promise is none and ledger.line[position].meets_soon(timetable)
-      else => false
-    }
-  }
+  claim is_fair(result, first, item, ledger, timetable)
+  claim if result.position == first { has_no_open_jump(first, item, ledger, timetable) }
 
-  claim (result is some((position, _)) and ledger.allows(position, item, timetable))
-    or has_no_open_jump(first, item, ledger, timetable)
+  var choice = Choice { position: first, item, reason: :in_turn }
+  if ledger.line[first].meets_soon(timetable) { return choice }
 
-  if ledger.line[first].meets_soon(timetable) { return none }
-
-  place = ledger.items[item].place
-  needs_van = place != :branch(ledger.line[first].branch)
-  var nearby: Int? = none
   for position in first + 1..ledger.line.size {
-    invariant if nearby is some(found) {
-      first < found < position
-        and needs_van
-        and place == :branch(ledger.line[found].branch)
-        and would_gain(ledger.line[found], item, ledger.items, timetable)
-    }
-
+    invariant is_fair(choice, first, item, ledger, timetable)
     invariant every seen in first + 1..position {
-      if would_gain(ledger.line[seen], item, ledger.items, timetable) {
-        not (ledger.line[seen].promise is none and ledger.line[seen].meets_soon(timetable))
-          and if needs_van and place == :branch(ledger.line[seen].branch) {
-            nearby is some(found) and found <= seen
-          }
+      if choice.position == first and ledger.allows(seen, item, timetable) {
+        reason_to_jump(seen, first, item, ledger, timetable) is none
       }
     }
 
-    request = ledger.line[position]
-    if not would_gain(request, item, ledger.items, timetable) { continue }
-    if request.promise is none and request.meets_soon(timetable) {
-      // If the limit stops the club, it may still let through a nearby reader who is ahead of it.
-      if nearby is not none and not ledger.may_promise(position, item, timetable) { break }
-      return (position, :club_meeting)
+    reason = reason_to_jump(position, first, item, ledger, timetable) else continue
+    if not ledger.may_promise(position, item, timetable) {
+      if choice.position == first { choice.reason = :limit_reached }
+    } else if reason == :club_meeting {
+      return Choice { position, item, reason }
+    } else if choice.position == first {
+      choice = Choice { position, item, reason }
     }
-
-    if needs_van and nearby is none and place == :branch(request.branch) { nearby = position }
   }
 
-  (try nearby, :nearby)
+  choice
+}
+
+// The copy goes in turn, or to someone behind who has a reason to jump and is allowed to.
+spec fn is_fair(
+  choice: Choice,
+  first: Int,
+  item: Int,
+  ledger: Ledger,
+  timetable: Timetable,
+) -> Bool {
+  choice.item == item
+    and if choice.position == first {
+      choice.reason is :in_turn | :limit_reached
+    } else {
+      choice.position > first
+        and ledger.allows(choice.position, item, timetable)
+        and reason_to_jump(choice.position, first, item, ledger, timetable) == choice.reason
+    }
+}
+
+fn reason_to_jump(
+  position: Int,
+  first: Int,
+  item: Int,
+  ledger: Ledger,
+  timetable: Timetable,
+) -> Reason? {
+  request = ledger.line[position]
+  if not would_gain(request, item, ledger.items, timetable) { return none }
+  if request.promise is none and request.meets_soon(timetable) { return :club_meeting }
+  is_nearby = ledger.items[item].place == :branch(request.branch)
+  if is_nearby and request.branch != ledger.line[first].branch { :nearby } else { none }
 }
 
 fn describe(choice: Choice, ledger: Ledger, timetable: Timetable) -> Decision {
   request = ledger.line[choice.position]
   from = ledger.items[choice.item].place
   var passed = List<Request>()
-  for other in ledger.line[..choice.position] {
-    if other.is_in_club_with(request) or passed.any(it => it.is_in_club_with(other)) { continue }
-    if would_gain(other, choice.item, ledger.items, timetable) { passed.push(other) }
+  for ahead, other in ledger.line[..choice.position] {
+    if passed.any(it => it.is_in_club_with(other)) { continue }
+    if ledger.is_rival(ahead, choice.position, choice.item, timetable) { passed.push(other) }
   }
 
   Decision {

@@ -157,15 +157,22 @@ pub fn Ledger.may_jump(self, position: Int, item: Int, timetable: Timetable) -> 
     or (request.promise is none and request.meets_soon(timetable))
 }
 
-// A copy may be promised if it's free and would help the reader. If it would also help someone
-// ahead of them, they need a reason to jump, and that person mustn't be at the limit.
+// Whether the reader at `other` would lose by it if `item` went to the one at `position`. A club's
+// copies are handed out together, so its members aren't rivals.
+pub fn Ledger.is_rival(self, other: Int, position: Int, item: Int, timetable: Timetable) -> Bool {
+  not @line[other].is_in_club_with(@line[position])
+    and would_gain(@line[other], item, @items, timetable)
+}
+
+// A copy may be promised if it's free and would help the reader. If they have a rival ahead of
+// them, they need a reason to jump, and that rival mustn't be at the limit.
 pub spec fn Ledger.allows(self, position: Int, item: Int, timetable: Timetable) -> Bool {
   0 <= position < @line.size
     and 0 <= item < @items.size
     and @is_free(item)
     and would_gain(@line[position], item, @items, timetable)
     and every other in 0..position {
-      if would_gain(@line[other], item, @items, timetable) {
+      if @is_rival(other, position, item, timetable) {
         @may_jump(position, item, timetable) and @line[other].passed_over < @pass_limit
       }
     }
@@ -186,7 +193,7 @@ pub fn Ledger.may_promise(self, position: Int, item: Int, timetable: Timetable) 
 
   if not @is_free(item) or not would_gain(@line[position], item, @items, timetable) { return false }
   for other in 0..position {
-    if not would_gain(@line[other], item, @items, timetable) { continue }
+    if not @is_rival(other, position, item, timetable) { continue }
     if not @may_jump(position, item, timetable) or @line[other].passed_over >= @pass_limit {
       return false
     }
@@ -195,8 +202,8 @@ pub fn Ledger.may_promise(self, position: Int, item: Int, timetable: Timetable) 
   true
 }
 
-// Promising `item` to the reader at `position` passes over everyone ahead of them who would have
-// been better off with it. Passing over any of a club's members passes over the whole club, once.
+// Promising `item` to the reader at `position` passes over every rival ahead of them. Passing over
+// any of a club's members passes over the whole club, once.
 pub spec fn Ledger.is_passed(
   self,
   other: Int,
@@ -205,7 +212,7 @@ pub spec fn Ledger.is_passed(
   timetable: Timetable,
 ) -> Bool {
   any ahead in 0..position {
-    would_gain(@line[ahead], item, @items, timetable)
+    @is_rival(ahead, position, item, timetable)
       and (ahead == other or @line[ahead].is_in_club_with(@line[other]))
   }
 }
@@ -217,9 +224,10 @@ pub fn Ledger.promise(edit self, position: Int, item: Int, timetable: Timetable)
   claim @line.size == old @line.size
 
   // Whoever is ahead and loses by it gets a pass that they had to spare, whether they're a reader
-  // or a club, and whether they lose their first copy or a quicker one.
+  // or another club, and whether they lose their first copy or a quicker one.
   claim every other, was in old @line[..position] {
-    if arrival(@items[item].place, was.branch, timetable) is some(hour)
+    if not was.is_in_club_with(@line[position])
+        and arrival(@items[item].place, was.branch, timetable) is some(hour)
         and hour <= (was.seat?.meets_at else hour)
         and (was.promise is none
           or ((old self).due_at(other, timetable) is some(due) and hour < due)) {
@@ -232,7 +240,7 @@ pub fn Ledger.promise(edit self, position: Int, item: Int, timetable: Timetable)
 
   // No copy is sent off by van past someone who wants it, unless a club would otherwise be short.
   claim if @items[item].place != :branch(@line[position].branch)
-      and any other in old @line[..position] { would_gain(other, item, @items, timetable) } {
+      and any other in 0..position { (old self).is_rival(other, position, item, timetable) } {
     (old @line[position]).promise is none and @line[position].meets_soon(timetable)
   }
 
@@ -249,8 +257,10 @@ pub fn Ledger.promise(edit self, position: Int, item: Int, timetable: Timetable)
     })
   }
 
+  own_set = @line[position].seat?.set_id
   sets_passed = @line[..position].filter_map(other => {
     seat = try other.seat
+    if seat.set_id == own_set { return none }
     if would_gain(other, item, @items, timetable) { some(seat.set_id) } else { none }
   })
 

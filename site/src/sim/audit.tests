@@ -126,9 +126,8 @@ fn Books.promise(edit self, decision: Decision, county: County) {
   taker = copy @line[position]
   expect @is_free(item) and @helps(item, taker, county)
 
-  passed = @line[..position].filter(it => @helps(item, it, county))
-  outsiders = passed.filter(it => not it.is_with(taker))
-  expect decision.passed == parties(outsiders).map(it => it.request.reader)
+  passed = @line[..position].filter(it => not it.is_with(taker) and @helps(item, it, county))
+  expect decision.passed == parties(passed).map(it => it.request.reader)
   is_nearby = @places[item] == :branch(taker.request.branch)
   is_urgent = taker.order is some(order) and order.meeting_day * 24 + 17 - county.now() <= 7 * 24
   expect passed.is_empty() or is_nearby or (is_urgent and taker.item is none)
