@@ -172,3 +172,9 @@ test "the limit that protects a club doesn't stop its own jump" {
   expect settle(edit ledger, next_monday).map(it => it.reason) == [:club_meeting]
   expect promised(ledger) == [0, 1, 3, 2] and passes(ledger) == [1, 1, 1, 0]
 }
+
+test "nobody is passed over when the branch has a copy for them too" {
+  var ledger = ledger_of([:saltmarsh; 2], [reader_at(:highmoor), reader_at(:saltmarsh)])
+  expect reasons(edit ledger) == [:in_turn, :in_turn]
+  expect promised(ledger) == [0, 1] and passes(ledger) == [0, 0]
+}
