@@ -178,3 +178,29 @@ test "nobody is passed over when the branch has a copy for them too" {
   expect reasons(edit ledger) == [:in_turn, :in_turn]
   expect promised(ledger) == [0, 1] and passes(ledger) == [0, 0]
 }
+
+// Few branches, so that copies often stand together, and at a reader's own branch.
+type Near = Int where 2 <= it <= 5
+
+test "a jump never passes the reader whose turn it is, if they get as quick a copy anyway" (
+  shelves: [Near; 4],
+  readers: [(Near, Bool); 6],
+  limit: PassLimit,
+) {
+  var line = List<Request>()
+  for id, (near, is_club) in readers {
+    seat = if is_club { some(requests.Seat { set_id: id, meets_at: 6 * 24 + 17 }) } else { none }
+    line.push(Request { ..reader_at(Branch.all[near]), reader: "{id}", seat })
+  }
+
+  var ledger = ledger_of(shelves.map(near => Branch.all[near]), line, limit: limit)
+  decisions = settle(edit ledger, monday())
+  for jump in decisions {
+    name = jump.passed.first() else continue
+    served = decisions.first_where(it => it.request.reader == name) else continue
+
+    // A copy that a swap has freed wasn't there to be had.
+    if decisions.any(it => it.request.promise?.item == served.item) { continue }
+    expect served.arrives != arrival(jump.from, served.request.branch, monday())
+  }
+}
