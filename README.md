@@ -47,8 +47,8 @@ These hold for any readers and any plan. The claims are in site/src/rules and si
   own count.
 - **There are only two reasons to jump the line.** Either the copy is already at the reader's branch
   and would otherwise go by van, or the reader has no copy and their club meets within seven days.
-- **A copy goes in turn only if no jump is open,** or if it's the turn of a club in its last week.
-  It's then the quickest free copy for that reader.
+- **A copy that goes in turn is the quickest free one for that reader.** When it's the only free copy,
+  it goes in turn only if no jump is open, or if it's the turn of a club in its last week.
 - **After every hour and every change that you make, no free copy would help anyone in line.** Handing
   out copies never leaves someone without one that they had.
 - **Every copy that's promised to a club is due by its meeting,** after every hour and every change.
@@ -75,8 +75,9 @@ sets. It keeps its own books from the events, and after every step it checks:
 - that every plan gets the same readers.
 
 Other tests cover the rest: that a copy never skips from one place to another, that a club in its
-last week keeps its turn and comes before a nearby reader, the words in the log, and every figure,
-list and drawing on the page.
+last week keeps its turn and comes before a nearby reader, that with several copies free an open
+jump is taken unless the first in line would get as quick a copy anyway, the words in the log, and
+every figure, list and drawing on the page.
 
 ### Checked as it runs
 

@@ -85,9 +85,11 @@ fn next_choice(ledger: Ledger, timetable: Timetable) -> Choice? {
 
   claim if result is some(choice) { has_true_reason(choice, ledger, timetable) }
 
-  // A copy goes in turn only if no jump is open, and then it's the quickest for that reader.
+  // A copy that goes in turn is the quickest for that reader. The last free one goes in turn only
+  // if no jump is open.
   claim if result is some(choice) and choice.reason is :in_turn | :limit_reached {
-    has_no_open_jump(choice.position, choice.item, ledger, timetable)
+    (has_no_open_jump(choice.position, choice.item, ledger, timetable)
+        or ledger.free_items().size > 1)
       and is_quickest(
         choice.item,
         ledger.line[choice.position],
@@ -95,6 +97,48 @@ fn next_choice(ledger: Ledger, timetable: Timetable) -> Choice? {
         ledger,
         timetable,
       )
+  }
+
+  (first, item) = try whose_turn(ledger, timetable)
+  choice = choose_reader(first, item, ledger, timetable)
+  if choice.position == first or ledger.free_items().size <= 1 { return choice }
+
+  // A jump saves nothing if it leaves the first in line a copy that they could as well have now.
+  left = left_for(first, ledger, timetable) else return choice
+  branch = ledger.line[first].branch
+  is_as_good = ledger.is_free(left)
+    and arrival(ledger.items[left].place, branch, timetable)
+      == arrival(ledger.items[item].place, branch, timetable)
+  if is_as_good { Choice { position: first, item: left, reason: :in_turn } } else { choice }
+}
+
+// The copy that the reader at `first` would get in their turn, if every open jump were made.
+fn left_for(first: Int, ledger: Ledger, timetable: Timetable) -> Int? {
+  claim if result is some(item) { 0 <= item < ledger.items.size }
+
+  var trial = copy ledger
+  loop {
+    invariant trial.items.size == ledger.items.size
+
+    (turn, item) = try whose_turn(trial, timetable)
+    position = choose_reader(turn, item, trial, timetable).position
+    if position == first and turn == first { return item }
+    trial.promise(position, item, timetable)
+  }
+}
+
+// The first in line whom any free copy would help, and the best one for them.
+fn whose_turn(ledger: Ledger, timetable: Timetable) -> (Int, Int)? {
+  claim if result is some((first, item)) {
+    ledger.allows(first, item, timetable)
+      and is_quickest(item, ledger.line[first], ledger.free_items(), ledger, timetable)
+      and every other in 0..first {
+        every free in ledger.free_items() {
+          not would_gain(ledger.line[other], free, ledger.items, timetable)
+        }
+      }
+  } else {
+    is_settled(ledger, timetable)
   }
 
   free = ledger.free_items()
@@ -105,8 +149,7 @@ fn next_choice(ledger: Ledger, timetable: Timetable) -> Choice? {
       }
     }
 
-    item = best_item(request, free, ledger, timetable) else continue
-    return choose_reader(position, item, ledger, timetable)
+    if best_item(request, free, ledger, timetable) is some(item) { return (position, item) }
   }
 
   none

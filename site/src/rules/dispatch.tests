@@ -21,8 +21,10 @@ test "a nearby reader jumps the line to save a van trip" {
 
 test "at the limit, the copy takes the van after all" {
   nearby = reader_at(:saltmarsh)
-  var ledger = ledger_of([:saltmarsh; 2], [reader_at(:highmoor), nearby, nearby], limit: 1)
-  expect reasons(edit ledger) == [:nearby, :limit_reached]
+  var ledger = ledger_of([:saltmarsh], [reader_at(:highmoor), nearby, nearby], limit: 1, on_loan: 1)
+  expect reasons(edit ledger) == [:nearby]
+  ledger.check_in(1, :saltmarsh, 8)
+  expect reasons(edit ledger) == [:limit_reached]
   expect promised(ledger) == [1, 0, none]
 }
 
@@ -176,7 +178,26 @@ test "the limit that protects a club doesn't stop its own jump" {
 test "nobody is passed over when the branch has a copy for them too" {
   var ledger = ledger_of([:saltmarsh; 2], [reader_at(:highmoor), reader_at(:saltmarsh)])
   expect reasons(edit ledger) == [:in_turn, :in_turn]
-  expect promised(ledger) == [0, 1] and passes(ledger) == [0, 0]
+  expect promised(ledger) == [1, 0] and passes(ledger) == [0, 0]
+}
+
+test "nearby readers still take every copy at their branch, if the limit lets them all jump" {
+  (limit, nearby) = (each(1, 2), reader_at(:saltmarsh))
+  var ledger = ledger_of([:saltmarsh; 2], [reader_at(:highmoor), nearby, nearby], limit: limit)
+  _ = settle(edit ledger, monday())
+  expect promised(ledger)
+    == if limit == 2 { [none, some(0), some(1)] } else { [some(1), some(0), none] }
+  expect passes(ledger) == [if limit == 2 { 2 } else { 0 }, 0, 0]
+}
+
+test "a club doesn't jump for a copy that it would only swap for one at its own branch" {
+  var ledger = ledger_of([:millbrook], [reader_at(:highmoor)], on_loan: 2)
+  _ = settle(edit ledger, monday())
+  ledger.check_in(1, :highmoor, 8)
+  ledger.check_in(2, :saltmarsh, 8)
+  ledger.join(club_at(:saltmarsh, 6))
+  expect reasons(edit ledger) == [:in_turn, :in_turn]
+  expect promised(ledger) == [1, 2] and passes(ledger) == [0, 0]
 }
 
 // Few branches, so that copies often stand together, and at a reader's own branch.
@@ -203,4 +224,23 @@ test "a jump never passes the reader whose turn it is, if they get as quick a co
     if decisions.any(it => it.request.promise?.item == served.item) { continue }
     expect served.arrives != arrival(jump.from, served.request.branch, monday())
   }
+}
+
+// With one copy free, it's proved that an open jump is taken. This carries that over to several.
+test "copies that come back together go to the same readers as they would one by one" (
+  shelf: Near,
+  readers: [Near; 7],
+  limit: PassLimit,
+) {
+  line = readers.map(near => reader_at(Branch.all[near]))
+  var together = ledger_of([Branch.all[shelf]; 4], line, limit: limit)
+  _ = settle(edit together, monday())
+
+  var apart = ledger_of([], line, limit: limit, on_loan: 4)
+  for item in 0..4 {
+    apart.check_in(item, Branch.all[shelf], 8)
+    _ = settle(edit apart, monday())
+  }
+
+  expect promised(together).map(item => item is none) == promised(apart).map(item => item is none)
 }

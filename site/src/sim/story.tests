@@ -20,8 +20,10 @@ test "a jump names who was passed over, and the next decision says that the limi
     named("Ada", :highmoor), named("Bea", :fernhill), named("Cal", :saltmarsh),
     named("Dara", :saltmarsh),
   ]
-  var ledger = ledger_of([:saltmarsh; 2], line, limit: 1)
-  expect decisions(edit ledger) == [
+  var ledger = ledger_of([:saltmarsh], line, limit: 1, on_loan: 1)
+  jump = decisions(edit ledger)
+  ledger.check_in(1, :saltmarsh, 8)
+  expect jump + decisions(edit ledger) == [
     (
       :jump,
       "Emma #1, already at Saltmarsh, is promised to Cal. That saves a van trip, and passes over Ada and Bea.",
