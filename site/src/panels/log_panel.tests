@@ -37,3 +37,19 @@ test "following a copy lists only what happened to it, until that's stopped" {
   tab.click("Stop following")
   expect tab.count(css(".log li")) == 60
 }
+
+test "a copy's own log says when its promise ends" {
+  tab = open_tab("/")
+  tab.click("Pause")
+  tab.click("Ulysses")
+  tab.type("Reader's name", "Molly")
+  tab.click("Request")
+  tab.click(css(".chips .status-pickup_shelf"))
+  expect tab.texts(css(".sentence"))[0].ends_with("is promised to Molly.")
+
+  tab.click("Line")
+  tab.click("Cancel request 1, for Molly")
+  tab.click("Log")
+  expect tab.texts(css(".side-panel hgroup p")) == ["Free on the shelf"]
+  expect tab.texts(css(".sentence"))[0] == "Molly's request for Ulysses is canceled."
+}
