@@ -13,7 +13,7 @@ pub view LogPanel() {
 
   live entries = console.session.latest(most_shown, event => {
     if focus.followed is some((title, item)) {
-      event.title == title and event.item() == item
+      event.title == title and event.affects(item)
     } else {
       @shows_all or story.highlight(event) is not none
     }

@@ -67,6 +67,14 @@ fn Books.helps(self, item: Int, waiting: Waiting, county: County) -> Bool {
   is_in_time and (waiting.item is none or hour < waiting.due)
 }
 
+// Where each copy is, and the request that it's promised to.
+fn Books.standings(self) -> List<(Place, Int?)> {
+  List.filled_by(
+    @places.size,
+    item => (@places[item], @line.first_where(it => it.item == item)?.request.id),
+  )
+}
+
 fn Books.enter(edit self, event: Event, county: County) {
   match event.what {
     :asked(request) => @join(Waiting { request })
@@ -215,7 +223,14 @@ fn Audit.make(edit self, change: Change) {
   }
 
   if change is :plan(_) { @books.predict_again(@county) }
-  for event in events.filter(event => event.title == title) { @books.enter(event, @county) }
+  for event in events.filter(event => event.title == title) {
+    before = @books.standings()
+    @books.enter(event, @county)
+
+    // A copy's own log has just the events that move it, or change who it's for.
+    for item, after in @books.standings() { expect event.affects(item) == (after != before[item]) }
+  }
+
   @books.reconcile(@county)
 
   // Every plan gets the same readers, and none of them is turned away.

@@ -35,3 +35,6 @@ pub fn Event.item(self) -> Int? {
     else => none
   }
 }
+
+// Whether this belongs in that copy's own log.
+pub fn Event.affects(self, item: Int) -> Bool { @item() == item }
