@@ -72,6 +72,7 @@ sets. It keeps its own books from the events, and after every step it checks:
 - that a copy arrives at the hour that was predicted, unless the van days have changed;
 - that each count of passes, and the row that shows it, agrees with its own count;
 - that sets are gathered and handed out on time, and pickup shelves are cleared on time;
+- that a copy's own log has every event that moves it, promises it or frees it;
 - that every plan gets the same readers.
 
 Other tests cover the rest: that a copy never skips from one place to another, that a club in its

@@ -119,7 +119,7 @@ fn Books.enter(edit self, event: Event, county: County) {
       expect left_out.all(it => it.item is none)
       @line.retain(it => it.order != order)
     }
-    :club_called_off(order) => @line.retain(it => it.order != order)
+    :club_called_off(order, _) => @line.retain(it => it.order != order)
     :club_booked(_) => return
   }
 }

@@ -233,8 +233,8 @@ pub fn County.book_set(edit self, order: Order) -> List<Event> {
 pub fn County.call_off(edit self, set_id: Int) -> List<Event> {
   index = @sets.find_where(set => set.id == set_id and set.stage is not :met(_)) else return []
   order = @sets.remove(index).order
-  desk.release_set(edit @ledgers[Int(order.title)], set_id)
-  var news: List<Happening> = [:club_called_off(order)]
+  freed = desk.release_set(edit @ledgers[Int(order.title)], set_id)
+  var news: List<Happening> = [:club_called_off(order, freed)]
   @settle(order.title, edit news)
   @stamped(order.title, news)
 }

@@ -87,12 +87,17 @@ pub fn hand_out_set(
     }
   }
 
-  release_set(edit ledger, set_id)
+  _ = release_set(edit ledger, set_id)
   copies
 }
 
-pub fn release_set(edit ledger: Ledger, set_id: Int) {
+// Takes a club out of the line. Returns the copies that it had been promised.
+pub fn release_set(edit ledger: Ledger, set_id: Int) -> List<Int> {
+  var freed = List<Int>()
   for position in reverse 0..ledger.line.size {
-    if ledger.line[position].seat?.set_id == set_id { _ = ledger.withdraw(position) }
+    if ledger.line[position].seat?.set_id != set_id { continue }
+    if ledger.withdraw(position).promise is some(promise) { freed.push(promise.item) }
   }
+
+  freed
 }

@@ -21,7 +21,7 @@ pub type Happening =
   | canceled(Request)
   | club_booked(Order)
   | club_gathering(Order)
-  | club_called_off(Order)
+  | club_called_off(Order, freed: List<Int>)
   | club_met(Order, copies: Int)
 
 pub data Event { at: Hour, title: Title, what: Happening }
@@ -36,5 +36,12 @@ pub fn Event.item(self) -> Int? {
   }
 }
 
-// Whether this belongs in that copy's own log.
-pub fn Event.affects(self, item: Int) -> Bool { @item() == item }
+// Whether this moves that copy, promises it or frees it, and so belongs in its own log.
+pub fn Event.affects(self, item: Int) -> Bool {
+  @item() == item or match @what {
+    :promised(decision) => decision.request.holds(item)
+    :canceled(request) => request.holds(item)
+    :club_called_off(_, freed) => freed.has(item)
+    else => false
+  }
+}

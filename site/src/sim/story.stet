@@ -21,7 +21,7 @@ pub fn highlight(event: Event) -> Highlight? {
     :promised(decision) if decision.reason == :limit_reached => :limit
     :uncollected(_, _) => :uncollected
     :too_late(_, _) => :late
-    :club_booked(_) | :club_gathering(_) | :club_called_off(_) | :club_met(_, _) => :club
+    :club_booked(_) | :club_gathering(_) | :club_called_off(_, _) | :club_met(_, _) => :club
     else => none
   }
 }
@@ -56,7 +56,7 @@ pub fn sentence(event: Event) -> Text {
     :canceled(request) => "{request.reader}'s request for {title} is canceled."
     :club_booked(order) => "{order.size} copies of {title} are ordered for {order.club}, by {calendar.date_text(order.meeting_day)}."
     :club_gathering(order) => "{order.size} requests for {title} join the line, for {order.club}."
-    :club_called_off(order) => "The set of {title} for {order.club} is called off."
+    :club_called_off(order, _) => "The set of {title} for {order.club} is called off."
     :club_met(order, copies) if copies == order.size =>
       "All {copies} copies of {title} are handed out to {order.club}."
     :club_met(order, copies) =>
