@@ -45,3 +45,12 @@ test "a saved plan that would strand a branch is ignored" {
   tab.reload()
   expect tab.is_disabled("Back to the usual plan")
 }
+
+test "a change to the plan in one tab isn't lost to a change in another" {
+  (first, second) = (open_tab("/"), open_tab("/"))
+  first.click("Vale van on Monday")
+  second.type("Pickup period", "4")
+  first.reload()
+  expect first.texts(css(".route-vale [aria-pressed=true]")) == ["Mo", "Tu", "Fr"]
+  expect first.value("Pickup period") == "4"
+}
