@@ -22,6 +22,9 @@ pub var speed = Speed.steady
 
 pub live plan = @session.county.plan
 
+// Each change saves the whole plan, so one that's out of date would undo what was saved since.
+tested claim @plan == @saved_plan.value
+
 task run_clock {
   run while @is_running and tab.visible
   restart on @speed
