@@ -23,7 +23,8 @@ been tried only in Chromium.
 - **Under the map** are the last nine weeks, a search for better van days, a year at each setting of
   the plan's three numbers, and a table of every copy.
 
-The plan is kept in the browser. The county starts again from January 4 at each reload.
+The plan is kept in the browser, and is the same in every tab. The county starts again from January 4
+at each reload, without the requests and sets that you added.
 
 ## The rules
 

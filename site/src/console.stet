@@ -13,8 +13,8 @@ pub table Speed | label: Str | time_per_hour: Duration {
   fast          | "Fast"     | 120ms
 }
 
-// The plan outlasts a reload, and the county starts over with it.
-live saved_plan = storage.slot("plan", usual_plan)
+// The plan outlasts a reload, and the county starts over with it. Every tab follows it.
+live saved_plan = storage.slot("plan", usual_plan, on.outside_change: follow_saved_plan())
 
 pub var session = Session(@saved_plan.value)
 pub var is_running = true
@@ -53,6 +53,8 @@ pub fn adopt(chosen: Plan) {
   @session.adopt(chosen)
   @saved_plan.set(chosen)
 }
+
+fn follow_saved_plan() { @session.adopt(@saved_plan.value) }
 
 pub fn request(title: Title, reader: Str, branch: Branch) {
   @session.request(title, reader, branch)

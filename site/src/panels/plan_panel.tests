@@ -54,3 +54,12 @@ test "a change to the plan in one tab isn't lost to a change in another" {
   expect first.texts(css(".route-vale [aria-pressed=true]")) == ["Mo", "Tu", "Fr"]
   expect first.value("Pickup period") == "4"
 }
+
+test "the plan can still be changed when it can't be saved" {
+  tab = open_tab("/")
+  tab.set_storage_full(true)
+  tab.type("Pickup period", "4")
+  tab.click("Skip a day")
+  expect tab.texts(css(".slider strong"))[0] == "4 days"
+  expect tab.has_text(css("body"), "couldn't be saved")
+}
