@@ -1,4 +1,4 @@
-import test_tabs { css, open_tab, wait }
+import test_tabs { css, open_tab, role, wait }
 import ../sim/plan { Plan }
 import ../sim/trial
 import ../studies/drawn { is_drawn_at }
@@ -60,4 +60,13 @@ test "an extra van day shows as a cost, and going back clears the comparison" {
   tab.click("Back to the usual plan")
   wait(1s)
   expect tab.texts(css(".figure-runs dd")) == ["6"]
+}
+
+test "the keyboard reaches a part of the bar that's too narrow for its number" {
+  tab = open_tab("/")
+  tab.click("Pause")
+  tab.press_in("Start gathering club sets", "tab")
+  tab.press("tab")
+  wait(1s)
+  expect tab.texts(role(:tooltip)) == ["On a van: 0.2 days"]
 }

@@ -1,4 +1,4 @@
-import test_tabs { css, open_tab }
+import test_tabs { css, open_tab, role, wait }
 import ../sim/plan { usual_plan }
 import ../sim/session { Session }
 import ./drawn { is_drawn_at }
@@ -39,4 +39,16 @@ test "a day is marked if the plan was changed on it, or a set fell short" {
   expect tab.texts(css(".day:last-child .mark")) == ["▼", ""]
   tab.click("Skip a day")
   expect tab.texts(css(".day:last-child .mark")) == ["", "○"]
+}
+
+test "each day's numbers can be read with the keyboard" {
+  tab = open_tab("/")
+  tab.click("Pause")
+  tab.press_in("Recent weeks", "tab")
+  tab.press("tab")
+  for (key, date) in [("left", "Sat, Jan 2"), ("home", "Mon, Nov 2"), ("right", "Tue, Nov 3")] {
+    tab.press(key)
+    wait(1s)
+    expect tab.texts(role(:tooltip)).map(text => "{text.cut(':').0}") == [date]
+  }
 }
