@@ -1,4 +1,4 @@
-import test_tabs { css, open_tab, wait }
+import test_tabs { css, open_tab, role, wait }
 import ./sim/status { Status }
 
 with test_tabs
@@ -66,6 +66,19 @@ test "every panel and study fits a phone" {
   ] {
     tab.click(name)
     expect not tab.overflows_horizontally(css("html"))
+  }
+}
+
+// The map's books are left out, since each has a chip in its title's line.
+test "everything that has a tooltip can take the keyboard's focus" {
+  set_time_limit(120s)
+  tab = open_tab("/")
+  tab.click("Pause")
+  tabs = tab.texts(role(:tab))
+  expect tabs.size == 10
+  for name in tabs {
+    tab.click(name)
+    expect tab.count(css("[data-tip]:not(button, [tabindex], .book)")) == 0
   }
 }
 
