@@ -59,6 +59,7 @@ view UnreadBar(label: Str, tally: Tally, longest: F64) {
         class="status-{status.name}"
         style.width="{100.0 * days / longest}%"
         role="img"
+        tabindex="0"
         aria-label={words}
         data-tip={words}
       >

@@ -1,6 +1,7 @@
 // How the county on the map has spent its last nine weeks.
+import widgets/list_keys
 import ../console
-import ../rules/calendar
+import ../rules/calendar { Day }
 import ../sim/catalog { Title }
 import ../sim/figures { Figure }
 import ../sim/session { DayRecord }
@@ -14,10 +15,22 @@ const recent_days = 28
 const recent_figures: List<Figure> = [:unread, :idle, :wait, :unserved, :sets]
 
 pub view History() {
+  var chosen: Day? = none
+
   live days = console.session.days
+
+  // The chart is one stop for Tab, and the arrow keys move along it.
+  live current = @days.find_where(record => record.day == @chosen) else @days.size - 1
   live recent = Outcome {
     plan: console.plan,
     tally: tally.total(@days.last_items(recent_days).map(record => record.tally)),
+  }
+
+  fn move_focus(key: KeyEvent) {
+    move = list_keys.move_for(key.key, :row) else return
+    key.prevent_default()
+    position = list_keys.item_after(move, @current, @days.size, :stop, _ => true) else return
+    Window.focus("day-{@days[position].day}")
   }
 
   <div class="study">
@@ -34,11 +47,22 @@ pub view History() {
       </dl>
     </div>
     <figure>
-      <div class="history">
+      <div
+        class="history"
+        role="group"
+        aria-label="The last nine weeks"
+        on.keydown={move_focus(event)}
+      >
         <div class="scale" aria-hidden="true">
           for third in reverse 0..=3 { <span>"{all_copies * third / 3}"</span> }
         </div>
-        for record in @days { <DayColumn record={record}/> }
+        for position, record in @days {
+          <DayColumn
+            record={record}
+            tabindex={if position == @current { 0 } else { -1 }}
+            on.focus={@chosen = record.day}
+          />
+        }
       </div>
       <Legend statuses={Status.all}>
         <li><span class="mark">"●"</span>"Complete set"</li>
@@ -49,12 +73,12 @@ pub view History() {
   </div>
 }
 
-view DayColumn(record: DayRecord) {
+view DayColumn(record: DayRecord, ...div) {
   day = record.tally
   held_up = 1.0 - day.share(:open_shelf) - day.share(:being_read)
   words = "{calendar.date_text(record.day)}: {copies(day.share(:being_read))} being read, {copies(day.share(:open_shelf))} free, {copies(held_up)} held up"
 
-  <div class="day" role="img" aria-label={words} data-tip={words}>
+  <div id="day-{record.day}" class="day" role="img" aria-label={words} data-tip={words} ...>
     <span class="mark">
       if record.is_plan_changed { "▼" }
     </span>
