@@ -52,3 +52,13 @@ test "each day's numbers can be read with the keyboard" {
     expect tab.texts(role(:tooltip)).map(text => "{text.cut(':').0}") == [date]
   }
 }
+
+test "choosing the setting that's already in use doesn't mark the day" {
+  tab = open_tab("/")
+  tab.click("Pause")
+  tab.click("Passing over")
+  tab.click(css(".setting[aria-pressed=true]"))
+  tab.click("Recent weeks")
+  tab.click("Skip a day")
+  expect tab.texts(css(".day:last-child .mark")) == ["", ""]
+}
