@@ -49,6 +49,8 @@ pub fn Session.skip_days(edit self, days: Int) {
 }
 
 pub fn Session.adopt(edit self, plan: Plan) {
+  claim @today.is_plan_changed == (old @today.is_plan_changed or @county.plan != old @county.plan)
+
   @note(@county.adopt(plan))
   @today.is_plan_changed = true
 }
