@@ -51,8 +51,8 @@ pub fn Session.skip_days(edit self, days: Int) {
 pub fn Session.adopt(edit self, plan: Plan) {
   claim @today.is_plan_changed == (old @today.is_plan_changed or @county.plan != old @county.plan)
 
+  if plan != @county.plan { @today.is_plan_changed = true }
   @note(@county.adopt(plan))
-  @today.is_plan_changed = true
 }
 
 pub fn Session.request(edit self, title: Title, reader: Str, branch: Branch) {
