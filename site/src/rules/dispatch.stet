@@ -156,7 +156,7 @@ fn whose_turn(ledger: Ledger, timetable: Timetable) -> (Int, Int)? {
 }
 
 // The log gives the manager this reason. A copy goes out of turn only for one of the two that
-// justify a jump, and a jump to save a van trip really saves one.
+// justify a jump, and the limit is blamed only when it has stopped one.
 spec fn has_true_reason(choice: Choice, ledger: Ledger, timetable: Timetable) -> Bool {
   Choice { position, item, reason } = choice
   request = ledger.line[position]
@@ -164,10 +164,23 @@ spec fn has_true_reason(choice: Choice, ledger: Ledger, timetable: Timetable) ->
   first =
     ledger.line[..position].first_where(other => would_gain(other, item, ledger.items, timetable))
   match reason {
-    :in_turn | :limit_reached => first is none
+    :in_turn => first is none
+    :limit_reached => first is none and has_stopped_jump(position, item, ledger, timetable)
     :nearby =>
       first is some(other) and place != :branch(other.branch) and place == :branch(request.branch)
     :club_meeting => first is not none and request.promise is none and request.meets_soon(timetable)
+  }
+}
+
+// Someone behind `first` could use the copy and has a reason to jump, but a rival is at the limit.
+spec fn has_stopped_jump(first: Int, item: Int, ledger: Ledger, timetable: Timetable) -> Bool {
+  any later in first + 1..ledger.line.size {
+    would_gain(ledger.line[later], item, ledger.items, timetable)
+      and ledger.may_jump(later, item, timetable)
+      and any other in 0..later {
+        ledger.is_rival(other, later, item, timetable)
+          and ledger.line[other].passed_over >= ledger.pass_limit
+      }
   }
 }
 
@@ -260,7 +273,8 @@ spec fn is_fair(
 ) -> Bool {
   choice.item == item
     and if choice.position == first {
-      choice.reason is :in_turn | :limit_reached
+      choice.reason == :in_turn
+        or (choice.reason == :limit_reached and has_stopped_jump(first, item, ledger, timetable))
     } else {
       choice.position > first
         and ledger.allows(choice.position, item, timetable)

@@ -297,6 +297,17 @@ pub fn Ledger.take_back(edit self, position: Int, timetable: Timetable) {
 
 // When the reader's copy went on the pickup shelf, if it's there.
 pub fn Ledger.ready_since(self, position: Int) -> Hour? {
+  // The pickup period is counted from this, so it mustn't start before the copy is both there and
+  // theirs.
+  claim (result is not none)
+    == (@line[position].promise is some(promise)
+      and @items[promise.item].place == :branch(@line[position].branch))
+  claim if result is some(hour) and @line[position].promise is some(promise) {
+    hour >= promise.made_at
+      and hour >= @items[promise.item].since
+      and (hour == promise.made_at or hour == @items[promise.item].since)
+  }
+
   request = @line[position]
   promise = try request.promise
   item = @items[promise.item]
