@@ -58,7 +58,7 @@ These hold for any readers and any plan. The claims are in site/src/rules and si
   It leaves a club's copies alone, and has a reader give up only after 60 days, with no copy
   promised. Carrying out those decisions each hour is only tested.
 
-The proofs are about calls that return, so it's only tested that the dispatcher finishes. "Later"
+It's proved that the dispatcher always finishes. The other proofs are about calls that return. "Later"
 and "quickest" rest on the timetable's arrival times. It's proved that those are never in the past,
 and that a van's next call is the first on a day that it runs, but not that they come true.
 The rules about turns and saved van trips are proved of each choice, and those about passes of each

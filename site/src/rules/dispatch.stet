@@ -3,6 +3,7 @@ import ./calendar { Hour }
 import ./ledger { Ledger }
 import ./requests { Place, Request, arrival, would_gain }
 import ./timetable { Timetable }
+import ./waiting { hours_left, without_copy }
 
 pub type Reason =
   | in_turn
@@ -44,9 +45,10 @@ pub fn take_back_late(edit ledger: Ledger, timetable: Timetable) -> List<(Int, R
   taken
 }
 
-// Hands out copies until no free one would help anybody. That ends, because every promise gives
-// someone their first copy or an earlier one.
+// Hands out copies until no free one would help anybody.
 pub fn settle(edit ledger: Ledger, timetable: Timetable) -> List<Decision> {
+  claim terminates
+
   // No copy sits idle while someone waits for it, or waits for a slower one.
   claim is_settled(ledger, timetable)
   claim if old ledger.is_in_time(timetable) { ledger.is_in_time(timetable) }
@@ -62,6 +64,8 @@ pub fn settle(edit ledger: Ledger, timetable: Timetable) -> List<Decision> {
 
   var decisions = List<Decision>()
   loop {
+    decreases (without_copy(ledger.line), hours_left(ledger.line, ledger.items, timetable))
+
     choice = next_choice(ledger, timetable) else return decisions
     decisions.push(describe(choice, ledger, timetable))
     ledger.promise(choice.position, choice.item, timetable)
@@ -119,6 +123,7 @@ fn left_for(first: Int, ledger: Ledger, timetable: Timetable) -> Int? {
   var trial = copy ledger
   loop {
     invariant trial.items.size == ledger.items.size
+    decreases (without_copy(trial.line), hours_left(trial.line, trial.items, timetable))
 
     (turn, item) = try whose_turn(trial, timetable)
     position = choose_reader(turn, item, trial, timetable).position

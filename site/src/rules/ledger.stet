@@ -4,6 +4,7 @@ import ./calendar { Hour }
 import ./network { Branch, Route }
 import ./requests { Item, Loan, Promise, Request, arrival, would_gain }
 import ./timetable { Timetable }
+import ./waiting { hours_left, without_copy }
 
 pub type PassLimit = Int where 0 <= it <= 6
 
@@ -238,6 +239,11 @@ pub fn Ledger.promise(edit self, position: Int, item: Int, timetable: Timetable)
   // Nobody is passed over by getting a copy, and so nor is their club.
   claim @line[position].passed_over == old @line[position].passed_over
 
+  // Someone gets their first copy or an earlier one, so promises can't go on forever.
+  claim without_copy(@line) < without_copy(old @line)
+    or (without_copy(@line) == without_copy(old @line)
+      and hours_left(@line, @items, timetable) < hours_left(old @line, @items, timetable))
+
   // No copy is sent off by van past someone who wants it, unless a club would otherwise be short.
   claim if @items[item].place != :branch(@line[position].branch)
       and any other in 0..position { (old self).is_rival(other, position, item, timetable) } {
@@ -274,6 +280,7 @@ pub fn Ledger.promise(edit self, position: Int, item: Int, timetable: Timetable)
   }
 
   @line[position].promise = Promise { item, made_at: timetable.now }
+  proof waiting.one_changes(old @line, @line, position, @items, timetable)
 }
 
 // New van days can make a copy too late for the meeting that it was promised for.

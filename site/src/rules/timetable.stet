@@ -67,8 +67,19 @@ pub fn Timetable.next_call(self, route: Route, stop: Stop, after: Hour) -> Hour 
     at(day, call_time(stop)) <= after or not @runs(route, day)
   }
 
+  claim terminates
+
+  // At the latest, the van calls on its first day of next week.
+  spec latest =
+    (max(day_of(after), day_of(@now)).floor_div(7) + 1) * 7 + Int(@schedule.days(route)[0])
   var hour = at(day_of(after), call_time(stop))
-  while hour <= after or not @runs(route, day_of(hour)) { hour += 24 }
+  while hour <= after or not @runs(route, day_of(hour)) {
+    invariant day_of(hour) <= latest
+    decreases latest - day_of(hour)
+
+    hour += 24
+  }
+
   hour
 }
 
