@@ -62,8 +62,8 @@ It's proved that the dispatcher always finishes. The other proofs are about call
 and "quickest" rest on the timetable's arrival times. It's proved that those are never in the past,
 and that a van's next call is the first on a day that it runs, but not that they come true.
 The rules about turns and saved van trips are proved of each choice, and those about passes of each
-ledger. That the choice is what gets promised, and that the county never replaces a ledger or sends
-someone to the back of the line, is only tested.
+ledger. It's proved that each choice is carried out, and that only a new county makes a ledger. That
+the county never sends someone to the back of the line is only tested.
 
 ### Only tested
 

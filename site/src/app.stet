@@ -17,7 +17,12 @@ import ./panels/forecast_panel { ForecastPanel }
 import ./panels/line_panel { LinePanel }
 import ./panels/log_panel { LogPanel }
 import ./panels/plan_panel { PlanPanel }
+import ./rules/ledger { Ledger }
+import ./sim/county { County }
 import ./studies/studies { Studies }
+
+// Nothing replaces a title's ledger, which would forget its loans and its counts of passes.
+claim never uses Ledger.new except [County.new]
 
 view Page() {
   var shows_help = false

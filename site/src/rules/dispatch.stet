@@ -49,6 +49,11 @@ pub fn take_back_late(edit ledger: Ledger, timetable: Timetable) -> List<(Int, R
 pub fn settle(edit ledger: Ledger, timetable: Timetable) -> List<Decision> {
   claim terminates
 
+  // Each choice is carried out.
+  claim after next_choice(_, _) returned some(choice) {
+    Ledger.promise(position: choice.position, item: choice.item) called
+  }
+
   // No copy sits idle while someone waits for it, or waits for a slower one.
   claim is_settled(ledger, timetable)
   claim if old ledger.is_in_time(timetable) { ledger.is_in_time(timetable) }

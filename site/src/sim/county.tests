@@ -244,3 +244,15 @@ test "a set that has been handed out can't be called off, and is remembered for 
   _ = run_until(edit county, 37)
   expect not county.sets.any(set => set.order == order)
 }
+
+test "a reader whom the manager adds comes in two days, or on the last, and reads for two weeks" {
+  (pickup_days, collected_on) = each((10, 2), (1, 1))
+  var county = County(Plan { ..usual_plan, pickup_days })
+  _ = county.request(:ulysses, "Molly", :old_quay)
+  returns = run_until(edit county, 17).filter_map(event => match event.what {
+    :returned(_, loan) if loan.reader == "Molly" => some((event.at, loan.back_to))
+    else => none
+  })
+
+  expect returns == [(calendar.at(collected_on + 14, 8), Branch.old_quay)]
+}
