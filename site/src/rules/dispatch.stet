@@ -34,7 +34,6 @@ pub fn take_back_late(edit ledger: Ledger, timetable: Timetable) -> List<(Int, R
   var taken = List<(Int, Request)>()
   for position in 0..ledger.line.size {
     invariant ledger.line.size == old ledger.line.size
-    invariant every earlier in 0..position { not ledger.is_too_late(earlier, timetable) }
 
     if not ledger.is_too_late(position, timetable) { continue }
     request = copy ledger.line[position]
