@@ -1,4 +1,4 @@
-import test_tabs { BrowserTab, css, open_tab }
+import test_tabs { BrowserTab, css, open_tab, wait }
 
 with test_tabs
 
@@ -73,4 +73,14 @@ test "calling off a set asks first" {
   tab.click("Call off Emma for Harbor Readers")
   tab.click("Call it off")
   expect tab.texts(css(".coming strong")) == ["The Lamplighters", "The Dog-Ears", "The Windfalls"]
+}
+
+test "calling off a set says so if the club has met while the question was open" {
+  set_time_limit(120s)
+  tab = open_tab("/")
+  tab.click("Clubs")
+  tab.click("Call off Moby-Dick for The Lamplighters")
+  wait(21s)
+  tab.click("Call it off")
+  expect tab.is_visible("It's too late to call off Moby-Dick for The Lamplighters, who have met.")
 }
