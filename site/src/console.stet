@@ -64,4 +64,5 @@ pub fn cancel_request(title: Title, id: Int) { @session.cancel_request(title, id
 
 pub fn book_set(order: Order) { @session.book_set(order) }
 
-pub fn call_off(set_id: Int) { @session.call_off(set_id) }
+// Returns false if the club has already met.
+pub fn call_off(set_id: Int) -> Bool { @session.call_off(set_id) }

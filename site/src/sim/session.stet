@@ -65,7 +65,13 @@ pub fn Session.cancel_request(edit self, title: Title, id: Int) {
 
 pub fn Session.book_set(edit self, order: Order) { @note(@county.book_set(order)) }
 
-pub fn Session.call_off(edit self, set_id: Int) { @note(@county.call_off(set_id)) }
+// Returns false if the club has already met.
+pub fn Session.call_off(edit self, set_id: Int) -> Bool {
+  events = @county.call_off(set_id)
+  is_done = not events.is_empty()
+  @note(events)
+  is_done
+}
 
 pub fn Session.since(self, hour: Hour) -> [Entry] {
   @log[@log.partition_point(entry => entry.event.at < hour)..]
@@ -118,7 +124,7 @@ test "all that each of the manager's changes brings about is in the log" {
   events += twin.book_set(order)
   session.adopt(early)
   events += twin.adopt(early)
-  session.call_off(last_set)
+  expect session.call_off(last_set)
   events += twin.call_off(last_set)
 
   expect events.any(event => event.what == :club_gathering(order))
