@@ -1,6 +1,7 @@
 // The book clubs' sets: those that are coming up, and how the last few turned out.
 import icons { Icon }
 import widgets/dialog
+import widgets/toasts
 import ../console
 import ../rules/calendar
 import ../sim/clubs { ClubSet }
@@ -82,15 +83,18 @@ view SetRow(set: ClubSet) {
 action call_off(set: ClubSet) {
   skip if running
 
-  question = "Call off {set.order.title.label} for {set.order.club}?"
+  name = "{set.order.title.label} for {set.order.club}"
   detail = "Any copies that have been gathered go to other readers."
   if await dialog.confirm(
-    question,
+    "Call off {name}?",
     detail: detail,
     accept: "Call it off",
     decline: "Keep it",
     is_destructive: true,
   ) {
-    console.call_off(set.id)
+    // The clock runs on behind the question.
+    if not console.call_off(set.id) {
+      toasts.show("It's too late to call off {name}, who have met.", kind: :warning)
+    }
   }
 }
