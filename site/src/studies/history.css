@@ -31,6 +31,7 @@ dd { margin: 0; font-weight: 600; font-variant-numeric: tabular-nums; }
 
 .day > span { display: flex; justify-content: center; white-space: nowrap; }
 .day:hover .layers { filter: brightness(0.88); }
+.day:focus-visible { z-index: 1; }
 .layers { display: flex; flex-direction: column-reverse; margin-inline-end: 8%; }
 .layers span { background: var(--status); }
 .mark:not(.danger) { color: var(--foreground); }
