@@ -20,11 +20,12 @@ been tried only in Chromium.
   of readers, beside the usual plan. Every plan gets the same readers.
 - **Line** shows who is waiting for a title, and what each has been promised. You can add a request
   or cancel one. **Clubs** does the same for sets, and **Log** explains each decision.
-- **Under the map** are the last nine weeks, a search for better van days, a year at each setting of
-  the plan's three numbers, and a table of every copy.
+- **Under the map** are the last nine weeks, a search for better van days, a year at each pickup
+  period and limit on passes, and at every third day of gathering, and a table of every copy. The
+  arrow keys move along the nine weeks.
 
-The plan is kept in the browser, and is the same in every tab. The county starts again from January 4
-at each reload, without the requests and sets that you added.
+The plan is kept in the browser, and is the same in every tab. The county starts again from January
+4 at each reload, without the requests and sets that you added.
 
 ## The rules
 
@@ -34,7 +35,8 @@ would help them is promised to someone behind them in line, outside their own cl
 
 ### Proved
 
-These hold for any readers and any plan. The claims are in site/src/rules and site/src/sim.
+These hold for any readers and any plan. Nearly all the claims are in site/src/rules and
+site/src/sim.
 
 - **Every copy is in exactly one place:** a branch, a van or a reader's home. That follows from its
   type, and each title always has just the copies that the catalog gives it.
@@ -48,22 +50,22 @@ These hold for any readers and any plan. The claims are in site/src/rules and si
   own count.
 - **There are only two reasons to jump the line.** Either the copy is already at the reader's branch
   and would otherwise go by van, or the reader has no copy and their club meets within seven days.
-- **A copy that goes in turn is the quickest free one for that reader.** When it's the only free copy,
-  it goes in turn only if no jump is open, or if it's the turn of a club in its last week.
-- **After every hour and every change that you make, no free copy would help anyone in line.** Handing
-  out copies never leaves someone without one that they had.
+- **A copy that goes in turn is the quickest free one for that reader.** When it's the only free
+  copy, it goes in turn only if no jump is open, or if it's the turn of a club in its last week.
+- **After every hour and every change that you make, no free copy would help anyone in line.**
+  Handing out copies never leaves someone without one that they had.
 - **Every copy that's promised to a club is due by its meeting,** after every hour and every change.
   A promise is taken back from a club only when its copy would come too late.
 - **The desk decides to clear a pickup shelf only when the period is over,** and then doesn't wait.
   It leaves a club's copies alone, and has a reader give up only after 60 days, with no copy
   promised. Carrying out those decisions each hour is only tested.
 
-It's proved that the dispatcher always finishes. The other proofs are about calls that return. "Later"
-and "quickest" rest on the timetable's arrival times. It's proved that those are never in the past,
-and that a van's next call is the first on a day that it runs, but not that they come true.
-The rules about turns and saved van trips are proved of each choice, and those about passes of each
-ledger. It's proved that each choice is carried out, and that only a new county makes a ledger. That
-the county never sends someone to the back of the line is only tested.
+It's proved that the dispatcher always finishes. The other proofs are about calls that return.
+"Later" and "quickest" rest on the timetable's arrival times. It's proved that those are never in
+the past, and that a van's next call is the first on a day that it runs, but not that they come
+true. The rules about turns and saved van trips are proved of each choice, and those about passes of
+each ledger. It's proved that each choice is carried out, and that only a new county makes a ledger.
+That the county never sends someone to the back of the line is only tested.
 
 ### Only tested
 
@@ -78,8 +80,8 @@ sets. It keeps its own books from the events, and after every step it checks:
 
 Other tests cover the rest: that a copy never skips from one place to another, that a club in its
 last week keeps its turn and comes before a nearby reader, that with several copies free an open
-jump is taken unless the first in line would get as quick a copy anyway, the words in the log, and
-every figure, list and drawing on the page.
+jump is taken unless the first in line would get as quick a copy anyway, the words in the log, that
+the plan on show is the saved one, and every figure, list and drawing on the page.
 
 ### Checked as it runs
 
@@ -94,6 +96,9 @@ isn't at a branch, or to add a member to a club that has already been passed ove
   Once a set is being gathered, a new plan doesn't stop it.
 - A club has one count of passes, which goes up once for each promise that passes over any of its
   members. At any time, a member may jump to save a van trip, like any other reader.
+- A club that jumps takes the copy that the first in line would have had, even if another that's
+  free would reach it in time. Of two clubs in their last week, the one that's first in line comes
+  first, whichever meets sooner.
 - If new van days make a club's copy too late for its meeting, it goes to the next in line at once.
   Putting the day back doesn't undo that, so to move a van, add its new day first.
 - A copy stays at the branch where it's returned, and changes vans overnight at Central.
@@ -113,6 +118,6 @@ isn't at a branch, or to add a member to a club that has already been passed ove
 | map/, panels/, studies/ | The views |
 
 The page uses Stet's look, icons, tabs, dialogs, toasts, tooltips, shortcuts, data table and
-zoomable frame. It leaves extra/panes, since the map's shape sets the layout and a divider would only
-shrink it, and the combobox, since a choice of ten fits a plain select. It leaves extra/sortable
-because a line mustn't be reordered by hand. Stet has no part for charts.
+zoomable frame. It leaves extra/panes, since the map's shape sets the layout and a divider would
+only shrink it, and the combobox, since a choice of ten fits a plain select. It leaves
+extra/sortable because a line mustn't be reordered by hand. Stet has no part for charts.

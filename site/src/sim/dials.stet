@@ -39,7 +39,7 @@ pub table reading(dial: Dial, setting: Int) -> Text {
   :passes    | _ => "{setting} times"
 }
 
-// Settings from one end of the dial to the other, which include the plan's own.
+// Every `stride`th setting from the least, and the plan's own.
 pub fn Dial.samples(self, plan: Plan) -> List<Int> {
   List
     .filled_by(@most - @least + 1, step => @least + step)
