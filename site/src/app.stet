@@ -24,6 +24,11 @@ import ./studies/studies { Studies }
 // Nothing replaces a title's ledger, which would forget its loans and its counts of passes.
 claim never uses Ledger.new except [County.new]
 
+// Trying a plan changes neither the running county nor the saved plan. That takes Apply, here or in
+// another tab.
+claim never uses County.adopt except [console.apply_draft, console.follow_saved_plan]
+claim never uses Storage.set except [console.apply_draft]
+
 view Page() {
   var shows_help = false
   var listener = shortcuts.Listener()

@@ -54,6 +54,9 @@ pub fn adopt(chosen: Plan) {
   @saved_plan.set(chosen)
 }
 
+// Nothing calls this until there is a draft.
+pub fn apply_draft() {}
+
 fn follow_saved_plan() { @session.adopt(@saved_plan.value) }
 
 pub fn request(title: Title, reader: Str, branch: Branch) {

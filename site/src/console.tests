@@ -1,4 +1,8 @@
+import random { Rng }
 import test_tabs { BrowserTab, css, open_tab }
+import ./rules/calendar { Weekday }
+import ./rules/network { Route }
+import ./sim/dials { Dial }
 
 with test_tabs
 
@@ -44,4 +48,47 @@ test "the order of two clicks on the van days makes no difference to a club" {
   }
 
   expect states[0] == states[1]
+}
+
+// All that the page says of the running county.
+fn county_on_show(tab: BrowserTab) -> List<Text> {
+  var shown = tab.texts(css(".county, .map text"))
+  for panel in ["Line", "Clubs", "Log"] {
+    tab.click(panel)
+    if panel == "Log" { tab.click("Everything") }
+    shown += tab.texts(css(".side-panel"))
+  }
+
+  tab.click("Plan")
+  tab.click("Recent weeks")
+  shown + tab.texts(css(".studies"))
+}
+
+// Uses one of the plan's controls. "Move it" needs a long search, so it's in van_advice.tests.
+fn fiddle(tab: BrowserTab, edit rng: Rng) {
+  match rng.below(8) {
+    0..=2 => tab.click("{Route.all[rng.below(3)].label} van on {Weekday.all[rng.below(7)].label}")
+    3..=5 => {
+      dial = Dial.all[rng.below(3)]
+      tab.type(dial.label, "{dial.least + rng.below(dial.most - dial.least + 1)}")
+    }
+    6 => {
+      tab.click(["Pickup periods", "Passing over", "Club sets"][rng.below(3)])
+      tab.click(css(".setting:nth-of-type({1 + rng.below(7)})"))
+    }
+    else => if tab.is_enabled("Back to the usual plan") { tab.click("Back to the usual plan") }
+  }
+}
+
+test "whatever is tried, the county runs as if nothing had been, and nothing is saved" {
+  set_time_limit(180s)
+  (tab, untouched) = (open_paused(), open_tab("/", browser: "another"))
+  untouched.click("Pause")
+  var rng = random.new(1)
+  for _ in 0..6 {
+    for _ in 0..10 { fiddle(tab, edit rng) }
+    for it in [tab, untouched] { it.click("Skip a day") }
+    expect county_on_show(tab) == county_on_show(untouched)
+    expect tab.stored_keys(:local).is_empty()
+  }
 }
