@@ -29,6 +29,7 @@ html, body { background: var(--desk); }
 .verdict-same { color: var(--muted-foreground); font-weight: 400; }
 
 .page > * { padding-inline: max(1rem, (100% - 92rem) / 2); }
+main { display: flex; flex-direction: column; }
 
 .top {
   position: sticky;

@@ -7,6 +7,7 @@ import widgets/toasts
 import widgets/tooltips
 import ./clock_bar { ClockBar }
 import ./console
+import ./draft_bar { DraftBar }
 import ./focus { Panel }
 import ./help { Help, Shortcut }
 import ./map/county_map { CountyMap }
@@ -28,6 +29,7 @@ claim never uses Ledger.new except [County.new]
 // another tab.
 claim never uses County.adopt except [console.apply_draft, console.follow_saved_plan]
 claim never uses Storage.set except [console.apply_draft]
+claim never uses console.apply_draft except [DraftBar]
 
 view Page() {
   var shows_help = false
@@ -58,6 +60,7 @@ view Page() {
         </section>
         <SidePanel/>
       </div>
+      <DraftBar/>
       <Studies/>
     </main>
     if @shows_help { <Help on.close={@shows_help = false}/> }

@@ -50,10 +50,12 @@ test "starting over goes back to the first day, and keeps the plan" {
   tab = open_tab("/")
   tab.click("Pause")
   tab.type("Pickup period", "4")
+  tab.click("Apply")
   tab.click("Skip a week")
   tab.click("How it works")
   tab.click("Start over from January 4")
   expect tab.texts(css(".now > *")) == ["Mon, Jan 4", "8 am"] and tab.value("Pickup period") == "4"
+  expect not tab.is_visible("Apply")
 }
 
 test "every panel and study fits a phone" {

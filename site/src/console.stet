@@ -1,4 +1,4 @@
-// The state of the page: the running county, and the clock that drives it.
+// The state of the page: the running county, the clock that drives it, and the manager's draft.
 import storage
 import tab
 import ./rules/network { Branch }
@@ -20,9 +20,14 @@ pub var session = Session(@saved_plan.value)
 pub var is_running = true
 pub var speed = Speed.steady
 
+// The plan in force.
 pub live plan = @session.county.plan
 
-// Each change saves the whole plan, so one that's out of date would undo what was saved since.
+// The plan that the manager is trying. It's the plan in force until she changes something.
+pub var draft = copy @plan
+pub live has_draft = @draft != @plan
+
+// Apply saves the whole plan, so one that's out of date would undo what was saved since.
 tested claim @plan == @saved_plan.value
 
 task run_clock {
@@ -44,20 +49,24 @@ pub fn step_hour() {
   @session.advance()
 }
 
-// The plan is kept.
+// The plan and the draft are kept.
 pub fn start_over() { @session = Session(@plan) }
 
 pub fn skip_days(days: Int) { @session.skip_days(days) }
 
-pub fn adopt(chosen: Plan) {
-  @session.adopt(chosen)
-  @saved_plan.set(chosen)
+pub fn set_draft(chosen: Plan) { @draft = chosen }
+
+pub fn apply_draft() {
+  @session.adopt(@draft)
+  @saved_plan.set(@draft)
 }
 
-// Nothing calls this until there is a draft.
-pub fn apply_draft() {}
+pub fn discard_draft() { @draft = @plan }
 
-fn follow_saved_plan() { @session.adopt(@saved_plan.value) }
+fn follow_saved_plan() {
+  @session.adopt(@saved_plan.value)
+  discard_draft()
+}
 
 pub fn request(title: Title, reader: Str, branch: Branch) {
   @session.request(title, reader, branch)

@@ -1,5 +1,5 @@
 import random { Rng }
-import test_tabs { BrowserTab, css, open_tab }
+import test_tabs { BrowserTab, css, open_tab, wait }
 import ./rules/calendar { Weekday }
 import ./rules/network { Route }
 import ./sim/dials { Dial }
@@ -18,20 +18,53 @@ fn shelved_and_read(tab: BrowserTab) -> List<Text> {
   tab.texts(css(".key .status-pickup_shelf strong, .key .status-being_read strong"))
 }
 
-test "dragging the pickup period to 1 and back, while the clock runs, clears no shelf" {
+test "a short pickup period is tried on the year, and clears no shelf while the clock runs" {
+  set_time_limit(120s)
   tab = open_paused()
   tab.type("Pickup period", "1")
+  wait(1s)
+  expect tab.texts(css(".figure-unread .amount, .figure-sets .amount")) == ["7.8 days", "47 of 48"]
   tab.press_in("Plan", "h")
-  tab.type("Pickup period", "10")
   expect shelved_and_read(tab) == ["12", "70"]
+
+  tab.click("Discard")
+  wait(1s)
+  expect tab.texts(css(".slider strong"))[0] == "10 days" and tab.value("Pickup period") == "10"
+  expect tab.texts(css(".figure-unread .amount")) == ["9.2 days"] and not tab.is_visible("Apply")
+  expect shelved_and_read(tab) == ["12", "70"]
+}
+
+test "a short pickup period clears the shelves once it's applied, and outlasts a reload" {
+  set_time_limit(120s)
+  tab = open_paused()
+  tab.type("Pickup period", "1")
+  tab.click("Apply")
+  tab.press_in("Plan", "h")
+  expect shelved_and_read(tab) == ["1", "79"]
+  tab.click("Log")
+  for reader in ["Amir Ellis", "Cal Frost"] {
+    expect tab.has_text(css(".log"), "{reader} didn't come")
+  }
+
+  tab.reload()
+  expect tab.texts(css(".slider strong"))[0] == "1 day" and not tab.is_visible("Apply")
 }
 
 test "dragging gathering to 28 and back puts no club in line" {
   tab = open_paused()
-  for days in ["28", "18"] { tab.type("Start gathering club sets", days) }
   tab.click("Clubs")
-  expect tab.texts(css(".coming li:last-child :is(strong, .state)"))
-    == ["The Windfalls", "Gathering starts Tue, Jan 5"]
+  before = tab.texts(css(".side-panel li"))
+  for days in ["28", "18"] {
+    tab.click("Plan")
+    tab.type("Start gathering club sets", days)
+    tab.click("Clubs")
+    expect tab.texts(css(".coming li:last-child :is(strong, .state)"))
+      == ["The Windfalls", "Gathering starts Tue, Jan 5"]
+    expect tab.texts(css(".side-panel li")) == before and tab.is_visible("Apply") == (days == "28")
+  }
+
+  tab.click("Skip a day")
+  expect tab.texts(css(".day:last-child .mark")) == ["", ""]
 }
 
 test "the order of two clicks on the van days makes no difference to a club" {
@@ -43,11 +76,32 @@ test "the order of two clicks on the van days makes no difference to a club" {
     tab.click("Pause")
     for _ in 0..4 { tab.click("Skip a week") }
     for day in order { tab.click("Hill van on {day}") }
+    expect tab.texts(css(".route-sign.route-hill text:last-child")) == ["Mon, Thu"]
+    tab.click("Apply")
+    expect tab.texts(css(".route-sign.route-hill text:last-child")) == ["Mon, Wed"]
     tab.click("Clubs")
     states.push(tab.texts(css(".coming .state")))
+    expect tab.texts(css(".coming li:first-child :is(strong, .state)"))
+      == ["The Lamplighters", "10 arrived, 1 on the way, 1 still to find"]
+    for _ in 0..4 { tab.click("Skip a day") }
+    expect tab.texts(css(".recent li:first-child :is(strong, .state)"))
+      == ["The Lamplighters", "1 copy short"]
   }
 
   expect states[0] == states[1]
+}
+
+test "starting over keeps the draft out of force, and a reload drops it" {
+  set_time_limit(120s)
+  tab = open_paused()
+  tab.type("Pickup period", "1")
+  tab.click("Skip a day")
+  tab.click("How it works")
+  tab.click("Start over from January 4")
+  expect shelved_and_read(tab) == ["12", "70"]
+  expect tab.value("Pickup period") == "1" and tab.is_visible("Apply")
+  tab.reload()
+  expect tab.value("Pickup period") == "10" and not tab.is_visible("Apply")
 }
 
 // All that the page says of the running county.
@@ -64,10 +118,12 @@ fn county_on_show(tab: BrowserTab) -> List<Text> {
   shown + tab.texts(css(".studies"))
 }
 
+fn van_day(route: Route, day: Weekday) -> Text { "{route.label} van on {day.label}" }
+
 // Uses one of the plan's controls. "Move it" needs a long search, so it's in van_advice.tests.
 fn fiddle(tab: BrowserTab, edit rng: Rng) {
   match rng.below(8) {
-    0..=2 => tab.click("{Route.all[rng.below(3)].label} van on {Weekday.all[rng.below(7)].label}")
+    0..=2 => tab.click(van_day(Route.all[rng.below(3)], Weekday.all[rng.below(7)]))
     3..=5 => {
       dial = Dial.all[rng.below(3)]
       tab.type(dial.label, "{dial.least + rng.below(dial.most - dial.least + 1)}")
@@ -90,5 +146,32 @@ test "whatever is tried, the county runs as if nothing had been, and nothing is 
     for it in [tab, untouched] { it.click("Skip a day") }
     expect county_on_show(tab) == county_on_show(untouched)
     expect tab.stored_keys(:local).is_empty()
+  }
+}
+
+test "what Apply does depends on the finished draft, and not on the steps that made it" {
+  set_time_limit(180s)
+  (roundabout, direct) = (open_paused(), open_tab("/", browser: "another"))
+  direct.click("Pause")
+  var rng = random.new(2)
+  for _ in 0..4 {
+    for _ in 0..15 { fiddle(roundabout, edit rng) }
+    for dial in Dial.all { direct.type(dial.label, roundabout.value(dial.label)) }
+
+    // The new days come first, so that no van is left with none.
+    for wanted in ["true", "false"] {
+      for label in Route.all.flat_map(route => Weekday.all.map(day => van_day(route, day))) {
+        if roundabout.attribute(label, "aria-pressed") != wanted { continue }
+        if direct.attribute(label, "aria-pressed") != wanted { direct.click(label) }
+      }
+    }
+
+    for tab in [roundabout, direct] {
+      tab.click("Apply")
+      tab.click("Skip a day")
+    }
+
+    expect county_on_show(roundabout) == county_on_show(direct)
+    expect roundabout.stored(:local, "plan") == direct.stored(:local, "plan")
   }
 }

@@ -13,14 +13,14 @@ const trials_at_once = 3
 
 var known: Map<Plan, Tally> = Map.of([usual], outcome => (outcome.plan, outcome.tally))
 
-// The last plan of the manager's that has been tried. It stays on show until the next is ready.
+// The last draft of the manager's that has been tried. It stays on show until the next is ready.
 pub var latest = usual
-pub live is_stale = @latest.plan != console.plan
+pub live is_stale = @latest.plan != console.draft
 
-task follow_plan {
-  restart on console.plan
+task follow_draft {
+  restart on console.draft
 
-  wanted = copy console.plan
+  wanted = copy console.draft
   await study([copy wanted])
   @latest = outcome_of(wanted) else panic("it has just been tried")
 }

@@ -8,6 +8,7 @@ test "the signs give each van's days, and each club's date and progress" {
   tab = open_tab("/")
   tab.click("Vale van on Sunday")
   for day in ["Friday", "Saturday"] { tab.click("Coast van on {day}") }
+  tab.click("Apply")
   expect tab.texts(css(".route-sign text:last-child"))
     == ["Mon, Thu", "4 days a week", "Tue, Fri, Sun"]
 

@@ -1,4 +1,4 @@
-// What a year would be like on the manager's plan, next to the usual one.
+// What a year would be like on the manager's draft, next to the usual one.
 import ../forecast
 import ../sim/figures { Figure }
 import ../sim/plan { usual_plan }

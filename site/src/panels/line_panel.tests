@@ -21,6 +21,7 @@ test "a title's line lists its readers in order, with their passes" {
 
   tab.click("Plan")
   tab.type("A reader may be passed over", "0")
+  tab.click("Apply")
   tab.click("Line")
   expect tab.texts(css(".passes")).all(text => text.ends_with("before the limit was lowered"))
 }

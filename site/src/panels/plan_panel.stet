@@ -1,4 +1,4 @@
-// The manager's controls: the van days, and three numbers.
+// The manager's controls, which change her draft: the van days, and three numbers.
 import widgets/toasts
 import ../console
 import ../rules/calendar { Weekday }
@@ -13,7 +13,11 @@ pub view PlanPanel() {
       for route in Route.all { <VanWeek route={route}/> }
     </div>
     for dial in Dial.all { <Slider dial={dial}/> }
-    <button class="link" disabled={console.plan == usual_plan} on.click={console.adopt(usual_plan)}>
+    <button
+      class="link"
+      disabled={console.draft == usual_plan}
+      on.click={console.set_draft(usual_plan)}
+    >
       "Back to the usual plan"
     </button>
   </div>
@@ -21,8 +25,8 @@ pub view PlanPanel() {
 
 view VanWeek(route: Route) {
   fn toggle(day: Weekday) {
-    if console.plan.toggled(route, day) is some(changed) {
-      console.adopt(changed)
+    if console.draft.toggled(route, day) is some(changed) {
+      console.set_draft(changed)
     } else {
       toasts.show(
         "The {route.label} van needs at least one day. Add another day first.",
@@ -37,7 +41,7 @@ view VanWeek(route: Route) {
       <button
         class="plain"
         aria-label="{route.label} van on {day.label}"
-        aria-pressed={console.plan.schedule.days(route).has(day)}
+        aria-pressed={console.draft.schedule.days(route).has(day)}
         on.click={toggle(day)}
       >
         {day.label.first_bytes(2)}
@@ -47,7 +51,7 @@ view VanWeek(route: Route) {
 }
 
 view Slider(dial: Dial) {
-  setting = dial.setting(console.plan)
+  setting = dial.setting(console.draft)
   reading = dials.reading(dial, setting)
 
   <label class="slider">
@@ -59,7 +63,7 @@ view Slider(dial: Dial) {
       min={dial.least}
       max={dial.most}
       value={setting}
-      on.input={console.adopt(dial.turned(console.plan, value))}
+      on.input={console.set_draft(dial.turned(console.draft, value))}
     />
   </label>
 }

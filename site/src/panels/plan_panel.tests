@@ -8,6 +8,7 @@ test "a van runs on the days that are chosen for it" {
   expect tab.count(css(".van.route-vale.parked")) == 1
   tab.click("Vale van on Monday")
   tab.click("Vale van on Tuesday")
+  tab.click("Apply")
   expect tab.texts(css(".route-vale [aria-pressed=true]")) == ["Mo", "Fr"]
   expect tab.count(css(".van.route-vale.parked")) == 0
   tab.click("Skip a day")
@@ -29,6 +30,7 @@ test "the plan is kept after a reload, until it's put back" {
   tab.type("A reader may be passed over", "0")
   tab.type("Start gathering club sets", "28")
   tab.click("Vale van on Monday")
+  tab.click("Apply")
   tab.reload()
   expect tab.texts(css(".route-vale [aria-pressed=true]")) == ["Mo", "Tu", "Fr"]
   expect tab.texts(css(".slider strong")) == ["1 day", "never", "28 days ahead"]
@@ -39,6 +41,7 @@ test "the plan is kept after a reload, until it's put back" {
 test "a saved plan that would strand a branch is ignored" {
   tab = open_tab("/")
   tab.click("Hill van on Monday")
+  tab.click("Apply")
   saved = tab.stored(:local, "plan") else panic("the plan was just saved")
   expect saved.contains(`["thursday"]`)
   tab.store(:local, "plan", saved.replace(`["thursday"]`, "[]"))
@@ -49,7 +52,9 @@ test "a saved plan that would strand a branch is ignored" {
 test "a change to the plan in one tab isn't lost to a change in another" {
   (first, second) = (open_tab("/"), open_tab("/"))
   first.click("Vale van on Monday")
+  first.click("Apply")
   second.type("Pickup period", "4")
+  second.click("Apply")
   first.reload()
   expect first.texts(css(".route-vale [aria-pressed=true]")) == ["Mo", "Tu", "Fr"]
   expect first.value("Pickup period") == "4"
@@ -59,7 +64,8 @@ test "the plan can still be changed when it can't be saved" {
   tab = open_tab("/")
   tab.set_storage_full(true)
   tab.type("Pickup period", "4")
+  tab.click("Apply")
   tab.click("Skip a day")
-  expect tab.texts(css(".slider strong"))[0] == "4 days"
+  expect tab.texts(css(".slider strong"))[0] == "4 days" and not tab.is_visible("Apply")
   expect tab.has_text(css("body"), "couldn't be saved")
 }

@@ -31,6 +31,7 @@ test "a day is marked if the plan was changed on it, or a set fell short" {
   tab = open_tab("/")
   tab.click("Pause")
   tab.type("Pickup period", "5")
+  tab.click("Apply")
   tab.click("Clubs")
   tab.click("Order a set")
   tab.type("Days until they meet", "1")
@@ -58,6 +59,7 @@ test "choosing the setting that's already in use doesn't mark the day" {
   tab.click("Pause")
   tab.click("Passing over")
   tab.click(css(".setting[aria-pressed=true]"))
+  expect not tab.is_visible("Apply")
   tab.click("Recent weeks")
   tab.click("Skip a day")
   expect tab.texts(css(".day:last-child .mark")) == ["", ""]

@@ -1,4 +1,4 @@
-// A year at each setting of one dial, with the rest of the plan as it is.
+// A year at each setting of one dial, with the rest of the draft as it is.
 import ../console
 import ../forecast
 import ../sim/dials { Dial }
@@ -20,8 +20,8 @@ table explanation(trade_off: TradeOff) -> Str {
 }
 
 pub view TradeOffs(trade_off: TradeOff) {
-  live settings = trade_off.dial.samples(console.plan)
-  live plans = @settings.map(setting => trade_off.dial.turned(console.plan, setting))
+  live settings = trade_off.dial.samples(console.draft)
+  live plans = @settings.map(setting => trade_off.dial.turned(console.draft, setting))
   live tried = @plans.filter_map(forecast.outcome_of)
   live tallest = @tried.map(outcome => outcome.tally.unread_days()).max() else 1.0
 
@@ -36,7 +36,7 @@ pub view TradeOffs(trade_off: TradeOff) {
       <h2>{trade_off.heading}</h2>
       <p class="muted">{explanation(trade_off)}</p>
       <p class="muted">
-        "Each column is the same year of readers, on your plan with this one number changed. Choose a column to use it."
+        "Each column is the same year of readers, on your plan with this one number changed. Choose a column to put it in your draft."
       </p>
       if @tried.size < @plans.size { <p role="status">"Tried {@tried.size} of {@plans.size}…"</p> }
     </div>
@@ -57,13 +57,13 @@ pub view TradeOffs(trade_off: TradeOff) {
 }
 
 view Column(trade_off: TradeOff, setting: Int, tallest: F64) {
-  live tried = trade_off.dial.turned(console.plan, setting)
+  live tried = trade_off.dial.turned(console.draft, setting)
   live outcome = forecast.outcome_of(@tried)
 
   <button
     class="plain setting"
-    aria-pressed={@tried == console.plan}
-    on.click={console.adopt(copy @tried)}
+    aria-pressed={@tried == console.draft}
+    on.click={console.set_draft(copy @tried)}
   >
     <span class="pile">
       if @outcome is some(year) {

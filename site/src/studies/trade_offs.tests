@@ -5,7 +5,7 @@ import ./drawn { is_drawn_at }
 
 with test_tabs
 
-test "each column is a year at that setting, and choosing one changes the plan" {
+test "each column is a year at that setting, and choosing one changes the draft" {
   set_time_limit(180s)
   tab = open_tab("/")
   tab.click("Pause")
@@ -29,6 +29,7 @@ test "each column is a year at that setting, and choosing one changes the plan" 
   wait(1s)
   expect tab.texts(css(".slider strong")) == ["10 days", "never", "18 days ahead"]
   expect tab.texts(css(".figure-unread .amount")) == ["{unread} days"]
+  expect tab.texts(css(".setting[aria-pressed=true] .value")) == ["0"] and tab.is_visible("Apply")
 }
 
 test "the columns never show another plan's results" {

@@ -9,7 +9,7 @@ const most_listed = 5
 const listed_figures: List<Figure> = [:unread, :wait, :sets]
 
 pub view VanAdvice() {
-  live moves = moves_from(console.plan)
+  live moves = moves_from(console.draft)
   live tried = @moves.filter_map(move => (move, try forecast.outcome_of(move.plan)))
   live is_done = @tried.size == @moves.size and not forecast.is_stale
   live best = @tried
@@ -69,6 +69,6 @@ view MoveRow(move: Move, year: Outcome) {
         </div>
       }
     </dl>
-    <button aria-label={move.text()} on.click={console.adopt(move.plan)}>"Move it"</button>
+    <button aria-label={move.text()} on.click={console.set_draft(move.plan)}>"Move it"</button>
   </li>
 }

@@ -31,6 +31,7 @@ test "the best move comes first, and making it gives the year that it promised" 
   wait(1s)
   expect tab.texts(css(".figure-unread .amount")) == ["{promised[0].to_fixed(1)} days"]
   expect tab.texts(css(".figure-runs .amount")) == ["16"]
+  expect tab.texts(css(".route-sign text:last-child")) == ["Mon, Thu", "Mon, Tue", "Tue, Fri"]
 }
 
 test "there's nothing to move when every van runs daily" {
