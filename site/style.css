@@ -31,6 +31,16 @@ html, body { background: var(--desk); }
 .page > * { padding-inline: max(1rem, (100% - 92rem) / 2); }
 main { display: flex; flex-direction: column; }
 
+/* Toasts, and whatever takes the focus, keep clear of the draft's bar. */
+html:has(.draft-bar) { scroll-padding-bottom: 12rem; }
+
+@supports (anchor-name: --draft-bar) {
+  .page:has(.draft-bar) .toasts {
+    position-anchor: --draft-bar;
+    --toasts-inset: auto 1rem calc(anchor(top, 0px) + 0.5rem) auto;
+  }
+}
+
 .top {
   position: sticky;
   top: 0;

@@ -20,7 +20,7 @@ pub view RouteSign(route: Route) {
       if days.size > 3 {
         "{days.size} days a week"
       } else {
-        {days.map(day => day.label.first_bytes(3)).join(", ")}
+        {calendar.short_days(days)}
       }
     </text>
   </g>

@@ -45,6 +45,9 @@ pub fn short_date(day: Day) -> Text {
 // Such as "Mon, Jan 4".
 pub fn date_text(day: Day) -> Text { "{weekday_of(day).label.first_bytes(3)}, {short_date(day)}" }
 
+// Such as "Mon, Thu".
+pub fn short_days(days: [Weekday]) -> Text { days.map(day => day.label.first_bytes(3)).join(", ") }
+
 // Such as "3 pm".
 pub fn time_text(hour: Hour) -> Text {
   match hour_of_day(hour) {
