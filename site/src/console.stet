@@ -1,6 +1,7 @@
 // The state of the page: the running county, the clock that drives it, and the manager's draft.
 import storage
 import tab
+import widgets/toasts
 import ./rules/network { Branch }
 import ./sim/catalog { Title }
 import ./sim/clubs { Order }
@@ -64,6 +65,15 @@ pub fn apply_draft() {
 pub fn discard_draft() { @draft = @plan }
 
 fn follow_saved_plan() {
+  // The manager is in the other tab just now, so this stays until it's closed.
+  if @has_draft {
+    toasts.show(
+      "Another tab applied a plan, so your draft was dropped.",
+      kind: :warning,
+      duration: 0s,
+    )
+  }
+
   @session.adopt(@saved_plan.value)
   discard_draft()
 }

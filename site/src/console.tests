@@ -175,3 +175,47 @@ test "what Apply does depends on the finished draft, and not on the steps that m
     expect roundabout.stored(:local, "plan") == direct.stored(:local, "plan")
   }
 }
+
+const dropped = "Another tab applied a plan, so your draft was dropped."
+
+test "a draft stays in its own tab, and is dropped when another tab applies a plan" {
+  set_time_limit(120s)
+  (first, second) = (open_paused(), open_paused())
+  first.click("Vale van on Monday")
+  expect second.texts(css(".route-vale [aria-pressed=true]")) == ["Tu", "Fr"]
+  expect not second.is_visible("Apply") and first.is_visible("Apply")
+
+  second.type("Pickup period", "4")
+  second.click("Apply")
+  wait(10m)
+  expect first.texts(css(".slider strong"))[0] == "4 days"
+  expect first.texts(css(".route-vale [aria-pressed=true]")) == ["Tu", "Fr"]
+  expect first.is_visible(dropped) and not first.is_visible("Apply")
+  expect not second.is_visible(dropped)
+}
+
+test "a tab with no draft follows another tab's plan, and has nothing to say" {
+  set_time_limit(120s)
+  (first, second) = (open_paused(), open_paused())
+  second.click("Vale van on Monday")
+  second.click("Apply")
+  expect first.texts(css(".route-sign.route-vale text:last-child")) == ["Mon, Tue, Fri"]
+  expect first.texts(css(".route-vale [aria-pressed=true]")) == ["Mo", "Tu", "Fr"]
+  expect not first.is_visible(dropped) and not first.is_visible("Apply")
+}
+
+test "of two tabs that each have a draft, the one that's applied is saved, whole and alone" {
+  set_time_limit(120s)
+  (first, second) = (open_paused(), open_paused())
+  first.type("Pickup period", "4")
+  second.type("Pickup period", "7")
+  first.click("Hill van on Sunday")
+  second.type("A reader may be passed over", "0")
+  first.click("Apply")
+  expect second.is_visible(dropped)
+  first.reload()
+  for tab in [first, second] {
+    expect tab.texts(css(".slider strong")) == ["4 days", "twice", "18 days ahead"]
+    expect tab.texts(css(".route-sign.route-hill text:last-child")) == ["Mon, Thu, Sun"]
+  }
+}
