@@ -31,13 +31,18 @@ html, body { background: var(--desk); }
 .page > * { padding-inline: max(1rem, (100% - 92rem) / 2); }
 main { display: flex; flex-direction: column; }
 
-/* Toasts, and whatever takes the focus, keep clear of the draft's bar. */
+/* Messages, and whatever takes the focus, keep clear of the draft's bar. */
 html:has(.draft-bar) { scroll-padding-bottom: 12rem; }
 
 @supports (anchor-name: --draft-bar) {
   .page:has(.draft-bar) .toasts {
     position-anchor: --draft-bar;
     --toasts-inset: auto 1rem calc(anchor(top, 0px) + 0.5rem) auto;
+  }
+
+  :root:has(.draft-bar) #notices {
+    position-anchor: --draft-bar;
+    bottom: calc(anchor(top, 0px) + 0.5rem);
   }
 }
 

@@ -72,3 +72,16 @@ test "no control moves when the draft's bar appears" {
   tab.click("Hill van on Thursday")
   expect tab.is_visible("Apply") and tab.bounding_boxes(css(".plan button, [role=tab]")) == before
 }
+
+test "the notice that a plan couldn't be saved doesn't cover the next draft" {
+  tab = open_tab("/")
+  tab.click("Pause")
+  tab.resize(360, 640)
+  tab.set_storage_full(true)
+  tab.type("Pickup period", "4")
+  tab.click("Apply")
+  tab.type("Pickup period", "5")
+  notice = tab.bounding_box(css("#notices"))
+  expect tab.has_text(css("#notices"), "couldn't be saved")
+  expect notice.y >= 0.0 and notice.y + notice.height <= tab.bounding_box(css(".draft-bar")).y
+}
