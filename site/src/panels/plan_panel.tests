@@ -49,6 +49,22 @@ test "a saved plan that would strand a branch is ignored" {
   expect tab.is_disabled("Back to the usual plan")
 }
 
+test "a saved plan whose days repeat, or are out of order, is ignored" {
+  set_time_limit(120s)
+  days = each(`["thursday","monday","thursday"]`, `["thursday","monday"]`)
+  tab = open_tab("/")
+  tab.type("Pickup period", "4")
+  tab.click("Apply")
+  saved = tab.stored(:local, "plan") else panic("the plan was just saved")
+  expect saved.contains(`["monday","thursday"]`)
+  tab.store(:local, "plan", saved.replace(`["monday","thursday"]`, days))
+  tab.reload()
+  tab.click("Pause")
+  wait(1s)
+  expect tab.texts(css(".figure-runs .amount")) == ["6"] and tab.value("Pickup period") == "10"
+  expect tab.is_disabled("Back to the usual plan") and not tab.is_visible("Apply")
+}
+
 test "a change to the plan in one tab isn't lost to a change in another" {
   (first, second) = (open_tab("/"), open_tab("/"))
   first.click("Vale van on Monday")
