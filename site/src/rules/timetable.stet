@@ -15,7 +15,12 @@ pub fn Schedule.days(self, route: Route) -> edit VanDays {
   }
 }
 
-pub fn Schedule.runs_a_week(self) -> Int { Route.all.sum(route => @days(route).size) }
+pub fn Schedule.runs_a_week(self) -> Int {
+  // A van goes out once on each of its days.
+  claim result == Route.all.sum(route => Weekday.all.count(day => @days(route).has(day)))
+
+  Route.all.sum(route => @days(route).size)
+}
 
 fn Schedule.routes_on(self, day: Day) -> List<Route> {
   Route.all.filter(route => @days(route).has(calendar.weekday_of(day)))

@@ -50,3 +50,21 @@ test "a van's days stay in order, and it can't lose its last one" {
   fewer = usual_plan.toggled(:vale, :friday) else panic("Tuesday is left")
   expect fewer.toggled(:vale, :tuesday) is none
 }
+
+test "a saved plan is read just if its van has days, each later than the one before" (
+  days: List<Weekday>,
+) {
+  route = each(Route.all)
+  usual = json.encode(usual_plan.schedule.days(route).map(day => "{day.name}"))
+  saved = json.encode(usual_plan).replace(usual, json.encode(days.map(day => "{day.name}")))
+  is_a_week = not days.is_empty() and every at in 1..days.size { Int(days[at - 1]) < Int(days[at]) }
+  expect json.try_decode<Plan>(saved).map(plan => plan.schedule.days(route))
+    == if is_a_week { some(days) } else { none }
+}
+
+test "every week that the buttons can make is read back as it was saved" {
+  (route, bits) = (each(Route.all), each(1..128))
+  var plan = copy usual_plan
+  plan.schedule.days(route) = Weekday.all.filter(day => (bits >> Int(day)) & 1 == 1)
+  expect json.try_decode<Plan>(json.encode(plan)) == plan
+}
