@@ -17,11 +17,7 @@ pub view RouteSign(route: Route) {
   <g class="route-sign route-{route.name}" transform="translate({at.x} {at.y})">
     <text class="route-name">"{route.label} van"</text>
     <text y="15">
-      if days.size > 3 {
-        "{days.size} days a week"
-      } else {
-        {calendar.short_days(days)}
-      }
+      if days.size > 3 { "{days.size} days a week" } else { {calendar.short_days(days)} }
     </text>
   </g>
 }

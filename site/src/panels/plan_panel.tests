@@ -38,6 +38,18 @@ test "the plan is kept after a reload, until it's put back" {
   expect tab.texts(css(".slider strong")) == ["10 days", "twice", "18 days ahead"]
 }
 
+test "a plan that the first version of the page saved still opens" {
+  tab = open_tab("/")
+  tab.store(
+    :local,
+    "plan",
+    `{"schedule":{"hill":["monday","thursday"],"coast":["sunday"],"vale":["monday","tuesday","friday"]},"pickup_days":4,"pass_limit":0,"gathering_days":28}`,
+  )
+  tab.reload()
+  expect tab.texts(css(".route-sign text:last-child")) == ["Mon, Thu", "Sun", "Mon, Tue, Fri"]
+  expect tab.texts(css(".slider strong")) == ["4 days", "never", "28 days ahead"]
+}
+
 test "a saved plan that would strand a branch is ignored" {
   tab = open_tab("/")
   tab.click("Hill van on Monday")

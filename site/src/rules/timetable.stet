@@ -2,8 +2,10 @@
 import ./calendar { Day, Hour, Weekday, at, day_of, hour_of_day }
 import ./network { Branch, Route, Stop, call_time, last_stop }
 
-// The days on which one van runs. There's always at least one, so no copy is ever stranded.
-pub type VanDays = List<Weekday> where not it.is_empty()
+// The days on which one van runs. There's always at least one, so no copy is ever stranded. Each
+// comes once, in order, so there's only one way to write a week.
+pub type VanDays = List<Weekday>
+  where not it.is_empty() and it == Weekday.all.filter(day => it.has(day))
 
 pub data Schedule { hill: VanDays, coast: VanDays, vale: VanDays }
 
@@ -19,6 +21,7 @@ pub fn Schedule.runs_a_week(self) -> Int {
   // A van goes out once on each of its days.
   claim result == Route.all.sum(route => Weekday.all.count(day => @days(route).has(day)))
 
+  prove every route: Route { @days(route).size == Weekday.all.count(day => @days(route).has(day)) }
   Route.all.sum(route => @days(route).size)
 }
 

@@ -14,7 +14,8 @@ test "a copy arrives just when the timetable said that it would, all along the w
   to: Branch,
   hours_in: Head,
 ) {
-  var timetable = Timetable(Schedule { hill: [hill.0, hill.1], coast: [coast], vale: [vale] }, 0)
+  hill_days = Weekday.all.filter(day => day == hill.0 or day == hill.1)
+  var timetable = Timetable(Schedule { hill: hill_days, coast: [coast], vale: [vale] }, 0)
   for _ in 0..hours_in { timetable.advance() }
   var ledger = ledger_of([from], [reader_at(to)]), news = List<Happening>()
   _ = dispatch.settle(edit ledger, timetable)
