@@ -1,3 +1,4 @@
+import ../sim/plan { usual_plan }
 import ./examples { club_at, ledger_of, monday, passes, promised, reader_at }
 import ./ledger { PassLimit }
 import ./network { Branch }
@@ -198,6 +199,21 @@ test "a club doesn't jump for a copy that it would only swap for one at its own 
   ledger.join(club_at(:saltmarsh, 6))
   expect reasons(edit ledger) == [:in_turn, :in_turn]
   expect promised(ledger) == [1, 2] and passes(ledger) == [0, 0]
+}
+
+test "an open jump is taken when the other free copy would be slower for the first in line" {
+  var ledger = ledger_of([:fernhill, :saltmarsh], [reader_at(:highmoor), reader_at(:fernhill)])
+  decisions = settle(edit ledger, Timetable(usual_plan.schedule, 0))
+  expect decisions.map(it => (it.reason, it.arrives))
+    == [(:nearby, calendar.at(0, 8)), (:in_turn, calendar.at(3, 13))]
+  expect promised(ledger) == [1, 0] and passes(ledger) == [1, 0]
+}
+
+test "five nearby readers take all five copies at their branch, if the limit is six" {
+  line = [reader_at(:highmoor)] + List.filled(5, reader_at(:saltmarsh))
+  var ledger = ledger_of([:saltmarsh; 5], line, limit: 6)
+  _ = settle(edit ledger, Timetable(usual_plan.schedule, 0))
+  expect promised(ledger) == [none, 0, 1, 2, 3, 4] and passes(ledger) == [5, 0, 0, 0, 0, 0]
 }
 
 // Few branches, so that copies often stand together, and at a reader's own branch.
