@@ -93,11 +93,12 @@ fn next_choice(ledger: Ledger, timetable: Timetable) -> Choice? {
 
   claim if result is some(choice) { has_true_reason(choice, ledger, timetable) }
 
-  // A copy that goes in turn is the quickest for that reader. The last free one goes in turn only
-  // if no jump is open.
+  // A copy that goes in turn is the quickest for that reader. It goes in turn only if no jump is
+  // open, or if several copies are free and the jumps would leave them this one anyway.
   claim if result is some(choice) and choice.reason is :in_turn | :limit_reached {
     (has_no_open_jump(choice.position, choice.item, ledger, timetable)
-        or ledger.free_items().size > 1)
+        or (ledger.free_items().size > 1
+          and gets_anyway(choice.position, choice.item, ledger, timetable)))
       and is_quickest(
         choice.item,
         ledger.line[choice.position],
@@ -108,6 +109,7 @@ fn next_choice(ledger: Ledger, timetable: Timetable) -> Choice? {
   }
 
   (first, item) = try whose_turn(ledger, timetable)
+  prove every other in ledger.line[..first] { not would_gain(other, item, ledger.items, timetable) }
   choice = choose_reader(first, item, ledger, timetable)
   if choice.position == first or ledger.free_items().size <= 1 { return choice }
 
@@ -122,30 +124,114 @@ fn next_choice(ledger: Ledger, timetable: Timetable) -> Choice? {
 
 // The copy that the reader at `first` would get in their turn, if every open jump were made.
 fn left_for(first: Int, ledger: Ledger, timetable: Timetable) -> Int? {
-  claim if result is some(item) { 0 <= item < ledger.items.size }
+  claim if result is some(item) {
+    0 <= item < ledger.items.size and gets_anyway(first, item, ledger, timetable)
+  }
 
   var trial = copy ledger
+  spec var round = Round { steps: [], end: ledger }
   loop {
     invariant trial.items.size == ledger.items.size
+    invariant identical(round.end, trial)
+    invariant takes_every_jump(round, ledger, timetable)
     decreases (without_copy(trial.line), hours_left(trial.line, trial.items, timetable))
 
     (turn, item) = try whose_turn(trial, timetable)
-    position = choose_reader(turn, item, trial, timetable).position
-    if position == first and turn == first { return item }
-    trial.promise(position, item, timetable)
+    choice = choose_reader(turn, item, trial, timetable)
+    if choice.position == first and turn == first {
+      prove ends_in_turn(round, first, item, ledger, timetable)
+      return item
+    }
+
+    spec step = Step { before: trial, turn, choice }
+    trial.promise(choice.position, item, timetable)
+    prove takes_open_jump(step, timetable)
+    prove is_carried_out(step, trial, timetable)
+    proof one_more(round, step, trial, ledger, timetable)
+    spec round = Round { steps: round.steps + [step], end: trial }
   }
+}
+
+// One copy is handed out, when it's the turn of the reader at `turn`.
+spec data Step { before: Ledger, turn: Int, choice: Choice }
+
+// Some steps, one after another, and the ledger that they leave.
+spec data Round { steps: List<Step>, end: Ledger }
+
+spec fn Round.ledger_at(self, index: Int) -> Ledger {
+  if index < @steps.size { @steps[index].before } else { @end }
+}
+
+proof fn one_more(round: Round, step: Step, after: Ledger, start: Ledger, timetable: Timetable) {
+  require takes_every_jump(round, start, timetable) and identical(step.before, round.end)
+  require takes_open_jump(step, timetable) and is_carried_out(step, after, timetable)
+  claim takes_every_jump(Round { steps: round.steps + [step], end: after }, start, timetable)
+}
+
+// If copies were handed out one by one, and every open jump were taken, the reader at `first` would
+// come to have `item` in their turn.
+spec fn gets_anyway(first: Int, item: Int, ledger: Ledger, timetable: Timetable) -> Bool {
+  opaque
+
+  any round: Round { ends_in_turn(round, first, item, ledger, timetable) }
+}
+
+spec fn ends_in_turn(
+  round: Round,
+  first: Int,
+  item: Int,
+  ledger: Ledger,
+  timetable: Timetable,
+) -> Bool {
+  takes_every_jump(round, ledger, timetable)
+    and is_turn(first, item, round.end, timetable)
+    and has_no_open_jump(first, item, round.end, timetable)
+}
+
+spec fn takes_every_jump(round: Round, start: Ledger, timetable: Timetable) -> Bool {
+  opaque
+
+  identical(round.ledger_at(0), start) and every index, step in round.steps {
+    takes_open_jump(step, timetable) and is_carried_out(step, round.ledger_at(index + 1), timetable)
+  }
+}
+
+// The copy goes to someone who may jump the line for it. It goes in turn only if nobody may.
+spec fn takes_open_jump(step: Step, timetable: Timetable) -> Bool {
+  opaque
+
+  Step { before, turn, choice } = step
+  is_turn(turn, choice.item, before, timetable)
+    and is_fair(choice, turn, choice.item, before, timetable)
+    and (choice.position != turn or has_no_open_jump(turn, choice.item, before, timetable))
+}
+
+// The promise is made, its passes are counted, and nothing else changes.
+spec fn is_carried_out(step: Step, after: Ledger, timetable: Timetable) -> Bool {
+  opaque
+
+  Step { before, choice, .. } = step
+  identical(after.items, before.items)
+    and after.pass_limit == before.pass_limit
+    and after.line.size == before.line.size
+    and every other, was in before.line {
+      identical(after.line[other], Request {
+        ..was,
+        promise: if other == choice.position {
+          some(requests.Promise { item: choice.item, made_at: timetable.now })
+        } else {
+          was.promise
+        },
+        passed_over: was.passed_over
+          + if before.is_passed(other, choice.position, choice.item, timetable) { 1 } else { 0 },
+      })
+    }
 }
 
 // The first in line whom any free copy would help, and the best one for them.
 fn whose_turn(ledger: Ledger, timetable: Timetable) -> (Int, Int)? {
   claim if result is some((first, item)) {
-    ledger.allows(first, item, timetable)
-      and is_quickest(item, ledger.line[first], ledger.free_items(), ledger, timetable)
-      and every other in 0..first {
-        every free in ledger.free_items() {
-          not would_gain(ledger.line[other], free, ledger.items, timetable)
-        }
-      }
+    is_turn(first, item, ledger, timetable)
   } else {
     is_settled(ledger, timetable)
   }
@@ -162,6 +248,17 @@ fn whose_turn(ledger: Ledger, timetable: Timetable) -> (Int, Int)? {
   }
 
   none
+}
+
+// No free copy would help anyone ahead of `first`, and none would reach them sooner than `item`.
+spec fn is_turn(first: Int, item: Int, ledger: Ledger, timetable: Timetable) -> Bool {
+  ledger.allows(first, item, timetable)
+    and is_quickest(item, ledger.line[first], ledger.free_items(), ledger, timetable)
+    and every other in 0..first {
+      every free in ledger.free_items() {
+        not would_gain(ledger.line[other], free, ledger.items, timetable)
+      }
+    }
 }
 
 // The log gives the manager this reason. A copy goes out of turn only for one of the two that

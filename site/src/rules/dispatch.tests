@@ -242,7 +242,7 @@ test "a jump never passes the reader whose turn it is, if they get as quick a co
   }
 }
 
-// With one copy free, it's proved that an open jump is taken. This carries that over to several.
+// The exception to taking an open jump saves a pass, and never changes who is served.
 test "copies that come back together go to the same readers as they would one by one" (
   shelf: Near,
   readers: [Near; 7],

@@ -21,7 +21,10 @@ pub fn Schedule.runs_a_week(self) -> Int {
   // A van goes out once on each of its days.
   claim result == Route.all.sum(route => Weekday.all.count(day => @days(route).has(day)))
 
-  prove every route: Route { @days(route).size == Weekday.all.count(day => @days(route).has(day)) }
+  prove every route: Route {
+    @days(route).size == Weekday.all.count(day => @days(route).has(day))
+  }
+
   Route.all.sum(route => @days(route).size)
 }
 
