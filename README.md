@@ -16,22 +16,33 @@ been tried only in Chromium.
 
 - **The map** draws every copy where it is. Click a copy to follow it, or a cover to see its line.
 - **Plan** has the van days, the pickup period, how often a reader may be passed over, and how early
-  club sets are gathered. A change applies to the running county, and is also tried on a whole year
-  of readers, beside the usual plan. Every plan gets the same readers.
+  club sets are gathered. A change goes into a *draft*, which is tried at once on a whole year of
+  readers, beside the usual plan. Every plan gets the same readers.
+- **Apply** and **Discard** are at the foot of the window whenever the draft differs from the plan
+  in force, with each setting that differs. Apply puts the whole draft in force as one change, saves
+  it, and marks the day. Until then the map, Line, Clubs, Log and Recent weeks keep to the plan in
+  force.
 - **Line** shows who is waiting for a title, and what each has been promised. You can add a request
   or cancel one. **Clubs** does the same for sets, and **Log** explains each decision.
 - **Under the map** are the last nine weeks, a search for better van days, a year at each pickup
   period and limit on passes, and at every third day of gathering, and a table of every copy. The
+  search and the years start from the draft, and choosing a move or a column changes the draft. The
   arrow keys move along the nine weeks.
 
-The plan is kept in the browser, and is the same in every tab. The county starts again from January
-4 at each reload, without the requests and sets that you added.
+The plan in force is kept in the browser, and is the same in every tab. A saved plan is ignored if a
+van has no days, or its days repeat or are out of order. The county starts again from January 4 at
+each reload, without the requests and sets that you added.
+
+A draft belongs to one tab. Start over keeps it, and restarts on the plan in force. A reload drops
+it. So does a plan that's applied in another tab, and a message then says so until you close it.
 
 ## The rules
 
 A copy would *help* someone if they have none, or have one that would reach them later. It doesn't
 help a club unless it arrives by the hour of the meeting. A reader is *passed over* when a copy that
-would help them is promised to someone behind them in line, outside their own club.
+would help them is promised to someone behind them in line, outside their own club. A jump is
+*open* if someone has a reason to make it and the limit allows it, unless it's the turn of a club in
+its last week.
 
 ### Proved
 
@@ -50,8 +61,11 @@ site/src/sim.
   own count.
 - **There are only two reasons to jump the line.** Either the copy is already at the reader's branch
   and would otherwise go by van, or the reader has no copy and their club meets within seven days.
-- **A copy that goes in turn is the quickest free one for that reader.** When it's the only free
-  copy, it goes in turn only if no jump is open, or if it's the turn of a club in its last week.
+- **A copy that goes in turn is the quickest free one for that reader.**
+- **An open jump is taken, unless the first in line would get as quick a copy anyway.** A copy goes
+  in turn past an open jump only if several are free, and handing them out one by one, with every
+  open jump taken, would leave that very copy to that reader. Where copies tie, or several readers
+  could jump, the proof asks only that one way of choosing among them would.
 - **After every hour and every change that you make, no free copy would help anyone in line.**
   Handing out copies never leaves someone without one that they had.
 - **Every copy that's promised to a club is due by its meeting,** after every hour and every change.
@@ -59,6 +73,12 @@ site/src/sim.
 - **The desk decides to clear a pickup shelf only when the period is over,** and then doesn't wait.
   It leaves a club's copies alone, and has a reader give up only after 60 days, with no copy
   promised. Carrying out those decisions each hour is only tested.
+- **Only Apply saves a plan, and a running county takes a new one only from Apply or from another
+  tab's save.** No control outside the draft's bar can apply a draft. That Start over and a reload
+  don't begin a county on the draft is only tested.
+- **The list of settings that differ is empty only if the draft is the plan in force.** Its words
+  are only tested.
+- **"Van runs a week" counts each van once on each of its days.**
 
 It's proved that the dispatcher always finishes. The other proofs are about calls that return.
 "Later" and "quickest" rest on the timetable's arrival times. It's proved that those are never in
@@ -78,10 +98,17 @@ sets. It keeps its own books from the events, and after every step it checks:
 - that a copy's own log has every event that moves it, promises it or frees it;
 - that every plan gets the same readers.
 
-Other tests cover the rest: that a copy never skips from one place to another, that a club in its
-last week keeps its turn and comes before a nearby reader, that with several copies free an open
-jump is taken unless the first in line would get as quick a copy anyway, the words in the log, that
-the plan on show is the saved one, and every figure, list and drawing on the page.
+console.tests uses the plan's controls at random. It checks that a draft leaves the county running
+just like one that was left alone, with nothing saved, and that two ways to the same draft give the
+same county after Apply.
+
+Of jumps, these are left to tests: that one isn't made when the first in line could have as quick a
+free copy anyway, which of several readers jumps, and that a club in its last week keeps its turn
+and comes before a nearby reader.
+
+Other tests cover the rest: that a copy never skips from one place to another, the words in the log,
+that the plan in force is the saved one, which saved plans are ignored, and every figure, list and
+drawing on the page.
 
 ### Checked as it runs
 
@@ -100,7 +127,7 @@ isn't at a branch, or to add a member to a club that has already been passed ove
   free would reach it in time. Of two clubs in their last week, the one that's first in line comes
   first, whichever meets sooner.
 - If new van days make a club's copy too late for its meeting, it goes to the next in line at once.
-  Putting the day back doesn't undo that, so to move a van, add its new day first.
+  Applying the old days again doesn't undo that.
 - A copy stays at the branch where it's returned, and changes vans overnight at Central.
 - Each van runs at least one day a week. One that has set out finishes its loop, whatever the plan.
 - A new pickup period applies to the copies that are already on the shelf. A reader who misses it
@@ -114,8 +141,8 @@ isn't at a branch, or to add a member to a club that has already been passed ove
 |-|-|
 | rules/ | The timetable, each title's ledger, which keeps the rules, and the dispatcher |
 | sim/ | The readers, clubs and vans, the county that they make up, and its figures |
-| console.stet, focus.stet, forecast.stet | The page's state |
-| map/, panels/, studies/ | The views |
+| console.stet, focus.stet, forecast.stet | The page's state, including the draft |
+| draft_bar.stet, map/, panels/, studies/ | The views |
 
 The page uses Stet's look, icons, tabs, dialogs, toasts, tooltips, shortcuts, data table and
 zoomable frame. It leaves extra/panes, since the map's shape sets the layout and a divider would

@@ -21,6 +21,13 @@ pub view Help(on.close) {
     <p>
       "You manage circulation for a made-up county with ten branches, three vans and 150 copies. Change the plan, and see how long the books go unread."
     </p>
+    <h3>"Trying a plan"</h3>
+    <p>
+      "Your changes go into a draft. The year's figures and the studies follow it at once, while the map, Line, Clubs, Log and Recent weeks keep to the plan in force. Apply puts the whole draft in force and saves it, and Discard goes back to the plan in force."
+    </p>
+    <p>
+      "Starting over keeps your draft. It's dropped if you reload, or apply a plan in another tab."
+    </p>
     <h3>"The map"</h3>
     <p>
       "Every copy is drawn in its title's color, on a shelf that matches the key. The open books outside a branch are on loan from it. A copy stays wherever it's returned, and changes vans overnight at Central. Click a copy to follow it, or a cover to see who is waiting."
@@ -31,7 +38,7 @@ pub view Help(on.close) {
         "The first in line gets the free copy that would reach them soonest, and swaps if a closer one turns up."
       </li>
       <li>
-        "A reader at the copy's own branch may jump the line, to save a van trip. So may a club, in the {urgent_days} days before it meets."
+        "A reader at the copy's own branch may jump the line, to save a van trip. So may a club, in the {urgent_days} days before it meets. An open jump is taken, unless the first in line would get as quick a copy anyway."
       </li>
       <li>
         "A jump passes over everyone ahead who would have had a copy sooner. Once any of them has reached your limit, it isn't allowed."
