@@ -44,6 +44,25 @@ would help them is promised to someone behind them in line, outside their own cl
 *open* if someone has a reason to make it and the limit allows it, unless it's the turn of a club in
 its last week.
 
+### Borrowing from outside
+
+- The *borrowing limit* is the most outside copies at once, from none to 24. A copy counts from its
+  order until it's canceled or leaves the county. Lowering the limit recalls nothing.
+- An order reaches Central at 8 am three days later, and rides the vans from there. A set's *last
+  day to borrow* is the last on which an order would reach its branch by the meeting, on the van
+  days in force.
+- Orders are made on that day only, after every hour and every change, once the county's copies have
+  been handed out. Each member with no copy gets one, in line order, while the limit has room. The
+  earliest meeting goes first, and then the set that was ordered first. A set that isn't being
+  gathered yet borrows nothing.
+- The member keeps that copy, so no county copy would help them. An order passes nobody over.
+- An outside copy is never given to anyone else. It goes home once it's returned, or its set is
+  called off, or new van days make it too late. It rides the vans to Central and leaves from there,
+  and one that's still on order is canceled. A member who loses one keeps their place and their
+  club's count of passes, and wants a county copy again.
+- While it's in the county, it counts in every figure like any other copy. On its way home it's
+  waiting for a van, or on one. "Copies borrowed" counts each as it reaches Central.
+
 ### Proved
 
 These hold for any readers and any plan. Nearly all the claims are in site/src/rules and
