@@ -23,17 +23,24 @@
 .cover[aria-pressed="true"] { box-shadow: 0 0 0 2px var(--card), 0 0 0 4px var(--foreground); }
 .dimmed { opacity: 0.6; }
 
-strong { font: 700 min(0.95rem, 1.62cqi)/1.15 var(--font-heading); }
+/* The type shrinks with the covers. In a wider font than usual, a long title breaks instead. */
+strong {
+  max-width: 100%;
+  font: 700 min(0.95rem, 1.5cqi)/1.15 var(--font-heading);
+  hyphens: auto;
+  overflow-wrap: anywhere;
+}
+
 small { color: inherit; font-size: 0.75rem; white-space: nowrap; }
 
 @container (width < 46rem) {
   .titles { grid-template-columns: repeat(5, minmax(0, 1fr)); }
   .cover { height: 4.5rem; }
-  strong { font-size: 0.95rem; }
+  strong { font-size: min(0.95rem, 3.05cqi); }
 }
 
 @container (width < 28rem) {
   .titles { gap: 0.3rem; padding-inline: 0.5rem; }
-  .cover { padding-inline: 0.4rem 0; }
-  strong { font-size: 0.76rem; }
+  .cover { padding-inline: 0.4rem 0.15rem; }
+  small { font-size: min(0.75rem, 3.3cqi); }
 }
