@@ -17,7 +17,7 @@ li {
 }
 
 .date, .about button { flex: none; }
-.state, .about button { font-size: 0.88rem; }
+.state, .last-day, .about button { font-size: 0.88rem; }
 
 .slots { display: flex; gap: 3px; margin-block: 0.35rem; }
 

@@ -4,7 +4,7 @@ import widgets/dialog
 import widgets/toasts
 import ../console
 import ../rules/calendar
-import ../sim/clubs { ClubSet }
+import ../sim/clubs { ClubSet, Order }
 import ../sim/line_rows { SetProgress }
 import ./order_dialog { OrderDialog }
 
@@ -77,7 +77,19 @@ view SetRow(set: ClubSet) {
         </button>
       }
     </p>
+    if set.stage is not :met(_) { <LastDay order={order}/> }
   </li>
+}
+
+view LastDay(order: Order) {
+  timetable = console.session.county.timetable
+
+  <p class="last-day muted">
+    match timetable.last_day_to_borrow(order.branch, order.meets_at()) {
+      some(day) => "Last day to borrow: {calendar.date_text(day)}"
+      none => "Too late to borrow"
+    }
+  </p>
 }
 
 action call_off(set: ClubSet) {

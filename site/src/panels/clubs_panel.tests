@@ -23,6 +23,26 @@ test "the regular clubs are listed by date, with what has been gathered" {
   expect tab.texts(css("{harbor} .state")) == ["{arrived} arrived, {coming} on the way"]
 }
 
+test "each coming set has its last day to borrow, by the van days in force" {
+  tab = open_tab("/")
+  tab.click("Pause")
+  tab.click("Vale van on Saturday")
+  tab.click("Clubs")
+  expect tab.texts(css(".last-day")) == [
+    "Last day to borrow: Mon, Jan 4", "Last day to borrow: Sat, Jan 9",
+    "Last day to borrow: Sat, Jan 16", "Last day to borrow: Tue, Jan 19",
+  ]
+
+  tab.click("Apply")
+  tab.click("Skip a day")
+  expect tab.texts(css(".last-day")) == [
+    "Too late to borrow",
+    "Last day to borrow: Sat, Jan 9",
+    "Last day to borrow: Sat, Jan 16",
+    "Last day to borrow: Wed, Jan 20",
+  ]
+}
+
 test "a set that's ordered in good time is gathered and handed out" {
   tab = open_form()
   tab.type("Title", "Ulysses")

@@ -107,6 +107,38 @@ pub fn Timetable.arrival_from_van(self, route: Route, to: Branch) -> Hour {
   @arrival_if_aboard(route, to, @now)
 }
 
+// A copy that's ordered from outside the county takes this long to come.
+pub const delivery_days = 3
+
+// When a copy that's ordered on `day` is delivered to Central.
+pub fn delivery_for(day: Day) -> Hour { at(day + delivery_days, calendar.opening_hour) }
+
+// When a copy that's at Central from the hour of its delivery could be at `to`.
+pub fn Timetable.arrival_from_outside(self, delivery: Hour, to: Branch) -> Hour {
+  at_central = max(delivery, @now)
+  route = to.route else return at_central
+  @arrival_if_aboard(route, to, @next_call(route, 0, at_central))
+}
+
+// The last day on which an order would reach `to` by `meets_at`. It's none if that day has gone.
+pub fn Timetable.last_day_to_borrow(self, to: Branch, meets_at: Hour) -> Day? {
+  claim if result is some(day) {
+    day >= day_of(@now) and @arrival_from_outside(delivery_for(day), to) <= meets_at
+  }
+
+  claim every day in day_of(@now)..=day_of(meets_at) {
+    if @arrival_from_outside(delivery_for(day), to) <= meets_at {
+      result is some(last) and day <= last
+    }
+  }
+
+  for day in reverse day_of(@now)..=day_of(meets_at) {
+    if @arrival_from_outside(delivery_for(day), to) <= meets_at { return day }
+  }
+
+  none
+}
+
 fn Timetable.arrival_if_aboard(self, route: Route, to: Branch, aboard: Hour) -> Hour {
   dropped_off = at(day_of(aboard), call_time(route.stop_for(to)))
   onward = to.route else return dropped_off

@@ -41,3 +41,21 @@ test "a new schedule changes today's vans only until they've set out" {
   expect Route.all.map(route => late.calling_at(route)) == [1, none, 1]
   expect late.arrival_from_branch(:stonegate, :fernhill) == at(1, 11)
 }
+
+test "an order is at Central at 8 am three days later, and takes the next van from there" {
+  timetable = monday_at(each(8, 17))
+  expect [Branch.central, :highmoor, :gull_point].map(
+    to => timetable.arrival_from_outside(delivery_for(0), to)
+  ) == [at(3, 8), at(3, 13), at(8, 13)]
+}
+
+test "the last day to borrow is three days before the last van that's in time for the meeting" {
+  (to, meeting_day, today) = (each(Branch.all), each(0..20), each(0, 3))
+  var van_day = meeting_day
+  while to.route is some(route) and not schedule.days(route).has(calendar.weekday_of(van_day)) {
+    van_day -= 1
+  }
+
+  expect monday_at(at(today, 17)).last_day_to_borrow(to, at(meeting_day, 17))
+    == if van_day - 3 >= today { some(van_day - 3) } else { none }
+}
