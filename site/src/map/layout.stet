@@ -82,6 +82,7 @@ fn owner_of(place: Place) -> Owner {
     :branch(branch) => :branch(branch)
     :on_loan(loan) => :branch(loan.from)
     :van(route) => :van(route)
+    :on_order(_) => panic("a copy that's on order isn't in the county")
   }
 }
 

@@ -41,6 +41,7 @@ test "a copy is drawn on its own rack, at the branch that has it or lent it" {
       :branch(branch) => site(branch)
       :on_loan(loan) => site(loan.from)
       :van(_) => panic("the vans are empty at opening time")
+      :on_order(_) => panic("a copy that's on order was drawn")
     }
 
     Rack { left, width: room, y } = rack(spot.status)

@@ -260,3 +260,19 @@ test "copies that come back together go to the same readers as they would one by
 
   expect promised(together).map(item => item is none) == promised(apart).map(item => item is none)
 }
+
+test "a club whose copies are on order keeps them, and isn't passed over for a nearer one" {
+  timetable = Timetable(usual_plan.schedule, 0)
+  member = club_at(:highmoor, 3)
+  var ledger = ledger_of([], [member, member, reader_at(:saltmarsh)], limit: 0, on_loan: 1)
+  for position in 0..2 {
+    if ledger.may_order(position, timetable) { _ = ledger.order(position, timetable) }
+  }
+
+  var later = copy timetable
+  for _ in 0..2 { later.advance() }
+  ledger.check_in(0, :highmoor, later.now)
+  expect settle(edit ledger, later).map(it => (it.request.branch, it.reason, it.arrives))
+    == [(:saltmarsh, :in_turn, calendar.at(1, 11))]
+  expect promised(ledger) == [-1, -2, 0] and passes(ledger) == [0, 0, 0]
+}

@@ -1,15 +1,21 @@
 // The record of one title: where each copy is, who is waiting, and what each has been promised.
 // Only this file can change a Ledger, so its claims hold whatever the rest of the page does.
-import ./calendar { Hour }
+import ./calendar { Hour, day_of }
 import ./network { Branch, Route }
-import ./requests { Item, Loan, Promise, Request, arrival, would_gain }
-import ./timetable { Timetable }
+import ./requests {
+  Item, Loan, OutsideCopy, Place, Promise, Request, arrival, is_outside, would_gain,
+}
+import ./timetable { Timetable, delivery_for }
 import ./waiting { hours_left, without_copy }
 
 pub type PassLimit = Int where 0 <= it <= 6
 
 pub type Ledger {
+  // The county's own copies.
   pub readonly items: List<Item>,
+  // Each borrowed copy, by its number, from its order until it's canceled or leaves the county.
+  pub readonly outside: Map<Int, OutsideCopy> = Map(),
+  orders_made: Size = 0,
   // The requests, oldest first.
   pub readonly line: List<Request>,
   pub readonly pass_limit: PassLimit,
@@ -23,7 +29,7 @@ pub type Ledger {
   // Every promise is of a real copy, which nobody has at home.
   claim every request in @line {
     if request.promise is some(promise) {
-      0 <= promise.item < @items.size and @items[promise.item].place is not :on_loan(_)
+      @has(promise.item) and @item(promise.item).place is not :on_loan(_)
     }
   }
   // Nobody is passed over more often than the limit allows. Someone who was already past a new
@@ -38,20 +44,22 @@ pub type Ledger {
     }
   }
   // While a reader has no copy, their count is at least the number of people behind them who have
-  // one. A club may be unable to use those copies, so it's covered by the next claim instead.
+  // one of the county's. A club may be unable to use those, so it's covered by the next claim.
   claim every position, request in @line {
     if request.promise is none and request.seat is none {
-      @line[position + 1..].count(has_promise) <= request.passed_over
+      @line[position + 1..].count(has_county_copy) <= request.passed_over
     }
   }
   // The count hides nothing, for anyone. Only `promise`, which counts every pass, can hand out a
-  // copy or change a count, and nothing reorders the line. `take_back` has a claim of its own.
-  claim every method except [promise, take_back] { only_comes_or_goes(old @line, @line) }
+  // copy or change a count, and nothing reorders the line. The other two have their own claims.
+  claim every method except [promise, take_back, order] { only_comes_or_goes(old @line, @line) }
   // No copy is ever lost or made up.
   claim every method { @items.size == old @items.size }
   claim every method except [set_pass_limit] { @pass_limit == old @pass_limit }
 
-fn has_promise(request: Request) -> Bool { request.promise is not none }
+fn has_county_copy(request: Request) -> Bool {
+  request.promise is some(promise) and not is_outside(promise.item)
+}
 
 // At most one request has left, or joined at the back with a clean slate.
 spec fn only_comes_or_goes(before: [Request], after: [Request]) -> Bool {
@@ -76,12 +84,35 @@ pub fn Ledger.new(items: List<Item>, pass_limit: PassLimit) -> Ledger {
   Ledger { items, line: [], pass_limit }
 }
 
+// Whether this is the number of one of the county's copies, or of one that it's borrowing.
+pub fn Ledger.has(self, item: Int) -> Bool {
+  if is_outside(item) { @outside.has(item) } else { item < @items.size }
+}
+
+pub fn Ledger.item(self, item: Int) -> read Item {
+  if is_outside(item) { @outside[item].item } else { @items[item] }
+}
+
+// Every copy that's here: the county's own, and then those that have been delivered from outside.
+pub fn Ledger.in_county(self) -> List<Int> {
+  var found = List.filled_by(@items.size, item => item)
+  for item, borrowed in @outside {
+    if borrowed.item.place is not :on_order(_) { found.push(item) }
+  }
+
+  found
+}
+
 // The request that this copy has been promised to.
 pub fn Ledger.holder(self, item: Int) -> read Request? {
   @line.first_where(request => request.holds(item))
 }
 
-pub fn Ledger.destination(self, item: Int) -> Branch? { @holder(item)?.branch }
+// An outside copy that's promised to nobody is on its way home, through Central.
+pub fn Ledger.destination(self, item: Int) -> Branch? {
+  if @holder(item) is some(request) { return request.branch }
+  if is_outside(item) { :central } else { none }
+}
 
 pub fn Ledger.is_free(self, item: Int) -> Bool {
   claim result
@@ -108,14 +139,14 @@ pub fn Ledger.free_items(self) -> List<Int> {
 // When the copy that this reader has been promised will be at their branch.
 pub fn Ledger.due_at(self, position: Int, timetable: Timetable) -> Hour? {
   request = @line[position]
-  arrival(@items[(try request.promise).item].place, request.branch, timetable)
+  arrival(@item((try request.promise).item).place, request.branch, timetable)
 }
 
 // Every copy that's promised to a club will be at its branch by the hour of the meeting.
 pub spec fn Ledger.is_in_time(self, timetable: Timetable) -> Bool {
   every request in @line {
     if request.seat is some(seat) and request.promise is some(promise) {
-      arrival(@items[promise.item].place, request.branch, timetable) is some(hour)
+      arrival(@item(promise.item).place, request.branch, timetable) is some(hour)
         and hour <= seat.meets_at
     }
   }
@@ -231,7 +262,9 @@ pub fn Ledger.promise(edit self, position: Int, item: Int, timetable: Timetable)
         and arrival(@items[item].place, was.branch, timetable) is some(hour)
         and hour <= (was.seat?.meets_at else hour)
         and (was.promise is none
-          or ((old self).due_at(other, timetable) is some(due) and hour < due)) {
+          or (has_county_copy(was)
+            and (old self).due_at(other, timetable) is some(due)
+            and hour < due)) {
       was.passed_over < @line[other].passed_over <= @pass_limit
     }
   }
@@ -283,6 +316,42 @@ pub fn Ledger.promise(edit self, position: Int, item: Int, timetable: Timetable)
   proof waiting.one_changes(old @line, @line, position, @items, timetable)
 }
 
+// A club's member who has no copy may have one ordered, on their set's last day to borrow.
+pub fn Ledger.may_order(self, position: Int, timetable: Timetable) -> Bool {
+  request = @line[position]
+  request.promise is none
+    and request.seat is some(seat)
+    and timetable.last_day_to_borrow(request.branch, seat.meets_at) == day_of(timetable.now)
+}
+
+// Orders a copy from outside for the member at `position`, and returns its number.
+pub fn Ledger.order(edit self, position: Int, timetable: Timetable) -> Int {
+  proved require 0 <= position < @line.size and @may_order(position, timetable)
+
+  @orders_made += 1
+  item = -@orders_made
+  @outside[item] = OutsideCopy {
+    item: Item { place: :on_order(delivery_for(day_of(timetable.now))), since: timetable.now },
+    ordered_for: @line[position].id,
+  }
+
+  @line[position].promise = Promise { item, made_at: timetable.now }
+  item
+}
+
+// An outside copy that's promised to nobody leaves from Central, or is canceled if it's on order.
+pub fn Ledger.is_leaving(self, item: Int) -> Bool {
+  @outside.get(item) is some(borrowed)
+    and borrowed.item.place is :on_order(_) | :branch(:central)
+    and not @line.any(request => request.holds(item))
+}
+
+pub fn Ledger.send_home(edit self, item: Int) {
+  proved require @is_leaving(item)
+
+  @outside.retain((other, _) => other != item)
+}
+
 // New van days can make a copy too late for the meeting that it was promised for.
 pub fn Ledger.is_too_late(self, position: Int, timetable: Timetable) -> Bool {
   @line[position].seat is some(seat)
@@ -308,16 +377,16 @@ pub fn Ledger.ready_since(self, position: Int) -> Hour? {
   // theirs.
   claim (result is not none)
     == (@line[position].promise is some(promise)
-      and @items[promise.item].place == :branch(@line[position].branch))
+      and @item(promise.item).place == :branch(@line[position].branch))
   claim if result is some(hour) and @line[position].promise is some(promise) {
     hour >= promise.made_at
-      and hour >= @items[promise.item].since
-      and (hour == promise.made_at or hour == @items[promise.item].since)
+      and hour >= @item(promise.item).since
+      and (hour == promise.made_at or hour == @item(promise.item).since)
   }
 
   request = @line[position]
   promise = try request.promise
-  item = @items[promise.item]
+  item = @item(promise.item)
   if item.place == :branch(request.branch) { max(item.since, promise.made_at) } else { none }
 }
 
@@ -342,25 +411,35 @@ pub fn Ledger.lend(edit self, position: Int, now: Hour) {
     back_to: request.habits.returns_to,
   }
 
-  @items[promise.item] = Item { place: :on_loan(loan), since: now }
+  put(edit @items, edit @outside, promise.item, Item { place: :on_loan(loan), since: now })
 }
 
 // Puts a copy in a van, or at a branch that it has been brought to. Promises follow the copy.
 pub fn Ledger.load(edit self, item: Int, route: Route, now: Hour) {
-  require 0 <= item < @items.size and @items[item].place is :branch(_)
+  require @has(item) and @item(item).place is :branch(_)
   claim identical(@line, old @line)
-  claim identical(@items, (old @items).with_item_at(item, Item { place: :van(route), since: now }))
+  claim moves_only(item, Item { place: :van(route), since: now }, old self, self)
 
-  @items[item] = Item { place: :van(route), since: now }
+  put(edit @items, edit @outside, item, Item { place: :van(route), since: now })
 }
 
 pub fn Ledger.check_in(edit self, item: Int, branch: Branch, now: Hour) {
-  require 0 <= item < @items.size and @items[item].place is not :branch(_)
+  require @has(item) and @item(item).place is not :branch(_)
   claim identical(@line, old @line)
-  claim identical(@items, (old @items).with_item_at(item, Item {
-    place: :branch(branch),
-    since: now,
-  }))
+  claim moves_only(item, Item { place: :branch(branch), since: now }, old self, self)
 
-  @items[item] = Item { place: :branch(branch), since: now }
+  put(edit @items, edit @outside, item, Item { place: :branch(branch), since: now })
+}
+
+fn put(edit items: List<Item>, edit outside: Map<Int, OutsideCopy>, item: Int, take moved: Item) {
+  if is_outside(item) { outside[item].item = moved } else { items[item] = moved }
+}
+
+spec fn moves_only(item: Int, moved: Item, before: Ledger, after: Ledger) -> Bool {
+  every other: Int {
+    after.has(other) == before.has(other)
+      and if after.has(other) {
+        identical(after.item(other), if other == item { moved } else { before.item(other) })
+      }
+  }
 }

@@ -81,3 +81,56 @@ test "a promise follows its copy to the pickup shelf, and ends when it's lent" {
   expect ledger.items[0].place == :on_loan(loan)
   expect promised(ledger).is_empty() and not ledger.is_free(0)
 }
+
+// The hill van runs on Mondays, so for Monday the 7th the last day to borrow is Friday the 4th.
+test "a copy may be ordered only for a club's member who has none, on the last day to borrow" {
+  today = each(3, 4, 5)
+  timetable =
+    Timetable(timetable.Schedule { hill: [:monday], coast: [:monday], vale: [:monday] }, today)
+  member = club_at(:highmoor, 7)
+  var ledger = ledger_of([:highmoor], [member, member, reader_at(:highmoor)])
+  ledger.promise(0, 0, timetable)
+  expect [0, 1, 2].map(position => ledger.may_order(position, timetable))
+    == [false, today == 4, false]
+}
+
+// An order today is at Central on Thursday morning, and the club meets there that evening.
+fn with_one_ordered(shelved_at: [Branch]) -> Ledger {
+  var ledger = ledger_of(shelved_at, [reader_at(:fernhill), club_at(:central, 3)])
+  timetable = monday()
+  if ledger.may_order(1, timetable) { _ = ledger.order(1, timetable) }
+  ledger
+}
+
+test "an order passes nobody over, and its member wouldn't swap it even for a copy that's there" {
+  var ledger = with_one_ordered([:central])
+  expect promised(ledger) == [none, -1] and passes(ledger) == [0, 0]
+  expect ledger.due_at(1, monday()) == 3 * 24 + 8 and ledger.in_county() == [0]
+  expect not give(edit ledger, 1, 0) and not ledger.is_leaving(-1)
+}
+
+test "an outside copy is lent like any other, and is never free, but leaves from Central" {
+  var ledger = with_one_ordered([])
+  ledger.check_in(-1, :central, 80)
+  expect ledger.in_county() == [-1] and ledger.ready_since(1) == 80 and not ledger.is_leaving(-1)
+  ledger.lend(1, 89)
+  expect ledger.item(-1).place is :on_loan(_) and not ledger.is_leaving(-1)
+
+  ledger.check_in(-1, :old_quay, 329)
+  expect ledger.free_items().is_empty() and ledger.destination(-1) == :central
+  ledger.load(-1, :coast, 375)
+  expect not ledger.is_leaving(-1)
+  ledger.check_in(-1, :central, 377)
+  if ledger.is_leaving(-1) { ledger.send_home(-1) }
+  expect not ledger.has(-1)
+}
+
+test "a canceled order's number isn't used again" {
+  var ledger = with_one_ordered([])
+  ledger.join(club_at(:central, 3))
+  _ = ledger.withdraw(1)
+  if ledger.is_leaving(-1) { ledger.send_home(-1) }
+  timetable = monday()
+  if ledger.may_order(1, timetable) { _ = ledger.order(1, timetable) }
+  expect promised(ledger) == [none, -2] and ledger.outside.keys() == [-2]
+}

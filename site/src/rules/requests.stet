@@ -6,15 +6,22 @@ import ./timetable { Timetable }
 // A club may jump the line once its meeting is this close.
 pub const urgent_days = 7
 
-// Where a copy is. It has one of these, so it can't be in two places, or in none.
-pub type Place = branch(Branch) | van(Route) | on_loan(Loan)
+// Where a copy is. It has one of these, so it can't be in two places, or in none. Only a copy from
+// outside the county is ever on order.
+pub type Place = branch(Branch) | van(Route) | on_loan(Loan) | on_order(delivery: Hour)
 
 pub data Loan { reader: Text, from: Branch, back_at: Hour, back_to: Branch }
 
 // One physical copy. Librarians call it an item, and `copy` is a reserved word.
 pub data Item { place: Place, since: Hour }
 
-// `item` is the copy's position among those of its title.
+// A title's own copies are numbered from 0 up, and those that it borrows from -1 down.
+pub fn is_outside(item: Int) -> Bool { item < 0 }
+
+// A copy that's borrowed from another library. `ordered_for` is the id of one member's request.
+pub data OutsideCopy { item: Item, ordered_for: Int }
+
+// `item` is the copy's number among those of its title.
 pub data Promise { item: Int, made_at: Hour }
 
 // What a simulated reader is going to do. The dispatcher never looks at this.
@@ -71,6 +78,7 @@ pub fn arrival(place: Place, to: Branch, timetable: Timetable) -> Hour? {
   match place {
     :branch(from) => timetable.arrival_from_branch(from, to)
     :van(route) => timetable.arrival_from_van(route, to)
+    :on_order(delivery) => timetable.arrival_from_outside(delivery, to)
     :on_loan(_) => none
   }
 }
@@ -89,9 +97,13 @@ pub fn would_gain(request: Request, item: Int, items: [Item], timetable: Timetab
     not result
   }
 
+  // Nor is one that has been borrowed for them.
+  claim if request.promise is some(promise) and is_outside(promise.item) { not result }
+
   arrives = arrival(items[item].place, request.branch, timetable) else return false
   if request.seat is some(seat) and arrives > seat.meets_at { return false }
   promise = request.promise else return true
+  if is_outside(promise.item) { return false }
   arrival(items[promise.item].place, request.branch, timetable) is some(due) and arrives < due
 }
 
@@ -104,7 +116,8 @@ spec fn is_usable(request: Request, offered: Item, timetable: Timetable) -> Bool
 // In a tie, a reader keeps the copy that they have.
 spec fn is_quicker(request: Request, offered: Item, items: [Item], timetable: Timetable) -> Bool {
   if request.promise is some(promise) {
-    arrival(offered.place, request.branch, timetable) is some(hour)
+    not is_outside(promise.item)
+      and arrival(offered.place, request.branch, timetable) is some(hour)
       and arrival(items[promise.item].place, request.branch, timetable) is some(due)
       and due > hour
   } else {

@@ -57,7 +57,7 @@ fn Books.reaches(self, item: Int, waiting: Waiting, county: County) -> Hour {
   match @places[item] {
     :branch(from) => county.timetable.arrival_from_branch(from, waiting.request.branch)
     :van(route) => county.timetable.arrival_from_van(route, waiting.request.branch)
-    :on_loan(_) => panic("a copy that's on loan was offered")
+    :on_loan(_) | :on_order(_) => panic("a copy that's on loan or on order was offered")
   }
 }
 

@@ -40,6 +40,7 @@ fn place_text(ledger: Ledger, item: Int) -> Text {
     :branch(branch) => branch.label
     :van(route) => "The {route.label} van"
     :on_loan(loan) => "With {loan.reader}"
+    :on_order(_) => panic("a copy that's on order isn't in the county")
   }
 }
 

@@ -62,7 +62,7 @@ fn reader_progress(county: County, title: Title, position: Int) -> Text {
   match ledger.items[promise.item].place {
     :van(route) => "#{promise.item + 1} is on the {route.label} van, due {due}"
     :branch(branch) => "#{promise.item + 1} is at {branch.label}, due {due}"
-    :on_loan(_) => panic("a promised copy isn't on loan")
+    :on_loan(_) | :on_order(_) => panic("a reader's copy is neither on loan nor on order")
   }
 }
 

@@ -1,5 +1,6 @@
 // What a copy is doing, which follows from where it is and who it's promised to.
 import ../rules/ledger { Ledger }
+import ../rules/requests { is_outside }
 
 // A copy is *held up* while nobody is reading it, and yet it isn't on an open shelf.
 pub table Status | label: Str          | is_held_up: Bool {
@@ -14,11 +15,16 @@ pub table Status | label: Str          | is_held_up: Bool {
 pub const held_up = Status.all.filter(status => status.is_held_up)
 
 pub fn status_of(ledger: Ledger, item: Int) -> Status {
-  match ledger.items[item].place {
+  match ledger.item(item).place {
+    :on_order(_) => panic("a copy that's on order isn't in the county")
     :on_loan(_) => :being_read
     :van(_) => :on_van
     :branch(branch) => {
-      request = ledger.holder(item) else return :open_shelf
+      // An outside copy is never free. If it's nobody's, it's on its way home.
+      request = ledger.holder(item) else {
+        return if is_outside(item) { :awaiting_van } else { :open_shelf }
+      }
+
       if request.branch != branch { return :awaiting_van }
       if request.seat is none { :pickup_shelf } else { :club_shelf }
     }
@@ -27,5 +33,5 @@ pub fn status_of(ledger: Ledger, item: Int) -> Status {
 
 // How many of the title's copies have this status.
 pub fn count(ledger: Ledger, status: Status) -> Int {
-  List.filled_by(ledger.items.size, item => status_of(ledger, item)).count(it => it == status)
+  ledger.in_county().count(item => status_of(ledger, item) == status)
 }
