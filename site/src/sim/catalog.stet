@@ -1,4 +1,5 @@
 // The titles that the county owns. Each has enough copies for a club of twelve.
+import ../rules/requests { is_outside }
 
 // `popularity` is how many readers ask for the title in a typical hundred days.
 pub table Title | label: Str   | author: Str         | copies: Int | popularity: Int | color: Literal {
@@ -14,7 +15,9 @@ pub table Title | label: Str   | author: Str         | copies: Int | popularity:
   ulysses       | "Ulysses"    | "James Joyce"       | 15          | 24              | "#8c6a4f"
 }
 
-// Such as "Emma #3", for the third copy.
-pub fn Title.copy_name(self, item: Int) -> Text { "{@label} #{item + 1}" }
+// Such as "Emma #3" for the county's third copy, or "Emma (outside #1)" for the first it borrows.
+pub fn Title.copy_name(self, item: Int) -> Text {
+  if is_outside(item) { "{@label} (outside #{-item})" } else { "{@label} #{item + 1}" }
+}
 
 expect Title.all.all(title => title.copies >= 12)

@@ -5,6 +5,7 @@ import ../rules/ledger { Ledger }
 import ../rules/network { Branch }
 import ../rules/requests { Habits, Item, Request, Seat }
 import ../rules/timetable { Timetable }
+import ./borrowing
 import ./catalog { Title }
 import ./clubs { ClubSet, Order }
 import ./desk
@@ -83,6 +84,9 @@ pub fn County.today(self) -> Day { calendar.day_of(@now()) }
 
 pub fn County.ledger(self, title: Title) -> read Ledger { @ledgers[Int(title)] }
 
+// These count against the borrowing limit, whether they're on order or in the county.
+pub fn County.outside_copies(self) -> Int { @ledgers.sum(ledger => ledger.outside.size) }
+
 // Moves on to the next hour at which the branches are open.
 pub fn County.advance(edit self) -> List<Event> {
   @timetable.advance()
@@ -94,7 +98,7 @@ pub fn County.advance(edit self) -> List<Event> {
     events.append(@run_hour(title))
   }
 
-  events
+  events + @borrow()
 }
 
 fn County.begin_day(edit self) -> List<Event> {
@@ -102,7 +106,9 @@ fn County.begin_day(edit self) -> List<Event> {
   @todays_wishes = readers.wishes_on(today)
   @sets.retain(set => today - set.order.meeting_day <= days_remembered)
   order = clubs.order_for(today + clubs.notice_days) else return []
-  @book_set(order)
+
+  // Nothing is borrowed yet, since this hour's copies are still to be handed out.
+  @add_set(order)
 }
 
 fn County.run_hour(edit self, title: Title) -> List<Event> {
@@ -111,6 +117,7 @@ fn County.run_hour(edit self, title: Title) -> List<Event> {
   now = @now()
   var news = List<Happening>()
   edit ledger = @ledgers[Int(title)]
+  borrowing.take_deliveries(edit ledger, now, edit news)
   vans.make_calls(edit ledger, @timetable, edit news)
   desk.take_returns(edit ledger, now, edit news)
   desk.serve_readers(edit ledger, @plan.pickup_days, now, edit news)
@@ -145,8 +152,8 @@ fn County.new_id(edit self) -> Int {
   @next_id
 }
 
-// Lines up any club whose time has come, frees any copy that would miss its meeting, and then hands
-// out the free copies.
+// Lines up any club whose time has come, frees any copy that would miss its meeting, lets go of the
+// outside copies that are done with, and then hands out the free copies.
 fn County.settle(edit self, title: Title, edit news: List<Happening>) {
   claim is_in_order(@ledger(title), @timetable) and changes_only(title, old self, self)
 
@@ -155,9 +162,26 @@ fn County.settle(edit self, title: Title, edit news: List<Happening>) {
     news.push(:too_late(item, request))
   }
 
+  borrowing.send_home(edit @ledgers[Int(title)], edit news)
   for decision in dispatch.settle(edit @ledgers[Int(title)], @timetable) {
     news.push(:promised(decision))
   }
+}
+
+// Orders outside copies while the limit has room. All the titles share it, so this comes last in
+// every hour and every change.
+fn County.borrow(edit self) -> List<Event> {
+  var events = List<Event>()
+  while @outside_copies() < @plan.borrowing_limit {
+    (title, position) = borrowing.next_member(@ledgers, @timetable) else break
+    edit ledger = @ledgers[Int(title)]
+    item = ledger.order(position, @timetable)
+    due = ledger.due_at(position, @timetable) else panic("an order isn't on loan")
+    what = Happening.ordered(item, ledger.line[position], due)
+    events.push(Event { at: @now(), title, what })
+  }
+
+  events
 }
 
 fn County.stamped(self, title: Title, take news: List<Happening>) -> List<Event> {
@@ -208,7 +232,7 @@ pub fn County.request(edit self, title: Title, reader: Str, branch: Branch) -> L
   habits = Habits { days_to_collect: 2, minds_deadline: true, days_to_read: 14, returns_to: branch }
   var news: List<Happening> = [:asked(@join(title, reader, branch, habits))]
   @settle(title, edit news)
-  @stamped(title, news)
+  @stamped(title, news) + @borrow()
 }
 
 // This does nothing if the request has already ended.
@@ -216,12 +240,16 @@ pub fn County.cancel_request(edit self, title: Title, id: Int) -> List<Event> {
   position = @ledger(title).line.find_where(it => it.id == id and it.seat is none) else return []
   var news: List<Happening> = [:canceled(@ledgers[Int(title)].withdraw(position))]
   @settle(title, edit news)
-  @stamped(title, news)
+  @stamped(title, news) + @borrow()
 }
 
 pub fn County.book_set(edit self, order: Order) -> List<Event> {
   require order.meeting_day > @today()
 
+  @add_set(order) + @borrow()
+}
+
+fn County.add_set(edit self, order: Order) -> List<Event> {
   position = @sets.partition_point(set => set.order.meeting_day <= order.meeting_day)
   @sets.insert(position, ClubSet { id: @new_id(), order })
   var news: List<Happening> = [:club_booked(order)]
@@ -236,7 +264,7 @@ pub fn County.call_off(edit self, set_id: Int) -> List<Event> {
   freed = desk.release_set(edit @ledgers[Int(order.title)], set_id)
   var news: List<Happening> = [:club_called_off(order, freed)]
   @settle(order.title, edit news)
-  @stamped(order.title, news)
+  @stamped(order.title, news) + @borrow()
 }
 
 // A new plan applies at once, to the requests that are already in line as well.
@@ -256,5 +284,5 @@ pub fn County.adopt(edit self, plan: Plan) -> List<Event> {
     events.append(@stamped(title, news))
   }
 
-  events
+  events + @borrow()
 }

@@ -7,10 +7,10 @@ import ./plan { PickupDays }
 // A reader who still has no copy promised after this long stops waiting.
 pub const days_of_patience = 60
 
-// A copy stays at whichever branch it's returned to.
+// A copy is checked in at whichever branch it's returned to.
 pub fn take_returns(edit ledger: Ledger, now: Hour, edit news: List<Happening>) {
-  for item in 0..ledger.items.size {
-    if ledger.items[item].place is :on_loan(loan) and loan.back_at <= now {
+  for item in ledger.in_county() {
+    if ledger.item(item).place is :on_loan(loan) and loan.back_at <= now {
       back_to = copy loan.back_to
       news.push(:returned(item, loan))
       ledger.check_in(item, back_to, now)

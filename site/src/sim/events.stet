@@ -7,7 +7,7 @@ import ../rules/requests { Loan, Request }
 import ./catalog { Title }
 import ./clubs { Order }
 
-// The Int in a case that's about one copy is that copy's position.
+// The Int in a case that's about one copy is that copy's number.
 pub type Happening =
   | asked(Request)
   | promised(Decision)
@@ -17,6 +17,10 @@ pub type Happening =
   | returned(Int, Loan)
   | uncollected(Int, Request)
   | too_late(Int, Request)
+  | ordered(Int, Request, due: Hour)
+  | delivered(Int)
+  | order_canceled(Int)
+  | left(Int)
   | gave_up(Request)
   | canceled(Request)
   | club_booked(Order)
@@ -32,6 +36,7 @@ pub fn Event.item(self) -> Int? {
     :promised(decision) => decision.item
     :loaded(item, _, _) | :unloaded(item, _) | :returned(item, _) => item
     :borrowed(item, _) | :uncollected(item, _) | :too_late(item, _) => item
+    :ordered(item, _, _) | :delivered(item) | :order_canceled(item) | :left(item) => item
     else => none
   }
 }

@@ -7,6 +7,7 @@ import ../rules/timetable { Schedule }
 
 pub type PickupDays = Int where 1 <= it <= 14
 pub type GatheringDays = Int where 3 <= it <= 28
+pub type BorrowingLimit = Int where 0 <= it <= 24
 
 pub data Plan {
   schedule: Schedule,
@@ -15,6 +16,8 @@ pub data Plan {
   pass_limit: PassLimit,
   // How long before its meeting a club joins the line.
   gathering_days: GatheringDays,
+  // The most copies from outside the county at once. A plan that was saved without it has none.
+  borrowing_limit: BorrowingLimit = 0,
 }
 
 pub Plan is Json
@@ -29,6 +32,7 @@ pub const usual_plan = Plan {
   pickup_days: 10,
   pass_limit: 2,
   gathering_days: 18,
+  borrowing_limit: 0,
 }
 
 // Adds a day to a van's week, or takes it away. This is none if it would leave the van no days.

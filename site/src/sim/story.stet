@@ -2,6 +2,7 @@
 import ../rules/calendar { Hour }
 import ../rules/dispatch { Decision }
 import ../rules/network { Branch }
+import ../rules/requests { is_outside }
 import ./events { Event }
 
 // The events that a manager would want pointed out.
@@ -12,6 +13,7 @@ pub table Highlight | label: Str       | tone: Literal {
   uncollected       | "Not collected"  | "danger"
   late              | "Too late"       | "danger"
   club              | "Book club"      | "hue-1"
+  outside           | "Outside copy"   | "hue-3"
 }
 
 pub fn highlight(event: Event) -> Highlight? {
@@ -22,6 +24,7 @@ pub fn highlight(event: Event) -> Highlight? {
     :uncollected(_, _) => :uncollected
     :too_late(_, _) => :late
     :club_booked(_) | :club_gathering(_) | :club_called_off(_, _) | :club_met(_, _) => :club
+    :ordered(_, _, _) | :delivered(_) | :order_canceled(_) | :left(_) => :outside
     else => none
   }
 }
@@ -50,8 +53,15 @@ pub fn sentence(event: Event) -> Text {
       "{book}, borrowed at {loan.from.label}, is returned at {loan.back_to.label}."
     :uncollected(_, request) =>
       "{request.reader} didn't come for {book} at {request.branch.label}, so it's free again."
-    :too_late(_, request) =>
-      "{book} can't reach {request.branch.label} in time for {request.reader}, so it's free again."
+    :too_late(item, request) => {
+      outcome = if is_outside(item) { "no longer theirs" } else { "free again" }
+      "{book} can't reach {request.branch.label} in time for {request.reader}, so it's {outcome}."
+    }
+    :ordered(_, request, due) =>
+      "{book} is ordered for {request.reader}, and is due at {request.branch.label} on {date(due)}."
+    :delivered(_) => "{book} arrives at Central."
+    :order_canceled(_) => "The order for {book} is canceled."
+    :left(_) => "{book} leaves the county from Central."
     :gave_up(request) => "{request.reader} gives up waiting for {title}."
     :canceled(request) => "{request.reader}'s request for {title} is canceled."
     :club_booked(order) => "{order.size} copies of {title} are ordered for {order.club}, by {calendar.date_text(order.meeting_day)}."

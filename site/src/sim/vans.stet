@@ -11,8 +11,8 @@ pub fn make_calls(edit ledger: Ledger, timetable: Timetable, edit news: List<Hap
   for route in Route.all {
     stop = timetable.calling_at(route) else continue
     branch = route.stops[stop]
-    for item in 0..ledger.items.size {
-      place = copy ledger.items[item].place
+    for item in ledger.in_county() {
+      place = copy ledger.item(item).place
       if place == :van(route) and gets_off(ledger.destination(item), branch, stop) {
         ledger.check_in(item, branch, timetable.now)
         news.push(:unloaded(item, branch))
