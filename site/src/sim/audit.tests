@@ -3,7 +3,7 @@
 import random { Rng }
 import ../rules/calendar { Hour, Weekday }
 import ../rules/dispatch { Decision }
-import ../rules/ledger { PassLimit }
+import ../rules/ledger { Ledger, PassLimit }
 import ../rules/network { Branch, Route }
 import ../rules/requests { Place, Request }
 import ./catalog { Title }
@@ -37,41 +37,69 @@ fn parties(line: [Waiting]) -> List<Waiting> {
 // What was at stake in a pass.
 type Loss = first_copy | quicker_copy | clubs_first_copy | clubs_quicker_copy
 
+// Where an outside copy was when its member had no more use for it.
+type Release = on_order | at_central | on_van | at_branch | returned_at_central | returned_elsewhere
+
 data Books {
   title: Title,
-  places: List<Place>,
+  // Each copy, by its number. One from outside is here from its order until it's gone.
+  places: Map<Int, Place>,
+  // The request that each outside copy was ordered for, even if it has gone.
+  ordered_for: Map<Int, Int> = Map(),
+  // When each outside copy that nobody needs is to leave the county.
+  leaves_at: Map<Int, Hour> = Map(),
   line: List<Waiting> = [],
   last_id: Int = 0,
   losses: Set<Loss> = Set(),
+  releases: Set<Release> = Set(),
 }
+
+fn Books.is_borrowed(self, item: Int?) -> Bool { item is some(it) and @ordered_for.has(it) }
 
 fn Books.position_of(self, request: Request) -> Int {
   @line.find_where(it => it.request.id == request.id) else panic("they aren't in line")
 }
 
 fn Books.is_free(self, item: Int) -> Bool {
-  @places[item] is not :on_loan(_) and @line.all(it => it.item != item)
+  not @is_borrowed(item) and @places[item] is not :on_loan(_) and @line.all(it => it.item != item)
 }
 
 fn Books.reaches(self, item: Int, waiting: Waiting, county: County) -> Hour {
   match @places[item] {
     :branch(from) => county.timetable.arrival_from_branch(from, waiting.request.branch)
     :van(route) => county.timetable.arrival_from_van(route, waiting.request.branch)
-    :on_loan(_) | :on_order(_) => panic("a copy that's on loan or on order was offered")
+    :on_order(delivery) => by_first_van(delivery, waiting.request.branch, county.plan)
+    :on_loan(_) => panic("a copy that's on loan was offered")
   }
+}
+
+// When a copy that's delivered to Central at 8 am gets to a branch.
+fn by_first_van(delivery: Hour, branch: Branch, plan: Plan) -> Hour {
+  route = branch.route else return delivery
+  var day = delivery / 24
+  while not plan.schedule.days(route).has(Weekday.all[day % 7]) { day += 1 }
+  day * 24 + 9 + 2 * (route.stops.find(branch) else panic("its van calls there"))
+}
+
+// An order today would be in time for the meeting, and one tomorrow wouldn't.
+fn is_last_day(order: Order, county: County) -> Bool {
+  [3, 4].map(days => {
+    by_first_van((county.today() + days) * 24 + 8, order.branch, county.plan)
+      <= order.meeting_day * 24 + 17
+  }) == [true, false]
 }
 
 fn Books.helps(self, item: Int, waiting: Waiting, county: County) -> Bool {
   hour = @reaches(item, waiting, county)
   is_in_time = waiting.order.map(order => hour <= order.meeting_day * 24 + 17) else true
-  is_in_time and (waiting.item is none or hour < waiting.due)
+  is_in_time and not @is_borrowed(waiting.item) and (waiting.item is none or hour < waiting.due)
 }
 
 // Where each copy is, and the request that it's promised to.
-fn Books.standings(self) -> List<(Place, Int?)> {
-  List.filled_by(
-    @places.size,
-    item => (@places[item], @line.first_where(it => it.item == item)?.request.id),
+fn Books.standings(self) -> Map<Int, (Place, Int?)> {
+  Map.of(
+    @places.keys(),
+    item => (item, (@places[item], @line.first_where(it => it.item == item)?.request.id)),
   )
 }
 
@@ -90,12 +118,33 @@ fn Books.enter(edit self, event: Event, county: County) {
         it => it.item != item or (it.request.branch == branch) == (it.due == event.at)
       )
     }
-    :returned(item, loan) => @places[item] = :branch(loan.back_to)
+    :returned(item, loan) => {
+      @places[item] = :branch(loan.back_to)
+      if not @is_borrowed(item) { return }
+      @releases.add(
+        if loan.back_to == :central { :returned_at_central } else { :returned_elsewhere }
+      )
+      @leaves_at[item] = @back_at_central(item, county)
+    }
+    :ordered(item, request, due) => @order(item, request, due, county)
+    :delivered(item) => {
+      expect @places[item] == :on_order(event.at)
+      @places[item] = :branch(:central)
+    }
+    :order_canceled(item) => {
+      expect @places.swap_remove(item) is some(:on_order(_))
+      expect @leaves_at.swap_remove(item) == event.at
+    }
+    :left(item) => {
+      expect @places.swap_remove(item) == :branch(:central)
+      expect @leaves_at.swap_remove(item) == event.at
+    }
     :borrowed(item, request) => {
       waiting = @line.remove(@position_of(request))
       expect waiting.item == item and @places[item] == :branch(request.branch)
       expect waiting.order.map(order => event.at == order.meeting_day * 24 + 17) else true
-      @places[item] = county.ledger(@title).items[item].place
+      expect (@ordered_for.get(item) else request.id) == request.id
+      @places[item] = county.ledger(@title).item(item).place
     }
     :uncollected(item, request) => {
       waiting = @line.remove(@position_of(request))
@@ -107,6 +156,7 @@ fn Books.enter(edit self, event: Event, county: County) {
       expect waiting.item == item
       expect waiting.order is some(order) and waiting.due > order.meeting_day * 24 + 17
       waiting.item = none
+      @release(item, county)
     }
     :gave_up(request) => {
       waiting = @line.remove(@position_of(request))
@@ -119,7 +169,11 @@ fn Books.enter(edit self, event: Event, county: County) {
       expect left_out.all(it => it.item is none)
       @line.retain(it => it.order != order)
     }
-    :club_called_off(order, _) => @line.retain(it => it.order != order)
+    :club_called_off(order, _) => {
+      freed = @line.filter(it => it.order == order).filter_map(it => it.item)
+      @line.retain(it => it.order != order)
+      for item in freed { @release(item, county) }
+    }
     :club_booked(_) => return
   }
 }
@@ -127,6 +181,40 @@ fn Books.enter(edit self, event: Event, county: County) {
 fn Books.join(edit self, waiting: Waiting) {
   @last_id = waiting.request.id
   @line.push(waiting)
+}
+
+fn Books.order(edit self, item: Int, request: Request, due: Hour, county: County) {
+  position = @position_of(request)
+  member = copy @line[position]
+  expect member.item is none and member.order is some(order) and is_last_day(order, county)
+  expect @line[..position].all(it => not it.is_with(member) or it.item is not none)
+  expect not @places.has(item) and not @is_borrowed(item)
+
+  @ordered_for[item] = request.id
+  @places[item] = :on_order((county.today() + 3) * 24 + 8)
+  @line[position].item = item
+  @line[position].due = @reaches(item, member, county)
+  expect due == @line[position].due
+}
+
+fn Books.release(edit self, item: Int, county: County) {
+  if not @is_borrowed(item) { return }
+  @leaves_at[item] = @back_at_central(item, county)
+  @releases.add(match @places[item] {
+    :on_order(_) => :on_order
+    :van(_) => :on_van
+    :branch(:central) => :at_central
+    else => :at_branch
+  })
+}
+
+fn Books.back_at_central(self, item: Int, county: County) -> Hour {
+  match @places[item] {
+    :on_order(_) => county.now()
+    :van(_) => county.today() * 24 + 17
+    :branch(from) => county.timetable.arrival_from_branch(from, :central)
+    :on_loan(_) => panic("a copy that's on loan was sent home")
+  }
 }
 
 fn Books.promise(edit self, decision: Decision, county: County) {
@@ -170,11 +258,13 @@ fn Books.predict_again(edit self, county: County) {
     if @places[item] == :branch(waiting.request.branch) { continue }
     @line[position].due = @reaches(item, waiting, county)
   }
+
+  for item in @leaves_at.keys() { @leaves_at[item] = @back_at_central(item, county) }
 }
 
 fn Books.reconcile(self, county: County) {
   ledger = county.ledger(@title)
-  expect ledger.items.map(item => item.place) == @places
+  expect places_in(ledger) == @places
   expect ledger.line.map(it => (it.id, it.promise?.item, it.passed_over))
     == @line.map(it => (it.request.id, it.item, it.passes))
 
@@ -182,16 +272,28 @@ fn Books.reconcile(self, county: County) {
   expect line_rows.rows(county, @title).map(row => (row.id, row.seats, row.request.passed_over))
     == parties(@line).map(it => (it.request.id, it.order?.size else 1, it.passes))
 
-  for item in 0..@places.size {
+  for item in @places.keys() {
     if @is_free(item) {
       expect not @line.any(waiting => @helps(item, waiting, county))
     }
+  }
+
+  // An outside copy that nobody needs is on its way home, and hasn't missed a van.
+  for item, hour in @leaves_at {
+    expect hour > county.now()
+    expect status_of(ledger, item)
+      == if @places[item] is :van(_) { Status.on_van } else { :awaiting_van }
   }
 
   for waiting in @line {
     item = waiting.item else continue
     expect @reaches(item, waiting, county) == max(waiting.due, county.now())
     expect waiting.order.map(order => waiting.due <= order.meeting_day * 24 + 17) else true
+    if @places[item] is :on_order(delivery) {
+      expect delivery > county.now() and not ledger.in_county().has(item)
+      continue
+    }
+
     expect status_of(ledger, item) == match @places[item] {
       :van(_) => Status.on_van
       _ if waiting.due > county.now() => :awaiting_van
@@ -201,14 +303,22 @@ fn Books.reconcile(self, county: County) {
   }
 }
 
+fn places_in(ledger: Ledger) -> Map<Int, Place> {
+  var places = Map<Int, Place>()
+  for number, item in ledger.items { places[number] = item.place }
+  for number, borrowed in ledger.outside { places[number] = borrowed.item.place }
+  places
+}
+
 // Between them, these are all the ways to change a county.
 type Change = hour | plan(Plan) | request(Branch) | cancel(Int) | book(Order) | call_off(Int)
 
-data Audit { county: County, books: Books }
+// `borrowed` counts every title's outside copies.
+data Audit { county: County, books: Books, borrowed: Int = 0 }
 
 fn Audit.new(title: Title) -> Audit {
   county = County(usual_plan)
-  Audit { books: Books { title, places: county.ledger(title).items.map(it => it.place) }, county }
+  Audit { books: Books { title, places: places_in(county.ledger(title)) }, county }
 }
 
 fn Audit.make(edit self, change: Change) {
@@ -228,10 +338,14 @@ fn Audit.make(edit self, change: Change) {
     @books.enter(event, @county)
 
     // A copy's own log has just the events that move it, or change who it's for.
-    for item, after in @books.standings() { expect event.affects(item) == (after != before[item]) }
+    after = @books.standings()
+    for item in before.keys() + after.keys() {
+      expect event.affects(item) == (after.get(item) != before.get(item))
+    }
   }
 
   @books.reconcile(@county)
+  @check_orders(events)
 
   // Every plan gets the same readers, and none of them is turned away.
   if change == :hour {
@@ -256,8 +370,31 @@ fn Audit.make(edit self, change: Change) {
   expect change != :hour or held.all(it => now < it.due + 24 * @county.plan.pickup_days)
 }
 
+// Orders come after all else, for the earliest meeting first, and stop only when the limit is full.
+fn Audit.check_orders(edit self, events: [Event]) {
+  limit = @county.plan.borrowing_limit
+  var served = List<(Hour, Int)>()
+  for event in events {
+    expect served.is_empty() or event.what is :ordered(_, _, _)
+    if event.what is :order_canceled(_) | :left(_) { @borrowed -= 1 }
+    :ordered(_, request, _) = event.what else continue
+    seat = request.seat else panic("only a club borrows")
+    served.push((seat.meets_at, seat.set_id))
+    @borrowed += 1
+    expect @borrowed <= limit
+  }
+
+  expect served.is_sorted() and @borrowed == @county.outside_copies()
+  for set in @county.sets {
+    line = @county.ledger(set.order.title).line
+    is_short = line.any(it => it.seat?.set_id == set.id and it.promise is none)
+    if not is_short or not is_last_day(set.order, @county) { continue }
+    expect @borrowed >= limit and served.all(it => it <= (set.order.meets_at(), set.id))
+  }
+}
+
 // A manager who meddles about once a day, and crowds one title with readers and small clubs.
-fn meddle(edit rng: Rng, audit: Audit) -> Change {
+fn meddle(edit rng: Rng, audit: Audit, borrows: Bool) -> Change {
   (county, title) = (audit.county, audit.books.title)
   current = county.plan
   branch = Branch.all[rng.below(Branch.all.size)]
@@ -273,16 +410,22 @@ fn meddle(edit rng: Rng, audit: Audit) -> Change {
       :book(Order { club: "Club {rng.below(1_000_000)}", title, branch, size, meeting_day })
     }
     15 => :call_off(one_of(edit rng, county.sets.map(set => set.id)))
+    16 if borrows => :plan(Plan { ..current, borrowing_limit: rng.below(25) })
+    17 if borrows => :call_off(one_of(edit rng, sets_with_outside_copies(audit.books)))
     else => :hour
   }
+}
+
+fn sets_with_outside_copies(books: Books) -> List<Int> {
+  books.line.filter(it => books.is_borrowed(it.item)).filter_map(it => it.request.seat?.set_id)
 }
 
 // This is sometimes an id that nothing has.
 fn one_of(edit rng: Rng, ids: [Int]) -> Int { ids.get(rng.below(ids.size + 1)) else 0 }
 
-fn audited(title: Title, seed: Int, days: Int) -> Audit {
+fn audited(title: Title, seed: Int, days: Int, borrows: Bool = false) -> Audit {
   var audit = Audit(title), rng = random.new(seed)
-  while audit.county.today() < days { audit.make(meddle(edit rng, audit)) }
+  while audit.county.today() < days { audit.make(meddle(edit rng, audit, borrows)) }
   audit
 }
 
@@ -299,4 +442,19 @@ test "a year of meddling with each title brings every kind of pass before the au
   }
 
   expect losses.size == Loss.all.size
+}
+
+test "the county keeps its rules while it borrows" (title: Title, seed: u32) {
+  set_time_limit(120s)
+  _ = audited(title, seed, 90, borrows: true)
+}
+
+test "a year of borrowing each title sends outside copies home from every kind of place" {
+  set_time_limit(120s)
+  var releases = Set<Release>()
+  for title in Title.all {
+    for seen in audited(title, Int(title), 364, borrows: true).books.releases { releases.add(seen) }
+  }
+
+  expect releases.size == Release.all.size
 }
