@@ -64,7 +64,8 @@ test "every panel and study fits a phone" {
   tab.click("Pause")
   tab.resize(360, 740)
   for name in [
-    "Line", "Clubs", "Log", "Plan", "Van days", "Passing over", "Every copy", "Recent weeks",
+    "Line", "Clubs", "Log", "Plan", "Van days", "Passing over", "Borrowing", "Every copy",
+    "Recent weeks",
   ] {
     tab.click(name)
     expect not tab.overflows_horizontally(css("html"))
@@ -77,7 +78,7 @@ test "everything that has a tooltip can take the keyboard's focus" {
   tab = open_tab("/")
   tab.click("Pause")
   tabs = tab.texts(role(:tab))
-  expect tabs.size == 10
+  expect tabs.size == 11
   for name in tabs {
     tab.click(name)
     expect tab.count(css("[data-tip]:not(button, [tabindex], .book)")) == 0

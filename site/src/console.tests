@@ -125,11 +125,11 @@ fn fiddle(tab: BrowserTab, edit rng: Rng) {
   match rng.below(8) {
     0..=2 => tab.click(van_day(Route.all[rng.below(3)], Weekday.all[rng.below(7)]))
     3..=5 => {
-      dial = Dial.all[rng.below(3)]
+      dial = Dial.all[rng.below(Dial.all.size)]
       tab.type(dial.label, "{dial.least + rng.below(dial.most - dial.least + 1)}")
     }
     6 => {
-      tab.click(["Pickup periods", "Passing over", "Club sets"][rng.below(3)])
+      tab.click(["Pickup periods", "Passing over", "Club sets", "Borrowing"][rng.below(4)])
       tab.click(css(".setting:nth-of-type({1 + rng.below(7)})"))
     }
     else => if tab.is_enabled("Back to the usual plan") { tab.click("Back to the usual plan") }
@@ -215,7 +215,7 @@ test "of two tabs that each have a draft, the one that's applied is saved, whole
   expect second.is_visible(dropped)
   first.reload()
   for tab in [first, second] {
-    expect tab.texts(css(".slider strong")) == ["4 days", "twice", "18 days ahead"]
+    expect tab.texts(css(".slider strong")) == ["4 days", "twice", "18 days ahead", "none"]
     expect tab.texts(css(".route-sign.route-hill text:last-child")) == ["Mon, Thu, Sun"]
   }
 }

@@ -7,6 +7,7 @@ fn change_every_setting(tab: BrowserTab) {
     tab.click(van_day)
   }
 
+  tab.type("Borrowing limit", "24")
   tab.type("Start gathering club sets", "28")
   tab.type("A reader may be passed over", "0")
   tab.type("Pickup period", "1")
@@ -28,6 +29,7 @@ test "each setting that differs is named, with the value in force and then the d
     "Pickup period: 10 days → 1 day",
     "A reader may be passed over: twice → never",
     "Start gathering club sets: 18 days ahead → 28 days ahead",
+    "Borrowing limit: none → 24 copies",
   ]
 }
 

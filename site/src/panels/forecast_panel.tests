@@ -1,4 +1,4 @@
-import test_tabs { css, open_tab, role, wait }
+import test_tabs { BrowserTab, css, open_tab, role, wait }
 import ../sim/plan { Plan }
 import ../sim/trial
 import ../studies/drawn { is_drawn_at }
@@ -28,6 +28,7 @@ test "the forecast follows the last of several quick changes" {
     "{year.sets_complete} of 48",
     (F64(year.van_rides) / loans).to_fixed(2),
     "6",
+    "0",
   ]
   expect tab.attribute(css(`[aria-label="Yours, by cause"] .status-pickup_shelf`), "aria-label")
     == "On a pickup shelf: {by_cause[2].to_fixed(1)} days"
@@ -65,8 +66,29 @@ test "an extra van day shows as a cost, and going back clears the comparison" {
 test "the keyboard reaches a part of the bar that's too narrow for its number" {
   tab = open_tab("/")
   tab.click("Pause")
-  tab.press_in("Start gathering club sets", "tab")
+  tab.press_in("Borrowing limit", "tab")
   tab.press("tab")
   wait(1s)
   expect tab.texts(role(:tooltip)) == ["On a van: 0.2 days"]
+}
+
+fn amounts(tab: BrowserTab, figures: [Str]) -> List<Text> {
+  wait(1s)
+  figures.flat_map(name => tab.texts(css(".figure-{name} .amount")))
+}
+
+test "borrowing completes more of the year's sets, and lets gathering start later" {
+  set_time_limit(120s)
+  tab = open_tab("/")
+  tab.click("Pause")
+  expect amounts(tab, ["unread", "sets", "borrowed"]) == ["9.2 days", "37 of 48", "0"]
+  tab.type("Borrowing limit", "6")
+  expect tab.texts(css(".draft-bar li")) == ["Borrowing limit: none → 6 copies"]
+  expect amounts(tab, ["unread", "sets", "borrowed"]) == ["9.1 days", "45 of 48", "38"]
+  tab.type("Borrowing limit", "9")
+  expect amounts(tab, ["sets", "borrowed"]) == ["48 of 48", "45"]
+  tab.type("Borrowing limit", "12")
+  tab.type("Start gathering club sets", "12")
+  expect amounts(tab, ["unread", "wait", "sets", "borrowed"])
+    == ["7.9 days", "9.1 days", "48 of 48", "69"]
 }

@@ -1,4 +1,4 @@
-// The manager's controls, which change her draft: the van days, and three numbers.
+// The manager's controls, which change her draft: the van days, and four numbers.
 import widgets/toasts
 import ../console
 import ../rules/calendar { Weekday }

@@ -29,13 +29,14 @@ test "the plan is kept after a reload, until it's put back" {
   tab.type("Pickup period", "1")
   tab.type("A reader may be passed over", "0")
   tab.type("Start gathering club sets", "28")
+  tab.type("Borrowing limit", "1")
   tab.click("Vale van on Monday")
   tab.click("Apply")
   tab.reload()
   expect tab.texts(css(".route-vale [aria-pressed=true]")) == ["Mo", "Tu", "Fr"]
-  expect tab.texts(css(".slider strong")) == ["1 day", "never", "28 days ahead"]
+  expect tab.texts(css(".slider strong")) == ["1 day", "never", "28 days ahead", "1 copy"]
   tab.click("Back to the usual plan")
-  expect tab.texts(css(".slider strong")) == ["10 days", "twice", "18 days ahead"]
+  expect tab.texts(css(".slider strong")) == ["10 days", "twice", "18 days ahead", "none"]
 }
 
 test "a plan that the first version of the page saved still opens" {
@@ -47,7 +48,19 @@ test "a plan that the first version of the page saved still opens" {
   )
   tab.reload()
   expect tab.texts(css(".route-sign text:last-child")) == ["Mon, Thu", "Sun", "Mon, Tue, Fri"]
-  expect tab.texts(css(".slider strong")) == ["4 days", "never", "28 days ahead"]
+  expect tab.texts(css(".slider strong")) == ["4 days", "never", "28 days ahead", "none"]
+}
+
+test "a plan that was saved before there was borrowing has none, and leaves nothing to apply" {
+  tab = open_tab("/")
+  tab.store(
+    :local,
+    "plan",
+    `{"schedule":{"hill":["monday","thursday"],"coast":["monday","tuesday"],"vale":["tuesday","friday"]},"pickup_days":4,"pass_limit":2,"gathering_days":18}`,
+  )
+  tab.reload()
+  expect tab.texts(css(".slider strong")) == ["4 days", "twice", "18 days ahead", "none"]
+  expect not tab.is_visible("Apply")
 }
 
 test "a saved plan that would strand a branch is ignored" {

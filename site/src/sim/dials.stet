@@ -1,4 +1,4 @@
-// The three numbers in a plan.
+// The four numbers in a plan.
 import ./plan { Plan }
 
 // A study of the dial tries every `stride`th setting.
@@ -6,6 +6,7 @@ pub table Dial | label: Str                    | least: Int | most: Int | stride
   pickup       | "Pickup period"               | 1          | 14        | 1
   passes       | "A reader may be passed over" | 0          | 6         | 1
   gathering    | "Start gathering club sets"   | 3          | 28        | 3
+  borrowing    | "Borrowing limit"             | 0          | 24        | 3
 }
 
 pub fn Dial.setting(self, plan: Plan) -> Int {
@@ -13,6 +14,7 @@ pub fn Dial.setting(self, plan: Plan) -> Int {
     :pickup => plan.pickup_days
     :passes => plan.pass_limit
     :gathering => plan.gathering_days
+    :borrowing => plan.borrowing_limit
   }
 }
 
@@ -27,6 +29,7 @@ pub fn Dial.turned(self, plan: Plan, setting: Int) -> Plan {
     :pickup => Plan { ..plan, pickup_days: setting }
     :passes => Plan { ..plan, pass_limit: setting }
     :gathering => Plan { ..plan, gathering_days: setting }
+    :borrowing => Plan { ..plan, borrowing_limit: setting }
   }
 }
 
@@ -37,6 +40,8 @@ pub table reading(dial: Dial, setting: Int) -> Text {
   :passes    | 1 => "once"
   :passes    | 2 => "twice"
   :passes    | _ => "{setting} times"
+  :borrowing | 0 => "none"
+  :borrowing | _ => setting.with_noun("copy", "copies")
 }
 
 // Every `stride`th setting from the least, and the plan's own.

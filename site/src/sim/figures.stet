@@ -9,6 +9,7 @@ pub table Figure | label: Str                        | places: Int | unit: Str |
   sets           | "Club sets complete"              | 0           | ""        | true
   rides          | "Van rides for each loan"         | 2           | ""        | false
   runs           | "Van runs a week"                 | 0           | ""        | false
+  borrowed       | "Copies borrowed"                 | 0           | ""        | false
 }
 
 pub type Verdict = better | same | worse
@@ -25,6 +26,7 @@ fn Figure.units(self, outcome: Outcome) -> Int {
     :sets => F64(tally.sets_complete)
     :rides => tally.rides_per_loan()
     :runs => F64(outcome.plan.schedule.runs_a_week())
+    :borrowed => F64(tally.copies_borrowed)
   }
 
   (exact * @scale()).round().to_int() else panic("every figure is a small number")

@@ -18,6 +18,8 @@ pub data Tally {
   van_rides: Int = 0,
   sets_met: Int = 0,
   sets_complete: Int = 0,
+  // Outside copies, as each reaches Central.
+  copies_borrowed: Int = 0,
 }
 
 // Runs the county for an hour, or a night, and counts it.
@@ -25,7 +27,7 @@ pub fn Tally.watch_hour(edit self, edit county: County) -> List<Event> {
   hours = calendar.next_open_hour(county.now()) - county.now()
   for title in Title.all {
     ledger = county.ledger(title)
-    for item in 0..ledger.items.size { @hours[Int(status_of(ledger, item))] += hours }
+    for item in ledger.in_county() { @hours[Int(status_of(ledger, item))] += hours }
   }
 
   events = county.advance()
@@ -43,6 +45,7 @@ fn Tally.count(edit self, event: Event) {
     :uncollected(_, _) => @uncollected += 1
     :gave_up(_) => @gave_up += 1
     :loaded(_, _, _) => @van_rides += 1
+    :delivered(_) => @copies_borrowed += 1
     :club_met(order, copies) => {
       @sets_met += 1
       if copies == order.size { @sets_complete += 1 }
@@ -64,6 +67,7 @@ pub fn total(tallies: [Tally]) -> Tally {
     van_rides: tallies.sum(it => it.van_rides),
     sets_met: tallies.sum(it => it.sets_met),
     sets_complete: tallies.sum(it => it.sets_complete),
+    copies_borrowed: tallies.sum(it => it.copies_borrowed),
   }
 }
 

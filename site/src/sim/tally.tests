@@ -45,3 +45,18 @@ test "the figures come out as they do by hand" {
 
   expect Tally {}.unread_days() == 0.0
 }
+
+test "an outside copy is counted from when it reaches Central, and a canceled order never is" {
+  var county = County(plan.Plan { ..usual_plan, borrowing_limit: 24 }), tally = Tally {}
+
+  // The first two sets take all 14 copies, so the other two borrow theirs.
+  for (club, size) in [("Owls", 12), ("Larks", 2), ("Wrens", 4), ("Rooks", 3)] {
+    _ = county.book_set(Order { club, title: :walden, branch: :central, size, meeting_day: 3 })
+  }
+
+  expect county.outside_copies() == 7
+  _ = county.call_off(copy county.sets[3].id)
+  while county.today() < 5 { _ = tally.watch_hour(edit county) }
+  expect tally.copies_borrowed == 4 and total([tally, tally]).copies_borrowed == 8
+  expect tally.hours.sum() == (150 * 5 + 4 * 2) * 24 and tally.club_loans == 18
+}

@@ -11,6 +11,7 @@ table Study | label: Str {
   pickup    | "Pickup periods"
   passes    | "Passing over"
   gathering | "Club sets"
+  borrowing | "Borrowing"
   copies    | "Every copy"
 }
 
@@ -34,6 +35,7 @@ pub view Studies() {
         :pickup => <TradeOffs trade_off={:pickup}/>
         :passes => <TradeOffs trade_off={:passes}/>
         :gathering => <TradeOffs trade_off={:gathering}/>
+        :borrowing => <TradeOffs trade_off={:borrowing}/>
         :copies => <CopiesTable/>
       }
     </tabs.Panel>

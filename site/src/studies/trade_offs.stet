@@ -11,12 +11,14 @@ pub table TradeOff | dial: Dial | beside: Figure | heading: Str                 
   pickup           | :pickup    | :unserved      | "How long should a copy wait?"        | "Days on the shelf"
   passes           | :passes    | :rides         | "How strict should the line be?"      | "Passes allowed"
   gathering        | :gathering | :sets          | "How early should a set be gathered?" | "Days ahead"
+  borrowing        | :borrowing | :sets          | "How many copies should be borrowed?" | "Most at once"
 }
 
 table explanation(trade_off: TradeOff) -> Str {
   :pickup    => "A short pickup period clears the shelves sooner, but more readers come too late."
   :passes    => "A copy that goes to a reader at its own branch needs no van, but someone ahead of them waits longer."
   :gathering => "An early start fills more sets, but the first copies to arrive sit unread until the meeting."
+  :borrowing => "Copies from outside fill the sets that would fall short, so gathering can start later and keep fewer readers waiting."
 }
 
 pub view TradeOffs(trade_off: TradeOff) {

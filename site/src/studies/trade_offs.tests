@@ -27,7 +27,7 @@ test "each column is a year at that setting, and choosing one changes the draft"
 
   tab.click(css(".setting:nth-of-type(1)"))
   wait(1s)
-  expect tab.texts(css(".slider strong")) == ["10 days", "never", "18 days ahead"]
+  expect tab.texts(css(".slider strong")) == ["10 days", "never", "18 days ahead", "none"]
   expect tab.texts(css(".figure-unread .amount")) == ["{unread} days"]
   expect tab.texts(css(".setting[aria-pressed=true] .value")) == ["0"] and tab.is_visible("Apply")
 }
@@ -40,4 +40,17 @@ test "the columns never show another plan's results" {
   expect tab.count(css(".setting")) == 14 and tab.count(css(".pile strong")) == 1
   tab.click("Coast van on Friday")
   expect tab.count(css(".pile strong")) == 0
+}
+
+test "borrowing is studied at every third setting" {
+  set_time_limit(180s)
+  tab = open_tab("/")
+  tab.click("Pause")
+  tab.click("Borrowing")
+  expect tab.texts(css(".setting .value")) == ["0", "3", "6", "9", "12", "15", "18", "21", "24"]
+  expect becomes_true(10s, () => tab.count(css(".pile strong")) == 9)
+  sets = tab.texts(css(".beside"))
+  expect [sets[0], sets[2], sets[3]] == ["37 of 48", "45 of 48", "48 of 48"]
+  tab.click(css(".setting:nth-of-type(3)"))
+  expect tab.texts(css(".draft-bar li")) == ["Borrowing limit: none → 6 copies"]
 }
