@@ -1,4 +1,5 @@
 // What the manager is looking at.
+import ./rules/requests { is_outside }
 import ./sim/catalog { Title }
 
 pub table Panel | label: Str {
@@ -28,3 +29,8 @@ pub fn toggle_line(chosen: Title) {
 pub fn follow(its_title: Title, item: Int) { (@panel, @followed) = (:log, (its_title, item)) }
 
 pub fn stop_following() { @followed = none }
+
+// A county that starts over borrows afresh, so an outside copy's number would be another's.
+pub fn forget_outside_copy() {
+  if @followed is some((_, item)) and is_outside(item) { stop_following() }
+}

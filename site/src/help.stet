@@ -2,6 +2,7 @@
 import widgets/dialog
 import widgets/shortcuts { Command }
 import ./console
+import ./focus
 import ./rules/requests { urgent_days }
 import ./sim/desk { days_of_patience }
 
@@ -65,6 +66,7 @@ pub view Help(on.close) {
         class="ghost"
         on.click={
           console.start_over()
+          focus.forget_outside_copy()
           on.close()
         }
       >

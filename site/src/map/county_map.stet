@@ -3,6 +3,7 @@ import extra/zoomable { Zoomable }
 import ../console
 import ../focus
 import ../rules/network { Branch, Route }
+import ../rules/requests { is_outside }
 import ../sim/status { Status }
 import ./layout { Spot, Van }
 import ./scenery { Scenery }
@@ -119,6 +120,10 @@ view Book(spot: Spot) {
         rx="1"
       />
       <path class="gilt" d="M-2 {4 - tall}H2M-2 -4H2"/>
+    }
+    if is_outside(spot.item) {
+      top = if spot.status == :being_read { -10 } else { -19 }
+      <path class="outside-mark" d="M0 {top - 5}l4 5l-4 5l-4 -5Z"/>
     }
   </g>
 }

@@ -72,7 +72,7 @@ pub table rack(status: Status) -> Rack {
 }
 
 // One copy on the map. Its id stays the same as it moves.
-pub data Spot { key id: Int, title: Title, item: Int, status: Status, at: Point }
+pub data Spot { key id: (Title, Int), title: Title, item: Int, status: Status, at: Point }
 
 // A copy that's on loan is drawn outside the branch that lent it.
 type Owner = branch(Branch) | van(Route)
@@ -91,8 +91,8 @@ pub fn spots(county: County) -> List<Spot> {
   var racks = Map<(Owner, Status), List<(Title, Int)>>()
   for title in Title.all {
     ledger = county.ledger(title)
-    for item in 0..ledger.items.size {
-      key = (owner_of(ledger.items[item].place), status_of(ledger, item))
+    for item in ledger.in_county() {
+      key = (owner_of(ledger.item(item).place), status_of(ledger, item))
       racks.get_or_insert(key, []).push((title, item))
     }
   }
@@ -107,15 +107,15 @@ pub fn spots(county: County) -> List<Spot> {
 
     // A newcomer goes on the end, so that the others needn't shuffle.
     for index, (title, item) in copies.sorted_by(
-      ((title, item)) => county.ledger(title).items[item].since
+      ((title, item)) => county.ledger(title).item(item).since
     ) {
       offset = slot(status, index, copies.size)
       at = point(middle.x + offset.x, middle.y + offset.y)
-      found.push(Spot { id: Int(title) * 100 + item, title, item, status, at })
+      found.push(Spot { id: (title, item), title, item, status, at })
     }
   }
 
-  found.sorted_by(spot => spot.id)
+  found.sorted_by(spot => (Int(spot.title), spot.item))
 }
 
 // Copies squeeze together when their rack is full. Open books are wider, and can have two rows.

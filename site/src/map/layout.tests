@@ -1,3 +1,4 @@
+import ../sim/clubs { Order }
 import ../sim/plan { usual_plan }
 import ../sim/session { Session }
 
@@ -10,6 +11,31 @@ test "every copy is drawn once, on the map, and never on top of another" {
     expect Set.of(drawn.map(spot => "{spot.at.x.to_fixed(0)} {spot.at.y.to_fixed(0)}")).size == 150
     expect drawn.all(spot => 0.0 < spot.at.x < F64(width) and 0.0 < spot.at.y < F64(height))
   }
+}
+
+test "outside copies are drawn too, while they're in the county" {
+  var session = Session(plan.Plan { ..usual_plan, borrowing_limit: 24, gathering_days: 6 })
+  var most = 0
+
+  // Two large sets at short notice crowd Central's racks.
+  for title in [Title.emma, :dracula] {
+    meeting_day = session.county.today() + 3
+    session.book_set(Order { club: "Owls", title, branch: :central, size: 12, meeting_day })
+  }
+
+  for _ in 0..300 {
+    session.advance()
+    here = 150 + Title.all.sum(title => {
+      session.county.ledger(title).outside.count((_, it) => it.item.place is not :on_order(_))
+    })
+
+    drawn = spots(session.county)
+    expect drawn.size == here and Set.of(drawn.map(spot => spot.id)).size == here
+    expect Set.of(drawn.map(spot => "{spot.at.x.to_fixed(0)} {spot.at.y.to_fixed(0)}")).size == here
+    most = max(most, here)
+  }
+
+  expect most > 165
 }
 
 test "a van is drawn beside the branch that it's calling at" {

@@ -6,6 +6,7 @@ import ../console
 import ../focus
 import ../rules/calendar
 import ../rules/network { Branch }
+import ../rules/requests { is_outside }
 import ../sim/catalog { Title }
 import ../sim/line_rows { Row }
 import ../sim/status { status_of }
@@ -28,7 +29,7 @@ pub view LinePanel(title: Title) {
 // Each copy's number, in the color of its status.
 view CopyChips(title: Title) {
   <div class="chips" role="group" aria-label="Copies to follow">
-    for item in 0..title.copies {
+    for item in console.session.county.ledger(title).in_county() {
       status = status_of(console.session.county.ledger(title), item)
       words = "{title.copy_name(item)}: {status.label.lower_ascii()}"
       <button
@@ -37,7 +38,7 @@ view CopyChips(title: Title) {
         data-tip={words}
         on.click={focus.follow(title, item)}
       >
-        "{item + 1}"
+        if is_outside(item) { "◆{-item}" } else { "{item + 1}" }
       </button>
     }
   </div>

@@ -3,7 +3,7 @@ import ../console
 import ../focus
 import ../rules/calendar
 import ../sim/events { Event }
-import ../sim/status { status_of }
+import ../sim/status
 import ../sim/story
 
 const most_shown = 60
@@ -23,7 +23,7 @@ pub view LogPanel() {
     <header>
       <hgroup>
         <h2>{title.copy_name(item)}</h2>
-        <p class="muted">{status_of(console.session.county.ledger(title), item).label}</p>
+        <p class="muted">{status.text(console.session.county.ledger(title), item)}</p>
       </hgroup>
       <button class="small" on.click={focus.stop_following()}>"Stop following"</button>
     </header>

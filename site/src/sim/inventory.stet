@@ -19,7 +19,7 @@ pub data Holding {
 pub Holding is fields.Fields
 
 pub fn holdings(county: County) -> List<Holding> {
-  Title.all.flat_map(title => List.filled_by(title.copies, item => holding(county, title, item)))
+  Title.all.flat_map(title => county.ledger(title).in_county().map(item => holding(county, title, item)))
 }
 
 fn holding(county: County, title: Title, item: Int) -> Holding {
@@ -31,12 +31,12 @@ fn holding(county: County, title: Title, item: Int) -> Holding {
     status: status_of(ledger, item).label,
     place: place_text(ledger, item),
     promised_to: ledger.holder(item).map(it => "{it.reader} at {it.branch.label}") else "",
-    days_there: (county.now() - ledger.items[item].since) / 24,
+    days_there: (county.now() - ledger.item(item).since) / 24,
   }
 }
 
 fn place_text(ledger: Ledger, item: Int) -> Text {
-  match ledger.items[item].place {
+  match ledger.item(item).place {
     :branch(branch) => branch.label
     :van(route) => "The {route.label} van"
     :on_loan(loan) => "With {loan.reader}"

@@ -31,6 +31,12 @@ pub fn status_of(ledger: Ledger, item: Int) -> Status {
   }
 }
 
+// A copy can be followed before it comes to the county, and after it has gone.
+pub fn text(ledger: Ledger, item: Int) -> Str {
+  if not ledger.has(item) { return "No longer borrowed" }
+  if ledger.item(item).place is :on_order(_) { "On order" } else { status_of(ledger, item).label }
+}
+
 // How many of the title's copies have this status.
 pub fn count(ledger: Ledger, status: Status) -> Int {
   ledger.in_county().count(item => status_of(ledger, item) == status)

@@ -1,0 +1,95 @@
+// One borrowed copy, as each part of the page shows it.
+import test_tabs { BrowserTab, css, open_tab, wait }
+
+with test_tabs
+
+const walden = "Walden (outside #1)"
+
+// It's 8 am on Monday, February 1. The Lamplighters meet on Thursday, and were one Walden short.
+pub fn with_walden_ordered() -> BrowserTab {
+  tab = open_tab("/")
+  tab.click("Pause")
+  for _ in 0..4 { tab.click("Skip a week") }
+  tab.type("Borrowing limit", "6")
+  tab.click("Apply")
+  tab
+}
+
+pub fn skip(tab: BrowserTab, days: Int = 0, hours: Int = 0) {
+  for _ in 0..days { tab.click("Skip a day") }
+  for _ in 0..hours { tab.press_in("Plan", "h") }
+}
+
+fn key_counts(tab: BrowserTab) -> List<Int> {
+  tab.texts(css(".key strong")).map(text => text.to_int() else panic("it's a number"))
+}
+
+fn marked(tab: BrowserTab) -> Text? {
+  book = css(".book:has(.outside-mark)")
+  if tab.count(book) == 0 { none } else { tab.attribute(book, "data-tip") }
+}
+
+test "an outside copy is on the map and in the key from its delivery until it leaves" {
+  set_time_limit(120s)
+  tab = with_walden_ordered()
+  expect key_counts(tab).sum() == 150 and marked(tab) is none
+  skip(tab, days: 3)
+  expect key_counts(tab) == [14, 0, 13, 27, 26, 71] and tab.count(css(".book")) == 151
+  expect marked(tab) == "{walden}: waiting for a van"
+
+  for (days, hours, now, status) in [
+    (0, 1, "Thu, Feb 4 9 am", "on a van"),
+    (0, 4, "Thu, Feb 4 1 pm", "held for a club"),
+    (0, 4, "Thu, Feb 4 5 pm", "being read"),
+    (16, 0, "Sat, Feb 20 5 pm", "waiting for a van"),
+    (1, 8, "Mon, Feb 22 3 pm", "on a van"),
+  ] {
+    skip(tab, days: days, hours: hours)
+    expect tab.texts(css(".now > *")).join(" ") == now
+    expect tab.count(css(`.book[data-tip="` + "{walden}: {status}" + `"] .outside-mark`)) == 1
+    expect key_counts(tab).sum() == 150 + tab.count(css(".outside-mark"))
+  }
+
+  skip(tab, hours: 2)
+  expect tab.count(css(`.book[data-tip^="Walden (outside"]`)) == 0
+}
+
+test "an outside copy can be followed from its order until after it has gone" {
+  set_time_limit(120s)
+  tab = with_walden_ordered()
+  tab.click("Log")
+  expect tab.texts(css(".log li:first-child :is(.badge, .sentence)")) == [
+    "Outside copy",
+    "{walden} is ordered for The Lamplighters, and is due at Highmoor on Feb 4.",
+  ]
+
+  tab.click("Follow {walden}")
+  expect tab.texts(css(".side-panel hgroup > *")) == [walden, "On order"]
+  skip(tab, days: 3)
+  expect tab.texts(css(".side-panel hgroup p")) == ["Waiting for a van"]
+  expect tab.count(css(".book:has(.outside-mark) .halo")) == 1
+  for _ in 0..3 { tab.click("Skip a week") }
+  expect tab.texts(css(".side-panel hgroup p")) == ["No longer borrowed"]
+  expect tab.texts(css(".sentence"))[0] == "{walden} leaves the county from Central."
+  expect tab.count(css(".sentence")) == 9
+
+  tab.click("How it works")
+  tab.click("Start over from January 4")
+  expect not tab.is_visible("Stop following")
+}
+
+test "an outside copy that's in the county has a row in the table, and a chip in its line" {
+  set_time_limit(120s)
+  tab = with_walden_ordered()
+  tab.click("Walden")
+  tab.click("Every copy")
+  tab.type(css(".studies input[type=search]"), "outside")
+  wait(1s)
+  expect not tab.is_visible(walden) and tab.count(css(".chips button")) == 14
+
+  skip(tab, days: 3)
+  expect tab.texts(css("tbody td"))
+    == [walden, "Waiting for a van", "Central", "The Lamplighters at Highmoor", "0"]
+  tab.click(css(".chips button", text: "◆1"))
+  expect tab.texts(css(".side-panel h2")) == [walden]
+}
