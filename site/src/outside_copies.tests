@@ -6,7 +6,7 @@ with test_tabs
 const walden = "Walden (outside #1)"
 
 // It's 8 am on Monday, February 1. The Lamplighters meet on Thursday, and were one Walden short.
-pub fn with_walden_ordered() -> BrowserTab {
+fn with_walden_ordered() -> BrowserTab {
   tab = open_tab("/")
   tab.click("Pause")
   for _ in 0..4 { tab.click("Skip a week") }
@@ -15,7 +15,7 @@ pub fn with_walden_ordered() -> BrowserTab {
   tab
 }
 
-pub fn skip(tab: BrowserTab, days: Int = 0, hours: Int = 0) {
+fn skip(tab: BrowserTab, days: Int = 0, hours: Int = 0) {
   for _ in 0..days { tab.click("Skip a day") }
   for _ in 0..hours { tab.press_in("Plan", "h") }
 }
@@ -92,4 +92,53 @@ test "an outside copy that's in the county has a row in the table, and a chip in
     == [walden, "Waiting for a van", "Central", "The Lamplighters at Highmoor", "0"]
   tab.click(css(".chips button", text: "◆1"))
   expect tab.texts(css(".side-panel h2")) == [walden]
+}
+
+// What Clubs says of the first set that's coming, or of the last that has met.
+fn first_set(tab: BrowserTab, list: Str) -> List<Text> {
+  tab.click("Clubs")
+  tab.texts(css(".{list} li:first-child :is(strong, .state, .last-day, .from-outside)"))
+}
+
+fn members_copies(tab: BrowserTab) -> List<Text> {
+  tab.click("Walden")
+  tab.texts(css(".line .borrowed"))
+}
+
+test "Clubs counts a set's outside copies, and Line says whose each is, and when it's due" {
+  set_time_limit(120s)
+  tab = with_walden_ordered()
+  expect first_set(tab, "coming") == [
+    "The Lamplighters",
+    "10 arrived, 1 on the way, 1 on order",
+    "Last day to borrow: Mon, Feb 1",
+    "1 from outside",
+  ]
+  expect tab.count(css(".coming .on-order")) == 1
+  expect members_copies(tab) == ["Member 12: outside #1 is on order, due Thu, Feb 4"]
+
+  skip(tab, days: 3)
+  expect first_set(tab, "coming")[1..]
+    == ["10 arrived, 2 on the way", "Too late to borrow", "1 from outside"]
+  expect members_copies(tab) == ["Member 12: outside #1 is at Central, due Thu, Feb 4"]
+  skip(tab, hours: 1)
+  expect tab.texts(css(".line .borrowed"))
+    == ["Member 12: outside #1 is on the Hill van, due Thu, Feb 4"]
+  skip(tab, hours: 4)
+  expect tab.texts(css(".line .borrowed")) == ["Member 12: outside #1 has arrived"]
+  skip(tab, hours: 4)
+  expect first_set(tab, "recent") == ["The Lamplighters", "The set was complete", "1 from outside"]
+}
+
+test "moving the van that an order needs cancels it, and the set falls short" {
+  set_time_limit(120s)
+  tab = with_walden_ordered()
+  for day in ["Wednesday", "Thursday"] { tab.click("Hill van on {day}") }
+  tab.click("Apply")
+  tab.click("Log")
+  expect tab.is_visible("The order for {walden} is canceled.")
+  expect first_set(tab, "coming")
+    == ["The Lamplighters", "10 arrived, 1 on the way, 1 still to find", "Too late to borrow"]
+  skip(tab, days: 4)
+  expect first_set(tab, "recent") == ["The Lamplighters", "1 copy short"]
 }

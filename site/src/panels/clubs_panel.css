@@ -17,7 +17,7 @@ li {
 }
 
 .date, .about button { flex: none; }
-.state, .last-day, .about button { font-size: 0.88rem; }
+.state, .borrowing, .about button { font-size: 0.88rem; }
 
 .slots { display: flex; gap: 3px; margin-block: 0.35rem; }
 
@@ -29,6 +29,7 @@ li {
 }
 
 .slots .arrived { border: none; background: currentColor; }
+.slots .on-order { border: 1.5px solid currentColor; }
 
 .slots .on-way {
   border: 1.5px solid currentColor;

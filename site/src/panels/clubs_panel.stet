@@ -33,7 +33,11 @@ pub view ClubsPanel() {
 view SetRow(set: ClubSet) {
   order = set.order
   progress = match set.stage {
-    :met(copies) => SetProgress { arrived: copies, needed: order.size - copies }
+    :met(copies) => SetProgress {
+      arrived: copies,
+      needed: order.size - copies,
+      outside: set.borrowed,
+    }
     :gathering => SetProgress.of(console.session.county.ledger(order.title), set.id)
     :booked => SetProgress { needed: order.size }
   }
@@ -51,6 +55,7 @@ view SetRow(set: ClubSet) {
         <span
           class.arrived={slot < progress.arrived}
           class.on-way={0 <= slot - progress.arrived < progress.coming}
+          class.on-order={0 <= slot - progress.arrived - progress.coming < progress.on_order}
         ></span>
       }
     </div>
@@ -77,26 +82,32 @@ view SetRow(set: ClubSet) {
         </button>
       }
     </p>
-    if set.stage is not :met(_) { <LastDay order={order}/> }
+    <p class="about borrowing muted">
+      if set.stage is not :met(_) { <LastDay order={order}/> }
+      if progress.outside > 0 {
+        <span class="from-outside">"{progress.outside} from outside"</span>
+      }
+    </p>
   </li>
 }
 
 view LastDay(order: Order) {
   timetable = console.session.county.timetable
 
-  <p class="last-day muted">
+  <span class="last-day">
     match timetable.last_day_to_borrow(order.branch, order.meets_at()) {
       some(day) => "Last day to borrow: {calendar.date_text(day)}"
       none => "Too late to borrow"
     }
-  </p>
+  </span>
 }
 
 action call_off(set: ClubSet) {
   skip if running
 
   name = "{set.order.title.label} for {set.order.club}"
-  detail = "Any copies that have been gathered go to other readers."
+  detail =
+    "Any county copies that have been gathered go to other readers, and any from outside go home."
   if await dialog.confirm(
     "Call off {name}?",
     detail: detail,

@@ -104,3 +104,46 @@ test "calling off a set says so if the club has met while the question was open"
   tab.click("Call it off")
   expect tab.is_visible("It's too late to call off Moby-Dick for The Lamplighters, who have met.")
 }
+
+fn order(tab: BrowserTab, copies: Int, title: Str, branch: Str, days_ahead: Int) {
+  tab.click("Order a set")
+  tab.type("Title", title)
+  tab.type("Branch", branch)
+  tab.type("Copies", "{copies}")
+  tab.type("Days until they meet", "{days_ahead}")
+  tab.click("Order")
+}
+
+fn open_borrowing_five() -> BrowserTab {
+  tab = open_tab("/")
+  tab.click("Pause")
+  tab.type("Borrowing limit", "5")
+  tab.click("Apply")
+  tab.click("Clubs")
+  tab
+}
+
+test "a set that's ordered two days ahead is too late to borrow for" {
+  tab = open_borrowing_five()
+  order(tab, 12, "Emma", "Central", 2)
+  expect tab.texts(css(".coming li:first-child :is(strong, .last-day)"))
+    == ["The Night Owls", "Too late to borrow"]
+  expect tab.count(css(".on-order, .from-outside")) == 0
+}
+
+test "a set borrows up to the limit, and calling it off leaves that room to the next" {
+  set_time_limit(120s)
+  tab = open_borrowing_five()
+  order(tab, 12, "Emma", "Stonegate", 3)
+  order(tab, 4, "Jane Eyre", "Fernhill", 3)
+  expect tab.texts(css(".coming .state"))[1..3]
+    == ["5 on order, 7 still to find", "4 still to find"]
+  expect tab.texts(css(".from-outside")) == ["5 from outside"] and tab.count(css(".on-order")) == 5
+
+  tab.click("Call off Emma for The Night Owls")
+  tab.click("Call it off")
+  expect tab.texts(css(".coming .state"))[1] == "4 on order"
+  for _ in 0..4 { tab.click("Skip a day") }
+  expect tab.texts(css(".recent li:first-child p > *"))
+    == ["The Night Owls", "Thu, Jan 7", "Jane Eyre", "The set was complete", "4 from outside"]
+}

@@ -39,7 +39,7 @@ li {
 .who { flex: 1; min-width: 0; overflow-wrap: anywhere; }
 .who small { color: var(--muted-foreground); }
 
-.progress, .passes { font-size: 0.88rem; }
+.progress, .borrowed, .passes { font-size: 0.88rem; }
 .status-none { --status: transparent; }
 .status-none .progress { color: var(--muted-foreground); }
 
@@ -54,5 +54,5 @@ li {
 }
 
 .status-none .progress::before { box-shadow: inset 0 0 0 1px currentColor; }
-.passes { padding-inline-start: 1.1em; color: var(--muted-foreground); }
+.borrowed, .passes { padding-inline-start: 1.1em; color: var(--muted-foreground); }
 .at-limit { color: var(--warning); font-weight: 600; }

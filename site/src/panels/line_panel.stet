@@ -82,6 +82,7 @@ view LineRow(title: Title, row: Row) {
         </small>
       </p>
       <p class="progress">{row.progress}</p>
+      for words in row.borrowed { <p class="borrowed">{words}</p> }
       if request.passed_over > 0 {
         <Passes count={request.passed_over} limit={console.plan.pass_limit}/>
       }

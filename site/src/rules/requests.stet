@@ -57,6 +57,10 @@ pub fn Request.holds(self, item: Int) -> Bool {
   @promise is some(promise) and promise.item == item
 }
 
+pub fn Request.has_outside_copy(self) -> Bool {
+  @promise is some(promise) and is_outside(promise.item)
+}
+
 pub fn Request.is_in_club_with(self, other: Request) -> Bool {
   claim result == (@seat is not none and @seat?.set_id == other.seat?.set_id)
 

@@ -23,7 +23,13 @@ pub fn Order.meets_at(self) -> Hour { calendar.at(@meeting_day, calendar.closing
 
 pub type Stage = booked | gathering | met(copies: Int)
 
-pub data ClubSet { key id: Int, order: Order, stage: Stage = :booked }
+pub data ClubSet {
+  key id: Int,
+  order: Order,
+  stage: Stage = :booked,
+  // Once the club has met, how many of its copies were from outside.
+  borrowed: Int = 0,
+}
 
 // The order of the regular club that meets on this day, if one does.
 pub fn order_for(day: Day) -> Order? {

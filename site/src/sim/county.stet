@@ -218,6 +218,7 @@ fn County.hold_meetings(edit self, title: Title, edit news: List<Happening>) -> 
       continue
     }
 
+    set.borrowed = @ledgers[Int(title)].line.count(it => it.seat?.set_id == set.id and it.has_outside_copy())
     copies = desk.hand_out_set(edit @ledgers[Int(title)], set.id, now, edit news)
     set.stage = :met(copies)
     news.push(:club_met(set.order, copies))

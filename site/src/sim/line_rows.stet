@@ -16,6 +16,8 @@ pub data Row {
   progress: Text,
   // This is none until a copy has been promised.
   status: Status?,
+  // A line for each of a club's members who has a copy from outside.
+  borrowed: List<Text>,
 }
 
 pub fn rows(county: County, title: Title) -> List<Row> {
@@ -39,6 +41,10 @@ pub fn rows(county: County, title: Title) -> List<Row> {
       seats: group.size,
       progress,
       status,
+      borrowed: List
+        .filled_by(group.size, member => member)
+        .filter(member => group[member].has_outside_copy())
+        .map(member => "Member {member + 1}: {member_progress(county, title, position + member)}"),
     })
 
     position += group.size
@@ -56,28 +62,48 @@ fn reader_progress(county: County, title: Title, position: Int) -> Text {
     return "#{promise.item + 1} is ready, held until {date_text(last_day)}"
   }
 
+  "#{promise.item + 1} {journey(county, title, position, promise.item)}"
+}
+
+fn member_progress(county: County, title: Title, position: Int) -> Text {
+  ledger = county.ledger(title)
+  item = ledger.line[position].promise?.item else panic("the member has an outside copy")
+  if ledger.ready_since(position) is not none { return "outside #{-item} has arrived" }
+  "outside #{-item} {journey(county, title, position, item)}"
+}
+
+fn journey(county: County, title: Title, position: Int, item: Int) -> Text {
+  ledger = county.ledger(title)
   due = date_text(
     day_of(ledger.due_at(position, county.timetable) else panic("a promised copy isn't on loan"))
   )
-  match ledger.items[promise.item].place {
-    :van(route) => "#{promise.item + 1} is on the {route.label} van, due {due}"
-    :branch(branch) => "#{promise.item + 1} is at {branch.label}, due {due}"
-    :on_loan(_) | :on_order(_) => panic("a reader's copy is neither on loan nor on order")
+  match ledger.item(item).place {
+    :van(route) => "is on the {route.label} van, due {due}"
+    :branch(branch) => "is at {branch.label}, due {due}"
+    :on_order(_) => "is on order, due {due}"
+    :on_loan(_) => panic("a promised copy isn't on loan")
   }
 }
 
-pub data SetProgress { arrived: Int = 0, coming: Int = 0, needed: Int = 0 }
+// Each member is in one of the first four counts. `outside` includes the copies that are on order.
+pub data SetProgress {
+  arrived: Int = 0,
+  coming: Int = 0,
+  on_order: Int = 0,
+  needed: Int = 0,
+  outside: Int = 0,
+}
 
 pub fn SetProgress.of(ledger: Ledger, set_id: Int) -> SetProgress {
   var progress = SetProgress {}
   for position, request in ledger.line {
     if request.seat?.set_id != set_id { continue }
-    if request.promise is none {
-      progress.needed += 1
-    } else if ledger.ready_since(position) is none {
-      progress.coming += 1
-    } else {
-      progress.arrived += 1
+    if request.has_outside_copy() { progress.outside += 1 }
+    match request.promise {
+      none => progress.needed += 1
+      some(promise) if ledger.item(promise.item).place is :on_order(_) => progress.on_order += 1
+      _ if ledger.ready_since(position) is none => progress.coming += 1
+      else => progress.arrived += 1
     }
   }
 
@@ -85,8 +111,13 @@ pub fn SetProgress.of(ledger: Ledger, set_id: Int) -> SetProgress {
 }
 
 pub fn SetProgress.text(self) -> Text {
-  if @coming + @needed == 0 { return "All {@arrived} have arrived" }
-  [(@arrived, "arrived"), (@coming, "on the way"), (@needed, "still to find")]
+  if @coming + @on_order + @needed == 0 { return "All {@arrived} have arrived" }
+  [
+    (@arrived, "arrived"),
+    (@coming, "on the way"),
+    (@on_order, "on order"),
+    (@needed, "still to find"),
+  ]
     .filter(((count, _)) => count > 0)
     .map(((count, words)) => "{count} {words}")
     .join(", ")
