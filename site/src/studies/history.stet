@@ -2,7 +2,6 @@
 import widgets/list_keys
 import ../console
 import ../rules/calendar { Day }
-import ../sim/catalog { Title }
 import ../sim/figures { Figure }
 import ../sim/session { DayRecord }
 import ../sim/status { Status }
@@ -10,7 +9,8 @@ import ../sim/tally
 import ../sim/trial { Outcome }
 import ./legend { Legend }
 
-const all_copies = Title.all.sum(title => title.copies)
+// The top of the scale is a multiple of this, so that its thirds are round numbers.
+const scale_step = 30
 const recent_days = 28
 const recent_figures: List<Figure> = [:unread, :idle, :wait, :unserved, :sets]
 
@@ -18,6 +18,10 @@ pub view History() {
   var chosen: Day? = none
 
   live days = console.session.days
+
+  // Outside copies can take a day's total past the county's own.
+  live most_hours = @days.map(record => record.tally.hours.sum()).max() else 0
+  live top = @most_hours.ceil_div(24 * scale_step) * scale_step
 
   // The chart is one stop for Tab, and the arrow keys move along it.
   live current = @days.find_where(record => record.day == @chosen) else @days.size - 1
@@ -54,11 +58,12 @@ pub view History() {
         on.keydown={move_focus(event)}
       >
         <div class="scale" aria-hidden="true">
-          for third in reverse 0..=3 { <span>"{all_copies * third / 3}"</span> }
+          for third in reverse 0..=3 { <span>"{@top * third / 3}"</span> }
         </div>
         for position, record in @days {
           <DayColumn
             record={record}
+            top={@top}
             tabindex={if position == @current { 0 } else { -1 }}
             on.focus={@chosen = record.day}
           />
@@ -73,10 +78,11 @@ pub view History() {
   </div>
 }
 
-view DayColumn(record: DayRecord, ...div) {
+view DayColumn(record: DayRecord, top: Int, ...div) {
   day = record.tally
+  total = F64(day.hours.sum()) / 24.0
   held_up = 1.0 - day.share(:open_shelf) - day.share(:being_read)
-  words = "{calendar.date_text(record.day)}: {copies(day.share(:being_read))} being read, {copies(day.share(:open_shelf))} free, {copies(held_up)} held up"
+  words = "{calendar.date_text(record.day)}: {copies(day.share(:being_read), total)} being read, {copies(day.share(:open_shelf), total)} free, {copies(held_up, total)} held up"
 
   <div id="day-{record.day}" class="day" role="img" aria-label={words} data-tip={words} ...>
     <span class="mark">
@@ -84,7 +90,10 @@ view DayColumn(record: DayRecord, ...div) {
     </span>
     <div class="layers">
       for status in Status.all {
-        <span class="status-{status.name}" style.height="{100.0 * day.share(status)}%"></span>
+        <span
+          class="status-{status.name}"
+          style.height="{100.0 * day.share(status) * total / F64(top)}%"
+        ></span>
       }
     </div>
     <span class="mark meeting" class.danger={day.sets_complete < day.sets_met}>
@@ -97,4 +106,4 @@ view DayColumn(record: DayRecord, ...div) {
 }
 
 // The average number of copies, over a day.
-fn copies(share: F64) -> Text { (share * F64(all_copies)).to_fixed(0) }
+fn copies(share: F64, total: F64) -> Text { (share * total).to_fixed(0) }

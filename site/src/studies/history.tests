@@ -1,5 +1,5 @@
 import test_tabs { css, open_tab, role, wait }
-import ../sim/plan { usual_plan }
+import ../sim/plan { Plan, usual_plan }
 import ../sim/session { Session }
 import ./drawn { is_drawn_at }
 
@@ -25,6 +25,33 @@ test "the newest column is yesterday, and the figures cover the last 28 days" {
 
   // Only the Lamplighters' meeting falls outside December 7 to January 3.
   expect figures[4] == "{recent.sum(day => day.sets_complete)} of 3"
+}
+
+test "the scale grows to fit the outside copies, and every day is drawn to it" {
+  set_time_limit(120s)
+  tab = open_tab("/")
+  tab.click("Pause")
+  expect tab.texts(css(".scale span")) == ["150", "100", "50", "0"]
+  tab.type("Borrowing limit", "24")
+  tab.type("Start gathering club sets", "9")
+  tab.click("Apply")
+  for _ in 0..5 { tab.click("Skip a week") }
+  expect tab.texts(css(".scale span")) == ["180", "120", "60", "0"]
+
+  var twin = Session(usual_plan)
+  twin.adopt(Plan { ..usual_plan, borrowing_limit: 24, gathering_days: 9 })
+  twin.skip_days(35)
+  for (column, index) in [(".day:last-child", 62), (".scale + .day", 0)] {
+    hours = twin.days[index].tally.hours.map(total => F64(total) / 24.0)
+    expect (hours.sum() > 150.5) == (index == 62)
+    expect tab.attribute(css(column), "aria-label") is some(words)
+      and words.ends_with(
+        ": {hours[5].to_fixed(0)} being read, {hours[4].to_fixed(0)} free, {hours[..4].sum().to_fixed(0)} held up"
+      )
+    for status in Status.all {
+      expect is_drawn_at(tab, "{column} .status-{status.name}", hours[Int(status)] / 1.8)
+    }
+  }
 }
 
 test "a day is marked if the plan was changed on it, or a set fell short" {
