@@ -80,7 +80,7 @@ html:has(.draft-bar) { scroll-padding-bottom: 12rem; }
 }
 
 /* The map sets the height of the row, and a long panel scrolls inside it. */
-.side-panel { display: flex; flex-direction: column; min-height: 43rem; contain: size; }
+.side-panel { display: flex; flex-direction: column; min-height: 48rem; contain: size; }
 .sheet [role="tablist"] { flex: none; margin: 0; padding: 0.25rem 1rem 0; }
 .side-panel [role="tabpanel"] { flex: 1; margin: 0; padding: 0.9rem 1rem; overflow-y: auto; }
 .side-panel h2 { margin: 0; }
@@ -97,7 +97,7 @@ h2 { font: 700 1.25rem/1.3 var(--font-heading); }
 @media (width < 64rem) {
   .console, .study { grid-template-columns: minmax(0, 1fr); }
   .side-panel { min-height: 0; contain: none; }
-  .side-panel [role="tabpanel"] { max-height: 44rem; }
+  .side-panel [role="tabpanel"] { max-height: 48rem; }
 }
 
 @media (width < 40rem) {

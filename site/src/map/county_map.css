@@ -37,7 +37,7 @@
 .spine { stroke: var(--paper); stroke-width: 0.6; }
 .gilt { stroke: #fffa; stroke-width: 1; }
 .pages { fill: #fffdf5; }
-.outside-mark { fill: #ffd84d; stroke: #17140c; stroke-width: 1.3; stroke-linejoin: round; }
+.outside-mark { fill: #ffd84d; stroke: #5c4300; stroke-width: 0.8; stroke-linejoin: round; }
 
 .book { cursor: pointer; }
 .dimmed { opacity: 0.16; }

@@ -122,8 +122,8 @@ view Book(spot: Spot) {
       <path class="gilt" d="M-2 {4 - tall}H2M-2 -4H2"/>
     }
     if is_outside(spot.item) {
-      top = if spot.status == :being_read { -10 } else { -19 }
-      <path class="outside-mark" d="M0 {top - 5}l4 5l-4 5l-4 -5Z"/>
+      top = if spot.status == :being_read { -11 } else { -23 }
+      <path class="outside-mark" d="M0 {top}l4 5l-4 5l-4 -5Z"/>
     }
   </g>
 }

@@ -39,7 +39,8 @@ li {
 .who { flex: 1; min-width: 0; overflow-wrap: anywhere; }
 .who small { color: var(--muted-foreground); }
 
-.progress, .borrowed, .passes { font-size: 0.88rem; }
+.progress, .passes { font-size: 0.88rem; }
+.borrowed { font-size: 0.8rem; }
 .status-none { --status: transparent; }
 .status-none .progress { color: var(--muted-foreground); }
 
