@@ -25,6 +25,9 @@ import ./studies/studies { Studies }
 // Nothing replaces a title's ledger, which would forget its loans and its counts of passes.
 claim never uses Ledger.new except [County.new]
 
+// Outside copies are ordered in just one place, which keeps to the borrowing limit.
+claim never uses Ledger.order except [County.borrow]
+
 // Trying a plan changes neither the running county nor the saved plan. That takes Apply, here or in
 // another tab.
 claim never uses County.adopt except [console.apply_draft, console.follow_saved_plan]

@@ -66,6 +66,12 @@ pub fn settle(edit ledger: Ledger, timetable: Timetable) -> List<Decision> {
       and if was.promise is not none { ledger.line[position].promise is not none }
   }
 
+  // An outside copy stays with its member.
+  claim identical(ledger.outside, old ledger.outside)
+  claim every position, was in old ledger.line {
+    if was.has_outside_copy() { identical(ledger.line[position].promise, was.promise) }
+  }
+
   var decisions = List<Decision>()
   loop {
     decreases (without_copy(ledger.line), hours_left(ledger.line, ledger.items, timetable))
@@ -165,7 +171,18 @@ spec fn Round.ledger_at(self, index: Int) -> Ledger {
 proof fn one_more(round: Round, step: Step, after: Ledger, start: Ledger, timetable: Timetable) {
   require takes_every_jump(round, start, timetable) and identical(step.before, round.end)
   require takes_open_jump(step, timetable) and is_carried_out(step, after, timetable)
-  claim takes_every_jump(Round { steps: round.steps + [step], end: after }, start, timetable)
+
+  spec longer = Round { steps: round.steps + [step], end: after }
+  claim takes_every_jump(longer, start, timetable)
+
+  prove every index in 0..=round.steps.size {
+    identical(longer.ledger_at(index), round.ledger_at(index))
+  }
+
+  prove every index, earlier in round.steps {
+    takes_open_jump(earlier, timetable)
+      and is_carried_out(earlier, longer.ledger_at(index + 1), timetable)
+  }
 }
 
 // If copies were handed out one by one, and every open jump were taken, the reader at `first` would

@@ -29,9 +29,22 @@ pub type Ledger {
   // Every promise is of a real copy, which nobody has at home.
   claim every request in @line {
     if request.promise is some(promise) {
-      @has(promise.item) and @item(promise.item).place is not :on_loan(_)
+      if is_outside(promise.item) {
+        @outside.get(promise.item) is some(borrowed) and borrowed.item.place is not :on_loan(_)
+      } else {
+        promise.item < @items.size and @items[promise.item].place is not :on_loan(_)
+      }
     }
   }
+  // An outside copy is promised only to the club member that it was ordered for.
+  claim every request in @line {
+    if request.promise is some(promise) and is_outside(promise.item) {
+      request.seat is not none and @outside.get(promise.item)?.ordered_for == request.id
+    }
+  }
+  // Each order has a number of its own, and the county's copies are never on order.
+  claim every item, _ in @outside { -@orders_made <= item < 0 }
+  claim every item in @items { item.place is not :on_order(_) }
   // Nobody is passed over more often than the limit allows. Someone who was already past a new
   // limit hasn't been passed over since it was set.
   claim every request in @line {
@@ -55,10 +68,25 @@ pub type Ledger {
   claim every method except [promise, take_back, order] { only_comes_or_goes(old @line, @line) }
   // No copy is ever lost or made up.
   claim every method { @items.size == old @items.size }
+  claim every method except [order, send_home] { borrows_the_same(old self, self) }
+  claim every method except [lend] { lends_nothing(old self, self) }
   claim every method except [set_pass_limit] { @pass_limit == old @pass_limit }
 
 fn has_county_copy(request: Request) -> Bool {
   request.promise is some(promise) and not is_outside(promise.item)
+}
+
+// The outside copies are the same ones, for the same members, though they may have moved.
+spec fn borrows_the_same(before: Ledger, after: Ledger) -> Bool {
+  after.outside.size == before.outside.size and every item: Int {
+    after.outside.get(item)?.ordered_for == before.outside.get(item)?.ordered_for
+  }
+}
+
+spec fn lends_nothing(before: Ledger, after: Ledger) -> Bool {
+  every item, borrowed in after.outside {
+    if borrowed.item.place is :on_loan(_) { identical(before.outside.get(item), some(borrowed)) }
+  }
 }
 
 // At most one request has left, or joined at the back with a clean slate.
@@ -81,6 +109,8 @@ spec fn stand_alike(before: [Request], after: [Request]) -> Bool {
 }
 
 pub fn Ledger.new(items: List<Item>, pass_limit: PassLimit) -> Ledger {
+  require items.all(item => item.place is not :on_order(_))
+
   Ledger { items, line: [], pass_limit }
 }
 
@@ -95,6 +125,10 @@ pub fn Ledger.item(self, item: Int) -> read Item {
 
 // Every copy that's here: the county's own, and then those that have been delivered from outside.
 pub fn Ledger.in_county(self) -> List<Int> {
+  claim every item: Int {
+    result.has(item) == (@has(item) and @item(item).place is not :on_order(_))
+  }
+
   var found = List.filled_by(@items.size, item => item)
   for item, borrowed in @outside {
     if borrowed.item.place is not :on_order(_) { found.push(item) }
@@ -110,6 +144,10 @@ pub fn Ledger.holder(self, item: Int) -> read Request? {
 
 // An outside copy that's promised to nobody is on its way home, through Central.
 pub fn Ledger.destination(self, item: Int) -> Branch? {
+  claim if is_outside(item) and every request in @line { not request.holds(item) } {
+    result == some(Branch.central)
+  }
+
   if @holder(item) is some(request) { return request.branch }
   if is_outside(item) { :central } else { none }
 }
@@ -252,7 +290,7 @@ pub spec fn Ledger.is_passed(
 // Promises a free copy to the reader at `position`, in place of any that they had.
 pub fn Ledger.promise(edit self, position: Int, item: Int, timetable: Timetable) {
   proved require @allows(position, item, timetable)
-  claim identical(@items, old @items) and @pass_limit == old @pass_limit
+  claim identical(self, Ledger { ..old self, line: @line })
   claim @line.size == old @line.size
 
   // Whoever is ahead and loses by it gets a pass that they had to spare, whether they're a reader
@@ -318,15 +356,41 @@ pub fn Ledger.promise(edit self, position: Int, item: Int, timetable: Timetable)
 
 // A club's member who has no copy may have one ordered, on their set's last day to borrow.
 pub fn Ledger.may_order(self, position: Int, timetable: Timetable) -> Bool {
+  // Nobody gets a second copy, or one that would be late, or one that could wait until tomorrow.
+  claim if result {
+    @line[position].promise is none
+      and @line[position].seat is some(seat)
+      and every day in day_of(timetable.now)..=day_of(seat.meets_at) {
+        (timetable.arrival_from_outside(delivery_for(day), @line[position].branch) <= seat.meets_at)
+          == (day == day_of(timetable.now))
+      }
+  }
+
   request = @line[position]
   request.promise is none
     and request.seat is some(seat)
     and timetable.last_day_to_borrow(request.branch, seat.meets_at) == day_of(timetable.now)
 }
 
-// Orders a copy from outside for the member at `position`, and returns its number.
-pub fn Ledger.order(edit self, position: Int, timetable: Timetable) -> Int {
+// Orders an outside copy for the member at `position`. Returns its number, and when it's due.
+pub fn Ledger.order(edit self, position: Int, timetable: Timetable) -> (Int, Hour) {
   proved require 0 <= position < @line.size and @may_order(position, timetable)
+  claim identical(@items, old @items) and @pass_limit == old @pass_limit
+
+  // Nobody else's promise changes, and nor does anyone's place or count.
+  claim identical(@line, (old @line).with_item_at(position, Request {
+    ..old @line[position],
+    promise: some(Promise { item: result.0, made_at: timetable.now }),
+  }))
+
+  // There's one more outside copy, which is theirs, and is at Central at 8 am in three days.
+  claim is_outside(result.0) and @outside.size == old @outside.size + 1
+  claim @item(result.0).place == :on_order((day_of(timetable.now) + 3) * 24 + 8)
+  claim every other: Int {
+    other == result.0 or identical(@outside.get(other), (old @outside).get(other))
+  }
+
+  claim if old @is_in_time(timetable) { @is_in_time(timetable) }
 
   @orders_made += 1
   item = -@orders_made
@@ -336,7 +400,13 @@ pub fn Ledger.order(edit self, position: Int, timetable: Timetable) -> Int {
   }
 
   @line[position].promise = Promise { item, made_at: timetable.now }
-  item
+  prove every other, request in @line {
+    if other != position and request.promise is some(promise) {
+      identical(@item(promise.item), (old self).item(promise.item))
+    }
+  }
+
+  (item, @due_at(position, timetable) else panic("an order isn't on loan"))
 }
 
 // An outside copy that's promised to nobody leaves from Central, or is canceled if it's on order.
@@ -348,6 +418,11 @@ pub fn Ledger.is_leaving(self, item: Int) -> Bool {
 
 pub fn Ledger.send_home(edit self, item: Int) {
   proved require @is_leaving(item)
+  claim identical(@line, old @line) and identical(@items, old @items)
+  claim not @outside.has(item) and @outside.size <= old @outside.size
+  claim every other: Int {
+    other == item or identical(@outside.get(other), (old @outside).get(other))
+  }
 
   @outside.retain((other, _) => other != item)
 }
@@ -399,6 +474,17 @@ pub fn Ledger.lend(edit self, position: Int, now: Hour) {
       @items[item].place is :on_loan(loan) and loan.reader == old @line[position].reader
     } else {
       identical(@items[item], was)
+    }
+  }
+
+  // An outside copy is lent only to the member that it was ordered for.
+  claim every item, was in old @outside {
+    if (old @line[position]).holds(item) {
+      was.ordered_for == old @line[position].id
+        and @item(item).place is :on_loan(loan)
+        and loan.reader == old @line[position].reader
+    } else {
+      identical(@item(item), was.item)
     }
   }
 

@@ -123,7 +123,8 @@ pub fn Timetable.arrival_from_outside(self, delivery: Hour, to: Branch) -> Hour 
 // The last day on which an order would reach `to` by `meets_at`. It's none if that day has gone.
 pub fn Timetable.last_day_to_borrow(self, to: Branch, meets_at: Hour) -> Day? {
   claim if result is some(day) {
-    day >= day_of(@now) and @arrival_from_outside(delivery_for(day), to) <= meets_at
+    day_of(@now) <= day <= day_of(meets_at)
+      and @arrival_from_outside(delivery_for(day), to) <= meets_at
   }
 
   claim every day in day_of(@now)..=day_of(meets_at) {

@@ -5,7 +5,7 @@ import ../rules/ledger { Ledger }
 import ../rules/network { Branch }
 import ../rules/requests { Habits, Item, Request, Seat }
 import ../rules/timetable { Timetable }
-import ./borrowing
+import ./borrowing { Member }
 import ./catalog { Title }
 import ./clubs { ClubSet, Order }
 import ./desk
@@ -38,8 +38,17 @@ pub type County {
   }
 
 // By the vans as they run now, no free copy of any title would help anyone in its line, and every
-// copy that's promised to a club will be there for its meeting.
-pub spec fn County.is_settled(self) -> Bool { @has_settled_first(@ledgers.size) }
+// copy that's promised to a club will be there for its meeting. No outside copy is kept for nobody,
+// and no member goes without one on their last day to borrow, unless the limit is full.
+pub spec fn County.is_settled(self) -> Bool {
+  @has_settled_first(@ledgers.size) and @has_borrowed_all_it_may()
+}
+
+spec fn County.has_borrowed_all_it_may(self) -> Bool {
+  @outside_copies() >= @plan.borrowing_limit or every title: Title {
+    borrowing.has_nothing_to_order(@ledgers[Int(title)], @timetable)
+  }
+}
 
 spec fn County.has_settled_first(self, titles: Int) -> Bool {
   every index, ledger in @ledgers {
@@ -48,7 +57,9 @@ spec fn County.has_settled_first(self, titles: Int) -> Bool {
 }
 
 spec fn is_in_order(ledger: Ledger, timetable: Timetable) -> Bool {
-  dispatch.is_settled(ledger, timetable) and ledger.is_in_time(timetable)
+  dispatch.is_settled(ledger, timetable)
+    and ledger.is_in_time(timetable)
+    and borrowing.keeps_none_idle(ledger)
 }
 
 // Work on one title can't unsettle another.
@@ -171,12 +182,22 @@ fn County.settle(edit self, title: Title, edit news: List<Happening>) {
 // Orders outside copies while the limit has room. All the titles share it, so this comes last in
 // every hour and every change.
 fn County.borrow(edit self) -> List<Event> {
+  claim if old @has_settled_first(@ledgers.size) { @is_settled() }
+  claim @plan == old @plan
+
+  // No order takes the outside copies past the limit, and none is recalled to make room.
+  claim @outside_copies() == old @outside_copies() + result.size
+  claim result.is_empty() or @outside_copies() <= @plan.borrowing_limit
+
   var events = List<Event>()
   while @outside_copies() < @plan.borrowing_limit {
-    (title, position) = borrowing.next_member(@ledgers, @timetable) else break
+    invariant @plan == old @plan and @outside_copies() == old @outside_copies() + events.size
+    invariant events.is_empty() or @outside_copies() <= @plan.borrowing_limit
+    invariant if old @has_settled_first(@ledgers.size) { @has_settled_first(@ledgers.size) }
+
+    Member { title, position } = borrowing.next_member(@ledgers, @timetable) else break
     edit ledger = @ledgers[Int(title)]
-    item = ledger.order(position, @timetable)
-    due = ledger.due_at(position, @timetable) else panic("an order isn't on loan")
+    (item, due) = ledger.order(position, @timetable)
     what = Happening.ordered(item, ledger.line[position], due)
     events.push(Event { at: @now(), title, what })
   }
@@ -218,7 +239,8 @@ fn County.hold_meetings(edit self, title: Title, edit news: List<Happening>) -> 
       continue
     }
 
-    set.borrowed = @ledgers[Int(title)].line.count(it => it.seat?.set_id == set.id and it.has_outside_copy())
+    set.borrowed =
+      @ledgers[Int(title)].line.count(it => it.seat?.set_id == set.id and it.has_outside_copy())
     copies = desk.hand_out_set(edit @ledgers[Int(title)], set.id, now, edit news)
     set.stage = :met(copies)
     news.push(:club_met(set.order, copies))
@@ -251,6 +273,8 @@ pub fn County.book_set(edit self, order: Order) -> List<Event> {
 }
 
 fn County.add_set(edit self, order: Order) -> List<Event> {
+  claim is_in_order(@ledger(order.title), @timetable) and changes_only(order.title, old self, self)
+
   position = @sets.partition_point(set => set.order.meeting_day <= order.meeting_day)
   @sets.insert(position, ClubSet { id: @new_id(), order })
   var news: List<Happening> = [:club_booked(order)]
@@ -265,6 +289,8 @@ pub fn County.call_off(edit self, set_id: Int) -> List<Event> {
   freed = desk.release_set(edit @ledgers[Int(order.title)], set_id)
   var news: List<Happening> = [:club_called_off(order, freed)]
   @settle(order.title, edit news)
+  prove changes_only(order.title, old self, self)
+  prove if old @is_settled() { @has_settled_first(@ledgers.size) }
   @stamped(order.title, news) + @borrow()
 }
 

@@ -19,7 +19,9 @@ pub data Holding {
 pub Holding is fields.Fields
 
 pub fn holdings(county: County) -> List<Holding> {
-  Title.all.flat_map(title => county.ledger(title).in_county().map(item => holding(county, title, item)))
+  Title.all.flat_map(
+    title => county.ledger(title).in_county().map(item => holding(county, title, item))
+  )
 }
 
 fn holding(county: County, title: Title, item: Int) -> Holding {
