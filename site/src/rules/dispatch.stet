@@ -366,6 +366,7 @@ fn choose_reader(first: Int, item: Int, ledger: Ledger, timetable: Timetable) ->
   if ledger.line[first].meets_soon(timetable) { return choice }
 
   for position in first + 1..ledger.line.size {
+    // The choice so far is fair, and stays with `first` only while no jump has been open.
     invariant is_fair(choice, first, item, ledger, timetable)
     invariant every seen in first + 1..position {
       if choice.position == first and ledger.allows(seen, item, timetable) {

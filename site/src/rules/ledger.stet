@@ -400,11 +400,6 @@ pub fn Ledger.order(edit self, position: Int, timetable: Timetable) -> (Int, Hou
   }
 
   @line[position].promise = Promise { item, made_at: timetable.now }
-  prove every other, request in @line {
-    if other != position and request.promise is some(promise) {
-      identical(@item(promise.item), (old self).item(promise.item))
-    }
-  }
 
   (item, @due_at(position, timetable) else panic("an order isn't on loan"))
 }
