@@ -3,7 +3,8 @@
 A console for a made-up county library with ten branches, three vans and 150 copies. Readers ask
 for books, return them at other branches and sometimes never come for them, and four book clubs each
 want up to a dozen copies of one title every month. The console decides which copy fills which
-request. You change the plan, and see how long the books go unread.
+request, and can borrow from other libraries to fill a club's set. You change the plan, and see how
+long the books go unread.
 
 It's a web page with no server, written in Stet. Stet's pages are experimental, and this one has
 been tried only in Chromium.
@@ -15,34 +16,37 @@ been tried only in Chromium.
 ## Using it
 
 - **The map** draws every copy where it is. Click a copy to follow it, or a cover to see its line.
-- **Plan** has the van days, the pickup period, how often a reader may be passed over, and how early
-  club sets are gathered. A change goes into a *draft*, which is tried at once on a whole year of
-  readers, beside the usual plan. Every plan gets the same readers.
+  A copy from outside has a gold diamond, and a name such as "Walden (outside #1)".
+- **Plan** has the van days, the pickup period, how often a reader may be passed over, how early
+  club sets are gathered, and the borrowing limit. A change goes into a *draft*, which is tried at
+  once on a whole year of readers, beside the usual plan. Every plan gets the same readers.
 - **Apply** and **Discard** are at the foot of the window whenever the draft differs from the plan
   in force, with each setting that differs. Apply puts the whole draft in force as one change, saves
   it, and marks the day. Until then the map, Line, Clubs, Log and Recent weeks keep to the plan in
   force.
 - **Line** shows who is waiting for a title, and what each has been promised. You can add a request
-  or cancel one. **Clubs** does the same for sets, and **Log** explains each decision.
+  or cancel one. **Clubs** does the same for sets, and gives each one's last day to borrow. **Log**
+  explains each decision.
 - **Under the map** are the last nine weeks, a search for better van days, a year at each pickup
-  period and limit on passes, and at every third day of gathering, and a table of every copy. The
-  search and the years start from the draft, and choosing a move or a column changes the draft. The
-  arrow keys move along the nine weeks.
+  period and limit on passes, and at every third setting of gathering and borrowing, and a table of
+  every copy. The search and the years start from the draft, and choosing a move or a column changes
+  the draft. The arrow keys move along the nine weeks.
 
 The plan in force is kept in the browser, and is the same in every tab. A saved plan is ignored if a
-van has no days, or its days repeat or are out of order. The county starts again from January 4 at
-each reload, without the requests and sets that you added.
+van has no days, or its days repeat or are out of order. One that was saved before there was
+borrowing has none. The county starts again from January 4 at each reload, without the requests and
+sets that you added.
 
 A draft belongs to one tab. Start over keeps it, and restarts on the plan in force. A reload drops
 it. So does a plan that's applied in another tab, and a message then says so until you close it.
 
 ## The rules
 
-A copy would *help* someone if they have none, or have one that would reach them later. It doesn't
-help a club unless it arrives by the hour of the meeting. A reader is *passed over* when a copy that
-would help them is promised to someone behind them in line, outside their own club. A jump is
-*open* if someone has a reason to make it and the limit allows it, unless it's the turn of a club in
-its last week.
+A copy would *help* someone if they have none, or have a county copy that would reach them later. It
+doesn't help a club unless it arrives by the hour of the meeting. A reader is *passed over* when a
+county copy that would help them is promised to someone behind them in line, outside their own club.
+A jump is *open* if someone has a reason to make it and the limit allows it, unless it's the turn of
+a club in its last week. Only the county's own copies are ever *free*.
 
 ### Borrowing from outside
 
@@ -68,16 +72,18 @@ its last week.
 These hold for any readers and any plan. Nearly all the claims are in site/src/rules and
 site/src/sim.
 
-- **Every copy is in exactly one place:** a branch, a van or a reader's home. That follows from its
-  type, and each title always has just the copies that the catalog gives it.
-- **No copy is promised to two readers,** and none is promised while it's on loan. A loan takes the
-  copy that the reader was promised, and a copy on a pickup shelf is never swapped for another.
+- **Every copy is in exactly one place:** a branch, a van, a reader's home or, if it's from outside,
+  on order. That follows from its type. Each title always has just the county copies that the
+  catalog gives it, so those never leave.
+- **No copy is promised to two readers,** and none is promised while it's on loan. Nobody is
+  promised two, since a request has room for only one. A loan takes the copy that the reader was
+  promised, and a copy on a pickup shelf is never swapped for another.
 - **Nobody is passed over more than the chosen number of times, and nor is a club as a whole.** Each
   promise adds a pass for every reader and club that it passes over, and is never made if one of
-  them is at the limit. Nothing else that a title's ledger does can hand out a copy, change a count
-  or reorder the line. Lowering the limit can't undo a pass, but anyone who is at or over the new
-  limit isn't passed over again. A club's own jump is never counted against it, or stopped by its
-  own count.
+  them is at the limit. Nothing else that a title's ledger does can hand out a county copy, change a
+  count or reorder the line. Lowering the limit can't undo a pass, but anyone who is at or over the
+  new limit isn't passed over again. A club's own jump is never counted against it, or stopped by
+  its own count.
 - **There are only two reasons to jump the line.** Either the copy is already at the reader's branch
   and would otherwise go by van, or the reader has no copy and their club meets within seven days.
 - **A copy that goes in turn is the quickest free one for that reader.**
@@ -88,7 +94,18 @@ site/src/sim.
 - **After every hour and every change that you make, no free copy would help anyone in line.**
   Handing out copies never leaves someone without one that they had.
 - **Every copy that's promised to a club is due by its meeting,** after every hour and every change.
-  A promise is taken back from a club only when its copy would come too late.
+  A promise is taken back from a club only when its copy would come too late. Both hold for outside
+  copies too.
+- **An outside copy is promised and lent only to the club member it was ordered for,** who never
+  swaps it for a county copy. An order changes nobody else's promise, and nobody's place or count.
+- **No order takes the outside copies past the borrowing limit.** One is made only for a member with
+  no copy, on the last day that it would be in time. After every hour and every change, no such
+  member is left without one unless the limit is full. The next to be chosen is always of the
+  earliest meeting, then of the set with the lowest number, and then first in line. That sets are
+  numbered as they're ordered, and that the county's copies are handed out first, are only tested.
+- **An outside copy that's promised to nobody is never left on order or at Central,** after any hour
+  or change, and from anywhere else it's bound for Central. That the vans take it there, that it
+  leaves from nowhere else, and that calling off a set ends its promises, are only tested.
 - **The desk decides to clear a pickup shelf only when the period is over,** and then doesn't wait.
   It leaves a club's copies alone, and has a reader give up only after 60 days, with no copy
   promised. Carrying out those decisions each hour is only tested.
@@ -114,6 +131,8 @@ sets. It keeps its own books from the events, and after every step it checks:
 - that a copy arrives at the hour that was predicted, unless the van days have changed;
 - that each count of passes, and the row that shows it, agrees with its own count;
 - that sets are gathered and handed out on time, and pickup shelves are cleared on time;
+- that an outside copy is delivered on time, and goes home at once or by the first van;
+- that orders come last, in turn, on a set's last day and within the limit, by its own count;
 - that a copy's own log has every event that moves it, promises it or frees it;
 - that every plan gets the same readers.
 
@@ -145,9 +164,15 @@ isn't at a branch, or to add a member to a club that has already been passed ove
 - A club that jumps takes the copy that the first in line would have had, even if another that's
   free would reach it in time. Of two clubs in their last week, the one that's first in line comes
   first, whichever meets sooner.
-- If new van days make a club's copy too late for its meeting, it goes to the next in line at once.
-  Applying the old days again doesn't undo that.
-- A copy stays at the branch where it's returned, and changes vans overnight at Central.
+- If new van days make a club's county copy too late for its meeting, it goes to the next in line at
+  once. Applying the old days again doesn't undo that.
+- A county copy stays at the branch where it's returned, and changes vans overnight at Central.
+- If a set's gathering starts after its last day to borrow, it never borrows. Clubs still shows the
+  day.
+- In Clubs, "from outside" includes the copies that are still on order, and stays after the meeting.
+- Each title numbers its outside copies as they're ordered, and never uses a number again. One can
+  be followed from its order, and after it has gone. Starting over stops following it.
+- "Copies borrowed" is shown as a cost, like van runs, so a rise is red.
 - Each van runs at least one day a week. One that has set out finishes its loop, whatever the plan.
 - A new pickup period applies to the copies that are already on the shelf. A reader who misses it
   loses their request, and one who has had no copy promised for 60 days gives up.
@@ -159,7 +184,7 @@ isn't at a branch, or to add a member to a club that has already been passed ove
 | In site/src | What's there |
 |-|-|
 | rules/ | The timetable, each title's ledger, which keeps the rules, and the dispatcher |
-| sim/ | The readers, clubs and vans, the county that they make up, and its figures |
+| sim/ | The readers, clubs, vans and borrowing, the county that they make up, and its figures |
 | console.stet, focus.stet, forecast.stet | The page's state, including the draft |
 | draft_bar.stet, map/, panels/, studies/ | The views |
 

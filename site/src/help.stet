@@ -4,6 +4,7 @@ import widgets/shortcuts { Command }
 import ./console
 import ./focus
 import ./rules/requests { urgent_days }
+import ./rules/timetable { delivery_days }
 import ./sim/desk { days_of_patience }
 
 pub type Shortcut = run_or_pause | next_hour | next_day | next_week | help
@@ -31,7 +32,7 @@ pub view Help(on.close) {
     </p>
     <h3>"The map"</h3>
     <p>
-      "Every copy is drawn in its title's color, on a shelf that matches the key. The open books outside a branch are on loan from it. A copy stays wherever it's returned, and changes vans overnight at Central. Click a copy to follow it, or a cover to see who is waiting."
+      "Every copy is drawn in its title's color, on a shelf that matches the key. The open books outside a branch are on loan from it. A county copy stays wherever it's returned, and changes vans overnight at Central. A copy with a gold diamond is borrowed from outside. Click a copy to follow it, or a cover to see who is waiting."
     </p>
     <h3>"Who gets a copy"</h3>
     <ul>
@@ -45,6 +46,21 @@ pub view Help(on.close) {
         "A jump passes over everyone ahead who would have had a copy sooner. Once any of them has reached your limit, it isn't allowed."
       </li>
     </ul>
+    <h3>"Borrowing for club sets"</h3>
+    <ul>
+      <li>
+        "A copy that's ordered from outside reaches Central at 8 am, {delivery_days} days later, and rides the vans from there. Clubs shows each set's last day to borrow, which is the last on which an order would be in time."
+      </li>
+      <li>
+        "On that day only, if the set is being gathered, each member with no copy gets one ordered while your borrowing limit has room. The earliest meeting goes first, and then the set that was ordered first. The member keeps that copy, and nobody is passed over."
+      </li>
+      <li>
+        "An outside copy goes to nobody else. Once it's returned, or its set is called off, or new van days make it too late, it rides to Central and leaves. If it's still on order, it's canceled."
+      </li>
+      <li>
+        "It counts against the limit from its order until it's canceled or leaves. Lowering the limit recalls nothing."
+      </li>
+    </ul>
     <h3>"The figures"</h3>
     <ul>
       <li>
@@ -54,6 +70,10 @@ pub view Help(on.close) {
       <li>
         <strong>"Readers who miss out"</strong>
         " don't come within the pickup period, or give up after {days_of_patience} days with no copy."
+      </li>
+      <li>
+        <strong>"Copies borrowed"</strong>
+        " counts each outside copy as it reaches Central. While it's in the county it counts in the other figures too, so totals can pass 150."
       </li>
       <li>
         "Every plan is tried on the same year of readers, without the requests that you add. A difference of a tenth of a day, or a set or two, may be luck."
