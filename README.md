@@ -48,6 +48,23 @@ county copy that would help them is promised to someone behind them in line, out
 A jump is *open* if someone has a reason to make it and the limit allows it, unless it's the turn of
 a club in its last week. Only the county's own copies are ever *free*.
 
+### Rushing a request
+
+- A reader with no copy promised can be marked as *rushed*, and a club's set can't. The mark comes
+  off when they're promised a copy, or when you take it off. Nothing is borrowed for them.
+- A rushed reader may jump the line, and comes before a nearby reader. A club in its last week comes
+  before them. Of several rushed readers, the one who asked first comes first.
+- **A rush is a jump like any other, so the limit on passing over can stop it.** It counts a pass
+  against everyone it passes over, and isn't made if one of them is at the limit. With the limit at
+  none, a rush can't move anyone forward. It never takes a copy that's promised.
+- They get the free copy that would reach them soonest, of those that the limit allows. Readers
+  ahead swap for closer copies first only if that frees a quicker one for the rushed reader, or one
+  that a club in its last week needs.
+- The log gives the rush as the reason if only the mark allowed the jump, or if the reader wouldn't
+  have had so quick a copy with nobody rushed.
+- Marks act at once, with no draft. A reload or Start over drops them, and the year's figures and
+  the studies ignore them.
+
 ### Borrowing from outside
 
 - The *borrowing limit* is the most outside copies at once, from none to 24. A copy counts from its
@@ -167,8 +184,8 @@ isn't at a branch, or to add a member to a club that has already been passed ove
 - If new van days make a club's county copy too late for its meeting, it goes to the next in line at
   once. Applying the old days again doesn't undo that.
 - A county copy stays at the branch where it's returned, and changes vans overnight at Central.
-- If a set's gathering starts after its last day to borrow, it never borrows. Clubs still shows the
-  day.
+- If a set's gathering starts after its last day to borrow, it never borrows. Until that day has
+  gone, Clubs says "Gathering starts too late to borrow" in its place.
 - In Clubs, "from outside" includes the copies that are still on order, and stays after the meeting.
 - Each title numbers its outside copies as they're ordered, and never uses a number again. One can
   be followed from its order, and after it has gone. Starting over stops following it.
