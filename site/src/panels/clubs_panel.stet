@@ -3,8 +3,8 @@ import icons { Icon }
 import widgets/dialog
 import widgets/toasts
 import ../console
-import ../rules/calendar
-import ../sim/clubs { ClubSet, Order }
+import ../rules/calendar { Day }
+import ../sim/clubs { ClubSet }
 import ../sim/line_rows { SetProgress }
 import ./order_dialog { OrderDialog }
 
@@ -32,6 +32,7 @@ pub view ClubsPanel() {
 
 view SetRow(set: ClubSet) {
   order = set.order
+  gathering_day = order.meeting_day - console.plan.gathering_days
   progress = match set.stage {
     :met(copies) => SetProgress {
       arrived: copies,
@@ -61,9 +62,7 @@ view SetRow(set: ClubSet) {
     </div>
     <p class="about">
       match set.stage {
-        :booked => <span class="state">
-          "Gathering starts {calendar.date_text(order.meeting_day - console.plan.gathering_days)}"
-        </span>
+        :booked => <span class="state">"Gathering starts {calendar.date_text(gathering_day)}"</span>
         :gathering => <span class="state">{progress.text()}</span>
         :met(copies) if copies == order.size => <span class="state success">
           "The set was complete"
@@ -83,7 +82,7 @@ view SetRow(set: ClubSet) {
       }
     </p>
     <p class="about borrowing muted">
-      if set.stage is not :met(_) { <LastDay order={order}/> }
+      if set.stage is not :met(_) { <LastDay set={set} gathering_day={gathering_day}/> }
       if progress.outside > 0 {
         <span class="from-outside">"{progress.outside} from outside"</span>
       }
@@ -91,11 +90,13 @@ view SetRow(set: ClubSet) {
   </li>
 }
 
-view LastDay(order: Order) {
+view LastDay(set: ClubSet, gathering_day: Day) {
   timetable = console.session.county.timetable
 
   <span class="last-day">
-    match timetable.last_day_to_borrow(order.branch, order.meets_at()) {
+    match timetable.last_day_to_borrow(set.order.branch, set.order.meets_at()) {
+      some(day)
+        if set.stage == :booked and gathering_day > day => "Gathering starts too late to borrow"
       some(day) => "Last day to borrow: {calendar.date_text(day)}"
       none => "Too late to borrow"
     }

@@ -43,6 +43,42 @@ test "each coming set has its last day to borrow, by the van days in force" {
   ]
 }
 
+fn apply_gathering(tab: BrowserTab, days: Int) {
+  tab.click("Plan")
+  tab.type("Start gathering club sets", "{days}")
+  tab.click("Apply")
+  tab.click("Clubs")
+}
+
+test "a set that will be gathered after its last day to borrow says so in place of the day" {
+  set_time_limit(120s)
+  tab = open_tab("/")
+  tab.click("Pause")
+  apply_gathering(tab, 3)
+  expect tab.texts(css(".coming li:last-child :is(strong, .state)"))
+    == ["The Windfalls", "Gathering starts Wed, Jan 20"]
+  expect tab.texts(css(".last-day")) == [
+    "Last day to borrow: Mon, Jan 4", "Last day to borrow: Sat, Jan 9",
+    "Last day to borrow: Sat, Jan 16", "Gathering starts too late to borrow",
+  ]
+
+  apply_gathering(tab, 4)
+  expect tab.texts(css(".last-day"))[3] == "Last day to borrow: Tue, Jan 19"
+}
+
+test "gathering is said to start too late only until the last day to borrow has gone" {
+  set_time_limit(120s)
+  tab = open_tab("/")
+  tab.click("Pause")
+  apply_gathering(tab, 3)
+  for span in ["week", "week", "day"] { tab.click("Skip a {span}") }
+  windfalls = css(".coming li:nth-child(2) :is(strong, .last-day)")
+  expect tab.texts(windfalls) == ["The Windfalls", "Gathering starts too late to borrow"]
+  tab.click("Skip a day")
+  expect tab.texts(css(".coming li:first-child :is(strong, .last-day)"))
+    == ["The Windfalls", "Too late to borrow"]
+}
+
 test "a set that's ordered in good time is gathered and handed out" {
   tab = open_form()
   tab.type("Title", "Ulysses")
