@@ -239,6 +239,7 @@ spec fn is_carried_out(step: Step, after: Ledger, timetable: Timetable) -> Bool 
         } else {
           was.promise
         },
+        is_rushed: was.is_rushed and other != choice.position,
         passed_over: was.passed_over
           + if before.is_passed(other, choice.position, choice.item, timetable) { 1 } else { 0 },
       })

@@ -34,6 +34,16 @@ pub fn ledger_of(
   ledger
 }
 
+// Marks these places in line as rushed, in this order.
+pub fn rush(edit ledger: Ledger, positions: [Int]) {
+  for position in positions {
+    if not ledger.line[position].may_be_rushed() { panic("only a reader with no copy can be rushed") }
+    ledger.set_rushed(position, true)
+  }
+}
+
+pub fn marks(ledger: Ledger) -> List<Bool> { ledger.line.map(request => request.is_rushed) }
+
 // The copy that each reader has been promised.
 pub fn promised(ledger: Ledger) -> List<Int?> { ledger.line.map(request => request.promise?.item) }
 

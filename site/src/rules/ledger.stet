@@ -42,6 +42,10 @@ pub type Ledger {
       request.seat is not none and @outside.get(promise.item)?.ordered_for == request.id
     }
   }
+  // Only a reader with no copy promised is ever marked as rushed.
+  claim every request in @line {
+    if request.is_rushed { request.seat is none and request.promise is none }
+  }
   // Each order has a number of its own, and the county's copies are never on order.
   claim every item, _ in @outside { -@orders_made <= item < 0 }
   claim every item in @items { item.place is not :on_order(_) }
@@ -64,8 +68,10 @@ pub type Ledger {
     }
   }
   // The count hides nothing, for anyone. Only `promise`, which counts every pass, can hand out a
-  // copy or change a count, and nothing reorders the line. The other two have their own claims.
-  claim every method except [promise, take_back, order] { only_comes_or_goes(old @line, @line) }
+  // copy or change a count, and nothing reorders the line. The others have their own claims.
+  claim every method except [promise, take_back, order, set_rushed] {
+    only_comes_or_goes(old @line, @line)
+  }
   // No copy is ever lost or made up.
   claim every method { @items.size == old @items.size }
   claim every method except [order, send_home] { borrows_the_same(old self, self) }
@@ -96,6 +102,7 @@ spec fn only_comes_or_goes(before: [Request], after: [Request]) -> Bool {
     or (after.last() is some(newcomer)
       and newcomer.promise is none
       and newcomer.passed_over == 0
+      and not newcomer.is_rushed
       and stand_alike(before, after[..after.size - 1]))
 }
 
@@ -204,6 +211,7 @@ pub fn Ledger.set_pass_limit(edit self, limit: PassLimit) {
 // A new request always starts at the back, with nothing promised. A club's members join together.
 pub fn Ledger.join(edit self, request: Request) {
   require request.promise is none and request.passed_over == 0 and request.passed_before_change == 0
+  require not request.is_rushed
   require not @line.any(other => other.is_in_club_with(request) and other.passed_over > 0)
   claim identical(self, Ledger { ..old self, line: old @line + [request] })
 
@@ -219,12 +227,24 @@ pub fn Ledger.withdraw(edit self, position: Int) -> Request {
   @line.remove(position)
 }
 
-// There are two reasons to jump the line: the copy is already at the reader's branch, or their club
-// meets soon and they have no copy for it.
+// Puts the mark on a request, or takes it off. Nothing else changes, and so no promise does.
+pub fn Ledger.set_rushed(edit self, position: Int, is_rushed: Bool) {
+  proved require 0 <= position < @line.size and (not is_rushed or @line[position].may_be_rushed())
+  claim identical(self, Ledger {
+    ..old self,
+    line: (old @line).with_item_at(position, Request { ..old @line[position], is_rushed }),
+  })
+
+  @line[position].is_rushed = is_rushed
+}
+
+// There are three reasons to jump the line: the copy is already at the reader's branch, or their
+// club meets soon and they have no copy for it, or they're rushed.
 pub fn Ledger.may_jump(self, position: Int, item: Int, timetable: Timetable) -> Bool {
   request = @line[position]
   @items[item].place == :branch(request.branch)
     or (request.promise is none and request.meets_soon(timetable))
+    or request.is_rushed
 }
 
 // Whether the reader at `other` would lose by it if `item` went to the one at `position`. A club's
@@ -287,7 +307,8 @@ pub spec fn Ledger.is_passed(
   }
 }
 
-// Promises a free copy to the reader at `position`, in place of any that they had.
+// Promises a free copy to the reader at `position`, in place of any that they had. That ends a
+// rush.
 pub fn Ledger.promise(edit self, position: Int, item: Int, timetable: Timetable) {
   proved require @allows(position, item, timetable)
   claim identical(self, Ledger { ..old self, line: @line })
@@ -315,10 +336,12 @@ pub fn Ledger.promise(edit self, position: Int, item: Int, timetable: Timetable)
     or (without_copy(@line) == without_copy(old @line)
       and hours_left(@line, @items, timetable) < hours_left(old @line, @items, timetable))
 
-  // No copy is sent off by van past someone who wants it, unless a club would otherwise be short.
+  // No copy is sent off by van past someone who wants it, unless a club would otherwise be short
+  // or the reader was rushed.
   claim if @items[item].place != :branch(@line[position].branch)
       and any other in 0..position { (old self).is_rival(other, position, item, timetable) } {
-    (old @line[position]).promise is none and @line[position].meets_soon(timetable)
+    (old @line[position]).promise is none
+      and (@line[position].meets_soon(timetable) or (old @line[position]).is_rushed)
   }
 
   claim every other, was in old @line {
@@ -329,6 +352,7 @@ pub fn Ledger.promise(edit self, position: Int, item: Int, timetable: Timetable)
       } else {
         was.promise
       },
+      is_rushed: was.is_rushed and other != position,
       passed_over: was.passed_over
         + if (old self).is_passed(other, position, item, timetable) { 1 } else { 0 },
     })
@@ -351,6 +375,7 @@ pub fn Ledger.promise(edit self, position: Int, item: Int, timetable: Timetable)
   }
 
   @line[position].promise = Promise { item, made_at: timetable.now }
+  @line[position].is_rushed = false
   proof waiting.one_changes(old @line, @line, position, @items, timetable)
 }
 

@@ -1,4 +1,4 @@
-import ./examples { club_at, ledger_of, monday, passes, promised, reader_at }
+import ./examples { club_at, ledger_of, marks, monday, passes, promised, reader_at, rush }
 
 fn give(edit ledger: Ledger, position: Int, item: Int) -> Bool {
   timetable = monday()
@@ -21,11 +21,28 @@ test "a reader can be jumped as often as the limit says, and no more" {
   expect passes(ledger) == [2, 0, 0, 0]
 }
 
-test "only a nearby reader or a club may jump" {
+test "with nobody rushed, only a nearby reader or a club may jump" {
   var ledger =
     ledger_of([:central], [reader_at(:fernhill), reader_at(:highmoor), club_at(:highmoor, 5)])
   expect not give(edit ledger, 1, 0) and give(edit ledger, 2, 0)
   expect passes(ledger) == [1, 1, 0]
+}
+
+test "a rushed reader may jump within the limit, and loses the mark when they get a copy" {
+  far = reader_at(:highmoor)
+  var ledger = ledger_of([:central; 2], [reader_at(:fernhill), far, far], limit: 1)
+  rush(edit ledger, [1, 2])
+  expect give(edit ledger, 1, 0) and not give(edit ledger, 2, 1)
+  expect passes(ledger) == [1, 0, 0] and marks(ledger) == [false, false, true]
+}
+
+test "a rushed reader can't have a promised copy, or jump once the mark is off" {
+  far = reader_at(:highmoor)
+  var ledger = ledger_of([:central; 2], [reader_at(:fernhill), far, far])
+  rush(edit ledger, [2])
+  expect give(edit ledger, 0, 0) and not give(edit ledger, 2, 0)
+  ledger.set_rushed(2, false)
+  expect not give(edit ledger, 2, 1)
 }
 
 test "a club may jump only in the 168 hours before its meeting" {

@@ -45,6 +45,8 @@ pub data Request {
   habits: Habits,
   seat: Seat? = none,
   promise: Promise? = none,
+  // The manager's mark on a reader who needs a copy soon.
+  is_rushed: Bool = false,
   // For a club's member, this is the count for the whole club.
   passed_over: Int = 0,
   // Lowering the limit can't undo a pass, so this is the count when the limit was last changed.
@@ -60,6 +62,8 @@ pub fn Request.holds(self, item: Int) -> Bool {
 pub fn Request.has_outside_copy(self) -> Bool {
   @promise is some(promise) and is_outside(promise.item)
 }
+
+pub fn Request.may_be_rushed(self) -> Bool { @seat is none and @promise is none }
 
 pub fn Request.is_in_club_with(self, other: Request) -> Bool {
   claim result == (@seat is not none and @seat?.set_id == other.seat?.set_id)
