@@ -10,6 +10,7 @@ pub type Reason =
   // The reader was at the copy's own branch, which saved a van trip.
   | nearby
   | club_meeting
+  | rushed
   // A jump was wanted, but it would have passed someone over once too often.
   | limit_reached
 
@@ -116,7 +117,7 @@ fn next_choice(ledger: Ledger, timetable: Timetable) -> Choice? {
 
   (first, item) = try whose_turn(ledger, timetable)
   prove every other in ledger.line[..first] { not would_gain(other, item, ledger.items, timetable) }
-  choice = choose_reader(first, item, ledger, timetable)
+  choice = choose(first, item, ledger, timetable)
   if choice.position == first or ledger.free_items().size <= 1 { return choice }
 
   // A jump saves nothing if it leaves the first in line a copy that they could as well have now.
@@ -143,14 +144,14 @@ fn left_for(first: Int, ledger: Ledger, timetable: Timetable) -> Int? {
     decreases (without_copy(trial.line), hours_left(trial.line, trial.items, timetable))
 
     (turn, item) = try whose_turn(trial, timetable)
-    choice = choose_reader(turn, item, trial, timetable)
+    choice = choose(turn, item, trial, timetable)
     if choice.position == first and turn == first {
       prove ends_in_turn(round, first, item, ledger, timetable)
       return item
     }
 
     spec step = Step { before: trial, turn, choice }
-    trial.promise(choice.position, item, timetable)
+    trial.promise(choice.position, choice.item, timetable)
     prove takes_open_jump(step, timetable)
     prove is_carried_out(step, trial, timetable)
     proof one_more(round, step, trial, ledger, timetable)
@@ -279,7 +280,7 @@ spec fn is_turn(first: Int, item: Int, ledger: Ledger, timetable: Timetable) -> 
     }
 }
 
-// The log gives the manager this reason. A copy goes out of turn only for one of the two that
+// The log gives the manager this reason. A copy goes out of turn only for one of the three that
 // justify a jump, and the limit is blamed only when it has stopped one.
 spec fn has_true_reason(choice: Choice, ledger: Ledger, timetable: Timetable) -> Bool {
   Choice { position, item, reason } = choice
@@ -292,7 +293,10 @@ spec fn has_true_reason(choice: Choice, ledger: Ledger, timetable: Timetable) ->
     :limit_reached => first is none and has_stopped_jump(position, item, ledger, timetable)
     :nearby =>
       first is some(other) and place != :branch(other.branch) and place == :branch(request.branch)
-    :club_meeting => first is not none and request.promise is none and request.meets_soon(timetable)
+    :club_meeting => (first is not none or ledger.line.any(other => other.is_rushed))
+      and request.promise is none
+      and request.meets_soon(timetable)
+    :rushed => request.is_rushed
   }
 }
 
@@ -309,11 +313,13 @@ spec fn has_stopped_jump(first: Int, item: Int, ledger: Ledger, timetable: Timet
 }
 
 // Nobody behind `first` both has a reason to jump and is allowed to. A club in its last week keeps
-// its turn anyway.
+// its turn anyway, and a rushed reader gives theirs up only to such a club.
 spec fn has_no_open_jump(first: Int, item: Int, ledger: Ledger, timetable: Timetable) -> Bool {
   ledger.line[first].meets_soon(timetable) or every later in first + 1..ledger.line.size {
-    not (ledger.line[later].branch != ledger.line[first].branch
-        and ledger.items[item].place == :branch(ledger.line[later].branch)
+    not (not ledger.line[first].is_rushed
+        and (ledger.line[later].is_rushed
+          or (ledger.line[later].branch != ledger.line[first].branch
+            and ledger.items[item].place == :branch(ledger.line[later].branch)))
         and ledger.allows(later, item, timetable))
       and not (ledger.line[later].promise is none
         and ledger.line[later].meets_soon(timetable)
@@ -354,8 +360,38 @@ fn best_item(request: Request, free: [Int], ledger: Ledger, timetable: Timetable
   })
 }
 
+// What's promised next, when it's the turn of the reader at `first` and `item` is best for them.
+fn choose(first: Int, item: Int, ledger: Ledger, timetable: Timetable) -> Choice {
+  proved require 0 <= first < ledger.line.size
+    and 0 <= item < ledger.items.size
+    and ledger.is_free(item)
+
+  choice = choose_reader(first, item, ledger, timetable)
+  if choice.reason is not :nearby | :rushed { return choice }
+  most_urgent(ledger, timetable) else choice
+}
+
+// The first rushed reader and their quickest copy, if the limit allows them one. A club in its last
+// week is served before that, since the rush could take its copy, or use up a pass that it needs.
+fn most_urgent(ledger: Ledger, timetable: Timetable) -> Choice? {
+  rushed = try ledger.line.find_where(request => request.is_rushed)
+  wanted = try quickest_allowed(rushed, ledger, timetable)
+  for position, request in ledger.line {
+    if request.promise is not none or not request.meets_soon(timetable) { continue }
+    item = quickest_allowed(position, ledger, timetable) else continue
+    return Choice { position, item, reason: :club_meeting }
+  }
+
+  Choice { position: rushed, item: wanted, reason: :rushed }
+}
+
+fn quickest_allowed(position: Int, ledger: Ledger, timetable: Timetable) -> Int? {
+  allowed = ledger.free_items().filter(item => ledger.may_promise(position, item, timetable))
+  best_item(ledger.line[position], allowed, ledger, timetable)
+}
+
 // Who gets `item`, when it's the turn of the reader at `first`. A club in its last week keeps its
-// turn, and comes before a nearby reader.
+// turn, and comes before anyone else who would jump.
 fn choose_reader(first: Int, item: Int, ledger: Ledger, timetable: Timetable) -> Choice {
   proved require 0 <= first < ledger.line.size
     and 0 <= item < ledger.items.size
@@ -417,6 +453,10 @@ fn reason_to_jump(
   request = ledger.line[position]
   if not would_gain(request, item, ledger.items, timetable) { return none }
   if request.promise is none and request.meets_soon(timetable) { return :club_meeting }
+
+  // A rushed reader gives up their turn only to a club.
+  if ledger.line[first].is_rushed { return none }
+  if request.is_rushed { return :rushed }
   is_nearby = ledger.items[item].place == :branch(request.branch)
   if is_nearby and request.branch != ledger.line[first].branch { :nearby } else { none }
 }

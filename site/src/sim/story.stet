@@ -95,6 +95,8 @@ fn reason_sentence(decision: Decision) -> Text {
   match decision.reason {
     :in_turn => ""
     :nearby => " That saves a van trip, and passes over {names(decision.passed)}."
+    :club_meeting | :rushed if decision.passed.is_empty() => ""
+    :rushed => " The request was rushed, so that passes over {names(decision.passed)}."
     :club_meeting => " The meeting is close, so that passes over {names(decision.passed)}."
     :limit_reached =>
       " A later request would have jumped the line, but the limit on passing over forbids it."
