@@ -1,6 +1,7 @@
 // Decides which free copy should fill which request. It only chooses: the ledger keeps the rules.
 import ./calendar { Hour }
 import ./ledger { Ledger }
+import ./network { Branch }
 import ./requests { Place, Request, arrival, would_gain }
 import ./timetable { Timetable }
 import ./waiting { hours_left, without_copy }
@@ -313,13 +314,11 @@ spec fn has_stopped_jump(first: Int, item: Int, ledger: Ledger, timetable: Timet
 }
 
 // Nobody behind `first` both has a reason to jump and is allowed to. A club in its last week keeps
-// its turn anyway, and a rushed reader gives theirs up only to such a club.
+// its turn anyway.
 spec fn has_no_open_jump(first: Int, item: Int, ledger: Ledger, timetable: Timetable) -> Bool {
   ledger.line[first].meets_soon(timetable) or every later in first + 1..ledger.line.size {
-    not (not ledger.line[first].is_rushed
-        and (ledger.line[later].is_rushed
-          or (ledger.line[later].branch != ledger.line[first].branch
-            and ledger.items[item].place == :branch(ledger.line[later].branch)))
+    not (ledger.line[later].branch != ledger.line[first].branch
+        and ledger.items[item].place == :branch(ledger.line[later].branch)
         and ledger.allows(later, item, timetable))
       and not (ledger.line[later].promise is none
         and ledger.line[later].meets_soon(timetable)
@@ -366,15 +365,54 @@ fn choose(first: Int, item: Int, ledger: Ledger, timetable: Timetable) -> Choice
     and 0 <= item < ledger.items.size
     and ledger.is_free(item)
 
-  choice = choose_reader(first, item, ledger, timetable)
-  if choice.reason is not :nearby | :rushed { return choice }
-  most_urgent(ledger, timetable) else choice
+  usual = choose_reader(first, item, ledger, timetable)
+  if ledger.line[usual.position].meets_soon(timetable) { return usual }
+  rushed = ledger.line.find_where(request => request.is_rushed) else return usual
+  urgent = most_urgent(rushed, ledger, timetable) else {
+    return if usual.position == first { Choice { ..usual, reason: :limit_reached } } else { usual }
+  }
+
+  if (urgent.position, urgent.item) == (usual.position, item) { return usual }
+  if urgent.reason == :rushed
+      and ledger.line[first].promise is not none
+      and is_worth_waiting(urgent, ledger, timetable) {
+    return Choice { position: first, item, reason: :in_turn }
+  }
+
+  urgent
 }
 
-// The first rushed reader and their quickest copy, if the limit allows them one. A club in its last
+// Whether letting those ahead swap would free a quicker copy for the rushed reader, or one that a
+// club in its last week needs.
+fn is_worth_waiting(rush: Choice, ledger: Ledger, timetable: Timetable) -> Bool {
+  branch = ledger.line[rush.position].branch
+  offered = due_from(rush.item, branch, ledger, timetable)
+  var trial = copy ledger
+  loop {
+    decreases (without_copy(trial.line), hours_left(trial.line, trial.items, timetable))
+
+    (turn, item) = whose_turn(trial, timetable) else return false
+    var swapper = choose_reader(turn, item, trial, timetable).position
+    if most_urgent(rush.position, trial, timetable) is some(next) {
+      if next.reason == :club_meeting { return true }
+      if not trial.line[swapper].meets_soon(timetable) {
+        if due_from(next.item, branch, trial, timetable) < offered { return true }
+        swapper = turn
+      }
+    }
+
+    if trial.line[swapper].promise is none { return false }
+    trial.promise(swapper, item, timetable)
+  }
+}
+
+fn due_from(item: Int, branch: Branch, ledger: Ledger, timetable: Timetable) -> Hour {
+  arrival(ledger.items[item].place, branch, timetable) else panic("a free copy is in stock")
+}
+
+// The reader at `rushed` and their quickest copy, if the limit allows them one. A club in its last
 // week is served before that, since the rush could take its copy, or use up a pass that it needs.
-fn most_urgent(ledger: Ledger, timetable: Timetable) -> Choice? {
-  rushed = try ledger.line.find_where(request => request.is_rushed)
+fn most_urgent(rushed: Int, ledger: Ledger, timetable: Timetable) -> Choice? {
   wanted = try quickest_allowed(rushed, ledger, timetable)
   for position, request in ledger.line {
     if request.promise is not none or not request.meets_soon(timetable) { continue }
@@ -390,8 +428,8 @@ fn quickest_allowed(position: Int, ledger: Ledger, timetable: Timetable) -> Int?
   best_item(ledger.line[position], allowed, ledger, timetable)
 }
 
-// Who gets `item`, when it's the turn of the reader at `first`. A club in its last week keeps its
-// turn, and comes before anyone else who would jump.
+// Who would get `item` with nobody rushed, when it's the turn of the reader at `first`. A club in
+// its last week keeps its turn, and comes before a nearby reader.
 fn choose_reader(first: Int, item: Int, ledger: Ledger, timetable: Timetable) -> Choice {
   proved require 0 <= first < ledger.line.size
     and 0 <= item < ledger.items.size
@@ -453,10 +491,6 @@ fn reason_to_jump(
   request = ledger.line[position]
   if not would_gain(request, item, ledger.items, timetable) { return none }
   if request.promise is none and request.meets_soon(timetable) { return :club_meeting }
-
-  // A rushed reader gives up their turn only to a club.
-  if ledger.line[first].is_rushed { return none }
-  if request.is_rushed { return :rushed }
   is_nearby = ledger.items[item].place == :branch(request.branch)
   if is_nearby and request.branch != ledger.line[first].branch { :nearby } else { none }
 }

@@ -2,9 +2,9 @@
 // hill today, the coast tomorrow and the vale on Friday.
 import ./dispatch { Reason, settle }
 import ./examples { club_at, ledger_of, marks, monday, passes, promised, reader_at, rush }
-import ./ledger { Ledger }
+import ./ledger { Ledger, PassLimit }
 import ./network { Branch }
-import ./requests { Request }
+import ./requests { Request, Seat, arrival }
 
 fn reasons(edit ledger: Ledger) -> List<Reason> {
   settle(edit ledger, monday()).map(decision => decision.reason)
@@ -69,4 +69,129 @@ test "a rushed reader gets the copy that's quickest for them, and not the first 
 
   // The first in line had their best copy anyway, so only the second was passed over.
   expect passes(ledger) == [0, 1, 0]
+}
+
+// The first in line has been promised #1, and #2 has just come back to their own branch.
+fn with_a_swap_open(promised_from: Branch, behind: [Request]) -> Ledger {
+  var ledger = ledger_of([promised_from], [reader_at(:highmoor)], on_loan: 1)
+  _ = settle(edit ledger, monday())
+  for request in behind { ledger.join(request) }
+  ledger.check_in(1, :highmoor, 8)
+  ledger
+}
+
+test "a swap goes ahead of a rush just if it frees a quicker copy for the rushed reader" {
+  // A copy from Highmoor would reach Gull Point tomorrow, as one from Saltmarsh would.
+  (from, is_quicker) =
+    each((Branch.gull_point, true), (Branch.saltmarsh, false), (Branch.millbrook, false))
+  var ledger = with_a_swap_open(from, [reader_at(:fernhill), reader_at(:gull_point)])
+  rush(edit ledger, [2])
+  _ = settle(edit ledger, monday())
+  expect promised(ledger)
+    == if is_quicker { [some(1), none, some(0)] } else { [some(0), none, some(1)] }
+  expect passes(ledger) == [if is_quicker { 0 } else { 1 }, 1, 0]
+}
+
+test "a rush doesn't stop a swap that frees the only copy that a club could use" {
+  var ledger = with_a_swap_open(:old_quay, [reader_at(:stonegate), club_at(:old_quay, 0)])
+  rush(edit ledger, [1])
+  _ = settle(edit ledger, monday())
+  expect promised(ledger) == [1, none, 0]
+}
+
+test "a club in its last week still swaps for a copy at its branch, which frees its other one" {
+  var ledger = ledger_of([:fernhill], [reader_at(:highmoor), club_at(:old_quay, 3)], on_loan: 1)
+  _ = settle(edit ledger, monday())
+  rush(edit ledger, [0])
+  ledger.check_in(1, :old_quay, 8)
+  _ = settle(edit ledger, monday())
+  expect promised(ledger) == [0, 1]
+}
+
+test "a rush waits for a chain of swaps, even one with a copy that the limit keeps from it" {
+  line = [reader_at(:saltmarsh), reader_at(:highmoor), reader_at(:fernhill)]
+  var ledger = ledger_of(
+    [:gull_point, :fernhill, :fernhill],
+    line + [reader_at(:gull_point)],
+    limit: 1,
+    on_loan: 1,
+  )
+  _ = settle(edit ledger, monday())
+  expect promised(ledger) == [2, 0, 1, none] and passes(ledger) == [0, 1, 0, 0]
+  rush(edit ledger, [3])
+  ledger.check_in(3, :saltmarsh, 8)
+  _ = settle(edit ledger, monday())
+  expect promised(ledger) == [3, 2, 1, 0]
+}
+
+// Few branches, so that copies often stand together, and at a reader's own branch.
+type Near = Int where 1 <= it <= 6
+type Shelves = List<Near> where it.size <= 3
+
+table Kind       | meeting_day: Int? {
+  reader         | none
+  later_club     | 20
+  club_this_week | 3
+}
+
+// The copies on the shelves have been handed out, and then those in `returns` come back together.
+fn crowded(shelves: [Near], returns: [Near], parties: [(Near, Kind)], limit: PassLimit) -> Ledger {
+  var line = List<Request>()
+  for id, (near, kind) in parties {
+    seat = kind.meeting_day.map(day => Seat { set_id: id, meets_at: day * 24 + 17 })
+    line.push(Request { ..reader_at(Branch.all[near]), id, reader: "{id}", seat })
+  }
+
+  var ledger =
+    ledger_of(shelves.map(near => Branch.all[near]), line, limit: limit, on_loan: returns.size)
+  _ = settle(edit ledger, monday())
+  for index, near in returns { ledger.check_in(shelves.size + index, Branch.all[near], 8) }
+  ledger
+}
+
+fn clubs_served(ledger: Ledger) -> Int {
+  ledger.line.count(request => request.meets_soon(monday()) and request.promise is not none)
+}
+
+test "when a copy comes back, a rush costs neither its reader nor a club in its last week" (
+  shelves: Shelves,
+  returned: Near,
+  parties: [(Near, Kind); 7],
+  limit: PassLimit,
+) {
+  start = crowded(shelves, [returned], parties, limit)
+  var unrushed = copy start
+  decisions = settle(edit unrushed, monday())
+
+  // They come before a nearby reader, even one whose swap would have freed a better copy.
+  if decisions.any(it => it.reason == :nearby and it.request.promise is not none) { return }
+  for position, request in start.line {
+    if not request.may_be_rushed() { continue }
+    var rushed = copy start
+    rush(edit rushed, [position])
+    _ = settle(edit rushed, monday())
+    expect clubs_served(rushed) >= clubs_served(unrushed)
+    usual = unrushed.due_at(position, monday()) else continue
+    if clubs_served(rushed) > clubs_served(unrushed) { continue }
+    expect rushed.due_at(position, monday()) is some(due) and due <= usual
+  }
+}
+
+test "a rush never passes the reader whose turn it is, if they get as quick a copy anyway" (
+  returns: [Near; 4],
+  readers: [(Near, Bool); 6],
+  limit: PassLimit,
+) {
+  var ledger = crowded([], returns, readers.map(((near, _)) => (near, Kind.reader)), limit)
+  for position, (_, is_rushed) in readers {
+    if is_rushed { rush(edit ledger, [position]) }
+  }
+
+  soonest = returns
+    .filter_map(near => {
+      arrival(:branch(Branch.all[near]), ledger.line[0].branch, monday())
+    })
+    .min()
+  _ = settle(edit ledger, monday())
+  if ledger.due_at(0, monday()) == soonest { expect ledger.line[0].passed_over == 0 }
 }
