@@ -11,6 +11,7 @@ rect { fill: var(--tag); stroke: var(--paper); stroke-width: 1.5; }
 
 .news { --ink: #fff; animation: appear 250ms; }
 .news-jump { --tag: #9a5b00; }
+.news-rush { --tag: #7a3fa8; }
 .news-limit { --tag: #45423a; }
 .news-swap { --tag: #1d7543; }
 .news-uncollected, .news-late { --tag: #b3261e; }

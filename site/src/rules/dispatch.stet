@@ -74,13 +74,33 @@ pub fn settle(edit ledger: Ledger, timetable: Timetable) -> List<Decision> {
     if was.has_outside_copy() { identical(ledger.line[position].promise, was.promise) }
   }
 
+  unrushed = outcome_without_marks(ledger, timetable)
   var decisions = List<Decision>()
   loop {
     decreases (without_copy(ledger.line), hours_left(ledger.line, ledger.items, timetable))
 
     choice = next_choice(ledger, timetable) else return decisions
-    decisions.push(describe(choice, ledger, timetable))
+    decisions.push(describe(choice, ledger, unrushed, timetable))
     ledger.promise(choice.position, choice.item, timetable)
+  }
+}
+
+// How the copies would be handed out with nobody rushed. It's none if nobody is.
+fn outcome_without_marks(ledger: Ledger, timetable: Timetable) -> Ledger? {
+  if not ledger.line.any(request => request.is_rushed) { return none }
+
+  var trial = copy ledger
+  for position in 0..ledger.line.size {
+    invariant trial.line.size == ledger.line.size
+
+    trial.set_rushed(position, false)
+  }
+
+  loop {
+    decreases (without_copy(trial.line), hours_left(trial.line, trial.items, timetable))
+
+    choice = next_choice(trial, timetable) else return trial
+    trial.promise(choice.position, choice.item, timetable)
   }
 }
 
@@ -495,7 +515,7 @@ fn reason_to_jump(
   if is_nearby and request.branch != ledger.line[first].branch { :nearby } else { none }
 }
 
-fn describe(choice: Choice, ledger: Ledger, timetable: Timetable) -> Decision {
+fn describe(choice: Choice, ledger: Ledger, unrushed: Ledger?, timetable: Timetable) -> Decision {
   request = ledger.line[choice.position]
   from = ledger.items[choice.item].place
   var passed = List<Request>()
@@ -504,11 +524,23 @@ fn describe(choice: Choice, ledger: Ledger, timetable: Timetable) -> Decision {
     if ledger.is_rival(ahead, choice.position, choice.item, timetable) { passed.push(other) }
   }
 
+  // A rush can win a copy without a jump, and isn't the reason for one that would have come anyway.
+  var reason = choice.reason
+  if request.is_rushed and unrushed is some(outcome) {
+    is_served_anyway = outcome.due_at(choice.position, timetable) is some(due)
+      and due <= due_from(choice.item, request.branch, ledger, timetable)
+    if not is_served_anyway {
+      reason = :rushed
+    } else if reason == :rushed and passed.is_empty() {
+      reason = :in_turn
+    }
+  }
+
   Decision {
     request,
     item: choice.item,
     from,
-    reason: choice.reason,
+    reason,
     passed: passed.map(other => other.reader),
     arrives: arrival(from, request.branch, timetable),
     would_have_arrived: ledger.due_at(choice.position, timetable),

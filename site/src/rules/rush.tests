@@ -26,8 +26,24 @@ test "a rushed reader comes before a reader and a club who asked first, and a ne
 
 test "a nearby reader doesn't jump a rushed reader whose turn it is" {
   var ledger = rushed_ledger([:central], [reader_at(:highmoor), reader_at(:central)], [0])
-  _ = settle(edit ledger, monday())
+  expect reasons(edit ledger) == [:rushed]
   expect promised(ledger) == [0, none] and passes(ledger) == [0, 0]
+}
+
+test "the rush isn't the reason for a copy that the reader would have had anyway" {
+  (far, nearby) = (reader_at(:highmoor), reader_at(:central))
+  var in_turn = rushed_ledger([:central], [far, far], [0])
+  expect reasons(edit in_turn) == [:in_turn]
+  var saves_a_trip = rushed_ledger([:central], [far, nearby], [1])
+  expect reasons(edit saves_a_trip) == [:nearby]
+  var enough_for_all = rushed_ledger([:central; 3], [far, far, nearby], [each(0, 1, 2)])
+  expect reasons(edit enough_for_all) == [:in_turn, :in_turn, :in_turn]
+}
+
+test "the rush is the reason if it keeps one nearby reader from jumping ahead of another" {
+  nearby = reader_at(:central)
+  var ledger = rushed_ledger([:central], [reader_at(:highmoor), nearby, nearby], [2])
+  expect reasons(edit ledger) == [:rushed] and promised(ledger) == [none, none, 0]
 }
 
 test "of two rushed readers the first to ask comes first, even if the other is nearby" {

@@ -8,6 +8,7 @@ import ./events { Event }
 // The events that a manager would want pointed out.
 pub table Highlight | label: Str       | tone: Literal {
   jump              | "Line jumped"    | "warning"
+  rush              | "Rush"           | "hue-5"
   limit             | "Turn protected" | "primary"
   swap              | "Closer copy"    | "success"
   uncollected       | "Not collected"  | "danger"
@@ -18,6 +19,7 @@ pub table Highlight | label: Str       | tone: Literal {
 
 pub fn highlight(event: Event) -> Highlight? {
   match event.what {
+    :promised(decision) if decision.reason == :rushed => :rush
     :promised(decision) if not decision.passed.is_empty() => :jump
     :promised(decision) if decision.request.promise is not none => :swap
     :promised(decision) if decision.reason == :limit_reached => :limit
@@ -95,9 +97,12 @@ fn reason_sentence(decision: Decision) -> Text {
   match decision.reason {
     :in_turn => ""
     :nearby => " That saves a van trip, and passes over {names(decision.passed)}."
-    :club_meeting | :rushed if decision.passed.is_empty() => ""
-    :rushed => " The request was rushed, so that passes over {names(decision.passed)}."
+    :club_meeting if decision.passed.is_empty() =>
+      " The meeting is close, so the club comes before a rushed reader."
     :club_meeting => " The meeting is close, so that passes over {names(decision.passed)}."
+    :rushed if decision.passed.is_empty() =>
+      " The request was rushed, or the copy would have gone to someone else."
+    :rushed => " The request was rushed, so that passes over {names(decision.passed)}."
     :limit_reached =>
       " A later request would have jumped the line, but the limit on passing over forbids it."
   }

@@ -1,4 +1,4 @@
-import ../rules/examples { club_at, ledger_of, monday, reader_at }
+import ../rules/examples { club_at, ledger_of, monday, reader_at, rush }
 import ../rules/ledger { Ledger }
 import ../rules/requests { Loan, Request, Seat }
 import ./clubs { Order }
@@ -59,6 +59,31 @@ test "a club's jump gives its meeting as the reason" {
       "Emma #1, due at Old Quay on Nov 3, is promised to Owls. The meeting is close, so that passes over Bea.",
     ),
   ]
+}
+
+test "a rush is given as the reason, whether it makes a jump or stops one" {
+  line = [named("Ada", :highmoor), named("Bea", :highmoor), named("Cal", :central)]
+  (position, ending) = each(
+    (0, "Ada. The request was rushed, or the copy would have gone to someone else."),
+    (1, "Bea. The request was rushed, so that passes over Ada."),
+  )
+  var ledger = ledger_of([:central], line)
+  rush(edit ledger, [position])
+  expect decisions(edit ledger)
+    == [(:rush, "Emma #1, due at Highmoor on Nov 2, is promised to {ending}")]
+}
+
+test "a club that's served ahead of a rushed reader needn't pass anyone over" {
+  // Ada could swap for the copy at Millbrook, which is too late for the club.
+  var ledger = ledger_of([:central], [named("Ada", :millbrook)], on_loan: 2)
+  _ = decisions(edit ledger)
+  ledger.join(Request { ..club_at(:stonegate, 0), reader: "Owls" })
+  ledger.join(named("Bea", :millbrook))
+  rush(edit ledger, [2])
+  ledger.check_in(1, :millbrook, 8)
+  ledger.check_in(2, :stonegate, 8)
+  expect decisions(edit ledger)[0].1
+    == "Emma #3, already at Stonegate, is promised to Owls. The meeting is close, so the club comes before a rushed reader."
 }
 
 test "a return elsewhere, and a short set, say so" {
