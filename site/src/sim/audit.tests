@@ -23,6 +23,11 @@ data Waiting {
   due: Hour = 0,
   // A club's members each carry the count for the whole club.
   passes: Int = 0,
+  is_rushed: Bool = false,
+}
+
+fn Waiting.meets_this_week(self, county: County) -> Bool {
+  @order is some(order) and order.meeting_day * 24 + 17 - county.now() <= 7 * 24
 }
 
 fn Waiting.is_with(self, other: Waiting) -> Bool {
@@ -40,6 +45,9 @@ type Loss = first_copy | quicker_copy | clubs_first_copy | clubs_quicker_copy
 // Where an outside copy was when its member had no more use for it.
 type Release = on_order | at_central | on_van | at_branch | returned_at_central | returned_elsewhere
 
+// What became of a free copy that a rushed reader was waiting for.
+type Contest = jumped | kept_turn | lost_to_club | lost_to_earlier_rush | stopped_by_limit | swapped
+
 data Books {
   title: Title,
   // Each copy, by its number. One from outside is here from its order until it's gone.
@@ -52,6 +60,7 @@ data Books {
   last_id: Int = 0,
   losses: Set<Loss> = Set(),
   releases: Set<Release> = Set(),
+  contests: Set<Contest> = Set(),
 }
 
 fn Books.is_borrowed(self, item: Int?) -> Bool { item is some(it) and @ordered_for.has(it) }
@@ -163,6 +172,12 @@ fn Books.enter(edit self, event: Event, county: County) {
       expect waiting.item is none and event.at >= request.asked_at + 60 * 24
     }
     :canceled(request) => expect @line.remove(@position_of(request)).order is none
+    :rushed(request) | :unrushed(request) => {
+      edit waiting = @line[@position_of(request)]
+      expect waiting.item is none and waiting.order is none
+      expect waiting.is_rushed == (event.what is :unrushed(_))
+      waiting.is_rushed = not waiting.is_rushed
+    }
     :club_met(order, copies) => {
       left_out = @line.filter(it => it.order == order)
       expect event.at == order.meeting_day * 24 + 17 and copies + left_out.size == order.size
@@ -225,8 +240,9 @@ fn Books.promise(edit self, decision: Decision, county: County) {
   passed = @line[..position].filter(it => not it.is_with(taker) and @helps(item, it, county))
   expect decision.passed == parties(passed).map(it => it.request.reader)
   is_nearby = @places[item] == :branch(taker.request.branch)
-  is_urgent = taker.order is some(order) and order.meeting_day * 24 + 17 - county.now() <= 7 * 24
-  expect passed.is_empty() or is_nearby or (is_urgent and taker.item is none)
+  is_urgent = taker.meets_this_week(county)
+  expect passed.is_empty() or is_nearby or (is_urgent and taker.item is none) or taker.is_rushed
+  @check_rush(decision, county)
 
   for edit waiting in @line {
     if not passed.any(it => it.is_with(waiting)) { continue }
@@ -239,8 +255,52 @@ fn Books.promise(edit self, decision: Decision, county: County) {
   }
 
   @line[position].item = item
+  @line[position].is_rushed = false
   @line[position].due = @reaches(item, taker, county)
   expect decision.arrives == @line[position].due
+}
+
+// The copy would help them, and nobody ahead who would lose by that is at the limit.
+fn Books.could_have(self, item: Int, position: Int, county: County) -> Bool {
+  taker = @line[position]
+  @is_free(item) and @helps(item, taker, county) and @line[..position].all(it => {
+    it.is_with(taker) or not @helps(item, it, county) or it.passes < county.plan.pass_limit
+  })
+}
+
+fn Books.check_rush(edit self, decision: Decision, county: County) {
+  (item, position) = (decision.item, @position_of(decision.request))
+  taker = copy @line[position]
+  expect taker.is_rushed or decision.reason != :rushed
+  first = @line.find_where(it => it.is_rushed) else return
+  free = @places.keys().filter(it => @is_free(it))
+
+  if taker.is_rushed {
+    // They asked before any other rushed reader, and leave no quicker copy that they could have.
+    expect position == first
+    if @line.count(it => it.is_rushed) > 1 { @contests.add(:lost_to_earlier_rush) }
+    for other in free.filter(it => @could_have(it, position, county)) {
+      expect @reaches(item, taker, county) <= @reaches(other, taker, county)
+    }
+
+    if decision.reason == :rushed {
+      @contests.add(if decision.passed.is_empty() { :kept_turn } else { :jumped })
+    }
+
+    // With only one copy to be had, they don't take it from a club that's short in its last week.
+    for other, it in @line {
+      if free.size > 1 or it.item is not none or not it.meets_this_week(county) { continue }
+      expect not @could_have(item, other, county)
+    }
+  } else if not @could_have(item, first, county) {
+    @contests.add(:stopped_by_limit)
+  } else if taker.meets_this_week(county) {
+    @contests.add(:lost_to_club)
+  } else {
+    // Anyone else is served in their turn, and only if that leaves a copy to be had.
+    expect decision.passed.is_empty() and (taker.item is not none or free.size > 1)
+    if taker.item is not none { @contests.add(:swapped) }
+  }
 }
 
 table loss(is_club: Bool, has_copy: Bool) -> Loss {
@@ -265,8 +325,8 @@ fn Books.predict_again(edit self, county: County) {
 fn Books.reconcile(self, county: County) {
   ledger = county.ledger(@title)
   expect places_in(ledger) == @places
-  expect ledger.line.map(it => (it.id, it.promise?.item, it.passed_over))
-    == @line.map(it => (it.request.id, it.item, it.passes))
+  expect ledger.line.map(it => (it.id, it.promise?.item, it.passed_over, it.is_rushed))
+    == @line.map(it => (it.request.id, it.item, it.passes, it.is_rushed))
 
   // The page has one row for each reader or club.
   expect line_rows.rows(county, @title).map(row => (row.id, row.seats, row.request.passed_over))
@@ -311,7 +371,14 @@ fn places_in(ledger: Ledger) -> Map<Int, Place> {
 }
 
 // Between them, these are all the ways to change a county.
-type Change = hour | plan(Plan) | request(Branch) | cancel(Int) | book(Order) | call_off(Int)
+type Change =
+  | hour
+  | plan(Plan)
+  | request(Branch)
+  | cancel(Int)
+  | rush(Int, Bool)
+  | book(Order)
+  | call_off(Int)
 
 // `borrowed` counts every title's outside copies.
 data Audit { county: County, books: Books, borrowed: Int = 0 }
@@ -328,8 +395,16 @@ fn Audit.make(edit self, change: Change) {
     :plan(chosen) => @county.adopt(chosen)
     :request(branch) => @county.request(title, "Ada", branch)
     :cancel(id) => @county.cancel_request(title, id)
+    :rush(id, is_rushed) => @county.set_rushed(title, id, is_rushed)
     :book(order) => @county.book_set(order)
     :call_off(id) => @county.call_off(id)
+  }
+
+  // A mark changes just when it can, and brings nothing else about.
+  if change is :rush(id, is_rushed) {
+    expect events.size == @books.line.count(it => {
+      it.request.id == id and it.order is none and it.item is none and it.is_rushed != is_rushed
+    })
   }
 
   if change is :plan(_) { @books.predict_again(@county) }
@@ -394,7 +469,7 @@ fn Audit.check_orders(edit self, events: [Event]) {
 }
 
 // A manager who meddles about once a day, and crowds one title with readers and small clubs.
-fn meddle(edit rng: Rng, audit: Audit, borrows: Bool) -> Change {
+fn meddle(edit rng: Rng, audit: Audit, borrows: Bool, rushes: Bool) -> Change {
   (county, title) = (audit.county, audit.books.title)
   current = county.plan
   branch = Branch.all[rng.below(Branch.all.size)]
@@ -412,6 +487,8 @@ fn meddle(edit rng: Rng, audit: Audit, borrows: Bool) -> Change {
     15 => :call_off(one_of(edit rng, county.sets.map(set => set.id)))
     16 if borrows => :plan(Plan { ..current, borrowing_limit: rng.below(25) })
     17 if borrows => :call_off(one_of(edit rng, sets_with_outside_copies(audit.books)))
+    18..=37 if rushes =>
+      :rush(one_of(edit rng, county.ledger(title).line.map(it => it.id)), rng.below(4) > 0)
     else => :hour
   }
 }
@@ -423,9 +500,15 @@ fn sets_with_outside_copies(books: Books) -> List<Int> {
 // This is sometimes an id that nothing has.
 fn one_of(edit rng: Rng, ids: [Int]) -> Int { ids.get(rng.below(ids.size + 1)) else 0 }
 
-fn audited(title: Title, seed: Int, days: Int, borrows: Bool = false) -> Audit {
+fn audited(
+  title: Title,
+  seed: Int,
+  days: Int,
+  borrows: Bool = false,
+  rushes: Bool = false,
+) -> Audit {
   var audit = Audit(title), rng = random.new(seed)
-  while audit.county.today() < days { audit.make(meddle(edit rng, audit, borrows)) }
+  while audit.county.today() < days { audit.make(meddle(edit rng, audit, borrows, rushes)) }
   audit
 }
 
@@ -457,4 +540,19 @@ test "a year of borrowing each title sends outside copies home from every kind o
   }
 
   expect releases.size == Release.all.size
+}
+
+test "the county keeps its rules while readers are rushed" (title: Title, seed: u32) {
+  set_time_limit(120s)
+  _ = audited(title, seed, 90, borrows: true, rushes: true)
+}
+
+test "a year of rushing each title's readers brings every kind of contest before the auditor" {
+  set_time_limit(120s)
+  var contests = Set<Contest>()
+  for title in Title.all {
+    for seen in audited(title, Int(title), 364, rushes: true).books.contests { contests.add(seen) }
+  }
+
+  expect contests.size == Contest.all.size
 }

@@ -266,6 +266,27 @@ pub fn County.cancel_request(edit self, title: Title, id: Int) -> List<Event> {
   @stamped(title, news) + @borrow()
 }
 
+// Puts the mark on a request, or takes it off. This does nothing if the request has ended, or has a
+// copy promised, or is a club's. No free copy would help the reader, so there's none to hand out.
+pub fn County.set_rushed(edit self, title: Title, id: Int, is_rushed: Bool) -> List<Event> {
+  // No promise changes, and nor does anyone's place or count.
+  claim changes_only(title, old self, self)
+  claim @ledger(title).line.size == old @ledger(title).line.size
+  claim every position, was in old @ledger(title).line {
+    identical(@ledger(title).line[position], Request {
+      ..was,
+      is_rushed: @ledger(title).line[position].is_rushed,
+    })
+  }
+
+  edit ledger = @ledgers[Int(title)]
+  position = ledger.line.find_where(it => it.id == id and it.may_be_rushed()) else return []
+  if ledger.line[position].is_rushed == is_rushed { return [] }
+  ledger.set_rushed(position, is_rushed)
+  request = copy ledger.line[position]
+  @stamped(title, [if is_rushed { :rushed(request) } else { :unrushed(request) }])
+}
+
 pub fn County.book_set(edit self, order: Order) -> List<Event> {
   require order.meeting_day > @today()
 

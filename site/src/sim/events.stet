@@ -23,6 +23,8 @@ pub type Happening =
   | left(Int)
   | gave_up(Request)
   | canceled(Request)
+  | rushed(Request)
+  | unrushed(Request)
   | club_booked(Order)
   | club_gathering(Order)
   | club_called_off(Order, freed: List<Int>)

@@ -63,6 +63,10 @@ pub fn Session.cancel_request(edit self, title: Title, id: Int) {
   @note(@county.cancel_request(title, id))
 }
 
+pub fn Session.set_rushed(edit self, title: Title, id: Int, is_rushed: Bool) {
+  @note(@county.set_rushed(title, id, is_rushed))
+}
+
 pub fn Session.book_set(edit self, order: Order) { @note(@county.book_set(order)) }
 
 // Returns false if the club has already met.

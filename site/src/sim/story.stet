@@ -23,6 +23,7 @@ pub fn highlight(event: Event) -> Highlight? {
     :promised(decision) if not decision.passed.is_empty() => :jump
     :promised(decision) if decision.request.promise is not none => :swap
     :promised(decision) if decision.reason == :limit_reached => :limit
+    :rushed(_) | :unrushed(_) => :rush
     :uncollected(_, _) => :uncollected
     :too_late(_, _) => :late
     :club_booked(_) | :club_gathering(_) | :club_called_off(_, _) | :club_met(_, _) => :club
@@ -66,6 +67,8 @@ pub fn sentence(event: Event) -> Text {
     :left(_) => "{book} leaves the county from Central."
     :gave_up(request) => "{request.reader} gives up waiting for {title}."
     :canceled(request) => "{request.reader}'s request for {title} is canceled."
+    :rushed(request) => "{request.reader}'s request for {title} is marked as rushed."
+    :unrushed(request) => "{request.reader}'s request for {title} is no longer rushed."
     :club_booked(order) => "{order.size} copies of {title} are ordered for {order.club}, by {calendar.date_text(order.meeting_day)}."
     :club_gathering(order) => "{order.size} requests for {title} join the line, for {order.club}."
     :club_called_off(order, _) => "The set of {title} for {order.club} is called off."

@@ -1,6 +1,7 @@
 import ../rules/calendar { Weekday }
 import ../rules/timetable { Schedule }
 import ./plan { usual_plan }
+import ./story
 
 const days = 140
 
@@ -33,4 +34,24 @@ test "gathering early completes more sets, and leaves copies unread for longer" 
   early = run(Plan { ..usual_plan, gathering_days: 28 }, days: days)
   late = run(Plan { ..usual_plan, gathering_days: 5 }, days: days)
   expect early.sets_complete > late.sets_complete and early.unread_days() > late.unread_days()
+}
+
+// These were recorded before there was rushing. A change to the rules or the log's words moves
+// them.
+test "with nobody rushed, a year's log is word for word what it was" {
+  (pass_limit, borrowing_limit, events, fingerprint) = each(
+    (0, 0, 12276, u64(7393279449914366157)),
+    (2, 0, 11794, u64(5480324568660908375)),
+    (2, 12, 12085, u64(9701401334975712877)),
+    (6, 12, 12006, u64(16992857205103184478)),
+  )
+  var county = County(Plan { ..usual_plan, pass_limit, borrowing_limit }), count = 0, hash: u64 = 0
+  while county.today() < 364 {
+    for event in county.advance() {
+      count += 1
+      for byte in "{event.at} {story.sentence(event)}".bytes { hash = (hash *% 31) +% u64(byte) }
+    }
+  }
+
+  expect (count, hash) == (events, fingerprint)
 }
