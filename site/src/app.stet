@@ -18,6 +18,7 @@ import ./panels/forecast_panel { ForecastPanel }
 import ./panels/line_panel { LinePanel }
 import ./panels/log_panel { LogPanel }
 import ./panels/plan_panel { PlanPanel }
+import ./rules/dispatch
 import ./rules/ledger { Ledger }
 import ./sim/county { County }
 import ./studies/studies { Studies }
@@ -27,6 +28,10 @@ claim never uses Ledger.new except [County.new]
 
 // Outside copies are ordered in just one place, which keeps to the borrowing limit.
 claim never uses Ledger.order except [County.borrow]
+
+// Only the manager marks a request, so the year's figures and the studies never have a rush.
+claim never uses Ledger.set_rushed except [County.set_rushed, dispatch.outcome_without_marks]
+claim never uses County.set_rushed except [console.set_rushed]
 
 // Trying a plan changes neither the running county nor the saved plan. That takes Apply, here or in
 // another tab.

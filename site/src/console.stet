@@ -84,6 +84,10 @@ pub fn request(title: Title, reader: Str, branch: Branch) {
 
 pub fn cancel_request(title: Title, id: Int) { @session.cancel_request(title, id) }
 
+pub fn set_rushed(title: Title, id: Int, is_rushed: Bool) {
+  @session.set_rushed(title, id, is_rushed)
+}
+
 pub fn book_set(order: Order) { @session.book_set(order) }
 
 // Returns false if the club has already met.

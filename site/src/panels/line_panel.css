@@ -56,4 +56,6 @@ li {
 
 .status-none .progress::before { box-shadow: inset 0 0 0 1px currentColor; }
 .borrowed, .passes { padding-inline-start: 1.1em; color: var(--muted-foreground); }
+.rushed { padding-inline-start: 1em; }
+.rush { flex: none; }
 .at-limit { color: var(--warning); font-weight: 600; }

@@ -82,11 +82,24 @@ view LineRow(title: Title, row: Row) {
         </small>
       </p>
       <p class="progress">{row.progress}</p>
+      if request.is_rushed {
+        <p class="rushed"><span class="badge hue-4">"Rushed"</span></p>
+      }
       for words in row.borrowed { <p class="borrowed">{words}</p> }
       if request.passed_over > 0 {
         <Passes count={request.passed_over} limit={console.plan.pass_limit}/>
       }
     </div>
+    if request.may_be_rushed() {
+      verb = if request.is_rushed { "Unrush" } else { "Rush" }
+      <button
+        class="small rush"
+        aria-label="{verb} request {row.place}, for {request.reader}"
+        on.click={console.set_rushed(title, row.id, not request.is_rushed)}
+      >
+        {verb}
+      </button>
+    }
     if request.seat is none {
       <button
         class="ghost icon small"

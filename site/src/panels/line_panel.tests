@@ -81,6 +81,6 @@ test "a double click cancels only one request" {
   tab.click("Pause")
   tab.click("Emma")
   before = tab.count(css(".line li"))
-  tab.double_click(css(".line li:nth-last-child(2) button"))
+  tab.double_click(css(".line li:nth-last-child(2) button.icon"))
   expect tab.count(css(".line li")) == before - 1
 }

@@ -37,7 +37,10 @@ pub fn ledger_of(
 // Marks these places in line as rushed, in this order.
 pub fn rush(edit ledger: Ledger, positions: [Int]) {
   for position in positions {
-    if not ledger.line[position].may_be_rushed() { panic("only a reader with no copy can be rushed") }
+    if not ledger.line[position].may_be_rushed() {
+      panic("only a reader with no copy can be rushed")
+    }
+
     ledger.set_rushed(position, true)
   }
 }

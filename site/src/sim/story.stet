@@ -8,7 +8,7 @@ import ./events { Event }
 // The events that a manager would want pointed out.
 pub table Highlight | label: Str       | tone: Literal {
   jump              | "Line jumped"    | "warning"
-  rush              | "Rush"           | "hue-5"
+  rush              | "Rush"           | "hue-4"
   limit             | "Turn protected" | "primary"
   swap              | "Closer copy"    | "success"
   uncollected       | "Not collected"  | "danger"

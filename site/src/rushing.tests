@@ -1,0 +1,185 @@
+// Rushing a request, as each part of the page shows it.
+import test_tabs { BrowserTab, css, open_tab, wait }
+
+with test_tabs
+
+// It's 8 am on Monday, January 4.
+fn open_line(title: Str) -> BrowserTab {
+  tab = open_tab("/")
+  tab.click("Pause")
+  tab.click(title)
+  tab
+}
+
+fn skip(tab: BrowserTab, days: Int = 0, hours: Int = 0) {
+  for _ in 0..days { tab.click("Skip a day") }
+  for _ in 0..hours { tab.press_in("Plan", "h") }
+}
+
+fn offering_rush(tab: BrowserTab) -> List<Text> { tab.texts(css(".line li:has(.rush) .place")) }
+
+fn marked(tab: BrowserTab) -> List<Text> { tab.texts(css(".line li:has(.rushed) strong")) }
+
+fn progress(tab: BrowserTab) -> List<Text> { tab.texts(css(".line .progress")) }
+
+// The log's highlights about a title, newest first. This goes back to Line afterward.
+fn logged(tab: BrowserTab, title: Str) -> List<Text> {
+  tab.click("Log")
+  sentences = tab.texts(css(".log .sentence")).filter(sentence => sentence.contains(title))
+  tab.click("Line")
+  sentences
+}
+
+// An eighth reader joins this title's line before 5 pm on the first day.
+const antonia = "My Ántonia"
+const rush_ivo = "Rush request 7, for Ivo Park"
+const unrush_ivo = "Unrush request 7, for Ivo Park"
+const no_copy = "No copy yet"
+const twelve_is_coming = "#12 is at Millbrook, due Tue, Jan 5"
+
+test "a rushed reader gets the next copy, which takes the mark off and leaves the year alone" {
+  set_time_limit(120s)
+  tab = open_line(antonia)
+  expect offering_rush(tab) == ["5", "6", "7"] and marked(tab).is_empty()
+  before = progress(tab)
+  tab.click(rush_ivo)
+  expect marked(tab) == ["Ivo Park"] and progress(tab) == before and not tab.is_visible("Apply")
+  expect logged(tab, antonia)[0] == "Ivo Park's request for My Ántonia is marked as rushed."
+
+  skip(tab, hours: 9)
+  expect progress(tab)[4..] == [no_copy, no_copy, twelve_is_coming, no_copy]
+  expect marked(tab).is_empty() and offering_rush(tab) == ["5", "6", "8"]
+  expect logged(tab, antonia)[0]
+    == "My Ántonia #12, due at Central on Jan 5, is promised to Ivo Park. The request was rushed, so that passes over Uma Bell and Mae Tran."
+
+  tab.click("Plan")
+  wait(1s)
+  expect tab.texts(css(".news-rush")) == ["Rush"]
+  expect tab.texts(css(".figure-unread .amount, .figure-sets .amount")) == ["9.2 days", "37 of 48"]
+}
+
+test "of two rushed readers, the one who asked first comes first, though marked second" {
+  set_time_limit(120s)
+  tab = open_line(antonia)
+  tab.click(rush_ivo)
+  tab.click("Rush request 6, for Mae Tran")
+  skip(tab, hours: 9)
+  expect progress(tab)[4..] == [no_copy, twelve_is_coming, no_copy, no_copy]
+    and marked(tab) == ["Ivo Park"]
+}
+
+test "a mark that's taken off again changes nothing but the log" {
+  set_time_limit(120s)
+  tab = open_line(antonia)
+  tab.click(rush_ivo)
+  tab.click(unrush_ivo)
+  expect marked(tab).is_empty()
+    and logged(tab, antonia)[..2] == [
+      "Ivo Park's request for My Ántonia is no longer rushed.",
+      "Ivo Park's request for My Ántonia is marked as rushed.",
+    ]
+
+  skip(tab, hours: 9)
+  expect progress(tab)[4..] == [twelve_is_coming, no_copy, no_copy, no_copy]
+}
+
+test "a rushed reader comes before a club that isn't in its last week" {
+  set_time_limit(120s)
+  tab = open_line("Jane Eyre")
+  expect offering_rush(tab) == ["11"] and progress(tab)[2].ends_with("3 still to find")
+  tab.click("Rush request 11, for Amir Moss")
+  skip(tab, days: 3, hours: 2)
+  expect marked(tab) == ["Amir Moss"]
+  skip(tab, hours: 1)
+  expect logged(tab, "Jane Eyre")[0]
+    == "Jane Eyre #16, due at Highmoor on Jan 11, is promised to Amir Moss. The request was rushed, so that passes over The Dog-Ears."
+  expect tab.texts(css(".line li:not(:has(button)) .progress"))[0].ends_with("3 still to find")
+}
+
+test "a rushed reader comes before a nearby one, and the log gives the rush as the reason" {
+  set_time_limit(120s)
+  (is_rushed, outcome) = each(
+    (
+      true,
+      "due at Gull Point on Jan 11, is promised to Dara Ellis. The request was rushed, or the copy would have gone to someone else.",
+    ),
+    (
+      false,
+      "already at Central, is promised to Sam Abara. That saves a van trip, and passes over Dara Ellis.",
+    ),
+  )
+  tab = open_line("Dracula")
+  skip(tab, days: 2)
+  if is_rushed { tab.click("Rush request 6, for Dara Ellis") }
+  skip(tab, hours: 9)
+  expect logged(tab, "Dracula")[0] == "Dracula #15, {outcome}"
+}
+
+test "a club in its last week comes before a rushed reader, who stays marked" {
+  set_time_limit(120s)
+  tab = open_line(antonia)
+  tab.click("Clubs")
+  tab.click("Order a set")
+  for (field, text) in [
+    ("Title", antonia),
+    ("Branch", "Central"),
+    ("Copies", "2"),
+    ("Days until they meet", "5"),
+  ] {
+    tab.type(field, text)
+  }
+
+  tab.click("Order")
+  tab.click("Line")
+  tab.click(rush_ivo)
+  expect offering_rush(tab) == ["5", "6", "7"]
+  skip(tab, hours: 9)
+  expect progress(tab)[4..] == [no_copy, no_copy, no_copy, "1 on the way, 1 still to find", no_copy]
+  expect marked(tab) == ["Ivo Park"]
+}
+
+test "a mark outlasts Apply, and the new limit on passing over stops the rush" {
+  set_time_limit(120s)
+  tab = open_line(antonia)
+  tab.click(rush_ivo)
+  tab.click("Plan")
+  tab.type("A reader may be passed over", "0")
+  tab.click("Apply")
+  skip(tab, hours: 9)
+  expect logged(tab, antonia)[0].ends_with("but the limit on passing over forbids it.")
+  expect progress(tab)[4..] == [twelve_is_coming, no_copy, no_copy, no_copy]
+    and marked(tab) == ["Ivo Park"]
+}
+
+test "a mark isn't saved, and doesn't outlast Start over or a reload" {
+  set_time_limit(120s)
+  tab = open_line(antonia)
+  tab.click(rush_ivo)
+  tab.click("How it works")
+  tab.click("Start over from January 4")
+  expect marked(tab).is_empty()
+
+  tab.click(rush_ivo)
+  expect marked(tab) == ["Ivo Park"] and tab.stored_keys(:local).is_empty()
+  tab.reload()
+  tab.click(antonia)
+  expect marked(tab).is_empty() and offering_rush(tab) == ["5", "6", "7"]
+}
+
+test "the keyboard puts a mark on and takes it off, on a phone, and keeps its place" {
+  set_time_limit(120s)
+  tab = open_line(antonia)
+  tab.resize(360, 740)
+  tab.focus("Cancel request 6, for Mae Tran")
+  for key in ["tab", "enter"] { tab.press(key) }
+  expect marked(tab) == ["Ivo Park"] and tab.is_focused(unrush_ivo)
+  expect not tab.overflows_horizontally(css("html"))
+    and not tab.overflows_horizontally(css(".line"))
+  tab.press("space")
+  expect marked(tab).is_empty() and tab.is_focused(rush_ivo)
+
+  // The button goes when the copy is promised, and leaves the focus on the line.
+  tab.press("enter")
+  for _ in 0..9 { tab.press("h") }
+  expect offering_rush(tab) == ["5", "6", "8"] and tab.is_focused(css(".line"))
+}
