@@ -50,11 +50,6 @@ pub fn take_back_late(edit ledger: Ledger, timetable: Timetable) -> List<(Int, R
 pub fn settle(edit ledger: Ledger, timetable: Timetable) -> List<Decision> {
   claim terminates
 
-  // Each choice is carried out.
-  claim after next_choice(_, _) returned some(choice) {
-    Ledger.promise(position: choice.position, item: choice.item) called
-  }
-
   // No copy sits idle while someone waits for it, or waits for a slower one.
   claim is_settled(ledger, timetable)
   claim if old ledger.is_in_time(timetable) { ledger.is_in_time(timetable) }
@@ -68,6 +63,15 @@ pub fn settle(edit ledger: Ledger, timetable: Timetable) -> List<Decision> {
       and if was.promise is not none { ledger.line[position].promise is not none }
   }
 
+  // Nobody's copy is taken away for a slower one, for a rush or for anything else.
+  claim every position, was in old ledger.line {
+    if was.promise is some(had)
+        and ledger.line[position].promise is some(has)
+        and has.item != had.item {
+      would_gain(was, has.item, ledger.items, timetable)
+    }
+  }
+
   // An outside copy stays with its member.
   claim identical(ledger.outside, old ledger.outside)
   claim every position, was in old ledger.line {
@@ -75,6 +79,15 @@ pub fn settle(edit ledger: Ledger, timetable: Timetable) -> List<Decision> {
   }
 
   unrushed = outcome_without_marks(ledger, timetable)
+  hand_out(edit ledger, unrushed, timetable)
+}
+
+fn hand_out(edit ledger: Ledger, unrushed: Ledger?, timetable: Timetable) -> List<Decision> {
+  // Each choice is carried out.
+  claim after next_choice(_, _) returned some(choice) {
+    Ledger.promise(position: choice.position, item: choice.item) called
+  }
+
   var decisions = List<Decision>()
   loop {
     decreases (without_copy(ledger.line), hours_left(ledger.line, ledger.items, timetable))
@@ -96,12 +109,8 @@ fn outcome_without_marks(ledger: Ledger, timetable: Timetable) -> Ledger? {
     trial.set_rushed(position, false)
   }
 
-  loop {
-    decreases (without_copy(trial.line), hours_left(trial.line, trial.items, timetable))
-
-    choice = next_choice(trial, timetable) else return trial
-    trial.promise(choice.position, choice.item, timetable)
-  }
+  _ = hand_out(edit trial, none, timetable)
+  trial
 }
 
 pub spec fn is_settled(ledger: Ledger, timetable: Timetable) -> Bool {
@@ -121,10 +130,15 @@ fn next_choice(ledger: Ledger, timetable: Timetable) -> Choice? {
 
   claim if result is some(choice) { has_true_reason(choice, ledger, timetable) }
 
-  // A copy that goes in turn is the quickest for that reader. It goes in turn only if no jump is
-  // open, or if several copies are free and the jumps would leave them this one anyway.
+  // While a rushed reader could have a copy, nobody else jumps but a club in its last week.
+  claim if result is some(choice) and choice.reason is not :in_turn | :limit_reached {
+    heeds_rush(choice, ledger, timetable)
+  }
+
+  // A copy that goes in turn is the quickest for that reader. It goes in turn only if no jump comes
+  // first, or if several copies are free and the jumps would leave them this one anyway.
   claim if result is some(choice) and choice.reason is :in_turn | :limit_reached {
-    (has_no_open_jump(choice.position, choice.item, ledger, timetable)
+    (keeps_turn(choice.position, choice.item, ledger, timetable)
         or (ledger.free_items().size > 1
           and gets_anyway(choice.position, choice.item, ledger, timetable)))
       and is_quickest(
@@ -165,23 +179,27 @@ fn left_for(first: Int, ledger: Ledger, timetable: Timetable) -> Int? {
     decreases (without_copy(trial.line), hours_left(trial.line, trial.items, timetable))
 
     (turn, item) = try whose_turn(trial, timetable)
+    prove every other in trial.line[..turn] { not would_gain(other, item, trial.items, timetable) }
     choice = choose(turn, item, trial, timetable)
     if choice.position == first and turn == first {
+      prove keeps_turn(first, item, trial, timetable)
+      prove is_turn(first, item, round.end, timetable)
+      prove keeps_turn(first, item, round.end, timetable)
       prove ends_in_turn(round, first, item, ledger, timetable)
       return item
     }
 
-    spec step = Step { before: trial, turn, choice }
-    trial.promise(choice.position, choice.item, timetable)
+    spec step = Step { before: trial, turn, item, choice }
     prove takes_open_jump(step, timetable)
+    trial.promise(choice.position, choice.item, timetable)
     prove is_carried_out(step, trial, timetable)
     proof one_more(round, step, trial, ledger, timetable)
     spec round = Round { steps: round.steps + [step], end: trial }
   }
 }
 
-// One copy is handed out, when it's the turn of the reader at `turn`.
-spec data Step { before: Ledger, turn: Int, choice: Choice }
+// One copy is handed out, when it's the turn of the reader at `turn`, and `item` is best for them.
+spec data Step { before: Ledger, turn: Int, item: Int, choice: Choice }
 
 // Some steps, one after another, and the ledger that they leave.
 spec data Round { steps: List<Step>, end: Ledger }
@@ -205,6 +223,18 @@ proof fn one_more(round: Round, step: Step, after: Ledger, start: Ledger, timeta
     takes_open_jump(earlier, timetable)
       and is_carried_out(earlier, longer.ledger_at(index + 1), timetable)
   }
+
+  prove every index, taken in longer.steps {
+    takes_open_jump(taken, timetable)
+      and is_carried_out(taken, longer.ledger_at(index + 1), timetable)
+  } by {
+    same_step(taken, if index < round.steps.size { round.steps[index] } else { step }, timetable)
+  }
+}
+
+proof fn same_step(one: Step, other: Step, timetable: Timetable) {
+  require identical(one, other) and takes_open_jump(other, timetable)
+  claim takes_open_jump(one, timetable)
 }
 
 // If copies were handed out one by one, and every open jump were taken, the reader at `first` would
@@ -224,7 +254,7 @@ spec fn ends_in_turn(
 ) -> Bool {
   takes_every_jump(round, ledger, timetable)
     and is_turn(first, item, round.end, timetable)
-    and has_no_open_jump(first, item, round.end, timetable)
+    and keeps_turn(first, item, round.end, timetable)
 }
 
 spec fn takes_every_jump(round: Round, start: Ledger, timetable: Timetable) -> Bool {
@@ -235,14 +265,12 @@ spec fn takes_every_jump(round: Round, start: Ledger, timetable: Timetable) -> B
   }
 }
 
-// The copy goes to someone who may jump the line for it. It goes in turn only if nobody may.
+// The copy goes to someone who may jump the line for it, and in turn only if no jump comes first.
 spec fn takes_open_jump(step: Step, timetable: Timetable) -> Bool {
   opaque
 
-  Step { before, turn, choice } = step
-  is_turn(turn, choice.item, before, timetable)
-    and is_fair(choice, turn, choice.item, before, timetable)
-    and (choice.position != turn or has_no_open_jump(turn, choice.item, before, timetable))
+  Step { before, turn, item, choice } = step
+  is_turn(turn, item, before, timetable) and is_sound(choice, turn, item, before, timetable)
 }
 
 // The promise is made, its passes are counted, and nothing else changes.
@@ -323,6 +351,8 @@ spec fn has_true_reason(choice: Choice, ledger: Ledger, timetable: Timetable) ->
 
 // Someone behind `first` could use the copy and has a reason to jump, but a rival is at the limit.
 spec fn has_stopped_jump(first: Int, item: Int, ledger: Ledger, timetable: Timetable) -> Bool {
+  opaque
+
   any later in first + 1..ledger.line.size {
     would_gain(ledger.line[later], item, ledger.items, timetable)
       and ledger.may_jump(later, item, timetable)
@@ -333,9 +363,87 @@ spec fn has_stopped_jump(first: Int, item: Int, ledger: Ledger, timetable: Timet
   }
 }
 
-// Nobody behind `first` both has a reason to jump and is allowed to. A club in its last week keeps
-// its turn anyway.
+// No jump comes before the turn of the reader at `first`. Of readers, only one who is rushed, or
+// who frees a copy by swapping, can come before an open rush.
+spec fn keeps_turn(first: Int, item: Int, ledger: Ledger, timetable: Timetable) -> Bool {
+  request = ledger.line[first]
+  if has_open_rush(ledger, timetable) and not request.meets_soon(timetable) {
+    has_served_clubs(ledger, timetable) and (request.is_rushed or request.promise is not none)
+  } else {
+    has_no_open_jump(first, item, ledger, timetable)
+  }
+}
+
+// The limit allows the first rushed reader a free copy. Whoever stops them is ahead of the rest
+// too.
+spec fn has_open_rush(ledger: Ledger, timetable: Timetable) -> Bool {
+  opaque
+
+  any position in 0..ledger.line.size {
+    is_first_rushed(position, ledger) and could_be_served(position, ledger, timetable)
+  }
+}
+
+// No club that's short in its last week could be promised a free copy.
+spec fn has_served_clubs(ledger: Ledger, timetable: Timetable) -> Bool {
+  opaque
+
+  every position, request in ledger.line {
+    if request.promise is none and request.meets_soon(timetable) {
+      not could_be_served(position, ledger, timetable)
+    }
+  }
+}
+
+spec fn could_be_served(position: Int, ledger: Ledger, timetable: Timetable) -> Bool {
+  opaque
+
+  any item in 0..ledger.items.size { ledger.allows(position, item, timetable) }
+}
+
+spec fn heeds_rush(choice: Choice, ledger: Ledger, timetable: Timetable) -> Bool {
+  not has_open_rush(ledger, timetable)
+    or ledger.line[choice.position].meets_soon(timetable)
+    or is_next_rush(choice.position, choice.item, ledger, timetable)
+}
+
+// The clubs have been served, this is the first rushed reader in line, and no copy that the limit
+// allows them would come sooner.
+spec fn is_next_rush(position: Int, item: Int, ledger: Ledger, timetable: Timetable) -> Bool {
+  has_served_clubs(ledger, timetable)
+    and is_first_rushed(position, ledger)
+    and is_quickest_allowed(position, item, ledger, timetable)
+}
+
+spec fn is_first_rushed(position: Int, ledger: Ledger) -> Bool {
+  0 <= position < ledger.line.size
+    and ledger.line[position].is_rushed
+    and every ahead in 0..position { not ledger.line[ahead].is_rushed }
+}
+
+spec fn is_quickest_allowed(
+  position: Int,
+  item: Int,
+  ledger: Ledger,
+  timetable: Timetable,
+) -> Bool {
+  opaque
+
+  every other in 0..ledger.items.size {
+    if ledger.allows(position, other, timetable) {
+      arrival(ledger.items[item].place, ledger.line[position].branch, timetable) is some(soonest)
+        and arrival(ledger.items[other].place, ledger.line[position].branch, timetable)
+          is some(hour)
+        and soonest <= hour
+    }
+  }
+}
+
+// No nearby reader or club behind `first` both has a reason to jump and is allowed to. A club in
+// its last week keeps its turn anyway.
 spec fn has_no_open_jump(first: Int, item: Int, ledger: Ledger, timetable: Timetable) -> Bool {
+  opaque
+
   ledger.line[first].meets_soon(timetable) or every later in first + 1..ledger.line.size {
     not (ledger.line[later].branch != ledger.line[first].branch
         and ledger.items[item].place == :branch(ledger.line[later].branch)
@@ -381,17 +489,41 @@ fn best_item(request: Request, free: [Int], ledger: Ledger, timetable: Timetable
 
 // What's promised next, when it's the turn of the reader at `first` and `item` is best for them.
 fn choose(first: Int, item: Int, ledger: Ledger, timetable: Timetable) -> Choice {
-  proved require 0 <= first < ledger.line.size
-    and 0 <= item < ledger.items.size
-    and ledger.is_free(item)
-
-  usual = choose_reader(first, item, ledger, timetable)
-  if ledger.line[usual.position].meets_soon(timetable) { return usual }
-  rushed = ledger.line.find_where(request => request.is_rushed) else return usual
-  urgent = most_urgent(rushed, ledger, timetable) else {
-    return if usual.position == first { Choice { ..usual, reason: :limit_reached } } else { usual }
+  proved require ledger.allows(first, item, timetable)
+  proved require every other in ledger.line[..first] {
+    not would_gain(other, item, ledger.items, timetable)
   }
 
+  claim is_sound(result, first, item, ledger, timetable)
+  claim has_true_reason(result, ledger, timetable)
+
+  usual = choose_reader(first, item, ledger, timetable)
+  prove has_true_reason(usual, ledger, timetable)
+  if ledger.line[usual.position].meets_soon(timetable) { return usual }
+  rushed = ledger.line.find_where(request => request.is_rushed) else return usual
+  prove is_first_rushed(rushed, ledger)
+  prove every position in 0..ledger.line.size {
+    position == rushed or not is_first_rushed(position, ledger)
+  }
+
+  urgent = most_urgent(rushed, ledger, timetable) else {
+    prove not has_open_rush(ledger, timetable)
+    prove usual.position != first or keeps_turn(first, item, ledger, timetable)
+    prove heeds_rush(usual, ledger, timetable)
+    is_stopped =
+      usual.position == first and would_gain(ledger.line[rushed], item, ledger.items, timetable)
+    if not is_stopped { return usual }
+    prove not ledger.allows(rushed, item, timetable)
+    prove rushed > first
+    prove ledger.may_jump(rushed, item, timetable)
+    prove has_stopped_jump(first, item, ledger, timetable)
+    return Choice { ..usual, reason: :limit_reached }
+  }
+
+  prove is_urgent(urgent, ledger, timetable)
+  prove heeds_rush(urgent, ledger, timetable)
+  prove not ledger.line[first].meets_soon(timetable)
+  prove urgent.position != first or keeps_turn(first, item, ledger, timetable)
   if (urgent.position, urgent.item) == (usual.position, item) { return usual }
   if urgent.reason == :rushed
       and ledger.line[first].promise is not none
@@ -402,13 +534,45 @@ fn choose(first: Int, item: Int, ledger: Ledger, timetable: Timetable) -> Choice
   urgent
 }
 
+// The choice is an ordinary one or is made for a rush, and it overlooks no jump that comes first.
+spec fn is_sound(
+  choice: Choice,
+  first: Int,
+  item: Int,
+  ledger: Ledger,
+  timetable: Timetable,
+) -> Bool {
+  ledger.allows(choice.position, choice.item, timetable)
+    and (is_fair(choice, first, item, ledger, timetable) or is_urgent(choice, ledger, timetable))
+    and (choice.position != first or keeps_turn(first, item, ledger, timetable))
+    and if choice.reason is :in_turn | :limit_reached {
+      choice.position == first and choice.item == item
+    } else {
+      heeds_rush(choice, ledger, timetable)
+    }
+}
+
+// A rush is open, and the copy goes to the rushed reader, or to a club that comes before them.
+spec fn is_urgent(choice: Choice, ledger: Ledger, timetable: Timetable) -> Bool {
+  Choice { position, item, reason } = choice
+  has_open_rush(ledger, timetable) and ledger.allows(position, item, timetable) and match reason {
+    :rushed => is_next_rush(position, item, ledger, timetable)
+    :club_meeting =>
+      ledger.line[position].promise is none and ledger.line[position].meets_soon(timetable)
+    else => false
+  }
+}
+
 // Whether letting those ahead swap would free a quicker copy for the rushed reader, or one that a
 // club in its last week needs.
 fn is_worth_waiting(rush: Choice, ledger: Ledger, timetable: Timetable) -> Bool {
+  claim terminates
+
   branch = ledger.line[rush.position].branch
   offered = due_from(rush.item, branch, ledger, timetable)
   var trial = copy ledger
   loop {
+    invariant trial.items.size == ledger.items.size and trial.line.size == ledger.line.size
     decreases (without_copy(trial.line), hours_left(trial.line, trial.items, timetable))
 
     (turn, item) = whose_turn(trial, timetable) else return false
@@ -422,6 +586,7 @@ fn is_worth_waiting(rush: Choice, ledger: Ledger, timetable: Timetable) -> Bool 
     }
 
     if trial.line[swapper].promise is none { return false }
+    prove trial.allows(swapper, item, timetable)
     trial.promise(swapper, item, timetable)
   }
 }
@@ -433,8 +598,19 @@ fn due_from(item: Int, branch: Branch, ledger: Ledger, timetable: Timetable) -> 
 // The reader at `rushed` and their quickest copy, if the limit allows them one. A club in its last
 // week is served before that, since the rush could take its copy, or use up a pass that it needs.
 fn most_urgent(rushed: Int, ledger: Ledger, timetable: Timetable) -> Choice? {
+  claim (result is not none) == could_be_served(rushed, ledger, timetable)
+  claim if result is some(choice) and is_first_rushed(rushed, ledger) {
+    is_urgent(choice, ledger, timetable)
+  }
+
   wanted = try quickest_allowed(rushed, ledger, timetable)
   for position, request in ledger.line {
+    invariant every seen in 0..position {
+      if ledger.line[seen].promise is none and ledger.line[seen].meets_soon(timetable) {
+        not could_be_served(seen, ledger, timetable)
+      }
+    }
+
     if request.promise is not none or not request.meets_soon(timetable) { continue }
     item = quickest_allowed(position, ledger, timetable) else continue
     return Choice { position, item, reason: :club_meeting }
@@ -444,6 +620,12 @@ fn most_urgent(rushed: Int, ledger: Ledger, timetable: Timetable) -> Choice? {
 }
 
 fn quickest_allowed(position: Int, ledger: Ledger, timetable: Timetable) -> Int? {
+  claim (result is not none) == could_be_served(position, ledger, timetable)
+  claim if result is some(item) {
+    ledger.allows(position, item, timetable)
+      and is_quickest_allowed(position, item, ledger, timetable)
+  }
+
   allowed = ledger.free_items().filter(item => ledger.may_promise(position, item, timetable))
   best_item(ledger.line[position], allowed, ledger, timetable)
 }
@@ -456,6 +638,7 @@ fn choose_reader(first: Int, item: Int, ledger: Ledger, timetable: Timetable) ->
     and ledger.is_free(item)
   claim is_fair(result, first, item, ledger, timetable)
   claim if result.position == first { has_no_open_jump(first, item, ledger, timetable) }
+  claim if ledger.line[first].meets_soon(timetable) { result.position == first }
 
   var choice = Choice { position: first, item, reason: :in_turn }
   if ledger.line[first].meets_soon(timetable) { return choice }
