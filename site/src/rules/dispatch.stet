@@ -103,11 +103,7 @@ fn outcome_without_marks(ledger: Ledger, timetable: Timetable) -> Ledger? {
   if not ledger.line.any(request => request.is_rushed) { return none }
 
   var trial = copy ledger
-  for position in 0..ledger.line.size {
-    invariant trial.line.size == ledger.line.size
-
-    trial.set_rushed(position, false)
-  }
+  for position in 0..ledger.line.size { trial.set_rushed(position, false) }
 
   _ = hand_out(edit trial, none, timetable)
   trial
@@ -191,6 +187,9 @@ fn left_for(first: Int, ledger: Ledger, timetable: Timetable) -> Int? {
 
     spec step = Step { before: trial, turn, item, choice }
     prove takes_open_jump(step, timetable)
+
+    // The claim that each choice is carried out looks inside this loop, and needs this fact.
+    prove trial.allows(choice.position, choice.item, timetable)
     trial.promise(choice.position, choice.item, timetable)
     prove is_carried_out(step, trial, timetable)
     proof one_more(round, step, trial, ledger, timetable)
@@ -214,10 +213,6 @@ proof fn one_more(round: Round, step: Step, after: Ledger, start: Ledger, timeta
 
   spec longer = Round { steps: round.steps + [step], end: after }
   claim takes_every_jump(longer, start, timetable)
-
-  prove every index in 0..=round.steps.size {
-    identical(longer.ledger_at(index), round.ledger_at(index))
-  }
 
   prove every index, earlier in round.steps {
     takes_open_jump(earlier, timetable)
@@ -499,6 +494,8 @@ fn choose(first: Int, item: Int, ledger: Ledger, timetable: Timetable) -> Choice
 
   usual = choose_reader(first, item, ledger, timetable)
   prove has_true_reason(usual, ledger, timetable)
+
+  // Whatever would go to a club in its last week still does.
   if ledger.line[usual.position].meets_soon(timetable) { return usual }
   rushed = ledger.line.find_where(request => request.is_rushed) else return usual
   prove is_first_rushed(rushed, ledger)
@@ -510,6 +507,8 @@ fn choose(first: Int, item: Int, ledger: Ledger, timetable: Timetable) -> Choice
     prove not has_open_rush(ledger, timetable)
     prove usual.position != first or keeps_turn(first, item, ledger, timetable)
     prove heeds_rush(usual, ledger, timetable)
+
+    // The limit keeps every free copy from the rushed reader, and the log should say so.
     is_stopped =
       usual.position == first and would_gain(ledger.line[rushed], item, ledger.items, timetable)
     if not is_stopped { return usual }
@@ -572,7 +571,6 @@ fn is_worth_waiting(rush: Choice, ledger: Ledger, timetable: Timetable) -> Bool 
   offered = due_from(rush.item, branch, ledger, timetable)
   var trial = copy ledger
   loop {
-    invariant trial.items.size == ledger.items.size and trial.line.size == ledger.line.size
     decreases (without_copy(trial.line), hours_left(trial.line, trial.items, timetable))
 
     (turn, item) = whose_turn(trial, timetable) else return false
