@@ -25,8 +25,9 @@ been tried only in Chromium.
   it, and marks the day. Until then the map, Line, Clubs, Log and Recent weeks keep to the plan in
   force.
 - **Line** shows who is waiting for a title, and what each has been promised. You can add a request
-  or cancel one. **Clubs** does the same for sets, and gives each one's last day to borrow. **Log**
-  explains each decision.
+  or cancel one. **Rush** marks a reader who needs a copy soon, and **Unrush** takes the mark off.
+  **Clubs** adds and calls off sets, and gives each one's last day to borrow. **Log** explains each
+  decision, and tells of each mark.
 - **Under the map** are the last nine weeks, a search for better van days, a year at each pickup
   period and limit on passes, and at every third setting of gathering and borrowing, and a table of
   every copy. The search and the years start from the draft, and choosing a move or a column changes
@@ -34,8 +35,8 @@ been tried only in Chromium.
 
 The plan in force is kept in the browser, and is the same in every tab. A saved plan is ignored if a
 van has no days, or its days repeat or are out of order. One that was saved before there was
-borrowing has none. The county starts again from January 4 at each reload, without the requests and
-sets that you added.
+borrowing has none. The county starts again from January 4 at each reload, without the requests,
+sets and marks that you added.
 
 A draft belongs to one tab. Start over keeps it, and restarts on the plan in force. A reload drops
 it. So does a plan that's applied in another tab, and a message then says so until you close it.
@@ -46,7 +47,8 @@ A copy would *help* someone if they have none, or have a county copy that would 
 doesn't help a club unless it arrives by the hour of the meeting. A reader is *passed over* when a
 county copy that would help them is promised to someone behind them in line, outside their own club.
 A jump is *open* if someone has a reason to make it and the limit allows it, unless it's the turn of
-a club in its last week. Only the county's own copies are ever *free*.
+a club in its last week. A rush is *open* if the limit allows the first rushed reader in line a free
+copy. Only the county's own copies are ever *free*.
 
 ### Rushing a request
 
@@ -60,10 +62,11 @@ a club in its last week. Only the county's own copies are ever *free*.
 - They get the free copy that would reach them soonest, of those that the limit allows. Readers
   ahead swap for closer copies first only if that frees a quicker one for the rushed reader, or one
   that a club in its last week needs.
-- The log gives the rush as the reason if only the mark allowed the jump, or if the reader wouldn't
-  have had so quick a copy with nobody rushed.
+- The log gives the rush as the reason if it made the reader jump the line, or if they wouldn't have
+  had so quick a copy with nobody rushed.
 - Marks act at once, with no draft. A reload or Start over drops them, and the year's figures and
-  the studies ignore them.
+  the studies ignore them. Recent weeks shows the running county, so it counts what they bring
+  about.
 
 ### Borrowing from outside
 
@@ -101,13 +104,25 @@ site/src/sim.
   count or reorder the line. Lowering the limit can't undo a pass, but anyone who is at or over the
   new limit isn't passed over again. A club's own jump is never counted against it, or stopped by
   its own count.
-- **There are only two reasons to jump the line.** Either the copy is already at the reader's branch
-  and would otherwise go by van, or the reader has no copy and their club meets within seven days.
-- **A copy that goes in turn is the quickest free one for that reader.**
-- **An open jump is taken, unless the first in line would get as quick a copy anyway.** A copy goes
-  in turn past an open jump only if several are free, and handing them out one by one, with every
-  open jump taken, would leave that very copy to that reader. Where copies tie, or several readers
-  could jump, the proof asks only that one way of choosing among them would.
+- **There are only three reasons to jump the line.** The copy is already at the reader's branch and
+  would otherwise go by van, or the reader has no copy and their club meets within seven days, or
+  they're rushed.
+- **A copy that goes in turn is the quickest free one for that reader.** For a rushed reader, it may
+  be only the quickest that the limit allows.
+- **With no rush open, an open jump is taken, unless the first in line would get as quick a copy
+  anyway.** A copy goes in turn past an open jump only if several are free, and handing them out one
+  by one, with every open jump taken, would leave that very copy to that reader. Where copies tie,
+  or several readers could jump, the proof asks only that one way of choosing among them would.
+- **Only a reader with no copy promised is ever marked as rushed.** Putting a mark on or taking it
+  off changes no promise, place or count. A promise takes its reader's mark off, and nothing else
+  that a ledger does changes one. Only the manager's command marks a request in a county.
+- **A rush never takes away a copy that's promised.** While copies are handed out, everyone keeps
+  theirs or gets one that would reach them sooner.
+- **While a rush is open, only a club in its last week or the first rushed reader jumps the line.**
+  That reader jumps only for the quickest copy that the limit allows them, and only when no club
+  that's short in its last week could be given a free one. Another reader is served in turn only if
+  they're swapping, or would get that copy anyway as above. That a swap comes first only when it
+  frees a better copy is only tested.
 - **After every hour and every change that you make, no free copy would help anyone in line.**
   Handing out copies never leaves someone without one that they had.
 - **Every copy that's promised to a club is due by its meeting,** after every hour and every change.
@@ -136,20 +151,21 @@ site/src/sim.
 It's proved that the dispatcher always finishes. The other proofs are about calls that return.
 "Later" and "quickest" rest on the timetable's arrival times. It's proved that those are never in
 the past, and that a van's next call is the first on a day that it runs, but not that they come
-true. The rules about turns and saved van trips are proved of each choice, and those about passes of
-each ledger. It's proved that each choice is carried out, and that only a new county makes a ledger.
-That the county never sends someone to the back of the line is only tested.
+true. The rules about turns, rushes and saved van trips are proved of each choice, and those about
+passes of each ledger. It's proved that each choice is carried out, and that only a new county makes
+a ledger. That the county never sends someone to the back of the line is only tested.
 
 ### Only tested
 
-sim/audit.tests runs the county under a manager who keeps changing the plan, the requests and the
-sets. It keeps its own books from the events, and after every step it checks:
+sim/audit.tests runs the county under a manager who keeps changing the plan, the requests, the
+marks and the sets. It keeps its own books from the events, and after every step it checks:
 
 - that a copy arrives at the hour that was predicted, unless the van days have changed;
 - that each count of passes, and the row that shows it, agrees with its own count;
 - that sets are gathered and handed out on time, and pickup shelves are cleared on time;
 - that an outside copy is delivered on time, and goes home at once or by the first van;
 - that orders come last, in turn, on a set's last day and within the limit, by its own count;
+- that a mark changes just when it may, and that rushed readers are served in the order they asked;
 - that a copy's own log has every event that moves it, promises it or frees it;
 - that every plan gets the same readers.
 
@@ -161,6 +177,10 @@ Of jumps, these are left to tests: that one isn't made when the first in line co
 free copy anyway, which of several readers jumps, and that a club in its last week keeps its turn
 and comes before a nearby reader.
 
+Of rushes, these are left to tests: when the log gives one as the reason, and that with nobody
+rushed a year's log is word for word what it was before there was rushing, on four plans. Another
+test rushes each reader of a line in turn as one copy comes back, and compares that with no rush.
+
 Other tests cover the rest: that a copy never skips from one place to another, the words in the log,
 that the plan in force is the saved one, which saved plans are ignored, and every figure, list and
 drawing on the page.
@@ -168,7 +188,8 @@ drawing on the page.
 ### Checked as it runs
 
 The ledger refuses, with a panic, to lend a copy that isn't on the pickup shelf, to load one that
-isn't at a branch, or to add a member to a club that has already been passed over.
+isn't at a branch, to add a request that's already marked, or to add a member to a club that has
+already been passed over.
 
 ## What the brief left open
 
@@ -181,6 +202,13 @@ isn't at a branch, or to add a member to a club that has already been passed ove
 - A club that jumps takes the copy that the first in line would have had, even if another that's
   free would reach it in time. Of two clubs in their last week, the one that's first in line comes
   first, whichever meets sooner.
+- A copy that would go to a club in its last week still does when someone is rushed. A member who
+  already has a copy gains no new right to jump, so a rush can pass over them. The passes that a
+  rush uses up can stop a club's jump later on, as any other jump's can.
+- Copies are promised one at a time. If several come free together, or a nearby reader would have
+  swapped, a rush can now and then prevent a chain of swaps that would have served its own reader
+  or a club better.
+- A rushed reader still gives up after 60 days with no copy promised.
 - If new van days make a club's county copy too late for its meeting, it goes to the next in line at
   once. Applying the old days again doesn't undo that.
 - A county copy stays at the branch where it's returned, and changes vans overnight at Central.

@@ -40,16 +40,31 @@ pub view Help(on.close) {
         "The first in line gets the free copy that would reach them soonest, and swaps if a closer one turns up."
       </li>
       <li>
-        "A reader at the copy's own branch may jump the line, to save a van trip. So may a club, in the {urgent_days} days before it meets. An open jump is taken, unless the first in line would get as quick a copy anyway."
+        "A reader at the copy's own branch may jump the line, to save a van trip. So may a club, in the {urgent_days} days before it meets. So may a reader whom you rush. An open jump is taken, unless the first in line would get as quick a copy anyway, or a rush comes first."
       </li>
       <li>
         "A jump passes over everyone ahead who would have had a copy sooner. Once any of them has reached your limit, it isn't allowed."
       </li>
     </ul>
+    <h3>"Rushing a request"</h3>
+    <ul>
+      <li>
+        "In Line, Rush marks a reader who has no copy promised, and Unrush takes the mark off. It comes off by itself when they're promised a copy. A club's set can't be rushed."
+      </li>
+      <li>
+        "A rushed reader gets the free county copy that would reach them soonest, ahead of those who asked before them and of a nearby reader. Someone ahead may swap first, if that frees a quicker copy. A club in its last week still comes first. Of several rushed readers, the first to ask comes first."
+      </li>
+      <li>
+        "A rush counts as passing over, so your limit can stop it. It never takes a copy that's promised, and nothing is borrowed for it."
+      </li>
+      <li>
+        "Marks act at once, with no draft. A reload or starting over drops them, and the year's figures and the studies ignore them."
+      </li>
+    </ul>
     <h3>"Borrowing for club sets"</h3>
     <ul>
       <li>
-        "A copy that's ordered from outside reaches Central at 8 am, {delivery_days} days later, and rides the vans from there. Clubs shows each set's last day to borrow, which is the last on which an order would be in time."
+        "A copy that's ordered from outside reaches Central at 8 am, {delivery_days} days later, and rides the vans from there. Clubs shows each set's last day to borrow, which is the last on which an order would be in time, or says that gathering starts too late to borrow."
       </li>
       <li>
         "On that day only, if the set is being gathered, each member with no copy gets one ordered while your borrowing limit has room. The earliest meeting goes first, and then the set that was ordered first. The member keeps that copy, and nobody is passed over."
@@ -76,7 +91,7 @@ pub view Help(on.close) {
         " counts each outside copy as it reaches Central. While it's in the county it counts in the other figures too, so totals can pass 150."
       </li>
       <li>
-        "Every plan is tried on the same year of readers, without the requests that you add. A difference of a tenth of a day, or a set or two, may be luck."
+        "Every plan is tried on the same year of readers, without the requests that you add or rush. A difference of a tenth of a day, or a set or two, may be luck."
       </li>
     </ul>
     <h3>"Keys"</h3>
