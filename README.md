@@ -109,20 +109,21 @@ site/src/sim.
   they're rushed.
 - **A copy that goes in turn is the quickest free one for that reader.** For a rushed reader, it may
   be only the quickest that the limit allows.
-- **With no rush open, an open jump is taken, unless the first in line would get as quick a copy
-  anyway.** A copy goes in turn past an open jump only if several are free, and handing them out one
-  by one, with every open jump taken, would leave that very copy to that reader. Where copies tie,
-  or several readers could jump, the proof asks only that one way of choosing among them would.
+- **With no rush open, an open jump is taken,** with one exception. If several copies are free, the
+  first in line may take one that they'd get *anyway*: it would end up theirs if the copies were
+  handed out one by one, with every open jump taken. Where copies tie, or several readers could
+  jump, the proof asks only that one way of choosing would leave it to them.
 - **Only a reader with no copy promised is ever marked as rushed.** Putting a mark on or taking it
   off changes no promise, place or count. A promise takes its reader's mark off, and nothing else
   that a ledger does changes one. Only the manager's command marks a request in a county.
 - **A rush never takes away a copy that's promised.** While copies are handed out, everyone keeps
   theirs or gets one that would reach them sooner.
 - **While a rush is open, only a club in its last week or the first rushed reader jumps the line.**
-  That reader jumps only for the quickest copy that the limit allows them, and only when no club
-  that's short in its last week could be given a free one. Another reader is served in turn only if
-  they're swapping, or would get that copy anyway as above. That a swap comes first only when it
-  frees a better copy is only tested.
+  That reader jumps only for the quickest copy that the limit allows, and only once no club that's
+  short in its last week can be given one. A reader ahead can still be served first, if they're
+  swapping or would get that copy anyway. When a swap goes first is only tested.
+  **It isn't proved that a rush helps.** Now and then its reader gets a copy later than they would
+  have unrushed, as REVIEWS.md shows.
 - **After every hour and every change that you make, no free copy would help anyone in line.**
   Handing out copies never leaves someone without one that they had.
 - **Every copy that's promised to a club is due by its meeting,** after every hour and every change.
@@ -131,10 +132,8 @@ site/src/sim.
 - **An outside copy is promised and lent only to the club member it was ordered for,** who never
   swaps it for a county copy. An order changes nobody else's promise, and nobody's place or count.
 - **No order takes the outside copies past the borrowing limit.** One is made only for a member with
-  no copy, on the last day that it would be in time. After every hour and every change, no such
-  member is left without one unless the limit is full. The next to be chosen is always of the
-  earliest meeting, then of the set with the lowest number, and then first in line. That sets are
-  numbered as they're ordered, and that the county's copies are handed out first, are only tested.
+  no copy, on their set's last day to borrow. That every such member gets one while the limit has
+  room, in the right order and after the county's copies are handed out, is only tested.
 - **An outside copy that's promised to nobody is never left on order or at Central,** after any hour
   or change, and from anywhere else it's bound for Central. That the vans take it there, that it
   leaves from nowhere else, and that calling off a set ends its promises, are only tested.
@@ -148,12 +147,16 @@ site/src/sim.
   are only tested.
 - **"Van runs a week" counts each van once on each of its days.**
 
-It's proved that the dispatcher always finishes. The other proofs are about calls that return.
-"Later" and "quickest" rest on the timetable's arrival times. It's proved that those are never in
-the past, and that a van's next call is the first on a day that it runs, but not that they come
-true. The rules about turns, rushes and saved van trips are proved of each choice, and those about
-passes of each ledger. It's proved that each choice is carried out, and that only a new county makes
-a ledger. That the county never sends someone to the back of the line is only tested.
+It's also proved that handing out copies always finishes. The proofs share these limits:
+
+- They're about those who are in line. That each request joins the line, and keeps its place until
+  it's filled or ends, is only tested. So is that Rush marks the reader you chose.
+- "Later", "quickest" and "due" go by the arrival times that the timetable predicts. That copies
+  arrive at those times is only tested.
+- The rules about turns, jumps and rushes are proved of each choice that the dispatcher makes, and
+  each choice is carried out. That nothing else hands out a county copy isn't proved, though it
+  would have to keep to the limit on passing over.
+- They say nothing of a step that ends in a panic (see "Checked as it runs").
 
 ### Only tested
 
