@@ -1,20 +1,8 @@
 // Rushing a request, as each part of the page shows it.
-import test_tabs { BrowserTab, css, open_tab, wait }
+import test_tabs { BrowserTab, css, wait }
+import ./steps { open_line, skip }
 
 with test_tabs
-
-// It's 8 am on Monday, January 4.
-fn open_line(title: Str) -> BrowserTab {
-  tab = open_tab("/")
-  tab.click("Pause")
-  tab.click(title)
-  tab
-}
-
-fn skip(tab: BrowserTab, days: Int = 0, hours: Int = 0) {
-  for _ in 0..days { tab.click("Skip a day") }
-  for _ in 0..hours { tab.press_in("Plan", "h") }
-}
 
 fn offering_rush(tab: BrowserTab) -> List<Text> { tab.texts(css(".line li:has(.rush) .place")) }
 
