@@ -21,6 +21,8 @@ data Waiting {
   item: Int? = none,
   // When that copy is to reach their branch, or when it did.
   due: Hour = 0,
+  // The date that a reader's hold was given, in the hour that it began.
+  held_until: Hour? = none,
   // A club's members each carry the count for the whole club.
   passes: Int = 0,
   is_rushed: Bool = false,
@@ -152,13 +154,14 @@ fn Books.enter(edit self, event: Event, county: County) {
       waiting = @line.remove(@position_of(request))
       expect waiting.item == item and @places[item] == :branch(request.branch)
       expect waiting.order.map(order => event.at == order.meeting_day * 24 + 17) else true
+      expect waiting.held_until.map(until => event.at <= until) else true
       expect (@ordered_for.get(item) else request.id) == request.id
       @places[item] = county.ledger(@title).item(item).place
     }
     :uncollected(item, request) => {
       waiting = @line.remove(@position_of(request))
       expect waiting.item == item and waiting.order is none
-      expect event.at >= waiting.due + 24 * county.plan.pickup_days
+      expect waiting.held_until == event.at
     }
     :too_late(item, request) => {
       edit waiting = @line[@position_of(request)]
@@ -322,6 +325,16 @@ fn Books.predict_again(edit self, county: County) {
   for item in @leaves_at.keys() { @leaves_at[item] = @back_at_central(item, county) }
 }
 
+// A hold is dated once, by the plan that's in force when its copy is first on the shelf.
+fn Books.date_new_holds(edit self, county: County) {
+  for edit waiting in @line {
+    if waiting.order is not none or waiting.held_until is not none { continue }
+    if waiting.item is some(item) and @places[item] == :branch(waiting.request.branch) {
+      waiting.held_until = county.now() + 24 * county.plan.pickup_days
+    }
+  }
+}
+
 fn Books.reconcile(self, county: County) {
   ledger = county.ledger(@title)
   expect places_in(ledger) == @places
@@ -329,8 +342,16 @@ fn Books.reconcile(self, county: County) {
     == @line.map(it => (it.request.id, it.item, it.passes, it.is_rushed))
 
   // The page has one row for each reader or club.
-  expect line_rows.rows(county, @title).map(row => (row.id, row.seats, row.request.passed_over))
-    == parties(@line).map(it => (it.request.id, it.order?.size else 1, it.passes))
+  (rows, waiting_parties) = (line_rows.rows(county, @title), parties(@line))
+  expect rows.map(row => (row.id, row.seats, row.request.passed_over))
+    == waiting_parties.map(it => (it.request.id, it.order?.size else 1, it.passes))
+
+  // A hold shows the date that it was given, and doesn't outlast it.
+  for index, waiting in waiting_parties {
+    until = waiting.held_until else continue
+    expect rows[index].progress.ends_with("held until {calendar.date_text(until / 24)}")
+    expect county.now() < until
+  }
 
   for item in @places.keys() {
     if @is_free(item) {
@@ -419,6 +440,7 @@ fn Audit.make(edit self, change: Change) {
     }
   }
 
+  @books.date_new_holds(@county)
   @books.reconcile(@county)
   @check_orders(events)
 
@@ -434,15 +456,12 @@ fn Audit.make(edit self, change: Change) {
     expect asked == wishes.map(it => (it.title, it.reader, it.branch, it.habits))
   }
 
-  // Nothing is overdue: a club's place in line, its meeting, or the clearing of a pickup shelf.
+  // Neither a club's place in line nor its meeting is overdue.
   now = @county.now()
   for set in @county.sets {
     expect set.stage != :booked or set.order.meeting_day - now / 24 > @county.plan.gathering_days
     expect (set.stage is :met(_)) == (now >= set.order.meeting_day * 24 + 17)
   }
-
-  held = @books.line.filter(it => it.order is none and it.item is not none)
-  expect change != :hour or held.all(it => now < it.due + 24 * @county.plan.pickup_days)
 }
 
 // Orders come after all else, for the earliest meeting first, and stop only when the limit is full.
