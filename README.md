@@ -50,6 +50,10 @@ A jump is *open* if someone has a reason to make it and the limit allows it, unl
 a club in its last week. A rush is *open* if the limit allows the first rushed reader in line a free
 copy. Only the county's own copies are ever *free*.
 
+A *hold* begins when a reader's copy is both promised to them and at their branch, and it's dated by
+the pickup period in force. **It keeps that date.** A new period, shorter or longer, is only for the
+holds that begin once it's applied.
+
 ### Rushing a request
 
 - A reader with no copy promised can be marked as *rushed*, and a club's set can't. The mark comes
@@ -137,7 +141,9 @@ site/src/sim.
 - **An outside copy that's promised to nobody is never left on order or at Central,** after any hour
   or change, and from anywhere else it's bound for Central. That the vans take it there, that it
   leaves from nowhere else, and that calling off a set ends its promises, are only tested.
-- **The desk decides to clear a pickup shelf only when the period is over,** and then doesn't wait.
+- **A hold's date never changes while its copy waits on the shelf,** whatever a title's ledger does,
+  and a new hold gets the period in force. That Line shows that date is only tested.
+- **The desk decides to clear a pickup shelf only when that date has come,** and then doesn't wait.
   It leaves a club's copies alone, and has a reader give up only after 60 days, with no copy
   promised. Carrying out those decisions each hour is only tested.
 - **Only Apply saves a plan, and a running county takes a new one only from Apply or from another
@@ -165,7 +171,8 @@ marks and the sets. It keeps its own books from the events, and after every step
 
 - that a copy arrives at the hour that was predicted, unless the van days have changed;
 - that each count of passes, and the row that shows it, agrees with its own count;
-- that sets are gathered and handed out on time, and pickup shelves are cleared on time;
+- that sets are gathered and handed out on time;
+- that a hold shows the date that it was first given, and is cleared in just that hour;
 - that an outside copy is delivered on time, and goes home at once or by the first van;
 - that orders come last, in turn, on a set's last day and within the limit, by its own count;
 - that a mark changes just when it may, and that rushed readers are served in the order they asked;
@@ -191,8 +198,8 @@ drawing on the page.
 ### Checked as it runs
 
 The ledger refuses, with a panic, to lend a copy that isn't on the pickup shelf, to load one that
-isn't at a branch, to add a request that's already marked, or to add a member to a club that has
-already been passed over.
+isn't at a branch or is waiting there to be collected, to add a request that's already marked or
+dated, or to add a member to a club that has already been passed over.
 
 ## What the brief left open
 
@@ -222,8 +229,8 @@ already been passed over.
   be followed from its order, and after it has gone. Starting over stops following it.
 - "Copies borrowed" is shown as a cost, like van runs, so a rise is red.
 - Each van runs at least one day a week. One that has set out finishes its loop, whatever the plan.
-- A new pickup period applies to the copies that are already on the shelf. A reader who misses it
-  loses their request, and one who has had no copy promised for 60 days gives up.
+- A reader who misses their hold's date loses their request, and one who has had no copy promised
+  for 60 days gives up.
 - The readers are invented, so the figures compare plans and don't predict a real library. They come
   from one year, so a difference of a tenth of a day may be luck.
 

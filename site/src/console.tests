@@ -34,16 +34,16 @@ test "a short pickup period is tried on the year, and clears no shelf while the 
   expect shelved_and_read(tab) == ["12", "70"]
 }
 
-test "a short pickup period clears the shelves once it's applied, and outlasts a reload" {
+test "a short pickup period clears no shelf when it's applied, and outlasts a reload" {
   set_time_limit(120s)
   tab = open_paused()
   tab.type("Pickup period", "1")
   tab.click("Apply")
   tab.press_in("Plan", "h")
-  expect shelved_and_read(tab) == ["1", "79"]
+  expect shelved_and_read(tab) == ["12", "70"]
   tab.click("Log")
   for reader in ["Amir Ellis", "Cal Frost"] {
-    expect tab.has_text(css(".log"), "{reader} didn't come")
+    expect not tab.has_text(css(".log"), "{reader} didn't come")
   }
 
   tab.reload()

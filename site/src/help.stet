@@ -45,6 +45,9 @@ pub view Help(on.close) {
       <li>
         "A jump passes over everyone ahead who would have had a copy sooner. Once any of them has reached your limit, it isn't allowed."
       </li>
+      <li>
+        "A copy on the pickup shelf is held until the date that Line shows. A new pickup period, shorter or longer, is only for holds that begin once you apply it."
+      </li>
     </ul>
     <h3>"Rushing a request"</h3>
     <ul>

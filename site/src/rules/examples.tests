@@ -19,7 +19,7 @@ pub fn club_at(branch: Branch, meeting_day: Int) -> Request {
   Request { ..reader_at(branch), seat: Seat { set_id: 0, meets_at: at(meeting_day, 17) } }
 }
 
-// The copies that are on loan are numbered after those on the shelves.
+// The copies that are on loan are numbered after those on the shelves. A hold lasts three days.
 pub fn ledger_of(
   shelved_at: [Branch],
   line: [Request],
@@ -29,7 +29,7 @@ pub fn ledger_of(
   loan = Loan { reader: "Bea", from: :central, back_at: 8, back_to: :central }
   places =
     shelved_at.map(branch => Place.branch(branch)) + List.filled(on_loan, Place.on_loan(loan))
-  var ledger = Ledger(places.map(place => Item { place, since: 0 }), limit)
+  var ledger = Ledger(places.map(place => Item { place, since: 0 }), limit, 3)
   for request in line { ledger.join(request) }
   ledger
 }

@@ -9,6 +9,7 @@ import ./timetable { Timetable, delivery_for }
 import ./waiting { hours_left, without_copy }
 
 pub type PassLimit = Int where 0 <= it <= 6
+pub type PickupDays = Int where 1 <= it <= 14
 
 pub type Ledger {
   // The county's own copies.
@@ -19,6 +20,8 @@ pub type Ledger {
   // The requests, oldest first.
   pub readonly line: List<Request>,
   pub readonly pass_limit: PassLimit,
+  // The period for a hold that begins now.
+  pub readonly pickup_days: PickupDays,
 }
   // No copy is promised to two readers.
   claim every i, first in @line {
@@ -67,6 +70,14 @@ pub type Ledger {
       @line[position + 1..].count(has_county_copy) <= request.passed_over
     }
   }
+  // Only a hold that has begun has a date to keep.
+  claim every request in @line {
+    if request.kept_until is not none {
+      request.seat is none
+        and request.promise is some(promise)
+        and @items.get(promise.item)?.place == :branch(request.branch)
+    }
+  }
   // The count hides nothing, for anyone. Only `promise`, which counts every pass, can hand out a
   // copy or change a count, and nothing reorders the line. The others have their own claims.
   claim every method except [promise, take_back, order, set_rushed] {
@@ -77,6 +88,32 @@ pub type Ledger {
   claim every method except [order, send_home] { borrows_the_same(old self, self) }
   claim every method except [lend] { lends_nothing(old self, self) }
   claim every method except [set_pass_limit] { @pass_limit == old @pass_limit }
+  claim every method except [set_pickup_days] { @pickup_days == old @pickup_days }
+  claim every method {
+    keeps_hold_dates(old self, self) and dates_new_holds(old self, self)
+  }
+
+// A hold's date never changes while its reader is in line.
+spec fn keeps_hold_dates(before: Ledger, after: Ledger) -> Bool {
+  every earlier, was in before.line {
+    every position, request in after.line {
+      if before.held_until(earlier) is some(date) and request.promise?.item == was.promise?.item {
+        after.held_until(position) == date
+      }
+    }
+  }
+}
+
+// A hold that begins gets the period that's in force.
+spec fn dates_new_holds(before: Ledger, after: Ledger) -> Bool {
+  every position, request in after.line {
+    if after.held_until(position) is some(date) and after.ready_since(position) is some(since) {
+      date == since + 24 * after.pickup_days or any earlier, was in before.line {
+        before.held_until(earlier) is not none and request.promise?.item == was.promise?.item
+      }
+    }
+  }
+}
 
 fn has_county_copy(request: Request) -> Bool {
   request.promise is some(promise) and not is_outside(promise.item)
@@ -111,14 +148,15 @@ spec fn stand_alike(before: [Request], after: [Request]) -> Bool {
     identical(after[position], Request {
       ..was,
       passed_before_change: after[position].passed_before_change,
+      kept_until: after[position].kept_until,
     })
   }
 }
 
-pub fn Ledger.new(items: List<Item>, pass_limit: PassLimit) -> Ledger {
+pub fn Ledger.new(items: List<Item>, pass_limit: PassLimit, pickup_days: PickupDays) -> Ledger {
   require items.all(item => item.place is not :on_order(_))
 
-  Ledger { items, line: [], pass_limit }
+  Ledger { items, line: [], pass_limit, pickup_days }
 }
 
 // Whether this is the number of one of the county's copies, or of one that it's borrowing.
@@ -208,10 +246,22 @@ pub fn Ledger.set_pass_limit(edit self, limit: PassLimit) {
   @line = @line.map(it => Request { ..it, passed_before_change: it.passed_over })
 }
 
+// The new period is only for the holds that begin from now on.
+pub fn Ledger.set_pickup_days(edit self, days: PickupDays) {
+  claim @pickup_days == days and identical(@items, old @items)
+
+  @line = List.filled_by(@line.size, position => Request {
+    ..@line[position],
+    kept_until: @held_until(position),
+  })
+
+  @pickup_days = days
+}
+
 // A new request always starts at the back, with nothing promised. A club's members join together.
 pub fn Ledger.join(edit self, request: Request) {
   require request.promise is none and request.passed_over == 0 and request.passed_before_change == 0
-  require not request.is_rushed
+  require not request.is_rushed and request.kept_until is none
   require not @line.any(other => other.is_in_club_with(request) and other.passed_over > 0)
   claim identical(self, Ledger { ..old self, line: old @line + [request] })
 
@@ -485,6 +535,16 @@ pub fn Ledger.ready_since(self, position: Int) -> Hour? {
   if item.place == :branch(request.branch) { max(item.since, promise.made_at) } else { none }
 }
 
+// When a reader's hold ends, if their copy is on the pickup shelf. A club's wait for its meeting.
+pub fn Ledger.held_until(self, position: Int) -> Hour? {
+  claim (result is not none)
+    == (@line[position].seat is none and @ready_since(position) is not none)
+
+  request = @line[position]
+  if request.seat is not none { return none }
+  request.kept_until else ((try @ready_since(position)) + 24 * @pickup_days)
+}
+
 // The reader takes home the copy that's waiting for them, and leaves the line.
 pub fn Ledger.lend(edit self, position: Int, now: Hour) {
   require 0 <= position < @line.size and @ready_since(position) is not none
@@ -523,6 +583,9 @@ pub fn Ledger.lend(edit self, position: Int, now: Hour) {
 // Puts a copy in a van, or at a branch that it has been brought to. Promises follow the copy.
 pub fn Ledger.load(edit self, item: Int, route: Route, now: Hour) {
   require @has(item) and @item(item).place is :branch(_)
+  require not @line.any(
+    request => request.holds(item) and @item(item).place == :branch(request.branch)
+  )
   claim identical(@line, old @line)
   claim moves_only(item, Item { place: :van(route), since: now }, old self, self)
 

@@ -51,6 +51,8 @@ pub data Request {
   passed_over: Int = 0,
   // Lowering the limit can't undo a pass, so this is the count when the limit was last changed.
   passed_before_change: Int = 0,
+  // A hold keeps its date, so this is where it's kept once the pickup period has been set again.
+  kept_until: Hour? = none,
 }
 
 pub fn Request.holds(self, item: Int) -> Bool {

@@ -27,8 +27,9 @@ pub type County {
   todays_wishes: List<Wish>,
   next_id: Int = 0,
 }
-  // The limit that each ledger keeps is the one that the manager chose.
+  // The limit and the period that each ledger keeps are those that the manager chose.
   claim every ledger in @ledgers { ledger.pass_limit == @plan.pass_limit }
+  claim every ledger in @ledgers { ledger.pickup_days == @plan.pickup_days }
   // Each title always has just the copies that the catalog gives it.
   claim @ledgers.size == Title.all.size
   claim every title: Title { @ledgers[Int(title)].items.size == title.copies }
@@ -73,7 +74,8 @@ spec fn changes_only(title: Title, before: County, after: County) -> Bool {
 pub fn County.new(plan: Plan, first_day: Day = 0) -> County {
   claim result.is_settled()
 
-  ledgers = Title.all.map(title => Ledger(dealt_out(title, first_day), plan.pass_limit))
+  ledgers =
+    Title.all.map(title => Ledger(dealt_out(title, first_day), plan.pass_limit, plan.pickup_days))
   County {
     plan,
     timetable: Timetable(plan.schedule, first_day),
@@ -131,7 +133,7 @@ fn County.run_hour(edit self, title: Title) -> List<Event> {
   borrowing.take_deliveries(edit ledger, now, edit news)
   vans.make_calls(edit ledger, @timetable, edit news)
   desk.take_returns(edit ledger, now, edit news)
-  desk.serve_readers(edit ledger, @plan.pickup_days, now, edit news)
+  desk.serve_readers(edit ledger, now, edit news)
 
   for wish in @todays_wishes.filter(wish => wish.title == title and wish.at == now) {
     news.push(:asked(@join(title, wish.reader, wish.branch, wish.habits)))
@@ -315,13 +317,17 @@ pub fn County.call_off(edit self, set_id: Int) -> List<Event> {
   @stamped(order.title, news) + @borrow()
 }
 
-// A new plan applies at once, to the requests that are already in line as well.
+// A new plan applies at once, to the requests that are already in line as well. Only a hold that
+// has begun keeps its date.
 pub fn County.adopt(edit self, plan: Plan) -> List<Event> {
   claim @plan == plan
 
   @plan = plan
   @timetable.reschedule(plan.schedule)
-  for edit ledger in @ledgers { ledger.set_pass_limit(plan.pass_limit) }
+  for edit ledger in @ledgers {
+    ledger.set_pass_limit(plan.pass_limit)
+    ledger.set_pickup_days(plan.pickup_days)
+  }
 
   var events = List<Event>()
   for done, title in Title.all {

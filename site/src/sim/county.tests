@@ -1,9 +1,9 @@
 import ../rules/calendar { Weekday }
-import ../rules/ledger { PassLimit }
+import ../rules/ledger { PassLimit, PickupDays }
 import ../rules/network { Route }
 import ../rules/requests { Place }
 import ./line_rows { SetProgress }
-import ./plan { GatheringDays, PickupDays, usual_plan }
+import ./plan { GatheringDays, usual_plan }
 
 fn run_until(edit county: County, day: Day) -> List<Event> {
   var events = List<Event>()
@@ -230,7 +230,7 @@ test "a copy that's returned just as a club meets at that branch is handed out" 
   })
 
   var county = County(usual_plan)
-  county.ledgers[Int(Title.walden)] = Ledger(items, usual_plan.pass_limit)
+  county.ledgers[Int(Title.walden)] = Ledger(items, usual_plan.pass_limit, usual_plan.pickup_days)
   _ = county.book_set(order)
   expect run_until(edit county, 2).any(event => event.what == :club_met(order, 1))
 }

@@ -2,7 +2,6 @@
 import ../rules/calendar { Hour }
 import ../rules/ledger { Ledger }
 import ./events { Happening }
-import ./plan { PickupDays }
 
 // A reader who still has no copy promised after this long stops waiting.
 pub const days_of_patience = 60
@@ -21,14 +20,9 @@ pub fn take_returns(edit ledger: Ledger, now: Hour, edit news: List<Happening>) 
 type Step = wait | collect(Int) | miss(Int) | give_up
 
 // Serves everyone but the clubs, whose copies wait for their meetings.
-pub fn serve_readers(
-  edit ledger: Ledger,
-  pickup_days: PickupDays,
-  now: Hour,
-  edit news: List<Happening>,
-) {
+pub fn serve_readers(edit ledger: Ledger, now: Hour, edit news: List<Happening>) {
   for position in reverse 0..ledger.line.size {
-    match next_step(ledger, position, pickup_days, now) {
+    match next_step(ledger, position, now) {
       :wait => continue
       :collect(item) => {
         news.push(:borrowed(item, ledger.line[position]))
@@ -40,11 +34,11 @@ pub fn serve_readers(
   }
 }
 
-fn next_step(ledger: Ledger, position: Int, pickup_days: PickupDays, now: Hour) -> Step {
+fn next_step(ledger: Ledger, position: Int, now: Hour) -> Step {
   spec waiting = ledger.line[position]
-  spec is_overdue = ledger.ready_since(position) is some(since) and now >= since + 24 * pickup_days
+  spec is_overdue = ledger.held_until(position) is some(until) and now >= until
 
-  // A copy is held for the whole pickup period and no longer, and a club's until its meeting.
+  // A copy is held until its date and no longer, and a club's until its meeting.
   claim if result is :miss(_) { is_overdue }
   claim if waiting.seat is not none {
     result == :wait
@@ -63,7 +57,7 @@ fn next_step(ledger: Ledger, position: Int, pickup_days: PickupDays, now: Hour) 
   }
 
   days_on_shelf = (now - (ledger.ready_since(position) else return :wait)) / 24
-  is_last_day = days_on_shelf >= pickup_days
+  is_last_day = ledger.held_until(position) is some(until) and now >= until
   has_come = request.habits.days_to_collect is some(days)
     and (days <= days_on_shelf or (is_last_day and request.habits.minds_deadline))
   if has_come { :collect(promise.item) } else if is_last_day { :miss(promise.item) } else { :wait }

@@ -56,10 +56,8 @@ pub fn rows(county: County, title: Title) -> List<Row> {
 fn reader_progress(county: County, title: Title, position: Int) -> Text {
   ledger = county.ledger(title)
   promise = ledger.line[position].promise else return "No copy yet"
-  if ledger.ready_since(position) is some(since) {
-    // A pickup period that has just been shortened may be over already.
-    last_day = max(day_of(since) + county.plan.pickup_days, county.today())
-    return "#{promise.item + 1} is ready, held until {date_text(last_day)}"
+  if ledger.held_until(position) is some(until) {
+    return "#{promise.item + 1} is ready, held until {date_text(day_of(until))}"
   }
 
   "#{promise.item + 1} {journey(county, title, position, promise.item)}"

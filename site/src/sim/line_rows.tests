@@ -35,7 +35,18 @@ test "a copy is never said to be held until a day that has passed" {
   while county.today() < 2 { _ = county.advance() }
   _ = county.adopt(plan.Plan { ..usual_plan, pickup_days: 1 })
   ada = rows(county, :kidnapped).filter(row => row.request.reader == "Ada")
-  expect ada.map(row => row.progress) == ["#9 is ready, held until Wed, Nov 4"]
+  expect ada.map(row => row.progress) == ["#9 is ready, held until Thu, Nov 12"]
+}
+
+test "of holds that begin in one hour, each has the period that was in force as it began" {
+  var county = County(usual_plan)
+  _ = county.request(:ulysses, "Ada", :central)
+  _ = county.adopt(plan.Plan { ..usual_plan, pickup_days: 1 })
+  _ = county.request(:ulysses, "Bea", :central)
+  _ = county.adopt(plan.Plan { ..usual_plan, pickup_days: 14 })
+  _ = county.request(:ulysses, "Cal", :fernhill)
+  expect rows(county, :ulysses).map(row => row.progress.cut_text("held until ").1 else "")
+    == ["Thu, Nov 12", "Tue, Nov 3", "Mon, Nov 16"]
 }
 
 test "two sets of one title have a row each, even for the same club" {

@@ -1,11 +1,10 @@
 // Everything that the circulation manager can change.
 import json { Json }
 import ../rules/calendar { Weekday }
-import ../rules/ledger { PassLimit }
+import ../rules/ledger { PassLimit, PickupDays }
 import ../rules/network { Route }
 import ../rules/timetable { Schedule }
 
-pub type PickupDays = Int where 1 <= it <= 14
 pub type GatheringDays = Int where 3 <= it <= 28
 pub type BorrowingLimit = Int where 0 <= it <= 24
 
