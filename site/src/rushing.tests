@@ -1,6 +1,6 @@
 // Rushing a request, as each part of the page shows it.
 import test_tabs { BrowserTab, css, wait }
-import ./steps { open_line, skip }
+import ./steps { logged, open_line, order_set, skip }
 
 with test_tabs
 
@@ -9,14 +9,6 @@ fn offering_rush(tab: BrowserTab) -> List<Text> { tab.texts(css(".line li:has(.r
 fn marked(tab: BrowserTab) -> List<Text> { tab.texts(css(".line li:has(.rushed) strong")) }
 
 fn progress(tab: BrowserTab) -> List<Text> { tab.texts(css(".line .progress")) }
-
-// The log's highlights about a title, newest first. This goes back to Line afterward.
-fn logged(tab: BrowserTab, title: Str) -> List<Text> {
-  tab.click("Log")
-  sentences = tab.texts(css(".log .sentence")).filter(sentence => sentence.contains(title))
-  tab.click("Line")
-  sentences
-}
 
 // An eighth reader joins this title's line before 5 pm on the first day.
 const antonia = "My Ántonia"
@@ -106,19 +98,7 @@ test "a rushed reader comes before a nearby one, and the log gives the rush as t
 test "a club in its last week comes before a rushed reader, who stays marked" {
   set_time_limit(120s)
   tab = open_line(antonia)
-  tab.click("Clubs")
-  tab.click("Order a set")
-  for (field, text) in [
-    ("Title", antonia),
-    ("Branch", "Central"),
-    ("Copies", "2"),
-    ("Days until they meet", "5"),
-  ] {
-    tab.type(field, text)
-  }
-
-  tab.click("Order")
-  tab.click("Line")
+  order_set(tab, 2, antonia, "Central", 5)
   tab.click(rush_ivo)
   expect offering_rush(tab) == ["5", "6", "7"]
   skip(tab, hours: 9)

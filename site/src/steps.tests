@@ -23,6 +23,26 @@ pub fn apply(tab: BrowserTab, slider: Str, setting: Int) {
   tab.click("Line")
 }
 
+// Orders a set for The Night Owls, and goes back to Line.
+pub fn order_set(tab: BrowserTab, copies: Int, title: Str, branch: Str, days_ahead: Int) {
+  tab.click("Clubs")
+  tab.click("Order a set")
+  tab.type("Title", title)
+  tab.type("Branch", branch)
+  tab.type("Copies", "{copies}")
+  tab.type("Days until they meet", "{days_ahead}")
+  tab.click("Order")
+  tab.click("Line")
+}
+
+// The log's highlights about a title, newest first. This goes back to Line afterward.
+pub fn logged(tab: BrowserTab, title: Str) -> List<Text> {
+  tab.click("Log")
+  sentences = tab.texts(css(".log .sentence")).filter(sentence => sentence.contains(title))
+  tab.click("Line")
+  sentences
+}
+
 // What the open line says of a reader's or a club's copies. It's none if they aren't in it.
 pub fn progress_of(tab: BrowserTab, name: Str) -> Text? {
   row = try tab.texts(css(".line strong")).find(name)
