@@ -378,6 +378,13 @@ pub fn Ledger.promise(edit self, position: Int, item: Int, timetable: Timetable)
     }
   }
 
+  // No member of a club in its last week swaps while another has no copy.
+  claim if (old @line[position]).promise is not none and @line[position].meets_soon(timetable) {
+    every other in @line {
+      if other.is_in_club_with(@line[position]) { other.promise is not none }
+    }
+  }
+
   // Nobody is passed over by getting a copy, and so nor is their club.
   claim @line[position].passed_over == old @line[position].passed_over
 

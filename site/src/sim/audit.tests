@@ -245,6 +245,10 @@ fn Books.promise(edit self, decision: Decision, county: County) {
   is_nearby = @places[item] == :branch(taker.request.branch)
   is_urgent = taker.meets_this_week(county)
   expect passed.is_empty() or is_nearby or (is_urgent and taker.item is none) or taker.is_rushed
+  if is_urgent and taker.item is not none {
+    expect @line.all(it => not it.is_with(taker) or it.item is not none)
+  }
+
   @check_rush(decision, county)
 
   for edit waiting in @line {
