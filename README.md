@@ -50,6 +50,10 @@ A jump is *open* if someone has a reason to make it and the limit allows it, unl
 a club in its last week. A rush is *open* if the limit allows the first rushed reader in line a free
 copy. Only the county's own copies are ever *free*.
 
+While a club in its last week has a member with no copy, none of its members swaps, and a copy for
+that club goes to a member who has none. Once all have one, or before the last week, they swap like
+anyone else.
+
 A *hold* begins when a reader's copy is both promised to them and at their branch, and it's dated by
 the pickup period in force. **It keeps that date.** A new period, shorter or longer, is only for the
 holds that begin once it's applied.
@@ -108,6 +112,7 @@ site/src/sim.
   count or reorder the line. Lowering the limit can't undo a pass, but anyone who is at or over the
   new limit isn't passed over again. A club's own jump is never counted against it, or stopped by
   its own count.
+- **No member of a club in its last week swaps while another has no copy.**
 - **There are only three reasons to jump the line.** The copy is already at the reader's branch and
   would otherwise go by van, or the reader has no copy and their club meets within seven days, or
   they're rushed.
@@ -170,6 +175,7 @@ sim/audit.tests runs the county under a manager who keeps changing the plan, the
 marks and the sets. It keeps its own books from the events, and after every step it checks:
 
 - that a copy arrives at the hour that was predicted, unless the van days have changed;
+- that no member of a club in its last week swaps while another has no copy;
 - that each count of passes, and the row that shows it, agrees with its own count;
 - that sets are gathered and handed out on time;
 - that a hold shows the date that it was first given, and is cleared in just that hour;
@@ -188,7 +194,7 @@ free copy anyway, which of several readers jumps, and that a club in its last we
 and comes before a nearby reader.
 
 Of rushes, these are left to tests: when the log gives one as the reason, and that with nobody
-rushed a year's log is word for word what it was before there was rushing, on four plans. Another
+rushed a year's log is word for word what was recorded, on four plans. Another
 test rushes each reader of a line in turn as one copy comes back, and compares that with no rush.
 
 Other tests cover the rest: that a copy never skips from one place to another, the words in the log,
@@ -199,7 +205,8 @@ drawing on the page.
 
 The ledger refuses, with a panic, to lend a copy that isn't on the pickup shelf, to load one that
 isn't at a branch or is waiting there to be collected, to add a request that's already marked or
-dated, or to add a member to a club that has already been passed over.
+dated, or to add a member to a club that has already been passed over, or apart from its other
+members, or for another branch or meeting.
 
 ## What the brief left open
 

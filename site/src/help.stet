@@ -40,6 +40,9 @@ pub view Help(on.close) {
         "The first in line gets the free copy that would reach them soonest, and swaps if a closer one turns up."
       </li>
       <li>
+        "While a club in its last week has a member with no copy, none of its members swaps. A copy for that club goes to a member who has none."
+      </li>
+      <li>
         "A reader at the copy's own branch may jump the line, to save a van trip. So may a club, in the {urgent_days} days before it meets. So may a reader whom you rush. An open jump is taken, unless the first in line would get as quick a copy anyway, or a rush comes first."
       </li>
       <li>

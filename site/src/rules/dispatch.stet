@@ -147,7 +147,7 @@ fn next_choice(ledger: Ledger, timetable: Timetable) -> Choice? {
   }
 
   (first, item) = try whose_turn(ledger, timetable)
-  prove every other in ledger.line[..first] { not would_gain(other, item, ledger.items, timetable) }
+  prove every other in ledger.line[..first] { not ledger.would_take(other, item, timetable) }
   choice = choose(first, item, ledger, timetable)
   if choice.position == first or ledger.free_items().size <= 1 { return choice }
 
@@ -175,7 +175,7 @@ fn left_for(first: Int, ledger: Ledger, timetable: Timetable) -> Int? {
     decreases (without_copy(trial.line), hours_left(trial.line, trial.items, timetable))
 
     (turn, item) = try whose_turn(trial, timetable)
-    prove every other in trial.line[..turn] { not would_gain(other, item, trial.items, timetable) }
+    prove every other in trial.line[..turn] { not trial.would_take(other, item, timetable) }
     choice = choose(turn, item, trial, timetable)
     if choice.position == first and turn == first {
       prove keeps_turn(first, item, trial, timetable)
@@ -291,7 +291,7 @@ spec fn is_carried_out(step: Step, after: Ledger, timetable: Timetable) -> Bool 
     }
 }
 
-// The first in line whom any free copy would help, and the best one for them.
+// The first in line who would take any free copy, and the best one for them.
 fn whose_turn(ledger: Ledger, timetable: Timetable) -> (Int, Int)? {
   claim if result is some((first, item)) {
     is_turn(first, item, ledger, timetable)
@@ -302,24 +302,23 @@ fn whose_turn(ledger: Ledger, timetable: Timetable) -> (Int, Int)? {
   free = ledger.free_items()
   for position, request in ledger.line {
     invariant every other in 0..position {
-      every item in free {
-        not would_gain(ledger.line[other], item, ledger.items, timetable)
-      }
+      every item in free { not ledger.would_take(ledger.line[other], item, timetable) }
     }
 
-    if best_item(request, free, ledger, timetable) is some(item) { return (position, item) }
+    item = best_item(request, free, ledger, timetable) else continue
+    if ledger.would_take(request, item, timetable) { return (position, item) }
   }
 
   none
 }
 
-// No free copy would help anyone ahead of `first`, and none would reach them sooner than `item`.
+// Nobody ahead of `first` would take any free copy, and none would reach them sooner than `item`.
 spec fn is_turn(first: Int, item: Int, ledger: Ledger, timetable: Timetable) -> Bool {
   ledger.allows(first, item, timetable)
     and is_quickest(item, ledger.line[first], ledger.free_items(), ledger, timetable)
     and every other in 0..first {
       every free in ledger.free_items() {
-        not would_gain(ledger.line[other], free, ledger.items, timetable)
+        not ledger.would_take(ledger.line[other], free, timetable)
       }
     }
 }
@@ -330,8 +329,7 @@ spec fn has_true_reason(choice: Choice, ledger: Ledger, timetable: Timetable) ->
   Choice { position, item, reason } = choice
   request = ledger.line[position]
   place = ledger.items[item].place
-  first =
-    ledger.line[..position].first_where(other => would_gain(other, item, ledger.items, timetable))
+  first = ledger.line[..position].first_where(other => ledger.would_take(other, item, timetable))
   match reason {
     :in_turn => first is none
     :limit_reached => first is none and has_stopped_jump(position, item, ledger, timetable)
@@ -349,7 +347,7 @@ spec fn has_stopped_jump(first: Int, item: Int, ledger: Ledger, timetable: Timet
   opaque
 
   any later in first + 1..ledger.line.size {
-    would_gain(ledger.line[later], item, ledger.items, timetable)
+    ledger.would_take(ledger.line[later], item, timetable)
       and ledger.may_jump(later, item, timetable)
       and any other in 0..later {
         ledger.is_rival(other, later, item, timetable)
@@ -486,7 +484,7 @@ fn best_item(request: Request, free: [Int], ledger: Ledger, timetable: Timetable
 fn choose(first: Int, item: Int, ledger: Ledger, timetable: Timetable) -> Choice {
   proved require ledger.allows(first, item, timetable)
   proved require every other in ledger.line[..first] {
-    not would_gain(other, item, ledger.items, timetable)
+    not ledger.would_take(other, item, timetable)
   }
 
   claim is_sound(result, first, item, ledger, timetable)
@@ -690,7 +688,7 @@ fn reason_to_jump(
   timetable: Timetable,
 ) -> Reason? {
   request = ledger.line[position]
-  if not would_gain(request, item, ledger.items, timetable) { return none }
+  if not ledger.would_take(request, item, timetable) { return none }
   if request.promise is none and request.meets_soon(timetable) { return :club_meeting }
   is_nearby = ledger.items[item].place == :branch(request.branch)
   if is_nearby and request.branch != ledger.line[first].branch { :nearby } else { none }

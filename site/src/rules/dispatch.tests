@@ -84,9 +84,27 @@ test "a club in its last week doesn't use up a pass on its own first member" {
   _ = settle(edit ledger, monday())
   ledger.check_in(0, :highmoor, 8)
 
-  // The first member swaps to the copy that was just returned, and the second gets the other.
-  expect reasons(edit ledger) == [:in_turn, :in_turn]
-  expect promised(ledger) == [0, 1, none] and passes(ledger) == [0, 0, 0]
+  // The first member keeps the copy that's on the way, and the second gets the one that's back.
+  expect reasons(edit ledger) == [:in_turn]
+  expect promised(ledger) == [1, 0, none] and passes(ledger) == [0, 0, 0]
+}
+
+test "a club's member swaps before its last week, or once every member has a copy" {
+  (meeting_day, members, expected) = each((7, 2, [1, 0]), (6, 2, [0, 1]), (6, 1, [1]))
+  line = List.filled(members, club_at(:highmoor, meeting_day))
+  var ledger = ledger_of([:central], line, on_loan: 1)
+  _ = settle(edit ledger, monday())
+  ledger.check_in(1, :highmoor, 8)
+  _ = settle(edit ledger, monday())
+  expect promised(ledger) == expected.map(item => some(item))
+}
+
+test "of two copies that come back together, one fills the set and the other is then a swap" {
+  var ledger = ledger_of([:central], List.filled(2, club_at(:highmoor, 6)), on_loan: 2)
+  _ = settle(edit ledger, monday())
+  for item in [1, 2] { ledger.check_in(item, :highmoor, 8) }
+  expect settle(edit ledger, monday()).map(it => (it.item, it.request.promise?.item))
+    == [(1, none), (2, some(0))]
 }
 
 // A club's member has the copy at Millbrook, and the reader ahead has none. Then another comes

@@ -15,8 +15,8 @@ pub fn reader_at(branch: Branch) -> Request {
   Request { id: 0, reader: "Ada", branch, asked_at: 0, habits }
 }
 
-pub fn club_at(branch: Branch, meeting_day: Int) -> Request {
-  Request { ..reader_at(branch), seat: Seat { set_id: 0, meets_at: at(meeting_day, 17) } }
+pub fn club_at(branch: Branch, meeting_day: Int, set_id: Int = 0) -> Request {
+  Request { ..reader_at(branch), seat: Seat { set_id, meets_at: at(meeting_day, 17) } }
 }
 
 // The copies that are on loan are numbered after those on the shelves. A hold lasts three days.

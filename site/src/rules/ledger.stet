@@ -63,6 +63,8 @@ pub type Ledger {
       if first.is_in_club_with(second) { first.passed_over == second.passed_over }
     }
   }
+  // A club's members stand together, and want their copies at one branch for one meeting.
+  claim keeps_clubs_together(@line)
   // While a reader has no copy, their count is at least the number of people behind them who have
   // one of the county's. A club may be unable to use those, so it's covered by the next claim.
   claim every position, request in @line {
@@ -110,6 +112,20 @@ spec fn dates_new_holds(before: Ledger, after: Ledger) -> Bool {
     if after.held_until(position) is some(date) and after.ready_since(position) is some(since) {
       date == since + 24 * after.pickup_days or any earlier, was in before.line {
         before.held_until(earlier) is not none and request.promise?.item == was.promise?.item
+      }
+    }
+  }
+}
+
+spec fn keeps_clubs_together(line: [Request]) -> Bool {
+  opaque
+
+  every i, first in line {
+    every j, last in line {
+      if first.is_in_club_with(last) {
+        first.branch == last.branch
+          and first.seat == last.seat
+          and every between in i..j { line[between].is_in_club_with(first) }
       }
     }
   }
@@ -263,6 +279,8 @@ pub fn Ledger.join(edit self, request: Request) {
   require request.promise is none and request.passed_over == 0 and request.passed_before_change == 0
   require not request.is_rushed and request.kept_until is none
   require not @line.any(other => other.is_in_club_with(request) and other.passed_over > 0)
+  require not @line.any(other => other.is_in_club_with(request))
+    or (@line.last() is some(last) and last.seat == request.seat and last.branch == request.branch)
   claim identical(self, Ledger { ..old self, line: old @line + [request] })
 
   @line.push(request)
@@ -304,13 +322,22 @@ pub fn Ledger.is_rival(self, other: Int, position: Int, item: Int, timetable: Ti
     and would_gain(@line[other], item, @items, timetable)
 }
 
-// A copy may be promised if it's free and would help the reader. If they have a rival ahead of
+// Whether this reader wants `item`. While a club in its last week is short, none of its members
+// swaps, since the copy that they gave up could go to someone else.
+pub fn Ledger.would_take(self, request: Request, item: Int, timetable: Timetable) -> Bool {
+  would_gain(request, item, @items, timetable)
+    and not (request.promise is not none
+      and request.meets_soon(timetable)
+      and @line.any(other => other.is_in_club_with(request) and other.promise is none))
+}
+
+// A copy may be promised if it's free and the reader would take it. If they have a rival ahead of
 // them, they need a reason to jump, and that rival mustn't be at the limit.
 pub spec fn Ledger.allows(self, position: Int, item: Int, timetable: Timetable) -> Bool {
   0 <= position < @line.size
     and 0 <= item < @items.size
     and @is_free(item)
-    and would_gain(@line[position], item, @items, timetable)
+    and @would_take(@line[position], item, timetable)
     and every other in 0..position {
       if @is_rival(other, position, item, timetable) {
         @may_jump(position, item, timetable) and @line[other].passed_over < @pass_limit
@@ -322,8 +349,9 @@ pub fn Ledger.may_promise(self, position: Int, item: Int, timetable: Timetable) 
   require 0 <= position < @line.size and 0 <= item < @items.size
   claim result == @allows(position, item, timetable)
 
-  // A club never stands in its own way. Only someone else can keep a useful copy from it.
-  claim if not result and @is_free(item) and would_gain(@line[position], item, @items, timetable) {
+  // A club never stands in its own way. Only someone else can keep a copy from a member who would
+  // take it.
+  claim if not result and @is_free(item) and @would_take(@line[position], item, timetable) {
     any other in @line[..position] {
       not other.is_in_club_with(@line[position])
         and would_gain(other, item, @items, timetable)
@@ -331,7 +359,7 @@ pub fn Ledger.may_promise(self, position: Int, item: Int, timetable: Timetable) 
     }
   }
 
-  if not @is_free(item) or not would_gain(@line[position], item, @items, timetable) { return false }
+  if not @is_free(item) or not @would_take(@line[position], item, timetable) { return false }
   for other in 0..position {
     if not @is_rival(other, position, item, timetable) { continue }
     if not @may_jump(position, item, timetable) or @line[other].passed_over >= @pass_limit {
@@ -423,6 +451,19 @@ pub fn Ledger.promise(edit self, position: Int, item: Int, timetable: Timetable)
   })
 
   for other in 0..@line.size {
+    invariant @line.size == old @line.size
+    invariant every index, was in old @line {
+      identical(@line[index], Request {
+        ..was,
+        passed_over: was.passed_over
+          + if index < other and (old self).is_passed(index, position, item, timetable) {
+            1
+          } else {
+            0
+          },
+      })
+    }
+
     is_passed = match @line[other].seat {
       some(seat) => sets_passed.has(seat.set_id)
       none => other < position and would_gain(@line[other], item, @items, timetable)

@@ -72,7 +72,8 @@ test "a lower limit protects those who are already past it" {
 }
 
 test "a club isn't promised a copy that would miss its meeting" {
-  var ledger = ledger_of([:central], [club_at(:millbrook, 3), club_at(:millbrook, 4)], limit: 0)
+  line = [club_at(:millbrook, 3), club_at(:millbrook, 4, set_id: 1)]
+  var ledger = ledger_of([:central], line, limit: 0)
   expect not give(edit ledger, 0, 0) and give(edit ledger, 1, 0)
 }
 
