@@ -1,6 +1,6 @@
 // Rushing a request, as each part of the page shows it.
 import test_tabs { BrowserTab, css, wait }
-import ./steps { logged, open_line, order_set, skip }
+import ./steps { logged, open_line, order_set, progress_of, skip }
 
 with test_tabs
 
@@ -150,4 +150,45 @@ test "the keyboard puts a mark on and takes it off, on a phone, and keeps its pl
   tab.press("enter")
   for _ in 0..9 { tab.press("h") }
   expect offering_rush(tab) == ["5", "6", "8"] and tab.is_focused(css(".line"))
+}
+
+fn passes_of(tab: BrowserTab, name: Str) -> Text? {
+  row = try tab.texts(css(".line strong")).find(name)
+  tab.texts(css(".line li:nth-child({row + 1}) .passes")).first().map(words => "{words}")
+}
+
+const once = "Passed over 1 of 2 times"
+
+test "a rush doesn't send away the copy that its reader would have had at once" {
+  set_time_limit(120s)
+  tab = open_line("Passing")
+  skip(tab, weeks: 8, days: 2)
+  order_set(tab, 2, "Passing", "Gull Point", 3)
+  tab.click("Rush request 15, for Cal Young")
+  tab.click("Clubs")
+  tab.click("Call off Passing for Harbor Readers")
+  tab.click("Call it off")
+  tab.click("Line")
+
+  expect progress_of(tab, "Cal Young") == "#10 is ready, held until Sat, Mar 13"
+  expect marked(tab).is_empty()
+  expect progress_of(tab, "Dara Quinn") is some(words) and words.ends_with("due Tue, Mar 9")
+  expect passes_of(tab, "Dara Quinn") == once and passes_of(tab, "Nia Gill") == once
+  expect progress_of(tab, "The Night Owls") == "All 2 have arrived"
+}
+
+test "a rush doesn't cost a club in its last week a copy, and its reader stays marked" {
+  set_time_limit(120s)
+  tab = open_line("Passing")
+  skip(tab, weeks: 3, days: 5)
+  order_set(tab, 2, "Passing", "Fernhill", 1)
+  tab.click("Rush request 10, for Dara Ellis")
+  tab.click(css(".line li:first-child button.icon"))
+
+  expect progress_of(tab, "The Night Owls") == "1 arrived, 1 still to find"
+  expect progress_of(tab, "Gus Khan") is some(words) and words.starts_with("#4 is ready")
+  expect progress_of(tab, "Dara Ellis") == no_copy and passes_of(tab, "Dara Ellis") == once
+  expect marked(tab) == ["Dara Ellis"]
+  tab.click("Passing #9: held for a club")
+  expect tab.texts(css(".sentence"))[0].contains("is promised to The Night Owls")
 }
