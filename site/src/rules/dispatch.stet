@@ -78,6 +78,11 @@ pub fn settle(edit ledger: Ledger, timetable: Timetable) -> List<Decision> {
     if was.has_outside_copy() { identical(ledger.line[position].promise, was.promise) }
   }
 
+  // No rush does harm on the spot.
+  claim if outcome_without_marks(old ledger, timetable) is some(unrushed) {
+    is_harmless(old ledger.line, ledger, unrushed, timetable)
+  }
+
   unrushed = outcome_without_marks(ledger, timetable)
   hand_out(edit ledger, unrushed, timetable)
 }
@@ -107,6 +112,36 @@ fn outcome_without_marks(ledger: Ledger, timetable: Timetable) -> Ledger? {
 
   _ = hand_out(edit trial, none, timetable)
   trial
+}
+
+// A club in its last week, or a rushed reader, is worse off than with nobody rushed only for the
+// sake of one who comes before them. `line` is as it stood before the copies were handed out.
+spec fn is_harmless(line: [Request], rushed: Ledger, unrushed: Ledger, timetable: Timetable) -> Bool {
+  every loser, losing in line {
+    if is_better_off(loser, losing, unrushed, rushed, timetable) {
+      any winner, winning in line {
+        is_better_off(winner, winning, rushed, unrushed, timetable)
+          and if winning.is_rushed == losing.is_rushed { winner < loser } else { losing.is_rushed }
+      }
+    }
+  }
+}
+
+spec fn is_better_off(
+  position: Int,
+  request: Request,
+  one: Ledger,
+  other: Ledger,
+  timetable: Timetable,
+) -> Bool {
+  if request.is_rushed {
+    one.due_at(position, timetable) is some(due)
+      and if other.due_at(position, timetable) is some(later) { due < later }
+  } else {
+    request.meets_soon(timetable)
+      and one.line.count(it => it.is_in_club_with(request) and it.promise is not none)
+        > other.line.count(it => it.is_in_club_with(request) and it.promise is not none)
+  }
 }
 
 pub spec fn is_settled(ledger: Ledger, timetable: Timetable) -> Bool {

@@ -1,5 +1,6 @@
 // How the dispatcher treats a rushed reader. From Monday at 8 am, a copy at Central reaches the
 // hill today, the coast tomorrow and the vale on Friday.
+import random { Rng }
 import ./dispatch { Reason, settle }
 import ./examples { club_at, ledger_of, marks, monday, passes, promised, reader_at, rush }
 import ./ledger { Ledger, PassLimit }
@@ -177,10 +178,7 @@ test "when a copy comes back, a rush costs neither its reader nor a club in its 
 ) {
   start = crowded(shelves, [returned], parties, limit)
   var unrushed = copy start
-  decisions = settle(edit unrushed, monday())
-
-  // They come before a nearby reader, even one whose swap would have freed a better copy.
-  if decisions.any(it => it.reason == :nearby and it.request.promise is not none) { return }
+  _ = settle(edit unrushed, monday())
   for position, request in start.line {
     if not request.may_be_rushed() { continue }
     var rushed = copy start
@@ -210,4 +208,57 @@ test "a rush never passes the reader whose turn it is, if they get as quick a co
     .min()
   _ = settle(edit ledger, monday())
   if ledger.due_at(0, monday()) == soonest { expect ledger.line[0].passed_over == 0 }
+}
+
+// Readers and clubs of up to three, some with copies on the way, as up to three more come back.
+fn drawn_ledger(edit rng: Rng) -> Ledger {
+  var line = List<Request>()
+  for id in 0..7 {
+    reader = Request { ..reader_at(Branch.all[1 + rng.below(6)]), id, reader: "{id}" }
+    if rng.below(3) > 0 {
+      line.push(reader)
+    } else {
+      seat = Seat { set_id: id, meets_at: [0, 1, 3, 20][rng.below(4)] * 24 + 17 }
+      line += List.filled(1 + rng.below(3), Request { ..reader, seat })
+    }
+  }
+
+  shelves = List.filled_by(rng.below(5), _ => Branch.all[rng.below(Branch.all.size)])
+  returns = 1 + rng.below(3)
+  var ledger = ledger_of(shelves, line, limit: rng.below(4), on_loan: returns)
+  _ = settle(edit ledger, monday())
+  for index in 0..returns {
+    ledger.check_in(shelves.size + index, Branch.all[1 + rng.below(6)], 8)
+  }
+
+  ledger
+}
+
+// The copies that each club in its last week lacks, and then when each of `rushed` has theirs.
+// Less is better, and the first that differs decides.
+fn standing(ledger: Ledger, rushed: [Int]) -> List<Int> {
+  clubs = ledger.line.chunks_by(it => it.id).filter(members => members[0].meets_soon(monday()))
+  clubs.map(members => members.count(it => it.promise is none))
+    + rushed.map(position => ledger.due_at(position, monday()) else Int.max_value())
+}
+
+test "however many are rushed, the first for whom that makes a difference is better off" (
+  seed: u32,
+) {
+  set_time_limit(120s)
+  var rng = random.new(seed)
+  for _ in 0..100 {
+    var ledger = drawn_ledger(edit rng)
+    var unrushed = copy ledger
+    rushed = List
+      .filled_by(ledger.line.size, position => position)
+      .filter(position => ledger.line[position].may_be_rushed() and rng.below(2) == 0)
+    rush(edit ledger, rushed)
+    _ = settle(edit ledger, monday())
+    _ = settle(edit unrushed, monday())
+    expect standing(ledger, rushed) <= standing(unrushed, rushed)
+    for position, request in ledger.line {
+      expect request.is_rushed == (rushed.has(position) and request.promise is none)
+    }
+  }
 }
