@@ -70,6 +70,15 @@ holds that begin once it's applied.
 - They get the free copy that would reach them soonest, of those that the limit allows. Readers
   ahead swap for closer copies first only if that frees a quicker one for the rushed reader, or one
   that a club in its last week needs.
+- **A rush does no harm on the spot.** Each time that a title's copies are handed out, the result is
+  weighed against what would happen with nobody rushed. The clubs in their last week are taken
+  first, and then the rushed readers, each in line order. The first for whom the two differ decides:
+  a club by how many copies it has, and a reader by how soon theirs is due, where none is latest. If
+  they'd be better off with nobody rushed, the marks are *set aside*. The copies then go just as
+  they would with none, for the same reasons in the log, and a rushed reader who gets none keeps the
+  mark.
+- **A rush may still turn out badly in a later hour.** It can use up a pass that its own reader or a
+  club needs when another copy comes back.
 - The log gives the rush as the reason if it made the reader jump the line, or if they wouldn't have
   had so quick a copy with nobody rushed.
 - Marks act at once, with no draft. A reload or Start over drops them, and the year's figures and
@@ -123,16 +132,21 @@ site/src/sim.
   handed out one by one, with every open jump taken. Where copies tie, or several readers could
   jump, the proof asks only that one way of choosing would leave it to them.
 - **Only a reader with no copy promised is ever marked as rushed.** Putting a mark on or taking it
-  off changes no promise, place or count. A promise takes its reader's mark off, and nothing else
-  that a ledger does changes one. Only the manager's command marks a request in a county.
+  off changes no promise, place or count. Handing out copies takes the mark off just those who get
+  one, and nothing else that a ledger does changes one. Only the manager's command marks a request
+  in a county.
 - **A rush never takes away a copy that's promised.** While copies are handed out, everyone keeps
   theirs or gets one that would reach them sooner.
+- **When copies are handed out, a club in its last week or a rushed reader is worse off than with
+  nobody rushed only if one who comes before them is better off.** That holds because the two
+  results are weighed every time, and the weighing is proved to find just those cases. That the
+  marks are set aside only then, and that the copies then go exactly as with none, is only tested.
+  Nothing is proved of later hours.
 - **While a rush is open, only a club in its last week or the first rushed reader jumps the line.**
   That reader jumps only for the quickest copy that the limit allows, and only once no club that's
   short in its last week can be given one. A reader ahead can still be served first, if they're
-  swapping or would get that copy anyway. When a swap goes first is only tested.
-  **It isn't proved that a rush helps.** Now and then its reader gets a copy later than they would
-  have unrushed, as REVIEWS.md shows.
+  swapping or would get that copy anyway. When a swap goes first is only tested. Where the marks are
+  set aside, the rules about turns and jumps hold as if nobody were rushed.
 - **After every hour and every change that you make, no free copy would help anyone in line.**
   Handing out copies never leaves someone without one that they had.
 - **Every copy that's promised to a club is due by its meeting,** after every hour and every change.
@@ -181,7 +195,8 @@ marks and the sets. It keeps its own books from the events, and after every step
 - that a hold shows the date that it was first given, and is cleared in just that hour;
 - that an outside copy is delivered on time, and goes home at once or by the first van;
 - that orders come last, in turn, on a set's last day and within the limit, by its own count;
-- that a mark changes just when it may, and that rushed readers are served in the order they asked;
+- that a mark changes just when it may, and that rushed readers are served in the order they asked,
+  unless the copies go just as they do in a twin county with no marks;
 - that a copy's own log has every event that moves it, promises it or frees it;
 - that every plan gets the same readers.
 
@@ -194,8 +209,8 @@ free copy anyway, which of several readers jumps, and that a club in its last we
 and comes before a nearby reader.
 
 Of rushes, these are left to tests: when the log gives one as the reason, and that with nobody
-rushed a year's log is word for word what was recorded, on four plans. Another
-test rushes each reader of a line in turn as one copy comes back, and compares that with no rush.
+rushed a year's log is word for word what was recorded, on four plans. Other tests draw lines with
+one mark or several, and compare the result with no rush.
 
 Other tests cover the rest: that a copy never skips from one place to another, the words in the log,
 that the plan in force is the saved one, which saved plans are ignored, and every figure, list and
@@ -222,9 +237,8 @@ members, or for another branch or meeting.
 - A copy that would go to a club in its last week still does when someone is rushed. A member who
   already has a copy gains no new right to jump, so a rush can pass over them. The passes that a
   rush uses up can stop a club's jump later on, as any other jump's can.
-- Copies are promised one at a time. If several come free together, or a nearby reader would have
-  swapped, a rush can now and then prevent a chain of swaps that would have served its own reader
-  or a club better.
+- Copies are promised one at a time, and the marks on a title are heeded or set aside all together.
+  So a rush can still cost a club or a rushed reader who comes after the one that it helps.
 - A rushed reader still gives up after 60 days with no copy promised.
 - If new van days make a club's county copy too late for its meeting, it goes to the next in line at
   once. Applying the old days again doesn't undo that.

@@ -2,7 +2,7 @@
 import ./calendar { Hour }
 import ./ledger { Ledger }
 import ./network { Branch }
-import ./requests { Place, Request, arrival, would_gain }
+import ./requests { Item, Place, Request, arrival, would_gain }
 import ./timetable { Timetable }
 import ./waiting { hours_left, without_copy }
 
@@ -46,48 +46,65 @@ pub fn take_back_late(edit ledger: Ledger, timetable: Timetable) -> List<(Int, R
   taken
 }
 
-// Hands out copies until no free one would help anybody.
+// Hands out copies until no free one would help anybody. If the rushes would do harm, the copies go
+// just as they would with nobody rushed.
 pub fn settle(edit ledger: Ledger, timetable: Timetable) -> List<Decision> {
   claim terminates
 
   // No copy sits idle while someone waits for it, or waits for a slower one.
   claim is_settled(ledger, timetable)
-  claim if old ledger.is_in_time(timetable) { ledger.is_in_time(timetable) }
-
-  // Nobody joins or leaves the line, or loses their place in it, or is left without a copy that
-  // they had, or has a pass forgotten.
-  claim identical(ledger.items, old ledger.items) and ledger.line.size == old ledger.line.size
-  claim every position, was in old ledger.line {
-    ledger.line[position].id == was.id
-      and ledger.line[position].passed_over >= was.passed_over
-      and if was.promise is not none { ledger.line[position].promise is not none }
-  }
-
-  // Nobody's copy is taken away for a slower one, for a rush or for anything else.
-  claim every position, was in old ledger.line {
-    if was.promise is some(had)
-        and ledger.line[position].promise is some(has)
-        and has.item != had.item {
-      would_gain(was, has.item, ledger.items, timetable)
-    }
-  }
-
-  // An outside copy stays with its member.
-  claim identical(ledger.outside, old ledger.outside)
-  claim every position, was in old ledger.line {
-    if was.has_outside_copy() { identical(ledger.line[position].promise, was.promise) }
-  }
+  claim only_hands_out(old ledger, ledger, timetable)
 
   // No rush does harm on the spot.
-  claim if outcome_without_marks(old ledger, timetable) is some(unrushed) {
-    is_harmless(old ledger.line, ledger, unrushed, timetable)
+  claim if (old ledger.line).any(request => request.is_rushed) {
+    is_harmless(old ledger, ledger, outcome_without_marks(old ledger, timetable).ledger, timetable)
   }
 
-  unrushed = outcome_without_marks(ledger, timetable)
-  hand_out(edit ledger, unrushed, timetable)
+  if not ledger.line.any(request => request.is_rushed) {
+    return hand_out(edit ledger, none, timetable)
+  }
+
+  start = copy ledger
+  unrushed = outcome_without_marks(start, timetable)
+  decisions = hand_out(edit ledger, unrushed.ledger, timetable)
+  if not does_harm(start, ledger, unrushed.ledger, timetable) { return decisions }
+
+  ledger = unrushed.ledger
+  unrushed.decisions
+}
+
+spec fn only_hands_out(before: Ledger, after: Ledger, timetable: Timetable) -> Bool {
+  identical(after.items, before.items)
+    and identical(after.outside, before.outside)
+    and (after.pass_limit, after.pickup_days) == (before.pass_limit, before.pickup_days)
+    and (not before.is_in_time(timetable) or after.is_in_time(timetable))
+    and after.line.size == before.line.size
+    and every position, was in before.line {
+      loses_nothing(was, after.line[position], before.items, timetable)
+    }
+}
+
+// They keep their place, no pass is forgotten, and a mark comes off only for a copy. No copy is
+// taken away but for a quicker one, for a rush or for anything else, and an outside one never is.
+spec fn loses_nothing(was: Request, now: Request, items: [Item], timetable: Timetable) -> Bool {
+  identical(now, Request {
+    ..was,
+    promise: now.promise,
+    passed_over: now.passed_over,
+    is_rushed: was.is_rushed and now.promise is none,
+  })
+    and now.passed_over >= was.passed_over
+    and if was.promise is not none {
+      identical(now.promise, was.promise)
+        or (now.promise is some(has)
+          and has.item >= 0
+          and would_gain(was, has.item, items, timetable))
+    }
 }
 
 fn hand_out(edit ledger: Ledger, unrushed: Ledger?, timetable: Timetable) -> List<Decision> {
+  claim is_settled(ledger, timetable) and only_hands_out(old ledger, ledger, timetable)
+
   // Each choice is carried out.
   claim after next_choice(_, _) returned some(choice) {
     Ledger.promise(position: choice.position, item: choice.item) called
@@ -95,6 +112,7 @@ fn hand_out(edit ledger: Ledger, unrushed: Ledger?, timetable: Timetable) -> Lis
 
   var decisions = List<Decision>()
   loop {
+    invariant only_hands_out(old ledger, ledger, timetable)
     decreases (without_copy(ledger.line), hours_left(ledger.line, ledger.items, timetable))
 
     choice = next_choice(ledger, timetable) else return decisions
@@ -103,23 +121,85 @@ fn hand_out(edit ledger: Ledger, unrushed: Ledger?, timetable: Timetable) -> Lis
   }
 }
 
-// How the copies would be handed out with nobody rushed. It's none if nobody is.
-fn outcome_without_marks(ledger: Ledger, timetable: Timetable) -> Ledger? {
-  if not ledger.line.any(request => request.is_rushed) { return none }
+data Outcome { ledger: Ledger, decisions: List<Decision> }
+
+// How the copies would be handed out with nobody rushed. A rushed reader who gets none that way
+// keeps the mark.
+fn outcome_without_marks(ledger: Ledger, timetable: Timetable) -> Outcome {
+  claim is_settled(result.ledger, timetable) and only_hands_out(ledger, result.ledger, timetable)
+  claim before hand_out(given, _, _) {
+    differs_only_in_marks(ledger, given) and every request in given.line { not request.is_rushed }
+  }
 
   var trial = copy ledger
-  for position in 0..ledger.line.size { trial.set_rushed(position, false) }
+  for position in 0..ledger.line.size {
+    invariant differs_only_in_marks(ledger, trial)
 
-  _ = hand_out(edit trial, none, timetable)
-  trial
+    trial.set_rushed(position, false)
+  }
+
+  decisions = hand_out(edit trial, none, timetable)
+  spec unmarked = trial
+  for position, was in ledger.line {
+    invariant differs_only_in_marks(unmarked, trial)
+    invariant every seen in 0..position {
+      trial.line[seen].is_rushed
+        == (ledger.line[seen].is_rushed and trial.line[seen].promise is none)
+    }
+
+    trial.set_rushed(position, was.is_rushed and trial.line[position].may_be_rushed())
+  }
+
+  Outcome { ledger: trial, decisions }
+}
+
+spec fn differs_only_in_marks(one: Ledger, other: Ledger) -> Bool {
+  identical(other.items, one.items)
+    and identical(other.outside, one.outside)
+    and (other.pass_limit, other.pickup_days) == (one.pass_limit, one.pickup_days)
+    and other.line.size == one.line.size
+    and every position, request in one.line {
+      identical(other.line[position], Request {
+        ..request,
+        is_rushed: other.line[position].is_rushed,
+      })
+    }
+}
+
+// Takes the clubs in their last week, and then the rushed readers, each in line order. The
+// first for whom the two outcomes differ decides.
+fn does_harm(start: Ledger, rushed: Ledger, unrushed: Ledger, timetable: Timetable) -> Bool {
+  claim result == not is_harmless(start, rushed, unrushed, timetable)
+
+  for request in start.line {
+    if not request.meets_soon(timetable) { continue }
+    (has, would_have) = (copies_for(request, rushed), copies_for(request, unrushed))
+    if has != would_have { return has < would_have }
+  }
+
+  for position, request in start.line {
+    if not request.is_rushed { continue }
+    match (rushed.due_at(position, timetable), unrushed.due_at(position, timetable)) {
+      (none, some(_)) => return true
+      (some(_), none) => return false
+      (some(due), some(usual)) if due != usual => return usual < due
+      else => continue
+    }
+  }
+
+  false
+}
+
+fn copies_for(member: Request, ledger: Ledger) -> Int {
+  ledger.line.count(other => other.is_in_club_with(member) and other.promise is not none)
 }
 
 // A club in its last week, or a rushed reader, is worse off than with nobody rushed only for the
-// sake of one who comes before them. `line` is as it stood before the copies were handed out.
-spec fn is_harmless(line: [Request], rushed: Ledger, unrushed: Ledger, timetable: Timetable) -> Bool {
-  every loser, losing in line {
+// sake of one who comes before them.
+spec fn is_harmless(start: Ledger, rushed: Ledger, unrushed: Ledger, timetable: Timetable) -> Bool {
+  every loser, losing in start.line {
     if is_better_off(loser, losing, unrushed, rushed, timetable) {
-      any winner, winning in line {
+      any winner, winning in start.line {
         is_better_off(winner, winning, rushed, unrushed, timetable)
           and if winning.is_rushed == losing.is_rushed { winner < loser } else { losing.is_rushed }
       }

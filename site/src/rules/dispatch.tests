@@ -1,7 +1,9 @@
+import random
 import ../sim/plan { usual_plan }
 import ./examples { club_at, ledger_of, monday, passes, promised, reader_at }
 import ./ledger { PassLimit }
 import ./network { Branch }
+import ./rush { drawn_ledger, rush_some, standing }
 
 fn reasons(edit ledger: Ledger) -> List<Reason> {
   settle(edit ledger, monday()).map(decision => decision.reason)
@@ -293,4 +295,26 @@ test "a club whose copies are on order keeps them, and isn't passed over for a n
   expect settle(edit ledger, later).map(it => (it.request.branch, it.reason, it.arrives))
     == [(:saltmarsh, :in_turn, calendar.at(1, 11))]
   expect promised(ledger) == [-1, -2, 0] and passes(ledger) == [0, 0, 0]
+}
+
+test "the copies go just as with nobody rushed if that's better, and otherwise as the marks say" {
+  set_time_limit(120s)
+  var rng = random.new(1), times_set_aside = 0
+  for _ in 0..20_000 {
+    var ledger = drawn_ledger(edit rng)
+    var unrushed = copy ledger
+    rushed = rush_some(edit ledger, edit rng)
+    var heeded = copy ledger
+    _ = hand_out(edit heeded, none, monday())
+    usual = reasons(edit unrushed)
+    given = reasons(edit ledger)
+
+    is_set_aside = standing(unrushed, rushed) < standing(heeded, rushed)
+    expected = if is_set_aside { unrushed } else { heeded }
+    expect promised(ledger) == promised(expected) and passes(ledger) == passes(expected)
+    expect not is_set_aside or given == usual
+    if is_set_aside { times_set_aside += 1 }
+  }
+
+  expect times_set_aside >= 5
 }

@@ -211,7 +211,7 @@ test "a rush never passes the reader whose turn it is, if they get as quick a co
 }
 
 // Readers and clubs of up to three, some with copies on the way, as up to three more come back.
-fn drawn_ledger(edit rng: Rng) -> Ledger {
+pub fn drawn_ledger(edit rng: Rng) -> Ledger {
   var line = List<Request>()
   for id in 0..7 {
     reader = Request { ..reader_at(Branch.all[1 + rng.below(6)]), id, reader: "{id}" }
@@ -234,9 +234,18 @@ fn drawn_ledger(edit rng: Rng) -> Ledger {
   ledger
 }
 
+// Returns the places in line that it has marked.
+pub fn rush_some(edit ledger: Ledger, edit rng: Rng) -> List<Int> {
+  rushed = List
+    .filled_by(ledger.line.size, position => position)
+    .filter(position => ledger.line[position].may_be_rushed() and rng.below(2) == 0)
+  rush(edit ledger, rushed)
+  rushed
+}
+
 // The copies that each club in its last week lacks, and then when each of `rushed` has theirs.
 // Less is better, and the first that differs decides.
-fn standing(ledger: Ledger, rushed: [Int]) -> List<Int> {
+pub fn standing(ledger: Ledger, rushed: [Int]) -> List<Int> {
   clubs = ledger.line.chunks_by(it => it.id).filter(members => members[0].meets_soon(monday()))
   clubs.map(members => members.count(it => it.promise is none))
     + rushed.map(position => ledger.due_at(position, monday()) else Int.max_value())
@@ -250,10 +259,7 @@ test "however many are rushed, the first for whom that makes a difference is bet
   for _ in 0..100 {
     var ledger = drawn_ledger(edit rng)
     var unrushed = copy ledger
-    rushed = List
-      .filled_by(ledger.line.size, position => position)
-      .filter(position => ledger.line[position].may_be_rushed() and rng.below(2) == 0)
-    rush(edit ledger, rushed)
+    rushed = rush_some(edit ledger, edit rng)
     _ = settle(edit ledger, monday())
     _ = settle(edit unrushed, monday())
     expect standing(ledger, rushed) <= standing(unrushed, rushed)

@@ -2,7 +2,7 @@
 // On purpose, this shares no code with the ledger, the dispatcher or `would_gain`.
 import random { Rng }
 import ../rules/calendar { Hour, Weekday }
-import ../rules/dispatch { Decision }
+import ../rules/dispatch { Decision, Reason }
 import ../rules/ledger { Ledger, PassLimit }
 import ../rules/network { Branch, Route }
 import ../rules/requests { Place, Request }
@@ -48,7 +48,14 @@ type Loss = first_copy | quicker_copy | clubs_first_copy | clubs_quicker_copy
 type Release = on_order | at_central | on_van | at_branch | returned_at_central | returned_elsewhere
 
 // What became of a free copy that a rushed reader was waiting for.
-type Contest = jumped | kept_turn | lost_to_club | lost_to_earlier_rush | stopped_by_limit | swapped
+type Contest =
+  | jumped
+  | kept_turn
+  | lost_to_club
+  | lost_to_earlier_rush
+  | stopped_by_limit
+  | swapped
+  | set_aside
 
 data Books {
   title: Title,
@@ -60,6 +67,8 @@ data Books {
   leaves_at: Map<Int, Hour> = Map(),
   line: List<Waiting> = [],
   last_id: Int = 0,
+  // Whether the marks may have been set aside in the change that's being entered.
+  is_set_aside: Bool = false,
   losses: Set<Loss> = Set(),
   releases: Set<Release> = Set(),
   contests: Set<Contest> = Set(),
@@ -282,7 +291,10 @@ fn Books.check_rush(edit self, decision: Decision, county: County) {
   first = @line.find_where(it => it.is_rushed) else return
   free = @places.keys().filter(it => @is_free(it))
 
-  if taker.is_rushed {
+  if @is_set_aside {
+    expect decision.reason != :rushed
+    @contests.add(:set_aside)
+  } else if taker.is_rushed {
     // They asked before any other rushed reader, and leave no quicker copy that they could have.
     expect position == first
     if @line.count(it => it.is_rushed) > 1 { @contests.add(:lost_to_earlier_rush) }
@@ -413,17 +425,43 @@ fn Audit.new(title: Title) -> Audit {
   Audit { books: Books { title, places: places_in(county.ledger(title)) }, county }
 }
 
+fn carry_out(change: Change, title: Title, edit county: County) -> List<Event> {
+  match change {
+    :hour => county.advance()
+    :plan(chosen) => county.adopt(chosen)
+    :request(branch) => county.request(title, "Ada", branch)
+    :cancel(id) => county.cancel_request(title, id)
+    :rush(id, is_rushed) => county.set_rushed(title, id, is_rushed)
+    :book(order) => county.book_set(order)
+    :call_off(id) => county.call_off(id)
+  }
+}
+
+fn promises_in(events: [Event], title: Title) -> List<(Int, Int, Reason)> {
+  events.filter_map(event => match event.what {
+    :promised(it) if event.title == title => some((it.request.id, it.item, it.reason))
+    else => none
+  })
+}
+
+// The marks are set aside only if the copies then go just as they do with none, and one of them to
+// a rushed reader or a club in its last week. A lone promise is never better for that.
+fn Books.could_set_aside(self, change: Change, events: [Event], take before: County) -> Bool {
+  promises = promises_in(events, @title)
+  if promises.size < 2 { return false }
+
+  var twin = before
+  for it in @line { _ = twin.set_rushed(@title, it.request.id, false) }
+  promises == promises_in(carry_out(change, @title, edit twin), @title) and @line.any(it => {
+    (it.is_rushed or it.meets_this_week(twin)) and promises.any(((id, _, _)) => id == it.request.id)
+  })
+}
+
 fn Audit.make(edit self, change: Change) {
   title = copy @books.title
-  events = match change {
-    :hour => @county.advance()
-    :plan(chosen) => @county.adopt(chosen)
-    :request(branch) => @county.request(title, "Ada", branch)
-    :cancel(id) => @county.cancel_request(title, id)
-    :rush(id, is_rushed) => @county.set_rushed(title, id, is_rushed)
-    :book(order) => @county.book_set(order)
-    :call_off(id) => @county.call_off(id)
-  }
+  marked: County? = if @books.line.any(it => it.is_rushed) { copy @county } else { none }
+  events = carry_out(change, title, edit @county)
+  @books.is_set_aside = marked is some(county) and @books.could_set_aside(change, events, county)
 
   // A mark changes just when it can, and brings nothing else about.
   if change is :rush(id, is_rushed) {
