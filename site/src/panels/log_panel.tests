@@ -1,4 +1,4 @@
-import test_tabs { css, open_tab, wait }
+import test_tabs { BrowserTab, css, open_tab, wait }
 
 with test_tabs
 
@@ -52,4 +52,36 @@ test "a copy's own log says when its promise ends" {
   tab.click("Log")
   expect tab.texts(css(".side-panel hgroup p")) == ["Free on the shelf"]
   expect tab.texts(css(".sentence"))[0] == "Molly's request for Ulysses is canceled."
+}
+
+const show_older = "Show older"
+const nine_weeks = "The log keeps nine weeks."
+
+fn after_a_week() -> BrowserTab {
+  tab = open_tab("/")
+  tab.click("Pause")
+  tab.click("Skip a week")
+  tab.click("Log")
+  tab
+}
+
+fn shown(tab: BrowserTab) -> Int { tab.count(css(".log li")) }
+
+test "Show older adds 60 entries until there are none, and another list starts again at 60" {
+  set_time_limit(120s)
+  tab = after_a_week()
+  tab.click("Everything")
+  expect shown(tab) == 60 and tab.has_text(css(".log li:last-child small"), "Jan 8")
+  expect tab.is_visible(show_older) and not tab.is_visible(nine_weeks)
+  tab.click(show_older)
+  expect shown(tab) == 120
+
+  for _ in 0..3 { tab.click(show_older) }
+  pia = tab.texts(css(".sentence")).find("Pia Gill asks for My Ántonia at Old Quay.")
+  expect pia is some(row) and tab.texts(css(".log small"))[row] == "Mon, Jan 4, 9 am"
+
+  tab.click("Highlights")
+  expect shown(tab) == 60
+  while tab.is_visible(show_older) { tab.click(show_older) }
+  expect tab.is_visible(nine_weeks)
 }
