@@ -1,4 +1,6 @@
 import test_tabs { BrowserTab, css, open_tab, wait }
+import ../sim/plan { usual_plan }
+import ../sim/session { Session }
 
 with test_tabs
 
@@ -84,4 +86,48 @@ test "Show older adds 60 entries until there are none, and another list starts a
   expect shown(tab) == 60
   while tab.is_visible(show_older) { tab.click(show_older) }
   expect tab.is_visible(nine_weeks)
+}
+
+type Listing = highlights | everything | one_copy
+
+test "every entry that the session keeps can be read, once and in order, in each list that has it" {
+  set_time_limit(300s)
+  listing = each(Listing.all)
+  tab = after_a_week()
+  var session = Session(usual_plan)
+  session.skip_days(7)
+  if listing == :everything { tab.click("Everything") }
+  if listing == :one_copy {
+    // Each of these readers is promised the same copy, which gives it a long log of its own.
+    tab.click("Ulysses")
+    for _ in 0..31 {
+      session.request(:ulysses, "Molly", :central)
+      line = copy session.county.ledger(:ulysses).line
+      session.cancel_request(:ulysses, line[line.size - 1].id)
+      tab.type("Reader's name", "Molly")
+      tab.click("Request")
+      tab.click("Cancel request {line.size}, for Molly")
+    }
+  }
+
+  last_promised = session.log.last_where(it => it.event.what is :promised(_))?.event.item() else 0
+  if listing == :one_copy {
+    tab.click(css(".chips button:nth-child({last_promised + 1})"))
+  }
+
+  events = session.log.reversed().map(entry => entry.event).filter(event => match listing {
+    :highlights => story.highlight(event) is not none
+    :everything => true
+    :one_copy => event.title == :ulysses and event.affects(last_promised)
+  })
+
+  expect events.size > 60
+  for page in 1..events.size.ceil_div(60) {
+    expect shown(tab) == 60 * page and not tab.is_visible(nine_weeks)
+    expect tab.is_visible(show_older)
+    tab.click(show_older)
+  }
+
+  expect tab.texts(css(".sentence")) == events.map(story.sentence)
+  expect tab.is_visible(nine_weeks) and not tab.is_visible(show_older)
 }
