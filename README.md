@@ -28,6 +28,9 @@ been tried only in Chromium.
   or cancel one. **Rush** marks a reader who needs a copy soon, and **Unrush** takes the mark off.
   **Clubs** adds and calls off sets, and gives each one's last day to borrow. **Log** explains each
   decision, and tells of each mark.
+- **The log keeps nine weeks,** and shows the newest 60 entries. **Show older** adds the next 60, and
+  moves the focus to the first of them. They stay in the list as the clock adds new ones, until
+  they're nine weeks old. Choosing another list, leaving Log or starting over goes back to 60.
 - **Under the map** are the last nine weeks, a search for better van days, a year at each pickup
   period and limit on passes, and at every third setting of gathering and borrowing, and a table of
   every copy. The search and the years start from the draft, and choosing a move or a column changes

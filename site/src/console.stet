@@ -18,6 +18,8 @@ pub table Speed | label: Str | time_per_hour: Duration {
 live saved_plan = storage.slot("plan", usual_plan, on.outside_change: follow_saved_plan())
 
 pub var session = Session(@saved_plan.value)
+// This tells one session from the next.
+pub var restarts = 0
 pub var is_running = true
 pub var speed = Speed.steady
 
@@ -51,7 +53,10 @@ pub fn step_hour() {
 }
 
 // The plan and the draft are kept.
-pub fn start_over() { @session = Session(@plan) }
+pub fn start_over() {
+  @session = Session(@plan)
+  @restarts += 1
+}
 
 pub fn skip_days(days: Int) { @session.skip_days(days) }
 

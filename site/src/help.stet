@@ -34,6 +34,10 @@ pub view Help(on.close) {
     <p>
       "Every copy is drawn in its title's color, on a shelf that matches the key. The open books outside a branch are on loan from it. A county copy stays wherever it's returned, and changes vans overnight at Central. A copy with a gold diamond is borrowed from outside. Click a copy to follow it, or a cover to see who is waiting."
     </p>
+    <h3>"The log"</h3>
+    <p>
+      "Log explains each decision, newest first, and keeps nine weeks. It starts with 60 entries, and Show older adds the next 60."
+    </p>
     <h3>"Who gets a copy"</h3>
     <ul>
       <li>

@@ -131,3 +131,52 @@ test "every entry that the session keeps can be read, once and in order, in each
   expect tab.texts(css(".sentence")) == events.map(story.sentence)
   expect tab.is_visible(nine_weeks) and not tab.is_visible(show_older)
 }
+
+test "following a copy, stopping, and starting over each begin again at 60" {
+  set_time_limit(120s)
+  tab = after_a_week()
+  tab.click("Everything")
+  tab.click(show_older)
+  tab.click("Everything")
+  expect shown(tab) == 120
+  tab.click(css(".log li:nth-child({first_to_follow(tab)}) button"))
+  expect shown(tab) < 60 and tab.is_visible(nine_weeks)
+  tab.click("Stop following")
+  expect shown(tab) == 60
+
+  for _ in 0..5 { tab.click(show_older) }
+  tab.click("How it works")
+  tab.click("Start over from January 4")
+  expect shown(tab) == 60
+}
+
+// The place of the newest entry that's about one copy.
+fn first_to_follow(tab: BrowserTab) -> Int {
+  1 + (tab.texts(css(".sentence")).find_where(it => it.contains("#")) else panic("copies move"))
+}
+
+test "the keyboard goes on from the first entry that was added, which stays as the clock runs" {
+  set_time_limit(120s)
+  tab = after_a_week()
+  tab.resize(360, 740)
+  tab.click("Everything")
+  tab.focus(show_older)
+  tab.press("enter")
+  expect tab.is_focused(css(".log li:nth-child(61)"))
+    and not tab.overflows_horizontally(css("html"))
+  read_so_far = tab.texts(css(".sentence"))
+  tab.press("w")
+  expect shown(tab) > 240 and tab.texts(css(".sentence"))[shown(tab) - 120..] == read_so_far
+  expect tab.is_focused(css(".log li:nth-last-child(60)"))
+}
+
+test "the keyboard keeps its place when the button goes" {
+  set_time_limit(120s)
+  tab = after_a_week()
+  while tab.is_visible(show_older) {
+    before = shown(tab)
+    tab.focus(show_older)
+    tab.press("enter")
+    expect tab.is_focused(css(".log li:nth-child({before + 1})"))
+  }
+}

@@ -81,15 +81,20 @@ pub fn Session.since(self, hour: Hour) -> [Entry] {
   @log[@log.partition_point(entry => entry.event.at < hour)..]
 }
 
-// The newest entries that pass a test, newest first.
-pub fn Session.latest(self, most: Int, is_wanted: fn(Event) -> Bool) -> List<Entry> {
-  var found = List<Entry>()
+pub data Excerpt { entries: List<Entry>, has_older: Bool }
+
+// The newest `count` entries that pass a test, newest first, and as many more as it takes to reach
+// the one whose id is `back_to`.
+pub fn Session.latest(self, count: Int, back_to: Int?, is_wanted: fn(Event) -> Bool) -> Excerpt {
+  var entries = List<Entry>()
   for entry in reverse @log {
-    if found.size == most { break }
-    if is_wanted(entry.event) { found.push(entry) }
+    if not is_wanted(entry.event) { continue }
+    is_reached = back_to is some(id) and entry.id >= id
+    if entries.size >= count and not is_reached { return Excerpt { entries, has_older: true } }
+    entries.push(entry)
   }
 
-  found
+  Excerpt { entries, has_older: false }
 }
 
 fn Session.note(edit self, take events: List<Event>) {
