@@ -1,6 +1,6 @@
 // Rushing a request, as each part of the page shows it.
 import test_tabs { BrowserTab, css, wait }
-import ./steps { logged, open_line, order_set, progress_of, skip }
+import ./steps { apply, logged, open_line, order_set, progress_of, skip }
 
 with test_tabs
 
@@ -191,4 +191,29 @@ test "a rush doesn't cost a club in its last week a copy, and its reader stays m
   expect marked(tab) == ["Dara Ellis"]
   tab.click("Passing #9: held for a club")
   expect tab.texts(css(".sentence"))[0].contains("is promised to The Night Owls")
+}
+
+// What each marked row says of its rush.
+fn rush_words(tab: BrowserTab) -> List<Text> { tab.texts(css(".line .rushed > *")) }
+
+test "a rushed row says who is at the limit, until the limit is raised" {
+  set_time_limit(120s)
+  tab = open_line("Kidnapped")
+  skip(tab, days: 4)
+  tab.click("Rush request 7, for Jun Tran")
+  expect rush_words(tab)
+    == ["Rushed", "Held up by the limit: Amir Okoro can't be passed over again"]
+  expect not tab.has_text(css(".line li:nth-child(6)"), "Held up")
+
+  apply(tab, "A reader may be passed over", 3)
+  expect rush_words(tab) == ["Rushed"] and marked(tab) == ["Jun Tran"]
+}
+
+test "someone at the limit whose copy is on the way isn't said to hold up a rush" {
+  set_time_limit(120s)
+  tab = open_line(antonia)
+  tab.click(rush_ivo)
+  expect passes_of(tab, "Amir Park") == "Passed over 2 of 2 times" and rush_words(tab) == ["Rushed"]
+  skip(tab, hours: 9)
+  expect progress_of(tab, "Ivo Park") == twelve_is_coming
 }
