@@ -1,5 +1,6 @@
 // Rushing a request, as each part of the page shows it.
 import test_tabs { BrowserTab, css, wait }
+import ./sim/catalog { Title }
 import ./steps { apply, logged, open_line, order_set, progress_of, skip }
 
 with test_tabs
@@ -216,4 +217,47 @@ test "someone at the limit whose copy is on the way isn't said to hold up a rush
   expect passes_of(tab, "Amir Park") == "Passed over 2 of 2 times" and rush_words(tab) == ["Rushed"]
   skip(tab, hours: 9)
   expect progress_of(tab, "Ivo Park") == twelve_is_coming
+}
+
+// Who each row would name if it were rushed, by what the rows ahead of it show.
+fn first_at_limit(tab: BrowserTab, limit: Int) -> List<Text?> {
+  var names = List<Text?>(), found: Text? = none
+  for row, name in tab.texts(css(".line strong")) {
+    names.push(found)
+    words = progress(tab)[row]
+    is_at_limit = limit == 0 or tab.count(css(".line li:nth-child({row + 1}) .at-limit")) == 1
+    if found is none and is_at_limit and (words == no_copy or words.ends_with("still to find")) {
+      found = name
+    }
+  }
+
+  names
+}
+
+test "in every line, a rushed row names the first ahead who lacks a copy and is at the limit" {
+  set_time_limit(300s)
+  limit = each(0, 1, 2)
+  tab = open_line(antonia)
+  skip(tab, days: 4)
+  if limit != 2 { apply(tab, "A reader may be passed over", limit) }
+  var held_up = 0
+  for title in Title.all {
+    if tab.texts(css(".side-panel h2")) != [title.label] { tab.click(title.label) }
+    for row, name in first_at_limit(tab, limit) {
+      li = ".line li:nth-child({row + 1})"
+      can_rush = tab.count(css("{li} .rush")) == 1
+      expect not tab.has_text(css(li), "Held up")
+      if not can_rush { continue }
+
+      tab.click(css("{li} .rush"))
+      expect tab.texts(css("{li} .rushed > *")) == match name {
+        some(ahead) => ["Rushed", "Held up by the limit: {ahead} can't be passed over again"]
+        none => ["Rushed"]
+      }
+
+      if name is not none { held_up += 1 }
+    }
+  }
+
+  expect held_up > 0
 }
