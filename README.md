@@ -70,9 +70,13 @@ holds that begin once it's applied.
 - **A rush is a jump like any other, so the limit on passing over can stop it.** It counts a pass
   against everyone it passes over, and isn't made if one of them is at the limit. With the limit at
   none, a rush can't move anyone forward. It never takes a copy that's promised.
-- They get the free copy that would reach them soonest, of those that the limit allows. Readers
-  ahead swap for closer copies first only if that frees a quicker one for the rushed reader, or one
-  that a club in its last week needs.
+- While a reader or club ahead still lacks a copy and is at or over the limit, the rushed row says
+  "Held up by the limit", and names the first such in line. That changes no decision. **Someone whose
+  copy is on the way can stop a rush too,** if they're at the limit and the free copy would reach
+  them sooner. The row doesn't say so.
+- A rushed reader gets the free copy that would reach them soonest, of those that the limit allows.
+  Readers ahead swap for closer copies first only if that frees a quicker one for the rushed reader,
+  or one that a club in its last week needs.
 - **A rush does no harm on the spot.** Each time that a title's copies are handed out, the result is
   weighed against what would happen with nobody rushed. The clubs in their last week are taken
   first, and then the rushed readers, each in line order. The first for whom the two differ decides:
@@ -150,6 +154,9 @@ site/src/sim.
   short in its last week can be given one. A reader ahead can still be served first, if they're
   swapping or would get that copy anyway. When a swap goes first is only tested. Where the marks are
   set aside, the rules about turns and jumps hold as if nobody were rushed.
+- **When a rush is found to be held up, no copy that would help the one who is named can go to the
+  rushed reader.** When it isn't, everyone ahead has a copy or a pass to spare. That it's the first
+  such in line who is named, and that the row says so, are only tested.
 - **After every hour and every change that you make, no free copy would help anyone in line.**
   Handing out copies never leaves someone without one that they had.
 - **Every copy that's promised to a club is due by its meeting,** after every hour and every change.
@@ -200,6 +207,7 @@ marks and the sets. It keeps its own books from the events, and after every step
 - that orders come last, in turn, on a set's last day and within the limit, by its own count;
 - that a mark changes just when it may, and that rushed readers are served in the order they asked,
   unless the copies go just as they do in a twin county with no marks;
+- that a rushed row names just the one who holds it up;
 - that a copy's own log has every event that moves it, promises it or frees it;
 - that every plan gets the same readers.
 

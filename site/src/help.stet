@@ -68,6 +68,9 @@ pub view Help(on.close) {
         "A rush counts as passing over, so your limit can stop it. It never takes a copy that's promised, and nothing is borrowed for it."
       </li>
       <li>
+        "While someone ahead has no copy and is at the limit, the row says that the rush is held up, and by whom. Someone whose copy is on the way can stop a rush too, and the row doesn't say so."
+      </li>
+      <li>
         "Each time that copies are handed out, the result is weighed against nobody being rushed: first for the clubs in their last week, and then for the rushed readers. If the first for whom it matters would be better off with no rush, the copies go that way, and a rushed reader who gets none keeps the mark. A rush may still turn out badly in a later hour."
       </li>
       <li>

@@ -57,5 +57,6 @@ li {
 .status-none .progress::before { box-shadow: inset 0 0 0 1px currentColor; }
 .borrowed, .passes { padding-inline-start: 1.1em; color: var(--muted-foreground); }
 .rushed { padding-inline-start: 1em; }
+.held-up { display: block; color: var(--warning); font-size: 0.88rem; }
 .rush { flex: none; }
 .at-limit { color: var(--warning); font-weight: 600; }

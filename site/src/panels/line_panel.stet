@@ -83,7 +83,12 @@ view LineRow(title: Title, row: Row) {
       </p>
       <p class="progress">{row.progress}</p>
       if request.is_rushed {
-        <p class="rushed"><span class="badge hue-4">"Rushed"</span></p>
+        <p class="rushed">
+          <span class="badge hue-4">"Rushed"</span>
+          if row.held_up_by is some(name) {
+            <span class="held-up">"Held up by the limit: {name} can't be passed over again"</span>
+          }
+        </p>
       }
       for words in row.borrowed { <p class="borrowed">{words}</p> }
       if request.passed_over > 0 {

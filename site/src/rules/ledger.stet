@@ -370,6 +370,28 @@ pub fn Ledger.may_promise(self, position: Int, item: Int, timetable: Timetable) 
   true
 }
 
+// The first in line who stops this reader's rush: they have no copy, and are at the limit or over it.
+pub fn Ledger.held_up_by(self, position: Int) -> read Request? {
+  require 0 <= position < @line.size
+
+  // It's never a false alarm: no copy that would help the one who is named may go to this reader.
+  claim if result is some(ahead) {
+    every timetable: Timetable {
+      every item in 0..@items.size {
+        not (would_gain(ahead, item, @items, timetable) and @allows(position, item, timetable))
+      }
+    }
+  }
+
+  // Otherwise only someone who already has a copy can stop the rush.
+  claim if result is none and @line[position].is_rushed {
+    every ahead in @line[..position] { ahead.promise is not none or ahead.passed_over < @pass_limit }
+  }
+
+  if not @line[position].is_rushed { return none }
+  @line[..position].first_where(other => other.promise is none and other.passed_over >= @pass_limit)
+}
+
 // Promising `item` to the reader at `position` passes over every rival ahead of them. Passing over
 // any of a club's members passes over the whole club, once.
 pub spec fn Ledger.is_passed(

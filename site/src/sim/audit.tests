@@ -362,6 +362,13 @@ fn Books.reconcile(self, county: County) {
   expect rows.map(row => (row.id, row.seats, row.request.passed_over))
     == waiting_parties.map(it => (it.request.id, it.order?.size else 1, it.passes))
 
+  // A rushed row names the first ahead who lacks a copy and is at the limit.
+  blocker = @line.first_where(it => it.item is none and it.passes >= county.plan.pass_limit)
+  for index, waiting in waiting_parties {
+    is_held_up = waiting.is_rushed and blocker is some(it) and it.request.id < waiting.request.id
+    expect rows[index].held_up_by == if is_held_up { blocker?.request.reader } else { none }
+  }
+
   // A hold shows the date that it was given, and doesn't outlast it.
   for index, waiting in waiting_parties {
     until = waiting.held_until else continue

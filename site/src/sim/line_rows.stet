@@ -18,6 +18,8 @@ pub data Row {
   status: Status?,
   // A line for each of a club's members who has a copy from outside.
   borrowed: List<Text>,
+  // For a rushed reader, the name of whoever the limit keeps them from passing.
+  held_up_by: Text?,
 }
 
 pub fn rows(county: County, title: Title) -> List<Row> {
@@ -45,6 +47,7 @@ pub fn rows(county: County, title: Title) -> List<Row> {
         .filled_by(group.size, member => member)
         .filter(member => group[member].has_outside_copy())
         .map(member => "Member {member + 1}: {member_progress(county, title, position + member)}"),
+      held_up_by: ledger.held_up_by(position)?.reader,
     })
 
     position += group.size
