@@ -18,6 +18,7 @@ pub table Speed | label: Str | time_per_hour: Duration {
 live saved_plan = storage.slot("plan", usual_plan, on.outside_change: follow_saved_plan())
 
 pub var session = Session(@saved_plan.value)
+
 // This tells one session from the next.
 pub var restarts = 0
 pub var is_running = true

@@ -370,7 +370,8 @@ pub fn Ledger.may_promise(self, position: Int, item: Int, timetable: Timetable) 
   true
 }
 
-// The first in line who stops this reader's rush: they have no copy, and are at the limit or over it.
+// The first in line who stops this reader's rush: they have no copy, and are at the limit or over
+// it.
 pub fn Ledger.held_up_by(self, position: Int) -> read Request? {
   require 0 <= position < @line.size
 
@@ -385,7 +386,9 @@ pub fn Ledger.held_up_by(self, position: Int) -> read Request? {
 
   // Otherwise only someone who already has a copy can stop the rush.
   claim if result is none and @line[position].is_rushed {
-    every ahead in @line[..position] { ahead.promise is not none or ahead.passed_over < @pass_limit }
+    every ahead in @line[..position] {
+      ahead.promise is not none or ahead.passed_over < @pass_limit
+    }
   }
 
   if not @line[position].is_rushed { return none }
