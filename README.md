@@ -28,9 +28,10 @@ been tried only in Chromium.
   or cancel one. **Rush** marks a reader who needs a copy soon, and **Unrush** takes the mark off.
   **Clubs** adds and calls off sets, and gives each one's last day to borrow. **Log** explains each
   decision, and tells of each mark.
-- **The log keeps nine weeks,** and shows the newest 60 entries. **Show older** adds the next 60, and
-  moves the focus to the first of them. They stay in the list as the clock adds new ones, until
-  they're nine weeks old. Choosing another list, leaving Log or starting over goes back to 60.
+- **The log keeps nine weeks,** and shows the newest 60 entries. **Show older** adds the next 60,
+  and moves the focus to the first of them. They stay in the list as the clock adds new ones, until
+  they're nine weeks old, and with thousands on show the clock runs slower. Choosing another list,
+  leaving Log or starting over goes back to 60.
 - **Under the map** are the last nine weeks, a search for better van days, a year at each pickup
   period and limit on passes, and at every third setting of gathering and borrowing, and a table of
   every copy. The search and the years start from the draft, and choosing a move or a column changes
@@ -71,9 +72,10 @@ holds that begin once it's applied.
   against everyone it passes over, and isn't made if one of them is at the limit. With the limit at
   none, a rush can't move anyone forward. It never takes a copy that's promised.
 - While a reader or club ahead still lacks a copy and is at or over the limit, the rushed row says
-  "Held up by the limit", and names the first such in line. That changes no decision. **Someone whose
-  copy is on the way can stop a rush too,** if they're at the limit and the free copy would reach
-  them sooner. The row doesn't say so.
+  "Held up by the limit", and names the first such in line. That changes no decision, so a copy
+  that's too late for a club that's named can still go to the rushed reader. **Someone whose copy is
+  on the way can stop a rush too,** if they're at the limit and the free copy would reach them
+  sooner. The row doesn't say so.
 - A rushed reader gets the free copy that would reach them soonest, of those that the limit allows.
   Readers ahead swap for closer copies first only if that frees a quicker one for the rushed reader,
   or one that a club in its last week needs.
@@ -128,7 +130,8 @@ site/src/sim.
   count or reorder the line. Lowering the limit can't undo a pass, but anyone who is at or over the
   new limit isn't passed over again. A club's own jump is never counted against it, or stopped by
   its own count.
-- **No member of a club in its last week swaps while another has no copy.**
+- **No member of a club in its last week swaps while another has no copy.** That a club that's
+  short still swaps before its last week is only tested.
 - **There are only three reasons to jump the line.** The copy is already at the reader's branch and
   would otherwise go by van, or the reader has no copy and their club meets within seven days, or
   they're rushed.
@@ -189,8 +192,9 @@ It's also proved that handing out copies always finishes. The proofs share these
 - "Later", "quickest" and "due" go by the arrival times that the timetable predicts. That copies
   arrive at those times is only tested.
 - The rules about turns, jumps and rushes are proved of each choice that the dispatcher makes, and
-  each choice is carried out. That nothing else hands out a county copy isn't proved, though it
-  would have to keep to the limit on passing over.
+  each choice is carried out, in whichever of the two results is kept. That nothing
+  else hands out a county copy isn't proved, though it would have to keep to the limit on passing
+  over.
 - They say nothing of a step that ends in a panic (see "Checked as it runs").
 
 ### Only tested
