@@ -1,5 +1,6 @@
 import test_tabs { css, open_tab, role, wait }
 import ./sim/status { Status }
+import ./steps { apply, key_counts, open_paused, skip, start_over }
 
 with test_tabs
 
@@ -20,8 +21,7 @@ test "the clock runs from the start, skips the night, and stops when it's paused
 
 test "skipping keeps the hour, and every copy stays on the map" {
   tab = open_tab("/")
-  tab.click("Skip a day")
-  tab.click("Skip a week")
+  skip(tab, weeks: 1, days: 1)
   expect tab.texts(css(".now > *")) == ["Tue, Jan 12", "8 am"]
   expect tab.count(css(".map .book")) == 150
 }
@@ -29,7 +29,7 @@ test "skipping keeps the hour, and every copy stays on the map" {
 test "the key counts what the map draws, and it adds up to every copy" {
   tab = open_tab("/")
   wait(1600ms)
-  counts = tab.texts(css(".key strong")).map(text => text.to_int() else panic("it's a number"))
+  counts = key_counts(tab)
   expect counts.sum() == 150 and counts.all(count => count > 0)
   expect counts == Status.all.map(status => tab.count(css(".book.is-{status.name}")))
 }
@@ -47,21 +47,17 @@ test "the keys run the clock, except while a name is being typed" {
 }
 
 test "starting over goes back to the first day, and keeps the plan" {
-  tab = open_tab("/")
-  tab.click("Pause")
-  tab.type("Pickup period", "4")
-  tab.click("Apply")
-  tab.click("Skip a week")
-  tab.click("How it works")
-  tab.click("Start over from January 4")
+  tab = open_paused()
+  apply(tab, "Pickup period", 4)
+  skip(tab, weeks: 1)
+  start_over(tab)
   expect tab.texts(css(".now > *")) == ["Mon, Jan 4", "8 am"] and tab.value("Pickup period") == "4"
   expect not tab.is_visible("Apply")
 }
 
 test "every panel and study fits a phone" {
   set_time_limit(120s)
-  tab = open_tab("/")
-  tab.click("Pause")
+  tab = open_paused()
   tab.resize(360, 740)
   for name in [
     "Line", "Clubs", "Log", "Plan", "Van days", "Passing over", "Borrowing", "Every copy",
@@ -75,8 +71,7 @@ test "every panel and study fits a phone" {
 // The map's books are left out, since each has a chip in its title's line.
 test "everything that has a tooltip can take the keyboard's focus" {
   set_time_limit(120s)
-  tab = open_tab("/")
-  tab.click("Pause")
+  tab = open_paused()
   tabs = tab.texts(role(:tab))
   expect tabs.size == 11
   for name in tabs {

@@ -1,17 +1,11 @@
 import random { Rng }
-import test_tabs { BrowserTab, css, open_tab, wait }
+import test_tabs { BrowserTab, css, wait }
 import ./rules/calendar { Weekday }
 import ./rules/network { Route }
 import ./sim/dials { Dial }
+import ./steps { open_paused, skip }
 
 with test_tabs
-
-// It's 8 am on Monday, January 4.
-fn open_paused() -> BrowserTab {
-  tab = open_tab("/")
-  tab.click("Pause")
-  tab
-}
 
 // How many copies are on a pickup shelf, and how many are being read.
 fn shelved_and_read(tab: BrowserTab) -> List<Text> {
@@ -24,7 +18,7 @@ test "a short pickup period is tried on the year, and clears no shelf while the 
   tab.type("Pickup period", "1")
   wait(1s)
   expect tab.texts(css(".figure-unread .amount, .figure-sets .amount")) == ["7.8 days", "47 of 48"]
-  tab.press_in("Plan", "h")
+  skip(tab, hours: 1)
   expect shelved_and_read(tab) == ["12", "70"]
 
   tab.click("Discard")
@@ -39,7 +33,7 @@ test "a short pickup period clears no shelf when it's applied, and outlasts a re
   tab = open_paused()
   tab.type("Pickup period", "1")
   tab.click("Apply")
-  tab.press_in("Plan", "h")
+  skip(tab, hours: 1)
   expect shelved_and_read(tab) == ["12", "70"]
   tab.click("Log")
   for reader in ["Amir Ellis", "Cal Frost"] {
@@ -63,7 +57,7 @@ test "dragging gathering to 28 and back puts no club in line" {
     expect tab.texts(css(".side-panel li")) == before and tab.is_visible("Apply") == (days == "28")
   }
 
-  tab.click("Skip a day")
+  skip(tab, days: 1)
   expect tab.texts(css(".day:last-child .mark")) == ["", ""]
 }
 
@@ -72,9 +66,8 @@ test "the order of two clicks on the van days makes no difference to a club" {
   days: List<Str> = ["Thursday", "Wednesday"]
   var states = List<List<Text>>()
   for order in [days, days.reversed()] {
-    tab = open_tab("/", browser: order[0])
-    tab.click("Pause")
-    for _ in 0..4 { tab.click("Skip a week") }
+    tab = open_paused(browser: order[0])
+    skip(tab, weeks: 4)
     for day in order { tab.click("Hill van on {day}") }
     expect tab.texts(css(".route-sign.route-hill text:last-child")) == ["Mon, Thu"]
     tab.click("Apply")
@@ -83,7 +76,7 @@ test "the order of two clicks on the van days makes no difference to a club" {
     states.push(tab.texts(css(".coming .state")))
     expect tab.texts(css(".coming li:first-child :is(strong, .state)"))
       == ["The Lamplighters", "10 arrived, 1 on the way, 1 still to find"]
-    for _ in 0..4 { tab.click("Skip a day") }
+    skip(tab, days: 4)
     expect tab.texts(css(".recent li:first-child :is(strong, .state)"))
       == ["The Lamplighters", "1 copy short"]
   }
@@ -95,9 +88,8 @@ test "starting over keeps the draft out of force, and a reload drops it" {
   set_time_limit(120s)
   tab = open_paused()
   tab.type("Pickup period", "1")
-  tab.click("Skip a day")
-  tab.click("How it works")
-  tab.click("Start over from January 4")
+  skip(tab, days: 1)
+  steps.start_over(tab)
   expect shelved_and_read(tab) == ["12", "70"]
   expect tab.value("Pickup period") == "1" and tab.is_visible("Apply")
   tab.reload()
@@ -138,12 +130,11 @@ fn fiddle(tab: BrowserTab, edit rng: Rng) {
 
 test "whatever is tried, the county runs as if nothing had been, and nothing is saved" {
   set_time_limit(180s)
-  (tab, untouched) = (open_paused(), open_tab("/", browser: "another"))
-  untouched.click("Pause")
+  (tab, untouched) = (open_paused(), open_paused(browser: "another"))
   var rng = random.new(1)
   for _ in 0..6 {
     for _ in 0..10 { fiddle(tab, edit rng) }
-    for it in [tab, untouched] { it.click("Skip a day") }
+    for it in [tab, untouched] { skip(it, days: 1) }
     expect county_on_show(tab) == county_on_show(untouched)
     expect tab.stored_keys(:local).is_empty()
   }
@@ -151,8 +142,7 @@ test "whatever is tried, the county runs as if nothing had been, and nothing is 
 
 test "what Apply does depends on the finished draft, and not on the steps that made it" {
   set_time_limit(180s)
-  (roundabout, direct) = (open_paused(), open_tab("/", browser: "another"))
-  direct.click("Pause")
+  (roundabout, direct) = (open_paused(), open_paused(browser: "another"))
   var rng = random.new(2)
   for _ in 0..4 {
     for _ in 0..15 { fiddle(roundabout, edit rng) }
@@ -168,7 +158,7 @@ test "what Apply does depends on the finished draft, and not on the steps that m
 
     for tab in [roundabout, direct] {
       tab.click("Apply")
-      tab.click("Skip a day")
+      skip(tab, days: 1)
     }
 
     expect county_on_show(roundabout) == county_on_show(direct)

@@ -1,4 +1,5 @@
-import test_tabs { BrowserTab, css, open_tab }
+import test_tabs { BrowserTab, css }
+import ./steps { apply, open_paused }
 
 with test_tabs
 
@@ -14,8 +15,7 @@ fn change_every_setting(tab: BrowserTab) {
 }
 
 test "each setting that differs is named, with the value in force and then the draft's" {
-  tab = open_tab("/")
-  tab.click("Pause")
+  tab = open_paused()
   expect tab.count(css(".draft-bar")) == 0
   tab.type("Pickup period", "1")
   expect tab.is_visible("Draft, not in force")
@@ -34,10 +34,8 @@ test "each setting that differs is named, with the value in force and then the d
 }
 
 test "a draft is compared with the plan in force, and not with the usual one" {
-  tab = open_tab("/")
-  tab.click("Pause")
-  tab.type("Pickup period", "4")
-  tab.click("Apply")
+  tab = open_paused()
+  apply(tab, "Pickup period", 4)
   tab.click("Back to the usual plan")
   expect tab.texts(css(".draft-bar li")) == ["Pickup period: 4 days → 10 days"]
   tab.click("Discard")
@@ -47,8 +45,7 @@ test "a draft is compared with the plan in force, and not with the usual one" {
 test "the draft stays in view on every panel and study, even on a phone with a toast showing" {
   set_time_limit(180s)
   (width, height) = each((1280, 720), (360, 640))
-  tab = open_tab("/")
-  tab.click("Pause")
+  tab = open_paused()
   tab.resize(width, height)
   change_every_setting(tab)
   tab.click("Coast van on Tuesday")
@@ -68,20 +65,17 @@ test "the draft stays in view on every panel and study, even on a phone with a t
 }
 
 test "no control moves when the draft's bar appears" {
-  tab = open_tab("/")
-  tab.click("Pause")
+  tab = open_paused()
   before = tab.bounding_boxes(css(".plan button, [role=tab]"))
   tab.click("Hill van on Thursday")
   expect tab.is_visible("Apply") and tab.bounding_boxes(css(".plan button, [role=tab]")) == before
 }
 
 test "the notice that a plan couldn't be saved doesn't cover the next draft" {
-  tab = open_tab("/")
-  tab.click("Pause")
+  tab = open_paused()
   tab.resize(360, 640)
   tab.set_storage_full(true)
-  tab.type("Pickup period", "4")
-  tab.click("Apply")
+  apply(tab, "Pickup period", 4)
   tab.type("Pickup period", "5")
   notice = tab.bounding_box(css("#notices"))
   expect tab.has_text(css("#notices"), "couldn't be saved")

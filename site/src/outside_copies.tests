@@ -1,5 +1,6 @@
 // One borrowed copy, as each part of the page shows it.
-import test_tabs { BrowserTab, css, open_tab, wait }
+import test_tabs { BrowserTab, css, wait }
+import ./steps { apply, key_counts, open_paused, skip, start_over }
 
 with test_tabs
 
@@ -7,21 +8,10 @@ const walden = "Walden (outside #1)"
 
 // It's 8 am on Monday, February 1. The Lamplighters meet on Thursday, and were one Walden short.
 fn with_walden_ordered() -> BrowserTab {
-  tab = open_tab("/")
-  tab.click("Pause")
-  for _ in 0..4 { tab.click("Skip a week") }
-  tab.type("Borrowing limit", "6")
-  tab.click("Apply")
+  tab = open_paused()
+  skip(tab, weeks: 4)
+  apply(tab, "Borrowing limit", 6)
   tab
-}
-
-fn skip(tab: BrowserTab, days: Int = 0, hours: Int = 0) {
-  for _ in 0..days { tab.click("Skip a day") }
-  for _ in 0..hours { tab.press_in("Plan", "h") }
-}
-
-fn key_counts(tab: BrowserTab) -> List<Int> {
-  tab.texts(css(".key strong")).map(text => text.to_int() else panic("it's a number"))
 }
 
 fn marked(tab: BrowserTab) -> Text? {
@@ -68,13 +58,12 @@ test "an outside copy can be followed from its order until after it has gone" {
   skip(tab, days: 3)
   expect tab.texts(css(".side-panel hgroup p")) == ["Waiting for a van"]
   expect tab.count(css(".book:has(.outside-mark) .halo")) == 1
-  for _ in 0..3 { tab.click("Skip a week") }
+  skip(tab, weeks: 3)
   expect tab.texts(css(".side-panel hgroup p")) == ["No longer borrowed"]
   expect tab.texts(css(".sentence"))[0] == "{walden} leaves the county from Central."
   expect tab.count(css(".sentence")) == 9
 
-  tab.click("How it works")
-  tab.click("Start over from January 4")
+  start_over(tab)
   expect not tab.is_visible("Stop following")
 }
 

@@ -1,7 +1,9 @@
 // Rushing a request, as each part of the page shows it.
 import test_tabs { BrowserTab, css, wait }
 import ./sim/catalog { Title }
-import ./steps { apply, logged, open_line, order_set, progress_of, skip }
+import ./steps {
+  apply, call_off, logged, open_line, order_set, passes_of, progress_of, skip, start_over,
+}
 
 with test_tabs
 
@@ -111,9 +113,7 @@ test "a mark outlasts Apply, and the new limit on passing over stops the rush" {
   set_time_limit(120s)
   tab = open_line(antonia)
   tab.click(rush_ivo)
-  tab.click("Plan")
-  tab.type("A reader may be passed over", "0")
-  tab.click("Apply")
+  apply(tab, "A reader may be passed over", 0)
   skip(tab, hours: 9)
   expect logged(tab, antonia)[0].ends_with("but the limit on passing over forbids it.")
   expect progress(tab)[4..] == [twelve_is_coming, no_copy, no_copy, no_copy]
@@ -124,8 +124,7 @@ test "a mark isn't saved, and doesn't outlast Start over or a reload" {
   set_time_limit(120s)
   tab = open_line(antonia)
   tab.click(rush_ivo)
-  tab.click("How it works")
-  tab.click("Start over from January 4")
+  start_over(tab)
   expect marked(tab).is_empty()
 
   tab.click(rush_ivo)
@@ -153,11 +152,6 @@ test "the keyboard puts a mark on and takes it off, on a phone, and keeps its pl
   expect offering_rush(tab) == ["5", "6", "8"] and tab.is_focused(css(".line"))
 }
 
-fn passes_of(tab: BrowserTab, name: Str) -> Text? {
-  row = try tab.texts(css(".line strong")).find(name)
-  tab.texts(css(".line li:nth-child({row + 1}) .passes")).first().map(words => "{words}")
-}
-
 const once = "Passed over 1 of 2 times"
 
 test "a rush doesn't send away the copy that its reader would have had at once" {
@@ -166,10 +160,7 @@ test "a rush doesn't send away the copy that its reader would have had at once" 
   skip(tab, weeks: 8, days: 2)
   order_set(tab, 2, "Passing", "Gull Point", 3)
   tab.click("Rush request 15, for Cal Young")
-  tab.click("Clubs")
-  tab.click("Call off Passing for Harbor Readers")
-  tab.click("Call it off")
-  tab.click("Line")
+  call_off(tab, "Passing", "Harbor Readers")
 
   expect progress_of(tab, "Cal Young") == "#10 is ready, held until Sat, Mar 13"
   expect marked(tab).is_empty()

@@ -1,6 +1,7 @@
-import test_tabs { becomes_true, css, open_tab, wait }
+import test_tabs { becomes_true, css, open_tab }
 import ../sim/plan { usual_plan }
 import ../sim/session { Session }
+import ../steps { open_paused }
 
 with test_tabs
 
@@ -39,8 +40,7 @@ test "opening a title's line dims the rest, and draws a line for each copy that'
 }
 
 test "clicking a copy follows it" {
-  tab = open_tab("/")
-  tab.click("Pause")
+  tab = open_paused()
   tab.click(css(`.book[data-tip^="Walden #3:"]`))
   expect tab.texts(css(".side-panel h2")) == ["Walden #3"]
   expect tab.count(css(".halo")) == 1 and tab.count(css(`.book[data-tip^="Walden #3:"] .halo`)) == 1

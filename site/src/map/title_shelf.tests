@@ -1,11 +1,11 @@
-import test_tabs { css, open_tab }
+import test_tabs { css }
+import ../steps { open_paused }
 
 with test_tabs
 
 test "every title fits its cover, clear of the spine and the edge, at any width" {
   set_time_limit(120s)
-  tab = open_tab("/")
-  tab.click("Pause")
+  tab = open_paused()
 
   // After the phones come the narrowest windows for each larger layout.
   for width in [360, 320, 390, 470, 775, 1200] {

@@ -1,10 +1,10 @@
 import test_tabs { BrowserTab, css, open_tab, wait }
+import ../steps { apply, call_off, open_paused, order_set, skip }
 
 with test_tabs
 
 fn open_form() -> BrowserTab {
-  tab = open_tab("/")
-  tab.click("Pause")
+  tab = open_paused()
   tab.click("Clubs")
   tab.click("Order a set")
   tab
@@ -24,8 +24,7 @@ test "the regular clubs are listed by date, with what has been gathered" {
 }
 
 test "each coming set has its last day to borrow, by the van days in force" {
-  tab = open_tab("/")
-  tab.click("Pause")
+  tab = open_paused()
   tab.click("Vale van on Saturday")
   tab.click("Clubs")
   expect tab.texts(css(".last-day")) == [
@@ -34,7 +33,7 @@ test "each coming set has its last day to borrow, by the van days in force" {
   ]
 
   tab.click("Apply")
-  tab.click("Skip a day")
+  skip(tab, days: 1)
   expect tab.texts(css(".last-day")) == [
     "Too late to borrow",
     "Last day to borrow: Sat, Jan 9",
@@ -43,18 +42,11 @@ test "each coming set has its last day to borrow, by the van days in force" {
   ]
 }
 
-fn apply_gathering(tab: BrowserTab, days: Int) {
-  tab.click("Plan")
-  tab.type("Start gathering club sets", "{days}")
-  tab.click("Apply")
-  tab.click("Clubs")
-}
-
 test "a set that will be gathered after its last day to borrow says so in place of the day" {
   set_time_limit(120s)
-  tab = open_tab("/")
-  tab.click("Pause")
-  apply_gathering(tab, 3)
+  tab = open_paused()
+  tab.click("Clubs")
+  apply(tab, "Start gathering club sets", 3)
   expect tab.texts(css(".coming li:last-child :is(strong, .state)"))
     == ["The Windfalls", "Gathering starts Wed, Jan 20"]
   expect tab.texts(css(".last-day")) == [
@@ -62,19 +54,19 @@ test "a set that will be gathered after its last day to borrow says so in place 
     "Last day to borrow: Sat, Jan 16", "Gathering starts too late to borrow",
   ]
 
-  apply_gathering(tab, 4)
+  apply(tab, "Start gathering club sets", 4)
   expect tab.texts(css(".last-day"))[3] == "Last day to borrow: Tue, Jan 19"
 }
 
 test "gathering is said to start too late only until the last day to borrow has gone" {
   set_time_limit(120s)
-  tab = open_tab("/")
-  tab.click("Pause")
-  apply_gathering(tab, 3)
-  for span in ["week", "week", "day"] { tab.click("Skip a {span}") }
+  tab = open_paused()
+  tab.click("Clubs")
+  apply(tab, "Start gathering club sets", 3)
+  skip(tab, weeks: 2, days: 1)
   windfalls = css(".coming li:nth-child(2) :is(strong, .last-day)")
   expect tab.texts(windfalls) == ["The Windfalls", "Gathering starts too late to borrow"]
-  tab.click("Skip a day")
+  skip(tab, days: 1)
   expect tab.texts(css(".coming li:first-child :is(strong, .last-day)"))
     == ["The Windfalls", "Too late to borrow"]
 }
@@ -88,7 +80,7 @@ test "a set that's ordered in good time is gathered and handed out" {
   tab.click("Order")
   expect tab.texts(css(".coming strong"))[2] == "The Night Owls"
 
-  for _ in 0..2 { tab.click("Skip a week") }
+  skip(tab, weeks: 2)
   expect tab.texts(css(".recent li:first-child p > *"))
     == ["The Night Owls", "Sun, Jan 17", "Ulysses", "The set was complete"]
 }
@@ -97,7 +89,7 @@ test "a dozen copies of a busy title can't be found by tomorrow" {
   tab = open_form()
   tab.type("Days until they meet", "1")
   tab.click("Order")
-  for _ in 0..2 { tab.click("Skip a day") }
+  skip(tab, days: 2)
   short = 12 - tab.count(css(".recent li:first-child .arrived"))
   expect short > 6 and tab.texts(css(".recent li:first-child .state")) == ["{short} copies short"]
 }
@@ -141,27 +133,16 @@ test "calling off a set says so if the club has met while the question was open"
   expect tab.is_visible("It's too late to call off Moby-Dick for The Lamplighters, who have met.")
 }
 
-fn order(tab: BrowserTab, copies: Int, title: Str, branch: Str, days_ahead: Int) {
-  tab.click("Order a set")
-  tab.type("Title", title)
-  tab.type("Branch", branch)
-  tab.type("Copies", "{copies}")
-  tab.type("Days until they meet", "{days_ahead}")
-  tab.click("Order")
-}
-
 fn open_borrowing_five() -> BrowserTab {
-  tab = open_tab("/")
-  tab.click("Pause")
-  tab.type("Borrowing limit", "5")
-  tab.click("Apply")
+  tab = open_paused()
+  apply(tab, "Borrowing limit", 5)
   tab.click("Clubs")
   tab
 }
 
 test "a set that's ordered two days ahead is too late to borrow for" {
   tab = open_borrowing_five()
-  order(tab, 12, "Emma", "Central", 2)
+  order_set(tab, 12, "Emma", "Central", 2)
   expect tab.texts(css(".coming li:first-child :is(strong, .last-day)"))
     == ["The Night Owls", "Too late to borrow"]
   expect tab.count(css(".on-order, .from-outside")) == 0
@@ -170,16 +151,15 @@ test "a set that's ordered two days ahead is too late to borrow for" {
 test "a set borrows up to the limit, and calling it off leaves that room to the next" {
   set_time_limit(120s)
   tab = open_borrowing_five()
-  order(tab, 12, "Emma", "Stonegate", 3)
-  order(tab, 4, "Jane Eyre", "Fernhill", 3)
+  order_set(tab, 12, "Emma", "Stonegate", 3)
+  order_set(tab, 4, "Jane Eyre", "Fernhill", 3)
   expect tab.texts(css(".coming .state"))[1..3]
     == ["5 on order, 7 still to find", "4 still to find"]
   expect tab.texts(css(".from-outside")) == ["5 from outside"] and tab.count(css(".on-order")) == 5
 
-  tab.click("Call off Emma for The Night Owls")
-  tab.click("Call it off")
+  call_off(tab, "Emma", "The Night Owls")
   expect tab.texts(css(".coming .state"))[1] == "4 on order"
-  for _ in 0..4 { tab.click("Skip a day") }
+  skip(tab, days: 4)
   expect tab.texts(css(".recent li:first-child p > *"))
     == ["The Night Owls", "Thu, Jan 7", "Jane Eyre", "The set was complete", "4 from outside"]
 }

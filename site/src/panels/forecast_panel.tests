@@ -1,14 +1,14 @@
-import test_tabs { BrowserTab, css, open_tab, role, wait }
+import test_tabs { BrowserTab, css, role, wait }
 import ../sim/plan { Plan }
 import ../sim/trial
+import ../steps { open_paused }
 import ../studies/drawn { is_drawn_at }
 
 with test_tabs
 
 test "the forecast follows the last of several quick changes" {
   set_time_limit(120s)
-  tab = open_tab("/")
-  tab.click("Pause")
+  tab = open_paused()
   expect tab.count(css(".change")) == 0
   tab.type("Pickup period", "6")
   wait(155ms)
@@ -52,8 +52,7 @@ test "the forecast follows the last of several quick changes" {
 
 test "an extra van day shows as a cost, and going back clears the comparison" {
   set_time_limit(120s)
-  tab = open_tab("/")
-  tab.click("Pause")
+  tab = open_paused()
   tab.click("Coast van on Friday")
   wait(1s)
   expect tab.texts(css(".figure-runs dd")) == ["7", "+1"]
@@ -64,8 +63,7 @@ test "an extra van day shows as a cost, and going back clears the comparison" {
 }
 
 test "the keyboard reaches a part of the bar that's too narrow for its number" {
-  tab = open_tab("/")
-  tab.click("Pause")
+  tab = open_paused()
   tab.press_in("Borrowing limit", "tab")
   tab.press("tab")
   wait(1s)
@@ -79,8 +77,7 @@ fn amounts(tab: BrowserTab, figures: [Str]) -> List<Text> {
 
 test "borrowing completes more of the year's sets, and lets gathering start later" {
   set_time_limit(120s)
-  tab = open_tab("/")
-  tab.click("Pause")
+  tab = open_paused()
   expect amounts(tab, ["unread", "sets", "borrowed"]) == ["9.2 days", "37 of 48", "0"]
   tab.type("Borrowing limit", "6")
   expect tab.texts(css(".draft-bar li")) == ["Borrowing limit: none → 6 copies"]

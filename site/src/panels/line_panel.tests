@@ -2,13 +2,12 @@ import test_tabs { css, open_tab }
 import ../sim/plan { usual_plan }
 import ../sim/session { Session }
 import ../sim/status { Status }
+import ../steps { apply, open_line }
 
 with test_tabs
 
 test "a title's line lists its readers in order, with their passes" {
-  tab = open_tab("/")
-  tab.click("Pause")
-  tab.click("Emma")
+  tab = open_line("Emma")
   line = copy Session(usual_plan).county.ledger(:emma).line
   readers = line.filter(request => request.seat is none)
   expect tab.texts(css("li:has(button) .who strong")) == readers.map(request => request.reader)
@@ -19,26 +18,19 @@ test "a title's line lists its readers in order, with their passes" {
   expect tab.texts(css("li:has(button) .passes"))
     == passes.map(count => "Passed over {count} of 2 times")
 
-  tab.click("Plan")
-  tab.type("A reader may be passed over", "0")
-  tab.click("Apply")
-  tab.click("Line")
+  apply(tab, "A reader may be passed over", 0)
   expect tab.texts(css(".passes")).all(text => text.ends_with("before the limit was lowered"))
 }
 
 test "a club has one row, with one count of its passes" {
-  tab = open_tab("/")
-  tab.click("Pause")
-  tab.click("Emma")
+  tab = open_line("Emma")
   expect tab.texts(css(".line li:not(:has(button)) strong")) == ["Harbor Readers"]
   expect tab.texts(css(".line li:not(:has(button)) .passes")) == ["Passed over 2 of 2 times"]
   expect tab.count(css(".line li:not(:has(button)) .at-limit")) == 1
 }
 
 test "a new reader joins at the back, once, and can cancel" {
-  tab = open_tab("/")
-  tab.click("Pause")
-  tab.click("Ulysses")
+  tab = open_line("Ulysses")
   before = tab.texts(css(".who strong"))
   place = Session(usual_plan).county.ledger(:ulysses).line.size + 1
 
@@ -77,9 +69,7 @@ test "each copy's chip agrees with the map, and follows that copy" {
 }
 
 test "a double click cancels only one request" {
-  tab = open_tab("/")
-  tab.click("Pause")
-  tab.click("Emma")
+  tab = open_line("Emma")
   before = tab.count(css(".line li"))
   tab.double_click(css(".line li:nth-last-child(2) button.icon"))
   expect tab.count(css(".line li")) == before - 1

@@ -1,15 +1,13 @@
-import test_tabs { BrowserTab, css, open_tab, wait }
+import test_tabs { BrowserTab, css }
 import ../sim/plan { usual_plan }
 import ../sim/session { Session }
+import ../steps { add_reader, open_line, open_paused, skip, start_over }
 
 with test_tabs
 
 test "the log has the highlights, or everything, with the newest first" {
-  tab = open_tab("/")
-  tab.click("Pause")
-  tab.click("Emma")
-  tab.type("Reader's name", "Ada")
-  tab.click("Request")
+  tab = open_line("Emma")
+  add_reader(tab, "Ada")
   tab.click("Log")
   expect tab.count(css(".log li")) == 60 and tab.count(css(".log .badge")) == 60
 
@@ -19,11 +17,8 @@ test "the log has the highlights, or everything, with the newest first" {
 }
 
 test "following a copy lists only what happened to it, until that's stopped" {
-  tab = open_tab("/")
-  tab.click("Pause")
-  tab.click("Ulysses")
-  tab.type("Reader's name", "Molly")
-  tab.click("Request")
+  tab = open_line("Ulysses")
+  add_reader(tab, "Molly")
   tab.click("Log")
   tab.click("Everything")
   tab.click(css(".log li:first-child button"))
@@ -31,7 +26,7 @@ test "following a copy lists only what happened to it, until that's stopped" {
   expect name.starts_with("Ulysses #")
     and tab.texts(css(".side-panel hgroup p")) == ["On a pickup shelf"]
 
-  tab.click("Skip a week")
+  skip(tab, weeks: 1)
   sentences = tab.texts(css(".sentence"))
   expect sentences[0] == "{name} is lent to Molly at Central."
     and sentences.all(it => it.contains(name))
@@ -41,11 +36,8 @@ test "following a copy lists only what happened to it, until that's stopped" {
 }
 
 test "a copy's own log says when its promise ends" {
-  tab = open_tab("/")
-  tab.click("Pause")
-  tab.click("Ulysses")
-  tab.type("Reader's name", "Molly")
-  tab.click("Request")
+  tab = open_line("Ulysses")
+  add_reader(tab, "Molly")
   tab.click(css(".chips .status-pickup_shelf"))
   expect tab.texts(css(".sentence"))[0].ends_with("is promised to Molly.")
 
@@ -60,9 +52,8 @@ const show_older = "Show older"
 const nine_weeks = "The log keeps nine weeks."
 
 fn after_a_week() -> BrowserTab {
-  tab = open_tab("/")
-  tab.click("Pause")
-  tab.click("Skip a week")
+  tab = open_paused()
+  skip(tab, weeks: 1)
   tab.click("Log")
   tab
 }
@@ -104,8 +95,7 @@ test "every entry that the session keeps can be read, once and in order, in each
       session.request(:ulysses, "Molly", :central)
       line = copy session.county.ledger(:ulysses).line
       session.cancel_request(:ulysses, line[line.size - 1].id)
-      tab.type("Reader's name", "Molly")
-      tab.click("Request")
+      add_reader(tab, "Molly")
       tab.click("Cancel request {line.size}, for Molly")
     }
   }
@@ -145,8 +135,7 @@ test "following a copy, stopping, and starting over each begin again at 60" {
   expect shown(tab) == 60
 
   for _ in 0..5 { tab.click(show_older) }
-  tab.click("How it works")
-  tab.click("Start over from January 4")
+  start_over(tab)
   expect shown(tab) == 60
 }
 

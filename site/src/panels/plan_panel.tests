@@ -1,4 +1,5 @@
 import test_tabs { css, open_tab, wait }
+import ../steps { skip }
 
 with test_tabs
 
@@ -11,7 +12,7 @@ test "a van runs on the days that are chosen for it" {
   tab.click("Apply")
   expect tab.texts(css(".route-vale [aria-pressed=true]")) == ["Mo", "Fr"]
   expect tab.count(css(".van.route-vale.parked")) == 0
-  tab.click("Skip a day")
+  skip(tab, days: 1)
   expect tab.count(css(".van.route-vale.parked")) == 1
 }
 
@@ -106,7 +107,7 @@ test "the plan can still be changed when it can't be saved" {
   tab.set_storage_full(true)
   tab.type("Pickup period", "4")
   tab.click("Apply")
-  tab.click("Skip a day")
+  skip(tab, days: 1)
   expect tab.texts(css(".slider strong"))[0] == "4 days" and not tab.is_visible("Apply")
   expect tab.has_text(css("body"), "couldn't be saved")
 }

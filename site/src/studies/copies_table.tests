@@ -1,11 +1,10 @@
-import test_tabs { css, open_tab, wait }
+import test_tabs { css, wait }
+import ../steps { open_line }
 
 with test_tabs
 
 test "a copy that's promised to a new reader can be found by their name, and followed" {
-  tab = open_tab("/")
-  tab.click("Pause")
-  tab.click("Ulysses")
+  tab = open_line("Ulysses")
   tab.type("Reader's name", "Molly")
   tab.type("Pickup branch", "Gull Point")
   tab.click("Request")

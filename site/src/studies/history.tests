@@ -1,13 +1,13 @@
-import test_tabs { css, open_tab, role, wait }
+import test_tabs { css, role, wait }
 import ../sim/plan { Plan, usual_plan }
 import ../sim/session { Session }
+import ../steps { apply, open_paused, skip }
 import ./drawn { is_drawn_at }
 
 with test_tabs
 
 test "the newest column is yesterday, and the figures cover the last 28 days" {
-  tab = open_tab("/")
-  tab.click("Pause")
+  tab = open_paused()
   days = copy Session(usual_plan).days
   hours = days[62].tally.hours.map(total => F64(total) / 24.0)
   expect tab.count(css(".day")) == 63
@@ -29,13 +29,12 @@ test "the newest column is yesterday, and the figures cover the last 28 days" {
 
 test "the scale grows to fit the outside copies, and every day is drawn to it" {
   set_time_limit(120s)
-  tab = open_tab("/")
-  tab.click("Pause")
+  tab = open_paused()
   expect tab.texts(css(".scale span")) == ["150", "100", "50", "0"]
   tab.type("Borrowing limit", "24")
   tab.type("Start gathering club sets", "9")
   tab.click("Apply")
-  for _ in 0..5 { tab.click("Skip a week") }
+  skip(tab, weeks: 5)
   expect tab.texts(css(".scale span")) == ["180", "120", "60", "0"]
 
   var twin = Session(usual_plan)
@@ -55,23 +54,20 @@ test "the scale grows to fit the outside copies, and every day is drawn to it" {
 }
 
 test "a day is marked if the plan was changed on it, or a set fell short" {
-  tab = open_tab("/")
-  tab.click("Pause")
-  tab.type("Pickup period", "5")
-  tab.click("Apply")
+  tab = open_paused()
+  apply(tab, "Pickup period", 5)
   tab.click("Clubs")
   tab.click("Order a set")
   tab.type("Days until they meet", "1")
   tab.click("Order")
-  tab.click("Skip a day")
+  skip(tab, days: 1)
   expect tab.texts(css(".day:last-child .mark")) == ["▼", ""]
-  tab.click("Skip a day")
+  skip(tab, days: 1)
   expect tab.texts(css(".day:last-child .mark")) == ["", "○"]
 }
 
 test "each day's numbers can be read with the keyboard" {
-  tab = open_tab("/")
-  tab.click("Pause")
+  tab = open_paused()
   tab.press_in("Recent weeks", "tab")
   tab.press("tab")
   for (key, date) in [("left", "Sat, Jan 2"), ("home", "Mon, Nov 2"), ("right", "Tue, Nov 3")] {
@@ -82,12 +78,11 @@ test "each day's numbers can be read with the keyboard" {
 }
 
 test "choosing the setting that's already in use doesn't mark the day" {
-  tab = open_tab("/")
-  tab.click("Pause")
+  tab = open_paused()
   tab.click("Passing over")
   tab.click(css(".setting[aria-pressed=true]"))
   expect not tab.is_visible("Apply")
   tab.click("Recent weeks")
-  tab.click("Skip a day")
+  skip(tab, days: 1)
   expect tab.texts(css(".day:last-child .mark")) == ["", ""]
 }

@@ -1,14 +1,14 @@
-import test_tabs { becomes_true, css, open_tab, wait }
+import test_tabs { becomes_true, css, wait }
 import ../sim/plan { Plan, usual_plan }
 import ../sim/trial
+import ../steps { open_paused }
 import ./drawn { is_drawn_at }
 
 with test_tabs
 
 test "each column is a year at that setting, and choosing one changes the draft" {
   set_time_limit(180s)
-  tab = open_tab("/")
-  tab.click("Pause")
+  tab = open_paused()
   tab.click("Passing over")
   expect tab.texts(css(".setting .value")) == ["0", "1", "2", "3", "4", "5", "6"]
   expect tab.texts(css(".setting[aria-pressed=true] .value")) == ["2"]
@@ -34,8 +34,7 @@ test "each column is a year at that setting, and choosing one changes the draft"
 
 test "the columns never show another plan's results" {
   set_time_limit(180s)
-  tab = open_tab("/")
-  tab.click("Pause")
+  tab = open_paused()
   tab.click("Pickup periods")
   expect tab.count(css(".setting")) == 14 and tab.count(css(".pile strong")) == 1
   tab.click("Coast van on Friday")
@@ -44,8 +43,7 @@ test "the columns never show another plan's results" {
 
 test "borrowing is studied at every third setting" {
   set_time_limit(180s)
-  tab = open_tab("/")
-  tab.click("Pause")
+  tab = open_paused()
   tab.click("Borrowing")
   expect tab.texts(css(".setting .value")) == ["0", "3", "6", "9", "12", "15", "18", "21", "24"]
   expect becomes_true(10s, () => tab.count(css(".pile strong")) == 9)

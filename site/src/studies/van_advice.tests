@@ -1,5 +1,6 @@
 import test_tabs { BrowserTab, becomes_true, css, open_tab, wait }
 import ../rules/calendar { Weekday }
+import ../steps { open_paused }
 
 with test_tabs
 
@@ -13,8 +14,7 @@ fn run_daily(tab: BrowserTab, van: Str) {
 // Only the coast van can be moved, which keeps the search short.
 test "the best move comes first, and making it gives the year that it promised" {
   set_time_limit(180s)
-  tab = open_tab("/")
-  tab.click("Pause")
+  tab = open_paused()
   for van in ["Hill", "Vale"] { run_daily(tab, van) }
   tab.click("Van days")
   expect tab.is_visible("Tried 0 of 10 moves…")
