@@ -67,6 +67,22 @@ test "an outside copy can be followed from its order until after it has gone" {
   expect not tab.is_visible("Stop following")
 }
 
+test "an outside copy's log empties nine weeks after it has gone" {
+  set_time_limit(120s)
+  tab = with_walden_ordered()
+  tab.click("Log")
+  tab.click("Follow {walden}")
+  skip(tab, weeks: 12)
+  expect tab.texts(css(".now strong")) == ["Mon, Apr 26"]
+  expect tab.texts(css(".log small"))
+    == ["Mon, Feb 22, 5 pm", "Mon, Feb 22, 5 pm", "Mon, Feb 22, 3 pm"]
+  expect tab.texts(css(".sentence"))[0] == "{walden} leaves the county from Central."
+
+  skip(tab, days: 1)
+  expect tab.count(css(".log li")) == 0
+  expect tab.is_visible("Nothing has happened to it for nine weeks.")
+}
+
 test "an outside copy that's in the county has a row in the table, and a chip in its line" {
   set_time_limit(120s)
   tab = with_walden_ordered()

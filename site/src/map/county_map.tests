@@ -1,7 +1,7 @@
 import test_tabs { becomes_true, css, open_tab }
 import ../sim/plan { usual_plan }
 import ../sim/session { Session }
-import ../steps { open_paused }
+import ../steps { open_line, open_paused, skip }
 
 with test_tabs
 
@@ -69,5 +69,16 @@ test "a traveling copy's line ends at its reader's branch" {
     expect tab.count(
       css(`.promise[d$=" ` + "{door.x.to_fixed(0)} {(door.y + 14.0).to_fixed(0)}" + `"]`)
     ) == coming
+  }
+}
+
+test "each branch where readers have no copy is tagged with how many" {
+  tab = open_line("Kidnapped")
+  skip(tab, days: 4)
+  expect tab.count(css(".map .waiting")) == 2
+  for (branch, count) in [(Branch.willowford, 2), (:millbrook, 1)] {
+    door = layout.site(branch)
+    place = "translate({door.x.to_fixed(0)} {(door.y + 75.0).to_fixed(0)})"
+    expect tab.texts(css(`.waiting[transform="` + place + `"]`)) == ["{count} without a copy"]
   }
 }

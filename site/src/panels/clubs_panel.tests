@@ -1,5 +1,5 @@
 import test_tabs { BrowserTab, css, open_tab, wait }
-import ../steps { apply, call_off, open_paused, order_set, skip }
+import ../steps { apply, call_off, logged, open_paused, order_set, skip }
 
 with test_tabs
 
@@ -162,4 +162,22 @@ test "a set borrows up to the limit, and calling it off leaves that room to the 
   skip(tab, days: 4)
   expect tab.texts(css(".recent li:first-child p > *"))
     == ["The Night Owls", "Thu, Jan 7", "Jane Eyre", "The set was complete", "4 from outside"]
+}
+
+test "once every set is called off, Clubs says that none is waiting, and the log has each" {
+  set_time_limit(120s)
+  tab = open_paused()
+  tab.click("Clubs")
+  sets: List<(Str, Str)> = [
+    ("Moby-Dick", "The Lamplighters"), ("Emma", "Harbor Readers"), ("Jane Eyre", "The Dog-Ears"),
+    ("Cranford", "The Windfalls"),
+  ]
+  for (title, club) in sets {
+    expect not tab.is_visible("No club is waiting for a set.")
+    call_off(tab, title, club)
+  }
+
+  expect tab.is_visible("No club is waiting for a set.")
+  expect logged(tab, "is called off")
+    == sets.reversed().map(((title, club)) => "The set of {title} for {club} is called off.")
 }

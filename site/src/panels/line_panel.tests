@@ -2,7 +2,7 @@ import test_tabs { css, open_tab }
 import ../sim/plan { usual_plan }
 import ../sim/session { Session }
 import ../sim/status { Status }
-import ../steps { apply, open_line }
+import ../steps { apply, open_line, passes_of, skip }
 
 with test_tabs
 
@@ -73,4 +73,23 @@ test "a double click cancels only one request" {
   before = tab.count(css(".line li"))
   tab.double_click(css(".line li:nth-last-child(2) button.icon"))
   expect tab.count(css(".line li")) == before - 1
+}
+
+test "a count of passes is shown against the limit in force, unless it's already over that" {
+  set_time_limit(120s)
+  tab = open_line("My Ántonia")
+  apply(tab, "A reader may be passed over", 1)
+  expect passes_of(tab, "Amir Ellis") == "Passed over 1 of 1 time"
+  expect passes_of(tab, "Amir Park") == "Passed over 2 times before the limit was lowered"
+
+  apply(tab, "A reader may be passed over", 3)
+  expect passes_of(tab, "Amir Ellis") == "Passed over 1 of 3 times"
+  expect passes_of(tab, "Amir Park") == "Passed over 2 of 3 times"
+}
+
+test "a title that nobody is waiting for says so, on its cover and in its line" {
+  tab = open_line("Ulysses")
+  skip(tab, days: 4)
+  expect tab.texts(css(".cover[aria-pressed=true] > *")) == ["Ulysses", "No line"]
+  expect tab.is_visible("Nobody is waiting for Ulysses.") and tab.count(css(".line li")) == 0
 }

@@ -1,6 +1,6 @@
 import test_tabs { BrowserTab, becomes_true, css, open_tab, wait }
 import ../rules/calendar { Weekday }
-import ../steps { open_paused }
+import ../steps { open_paused, skip }
 
 with test_tabs
 
@@ -39,4 +39,38 @@ test "there's nothing to move when every van runs daily" {
   for van in ["Hill", "Coast", "Vale"] { run_daily(tab, van) }
   tab.click("Van days")
   expect tab.is_visible("Every van runs every day, so there's nothing to move.")
+}
+
+// This is the example in README.md.
+test "the usual plan's best move leaves none to make, and is applied with a shorter pickup period" {
+  set_time_limit(600s)
+  move = "Move the Coast van from Monday to Saturday"
+  tab = open_paused()
+  tab.click("Van days")
+  expect tab.is_visible("Tried 0 of 30 moves…")
+  expect becomes_true(30s, () => tab.count(css(".advice li")) > 0)
+  expect tab.texts(css(".advice li:first-child :is(strong, dl > :first-child dd)"))
+    == [move, "9.0 days −0.2"]
+
+  tab.click(move)
+  expect becomes_true(30s, () => {
+    tab.is_visible("None of the 30 moves helps. These are good days for this many runs.")
+  })
+
+  // This keeps the next change from starting a third search.
+  tab.click("Recent weeks")
+  tab.type("Pickup period", "7")
+  wait(1s)
+  expect ["unread", "wait", "unserved", "sets"].map(name => {
+    tab.texts(css(".figure-{name} :is(.amount, .change)")).join(" ")
+  }) == ["8.9 days −0.3", "10.3 days −1.2", "9.1% +2.5", "39 of 48 +2"]
+
+  expect tab.texts(css(".draft-bar li"))
+    == ["Coast van: Mon, Tue → Tue, Sat", "Pickup period: 10 days → 7 days"]
+
+  tab.click("Apply")
+  expect tab.count(css(".draft-bar")) == 0
+  expect tab.texts(css(".route-sign.route-coast text:last-child")) == ["Tue, Sat"]
+  skip(tab, days: 1)
+  expect tab.texts(css(".day:last-child .mark"))[0] == "▼"
 }
