@@ -1,13 +1,9 @@
 import random
 import ../sim/plan { usual_plan }
-import ./examples { club_at, ledger_of, monday, passes, promised, reader_at }
+import ./examples { club_at, ledger_of, monday, passes, promised, reader_at, reasons }
 import ./ledger { PassLimit }
 import ./network { Branch }
-import ./rush { drawn_ledger, rush_some, standing }
-
-fn reasons(edit ledger: Ledger) -> List<Reason> {
-  settle(edit ledger, monday()).map(decision => decision.reason)
-}
+import ./random_lines { OneOfFour, drawn_ledger, rush_some, standing }
 
 test "the first in line gets the copy that would reach them soonest" {
   var ledger = ledger_of([:millbrook, :central, :saltmarsh], [reader_at(:highmoor)])
@@ -236,21 +232,18 @@ test "five nearby readers take all five copies at their branch, if the limit is 
   expect promised(ledger) == [none, 0, 1, 2, 3, 4] and passes(ledger) == [5, 0, 0, 0, 0, 0]
 }
 
-// Few branches, so that copies often stand together, and at a reader's own branch.
-type Near = Int where 2 <= it <= 5
-
 test "a jump never passes the reader whose turn it is, if they get as quick a copy anyway" (
-  shelves: [Near; 4],
-  readers: [(Near, Bool); 6],
+  shelves: [OneOfFour; 4],
+  readers: [(OneOfFour, Bool); 6],
   limit: PassLimit,
 ) {
   var line = List<Request>()
-  for id, (near, is_club) in readers {
+  for id, (index, is_club) in readers {
     seat = if is_club { some(requests.Seat { set_id: id, meets_at: 6 * 24 + 17 }) } else { none }
-    line.push(Request { ..reader_at(Branch.all[near]), reader: "{id}", seat })
+    line.push(Request { ..reader_at(Branch.all[index]), reader: "{id}", seat })
   }
 
-  var ledger = ledger_of(shelves.map(near => Branch.all[near]), line, limit: limit)
+  var ledger = ledger_of(shelves.map(index => Branch.all[index]), line, limit: limit)
   decisions = settle(edit ledger, monday())
   for jump in decisions {
     name = jump.passed.first() else continue
@@ -264,11 +257,11 @@ test "a jump never passes the reader whose turn it is, if they get as quick a co
 
 // The exception to taking an open jump saves a pass, and never changes who is served.
 test "copies that come back together go to the same readers as they would one by one" (
-  shelf: Near,
-  readers: [Near; 7],
+  shelf: OneOfFour,
+  readers: [OneOfFour; 7],
   limit: PassLimit,
 ) {
-  line = readers.map(near => reader_at(Branch.all[near]))
+  line = readers.map(index => reader_at(Branch.all[index]))
   var together = ledger_of([Branch.all[shelf]; 4], line, limit: limit)
   _ = settle(edit together, monday())
 

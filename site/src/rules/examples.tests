@@ -1,5 +1,6 @@
 // Small made-up ledgers, for the tests of the rules.
 import ./calendar { at }
+import ./dispatch { Reason, settle }
 import ./ledger { Ledger, PassLimit }
 import ./network { Branch }
 import ./requests { Habits, Item, Loan, Place, Request, Seat }
@@ -43,6 +44,11 @@ pub fn rush(edit ledger: Ledger, positions: [Int]) {
 
     ledger.set_rushed(position, true)
   }
+}
+
+// Hands out the free copies on Monday, and returns the reason for each promise.
+pub fn reasons(edit ledger: Ledger) -> List<Reason> {
+  settle(edit ledger, monday()).map(decision => decision.reason)
 }
 
 pub fn marks(ledger: Ledger) -> List<Bool> { ledger.line.map(request => request.is_rushed) }

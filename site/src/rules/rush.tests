@@ -1,15 +1,12 @@
 // How the dispatcher treats a rushed reader. From Monday at 8 am, a copy at Central reaches the
 // hill today, the coast tomorrow and the vale on Friday.
-import random { Rng }
-import ./dispatch { Reason, settle }
-import ./examples { club_at, ledger_of, marks, monday, passes, promised, reader_at, rush }
+import random
+import ./dispatch { settle }
+import ./examples { club_at, ledger_of, marks, monday, passes, promised, reader_at, reasons, rush }
 import ./ledger { Ledger, PassLimit }
 import ./network { Branch }
+import ./random_lines { OneOfSix, drawn_ledger, rush_some, standing }
 import ./requests { Request, Seat, arrival }
-
-fn reasons(edit ledger: Ledger) -> List<Reason> {
-  settle(edit ledger, monday()).map(decision => decision.reason)
-}
 
 fn rushed_ledger(shelved_at: [Branch], line: [Request], rushed: [Int], limit: Int = 2) -> Ledger {
   var ledger = ledger_of(shelved_at, line, limit: limit)
@@ -141,9 +138,7 @@ test "a rush waits for a chain of swaps, even one with a copy that the limit kee
   expect promised(ledger) == [3, 2, 1, 0]
 }
 
-// Few branches, so that copies often stand together, and at a reader's own branch.
-type Near = Int where 1 <= it <= 6
-type Shelves = List<Near> where it.size <= 3
+type Shelves = List<OneOfSix> where it.size <= 3
 
 table Kind       | meeting_day: Int? {
   reader         | none
@@ -152,17 +147,22 @@ table Kind       | meeting_day: Int? {
 }
 
 // The copies on the shelves have been handed out, and then those in `returns` come back together.
-fn crowded(shelves: [Near], returns: [Near], parties: [(Near, Kind)], limit: PassLimit) -> Ledger {
+fn crowded(
+  shelves: [OneOfSix],
+  returns: [OneOfSix],
+  parties: [(OneOfSix, Kind)],
+  limit: PassLimit,
+) -> Ledger {
   var line = List<Request>()
-  for id, (near, kind) in parties {
+  for id, (branch, kind) in parties {
     seat = kind.meeting_day.map(day => Seat { set_id: id, meets_at: day * 24 + 17 })
-    line.push(Request { ..reader_at(Branch.all[near]), id, reader: "{id}", seat })
+    line.push(Request { ..reader_at(Branch.all[branch]), id, reader: "{id}", seat })
   }
 
   var ledger =
-    ledger_of(shelves.map(near => Branch.all[near]), line, limit: limit, on_loan: returns.size)
+    ledger_of(shelves.map(branch => Branch.all[branch]), line, limit: limit, on_loan: returns.size)
   _ = settle(edit ledger, monday())
-  for index, near in returns { ledger.check_in(shelves.size + index, Branch.all[near], 8) }
+  for index, branch in returns { ledger.check_in(shelves.size + index, Branch.all[branch], 8) }
   ledger
 }
 
@@ -172,8 +172,8 @@ fn clubs_served(ledger: Ledger) -> Int {
 
 test "when a copy comes back, a rush costs neither its reader nor a club in its last week" (
   shelves: Shelves,
-  returned: Near,
-  parties: [(Near, Kind); 7],
+  returned: OneOfSix,
+  parties: [(OneOfSix, Kind); 7],
   limit: PassLimit,
 ) {
   start = crowded(shelves, [returned], parties, limit)
@@ -192,63 +192,22 @@ test "when a copy comes back, a rush costs neither its reader nor a club in its 
 }
 
 test "a rush never passes the reader whose turn it is, if they get as quick a copy anyway" (
-  returns: [Near; 4],
-  readers: [(Near, Bool); 6],
+  returns: [OneOfSix; 4],
+  readers: [(OneOfSix, Bool); 6],
   limit: PassLimit,
 ) {
-  var ledger = crowded([], returns, readers.map(((near, _)) => (near, Kind.reader)), limit)
+  var ledger = crowded([], returns, readers.map(((branch, _)) => (branch, Kind.reader)), limit)
   for position, (_, is_rushed) in readers {
     if is_rushed { rush(edit ledger, [position]) }
   }
 
   soonest = returns
-    .filter_map(near => {
-      arrival(:branch(Branch.all[near]), ledger.line[0].branch, monday())
+    .filter_map(branch => {
+      arrival(:branch(Branch.all[branch]), ledger.line[0].branch, monday())
     })
     .min()
   _ = settle(edit ledger, monday())
   if ledger.due_at(0, monday()) == soonest { expect ledger.line[0].passed_over == 0 }
-}
-
-// Readers and clubs of up to three, some with copies on the way, as up to three more come back.
-pub fn drawn_ledger(edit rng: Rng) -> Ledger {
-  var line = List<Request>()
-  for id in 0..7 {
-    reader = Request { ..reader_at(Branch.all[1 + rng.below(6)]), id, reader: "{id}" }
-    if rng.below(3) > 0 {
-      line.push(reader)
-    } else {
-      seat = Seat { set_id: id, meets_at: [0, 1, 3, 20][rng.below(4)] * 24 + 17 }
-      line += List.filled(1 + rng.below(3), Request { ..reader, seat })
-    }
-  }
-
-  shelves = List.filled_by(rng.below(5), _ => Branch.all[rng.below(Branch.all.size)])
-  returns = 1 + rng.below(3)
-  var ledger = ledger_of(shelves, line, limit: rng.below(4), on_loan: returns)
-  _ = settle(edit ledger, monday())
-  for index in 0..returns {
-    ledger.check_in(shelves.size + index, Branch.all[1 + rng.below(6)], 8)
-  }
-
-  ledger
-}
-
-// Returns the places in line that it has marked.
-pub fn rush_some(edit ledger: Ledger, edit rng: Rng) -> List<Int> {
-  rushed = List
-    .filled_by(ledger.line.size, position => position)
-    .filter(position => ledger.line[position].may_be_rushed() and rng.below(2) == 0)
-  rush(edit ledger, rushed)
-  rushed
-}
-
-// The copies that each club in its last week lacks, and then when each of `rushed` has theirs.
-// Less is better, and the first that differs decides.
-pub fn standing(ledger: Ledger, rushed: [Int]) -> List<Int> {
-  clubs = ledger.line.chunks_by(it => it.id).filter(members => members[0].meets_soon(monday()))
-  clubs.map(members => members.count(it => it.promise is none))
-    + rushed.map(position => ledger.due_at(position, monday()) else Int.max_value())
 }
 
 test "however many are rushed, the first for whom that makes a difference is better off" (

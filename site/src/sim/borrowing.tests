@@ -6,18 +6,13 @@ import ./clubs { Order, SetSize }
 import ./county { County }
 import ./events { Event }
 import ./plan { BorrowingLimit, Plan, usual_plan }
+import ./running { run_until }
 import ./story
 
 const january_4 = 63
 const february_1 = 91
 
 fn limit_of(borrowing_limit: BorrowingLimit) -> Plan { Plan { ..usual_plan, borrowing_limit } }
-
-fn run_until(edit county: County, hour: Hour) -> List<Event> {
-  var events = List<Event>()
-  while county.now() < hour { events.append(county.advance()) }
-  events
-}
 
 // The county as the page has it on the usual plan, at 8 am on a day.
 fn county_on(day: Int) -> County {

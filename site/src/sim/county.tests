@@ -1,15 +1,10 @@
-import ../rules/calendar { Weekday }
+import ../rules/calendar { Weekday, at }
 import ../rules/ledger { PassLimit, PickupDays }
 import ../rules/network { Route }
 import ../rules/requests { Place }
 import ./line_rows { SetProgress }
 import ./plan { GatheringDays, usual_plan }
-
-fn run_until(edit county: County, day: Day) -> List<Event> {
-  var events = List<Event>()
-  while county.today() < day { events.append(county.advance()) }
-  events
-}
+import ./running { run_until }
 
 type Change = toggle(Route, Weekday) | pickup(PickupDays) | limit(PassLimit) | gather(GatheringDays)
 
@@ -84,7 +79,7 @@ test "no reader sees more later requests served first than the limit allows" {
   pass_limit = each(0, 1, 3)
   var county = County(Plan { ..usual_plan, pass_limit })
   var overtaken = Map<(Title, Int), Int>(), worst = 0
-  for event in run_until(edit county, 120) {
+  for event in run_until(edit county, at(120, 8)) {
     match event.what {
       :asked(request) => overtaken[(event.title, request.id)] = 0
       :gave_up(request) => _ = overtaken.swap_remove((event.title, request.id))
@@ -107,7 +102,7 @@ test "a club joins the line when the plan says, and takes its set at the meeting
   var county = County(Plan { ..usual_plan, gathering_days: 12 })
   order = Order { club: "Owls", title: :ulysses, branch: :old_quay, size: 5, meeting_day: 15 }
   _ = county.book_set(order)
-  events = run_until(edit county, 16)
+  events = run_until(edit county, at(16, 8))
 
   expect events.filter(event => event.what == :club_gathering(order)).map(event => event.at)
     == [3 * 24 + 8]
@@ -175,7 +170,7 @@ test "copies that new van days make too late for a meeting go to other readers a
     == SetProgress { arrived: 2, coming: 5, needed: 5 }
   expect county.ledger(:walden).line.count(it => it.seat is none and it.promise is not none) == 7
 
-  while county.now() < order.meets_at() { _ = county.advance() }
+  _ = run_until(edit county, order.meets_at())
   expect county.sets[0].stage == :met(7)
   expect has_nothing_to_decide(county)
 }
@@ -189,7 +184,7 @@ test "new van days move a promise at once, to the copy that they've made quicker
 
   expect event.what is :promised(swap)
     and (swap.request.reader, swap.from) == ("Cal", :branch(:millbrook))
-    and (swap.arrives, swap.would_have_arrived) == (calendar.at(0, 17), calendar.at(4, 17))
+    and (swap.arrives, swap.would_have_arrived) == (at(0, 17), at(4, 17))
 }
 
 test "a club that a new plan lines up gets its copies at once" {
@@ -207,7 +202,7 @@ test "copies that the last van brings to Central just as a club meets there are 
   // Central has two copies of Ulysses, and on Tuesday the last vans come in at 5 pm.
   order = Order { club: "Owls", title: :ulysses, branch: :central, size: 12, meeting_day: 1 }
   _ = county.book_set(order)
-  while county.now() < order.meets_at() - 1 { _ = county.advance() }
+  _ = run_until(edit county, order.meets_at() - 1)
 
   expect SetProgress.of(county.ledger(:ulysses), county.sets[0].id)
     == SetProgress { arrived: 9, coming: 3 }
@@ -223,7 +218,7 @@ test "a copy that's returned just as a club meets at that branch is handed out" 
     back_to: :old_quay,
   }
 
-  late = requests.Loan { ..on_time, back_at: calendar.at(2, 8) }
+  late = requests.Loan { ..on_time, back_at: at(2, 8) }
   items = List.filled_by(Title.walden.copies, item => Item {
     place: :on_loan(if item == 0 { on_time } else { late }),
     since: 0,
@@ -232,16 +227,16 @@ test "a copy that's returned just as a club meets at that branch is handed out" 
   var county = County(usual_plan)
   county.ledgers[Int(Title.walden)] = Ledger(items, usual_plan.pass_limit, usual_plan.pickup_days)
   _ = county.book_set(order)
-  expect run_until(edit county, 2).any(event => event.what == :club_met(order, 1))
+  expect run_until(edit county, at(2, 8)).any(event => event.what == :club_met(order, 1))
 }
 
 test "a set that has been handed out can't be called off, and is remembered for 35 days" {
   var county = County(usual_plan)
   order = Order { club: "Owls", title: :walden, branch: :central, size: 2, meeting_day: 1 }
   _ = county.book_set(order)
-  _ = run_until(edit county, 36)
+  _ = run_until(edit county, at(36, 8))
   expect county.call_off(copy county.sets[0].id).is_empty() and county.sets[0].order == order
-  _ = run_until(edit county, 37)
+  _ = run_until(edit county, at(37, 8))
   expect not county.sets.any(set => set.order == order)
 }
 
@@ -249,10 +244,10 @@ test "a reader whom the manager adds comes in two days, or on the last, and read
   (pickup_days, collected_on) = each((10, 2), (1, 1))
   var county = County(Plan { ..usual_plan, pickup_days })
   _ = county.request(:ulysses, "Molly", :old_quay)
-  returns = run_until(edit county, 17).filter_map(event => match event.what {
+  returns = run_until(edit county, at(17, 8)).filter_map(event => match event.what {
     :returned(_, loan) if loan.reader == "Molly" => some((event.at, loan.back_to))
     else => none
   })
 
-  expect returns == [(calendar.at(collected_on + 14, 8), Branch.old_quay)]
+  expect returns == [(at(collected_on + 14, 8), Branch.old_quay)]
 }

@@ -1,5 +1,7 @@
+import ../rules/calendar { at }
 import ./clubs { Order }
 import ./plan { usual_plan }
+import ./running { run_until }
 
 // On the first morning, Kidnapped has two copies each at Highmoor, Stonegate, Saltmarsh and Gull
 // Point, and one at every other branch.
@@ -30,9 +32,9 @@ expect SetProgress { coming: 2, needed: 3 }.text() == "2 on the way, 3 still to 
 
 test "a copy is never said to be held until a day that has passed" {
   var county = County(usual_plan)
-  while county.now() < 17 { _ = county.advance() }
+  _ = run_until(edit county, at(0, 17))
   _ = county.request(:kidnapped, "Ada", :central)
-  while county.today() < 2 { _ = county.advance() }
+  _ = run_until(edit county, at(2, 8))
   _ = county.adopt(plan.Plan { ..usual_plan, pickup_days: 1 })
   ada = rows(county, :kidnapped).filter(row => row.request.reader == "Ada")
   expect ada.map(row => row.progress) == ["#9 is ready, held until Thu, Nov 12"]
