@@ -57,3 +57,10 @@ pub fn marks(ledger: Ledger) -> List<Bool> { ledger.line.map(request => request.
 pub fn promised(ledger: Ledger) -> List<Int?> { ledger.line.map(request => request.promise?.item) }
 
 pub fn passes(ledger: Ledger) -> List<Int> { ledger.line.map(request => request.passed_over) }
+
+// Adds some words to a hash, by which a long run is compared with one that was recorded.
+pub fn fingerprint(so_far: u64, words: Str) -> u64 {
+  var hash = so_far
+  for byte in words.bytes { hash = (hash *% 31) +% u64(byte) }
+  hash
+}

@@ -2,7 +2,9 @@
 // hill today, the coast tomorrow and the vale on Friday.
 import random
 import ./dispatch { settle }
-import ./examples { club_at, ledger_of, marks, monday, passes, promised, reader_at, reasons, rush }
+import ./examples {
+  club_at, fingerprint, ledger_of, marks, monday, passes, promised, reader_at, reasons, rush,
+}
 import ./ledger { Ledger, PassLimit }
 import ./network { Branch }
 import ./random_lines { OneOfSix, drawn_ledger, rush_some, standing }
@@ -226,4 +228,21 @@ test "however many are rushed, the first for whom that makes a difference is bet
       expect request.is_rushed == (rushed.has(position) and request.promise is none)
     }
   }
+}
+
+// This was recorded from the program, so a change to who gets a copy, or to the reason, moves it.
+test "on many lines with rushed readers, every decision is what it was" {
+  set_time_limit(120s)
+  var rng = random.new(2), count = 0, hash: u64 = 0
+  for _ in 0..20_000 {
+    var ledger = drawn_ledger(edit rng)
+    _ = rush_some(edit ledger, edit rng)
+    for it in settle(edit ledger, monday()) {
+      count += 1
+      hash =
+        fingerprint(hash, "{it.request.reader} {it.item} {it.reason.name} {it.passed.join(" ")}")
+    }
+  }
+
+  expect (count, hash) == (46764, u64(6563478372839220665))
 }

@@ -1,4 +1,5 @@
 import ../rules/calendar { Weekday }
+import ../rules/examples { fingerprint }
 import ../rules/timetable { Schedule }
 import ./plan { usual_plan }
 import ./story
@@ -38,7 +39,7 @@ test "gathering early completes more sets, and leaves copies unread for longer" 
 
 // These were recorded from the program, so a change to the rules or the log's words moves them.
 test "with nobody rushed, a year's log is word for word what it was" {
-  (pass_limit, borrowing_limit, events, fingerprint) = each(
+  (pass_limit, borrowing_limit, events, recorded) = each(
     (0, 0, 12269, u64(5156231565409844624)),
     (2, 0, 11787, u64(1272333558287980318)),
     (2, 12, 12078, u64(4242252266437790893)),
@@ -48,9 +49,9 @@ test "with nobody rushed, a year's log is word for word what it was" {
   while county.today() < 364 {
     for event in county.advance() {
       count += 1
-      for byte in "{event.at} {story.sentence(event)}".bytes { hash = (hash *% 31) +% u64(byte) }
+      hash = fingerprint(hash, "{event.at} {story.sentence(event)}")
     }
   }
 
-  expect (count, hash) == (events, fingerprint)
+  expect (count, hash) == (events, recorded)
 }
