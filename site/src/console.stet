@@ -4,7 +4,7 @@ import tab
 import widgets/toasts
 import ./rules/network { Branch }
 import ./sim/catalog { Title }
-import ./sim/clubs { Order }
+import ./sim/clubs { Booking }
 import ./sim/plan { Plan, usual_plan }
 import ./sim/session { Session }
 
@@ -94,7 +94,7 @@ pub fn set_rushed(title: Title, id: Int, is_rushed: Bool) {
   @session.set_rushed(title, id, is_rushed)
 }
 
-pub fn book_set(order: Order) { @session.book_set(order) }
+pub fn book_set(booking: Booking) { @session.book_set(booking) }
 
 // Returns false if the club has already met.
 pub fn call_off(set_id: Int) -> Bool { @session.call_off(set_id) }

@@ -1,4 +1,4 @@
-import ../sim/clubs { Order }
+import ../sim/clubs { Booking }
 import ../sim/plan { usual_plan }
 import ../sim/session { Session }
 
@@ -20,7 +20,7 @@ test "outside copies are drawn too, while they're in the county" {
   // Two large sets at short notice crowd Central's racks.
   for title in [Title.emma, :dracula] {
     meeting_day = session.county.today() + 3
-    session.book_set(Order { club: "Owls", title, branch: :central, size: 12, meeting_day })
+    session.book_set(Booking { club: "Owls", title, branch: :central, size: 12, meeting_day })
   }
 
   for _ in 0..300 {

@@ -25,12 +25,12 @@ pub view RouteSign(route: Route) {
 // The next set that's being gathered at this branch.
 pub view ClubFlag(branch: Branch) {
   county = console.session.county
-  set = county.sets.first_where(it => it.order.branch == branch and it.stage == :gathering)
+  set = county.sets.first_where(it => it.booking.branch == branch and it.stage == :gathering)
     else return
-  arrived = SetProgress.of(county.ledger(set.order.title), set.id).arrived
+  arrived = SetProgress.of(county.ledger(set.booking.title), set.id).arrived
 
   <Tag class="club-flag" at={beside(branch, 0.0, -58.0)} width={130.0}>
-    "Club {calendar.short_date(set.order.meeting_day)} · {arrived}/{set.order.size}"
+    "Club {calendar.short_date(set.booking.meeting_day)} · {arrived}/{set.booking.size}"
   </Tag>
 }
 

@@ -6,16 +6,16 @@ import ../console
 import ../rules/calendar { Day }
 import ../sim/clubs { ClubSet }
 import ../sim/line_rows { SetProgress }
-import ./order_dialog { OrderDialog }
+import ./booking_dialog { BookingDialog }
 
 pub view ClubsPanel() {
-  var is_ordering = false
+  var is_booking = false
 
   sets = console.session.county.sets
 
   <header>
     <h2>"Coming up"</h2>
-    <button class="small" on.click={@is_ordering = true}>
+    <button class="small" on.click={@is_booking = true}>
       <Icon name={icons.plus}/>"Order a set"
     </button>
   </header>
@@ -27,32 +27,32 @@ pub view ClubsPanel() {
   <ul class="recent" aria-label="Recent meetings">
     for set in sets.filter(set => set.stage is :met(_)).reversed() { <SetRow set={set}/> }
   </ul>
-  if @is_ordering { <OrderDialog on.close={@is_ordering = false}/> }
+  if @is_booking { <BookingDialog on.close={@is_booking = false}/> }
 }
 
 view SetRow(set: ClubSet) {
-  order = set.order
-  gathering_day = order.meeting_day - console.plan.gathering_days
+  booking = set.booking
+  gathering_day = booking.meeting_day - console.plan.gathering_days
   progress = match set.stage {
     :met(copies) => SetProgress {
       arrived: copies,
-      needed: order.size - copies,
+      needed: booking.size - copies,
       outside: set.borrowed,
     }
-    :gathering => SetProgress.of(console.session.county.ledger(order.title), set.id)
-    :booked => SetProgress { needed: order.size }
+    :gathering => SetProgress.of(console.session.county.ledger(booking.title), set.id)
+    :booked => SetProgress { needed: booking.size }
   }
 
   <li>
     <p class="about">
-      <strong>{order.club}</strong>
-      <span class="date">{calendar.date_text(order.meeting_day)}</span>
+      <strong>{booking.club}</strong>
+      <span class="date">{calendar.date_text(booking.meeting_day)}</span>
     </p>
     <p class="muted">
-      "{order.size} copies of " <cite>{order.title.label}</cite> " at {order.branch.label}"
+      "{booking.size} copies of " <cite>{booking.title.label}</cite> " at {booking.branch.label}"
     </p>
-    <div class="slots" style.color={order.title.color} aria-hidden="true">
-      for slot in 0..order.size {
+    <div class="slots" style.color={booking.title.color} aria-hidden="true">
+      for slot in 0..booking.size {
         <span
           class.arrived={slot < progress.arrived}
           class.on-way={0 <= slot - progress.arrived < progress.coming}
@@ -64,7 +64,7 @@ view SetRow(set: ClubSet) {
       match set.stage {
         :booked => <span class="state">"Gathering starts {calendar.date_text(gathering_day)}"</span>
         :gathering => <span class="state">{progress.text()}</span>
-        :met(copies) if copies == order.size => <span class="state success">
+        :met(copies) if copies == booking.size => <span class="state success">
           "The set was complete"
         </span>
         :met(_) => <span class="state danger">
@@ -74,7 +74,7 @@ view SetRow(set: ClubSet) {
       if set.stage is not :met(_) {
         <button
           class="link"
-          aria-label="Call off {order.title.label} for {order.club}"
+          aria-label="Call off {booking.title.label} for {booking.club}"
           on.click={call_off(set)}
         >
           "Call off"
@@ -94,7 +94,7 @@ view LastDay(set: ClubSet, gathering_day: Day) {
   timetable = console.session.county.timetable
 
   <span class="last-day">
-    match timetable.last_day_to_borrow(set.order.branch, set.order.meets_at()) {
+    match timetable.last_day_to_borrow(set.booking.branch, set.booking.meets_at()) {
       some(day)
         if set.stage == :booked and gathering_day > day => "Gathering starts too late to borrow"
       some(day) => "Last day to borrow: {calendar.date_text(day)}"
@@ -106,7 +106,7 @@ view LastDay(set: ClubSet, gathering_day: Day) {
 action call_off(set: ClubSet) {
   skip if running
 
-  name = "{set.order.title.label} for {set.order.club}"
+  name = "{set.booking.title.label} for {set.booking.club}"
   detail =
     "Any county copies that have been gathered go to other readers, and any from outside go home."
   if await dialog.confirm(

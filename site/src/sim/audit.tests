@@ -7,7 +7,7 @@ import ../rules/ledger { Ledger, PassLimit }
 import ../rules/network { Branch, Route }
 import ../rules/requests { Place, Request }
 import ./catalog { Title }
-import ./clubs { Order }
+import ./clubs { Booking }
 import ./county { County }
 import ./events { Event }
 import ./line_rows
@@ -17,7 +17,7 @@ import ./status { Status, status_of }
 
 data Waiting {
   request: Request,
-  order: Order? = none,
+  booking: Booking? = none,
   item: Int? = none,
   // When that copy is to reach their branch, or when it did.
   due: Hour = 0,
@@ -29,11 +29,11 @@ data Waiting {
 }
 
 fn Waiting.meets_this_week(self, county: County) -> Bool {
-  @order is some(order) and order.meeting_day * 24 + 17 - county.now() <= 7 * 24
+  @booking is some(booking) and booking.meeting_day * 24 + 17 - county.now() <= 7 * 24
 }
 
 fn Waiting.is_with(self, other: Waiting) -> Bool {
-  @request.id == other.request.id or (@order is not none and @order == other.order)
+  @request.id == other.request.id or (@booking is not none and @booking == other.booking)
 }
 
 // Each reader, and the first member of each club.
@@ -102,16 +102,16 @@ fn by_first_van(delivery: Hour, branch: Branch, plan: Plan) -> Hour {
 }
 
 // An order today would be in time for the meeting, and one tomorrow wouldn't.
-fn is_last_day(order: Order, county: County) -> Bool {
+fn is_last_day(booking: Booking, county: County) -> Bool {
   [3, 4].map(days => {
-    by_first_van((county.today() + days) * 24 + 8, order.branch, county.plan)
-      <= order.meeting_day * 24 + 17
+    by_first_van((county.today() + days) * 24 + 8, booking.branch, county.plan)
+      <= booking.meeting_day * 24 + 17
   }) == [true, false]
 }
 
 fn Books.helps(self, item: Int, waiting: Waiting, county: County) -> Bool {
   hour = @reaches(item, waiting, county)
-  is_in_time = waiting.order.map(order => hour <= order.meeting_day * 24 + 17) else true
+  is_in_time = waiting.booking.map(booking => hour <= booking.meeting_day * 24 + 17) else true
   is_in_time and not @is_borrowed(waiting.item) and (waiting.item is none or hour < waiting.due)
 }
 
@@ -126,9 +126,9 @@ fn Books.standings(self) -> Map<Int, (Place, Int?)> {
 fn Books.enter(edit self, event: Event, county: County) {
   match event.what {
     :asked(request) => @join(Waiting { request })
-    :club_gathering(order) => {
+    :club_gathering(booking) => {
       newcomers = county.ledger(@title).line.filter(request => request.id > @last_id)
-      for request in newcomers[..order.size] { @join(Waiting { request, order }) }
+      for request in newcomers[..booking.size] { @join(Waiting { request, booking }) }
     }
     :promised(decision) => @promise(decision, county)
     :loaded(item, route, _) => @places[item] = :van(route)
@@ -162,20 +162,20 @@ fn Books.enter(edit self, event: Event, county: County) {
     :borrowed(item, request) => {
       waiting = @line.remove(@position_of(request))
       expect waiting.item == item and @places[item] == :branch(request.branch)
-      expect waiting.order.map(order => event.at == order.meeting_day * 24 + 17) else true
+      expect waiting.booking.map(booking => event.at == booking.meeting_day * 24 + 17) else true
       expect waiting.held_until.map(until => event.at <= until) else true
       expect (@ordered_for.get(item) else request.id) == request.id
       @places[item] = county.ledger(@title).item(item).place
     }
     :uncollected(item, request) => {
       waiting = @line.remove(@position_of(request))
-      expect waiting.item == item and waiting.order is none
+      expect waiting.item == item and waiting.booking is none
       expect waiting.held_until == event.at
     }
     :too_late(item, request) => {
       edit waiting = @line[@position_of(request)]
       expect waiting.item == item
-      expect waiting.order is some(order) and waiting.due > order.meeting_day * 24 + 17
+      expect waiting.booking is some(booking) and waiting.due > booking.meeting_day * 24 + 17
       waiting.item = none
       @release(item, county)
     }
@@ -183,22 +183,22 @@ fn Books.enter(edit self, event: Event, county: County) {
       waiting = @line.remove(@position_of(request))
       expect waiting.item is none and event.at >= request.asked_at + 60 * 24
     }
-    :canceled(request) => expect @line.remove(@position_of(request)).order is none
+    :canceled(request) => expect @line.remove(@position_of(request)).booking is none
     :rushed(request) | :unrushed(request) => {
       edit waiting = @line[@position_of(request)]
-      expect waiting.item is none and waiting.order is none
+      expect waiting.item is none and waiting.booking is none
       expect waiting.is_rushed == (event.what is :unrushed(_))
       waiting.is_rushed = not waiting.is_rushed
     }
-    :club_met(order, copies) => {
-      left_out = @line.filter(it => it.order == order)
-      expect event.at == order.meeting_day * 24 + 17 and copies + left_out.size == order.size
+    :club_met(booking, copies) => {
+      left_out = @line.filter(it => it.booking == booking)
+      expect event.at == booking.meeting_day * 24 + 17 and copies + left_out.size == booking.size
       expect left_out.all(it => it.item is none)
-      @line.retain(it => it.order != order)
+      @line.retain(it => it.booking != booking)
     }
-    :club_called_off(order, _) => {
-      freed = @line.filter(it => it.order == order).filter_map(it => it.item)
-      @line.retain(it => it.order != order)
+    :club_called_off(booking, _) => {
+      freed = @line.filter(it => it.booking == booking).filter_map(it => it.item)
+      @line.retain(it => it.booking != booking)
       for item in freed { @release(item, county) }
     }
     :club_booked(_) => return
@@ -213,7 +213,7 @@ fn Books.join(edit self, waiting: Waiting) {
 fn Books.order(edit self, item: Int, request: Request, due: Hour, county: County) {
   position = @position_of(request)
   member = copy @line[position]
-  expect member.item is none and member.order is some(order) and is_last_day(order, county)
+  expect member.item is none and member.booking is some(booking) and is_last_day(booking, county)
   expect @line[..position].all(it => not it.is_with(member) or it.item is not none)
   expect not @places.has(item) and not @is_borrowed(item)
 
@@ -267,7 +267,7 @@ fn Books.promise(edit self, decision: Decision, county: County) {
   }
 
   for waiting in passed {
-    @losses.add(loss(waiting.order is not none, waiting.item is not none))
+    @losses.add(loss(waiting.booking is not none, waiting.item is not none))
   }
 
   @line[position].item = item
@@ -344,7 +344,7 @@ fn Books.predict_again(edit self, county: County) {
 // A hold is dated once, by the plan that's in force when its copy is first on the shelf.
 fn Books.date_new_holds(edit self, county: County) {
   for edit waiting in @line {
-    if waiting.order is not none or waiting.held_until is not none { continue }
+    if waiting.booking is not none or waiting.held_until is not none { continue }
     if waiting.item is some(item) and @places[item] == :branch(waiting.request.branch) {
       waiting.held_until = county.now() + 24 * county.plan.pickup_days
     }
@@ -360,7 +360,7 @@ fn Books.reconcile(self, county: County) {
   // The page has one row for each reader or club.
   (rows, waiting_parties) = (line_rows.rows(county, @title), parties(@line))
   expect rows.map(row => (row.id, row.seats, row.request.passed_over))
-    == waiting_parties.map(it => (it.request.id, it.order?.size else 1, it.passes))
+    == waiting_parties.map(it => (it.request.id, it.booking?.size else 1, it.passes))
 
   // A rushed row names the first ahead who lacks a copy and is at the limit.
   blocker = @line.first_where(it => it.item is none and it.passes >= county.plan.pass_limit)
@@ -392,7 +392,7 @@ fn Books.reconcile(self, county: County) {
   for waiting in @line {
     item = waiting.item else continue
     expect @reaches(item, waiting, county) == max(waiting.due, county.now())
-    expect waiting.order.map(order => waiting.due <= order.meeting_day * 24 + 17) else true
+    expect waiting.booking.map(booking => waiting.due <= booking.meeting_day * 24 + 17) else true
     if @places[item] is :on_order(delivery) {
       expect delivery > county.now() and not ledger.in_county().has(item)
       continue
@@ -401,7 +401,7 @@ fn Books.reconcile(self, county: County) {
     expect status_of(ledger, item) == match @places[item] {
       :van(_) => Status.on_van
       _ if waiting.due > county.now() => :awaiting_van
-      _ if waiting.order is none => :pickup_shelf
+      _ if waiting.booking is none => :pickup_shelf
       else => :club_shelf
     }
   }
@@ -421,7 +421,7 @@ type Change =
   | request(Branch)
   | cancel(Int)
   | rush(Int, Bool)
-  | book(Order)
+  | book(Booking)
   | call_off(Int)
 
 // `borrowed` counts every title's outside copies.
@@ -439,7 +439,7 @@ fn carry_out(change: Change, title: Title, edit county: County) -> List<Event> {
     :request(branch) => county.request(title, "Ada", branch)
     :cancel(id) => county.cancel_request(title, id)
     :rush(id, is_rushed) => county.set_rushed(title, id, is_rushed)
-    :book(order) => county.book_set(order)
+    :book(booking) => county.book_set(booking)
     :call_off(id) => county.call_off(id)
   }
 }
@@ -473,7 +473,7 @@ fn Audit.make(edit self, change: Change) {
   // A mark changes just when it can, and brings nothing else about.
   if change is :rush(id, is_rushed) {
     expect events.size == @books.line.count(it => {
-      it.request.id == id and it.order is none and it.item is none and it.is_rushed != is_rushed
+      it.request.id == id and it.booking is none and it.item is none and it.is_rushed != is_rushed
     })
   }
 
@@ -508,8 +508,8 @@ fn Audit.make(edit self, change: Change) {
   // Neither a club's place in line nor its meeting is overdue.
   now = @county.now()
   for set in @county.sets {
-    expect set.stage != :booked or set.order.meeting_day - now / 24 > @county.plan.gathering_days
-    expect (set.stage is :met(_)) == (now >= set.order.meeting_day * 24 + 17)
+    expect set.stage != :booked or set.booking.meeting_day - now / 24 > @county.plan.gathering_days
+    expect (set.stage is :met(_)) == (now >= set.booking.meeting_day * 24 + 17)
   }
 }
 
@@ -529,10 +529,10 @@ fn Audit.check_orders(edit self, events: [Event]) {
 
   expect served.is_sorted() and @borrowed == @county.outside_copies()
   for set in @county.sets {
-    line = @county.ledger(set.order.title).line
+    line = @county.ledger(set.booking.title).line
     is_short = line.any(it => it.seat?.set_id == set.id and it.promise is none)
-    if not is_short or not is_last_day(set.order, @county) { continue }
-    expect @borrowed >= limit and served.all(it => it <= (set.order.meets_at(), set.id))
+    if not is_short or not is_last_day(set.booking, @county) { continue }
+    expect @borrowed >= limit and served.all(it => it <= (set.booking.meets_at(), set.id))
   }
 }
 
@@ -550,7 +550,7 @@ fn meddle(edit rng: Rng, audit: Audit, borrows: Bool, rushes: Bool) -> Change {
     10..=12 => :cancel(one_of(edit rng, county.ledger(title).line.map(request => request.id)))
     13..=14 => {
       (size, meeting_day) = (2 + rng.below(5), county.today() + 1 + rng.below(20))
-      :book(Order { club: "Club {rng.below(1_000_000)}", title, branch, size, meeting_day })
+      :book(Booking { club: "Club {rng.below(1_000_000)}", title, branch, size, meeting_day })
     }
     15 => :call_off(one_of(edit rng, county.sets.map(set => set.id)))
     16 if borrows => :plan(Plan { ..current, borrowing_limit: rng.below(25) })

@@ -64,7 +64,7 @@ fn orderable(ledger: Ledger, timetable: Timetable) -> List<Int> {
   found
 }
 
-// The earliest meeting goes first, then the set that was ordered first, and then the line decides.
+// The earliest meeting goes first, then the set that was booked first, and then the line decides.
 fn turn(member: Member, ledgers: [Ledger]) -> (Hour, Int, Int) {
   seat = ledgers[Int(member.title)].line[member.position].seat else panic("only a club borrows")
   (seat.meets_at, seat.set_id, member.position)

@@ -2,7 +2,7 @@ import ../rules/calendar { Weekday, at }
 import ../rules/network { Branch }
 import ../rules/requests { is_outside }
 import ../rules/timetable { Schedule }
-import ./clubs { Order, SetSize }
+import ./clubs { Booking, SetSize }
 import ./county { County }
 import ./events { Event }
 import ./plan { BorrowingLimit, Plan, usual_plan }
@@ -37,13 +37,13 @@ fn ordered_for(events: [Event]) -> List<Text> {
 
 fn handed_to(club: Str, events: [Event]) -> List<Int> {
   events.filter_map(event => match event.what {
-    :club_met(order, copies) if order.club == club => some(copies)
+    :club_met(booking, copies) if booking.club == club => some(copies)
     else => none
   })
 }
 
 fn set_id_of(club: Str, county: County) -> Int {
-  county.sets.first_where(set => set.order.club == club and set.stage is not :met(_))?.id
+  county.sets.first_where(set => set.booking.club == club and set.stage is not :met(_))?.id
     else panic("the club has a set coming")
 }
 
@@ -114,8 +114,8 @@ test "a copy that's aboard when its set is called off rides on to Central, and g
   ]
 }
 
-fn set_for(club: Str, title: Title, branch: Branch, size: SetSize, days_ahead: Int) -> Order {
-  Order { club, title, branch, size, meeting_day: january_4 + days_ahead }
+fn set_for(club: Str, title: Title, branch: Branch, size: SetSize, days_ahead: Int) -> Booking {
+  Booking { club, title, branch, size, meeting_day: january_4 + days_ahead }
 }
 
 test "nothing is ordered before a set's last day to borrow, or after it" {
@@ -139,7 +139,7 @@ test "the room that a canceled order leaves goes to the next set at once" {
   expect handed_to("Larks", run_until(edit county, at(january_4 + 4, 8))) == [4]
 }
 
-test "the earliest meeting borrows first, and then the set that was ordered first" {
+test "the earliest meeting borrows first, and then the set that was booked first" {
   var county = county_on(january_4)
 
   // Thursday's van is the last for all three. The catalog has Emma before Jane Eyre.

@@ -7,7 +7,7 @@ import ../rules/requests { Habits, Item, Request, Seat }
 import ../rules/timetable { Timetable }
 import ./borrowing { Member }
 import ./catalog { Title }
-import ./clubs { ClubSet, Order }
+import ./clubs { Booking, ClubSet }
 import ./desk
 import ./events { Event, Happening }
 import ./plan { Plan }
@@ -117,11 +117,11 @@ pub fn County.advance(edit self) -> List<Event> {
 fn County.begin_day(edit self) -> List<Event> {
   today = @today()
   @todays_wishes = readers.wishes_on(today)
-  @sets.retain(set => today - set.order.meeting_day <= days_remembered)
-  order = clubs.order_for(today + clubs.notice_days) else return []
+  @sets.retain(set => today - set.booking.meeting_day <= days_remembered)
+  booking = clubs.booking_for(today + clubs.notice_days) else return []
 
   // Nothing is borrowed yet, since this hour's copies are still to be handed out.
-  @add_set(order)
+  @add_set(booking)
 }
 
 fn County.run_hour(edit self, title: Title) -> List<Event> {
@@ -215,17 +215,17 @@ fn County.start_gathering(edit self, title: Title, edit news: List<Happening>) {
   claim changes_only(title, old self, self)
 
   for index in 0..@sets.size {
-    if @sets[index].order.title != title or @sets[index].stage != :booked { continue }
-    ClubSet { id, order, .. } = copy @sets[index]
-    if order.meeting_day - @today() > @plan.gathering_days { continue }
+    if @sets[index].booking.title != title or @sets[index].stage != :booked { continue }
+    ClubSet { id, booking, .. } = copy @sets[index]
+    if booking.meeting_day - @today() > @plan.gathering_days { continue }
 
-    seat = Seat { set_id: id, meets_at: order.meets_at() }
-    for habits in readers.members_habits(order.meeting_day, order.branch, order.size) {
-      _ = @join(title, order.club, order.branch, habits, seat: seat)
+    seat = Seat { set_id: id, meets_at: booking.meets_at() }
+    for habits in readers.members_habits(booking.meeting_day, booking.branch, booking.size) {
+      _ = @join(title, booking.club, booking.branch, habits, seat: seat)
     }
 
     @sets[index].stage = :gathering
-    news.push(:club_gathering(order))
+    news.push(:club_gathering(booking))
   }
 }
 
@@ -237,7 +237,7 @@ fn County.hold_meetings(edit self, title: Title, edit news: List<Happening>) -> 
   now = @now()
   var has_met = false
   for edit set in @sets {
-    if set.order.title != title or set.stage != :gathering or set.order.meets_at() > now {
+    if set.booking.title != title or set.stage != :gathering or set.booking.meets_at() > now {
       continue
     }
 
@@ -245,7 +245,7 @@ fn County.hold_meetings(edit self, title: Title, edit news: List<Happening>) -> 
       @ledgers[Int(title)].line.count(it => it.seat?.set_id == set.id and it.has_outside_copy())
     copies = desk.hand_out_set(edit @ledgers[Int(title)], set.id, now, edit news)
     set.stage = :met(copies)
-    news.push(:club_met(set.order, copies))
+    news.push(:club_met(set.booking, copies))
     has_met = true
   }
 
@@ -289,32 +289,33 @@ pub fn County.set_rushed(edit self, title: Title, id: Int, is_rushed: Bool) -> L
   @stamped(title, [if is_rushed { :rushed(request) } else { :unrushed(request) }])
 }
 
-pub fn County.book_set(edit self, order: Order) -> List<Event> {
-  require order.meeting_day > @today()
+pub fn County.book_set(edit self, booking: Booking) -> List<Event> {
+  require booking.meeting_day > @today()
 
-  @add_set(order) + @borrow()
+  @add_set(booking) + @borrow()
 }
 
-fn County.add_set(edit self, order: Order) -> List<Event> {
-  claim is_in_order(@ledger(order.title), @timetable) and changes_only(order.title, old self, self)
+fn County.add_set(edit self, booking: Booking) -> List<Event> {
+  claim is_in_order(@ledger(booking.title), @timetable)
+    and changes_only(booking.title, old self, self)
 
-  position = @sets.partition_point(set => set.order.meeting_day <= order.meeting_day)
-  @sets.insert(position, ClubSet { id: @new_id(), order })
-  var news: List<Happening> = [:club_booked(order)]
-  @settle(order.title, edit news)
-  @stamped(order.title, news)
+  position = @sets.partition_point(set => set.booking.meeting_day <= booking.meeting_day)
+  @sets.insert(position, ClubSet { id: @new_id(), booking })
+  var news: List<Happening> = [:club_booked(booking)]
+  @settle(booking.title, edit news)
+  @stamped(booking.title, news)
 }
 
 // This does nothing if the club has already met.
 pub fn County.call_off(edit self, set_id: Int) -> List<Event> {
   index = @sets.find_where(set => set.id == set_id and set.stage is not :met(_)) else return []
-  order = @sets.remove(index).order
-  freed = desk.release_set(edit @ledgers[Int(order.title)], set_id)
-  var news: List<Happening> = [:club_called_off(order, freed)]
-  @settle(order.title, edit news)
-  prove changes_only(order.title, old self, self)
+  booking = @sets.remove(index).booking
+  freed = desk.release_set(edit @ledgers[Int(booking.title)], set_id)
+  var news: List<Happening> = [:club_called_off(booking, freed)]
+  @settle(booking.title, edit news)
+  prove changes_only(booking.title, old self, self)
   prove if old @is_settled() { @has_settled_first(@ledgers.size) }
-  @stamped(order.title, news) + @borrow()
+  @stamped(booking.title, news) + @borrow()
 }
 
 // A new plan applies at once, to the requests that are already in line as well. Only a hold that

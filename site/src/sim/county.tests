@@ -100,13 +100,13 @@ test "no reader sees more later requests served first than the limit allows" {
 
 test "a club joins the line when the plan says, and takes its set at the meeting" {
   var county = County(Plan { ..usual_plan, gathering_days: 12 })
-  order = Order { club: "Owls", title: :ulysses, branch: :old_quay, size: 5, meeting_day: 15 }
-  _ = county.book_set(order)
+  booking = Booking { club: "Owls", title: :ulysses, branch: :old_quay, size: 5, meeting_day: 15 }
+  _ = county.book_set(booking)
   events = run_until(edit county, at(16, 8))
 
-  expect events.filter(event => event.what == :club_gathering(order)).map(event => event.at)
+  expect events.filter(event => event.what == :club_gathering(booking)).map(event => event.at)
     == [3 * 24 + 8]
-  expect events.filter(event => event.what == :club_met(order, 5)).map(event => event.at)
+  expect events.filter(event => event.what == :club_met(booking, 5)).map(event => event.at)
     == [15 * 24 + 17]
   ledger = county.ledger(:ulysses)
   expect ledger.items.count(item => item.place is :on_loan(loan) and loan.reader == "Owls") == 5
@@ -116,7 +116,13 @@ test "a club joins the line when the plan says, and takes its set at the meeting
 test "a set that's called off frees its copies for the readers behind it" {
   var county = County(usual_plan)
   for club in ["Owls", "Larks"] {
-    _ = county.book_set(Order { club, title: :walden, branch: :central, size: 7, meeting_day: 18 })
+    _ = county.book_set(Booking {
+      club,
+      title: :walden,
+      branch: :central,
+      size: 7,
+      meeting_day: 18,
+    })
   }
 
   _ = county.request(:walden, "Ada", :fernhill)
@@ -142,7 +148,7 @@ test "no useful copy is left free after any hour, canceled request or short meet
   while county.today() < 100 {
     events = county.advance()
     short_sets += events.count(
-      event => event.what is :club_met(order, copies) and copies < order.size
+      event => event.what is :club_met(booking, copies) and copies < booking.size
     )
     expect has_nothing_to_decide(county)
     if county.now() % (5 * 24) == 12
@@ -157,8 +163,8 @@ test "no useful copy is left free after any hour, canceled request or short meet
 
 test "copies that new van days make too late for a meeting go to other readers at once" {
   var county = County(usual_plan)
-  order = Order { club: "Owls", title: :walden, branch: :old_quay, size: 12, meeting_day: 8 }
-  _ = county.book_set(order)
+  booking = Booking { club: "Owls", title: :walden, branch: :old_quay, size: 12, meeting_day: 8 }
+  _ = county.book_set(booking)
   for _ in 0..14 { _ = county.request(:walden, "Ada", :old_quay) }
   _ = county.adopt(Plan {
     ..usual_plan,
@@ -170,7 +176,7 @@ test "copies that new van days make too late for a meeting go to other readers a
     == SetProgress { arrived: 2, coming: 5, needed: 5 }
   expect county.ledger(:walden).line.count(it => it.seat is none and it.promise is not none) == 7
 
-  _ = run_until(edit county, order.meets_at())
+  _ = run_until(edit county, booking.meets_at())
   expect county.sets[0].stage == :met(7)
   expect has_nothing_to_decide(county)
 }
@@ -189,8 +195,8 @@ test "new van days move a promise at once, to the copy that they've made quicker
 
 test "a club that a new plan lines up gets its copies at once" {
   var county = County(Plan { ..usual_plan, gathering_days: 3 })
-  order = Order { club: "Owls", title: :walden, branch: :old_quay, size: 5, meeting_day: 18 }
-  _ = county.book_set(order)
+  booking = Booking { club: "Owls", title: :walden, branch: :old_quay, size: 5, meeting_day: 18 }
+  _ = county.book_set(booking)
   expect county.ledger(:walden).line.is_empty()
   _ = county.adopt(usual_plan)
   expect county.ledger(:walden).line.count(request => request.promise is not none) == 5
@@ -200,21 +206,21 @@ test "copies that the last van brings to Central just as a club meets there are 
   var county = County(usual_plan)
 
   // Central has two copies of Ulysses, and on Tuesday the last vans come in at 5 pm.
-  order = Order { club: "Owls", title: :ulysses, branch: :central, size: 12, meeting_day: 1 }
-  _ = county.book_set(order)
-  _ = run_until(edit county, order.meets_at() - 1)
+  booking = Booking { club: "Owls", title: :ulysses, branch: :central, size: 12, meeting_day: 1 }
+  _ = county.book_set(booking)
+  _ = run_until(edit county, booking.meets_at() - 1)
 
   expect SetProgress.of(county.ledger(:ulysses), county.sets[0].id)
     == SetProgress { arrived: 9, coming: 3 }
-  expect county.advance().any(event => event.what == :club_met(order, 12))
+  expect county.advance().any(event => event.what == :club_met(booking, 12))
 }
 
 test "a copy that's returned just as a club meets at that branch is handed out" {
-  order = Order { club: "Owls", title: :walden, branch: :old_quay, size: 2, meeting_day: 1 }
+  booking = Booking { club: "Owls", title: :walden, branch: :old_quay, size: 2, meeting_day: 1 }
   on_time = requests.Loan {
     reader: "Ada",
     from: :central,
-    back_at: order.meets_at(),
+    back_at: booking.meets_at(),
     back_to: :old_quay,
   }
 
@@ -226,18 +232,18 @@ test "a copy that's returned just as a club meets at that branch is handed out" 
 
   var county = County(usual_plan)
   county.ledgers[Int(Title.walden)] = Ledger(items, usual_plan.pass_limit, usual_plan.pickup_days)
-  _ = county.book_set(order)
-  expect run_until(edit county, at(2, 8)).any(event => event.what == :club_met(order, 1))
+  _ = county.book_set(booking)
+  expect run_until(edit county, at(2, 8)).any(event => event.what == :club_met(booking, 1))
 }
 
 test "a set that has been handed out can't be called off, and is remembered for 35 days" {
   var county = County(usual_plan)
-  order = Order { club: "Owls", title: :walden, branch: :central, size: 2, meeting_day: 1 }
-  _ = county.book_set(order)
+  booking = Booking { club: "Owls", title: :walden, branch: :central, size: 2, meeting_day: 1 }
+  _ = county.book_set(booking)
   _ = run_until(edit county, at(36, 8))
-  expect county.call_off(copy county.sets[0].id).is_empty() and county.sets[0].order == order
+  expect county.call_off(copy county.sets[0].id).is_empty() and county.sets[0].booking == booking
   _ = run_until(edit county, at(37, 8))
-  expect not county.sets.any(set => set.order == order)
+  expect not county.sets.any(set => set.booking == booking)
 }
 
 test "a reader whom the manager adds comes in two days, or on the last, and reads for two weeks" {

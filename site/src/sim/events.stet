@@ -5,7 +5,7 @@ import ../rules/dispatch { Decision }
 import ../rules/network { Branch, Route }
 import ../rules/requests { Loan, Request }
 import ./catalog { Title }
-import ./clubs { Order }
+import ./clubs { Booking }
 
 // The Int in a case that's about one copy is that copy's number.
 pub type Happening =
@@ -25,10 +25,10 @@ pub type Happening =
   | canceled(Request)
   | rushed(Request)
   | unrushed(Request)
-  | club_booked(Order)
-  | club_gathering(Order)
-  | club_called_off(Order, freed: List<Int>)
-  | club_met(Order, copies: Int)
+  | club_booked(Booking)
+  | club_gathering(Booking)
+  | club_called_off(Booking, freed: List<Int>)
+  | club_met(Booking, copies: Int)
 
 pub data Event { at: Hour, title: Title, what: Happening }
 

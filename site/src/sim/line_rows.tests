@@ -1,5 +1,5 @@
 import ../rules/calendar { at }
-import ./clubs { Order }
+import ./clubs { Booking }
 import ./plan { usual_plan }
 import ./running { run_until }
 
@@ -9,7 +9,7 @@ test "a line shows each reader's copy, and a club as one row" {
   var county = County(usual_plan)
   _ = county.request(:kidnapped, "Ada", :central)
   _ = county.request(:kidnapped, "Bea", :central)
-  _ = county.book_set(Order {
+  _ = county.book_set(Booking {
     club: "Owls",
     title: :kidnapped,
     branch: :highmoor,
@@ -53,9 +53,16 @@ test "of holds that begin in one hour, each has the period that was in force as 
 
 test "two sets of one title have a row each, even for the same club" {
   var county = County(usual_plan)
-  order = Order { club: "Owls", title: :kidnapped, branch: :highmoor, size: 12, meeting_day: 18 }
-  _ = county.book_set(order)
-  _ = county.book_set(Order { ..order, size: 5 })
+  booking = Booking {
+    club: "Owls",
+    title: :kidnapped,
+    branch: :highmoor,
+    size: 12,
+    meeting_day: 18,
+  }
+
+  _ = county.book_set(booking)
+  _ = county.book_set(Booking { ..booking, size: 5 })
   expect rows(county, :kidnapped).map(row => (row.place, row.seats, row.progress[..]))
     == [(1, 12, "2 arrived, 10 on the way"), (13, 5, "2 on the way, 3 still to find")]
 }

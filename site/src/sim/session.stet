@@ -2,7 +2,7 @@
 import ../rules/calendar { Day, Hour }
 import ../rules/network { Branch }
 import ./catalog { Title }
-import ./clubs { Order }
+import ./clubs { Booking }
 import ./county { County }
 import ./events { Event }
 import ./plan { Plan }
@@ -67,7 +67,7 @@ pub fn Session.set_rushed(edit self, title: Title, id: Int, is_rushed: Bool) {
   @note(@county.set_rushed(title, id, is_rushed))
 }
 
-pub fn Session.book_set(edit self, order: Order) { @note(@county.book_set(order)) }
+pub fn Session.book_set(edit self, booking: Booking) { @note(@county.book_set(booking)) }
 
 // Returns false if the club has already met.
 pub fn Session.call_off(edit self, set_id: Int) -> Bool {
@@ -114,7 +114,7 @@ test "all that each of the manager's changes brings about is in the log" {
   var session = Session(plan.usual_plan)
   var twin = copy session.county
   (logged, last_set) = (session.log.size, copy twin.sets[twin.sets.size - 1].id)
-  order = Order {
+  booking = Booking {
     club: "Owls",
     title: :emma,
     branch: :central,
@@ -129,13 +129,13 @@ test "all that each of the manager's changes brings about is in the log" {
   id = twin.ledger(:emma).line.last()?.id else panic("Ada is in line")
   session.cancel_request(:emma, id)
   events += twin.cancel_request(:emma, id)
-  session.book_set(order)
-  events += twin.book_set(order)
+  session.book_set(booking)
+  events += twin.book_set(booking)
   session.adopt(early)
   events += twin.adopt(early)
   expect session.call_off(last_set)
   events += twin.call_off(last_set)
 
-  expect events.any(event => event.what == :club_gathering(order))
+  expect events.any(event => event.what == :club_gathering(booking))
   expect session.log[logged..].map(entry => entry.event) == events
 }

@@ -69,13 +69,14 @@ pub fn sentence(event: Event) -> Text {
     :canceled(request) => "{request.reader}'s request for {title} is canceled."
     :rushed(request) => "{request.reader}'s request for {title} is marked as rushed."
     :unrushed(request) => "{request.reader}'s request for {title} is no longer rushed."
-    :club_booked(order) => "{order.size} copies of {title} are ordered for {order.club}, by {calendar.date_text(order.meeting_day)}."
-    :club_gathering(order) => "{order.size} requests for {title} join the line, for {order.club}."
-    :club_called_off(order, _) => "The set of {title} for {order.club} is called off."
-    :club_met(order, copies) if copies == order.size =>
-      "All {copies} copies of {title} are handed out to {order.club}."
-    :club_met(order, copies) =>
-      "Only {copies} of {order.size} copies of {title} came in time for {order.club}."
+    :club_booked(booking) => "{booking.size} copies of {title} are ordered for {booking.club}, by {calendar.date_text(booking.meeting_day)}."
+    :club_gathering(booking) =>
+      "{booking.size} requests for {title} join the line, for {booking.club}."
+    :club_called_off(booking, _) => "The set of {title} for {booking.club} is called off."
+    :club_met(booking, copies) if copies == booking.size =>
+      "All {copies} copies of {title} are handed out to {booking.club}."
+    :club_met(booking, copies) =>
+      "Only {copies} of {booking.size} copies of {title} came in time for {booking.club}."
   }
 }
 

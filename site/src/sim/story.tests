@@ -1,7 +1,7 @@
 import ../rules/examples { club_at, ledger_of, monday, reader_at, rush }
 import ../rules/ledger { Ledger }
 import ../rules/requests { Loan, Request, Seat }
-import ./clubs { Order }
+import ./clubs { Booking }
 import ./events { Happening }
 
 fn named(reader: Str, branch: Branch) -> Request { Request { ..reader_at(branch), reader } }
@@ -90,8 +90,8 @@ test "a return elsewhere, and a short set, say so" {
   loan = Loan { reader: "Ada", from: :fernhill, back_at: 8, back_to: :old_quay }
   expect told(:returned(4, loan))
     == (none, "Emma #5, borrowed at Fernhill, is returned at Old Quay.")
-  order = Order { club: "Owls", title: :emma, branch: :central, size: 9, meeting_day: 3 }
-  expect told(:club_met(order, 7)) == (:club, "Only 7 of 9 copies of Emma came in time for Owls.")
+  booking = Booking { club: "Owls", title: :emma, branch: :central, size: 9, meeting_day: 3 }
+  expect told(:club_met(booking, 7)) == (:club, "Only 7 of 9 copies of Emma came in time for Owls.")
 }
 
 expect told(:too_late(2, named("Owls", :old_quay)))

@@ -46,9 +46,9 @@ fn Tally.count(edit self, event: Event) {
     :gave_up(_) => @gave_up += 1
     :loaded(_, _, _) => @van_rides += 1
     :delivered(_) => @copies_borrowed += 1
-    :club_met(order, copies) => {
+    :club_met(booking, copies) => {
       @sets_met += 1
-      if copies == order.size { @sets_complete += 1 }
+      if copies == booking.size { @sets_complete += 1 }
     }
     else => return
   }

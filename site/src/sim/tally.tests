@@ -1,7 +1,7 @@
 import ../rules/dispatch
 import ../rules/examples { club_at, ledger_of, monday, reader_at }
 import ../rules/requests { Request }
-import ./clubs { Order }
+import ./clubs { Booking }
 import ./events { Happening }
 import ./plan { usual_plan }
 
@@ -27,11 +27,11 @@ test "every hour of every copy is counted once, nights included" {
 
 test "the figures come out as they do by hand" {
   (reader, member) = (Request { ..reader_at(:central), asked_at: 40 }, club_at(:central, 9))
-  order = Order { club: "Owls", title: :emma, branch: :central, size: 3, meeting_day: 9 }
+  booking = Booking { club: "Owls", title: :emma, branch: :central, size: 3, meeting_day: 9 }
   news: List<Happening> = [
     :borrowed(0, reader), :borrowed(1, reader), :borrowed(2, reader), :borrowed(3, member),
     :uncollected(4, reader), :gave_up(reader), :loaded(0, :hill, :central), :unloaded(0, :fernhill),
-    :club_met(order, 3), :club_met(order, 2),
+    :club_met(booking, 3), :club_met(booking, 2),
   ]
   var tally = Tally { hours: [48, 24, 96, 72, 240, 480] }
   for what in news { tally.count(Event { at: 100, title: :emma, what }) }
@@ -51,7 +51,7 @@ test "an outside copy is counted from when it reaches Central, and a canceled or
 
   // The first two sets take all 14 copies, so the other two borrow theirs.
   for (club, size) in [("Owls", 12), ("Larks", 2), ("Wrens", 4), ("Rooks", 3)] {
-    _ = county.book_set(Order { club, title: :walden, branch: :central, size, meeting_day: 3 })
+    _ = county.book_set(Booking { club, title: :walden, branch: :central, size, meeting_day: 3 })
   }
 
   expect county.outside_copies() == 7

@@ -6,11 +6,11 @@ import ../focus
 import ../rules/calendar
 import ../rules/network { Branch }
 import ../sim/catalog { Title }
-import ../sim/clubs { Order, SetSize }
+import ../sim/clubs { Booking, SetSize }
 
 type DaysAhead = Int where 1 <= it <= 60, "Choose from 1 to 60 days."
 
-pub view OrderDialog(on.close) {
+pub view BookingDialog(on.close) {
   var club = "The Night Owls"
   var title = focus.title
   var branch = Branch.millbrook
@@ -19,10 +19,10 @@ pub view OrderDialog(on.close) {
 
   // The clock runs on while this is open, so the date is counted from the day that it's sent.
   live meeting_day = @days_ahead.map(days => console.session.county.today() + days)
-  live order = filled_in(unicode.trim(@club), @title, @branch, @size, @meeting_day)
+  live booking = filled_in(unicode.trim(@club), @title, @branch, @size, @meeting_day)
 
   fn send() {
-    console.book_set(@order else return)
+    console.book_set(@booking else return)
     on.close()
   }
 
@@ -58,13 +58,19 @@ pub view OrderDialog(on.close) {
       </div>
       <footer>
         <button type="button" on.click={on.close()}>"Cancel"</button>
-        <button class="primary" disabled={@order is none}>"Order"</button>
+        <button class="primary" disabled={@booking is none}>"Order"</button>
       </footer>
     </form>
   </dialog.Dialog>
 }
 
-fn filled_in(club: Str, title: Title, branch: Branch, size: SetSize?, meeting_day: Int?) -> Order? {
+fn filled_in(
+  club: Str,
+  title: Title,
+  branch: Branch,
+  size: SetSize?,
+  meeting_day: Int?,
+) -> Booking? {
   if club.is_empty() { return none }
-  Order { club, title, branch, size: try size, meeting_day: try meeting_day }
+  Booking { club, title, branch, size: try size, meeting_day: try meeting_day }
 }
