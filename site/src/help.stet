@@ -3,7 +3,7 @@ import widgets/dialog
 import widgets/shortcuts { Command }
 import ./console
 import ./focus
-import ./rules/requests { urgent_days }
+import ./rules/requests { last_week_days }
 import ./rules/timetable { delivery_days }
 import ./sim/desk { days_of_patience }
 
@@ -47,7 +47,7 @@ pub view Help(on.close) {
         "While a club in its last week has a member with no copy, none of its members swaps. A copy for that club goes to a member who has none."
       </li>
       <li>
-        "A reader at the copy's own branch may jump the line, to save a van trip. So may a club, in the {urgent_days} days before it meets. So may a reader whom you rush. An open jump is taken, unless the first in line would get as quick a copy anyway, or a rush comes first."
+        "A reader at the copy's own branch may jump the line, to save a van trip. So may a club, in the {last_week_days} days before it meets. So may a reader whom you rush. An open jump is taken, unless the first in line would get as quick a copy anyway, or a rush comes first."
       </li>
       <li>
         "A jump passes over everyone ahead who would have had a copy sooner. Once any of them has reached your limit, it isn't allowed."

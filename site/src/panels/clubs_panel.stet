@@ -37,7 +37,7 @@ view SetRow(set: ClubSet) {
     :met(copies) => SetProgress {
       arrived: copies,
       needed: booking.size - copies,
-      outside: set.borrowed,
+      outside: set.copies_borrowed,
     }
     :gathering => SetProgress.of(console.session.county.ledger(booking.title), set.id)
     :booked => SetProgress { needed: booking.size }

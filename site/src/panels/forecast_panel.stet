@@ -2,7 +2,7 @@
 import ../forecast
 import ../sim/figures { Figure }
 import ../sim/plan { usual_plan }
-import ../sim/status { held_up }
+import ../sim/status { awaiting_loan }
 import ../sim/tally { Tally }
 
 pub view ForecastPanel() {
@@ -52,7 +52,7 @@ pub view ForecastPanel() {
 view UnreadBar(label: Str, tally: Tally, longest: F64) {
   <small>{label}</small>
   <div class="bar" role="group" aria-label="{label}, by cause">
-    for status in held_up {
+    for status in awaiting_loan {
       days = tally.days_per_loan(status)
       words = "{status.label}: {days.to_fixed(1)} days"
       <span

@@ -90,7 +90,7 @@ view LineRow(title: Title, row: Row) {
           }
         </p>
       }
-      for words in row.borrowed { <p class="borrowed">{words}</p> }
+      for words in row.outside_progress { <p class="borrowed">{words}</p> }
       if request.passed_over > 0 {
         <Passes count={request.passed_over} limit={console.plan.pass_limit}/>
       }

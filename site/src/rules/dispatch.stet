@@ -380,7 +380,7 @@ spec fn takes_open_jump(step: Step, timetable: Timetable) -> Bool {
   opaque
 
   Step { before, turn, item, choice } = step
-  is_turn(turn, item, before, timetable) and is_sound(choice, turn, item, before, timetable)
+  is_turn(turn, item, before, timetable) and keeps_precedence(choice, turn, item, before, timetable)
 }
 
 // The promise is made, its passes are counted, and nothing else changes.
@@ -602,7 +602,7 @@ fn choose(first: Int, item: Int, ledger: Ledger, timetable: Timetable) -> Choice
     not ledger.would_take(other, item, timetable)
   }
 
-  claim is_sound(result, first, item, ledger, timetable)
+  claim keeps_precedence(result, first, item, ledger, timetable)
   claim has_true_reason(result, ledger, timetable)
 
   usual = choose_reader(first, item, ledger, timetable)
@@ -632,7 +632,7 @@ fn choose(first: Int, item: Int, ledger: Ledger, timetable: Timetable) -> Choice
     return Choice { ..usual, reason: :limit_reached }
   }
 
-  prove is_urgent(urgent, ledger, timetable)
+  prove serves_open_rush(urgent, ledger, timetable)
   prove heeds_rush(urgent, ledger, timetable)
   prove not ledger.line[first].meets_soon(timetable)
   prove urgent.position != first or keeps_turn(first, item, ledger, timetable)
@@ -647,7 +647,7 @@ fn choose(first: Int, item: Int, ledger: Ledger, timetable: Timetable) -> Choice
 }
 
 // The choice is an ordinary one or is made for a rush, and it overlooks no jump that comes first.
-spec fn is_sound(
+spec fn keeps_precedence(
   choice: Choice,
   first: Int,
   item: Int,
@@ -655,7 +655,8 @@ spec fn is_sound(
   timetable: Timetable,
 ) -> Bool {
   ledger.allows(choice.position, choice.item, timetable)
-    and (is_fair(choice, first, item, ledger, timetable) or is_urgent(choice, ledger, timetable))
+    and (is_turn_or_jump(choice, first, item, ledger, timetable)
+      or serves_open_rush(choice, ledger, timetable))
     and (choice.position != first or keeps_turn(first, item, ledger, timetable))
     and if choice.reason is :in_turn | :limit_reached {
       choice.position == first and choice.item == item
@@ -665,7 +666,7 @@ spec fn is_sound(
 }
 
 // A rush is open, and the copy goes to the rushed reader, or to a club that comes before them.
-spec fn is_urgent(choice: Choice, ledger: Ledger, timetable: Timetable) -> Bool {
+spec fn serves_open_rush(choice: Choice, ledger: Ledger, timetable: Timetable) -> Bool {
   Choice { position, item, reason } = choice
   has_open_rush(ledger, timetable) and ledger.allows(position, item, timetable) and match reason {
     :rushed => is_next_rush(position, item, ledger, timetable)
@@ -711,7 +712,7 @@ fn due_from(item: Int, branch: Branch, ledger: Ledger, timetable: Timetable) -> 
 fn most_urgent(rushed: Int, ledger: Ledger, timetable: Timetable) -> Choice? {
   claim (result is not none) == could_be_served(rushed, ledger, timetable)
   claim if result is some(choice) and is_first_rushed(rushed, ledger) {
-    is_urgent(choice, ledger, timetable)
+    serves_open_rush(choice, ledger, timetable)
   }
 
   wanted = try quickest_allowed(rushed, ledger, timetable)
@@ -747,7 +748,7 @@ fn choose_reader(first: Int, item: Int, ledger: Ledger, timetable: Timetable) ->
   proved require 0 <= first < ledger.line.size
     and 0 <= item < ledger.items.size
     and ledger.is_free(item)
-  claim is_fair(result, first, item, ledger, timetable)
+  claim is_turn_or_jump(result, first, item, ledger, timetable)
   claim if result.position == first { has_no_open_jump(first, item, ledger, timetable) }
   claim if ledger.line[first].meets_soon(timetable) { result.position == first }
 
@@ -756,7 +757,7 @@ fn choose_reader(first: Int, item: Int, ledger: Ledger, timetable: Timetable) ->
 
   for position in first + 1..ledger.line.size {
     // The choice so far is fair, and stays with `first` only while no jump has been open.
-    invariant is_fair(choice, first, item, ledger, timetable)
+    invariant is_turn_or_jump(choice, first, item, ledger, timetable)
     invariant every seen in first + 1..position {
       if choice.position == first and ledger.allows(seen, item, timetable) {
         reason_to_jump(seen, first, item, ledger, timetable) is none
@@ -777,7 +778,7 @@ fn choose_reader(first: Int, item: Int, ledger: Ledger, timetable: Timetable) ->
 }
 
 // The copy goes in turn, or to someone behind who has a reason to jump and is allowed to.
-spec fn is_fair(
+spec fn is_turn_or_jump(
   choice: Choice,
   first: Int,
   item: Int,

@@ -26,7 +26,7 @@ pub type Ledger {
   // No copy is promised to two readers.
   claim every i, first in @line {
     every j, second in @line {
-      if i != j and first.promise is some(promise) { not second.holds(promise.item) }
+      if i != j and first.promise is some(promise) { not second.is_promised(promise.item) }
     }
   }
   // Every promise is of a real copy, which nobody has at home.
@@ -199,17 +199,17 @@ pub fn Ledger.in_county(self) -> List<Int> {
 }
 
 // The request that this copy has been promised to.
-pub fn Ledger.holder(self, item: Int) -> read Request? {
-  @line.first_where(request => request.holds(item))
+pub fn Ledger.promised_to(self, item: Int) -> read Request? {
+  @line.first_where(request => request.is_promised(item))
 }
 
 // An outside copy that's promised to nobody is on its way home, through Central.
 pub fn Ledger.destination(self, item: Int) -> Branch? {
-  claim if is_outside(item) and every request in @line { not request.holds(item) } {
+  claim if is_outside(item) and every request in @line { not request.is_promised(item) } {
     result == some(Branch.central)
   }
 
-  if @holder(item) is some(request) { return request.branch }
+  if @promised_to(item) is some(request) { return request.branch }
   if is_outside(item) { :central } else { none }
 }
 
@@ -218,7 +218,7 @@ pub fn Ledger.is_free(self, item: Int) -> Bool {
     == (@items[item].place is not :on_loan(_)
       and every request in @line { request.promise?.item != item })
 
-  @items[item].place is not :on_loan(_) and not @line.any(request => request.holds(item))
+  @items[item].place is not :on_loan(_) and not @line.any(request => request.is_promised(item))
 }
 
 pub fn Ledger.free_items(self) -> List<Int> {
@@ -556,7 +556,7 @@ pub fn Ledger.order(edit self, position: Int, timetable: Timetable) -> (Int, Hou
 pub fn Ledger.is_leaving(self, item: Int) -> Bool {
   @outside.get(item) is some(borrowed)
     and borrowed.item.place is :on_order(_) | :branch(:central)
-    and not @line.any(request => request.holds(item))
+    and not @line.any(request => request.is_promised(item))
 }
 
 pub fn Ledger.send_home(edit self, item: Int) {
@@ -623,7 +623,7 @@ pub fn Ledger.lend(edit self, position: Int, now: Hour) {
   require 0 <= position < @line.size and @ready_since(position) is not none
   claim identical(@line, old @line[..position] + old @line[position + 1..])
   claim every item, was in old @items {
-    if (old @line[position]).holds(item) {
+    if (old @line[position]).is_promised(item) {
       @items[item].place is :on_loan(loan) and loan.reader == old @line[position].reader
     } else {
       identical(@items[item], was)
@@ -632,7 +632,7 @@ pub fn Ledger.lend(edit self, position: Int, now: Hour) {
 
   // An outside copy is lent only to the member that it was ordered for.
   claim every item, was in old @outside {
-    if (old @line[position]).holds(item) {
+    if (old @line[position]).is_promised(item) {
       was.ordered_for == old @line[position].id
         and @item(item).place is :on_loan(loan)
         and loan.reader == old @line[position].reader
@@ -657,7 +657,7 @@ pub fn Ledger.lend(edit self, position: Int, now: Hour) {
 pub fn Ledger.load(edit self, item: Int, route: Route, now: Hour) {
   require @has(item) and @item(item).place is :branch(_)
   require not @line.any(
-    request => request.holds(item) and @item(item).place == :branch(request.branch)
+    request => request.is_promised(item) and @item(item).place == :branch(request.branch)
   )
   claim identical(@line, old @line)
   claim moves_only(item, Item { place: :van(route), since: now }, old self, self)

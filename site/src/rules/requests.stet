@@ -3,8 +3,8 @@ import ./calendar { Hour }
 import ./network { Branch, Route }
 import ./timetable { Timetable }
 
-// A club may jump the line once its meeting is this close.
-pub const urgent_days = 7
+// A club is in its *last week*, and may jump the line, once its meeting is this close.
+pub const last_week_days = 7
 
 // Where a copy is. It has one of these, so it can't be in two places, or in none. Only a copy from
 // outside the county is ever on order.
@@ -55,7 +55,7 @@ pub data Request {
   kept_until: Hour? = none,
 }
 
-pub fn Request.holds(self, item: Int) -> Bool {
+pub fn Request.is_promised(self, item: Int) -> Bool {
   claim result == (@promise?.item == item)
 
   @promise is some(promise) and promise.item == item
@@ -76,7 +76,7 @@ pub fn Request.is_in_club_with(self, other: Request) -> Bool {
 pub fn Request.meets_soon(self, timetable: Timetable) -> Bool {
   claim result == (@seat is some(seat) and seat.meets_at <= timetable.now + 7 * 24)
 
-  @seat is some(seat) and seat.meets_at - timetable.now <= urgent_days * 24
+  @seat is some(seat) and seat.meets_at - timetable.now <= last_week_days * 24
 }
 
 // When a copy could be at a branch. Nobody knows that of one that's on loan.

@@ -59,7 +59,7 @@ test "a club in its last week comes before a rushed reader, wherever each stands
     List.filled_by(3, at => if at == club { club_at(:old_quay, 3) } else { reader_at(:central) })
   var ledger = rushed_ledger([:central], line, [rushed])
   _ = settle(edit ledger, monday())
-  expect ledger.line[club].holds(0) and ledger.line[rushed].is_rushed
+  expect ledger.line[club].is_promised(0) and ledger.line[rushed].is_rushed
 }
 
 test "a club in its last week gets the last pass, even if the rush is for a copy it can't use" {

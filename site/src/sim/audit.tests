@@ -159,7 +159,7 @@ fn Books.enter(edit self, event: Event, county: County) {
       expect @places.swap_remove(item) == :branch(:central)
       expect @leaves_at.swap_remove(item) == event.at
     }
-    :borrowed(item, request) => {
+    :lent(item, request) => {
       waiting = @line.remove(@position_of(request))
       expect waiting.item == item and @places[item] == :branch(request.branch)
       expect waiting.booking.map(booking => event.at == booking.meeting_day * 24 + 17) else true
@@ -252,9 +252,9 @@ fn Books.promise(edit self, decision: Decision, county: County) {
   passed = @line[..position].filter(it => not it.is_with(taker) and @helps(item, it, county))
   expect decision.passed == parties(passed).map(it => it.request.reader)
   is_nearby = @places[item] == :branch(taker.request.branch)
-  is_urgent = taker.meets_this_week(county)
-  expect passed.is_empty() or is_nearby or (is_urgent and taker.item is none) or taker.is_rushed
-  if is_urgent and taker.item is not none {
+  is_last_week = taker.meets_this_week(county)
+  expect passed.is_empty() or is_nearby or (is_last_week and taker.item is none) or taker.is_rushed
+  if is_last_week and taker.item is not none {
     expect @line.all(it => not it.is_with(taker) or it.item is not none)
   }
 

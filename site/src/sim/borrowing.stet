@@ -123,7 +123,7 @@ pub fn send_home(edit ledger: Ledger, edit news: List<Happening>) {
 pub spec fn keeps_none_idle(ledger: Ledger) -> Bool {
   every item, borrowed in ledger.outside {
     if borrowed.item.place is :on_order(_) | :branch(:central) {
-      any request in ledger.line { request.holds(item) }
+      any request in ledger.line { request.is_promised(item) }
     }
   }
 }

@@ -105,7 +105,7 @@ test "a copy that's aboard when its set is called off rides on to Central, and g
   _ = run_until(edit county, at(february_1 + 3, 10))
   expect told(county.call_off(set_id_of("The Lamplighters", county)), :walden).is_empty()
   ledger = copy county.ledger(:walden)
-  expect ledger.item(-1).place == :van(:hill) and ledger.holder(-1) is none
+  expect ledger.item(-1).place == :van(:hill) and ledger.promised_to(-1) is none
   expect ledger.line.size == 4
   expect ledger.line.all(it => it.promise is some(promise) and not is_outside(promise.item))
   expect told(run_until(edit county, at(february_1 + 4, 8)), :walden) == [

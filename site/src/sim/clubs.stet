@@ -30,7 +30,7 @@ pub data ClubSet {
   booking: Booking,
   stage: Stage = :booked,
   // Once the club has met, how many of its copies were from outside.
-  borrowed: Int = 0,
+  copies_borrowed: Int = 0,
 }
 
 // The booking of the regular club that meets on this day, if one does.

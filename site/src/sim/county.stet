@@ -53,11 +53,11 @@ spec fn County.has_borrowed_all_it_may(self) -> Bool {
 
 spec fn County.has_settled_first(self, titles: Int) -> Bool {
   every index, ledger in @ledgers {
-    if index < titles { is_in_order(ledger, @timetable) }
+    if index < titles { has_no_idle_or_late_copy(ledger, @timetable) }
   }
 }
 
-spec fn is_in_order(ledger: Ledger, timetable: Timetable) -> Bool {
+spec fn has_no_idle_or_late_copy(ledger: Ledger, timetable: Timetable) -> Bool {
   dispatch.is_settled(ledger, timetable)
     and ledger.is_in_time(timetable)
     and borrowing.keeps_none_idle(ledger)
@@ -125,7 +125,7 @@ fn County.begin_day(edit self) -> List<Event> {
 }
 
 fn County.run_hour(edit self, title: Title) -> List<Event> {
-  claim is_in_order(@ledger(title), @timetable) and changes_only(title, old self, self)
+  claim has_no_idle_or_late_copy(@ledger(title), @timetable) and changes_only(title, old self, self)
 
   now = @now()
   var news = List<Happening>()
@@ -168,7 +168,7 @@ fn County.new_id(edit self) -> Int {
 // Lines up any club whose time has come, frees any copy that would miss its meeting, lets go of the
 // outside copies that are done with, and then hands out the free copies.
 fn County.settle(edit self, title: Title, edit news: List<Happening>) {
-  claim is_in_order(@ledger(title), @timetable) and changes_only(title, old self, self)
+  claim has_no_idle_or_late_copy(@ledger(title), @timetable) and changes_only(title, old self, self)
 
   @start_gathering(title, edit news)
   for (item, request) in dispatch.take_back_late(edit @ledgers[Int(title)], @timetable) {
@@ -241,7 +241,7 @@ fn County.hold_meetings(edit self, title: Title, edit news: List<Happening>) -> 
       continue
     }
 
-    set.borrowed =
+    set.copies_borrowed =
       @ledgers[Int(title)].line.count(it => it.seat?.set_id == set.id and it.has_outside_copy())
     copies = desk.hand_out_set(edit @ledgers[Int(title)], set.id, now, edit news)
     set.stage = :met(copies)
@@ -296,7 +296,7 @@ pub fn County.book_set(edit self, booking: Booking) -> List<Event> {
 }
 
 fn County.add_set(edit self, booking: Booking) -> List<Event> {
-  claim is_in_order(@ledger(booking.title), @timetable)
+  claim has_no_idle_or_late_copy(@ledger(booking.title), @timetable)
     and changes_only(booking.title, old self, self)
 
   position = @sets.partition_point(set => set.booking.meeting_day <= booking.meeting_day)

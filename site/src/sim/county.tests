@@ -30,7 +30,7 @@ fn follow(edit places: List<List<Place>>, events: [Event]) {
         expect place is :van(route) and route.stops.has(branch)
         place = :branch(branch)
       }
-      :borrowed(_, request) => {
+      :lent(_, request) => {
         expect place == :branch(request.branch)
         place = :on_loan(requests.Loan {
           reader: request.reader,

@@ -25,7 +25,7 @@ pub fn serve_readers(edit ledger: Ledger, now: Hour, edit news: List<Happening>)
     match next_step(ledger, position, now) {
       :wait => continue
       :collect(item) => {
-        news.push(:borrowed(item, ledger.line[position]))
+        news.push(:lent(item, ledger.line[position]))
         ledger.lend(position, now)
       }
       :miss(item) => news.push(:uncollected(item, ledger.withdraw(position)))
@@ -75,7 +75,7 @@ pub fn hand_out_set(
     request = ledger.line[position]
     if request.seat?.set_id != set_id { continue }
     if request.promise is some(promise) and ledger.ready_since(position) is not none {
-      news.push(:borrowed(promise.item, request))
+      news.push(:lent(promise.item, request))
       ledger.lend(position, now)
       copies += 1
     }

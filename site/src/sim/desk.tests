@@ -36,11 +36,11 @@ test "an uncollected copy is free again" {
   expect news is [:uncollected(0, _)] and ledger.line.is_empty() and ledger.is_free(0)
 }
 
-test "a borrowed copy comes back when and where the reader chooses" {
+test "a copy that's lent comes back when and where the reader chooses" {
   var ledger = waiting_for(1), news = List<Happening>()
   serve_readers(edit ledger, 32, edit news)
   take_returns(edit ledger, 32 + 239, edit news)
-  expect news is [:borrowed(0, _)]
+  expect news is [:lent(0, _)]
   take_returns(edit ledger, 32 + 240, edit news)
   expect ledger.items[0].place == :branch(:old_quay)
 }

@@ -13,7 +13,7 @@ pub type Happening =
   | promised(Decision)
   | loaded(Int, Route, Branch)
   | unloaded(Int, Branch)
-  | borrowed(Int, Request)
+  | lent(Int, Request)
   | returned(Int, Loan)
   | uncollected(Int, Request)
   | too_late(Int, Request)
@@ -37,7 +37,7 @@ pub fn Event.item(self) -> Int? {
   match @what {
     :promised(decision) => decision.item
     :loaded(item, _, _) | :unloaded(item, _) | :returned(item, _) => item
-    :borrowed(item, _) | :uncollected(item, _) | :too_late(item, _) => item
+    :lent(item, _) | :uncollected(item, _) | :too_late(item, _) => item
     :ordered(item, _, _) | :delivered(item) | :order_canceled(item) | :left(item) => item
     else => none
   }
@@ -46,8 +46,8 @@ pub fn Event.item(self) -> Int? {
 // Whether this moves that copy, promises it or frees it, and so belongs in its own log.
 pub fn Event.affects(self, item: Int) -> Bool {
   @item() == item or match @what {
-    :promised(decision) => decision.request.holds(item)
-    :canceled(request) => request.holds(item)
+    :promised(decision) => decision.request.is_promised(item)
+    :canceled(request) => request.is_promised(item)
     :club_called_off(_, freed) => freed.has(item)
     else => false
   }

@@ -32,7 +32,7 @@ fn holding(county: County, title: Title, item: Int) -> Holding {
     item,
     status: status_of(ledger, item).label,
     place: place_text(ledger, item),
-    promised_to: ledger.holder(item).map(it => "{it.reader} at {it.branch.label}") else "",
+    promised_to: ledger.promised_to(item).map(it => "{it.reader} at {it.branch.label}") else "",
     days_there: (county.now() - ledger.item(item).since) / 24,
   }
 }

@@ -17,7 +17,7 @@ pub data Row {
   // This is none until a copy has been promised.
   status: Status?,
   // A line for each of a club's members who has a copy from outside.
-  borrowed: List<Text>,
+  outside_progress: List<Text>,
   // For a rushed reader, the name of whoever the limit keeps them from passing.
   held_up_by: Text?,
 }
@@ -43,7 +43,7 @@ pub fn rows(county: County, title: Title) -> List<Row> {
       seats: group.size,
       progress,
       status,
-      borrowed: List
+      outside_progress: List
         .filled_by(group.size, member => member)
         .filter(member => group[member].has_outside_copy())
         .map(member => "Member {member + 1}: {member_progress(county, title, position + member)}"),

@@ -2,8 +2,8 @@
 import ../rules/ledger { Ledger }
 import ../rules/requests { is_outside }
 
-// A copy is *held up* while nobody is reading it, and yet it isn't on an open shelf.
-pub table Status | label: Str          | is_held_up: Bool {
+// A copy is *awaiting a loan* while nobody is reading it, and yet it isn't on an open shelf.
+pub table Status | label: Str          | is_awaiting_loan: Bool {
   awaiting_van   | "Waiting for a van" | true
   on_van         | "On a van"          | true
   pickup_shelf   | "On a pickup shelf" | true
@@ -12,7 +12,7 @@ pub table Status | label: Str          | is_held_up: Bool {
   being_read     | "Being read"        | false
 }
 
-pub const held_up = Status.all.filter(status => status.is_held_up)
+pub const awaiting_loan = Status.all.filter(status => status.is_awaiting_loan)
 
 pub fn status_of(ledger: Ledger, item: Int) -> Status {
   match ledger.item(item).place {
@@ -21,7 +21,7 @@ pub fn status_of(ledger: Ledger, item: Int) -> Status {
     :van(_) => :on_van
     :branch(branch) => {
       // An outside copy is never free. If it's nobody's, it's on its way home.
-      request = ledger.holder(item) else {
+      request = ledger.promised_to(item) else {
         return if is_outside(item) { :awaiting_van } else { :open_shelf }
       }
 

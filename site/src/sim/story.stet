@@ -50,7 +50,7 @@ pub fn sentence(event: Event) -> Text {
     :promised(decision) => "{promise_sentence(decision, book)}{reason_sentence(decision)}"
     :loaded(_, route, branch) => "The {route.label} van picks up {book} at {branch.label}."
     :unloaded(_, branch) => "{book} comes off the van at {branch.label}."
-    :borrowed(_, request) => "{book} is lent to {request.reader} at {request.branch.label}."
+    :lent(_, request) => "{book} is lent to {request.reader} at {request.branch.label}."
     :returned(_, loan) if loan.back_to == loan.from => "{book} is returned at {loan.from.label}."
     :returned(_, loan) =>
       "{book}, borrowed at {loan.from.label}, is returned at {loan.back_to.label}."

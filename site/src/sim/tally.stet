@@ -3,14 +3,14 @@ import ../rules/calendar
 import ./catalog { Title }
 import ./county { County }
 import ./events { Event }
-import ./status { Status, held_up, status_of }
+import ./status { Status, awaiting_loan, status_of }
 
 pub data Tally {
   // The hours that copies have spent in each Status, nights included.
   hours: [Int; 6] = [0; 6],
   reader_loans: Int = 0,
   club_loans: Int = 0,
-  // From asking to borrowing, for the readers' loans.
+  // From request to loan, for the readers' loans.
   hours_waited: Int = 0,
   uncollected: Int = 0,
   gave_up: Int = 0,
@@ -37,11 +37,11 @@ pub fn Tally.watch_hour(edit self, edit county: County) -> List<Event> {
 
 fn Tally.count(edit self, event: Event) {
   match event.what {
-    :borrowed(_, request) if request.seat is none => {
+    :lent(_, request) if request.seat is none => {
       @reader_loans += 1
       @hours_waited += event.at - request.asked_at
     }
-    :borrowed(_, _) => @club_loans += 1
+    :lent(_, _) => @club_loans += 1
     :uncollected(_, _) => @uncollected += 1
     :gave_up(_) => @gave_up += 1
     :loaded(_, _, _) => @van_rides += 1
@@ -80,9 +80,9 @@ pub fn Tally.share(self, status: Status) -> F64 { ratio(@hours_in(status), @hour
 
 pub fn Tally.days_per_loan(self, status: Status) -> F64 { ratio(@hours_in(status), 24 * @loans()) }
 
-// The headline figure: the days that copies spend held up, for each loan that comes of it.
+// The headline figure: the days that copies spend awaiting a loan, for each loan that comes of it.
 pub fn Tally.unread_days(self) -> F64 {
-  ratio(held_up.sum(status => @hours_in(status)), 24 * @loans())
+  ratio(awaiting_loan.sum(status => @hours_in(status)), 24 * @loans())
 }
 
 pub fn Tally.days_waited(self) -> F64 { ratio(@hours_waited, 24 * @reader_loans) }

@@ -29,7 +29,7 @@ test "the figures come out as they do by hand" {
   (reader, member) = (Request { ..reader_at(:central), asked_at: 40 }, club_at(:central, 9))
   booking = Booking { club: "Owls", title: :emma, branch: :central, size: 3, meeting_day: 9 }
   news: List<Happening> = [
-    :borrowed(0, reader), :borrowed(1, reader), :borrowed(2, reader), :borrowed(3, member),
+    :lent(0, reader), :lent(1, reader), :lent(2, reader), :lent(3, member),
     :uncollected(4, reader), :gave_up(reader), :loaded(0, :hill, :central), :unloaded(0, :fernhill),
     :club_met(booking, 3), :club_met(booking, 2),
   ]

@@ -81,8 +81,8 @@ pub view History() {
 view DayColumn(record: DayRecord, top: Int, ...div) {
   day = record.tally
   total = F64(day.hours.sum()) / 24.0
-  held_up = 1.0 - day.share(:open_shelf) - day.share(:being_read)
-  words = "{calendar.date_text(record.day)}: {copies(day.share(:being_read), total)} being read, {copies(day.share(:open_shelf), total)} free, {copies(held_up, total)} held up"
+  awaiting_loan = 1.0 - day.share(:open_shelf) - day.share(:being_read)
+  words = "{calendar.date_text(record.day)}: {copies(day.share(:being_read), total)} being read, {copies(day.share(:open_shelf), total)} free, {copies(awaiting_loan, total)} held up"
 
   <div id="day-{record.day}" class="day" role="img" aria-label={words} data-tip={words} ...>
     <span class="mark">

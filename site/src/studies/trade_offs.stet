@@ -53,7 +53,7 @@ pub view TradeOffs(trade_off: TradeOff) {
           <Column trade_off={trade_off} setting={setting} tallest={@tallest}/>
         }
       </div>
-      <Legend statuses={status.held_up}/>
+      <Legend statuses={status.awaiting_loan}/>
     </figure>
   </div>
 }
@@ -69,7 +69,7 @@ view Column(trade_off: TradeOff, setting: Int, tallest: F64) {
   >
     <span class="pile">
       if @outcome is some(year) {
-        for cause in status.held_up {
+        for cause in status.awaiting_loan {
           <span
             class="status-{cause.name}"
             style.height="{85.0 * year.tally.days_per_loan(cause) / tallest}%"

@@ -20,7 +20,7 @@ test "each column is a year at that setting, and choosing one changes the draft"
   expect tab.texts(css(".pile strong"))[0] == unread and tab.texts(css(".beside"))[0] == rides
 
   // A strict line leaves copies unread for longest, so its pile is the full height.
-  for cause in status.held_up {
+  for cause in status.awaiting_loan {
     height = 85.0 * F64(strict.hours_in(cause)) / F64(strict.hours[..4].sum())
     expect is_drawn_at(tab, ".setting:nth-of-type(1) .status-{cause.name}", height)
   }
