@@ -7,7 +7,7 @@ import ../focus
 import ../rules/calendar
 import ../rules/network { Branch }
 import ../rules/requests { is_outside }
-import ../sim/catalog { Title }
+import ../sim/catalog { Title, shown_number }
 import ../sim/line_rows { Row }
 import ../sim/status { status_of }
 
@@ -38,7 +38,7 @@ view CopyChips(title: Title) {
         data-tip={words}
         on.click={focus.follow(title, item)}
       >
-        if is_outside(item) { "◆{-item}" } else { "{item + 1}" }
+        "{if is_outside(item) { "◆" } else { "" }}{shown_number(item)}"
       </button>
     }
   </div>

@@ -15,9 +15,22 @@ pub table Title | label: Str   | author: Str         | copies: Int | popularity:
   ulysses       | "Ulysses"    | "James Joyce"       | 15          | 24              | "#8c6a4f"
 }
 
-// Such as "Emma #3" for the county's third copy, or "Emma (outside #1)" for the first it borrows.
-pub fn Title.copy_name(self, item: Int) -> Text {
-  if is_outside(item) { "{@label} (outside #{-item})" } else { "{@label} #{item + 1}" }
+// The page counts a title's own copies from 1, and its outside copies from 1 again.
+pub fn shown_number(item: Int) -> Int {
+  if is_outside(item) { -item } else { item + 1 }
 }
+
+// Such as "#3" for the county's third copy, or "outside #1" for the first it borrows.
+pub fn short_name(item: Int) -> Text {
+  "{if is_outside(item) { "outside " } else { "" }}#{shown_number(item)}"
+}
+
+// Such as "Emma #3", or "Emma (outside #1)".
+pub fn Title.copy_name(self, item: Int) -> Text {
+  if is_outside(item) { "{@label} ({short_name(item)})" } else { "{@label} {short_name(item)}" }
+}
+
+expect [0, 2, -1].map(item => Title.emma.copy_name(item))
+  == ["Emma #1", "Emma #3", "Emma (outside #1)"]
 
 expect Title.all.all(title => title.copies >= 12)

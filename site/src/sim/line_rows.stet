@@ -2,7 +2,7 @@
 import ../rules/calendar { date_text, day_of }
 import ../rules/ledger { Ledger }
 import ../rules/requests { Request }
-import ./catalog { Title }
+import ./catalog { Title, short_name }
 import ./county { County }
 import ./status { Status, status_of }
 
@@ -60,17 +60,17 @@ fn reader_progress(county: County, title: Title, position: Int) -> Text {
   ledger = county.ledger(title)
   promise = ledger.line[position].promise else return "No copy yet"
   if ledger.held_until(position) is some(until) {
-    return "#{promise.item + 1} is ready, held until {date_text(day_of(until))}"
+    return "{short_name(promise.item)} is ready, held until {date_text(day_of(until))}"
   }
 
-  "#{promise.item + 1} {journey(county, title, position, promise.item)}"
+  "{short_name(promise.item)} {journey(county, title, position, promise.item)}"
 }
 
 fn member_progress(county: County, title: Title, position: Int) -> Text {
   ledger = county.ledger(title)
   item = ledger.line[position].promise?.item else panic("the member has an outside copy")
-  if ledger.ready_since(position) is not none { return "outside #{-item} has arrived" }
-  "outside #{-item} {journey(county, title, position, item)}"
+  if ledger.ready_since(position) is not none { return "{short_name(item)} has arrived" }
+  "{short_name(item)} {journey(county, title, position, item)}"
 }
 
 fn journey(county: County, title: Title, position: Int, item: Int) -> Text {

@@ -3,6 +3,7 @@ import ../rules/calendar { Hour }
 import ../rules/dispatch { Decision }
 import ../rules/network { Branch }
 import ../rules/requests { is_outside }
+import ./catalog { short_name }
 import ./events { Event }
 
 // The events that a manager would want pointed out.
@@ -89,7 +90,7 @@ fn promise_sentence(decision: Decision, book: Str) -> Text {
   }
 
   if request.promise is some(was) and decision.would_have_arrived is some(due) {
-    return "{book}, {timing}, is promised to {request.reader} in place of #{was.item + 1}, which was due on {date(due)}."
+    return "{book}, {timing}, is promised to {request.reader} in place of {short_name(was.item)}, which was due on {date(due)}."
   }
 
   "{book}, {timing}, is promised to {request.reader}."
