@@ -90,6 +90,7 @@ spec fn loses_nothing(was: Request, now: Request, items: [Item], timetable: Time
   identical(now, Request {
     ..was,
     promise: now.promise,
+    hold: was.hold else now.hold,
     passed_over: now.passed_over,
     is_rushed: was.is_rushed and now.promise is none,
   })
@@ -399,6 +400,7 @@ spec fn is_carried_out(step: Step, after: Ledger, timetable: Timetable) -> Bool 
         } else {
           was.promise
         },
+        hold: if other == choice.position { after.line[other].hold } else { was.hold },
         is_rushed: was.is_rushed and other != choice.position,
         passed_over: was.passed_over
           + if before.is_passed(other, choice.position, choice.item, timetable) { 1 } else { 0 },

@@ -3,7 +3,7 @@
 import ./calendar { Hour, day_of }
 import ./network { Branch, Route }
 import ./requests {
-  Item, Loan, OutsideCopy, Place, Promise, Request, arrival, is_outside, would_gain,
+  Hold, Item, Loan, OutsideCopy, Place, Promise, Request, arrival, is_outside, would_gain,
 }
 import ./timetable { Timetable, delivery_for }
 import ./waiting { hours_left, without_copy }
@@ -72,13 +72,14 @@ pub type Ledger {
       @line[position + 1..].count(has_county_copy) <= request.passed_over
     }
   }
-  // Only a hold that has begun has a date to keep.
+  // A reader has a hold just while their copy is on the pickup shelf, and from when it went there.
   claim every request in @line {
-    if request.kept_until is not none {
-      request.seat is none
-        and request.promise is some(promise)
-        and @items.get(promise.item)?.place == :branch(request.branch)
-    }
+    request.hold?.since
+      == if request.seat is none and request.promise is some(promise) {
+        shelved_since(request, @items[promise.item])
+      } else {
+        none
+      }
   }
   // The count hides nothing, for anyone. Only `promise`, which counts every pass, can hand out a
   // copy or change a count, and nothing reorders the line. The others have their own claims.
@@ -97,10 +98,10 @@ pub type Ledger {
 
 // A hold's date never changes while its reader is in line.
 spec fn keeps_hold_dates(before: Ledger, after: Ledger) -> Bool {
-  every earlier, was in before.line {
-    every position, request in after.line {
-      if before.held_until(earlier) is some(date) and request.promise?.item == was.promise?.item {
-        after.held_until(position) == date
+  every was in before.line {
+    every request in after.line {
+      if was.hold is not none and request.promise?.item == was.promise?.item {
+        request.hold == was.hold
       }
     }
   }
@@ -108,12 +109,19 @@ spec fn keeps_hold_dates(before: Ledger, after: Ledger) -> Bool {
 
 // A hold that begins gets the period that's in force.
 spec fn dates_new_holds(before: Ledger, after: Ledger) -> Bool {
-  every position, request in after.line {
-    if after.held_until(position) is some(date) and after.ready_since(position) is some(since) {
-      date == since + 24 * after.pickup_days or any earlier, was in before.line {
-        before.held_until(earlier) is not none and request.promise?.item == was.promise?.item
+  every request in after.line {
+    if request.hold is some(hold) {
+      hold.until == hold.since + 24 * after.pickup_days or any was in before.line {
+        was.hold is not none and request.promise?.item == was.promise?.item
       }
     }
+  }
+}
+
+// Holds may have begun, and nothing else in the line has changed.
+pub spec fn only_begins_holds(before: [Request], after: [Request]) -> Bool {
+  after.size == before.size and every position, was in before {
+    identical(after[position], Request { ..was, hold: was.hold else after[position].hold })
   }
 }
 
@@ -164,7 +172,7 @@ spec fn stand_alike(before: [Request], after: [Request]) -> Bool {
     identical(after[position], Request {
       ..was,
       passed_before_change: after[position].passed_before_change,
-      kept_until: after[position].kept_until,
+      hold: was.hold else after[position].hold,
     })
   }
 }
@@ -264,12 +272,7 @@ pub fn Ledger.set_pass_limit(edit self, limit: PassLimit) {
 
 // The new period is only for the holds that begin from now on.
 pub fn Ledger.set_pickup_days(edit self, days: PickupDays) {
-  claim @pickup_days == days and identical(@items, old @items)
-
-  @line = List.filled_by(@line.size, position => Request {
-    ..@line[position],
-    kept_until: @held_until(position),
-  })
+  claim identical(self, Ledger { ..old self, pickup_days: days })
 
   @pickup_days = days
 }
@@ -277,7 +280,7 @@ pub fn Ledger.set_pickup_days(edit self, days: PickupDays) {
 // A new request always starts at the back, with nothing promised. A club's members join together.
 pub fn Ledger.join(edit self, request: Request) {
   require request.promise is none and request.passed_over == 0 and request.passed_before_change == 0
-  require not request.is_rushed and request.kept_until is none
+  require not request.is_rushed and request.hold is none
   require not @line.any(other => other.is_in_club_with(request) and other.passed_over > 0)
   require not @line.any(other => other.is_in_club_with(request))
     or (@line.last() is some(last) and last.seat == request.seat and last.branch == request.branch)
@@ -462,6 +465,7 @@ pub fn Ledger.promise(edit self, position: Int, item: Int, timetable: Timetable)
       } else {
         was.promise
       },
+      hold: if other == position { @line[other].hold } else { was.hold },
       is_rushed: was.is_rushed and other != position,
       passed_over: was.passed_over
         + if (old self).is_passed(other, position, item, timetable) { 1 } else { 0 },
@@ -498,6 +502,7 @@ pub fn Ledger.promise(edit self, position: Int, item: Int, timetable: Timetable)
   }
 
   @line[position].promise = Promise { item, made_at: timetable.now }
+  @line[position].hold = new_hold(@line[position], @items[item], @pickup_days)
   @line[position].is_rushed = false
   proof waiting.one_changes(old @line, @line, position, @items, timetable)
 }
@@ -603,19 +608,20 @@ pub fn Ledger.ready_since(self, position: Int) -> Hour? {
   }
 
   request = @line[position]
-  promise = try request.promise
-  item = @item(promise.item)
-  if item.place == :branch(request.branch) { max(item.since, promise.made_at) } else { none }
+  shelved_since(request, @item((try request.promise).item))
 }
 
-// When a reader's hold ends, if their copy is on the pickup shelf. A club's wait for its meeting.
-pub fn Ledger.held_until(self, position: Int) -> Hour? {
-  claim (result is not none)
-    == (@line[position].seat is none and @ready_since(position) is not none)
+// Here and below, `promised` is the copy that the request has been promised.
+fn shelved_since(request: Request, promised: Item) -> Hour? {
+  if promised.place != :branch(request.branch) { return none }
+  max(promised.since, (try request.promise).made_at)
+}
 
-  request = @line[position]
+// A reader's hold begins once their copy is both promised to them and at their branch.
+fn new_hold(request: Request, promised: Item, days: PickupDays) -> Hold? {
   if request.seat is not none { return none }
-  request.kept_until else ((try @ready_since(position)) + 24 * @pickup_days)
+  since = try shelved_since(request, promised)
+  Hold { since, until: since + 24 * days }
 }
 
 // The reader takes home the copy that's waiting for them, and leaves the line.
@@ -667,10 +673,15 @@ pub fn Ledger.load(edit self, item: Int, route: Route, now: Hour) {
 
 pub fn Ledger.check_in(edit self, item: Int, branch: Branch, now: Hour) {
   require @has(item) and @item(item).place is not :branch(_)
-  claim identical(@line, old @line)
+  claim only_begins_holds(old @line, @line)
   claim moves_only(item, Item { place: :branch(branch), since: now }, old self, self)
 
-  put(edit @items, edit @outside, item, Item { place: :branch(branch), since: now })
+  arrived = Item { place: :branch(branch), since: now }
+  if @line.find_where(request => request.is_promised(item)) is some(position) {
+    @line[position].hold = new_hold(@line[position], arrived, @pickup_days)
+  }
+
+  put(edit @items, edit @outside, item, arrived)
 }
 
 fn put(edit items: List<Item>, edit outside: Map<Int, OutsideCopy>, item: Int, take moved: Item) {

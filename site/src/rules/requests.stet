@@ -24,6 +24,9 @@ pub data OutsideCopy { item: Item, ordered_for: Int }
 // `item` is the copy's number among those of its title.
 pub data Promise { item: Int, made_at: Hour }
 
+// A copy's stay on the pickup shelf. It's dated as it begins, and keeps that date.
+pub data Hold { since: Hour, until: Hour }
+
 // What a simulated reader is going to do. The dispatcher never looks at this.
 pub data Habits {
   // This is none for someone who never comes.
@@ -51,8 +54,9 @@ pub data Request {
   passed_over: Int = 0,
   // Lowering the limit can't undo a pass, so this is the count when the limit was last changed.
   passed_before_change: Int = 0,
-  // A hold keeps its date, so this is where it's kept once the pickup period has been set again.
-  kept_until: Hour? = none,
+  // A reader has this just while their copy is on the pickup shelf. A club's member never does,
+  // since their copy waits for the meeting.
+  hold: Hold? = none,
 }
 
 pub fn Request.is_promised(self, item: Int) -> Bool {

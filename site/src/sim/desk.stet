@@ -36,7 +36,7 @@ pub fn serve_readers(edit ledger: Ledger, now: Hour, edit news: List<Happening>)
 
 fn next_step(ledger: Ledger, position: Int, now: Hour) -> Step {
   spec waiting = ledger.line[position]
-  spec is_overdue = ledger.held_until(position) is some(until) and now >= until
+  spec is_overdue = waiting.hold is some(hold) and now >= hold.until
 
   // A copy is held until its date and no longer, and a club's until its meeting.
   claim if result is :miss(_) { is_overdue }
@@ -56,8 +56,9 @@ fn next_step(ledger: Ledger, position: Int, now: Hour) -> Step {
     return if now - request.asked_at >= days_of_patience * 24 { :give_up } else { :wait }
   }
 
-  days_on_shelf = (now - (ledger.ready_since(position) else return :wait)) / 24
-  is_last_day = ledger.held_until(position) is some(until) and now >= until
+  hold = request.hold else return :wait
+  days_on_shelf = (now - hold.since) / 24
+  is_last_day = now >= hold.until
   has_come = request.habits.days_to_collect is some(days)
     and (days <= days_on_shelf or (is_last_day and request.habits.minds_deadline))
   if has_come { :collect(promise.item) } else if is_last_day { :miss(promise.item) } else { :wait }

@@ -59,8 +59,8 @@ pub fn rows(county: County, title: Title) -> List<Row> {
 fn reader_progress(county: County, title: Title, position: Int) -> Text {
   ledger = county.ledger(title)
   promise = ledger.line[position].promise else return "No copy yet"
-  if ledger.held_until(position) is some(until) {
-    return "{short_name(promise.item)} is ready, held until {date_text(day_of(until))}"
+  if ledger.line[position].hold is some(hold) {
+    return "{short_name(promise.item)} is ready, held until {date_text(day_of(hold.until))}"
   }
 
   "{short_name(promise.item)} {journey(county, title, position, promise.item)}"

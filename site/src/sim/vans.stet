@@ -1,12 +1,12 @@
 // What a van takes on and drops off at each stop.
-import ../rules/ledger { Ledger }
+import ../rules/ledger { Ledger, only_begins_holds }
 import ../rules/network { Branch, Route, Stop, last_stop }
 import ../rules/timetable { Timetable }
 import ./events { Happening }
 
 pub fn make_calls(edit ledger: Ledger, timetable: Timetable, edit news: List<Happening>) {
   // A van carries copies, and has no say in who gets them.
-  claim identical(ledger.line, old ledger.line)
+  claim only_begins_holds(old ledger.line, ledger.line)
 
   for route in Route.all {
     stop = timetable.calling_at(route) else continue
