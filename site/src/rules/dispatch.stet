@@ -42,20 +42,20 @@ pub fn settle(edit ledger: Ledger, timetable: Timetable) -> List<Decision> {
     is_harmless(old ledger, ledger, outcome_without_marks(old ledger, timetable).ledger, timetable)
   }
 
-  if not ledger.line.any(request => request.is_rushed) {
-    return hand_out(edit ledger, none, timetable)
-  }
+  if not ledger.line.any(request => request.is_rushed) { return hand_out(edit ledger, timetable) }
 
   start = copy ledger
   unrushed = outcome_without_marks(start, timetable)
-  decisions = hand_out(edit ledger, unrushed.ledger, timetable)
-  if not does_harm(start, ledger, unrushed.ledger, timetable) { return decisions }
+  decisions = hand_out(edit ledger, timetable)
+  if does_harm(start, ledger, unrushed.ledger, timetable) {
+    ledger = unrushed.ledger
+    return unrushed.decisions
+  }
 
-  ledger = unrushed.ledger
-  unrushed.decisions
+  decisions.map(it => Decision { ..it, reason: reason_to_log(it, unrushed.ledger, timetable) })
 }
 
-fn hand_out(edit ledger: Ledger, unrushed: Ledger?, timetable: Timetable) -> List<Decision> {
+fn hand_out(edit ledger: Ledger, timetable: Timetable) -> List<Decision> {
   claim is_settled(ledger, timetable) and only_hands_out(old ledger, ledger, timetable)
 
   // Each choice is carried out.
@@ -69,7 +69,7 @@ fn hand_out(edit ledger: Ledger, unrushed: Ledger?, timetable: Timetable) -> Lis
     decreases (without_copy(ledger.line), hours_left(ledger.line, ledger.items, timetable))
 
     choice = next_choice(ledger, timetable) else return decisions
-    decisions.push(describe(choice, ledger, unrushed, timetable))
+    decisions.push(describe(choice, ledger, timetable))
     ledger.promise(choice.position, choice.item, timetable)
   }
 }

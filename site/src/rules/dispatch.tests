@@ -298,7 +298,7 @@ test "the copies go just as with nobody rushed if that's better, and otherwise a
     var unrushed = copy ledger
     rushed = rush_some(edit ledger, edit rng)
     var heeded = copy ledger
-    _ = hand_out(edit heeded, none, monday())
+    _ = hand_out(edit heeded, monday())
     usual = reasons(edit unrushed)
     given = reasons(edit ledger)
 

@@ -4,6 +4,8 @@ part of dispatch
 pub data Decision {
   // The request as it was beforehand, so it has any promise that this one replaces.
   request: Request,
+  // Its place in line, from 0.
+  position: Int,
   item: Int,
   from: Place,
   reason: Reason,
@@ -13,7 +15,10 @@ pub data Decision {
   would_have_arrived: Hour?,
 }
 
-fn describe(choice: Choice, ledger: Ledger, unrushed: Ledger?, timetable: Timetable) -> Decision {
+fn describe(choice: Choice, ledger: Ledger, timetable: Timetable) -> Decision {
+  claim (result.position, result.item, result.reason)
+    == (choice.position, choice.item, choice.reason)
+
   request = ledger.line[choice.position]
   from = ledger.items[choice.item].place
   var passed = List<Request>()
@@ -22,25 +27,31 @@ fn describe(choice: Choice, ledger: Ledger, unrushed: Ledger?, timetable: Timeta
     if ledger.is_rival(ahead, choice.position, choice.item, timetable) { passed.push(other) }
   }
 
-  // A rush can win a copy without a jump, and isn't the reason for one that would have come anyway.
-  var reason = choice.reason
-  if request.is_rushed and unrushed is some(outcome) {
-    is_served_anyway = outcome.due_at(choice.position, timetable) is some(due)
-      and due <= due_from(choice.item, request.branch, ledger, timetable)
-    if not is_served_anyway {
-      reason = :rushed
-    } else if reason == :rushed and passed.is_empty() {
-      reason = :in_turn
-    }
-  }
-
   Decision {
     request,
+    position: choice.position,
     item: choice.item,
     from,
-    reason,
+    reason: choice.reason,
     passed: passed.map(other => other.reader),
     arrives: arrival(from, request.branch, timetable),
     would_have_arrived: ledger.due_at(choice.position, timetable),
   }
+}
+
+// A rushed reader's reason depends on how they'd have done with nobody rushed. A rush can win a
+// copy without a jump, and isn't the reason for one that would have come anyway.
+fn reason_to_log(decision: Decision, unrushed: Ledger, timetable: Timetable) -> Reason {
+  // Everyone else's is the reason for the choice, and no jump is ever logged as being in turn.
+  claim decision.request.is_rushed or result == decision.reason
+  claim result == decision.reason
+    or result == :rushed
+    or (result == :in_turn and decision.passed.is_empty())
+
+  if not decision.request.is_rushed { return decision.reason }
+  is_served_anyway = unrushed.due_at(decision.position, timetable) is some(usual)
+    and decision.arrives is some(due)
+    and usual <= due
+  if not is_served_anyway { return :rushed }
+  if decision.reason == :rushed and decision.passed.is_empty() { :in_turn } else { decision.reason }
 }

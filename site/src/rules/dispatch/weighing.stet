@@ -7,7 +7,7 @@ data Outcome { ledger: Ledger, decisions: List<Decision> }
 // keeps the mark.
 fn outcome_without_marks(ledger: Ledger, timetable: Timetable) -> Outcome {
   claim is_settled(result.ledger, timetable) and only_hands_out(ledger, result.ledger, timetable)
-  claim before hand_out(given, _, _) {
+  claim before hand_out(given, _) {
     differs_only_in_marks(ledger, given) and every request in given.line { not request.is_rushed }
   }
 
@@ -18,7 +18,7 @@ fn outcome_without_marks(ledger: Ledger, timetable: Timetable) -> Outcome {
     trial.set_rushed(position, false)
   }
 
-  decisions = hand_out(edit trial, none, timetable)
+  decisions = hand_out(edit trial, timetable)
   spec unmarked = trial
   for position, was in ledger.line {
     invariant differs_only_in_marks(unmarked, trial)

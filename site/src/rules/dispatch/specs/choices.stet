@@ -94,8 +94,9 @@ spec fn has_no_open_jump(first: Int, item: Int, ledger: Ledger, timetable: Timet
   }
 }
 
-// The log gives the manager this reason. A copy goes out of turn only for one of the three that
-// justify a jump, and the limit is blamed only when it has stopped one.
+// A copy goes out of turn only for one of the three reasons that justify a jump, and the limit is
+// blamed only when it has stopped one. The log gives this reason for everyone but a rushed reader,
+// whose reason is up to `reason_to_log`.
 spec fn has_true_reason(choice: Choice, ledger: Ledger, timetable: Timetable) -> Bool {
   Choice { position, item, reason } = choice
   request = ledger.line[position]
