@@ -12,6 +12,45 @@ pub type Reason =
 
 data Choice { position: Int, item: Int, reason: Reason }
 
+// Who is served next, when it's the turn of the reader at `first` and `item` is best for them. This
+// is the order in which they come. A jump counts only if the limit allows it.
+fn choose(first: Int, item: Int, ledger: Ledger, timetable: Timetable) -> Choice {
+  proved require ledger.allows(first, item, timetable)
+  proved require every other in ledger.line[..first] {
+    not ledger.would_take(other, item, timetable)
+  }
+
+  claim keeps_precedence(result, first, item, ledger, timetable)
+  claim has_true_reason(result, ledger, timetable)
+  claim if ledger.line[first].meets_soon(timetable) { result.position == first }
+
+  // 1. A club in its last week.
+  if last_week_club(first, item, ledger, timetable) is some(club) { return club }
+
+  // 2. The first rushed reader.
+  nearby = first_jump(:nearby, first, item, ledger, timetable)
+  if open_rush(ledger, timetable) is some(rush) {
+    // The rush could take another copy that a club needs, or use up a pass that it needs.
+    if short_club(ledger, timetable) is some(club) { return club }
+
+    // If they'd get this very copy with no mark, they get it below, for the ordinary reason.
+    if (rush.position, rush.item) != (nearby?.position else first, item) {
+      is_swap_first =
+        ledger.line[first].promise is not none and is_worth_waiting(rush, ledger, timetable)
+      return if is_swap_first { Choice { position: first, item, reason: :in_turn } } else { rush }
+    }
+  }
+
+  // 3. A reader at the copy's own branch.
+  if nearby is some(jump) { return jump }
+
+  // 4. The reader whose turn it is.
+  is_protected = is_jump_stopped(first, item, ledger, timetable)
+  Choice { position: first, item, reason: if is_protected { :limit_reached } else { :in_turn } }
+}
+
+// The next promise to make, if any free copy would be taken. It's the one that `choose` makes,
+// unless that's a needless jump.
 fn next_choice(ledger: Ledger, timetable: Timetable) -> Choice? {
   claim if result is some(choice) {
     ledger.allows(choice.position, choice.item, timetable)
@@ -76,66 +115,40 @@ fn whose_turn(ledger: Ledger, timetable: Timetable) -> (Int, Int)? {
   none
 }
 
-// What's promised next, when it's the turn of the reader at `first` and `item` is best for them.
-fn choose(first: Int, item: Int, ledger: Ledger, timetable: Timetable) -> Choice {
+// A club in its last week keeps its turn, or else jumps for `item`.
+fn last_week_club(first: Int, item: Int, ledger: Ledger, timetable: Timetable) -> Choice? {
   proved require ledger.allows(first, item, timetable)
-  proved require every other in ledger.line[..first] {
-    not ledger.would_take(other, item, timetable)
+  claim if result is some(choice) {
+    is_turn_or_jump(choice, first, item, ledger, timetable)
+      and ledger.line[choice.position].meets_soon(timetable)
+      and (choice.position == first) == ledger.line[first].meets_soon(timetable)
+  } else {
+    not ledger.line[first].meets_soon(timetable)
+      and has_no_jump_for(:club_meeting, first, item, ledger, timetable)
   }
 
-  claim keeps_precedence(result, first, item, ledger, timetable)
-  claim has_true_reason(result, ledger, timetable)
-
-  usual = choose_reader(first, item, ledger, timetable)
-  prove has_true_reason(usual, ledger, timetable)
-
-  // Whatever would go to a club in its last week still does.
-  if ledger.line[usual.position].meets_soon(timetable) { return usual }
-  rushed = ledger.line.find_where(request => request.is_rushed) else return usual
-  prove is_first_rushed(rushed, ledger)
-  prove every position in 0..ledger.line.size {
-    position == rushed or not is_first_rushed(position, ledger)
-  }
-
-  urgent = most_urgent(rushed, ledger, timetable) else {
-    prove not has_open_rush(ledger, timetable)
-    prove usual.position != first or keeps_turn(first, item, ledger, timetable)
-    prove heeds_rush(usual, ledger, timetable)
-
-    // The limit keeps every free copy from the rushed reader, and the log should say so.
-    is_stopped =
-      usual.position == first and would_gain(ledger.line[rushed], item, ledger.items, timetable)
-    if not is_stopped { return usual }
-    prove not ledger.allows(rushed, item, timetable)
-    prove rushed > first
-    prove ledger.may_jump(rushed, item, timetable)
-    prove has_stopped_jump(first, item, ledger, timetable)
-    return Choice { ..usual, reason: :limit_reached }
-  }
-
-  prove serves_open_rush(urgent, ledger, timetable)
-  prove heeds_rush(urgent, ledger, timetable)
-  prove not ledger.line[first].meets_soon(timetable)
-  prove urgent.position != first or keeps_turn(first, item, ledger, timetable)
-  if (urgent.position, urgent.item) == (usual.position, item) { return usual }
-  if urgent.reason == :rushed
-      and ledger.line[first].promise is not none
-      and is_worth_waiting(urgent, ledger, timetable) {
+  if ledger.line[first].meets_soon(timetable) {
     return Choice { position: first, item, reason: :in_turn }
   }
 
-  urgent
+  if first_jump(:club_meeting, first, item, ledger, timetable) is some(jump) { return jump }
+
+  // A member who already has a copy jumps only as a nearby reader does, but no rush stops them.
+  nearby = try first_jump(:nearby, first, item, ledger, timetable)
+  if ledger.line[nearby.position].meets_soon(timetable) { nearby } else { none }
 }
 
-// The reader at `rushed` and their quickest copy, if the limit allows them one. A club in its last
-// week is served before that, since the rush could take its copy, or use up a pass that it needs.
-fn most_urgent(rushed: Int, ledger: Ledger, timetable: Timetable) -> Choice? {
-  claim (result is not none) == could_be_served(rushed, ledger, timetable)
-  claim if result is some(choice) and is_first_rushed(rushed, ledger) {
-    serves_open_rush(choice, ledger, timetable)
+// The first member in line who has no copy in their club's last week and may have any free one.
+fn short_club(ledger: Ledger, timetable: Timetable) -> Choice? {
+  claim if result is some(choice) {
+    choice.reason == :club_meeting
+      and ledger.allows(choice.position, choice.item, timetable)
+      and ledger.line[choice.position].promise is none
+      and ledger.line[choice.position].meets_soon(timetable)
+  } else {
+    has_served_clubs(ledger, timetable)
   }
 
-  wanted = try quickest_allowed(rushed, ledger, timetable)
   for position, request in ledger.line {
     invariant every seen in 0..position {
       if ledger.line[seen].promise is none and ledger.line[seen].meets_soon(timetable) {
@@ -148,44 +161,64 @@ fn most_urgent(rushed: Int, ledger: Ledger, timetable: Timetable) -> Choice? {
     return Choice { position, item, reason: :club_meeting }
   }
 
-  Choice { position: rushed, item: wanted, reason: :rushed }
+  none
 }
 
-// Who would get `item` with nobody rushed, when it's the turn of the reader at `first`. A club in
-// its last week keeps its turn, and comes before a nearby reader.
-fn choose_reader(first: Int, item: Int, ledger: Ledger, timetable: Timetable) -> Choice {
-  proved require 0 <= first < ledger.line.size
-    and 0 <= item < ledger.items.size
-    and ledger.is_free(item)
-  claim is_turn_or_jump(result, first, item, ledger, timetable)
-  claim if result.position == first { has_no_open_jump(first, item, ledger, timetable) }
-  claim if ledger.line[first].meets_soon(timetable) { result.position == first }
-
-  var choice = Choice { position: first, item, reason: :in_turn }
-  if ledger.line[first].meets_soon(timetable) { return choice }
-
-  for position in first + 1..ledger.line.size {
-    // The choice so far is fair, and stays with `first` only while no jump has been open.
-    invariant is_turn_or_jump(choice, first, item, ledger, timetable)
-    invariant every seen in first + 1..position {
-      if choice.position == first and ledger.allows(seen, item, timetable) {
-        reason_to_jump(seen, first, item, ledger, timetable) is none
-      }
-    }
-
-    reason = reason_to_jump(position, first, item, ledger, timetable) else continue
-    if not ledger.may_promise(position, item, timetable) {
-      if choice.position == first { choice.reason = :limit_reached }
-    } else if reason == :club_meeting {
-      return Choice { position, item, reason }
-    } else if choice.position == first {
-      choice = Choice { position, item, reason }
-    }
+// The first rushed reader in line and their quickest copy, if the limit allows them one.
+fn open_rush(ledger: Ledger, timetable: Timetable) -> Choice? {
+  claim (result is not none) == has_open_rush(ledger, timetable)
+  claim if result is some(choice) {
+    choice.reason == :rushed
+      and is_first_rushed(choice.position, ledger)
+      and ledger.allows(choice.position, choice.item, timetable)
+      and is_quickest_allowed(choice.position, choice.item, ledger, timetable)
   }
 
-  choice
+  position = try ledger.line.find_where(request => request.is_rushed)
+  Choice { position, item: try quickest_allowed(position, ledger, timetable), reason: :rushed }
 }
 
+// The first behind `first` who has this reason to jump for `item`, and is allowed to.
+fn first_jump(
+  reason: Reason,
+  first: Int,
+  item: Int,
+  ledger: Ledger,
+  timetable: Timetable,
+) -> Choice? {
+  proved require ledger.allows(first, item, timetable)
+  claim if result is some(choice) {
+    choice.reason == reason
+      and choice.position != first
+      and is_turn_or_jump(choice, first, item, ledger, timetable)
+  } else {
+    has_no_jump_for(reason, first, item, ledger, timetable)
+  }
+
+  for position in first + 1..ledger.line.size {
+    if reason_to_jump(position, first, item, ledger, timetable) != reason { continue }
+    if ledger.may_promise(position, item, timetable) { return Choice { position, item, reason } }
+  }
+
+  none
+}
+
+// Whether the limit keeps `item` from a club, a nearby reader or the first rushed reader.
+fn is_jump_stopped(first: Int, item: Int, ledger: Ledger, timetable: Timetable) -> Bool {
+  proved require ledger.allows(first, item, timetable)
+  claim if result { has_stopped_jump(first, item, ledger, timetable) }
+
+  rushed = ledger.line.find_where(request => request.is_rushed)
+  for position in first + 1..ledger.line.size {
+    has_reason =
+      position == rushed or reason_to_jump(position, first, item, ledger, timetable) is not none
+    if has_reason and not ledger.may_promise(position, item, timetable) { return true }
+  }
+
+  false
+}
+
+// Why the reader at `position` would jump for `item`, apart from a rush.
 fn reason_to_jump(
   position: Int,
   first: Int,
@@ -194,10 +227,11 @@ fn reason_to_jump(
   timetable: Timetable,
 ) -> Reason? {
   request = ledger.line[position]
-  if not ledger.would_take(request, item, timetable) { return none }
-  if request.promise is none and request.meets_soon(timetable) { return :club_meeting }
+  is_short = request.promise is none and request.meets_soon(timetable)
   is_nearby = ledger.items[item].place == :branch(request.branch)
-  if is_nearby and request.branch != ledger.line[first].branch { :nearby } else { none }
+    and request.branch != ledger.line[first].branch
+  if not (is_short or is_nearby) or not ledger.would_take(request, item, timetable) { return none }
+  if is_short { :club_meeting } else { :nearby }
 }
 
 fn quickest_allowed(position: Int, ledger: Ledger, timetable: Timetable) -> Int? {

@@ -50,15 +50,17 @@ fn is_worth_waiting(rush: Choice, ledger: Ledger, timetable: Timetable) -> Bool 
     decreases (without_copy(trial.line), hours_left(trial.line, trial.items, timetable))
 
     (turn, item) = whose_turn(trial, timetable) else return false
-    var swapper = choose_reader(turn, item, trial, timetable).position
-    if most_urgent(rush.position, trial, timetable) is some(next) {
-      if next.reason == :club_meeting { return true }
-      if not trial.line[swapper].meets_soon(timetable) {
-        if due_from(next.item, branch, trial, timetable) < offered { return true }
-        swapper = turn
-      }
+    club = last_week_club(turn, item, trial, timetable)
+    offer = open_rush(trial, timetable)
+    if offer is some(next) {
+      if short_club(trial, timetable) is not none { return true }
+      if club is none and due_from(next.item, branch, trial, timetable) < offered { return true }
     }
 
+    // This is who `choose` would serve while the rushed reader waits. A nearby reader may jump only
+    // while the rush isn't open. If that's anyone's first copy, the swaps have come to an end.
+    nearby = if offer is none { first_jump(:nearby, turn, item, trial, timetable) } else { none }
+    swapper = club?.position else nearby?.position else turn
     if trial.line[swapper].promise is none { return false }
     prove trial.allows(swapper, item, timetable)
     trial.promise(swapper, item, timetable)

@@ -94,6 +94,21 @@ spec fn has_no_open_jump(first: Int, item: Int, ledger: Ledger, timetable: Timet
   }
 }
 
+// Nobody behind `first` both has this reason to jump and is allowed to.
+spec fn has_no_jump_for(
+  reason: Reason,
+  first: Int,
+  item: Int,
+  ledger: Ledger,
+  timetable: Timetable,
+) -> Bool {
+  every later in first + 1..ledger.line.size {
+    if ledger.allows(later, item, timetable) {
+      reason_to_jump(later, first, item, ledger, timetable) != reason
+    }
+  }
+}
+
 // A copy goes out of turn only for one of the three reasons that justify a jump, and the limit is
 // blamed only when it has stopped one. The log gives this reason for everyone but a rushed reader,
 // whose reason is up to `reason_to_log`.
