@@ -46,13 +46,14 @@ pub fn settle(edit ledger: Ledger, timetable: Timetable) -> List<Decision> {
 
   start = copy ledger
   unrushed = outcome_without_marks(start, timetable)
-  decisions = hand_out(edit ledger, timetable)
+  var decisions = hand_out(edit ledger, timetable)
   if does_harm(start, ledger, unrushed.ledger, timetable) {
     ledger = unrushed.ledger
     return unrushed.decisions
   }
 
-  decisions.map(it => Decision { ..it, reason: reason_to_log(it, unrushed.ledger, timetable) })
+  for edit it in decisions { it.reason = reason_to_log(it, unrushed.ledger, timetable) }
+  decisions
 }
 
 fn hand_out(edit ledger: Ledger, timetable: Timetable) -> List<Decision> {

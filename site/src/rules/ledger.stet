@@ -502,8 +502,16 @@ pub fn Ledger.promise(edit self, position: Int, item: Int, timetable: Timetable)
   }
 
   @line[position].promise = Promise { item, made_at: timetable.now }
-  @line[position].hold = new_hold(@line[position], @items[item], @pickup_days)
   @line[position].is_rushed = false
+
+  // The counts of passes are right by now, and dating a hold changes none.
+  prove every index, request in @line {
+    if request.promise is none and request.seat is none {
+      @line[index + 1..].count(has_county_copy) <= request.passed_over
+    }
+  }
+
+  @line[position].hold = new_hold(@line[position], @items[item], @pickup_days)
   proof waiting.one_changes(old @line, @line, position, @items, timetable)
 }
 

@@ -35,6 +35,7 @@ fn choose(first: Int, item: Int, ledger: Ledger, timetable: Timetable) -> Choice
 
     // If they'd get this very copy with no mark, they get it below, for the ordinary reason.
     if (rush.position, rush.item) != (nearby?.position else first, item) {
+      // The first in line swaps beforehand if that leads to a better copy coming free.
       is_swap_first =
         ledger.line[first].promise is not none and is_worth_waiting(rush, ledger, timetable)
       return if is_swap_first { Choice { position: first, item, reason: :in_turn } } else { rush }
@@ -81,7 +82,6 @@ fn next_choice(ledger: Ledger, timetable: Timetable) -> Choice? {
   }
 
   (first, item) = try whose_turn(ledger, timetable)
-  prove every other in ledger.line[..first] { not ledger.would_take(other, item, timetable) }
   choice = choose(first, item, ledger, timetable)
   if choice.position == first or ledger.free_items().size <= 1 { return choice }
 
@@ -98,6 +98,7 @@ fn next_choice(ledger: Ledger, timetable: Timetable) -> Choice? {
 fn whose_turn(ledger: Ledger, timetable: Timetable) -> (Int, Int)? {
   claim if result is some((first, item)) {
     is_turn(first, item, ledger, timetable)
+      and every other in ledger.line[..first] { not ledger.would_take(other, item, timetable) }
   } else {
     is_settled(ledger, timetable)
   }
@@ -118,8 +119,13 @@ fn whose_turn(ledger: Ledger, timetable: Timetable) -> (Int, Int)? {
 // A club in its last week keeps its turn, or else jumps for `item`.
 fn last_week_club(first: Int, item: Int, ledger: Ledger, timetable: Timetable) -> Choice? {
   proved require ledger.allows(first, item, timetable)
+  proved require every other in ledger.line[..first] {
+    not ledger.would_take(other, item, timetable)
+  }
+
   claim if result is some(choice) {
     is_turn_or_jump(choice, first, item, ledger, timetable)
+      and has_true_reason(choice, ledger, timetable)
       and ledger.line[choice.position].meets_soon(timetable)
       and (choice.position == first) == ledger.line[first].meets_soon(timetable)
   } else {
@@ -210,9 +216,13 @@ fn is_jump_stopped(first: Int, item: Int, ledger: Ledger, timetable: Timetable) 
 
   rushed = ledger.line.find_where(request => request.is_rushed)
   for position in first + 1..ledger.line.size {
-    has_reason =
-      position == rushed or reason_to_jump(position, first, item, ledger, timetable) is not none
-    if has_reason and not ledger.may_promise(position, item, timetable) { return true }
+    would_jump = if position == rushed {
+      ledger.would_take(ledger.line[position], item, timetable)
+    } else {
+      reason_to_jump(position, first, item, ledger, timetable) is not none
+    }
+
+    if would_jump and not ledger.may_promise(position, item, timetable) { return true }
   }
 
   false

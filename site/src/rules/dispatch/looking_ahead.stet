@@ -16,7 +16,6 @@ fn left_for(first: Int, ledger: Ledger, timetable: Timetable) -> Int? {
     decreases (without_copy(trial.line), hours_left(trial.line, trial.items, timetable))
 
     (turn, item) = try whose_turn(trial, timetable)
-    prove every other in trial.line[..turn] { not trial.would_take(other, item, timetable) }
     choice = choose(turn, item, trial, timetable)
     if choice.position == first and turn == first {
       prove keeps_turn(first, item, trial, timetable)

@@ -103,9 +103,12 @@ spec fn has_no_jump_for(
   timetable: Timetable,
 ) -> Bool {
   every later in first + 1..ledger.line.size {
-    if ledger.allows(later, item, timetable) {
-      reason_to_jump(later, first, item, ledger, timetable) != reason
-    }
+    request = ledger.line[later]
+    is_short = request.promise is none and request.meets_soon(timetable)
+    is_nearby = request.branch != ledger.line[first].branch
+      and ledger.items[item].place == :branch(request.branch)
+    has_reason = if is_short { reason == :club_meeting } else { is_nearby and reason == :nearby }
+    not (has_reason and ledger.allows(later, item, timetable))
   }
 }
 
