@@ -1,11 +1,12 @@
 // An auditor, who keeps their own books from the county's events and holds it to README.md's rules.
 // On purpose, this shares no code with the ledger, the dispatcher or `would_gain`.
-import random { Rng }
+import random
 import ../rules/calendar { Hour, Weekday }
 import ../rules/dispatch { Decision, Reason }
 import ../rules/ledger { Ledger, PassLimit }
 import ../rules/network { Branch, Route }
 import ../rules/requests { Place, Request }
+import ./audit/manager { Change, Meddling, borrowing, carry_out, everyday, meddle, rushing }
 import ./catalog { Title }
 import ./clubs { Booking }
 import ./county { County }
@@ -414,34 +415,12 @@ fn places_in(ledger: Ledger) -> Map<Int, Place> {
   places
 }
 
-// Between them, these are all the ways to change a county.
-type Change =
-  | hour
-  | plan(Plan)
-  | request(Branch)
-  | cancel(Int)
-  | rush(Int, Bool)
-  | book(Booking)
-  | call_off(Int)
-
 // `borrowed` counts every title's outside copies.
 data Audit { county: County, books: Books, borrowed: Int = 0 }
 
 fn Audit.new(title: Title) -> Audit {
   county = County(usual_plan)
   Audit { books: Books { title, places: places_in(county.ledger(title)) }, county }
-}
-
-fn carry_out(change: Change, title: Title, edit county: County) -> List<Event> {
-  match change {
-    :hour => county.advance()
-    :plan(chosen) => county.adopt(chosen)
-    :request(branch) => county.request(title, "Ada", branch)
-    :cancel(id) => county.cancel_request(title, id)
-    :rush(id, is_rushed) => county.set_rushed(title, id, is_rushed)
-    :book(booking) => county.book_set(booking)
-    :call_off(id) => county.call_off(id)
-  }
 }
 
 fn promises_in(events: [Event], title: Title) -> List<(Int, Int, Reason)> {
@@ -536,60 +515,22 @@ fn Audit.check_orders(edit self, events: [Event]) {
   }
 }
 
-// A manager who meddles about once a day, and crowds one title with readers and small clubs.
-fn meddle(edit rng: Rng, audit: Audit, borrows: Bool, rushes: Bool) -> Change {
-  (county, title) = (audit.county, audit.books.title)
-  current = county.plan
-  branch = Branch.all[rng.below(Branch.all.size)]
-  match rng.below(150) {
-    0..=3 => :plan(current.toggled(Route.all[rng.below(3)], Weekday.all[rng.below(7)]) else current)
-    4 => :plan(Plan { ..current, pass_limit: rng.below(7) })
-    5 => :plan(Plan { ..current, pickup_days: 1 + rng.below(14) })
-    6 => :plan(Plan { ..current, gathering_days: 3 + rng.below(26) })
-    7..=9 => :request(branch)
-    10..=12 => :cancel(one_of(edit rng, county.ledger(title).line.map(request => request.id)))
-    13..=14 => {
-      (size, meeting_day) = (2 + rng.below(5), county.today() + 1 + rng.below(20))
-      :book(Booking { club: "Club {rng.below(1_000_000)}", title, branch, size, meeting_day })
-    }
-    15 => :call_off(one_of(edit rng, county.sets.map(set => set.id)))
-    16 if borrows => :plan(Plan { ..current, borrowing_limit: rng.below(25) })
-    17 if borrows => :call_off(one_of(edit rng, sets_with_outside_copies(audit.books)))
-    18..=37 if rushes =>
-      :rush(one_of(edit rng, county.ledger(title).line.map(it => it.id)), rng.below(4) > 0)
-    else => :hour
-  }
-}
-
-fn sets_with_outside_copies(books: Books) -> List<Int> {
-  books.line.filter(it => books.is_borrowed(it.item)).filter_map(it => it.request.seat?.set_id)
-}
-
-// This is sometimes an id that nothing has.
-fn one_of(edit rng: Rng, ids: [Int]) -> Int { ids.get(rng.below(ids.size + 1)) else 0 }
-
-fn audited(
-  title: Title,
-  seed: Int,
-  days: Int,
-  borrows: Bool = false,
-  rushes: Bool = false,
-) -> Audit {
+fn audited(title: Title, seed: Int, days: Int, kinds: [Meddling]) -> Audit {
   var audit = Audit(title), rng = random.new(seed)
-  while audit.county.today() < days { audit.make(meddle(edit rng, audit, borrows, rushes)) }
+  while audit.county.today() < days { audit.make(meddle(edit rng, kinds, title, audit.county)) }
   audit
 }
 
 test "the county keeps its rules whatever the manager does" (title: Title, seed: u32) {
   set_time_limit(120s)
-  _ = audited(title, seed, 90)
+  _ = audited(title, seed, 90, everyday)
 }
 
 test "a year of meddling with each title brings every kind of pass before the auditor" {
   set_time_limit(120s)
   var losses = Set<Loss>()
   for title in Title.all {
-    for seen in audited(title, Int(title), 364).books.losses { losses.add(seen) }
+    for seen in audited(title, Int(title), 364, everyday).books.losses { losses.add(seen) }
   }
 
   expect losses.size == Loss.all.size
@@ -597,14 +538,16 @@ test "a year of meddling with each title brings every kind of pass before the au
 
 test "the county keeps its rules while it borrows" (title: Title, seed: u32) {
   set_time_limit(120s)
-  _ = audited(title, seed, 90, borrows: true)
+  _ = audited(title, seed, 90, everyday + borrowing)
 }
 
 test "a year of borrowing each title sends outside copies home from every kind of place" {
   set_time_limit(120s)
   var releases = Set<Release>()
   for title in Title.all {
-    for seen in audited(title, Int(title), 364, borrows: true).books.releases { releases.add(seen) }
+    for seen in audited(title, Int(title), 364, everyday + borrowing).books.releases {
+      releases.add(seen)
+    }
   }
 
   expect releases.size == Release.all.size
@@ -612,14 +555,16 @@ test "a year of borrowing each title sends outside copies home from every kind o
 
 test "the county keeps its rules while readers are rushed" (title: Title, seed: u32) {
   set_time_limit(120s)
-  _ = audited(title, seed, 90, borrows: true, rushes: true)
+  _ = audited(title, seed, 90, everyday + borrowing + rushing)
 }
 
 test "a year of rushing each title's readers brings every kind of contest before the auditor" {
   set_time_limit(120s)
   var contests = Set<Contest>()
   for title in Title.all {
-    for seen in audited(title, Int(title), 364, rushes: true).books.contests { contests.add(seen) }
+    for seen in audited(title, Int(title), 364, everyday + rushing).books.contests {
+      contests.add(seen)
+    }
   }
 
   expect contests.size == Contest.all.size
