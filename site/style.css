@@ -40,7 +40,7 @@ html:has(.draft-bar) { scroll-padding-bottom: 12rem; }
     --toasts-inset: auto 1rem calc(anchor(top, 0px) + 0.5rem) auto;
   }
 
-  :root:has(.draft-bar) #notices {
+  .page:has(.draft-bar) ~ #notices {
     position-anchor: --draft-bar;
     bottom: calc(anchor(top, 0px) + 0.5rem);
   }
