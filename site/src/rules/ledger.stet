@@ -619,7 +619,7 @@ pub fn Ledger.ready_since(self, position: Int) -> Hour? {
   shelved_since(request, @item((try request.promise).item))
 }
 
-// Here and below, `promised` is the copy that the request has been promised.
+// `promised` is the request's copy. The claims of `ready_since` pin this down.
 fn shelved_since(request: Request, promised: Item) -> Hour? {
   if promised.place != :branch(request.branch) { return none }
   max(promised.since, (try request.promise).made_at)
